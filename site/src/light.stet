@@ -1,0 +1,101 @@
+// How much light slows in glass and in air.
+import json { Json }
+
+pub table Material | label: Str {
+  bk7              | "N-BK7"
+  silica           | "Fused silica"
+  sf11             | "N-SF11"
+  fluorite         | "Calcium fluoride"
+}
+
+pub table Wavelength | nanometres: Int {
+  nm532              | 532
+  nm633              | 633
+  nm780              | 780
+  nm810              | 810
+  nm850              | 850
+  nm1064             | 1064
+  nm1550             | 1550
+}
+
+// A pulse travels at the group velocity, which is slower than that of the waves inside it.
+pub table Timing | label: Str {
+  group          | "Pulses (group index)"
+  phase          | "Waves (phase index)"
+}
+
+pub table Surroundings | label: Str {
+  air                  | "Air at 20 °C"
+  vacuum               | "Vacuum"
+}
+
+pub type Diameter = Int where 100 <= it <= 20_000
+
+pub data Light {
+  wavelength: Wavelength = :nm850,
+  diameter: Diameter = 3000,
+  timing: Timing = :group,
+  surroundings: Surroundings = :air,
+}
+
+pub Material is Json
+pub Wavelength is Json
+pub Timing is Json
+pub Surroundings is Json
+pub Light is Json
+
+// An index is in millionths, so micrometres times an index is an optical length in picometres.
+pub const vacuum_index = 1_000_000
+
+// It's rounded up, so that a beam is never taken to be narrower than it is.
+pub fn Light.radius(self) -> Int { (@diameter + 1) / 2 }
+
+pub fn Light.index_in(self, material: Material) -> Int {
+  @index_from(micrometres => glass_index(material, micrometres))
+}
+
+pub fn Light.surrounding_index(self) -> Int {
+  match @surroundings {
+    :air => @index_from(air_index)
+    :vacuum => vacuum_index
+  }
+}
+
+// The group index is n − λ dn/dλ, where n is the phase index.
+fn Light.index_from(self, phase_index: fn(F64) -> F64) -> Int {
+  micrometres = F64(@wavelength.nanometres) / 1000.0
+  step = 0.0001
+  slope = (phase_index(micrometres + step) - phase_index(micrometres - step)) / (2.0 * step)
+  index = match @timing {
+    :phase => phase_index(micrometres)
+    :group => phase_index(micrometres) - micrometres * slope
+  }
+
+  (index * F64(vacuum_index)).round().to_int() else panic("an index is finite")
+}
+
+fn glass_index(material: Material, micrometres: F64) -> F64 {
+  squared = micrometres * micrometres
+  var sum = 1.0
+  for (strength, resonance) in sellmeier_terms(material) {
+    sum += strength * squared / (squared - resonance)
+  }
+
+  sum.sqrt()
+}
+
+// Each term is a strength and a squared wavelength. They're from Schott's catalogue, and from
+// Malitson's papers for silica and fluorite.
+table sellmeier_terms(material: Material) -> List<(F64, F64)> {
+  :bk7      => [(1.03961212, 0.00600069867), (0.231792344, 0.0200179144), (1.01046945, 103.560653)]
+  :silica   => [(0.6961663, 0.00467914826), (0.4079426, 0.0135120631), (0.8974794, 97.9340025)]
+  :sf11     => [(1.73759695, 0.013188707), (0.313747346, 0.0623068142), (1.89878101, 155.23629)]
+  :fluorite => [(0.5675888, 0.00252642999), (0.4710914, 0.0100783328), (3.8484723, 1200.55597)]
+}
+
+// Ciddor's formula is for dry air at sea level and 15 °C. A laboratory's is warmer, and so thinner.
+fn air_index(micrometres: F64) -> F64 {
+  squared = 1.0 / (micrometres * micrometres)
+  at_15_degrees = 0.05792105 / (238.0185 - squared) + 0.00167917 / (57.362 - squared)
+  1.0 + at_15_degrees * 288.15 / 293.15
+}
