@@ -1,0 +1,121 @@
+// The parts that are bolted to the table, by name.
+import json { Json }
+import ./grid { Heading, Hole }
+import ./parts { Kind, Part, Stage }
+
+pub type Refusal = off_table | in_the_way(name: Text) | only_one(name: Text)
+
+pub type Bench { pub readonly parts: Map<Text, Part> }
+  // These are also tested as a saved plan is read. The hole comes first, so that a wild number in
+  // a file is refused before any sum is done with it.
+  claim every _, part in @parts { part.hole.is_on_table() and part.footprint().is_on_table() }
+  // allow(slow-guard): it stops at the first clash, and the table has room for 270 parts at most.
+  claim every name, part in @parts {
+    every other_name, other in @parts { name == other_name or can_stand_together(part, other) }
+  }
+
+pub Bench is Json
+
+fn can_stand_together(a: Part, b: Part) -> Bool {
+  not a.footprint().overlaps(b.footprint()) and not are_rivals(a.kind, b.kind)
+}
+
+// A bench has one laser and one stage at most.
+fn are_rivals(a: Kind, b: Kind) -> Bool {
+  (a is :laser and b is :laser) or (a is :stage(_) and b is :stage(_))
+}
+
+// Every screw goes in a hole that the table has, and no other mount uses or covers that hole.
+pub proof fn every_screw_has_its_own_hole(bench: Bench, name: Text, other_name: Text) {
+  require name != other_name
+  claim if bench.parts.get(name) is some(part) {
+    every screw in part.screws() { screw.is_on_table() }
+  }
+
+  claim if bench.parts.get(name) is some(part) and bench.parts.get(other_name) is some(other) {
+    every screw in part.screws() {
+      not other.screws().has(screw) and not other.footprint().has(screw)
+    }
+  }
+}
+
+pub fn Bench.new() -> Bench { Bench { parts: Map() } }
+
+// Says why this part can't go on the bench, in place of any that has the same name.
+pub fn Bench.refusal(self, name: Str, part: Part) -> Refusal? {
+  claim (result is none) == @has_room(name, part)
+
+  if not part.footprint().is_on_table() { return :off_table }
+  for other_name, other in @parts {
+    if other_name == name { continue }
+    if are_rivals(part.kind, other.kind) { return :only_one(other_name) }
+    if part.footprint().overlaps(other.footprint()) { return :in_the_way(other_name) }
+  }
+
+  none
+}
+
+pub spec fn Bench.has_room(self, name: Str, part: Part) -> Bool {
+  part.footprint().is_on_table()
+    and every other_name, other in @parts { other_name == name or can_stand_together(part, other) }
+}
+
+// Adds a part, or replaces the one that has this name.
+pub fn Bench.put(edit self, name: Str, part: Part) {
+  claim succeeds == old @has_room(name, part)
+  claim if fails { identical(self, old self) } else { @parts.get(name) == part }
+  claim every other: Text {
+    other == name or @parts.get(other) == (old @parts).get(other)
+  }
+
+  if @refusal(name, part) is some(refusal) { fail refusal }
+  @parts[name] = part
+}
+
+pub fn Bench.remove(edit self, name: Str) {
+  claim not @parts.has(name)
+
+  @parts.retain((other, _) => other != name)
+}
+
+// Swings the part's foot round to a free hole, if it has to and there is one.
+pub fn Bench.with_free_foot(self, name: Str, part: Part) -> Part {
+  for foot in [part.foot, part.foot.opposite(), part.foot.right(), part.foot.left()] {
+    swung = Part { ..part, foot }
+    if @refusal(name, swung) is none { return swung }
+  }
+
+  part
+}
+
+pub fn Bench.unused_name(self, kind: Kind) -> Text {
+  claim not @parts.has(result)
+
+  var number = 1
+  loop {
+    name = "{kind.prefix()}{number}"
+    if not @parts.has(name) { return name }
+    number += 1
+  }
+}
+
+pub fn Bench.can_take_another(self, kind: Kind) -> Bool {
+  not @parts.any((_, part) => are_rivals(kind, part.kind))
+}
+
+// The name of the part that covers this hole.
+pub fn Bench.name_at(self, hole: Hole) -> Text? {
+  for name, part in @parts {
+    if part.footprint().has(hole) { return name }
+  }
+
+  none
+}
+
+pub fn Refusal.message(self) -> Text {
+  match self {
+    :off_table => "That would hang over the edge of the table."
+    :in_the_way(name) => "{name} already has one of those holes."
+    :only_one(name) => "The table has {name}, and takes only one of those."
+  }
+}

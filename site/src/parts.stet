@@ -1,0 +1,120 @@
+// The things that can be bolted to the table, and the holes that each one takes.
+import json { Json }
+import ./grid { Heading, Hole, Patch }
+import ./light { Material }
+
+// `reach` is how many holes the stage's base covers on each side of its middle one.
+pub table Travel | length: Int | reach: Size {
+  short          | 25_000      | 2
+  medium         | 50_000      | 2
+  long           | 100_000     | 3
+}
+
+// What rides on a stage. A pair of mirrors sends the beam back two rows from where it came in.
+pub table Load | label: Str {
+  flat         | "Flat mirror"
+  pair         | "Mirror pair"
+  left         | "45° mirror, to the left"
+  right        | "45° mirror, to the right"
+}
+
+// `position` is the micrometer's reading. It grows as the load backs away from the beam.
+pub data Stage { load: Load = :flat, travel: Travel = :medium, position: Int = 25_000 }
+  where 0 <= position <= travel.length
+
+pub type Thickness = Int where 100 <= it <= 60_000
+pub type Opening = Int where 100 <= it <= 20_000
+
+pub data Block { material: Material = :bk7, thickness: Thickness = 20_000 }
+
+// An angled mirror faces 45° clockwise from its part's `facing`, and so does a splitter's coating.
+pub type Kind =
+  | laser
+  | mirror(is_angled: Bool)
+  | splitter
+  | glass(Block)
+  | iris(opening: Opening)
+  | detector
+  | dump
+  | stage(Stage)
+
+pub table Kind.title(self) -> Str {
+  :laser     => "Laser"
+  :mirror(_) => "Mirror"
+  :splitter  => "Splitter"
+  :glass(_)  => "Glass"
+  :iris(_)   => "Iris"
+  :detector  => "Detector"
+  :dump      => "Dump"
+  :stage(_)  => "Stage"
+}
+
+// A name begins with two letters, so that nobody takes the mirror MR2 for the hole M2.
+pub table Kind.prefix(self) -> Str {
+  :laser     => "LD"
+  :mirror(_) => "MR"
+  :splitter  => "BS"
+  :glass(_)  => "GL"
+  :iris(_)   => "IR"
+  :detector  => "PD"
+  :dump      => "BD"
+  :stage(_)  => "ST"
+}
+
+// A small mount stands over one hole, and its foot reaches to a second screw in the next one.
+pub fn Kind.has_foot(self) -> Bool { self is not (:laser | :glass(_) | :stage(_)) }
+
+pub data Part { kind: Kind, hole: Hole, facing: Heading = :east, foot: Heading = :south }
+
+pub Travel is Json
+pub Load is Json
+pub Stage is Json
+pub Block is Json
+pub Kind is Json
+pub Part is Json
+
+// The holes that its base covers.
+pub fn Part.footprint(self) -> Patch {
+  match @kind {
+    :laser => Patch.between(@hole, @hole_at(-3, 0))
+    :glass(_) => Patch.between(@hole_at(1, 0), @hole_at(-1, 0))
+    :stage(stage) =>
+      Patch.between(@hole_at(stage.travel.reach, 1), @hole_at(-stage.travel.reach, -1))
+    else => Patch.between(@hole, @hole.moved(@foot, 1))
+  }
+}
+
+// The holes that its screws go in.
+pub fn Part.screws(self) -> List<Hole> {
+  claim result.size >= 2
+  claim every screw in result { @footprint().has(screw) }
+
+  match @kind {
+    :laser => [@hole, @hole_at(-3, 0)]
+    :glass(_) => [@hole_at(1, 0), @hole_at(-1, 0)]
+    :stage(stage) => {
+      reach = stage.travel.reach
+      [@hole_at(reach, 1), @hole_at(reach, -1), @hole_at(-reach, 1), @hole_at(-reach, -1)]
+    }
+    else => [@hole, @hole.moved(@foot, 1)]
+  }
+}
+
+fn Part.hole_at(self, ahead: Int, to_right: Int) -> Hole {
+  @hole.moved(@facing, ahead).moved(@facing.right(), to_right)
+}
+
+// A mirror turns clockwise by 45°, and anything else by 90°.
+pub fn Part.turned(self) -> Part {
+  match @kind {
+    :mirror(false) => Part { ..self, kind: :mirror(true) }
+    :mirror(true) => Part { ..self, kind: :mirror(false), facing: @facing.right() }
+    else => Part { ..self, facing: @facing.right() }
+  }
+}
+
+// Leaves the load where it is on the table, or as near as the new travel allows.
+pub fn Stage.with_travel(self, travel: Travel) -> Stage {
+  position = @position + (travel.length - @travel.length) / 2
+  Stage { load: @load, travel, position: position.clamp(0, travel.length) }
+}
