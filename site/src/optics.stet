@@ -1,0 +1,149 @@
+// What a beam can meet, and what happens when it does. Beams run along the rows and the columns,
+// though a stage can shift one sideways, off the line of the holes.
+import ./bench { Bench }
+import ./grid { Heading, Point, pitch }
+import ./parts { Block, Part, Stage }
+
+// Every mount is 24 mm wide, which leaves a millimetre between neighbors.
+pub const mount_half_width = 12_000
+pub const cube_side = 20_000
+
+pub type Role =
+  | laser
+  | flat_mirror
+  | angled_mirror
+  | splitter
+  | glass(Block)
+  | iris(opening: Int)
+  | detector
+  | dump
+
+// One optic in its mount. Most parts have one, but a stage may carry two.
+pub data Optic { part: Text, role: Role, center: Point, facing: Heading }
+
+pub fn optics_on(bench: Bench) -> List<Optic> {
+  var optics = List<Optic>()
+  for name, part in bench.parts { optics.append(optics_of(name, part)) }
+
+  optics
+}
+
+pub fn optics_of(name: Str, part: Part) -> List<Optic> {
+  role: Role = match part.kind {
+    :laser => :laser
+    :mirror(false) => :flat_mirror
+    :mirror(true) => :angled_mirror
+    :splitter => :splitter
+    :glass(block) => :glass(block)
+    :iris(opening) => :iris(opening)
+    :detector => :detector
+    :dump => :dump
+    :stage(stage) => return carried_by(name, part, stage)
+  }
+
+  [Optic { part: name, role, center: part.hole.center(), facing: part.facing }]
+}
+
+fn carried_by(name: Str, part: Part, stage: Stage) -> List<Optic> {
+  facing = part.facing
+  center = part.hole.center().moved(facing, stage.travel.length / 2 - stage.position)
+  turns_left = Optic { part: name, role: :angled_mirror, center, facing }
+  turns_right = Optic { ..turns_left, facing: facing.left() }
+  match stage.load {
+    :flat => [Optic { ..turns_left, role: :flat_mirror }]
+    :left => [turns_left]
+    :right => [turns_right]
+    :pair => [
+      Optic { ..turns_left, center: center.moved(facing.left(), pitch) },
+      Optic { ..turns_right, center: center.moved(facing.right(), pitch) },
+    ]
+  }
+}
+
+// From its middle to the side of its mount, in this direction.
+pub fn Optic.reach(self, heading: Heading) -> Int {
+  if @role is :glass(block) and @is_in_line(heading) {
+    return max(mount_half_width, (block.thickness + 1) / 2)
+  }
+
+  mount_half_width
+}
+
+fn Optic.is_in_line(self, heading: Heading) -> Bool {
+  heading == @facing or heading == @facing.opposite()
+}
+
+// A beam's middle, where it's going, and half of its width.
+pub data Ray { from: Point, heading: Heading, radius: Int }
+
+// How far the middle of the beam passes from the middle of the optic.
+pub fn Optic.miss(self, ray: Ray) -> Int {
+  @center.distance_to(ray.from, ray.heading.right()).abs()
+}
+
+// How far the beam goes before any of it reaches the mount.
+pub fn Optic.distance_along(self, ray: Ray) -> Int? {
+  distance = ray.from.distance_to(@center, ray.heading) - @reach(ray.heading)
+  if distance < 0 or @miss(ray) >= @reach(ray.heading.right()) + ray.radius { return none }
+  distance
+}
+
+// Half the width of the clear opening, as a beam sees it. A 20 mm mirror looks narrower at 45°.
+pub table Role.aperture(self) -> Int {
+  :flat_mirror or :glass(_) => 10_000
+  :angled_mirror            => 7071
+  :splitter                 => 9000
+  :iris(opening)            => opening / 2
+  :detector                 => 5000
+  :laser or :dump           => 0
+}
+
+pub type Outcome =
+  | reflected(Heading)
+  | split(Heading)
+  | slowed(Block)
+  | passed
+  | detected
+  | clipped
+  | blocked
+
+// What happens to a beam that has reached the mount. One that's clipped at all goes no further,
+// since what's left of it is no use for a measurement.
+pub fn Optic.meet(self, ray: Ray) -> Outcome {
+  claim result is :clipped | :blocked or @miss(ray) + ray.radius <= @role.aperture()
+  claim if result is :detected { @role is :detector and ray.heading == @facing.opposite() }
+
+  // No beam bounces off anything but a mirror, or with any of it beyond that mirror's 20 mm.
+  claim if result is :reflected(_) {
+    @role is :flat_mirror | :angled_mirror and @miss(ray) + ray.radius <= 10_000
+  }
+
+  outcome = @outcome_if_clear(ray.heading) else return :blocked
+  if @miss(ray) + ray.radius > @role.aperture() { :clipped } else { outcome }
+}
+
+// It's none if the beam comes at a side that has no opening.
+fn Optic.outcome_if_clear(self, heading: Heading) -> Outcome? {
+  is_head_on = heading == @facing.opposite()
+  match @role {
+    :flat_mirror if is_head_on => :reflected(@facing)
+    :angled_mirror if is_head_on or heading == @facing.left() => :reflected(@deflect(heading))
+    :splitter => :split(@deflect(heading))
+    :glass(block) if @is_in_line(heading) => :slowed(block)
+    :iris(_) if @is_in_line(heading) => :passed
+    :detector if is_head_on => :detected
+    else => none
+  }
+}
+
+fn Optic.deflect(self, heading: Heading) -> Heading {
+  if @is_in_line(heading) { heading.left() } else { heading.right() }
+}
+
+// How far the beam goes to the surface that sends it this way. On a surface at 45°, a beam that's
+// off center lands early or late by as much as it's off.
+pub fn Optic.distance_to_surface(self, ray: Ray, leaving: Heading) -> Int {
+  to_center = ray.from.distance_to(@center, ray.heading)
+  if leaving == ray.heading.opposite() { return to_center }
+  to_center + @center.distance_to(ray.from, leaving)
+}
