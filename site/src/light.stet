@@ -48,7 +48,7 @@ pub Light is Json
 pub const vacuum_index = 1_000_000
 
 // It's rounded up, so that a beam is never taken to be narrower than it is.
-pub fn Light.radius(self) -> Int { (@diameter + 1) / 2 }
+pub fn Light.radius(self) -> Size { (@diameter + 1) / 2 }
 
 pub fn Light.index_in(self, material: Material) -> Int {
   @index_from(micrometres => glass_index(material, micrometres))

@@ -74,7 +74,7 @@ fn Optic.is_in_line(self, heading: Heading) -> Bool {
 }
 
 // A beam's middle, where it's going, and half of its width.
-pub data Ray { from: Point, heading: Heading, radius: Int }
+pub data Ray { from: Point, heading: Heading, radius: Size }
 
 // How far the middle of the beam passes from the middle of the optic.
 pub fn Optic.miss(self, ray: Ray) -> Int {

@@ -1,0 +1,62 @@
+// One way that light takes from the laser, and how it ends.
+import ./grid { Heading, Point }
+import ./light { Light, Material }
+
+// The laser's light is counted in 256ths, so it can be halved eight times.
+pub const whole_share = 256
+
+// A straight stretch, in glass or outside it.
+pub data Leg { from: Point, heading: Heading, length: Int, glass: Material? }
+
+pub fn Leg.to(self) -> Point { @from.moved(@heading, @length) }
+
+// An optic that the beam got past cleanly, and which way it left.
+pub data Visit { part: Text, leaving: Heading, is_mirror: Bool }
+
+// `forks` has a T for each splitter that the beam went through, and an R for each that reflected
+// it. That tells it from every other branch, and stays the same as mirrors and glass are moved.
+pub data Beam {
+  at: Point,
+  heading: Heading,
+  share: Size = whole_share,
+  forks: Text = "",
+  legs: List<Leg> = [],
+  route: List<Visit> = [],
+}
+
+pub fn Beam.advance(edit self, length: Int, glass: Material? = none) {
+  @legs.push(Leg { from: @at, heading: @heading, length, glass })
+  @at = @at.moved(@heading, length)
+}
+
+pub fn Beam.leave(edit self, part: Str, heading: Heading, is_mirror: Bool = false) {
+  @route.push(Visit { part, leaving: heading, is_mirror })
+  @heading = heading
+}
+
+// What a ruler would measure, in micrometres.
+pub fn Beam.length(self) -> Int { @legs.sum(leg => leg.length) }
+
+pub fn Beam.length_in_glass(self) -> Int {
+  @legs.sum(leg => if leg.glass is none { 0 } else { leg.length })
+}
+
+// How far light would go through a vacuum in the same time, in picometres.
+pub fn Beam.optical_length(self, light: Light) -> Int {
+  @legs.sum(leg => leg.optical_length(light))
+}
+
+pub fn Leg.optical_length(self, light: Light) -> Int {
+  @length * (@glass.map(material => light.index_in(material)) else light.surrounding_index())
+}
+
+pub type Ending =
+  | detected(by: Text)
+  | clipped(by: Text)
+  | blocked(by: Text)
+  | escaped
+  | bounce_limit(before: Text)
+
+pub data Branch { beam: Beam, ending: Ending }
+
+pub fn Branch.is_detected(self) -> Bool { @ending is :detected(_) }

@@ -1,0 +1,155 @@
+// Follows the laser through every splitter, until each branch has ended.
+import ./beam { Beam, Branch, Ending, whole_share }
+import ./bench { Bench }
+import ./grid { Heading, Point, table_depth, table_width }
+import ./optics { Optic, Ray, cube_side, optics_on }
+import ./parts { Block }
+
+// Light can go round between two mirrors for ever. So a branch reaches the bounce limit after this
+// many optics, or at a splitter once its share can't be halved again.
+pub const max_bounces = 60
+
+pub fn trace_bench(bench: Bench, radius: Size) -> List<Branch> {
+  claim terminates
+  claim every branch in result { ends_as_it_says(branch, optics_on(bench), radius) }
+
+  // No light goes missing: the branches' shares add up to all that left the laser.
+  claim if optics_on(bench).any(optic => optic.role is :laser) {
+    total_share(result) == whole_share
+  }
+
+  optics = optics_on(bench)
+  laser = optics.first_where(optic => optic.role is :laser) else return []
+  follow(Beam { at: laser.center, heading: laser.facing }, optics, radius)
+}
+
+spec fn ends_as_it_says(branch: Branch, optics: [Optic], radius: Size) -> Bool {
+  at = branch.beam.at
+  match branch.ending {
+    :detected(name) => any optic in optics {
+      optic.part == name and optic.role is :detector and is_within(at, optic.center, 5000 - radius)
+    }
+    :clipped(name) | :blocked(name) => any optic in optics {
+      optic.part == name and touches(optic, at, radius)
+    }
+    :escaped => at.x == 0 or at.x == table_width or at.y == 0 or at.y == table_depth
+    :bounce_limit(_) => branch.beam.route.size >= max_bounces or branch.beam.share < 2
+  }
+}
+
+spec fn is_within(a: Point, b: Point, distance: Int) -> Bool {
+  -distance <= a.x - b.x <= distance and -distance <= a.y - b.y <= distance
+}
+
+spec fn touches(optic: Optic, at: Point, radius: Size) -> Bool {
+  (across, down) = (optic.reach(:east) + radius, optic.reach(:south) + radius)
+  -across <= at.x - optic.center.x <= across and -down <= at.y - optic.center.y <= down
+}
+
+spec fn total_share(branches: [Branch]) -> Int { branches.sum(branch => branch.beam.share) }
+
+fn follow(take beam: Beam, optics: [Optic], radius: Size) -> List<Branch> {
+  claim terminates
+  claim every branch in result { ends_as_it_says(branch, optics, radius) }
+  claim total_share(result) == old beam.share
+  decreases max(0, max_bounces - beam.route.size)
+
+  match step(beam, optics, radius) {
+    :ends(branch) => [branch]
+    :goes_on(onward) => follow(onward, optics, radius)
+    :forks(through, turned) => follow(through, optics, radius) + follow(turned, optics, radius)
+  }
+}
+
+type Step = ends(Branch) | goes_on(Beam) | forks(through: Beam, turned: Beam)
+
+// Takes the beam to the next thing that it meets.
+fn step(take beam: Beam, optics: [Optic], radius: Size) -> Step {
+  spec share = old beam.share
+  spec visits = old beam.route.size + 1
+  claim result is :ends(_) or visits <= max_bounces
+  claim match result {
+    :ends(branch) => branch.beam.share == share and ends_as_it_says(branch, optics, radius)
+    :goes_on(onward) => onward.share == share and onward.route.size == visits
+    :forks(a, b) => a.share + b.share == share and a.route.size == visits and b.route.size == visits
+  }
+
+  ray = Ray { from: beam.at, heading: beam.heading, radius }
+  (optic, gap) =
+    first_in_the_way(ray, optics) else return end(beam, distance_to_edge(ray), :escaped)
+  to_center = ray.from.distance_to(optic.center, ray.heading)
+  match optic.meet(ray) {
+    :detected => return end(beam, to_center, :detected(optic.part))
+    :clipped => return end(beam, gap, :clipped(optic.part))
+    :blocked => return end(beam, gap, :blocked(optic.part))
+    _ if beam.route.size >= max_bounces => return end(beam, gap, :bounce_limit(optic.part))
+    :split(_) if beam.share < 2 => return end(beam, gap, :bounce_limit(optic.part))
+    :split(turn) => return split(beam, optic, ray, turn)
+    :reflected(turn) => {
+      beam.advance(optic.distance_to_surface(ray, turn))
+      beam.leave(optic.part, turn, is_mirror: true)
+    }
+    :slowed(block) => {
+      beam.advance(to_center - block.thickness / 2)
+      beam.advance(block.thickness, glass: block.material)
+      beam.leave(optic.part, ray.heading)
+    }
+    :passed => {
+      beam.advance(to_center)
+      beam.leave(optic.part, ray.heading)
+    }
+  }
+
+  :goes_on(beam)
+}
+
+fn end(take beam: Beam, distance: Int, ending: Ending) -> Step {
+  beam.advance(distance)
+  :ends(Branch { beam, ending })
+}
+
+// A splitter is a cube of N-BK7. Both halves cross a whole side's length of it, wherever they meet
+// the coating.
+fn split(take beam: Beam, cube: Optic, ray: Ray, turn: Heading) -> Step {
+  to_face = ray.from.distance_to(cube.center, ray.heading) - cube_side / 2
+  depth = cube.distance_to_surface(ray, turn) - to_face
+  beam.advance(to_face)
+  beam.advance(depth, glass: :bk7)
+
+  var through = Beam { ..beam, share: beam.share - beam.share / 2, forks: beam.forks + "T" }
+  through.leave(cube.part, ray.heading)
+  through.advance(cube_side - depth, glass: :bk7)
+
+  var turned = Beam { ..beam, share: beam.share / 2, forks: beam.forks + "R" }
+  turned.leave(cube.part, turn)
+  turned.advance(cube_side - depth, glass: :bk7)
+  :forks(through, turned)
+}
+
+// The nearest mount that any of the beam would touch, and how far off it is.
+fn first_in_the_way(ray: Ray, optics: [Optic]) -> (Optic, Int)? {
+  claim if result is some((optic, gap)) { optics.has(optic) and optic.distance_along(ray) == gap }
+
+  // A beam never skips a mount on its way to a further one, or to the edge.
+  claim every other in optics {
+    if other.distance_along(ray) is some(distance) { result is some((_, gap)) and gap <= distance }
+  }
+
+  var nearest: (Optic, Int)? = none
+  for optic in optics {
+    distance = optic.distance_along(ray) else continue
+    if nearest is some((_, gap)) and gap <= distance { continue }
+    nearest = (optic, distance)
+  }
+
+  nearest
+}
+
+fn distance_to_edge(ray: Ray) -> Int {
+  match ray.heading {
+    :east => table_width - ray.from.x
+    :south => table_depth - ray.from.y
+    :west => ray.from.x
+    :north => ray.from.y
+  }
+}

@@ -1,0 +1,81 @@
+import ./light { Light }
+import ./parts { Stage }
+import ./sketch { sketch }
+
+fn endings(bench: Bench) -> List<(Text, Ending, Int)> {
+  trace_bench(bench, 1500).map(it => (it.beam.forks, it.ending, it.beam.length()))
+}
+
+expect endings(sketch([("C9", :detector, :west)])).is_empty()
+expect endings(sketch([("C5", :laser, :east)])) == [("", :escaped, 637_500)]
+expect endings(sketch([("C5", :laser, :north)])) == [("", :escaped, 62_500)]
+
+test "a Michelson sends each arm to the detector and back to the laser" {
+  bench = sketch([
+    ("J5", :laser, :east), ("J9", :splitter, :west), ("J15", :mirror(false), :west),
+    ("G9", :mirror(false), :south), ("L9", :detector, :north),
+  ])
+  expect endings(bench) == [
+    ("TT", :blocked("LD1"), 488_000), ("TR", :detected("PD1"), 450_000),
+    ("RT", :detected("PD1"), 300_000), ("RR", :blocked("LD1"), 338_000),
+  ]
+  expect trace_bench(bench, 1500)
+    .all(it => it.beam.share == 64 and it.beam.length_in_glass() == 40_000)
+}
+
+test "glass adds its thickness times its index less one" {
+  block = Block { material: :silica, thickness: 10_001 }
+  bench = sketch([("C5", :laser, :east), ("C7", :glass(block), :west), ("C9", :detector, :west)])
+  beam = trace_bench(bench, 1500)[0].beam
+  light = Light { wavelength: :nm1550, timing: :phase, surroundings: :vacuum }
+  expect beam.length() == 100_000 and beam.length_in_glass() == 10_001
+  expect beam.optical_length(light) == 100_000 * 1_000_000 + 10_001 * 444_024
+}
+
+test "a mirror pair sends the beam back two rows over, and adds twice its slide" {
+  position = each(0, 12_345, 50_000)
+  (row_in, row_out) = each(("C", "E"), ("E", "C"))
+  bench = sketch([
+    ("{row_in}5", :laser, :east),
+    ("D15", :stage(Stage { load: :pair, position }), :west),
+    ("{row_out}5", :detector, :east),
+  ])
+  expect endings(bench) == [("", :detected("PD1"), 500_000 + 2 * position)]
+}
+
+test "a sliding 45° mirror walks the beam onto the next mount, and then past it" {
+  (position, ending) = each(
+    (28_500, Ending.detected("PD1")),
+    (28_501, Ending.clipped("PD1")),
+    (38_499, Ending.clipped("PD1")),
+    (38_500, Ending.escaped),
+  )
+  bench = sketch([
+    ("C5", :laser, :east),
+    ("C15", :stage(Stage { load: :right, position }), :west),
+    ("J15", :detector, :north),
+  ])
+  expect endings(bench)[0].1 == ending
+}
+
+test "light that's caught between two mirrors stops at the bounce limit" {
+  bench = sketch([
+    ("J5", :laser, :east), ("J9", :splitter, :west),
+    ("G9", :mirror(false), :south), ("M9", :mirror(false), :north),
+  ])
+  expect endings(bench).size == 9
+  stopped = endings(bench).filter(it => it.1 is :bounce_limit(_))
+  expect stopped == [("RTTTTTTT", :bounce_limit("BS1"), 1_288_000)]
+}
+
+test "so does a branch that has been through sixty optics" {
+  iris = parts.Kind.iris(8000)
+  bench = sketch([
+    ("J5", :laser, :east), ("J9", :splitter, :west),
+    ("C9", :mirror(false), :south), ("Q9", :mirror(false), :north),
+    ("E9", iris, :south), ("G9", iris, :south), ("I9", iris, :south),
+    ("L9", iris, :south), ("N9", iris, :south), ("P9", iris, :south),
+  ])
+  stopped = trace_bench(bench, 1500).filter(it => it.ending is :bounce_limit(_))
+  expect stopped.map(it => it.beam.route.size) == [60]
+}
