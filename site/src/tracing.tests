@@ -1,3 +1,4 @@
+import ./growing { Growth, grow }
 import ./light { Light }
 import ./parts { Stage }
 import ./sketch { sketch }
@@ -78,4 +79,38 @@ test "so does a branch that has been through sixty optics" {
   ])
   stopped = trace_bench(bench, 1500).filter(it => it.ending is :bounce_limit(_))
   expect stopped.map(it => it.beam.route.size) == [60]
+}
+
+test "on any bench, a branch is one unbroken line on the table" (steps: List<Growth>) {
+  branches = trace_bench(grow(steps), 1500)
+  expect Set.of(branches.map(branch => branch.beam.forks)).size == branches.size
+  for branch in branches {
+    var at = sketch.hole("I12").center()
+    for leg in branch.beam.legs {
+      expect leg.from == at and leg.length >= 0
+      at = leg.to()
+      expect 0 <= at.x <= table_width and 0 <= at.y <= table_depth
+    }
+
+    expect at == branch.beam.at
+  }
+}
+
+// This walks each leg in small steps, and shares none of the tracer's search.
+test "on any bench, a beam is only ever inside a mount that its route lists" (steps: List<Growth>) {
+  bench = grow(steps)
+  mounts = optics_on(bench)
+  for branch in trace_bench(bench, 1500) {
+    var met = branch.beam.route.map(visit => visit.part) + ["LD1"]
+    if branch.ending is :detected(name) { met.push(name) }
+    strangers = mounts.filter(optic => not met.has(optic.part))
+    for leg in branch.beam.legs {
+      for along in 0..leg.length by 10_000 {
+        at = leg.from.moved(leg.heading, along)
+        expect strangers.all(
+          it => max((it.center.x - at.x).abs(), (it.center.y - at.y).abs()) >= 12_000
+        )
+      }
+    }
+  }
 }
