@@ -1,0 +1,64 @@
+// All that a person has decided. It's what is saved, and what Undo goes back through.
+import json { Json }
+import ./beam { Branch }
+import ./bench { Bench }
+import ./light { Light }
+import ./tracing { trace_bench }
+import ./units { Target }
+
+// The two branches to compare, by their forks.
+pub data Pair { a: Text, b: Text } where a != b
+
+pub data Plan {
+  title: Text = "Untitled bench",
+  bench: Bench,
+  light: Light = Light {},
+  pair: Pair? = none,
+  target: Target = Target {},
+}
+
+pub Pair is Json
+pub Plan is Json
+
+pub fn Plan.branches(self) -> List<Branch> { trace_bench(@bench, @light.radius()) }
+
+pub table Side | letter: Str {
+  a            | "A"
+  b            | "B"
+}
+
+pub fn Pair.forks(self, side: Side) -> Text {
+  if side == :a { @a } else { @b }
+}
+
+pub fn Pair.swapped(self) -> Pair { Pair { a: @b, b: @a } }
+
+// Choosing the branch that the other side has swaps the two.
+pub fn Pair.choosing(self, side: Side, forks: Str) -> Pair {
+  match side {
+    :a => if forks == @b { @swapped() } else { Pair { a: forks, b: @b } }
+    :b => if forks == @a { @swapped() } else { Pair { a: @a, b: forks } }
+  }
+}
+
+pub fn detected_branch(branches: [Branch], forks: Str) -> Branch? {
+  branches.first_where(branch => branch.beam.forks == forks and branch.is_detected())
+}
+
+// How much longer B is than A, in picometres. It's none unless both reach a detector.
+pub fn Pair.difference(self, branches: [Branch], light: Light) -> Int? {
+  a = try detected_branch(branches, @a)
+  b = try detected_branch(branches, @b)
+  b.beam.optical_length(light) - a.beam.optical_length(light)
+}
+
+// The brightest two branches that meet at a detector, or else any two that reach one. The shorter
+// is A.
+pub fn likely_pair(branches: [Branch]) -> Pair? {
+  detected = branches.filter(it => it.is_detected()).sorted_by(it => -it.beam.share)
+  meeting = detected.first_where(it => detected.count(other => other.ending == it.ending) > 1)
+  candidates = detected.filter(it => meeting is none or meeting?.ending == it.ending)
+  [first, second, ..] = candidates else return none
+  pair = Pair { a: first.beam.forks, b: second.beam.forks }
+  if first.beam.length() <= second.beam.length() { pair } else { pair.swapped() }
+}
