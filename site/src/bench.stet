@@ -119,3 +119,34 @@ pub fn Refusal.message(self) -> Text {
     :only_one(name) => "The table has {name}, and takes only one of those."
   }
 }
+
+pub data MountedStage { name: Text, part: Part, stage: Stage }
+
+pub fn Bench.stage(self) -> MountedStage? {
+  claim if result is some(found) {
+    @parts.get(found.name) == found.part and found.part.kind == :stage(found.stage)
+  }
+
+  for name, part in @parts {
+    if part.kind is :stage(stage) { return MountedStage { name, part, stage } }
+  }
+
+  none
+}
+
+// The same bench with its stage at this reading. It's none if no stage can go there.
+pub fn Bench.slid_to(self, position: Int) -> Bench? {
+  claim (result is not none) == (@stage() is some(it) and 0 <= position <= it.stage.travel.length)
+  claim if result is some(slid) and @stage() is some(it) {
+    slid.parts.get(it.name) == Part { ..it.part, kind: :stage(Stage { ..it.stage, position }) }
+      and every other: Text {
+        other == it.name or slid.parts.get(other) == @parts.get(other)
+      }
+  }
+
+  MountedStage { name, part, stage } = try @stage()
+  if not (0 <= position <= stage.travel.length) { return none }
+  var parts = @parts
+  parts[name] = Part { ..part, kind: :stage(Stage { ..stage, position }) }
+  Bench { parts }
+}

@@ -6,7 +6,15 @@ import ./parts { Block, Kind, Part, Stage }
 import ./sketch { sketch }
 import ./tracing { trace_bench }
 
-pub type Piece = fold | retro | splitter | glass(Block) | stage(Stage) | stray(Kind, Heading)
+pub type Piece =
+  | fold
+  | retro
+  | splitter
+  | detector
+  | glass(Block)
+  | stage(Stage)
+  | stray(Kind, Heading)
+
 pub type Gap = Int where 1 <= it <= 5
 pub data Growth { piece: Piece, branch: u8, gap: Gap, turns_left: Bool }
 
@@ -27,6 +35,7 @@ pub fn add(edit bench: Bench, step: Growth) {
     :fold => (Kind.mirror(true), angled)
     :retro => (Kind.mirror(false), head_on)
     :splitter => (Kind.splitter, angled)
+    :detector => (Kind.detector, head_on)
     :glass(block) => (Kind.glass(block), head_on)
     :stage(stage) => (Kind.stage(stage), head_on)
     :stray(stray, heading) => (stray, heading)

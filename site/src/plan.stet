@@ -56,8 +56,9 @@ pub fn Pair.difference(self, branches: [Branch], light: Light) -> Int? {
 // is A.
 pub fn likely_pair(branches: [Branch]) -> Pair? {
   detected = branches.filter(it => it.is_detected()).sorted_by(it => -it.beam.share)
-  meeting = detected.first_where(it => detected.count(other => other.ending == it.ending) > 1)
-  candidates = detected.filter(it => meeting is none or meeting?.ending == it.ending)
+  meeting =
+    detected.first_where(it => detected.count(other => other.ending == it.ending) > 1)?.ending
+  candidates = detected.filter(it => meeting is none or meeting == it.ending)
   [first, second, ..] = candidates else return none
   pair = Pair { a: first.beam.forks, b: second.beam.forks }
   if first.beam.length() <= second.beam.length() { pair } else { pair.swapped() }

@@ -1,0 +1,107 @@
+import ./examples { Example }
+import ./growing { Growth }
+import ./light { Light }
+import ./parts { Part, Stage }
+import ./plan { likely_pair }
+import ./sketch { hole, sketch }
+import ./units { Amount, Target }
+
+// In a vacuum, lengths can be worked out by counting holes.
+fn aimed(plan: Plan, amount: Amount) -> Plan {
+  Plan { ..plan, light: Light { surroundings: :vacuum }, target: Target { amount } }
+}
+
+fn summary(plan: Plan) -> (Verdict, Int, Int)? {
+  :proposed(proposal) = solve(plan) else return none
+  (proposal.verdict, proposal.position, proposal.error / 1_000_000)
+}
+
+// Its arms differ by 300 mm, there and back, with the stage at 25 mm.
+fn bare_michelson() -> Plan {
+  var plan = Example.michelson.plan()
+  plan.bench.remove("GL1")
+  plan
+}
+
+expect summary(aimed(bare_michelson(), 312.346)) == (Verdict.on_target, 31_173, 0)
+expect summary(aimed(bare_michelson(), 350)) == (Verdict.on_target, 50_000, 0)
+expect summary(aimed(bare_michelson(), 350.002)) == (Verdict.out_of_travel, 50_000, -2)
+expect summary(aimed(bare_michelson(), -99_999)) == (Verdict.out_of_travel, 0, 100_249_000)
+
+test "the stage can be in path A, and can start from either end" {
+  plan = aimed(bare_michelson(), -290)
+  bench = plan.bench.slid_to(each(0, 50_000)) else panic("it has a stage")
+  swapped = Plan { ..plan, bench, pair: plan.pair?.swapped() }
+  expect summary(swapped) == (Verdict.on_target, 20_000, 0)
+}
+
+test "it says why there's nothing to solve" {
+  var plan = bare_michelson()
+  expect solve(Plan { ..plan, pair: none }) == :unsolvable(:no_pair)
+  plan.bench.remove("ST1")
+  expect solve(plan) == :unsolvable(:no_stage)
+  plan.bench.put("MR2", Part { kind: :mirror(false), hole: hole("J20"), facing: :west })
+  plan.bench.put("ST1", Part { kind: :stage(Stage {}), hole: hole("C22") })
+  expect solve(plan) == :unsolvable(:no_effect)
+}
+
+// A 3 mm beam has 3.5 mm to spare on a 10 mm detector. Sliding lengthens two legs and shortens the
+// one between them, so the path grows by just what the stage moves.
+test "it stops where the beam would slip off a detector" {
+  expect summary(aimed(Example.walk_off.plan(), 3)) == (Verdict.on_target, 28_000, 0)
+  expect summary(aimed(Example.walk_off.plan(), 20)) == (Verdict.loses_beam, 28_500, -16_500)
+}
+
+// The beam comes back over the stage, so it stays on the detector as it walks across MR2.
+fn folded_arm() -> Plan {
+  var plan = bare_michelson()
+  plan.bench.put("ST1", Part {
+    kind: :stage(Stage { load: :left }),
+    hole: hole("J18"),
+    facing: :west,
+  })
+
+  plan.bench.put("MR2", Part {
+    kind: :mirror(false),
+    hole: hole("D18"),
+    facing: :south,
+    foot: :north,
+  })
+
+  plan
+}
+
+expect summary(aimed(folded_arm(), 340)) == (Verdict.loses_beam, 33_500, -23_000)
+
+test "it keeps the beam on a mirror that neither path uses" {
+  var plan = Plan { ..aimed(folded_arm(), 360), pair: Pair { a: "RT", b: "TTTR" } }
+  plan.bench.put("BS2", Part { kind: :splitter, hole: hole("F18") })
+  expect summary(plan) is some((:loses_beam, 32_500, _))
+  plan.bench.put("MR3", Part { kind: :mirror(true), hole: hole("F25"), facing: :west })
+  expect summary(plan) is some((:loses_beam, 30_571, _))
+}
+
+test "no position that keeps the beam is nearer the target" (
+  stage: Stage,
+  steps: [Growth; 4],
+  millimetres: i8,
+) {
+  var bench = sketch([
+    ("J5", :laser, :east), ("J9", :splitter, :west),
+    ("B9", :detector, :south), ("J17", :stage(stage), :west),
+  ])
+  for step in steps { growing.add(edit bench, step) }
+  for _ in 0..3 {
+    growing.add(edit bench, Growth { piece: :detector, branch: 0, gap: 3, turns_left: false })
+  }
+
+  before = trace_bench(bench, 1500)
+  target = Target { amount: units.Thousandths.units(Int(millimetres) * 3000) }
+  plan = Plan { bench, pair: likely_pair(before), target }
+  :proposed(proposal) = solve(plan) else return
+  if proposal.verdict == :on_target { expect 2 * proposal.error.abs() <= proposal.rate.abs() }
+  for position in 0..=stage.travel.length by 500 {
+    trial = try_position(plan, before, position) else continue
+    expect trial.error.abs() >= proposal.error.abs()
+  }
+}
