@@ -1,6 +1,8 @@
 // Finds the stage position at which path B is longer than path A by the target.
 import ./beam { Branch, Visit }
 import ./bench { Bench }
+import ./grid { Heading, pitch }
+import ./parts { Part }
 import ./plan { Pair, Plan, detected_branch }
 import ./tracing { trace_bench }
 import ./units { divide_to_nearest }
@@ -124,4 +126,32 @@ fn approach(plan: Plan, before: [Branch], from: Trial, goal: Int) -> Trial {
   }
 
   kept
+}
+
+// The bench with its stage bolted some holes further along, and set on target there.
+pub data Rebolting { holes: Int, toward: Heading, bench: Bench }
+
+// For a target that's out of travel, this looks for the holes that bring it nearest to mid-travel.
+pub fn suggest_rebolting(plan: Plan, proposal: Proposal) -> Rebolting? {
+  claim if result is some(it) {
+    keeps_every_mirror(plan.branches(), trace_bench(it.bench, plan.light.radius()))
+  }
+
+  mounted = try plan.bench.stage()
+  backward = mounted.part.facing.opposite()
+  centered = divide_to_nearest(proposal.ideal - mounted.stage.travel.length / 2, pitch)
+  for extra in [0, -1, 1, -2, 2] {
+    holes = centered + extra
+    var moved = plan
+    part = Part { ..mounted.part, hole: mounted.part.hole.moved(backward, holes) }
+    moved.bench.put(mounted.name, part) catch _ { continue }
+    :proposed(there) = solve(moved) else continue
+    bench = moved.bench.slid_to(there.position) else continue
+    if there.verdict == :on_target and error_if_intact(plan, plan.branches(), bench) is not none {
+      toward = if holes < 0 { backward.opposite() } else { backward }
+      return Rebolting { holes: holes.abs(), toward, bench }
+    }
+  }
+
+  none
 }

@@ -105,3 +105,20 @@ test "no position that keeps the beam is nearer the target" (
     expect trial.error.abs() >= proposal.error.abs()
   }
 }
+
+fn advice(plan: Plan) -> (Int, Heading, Text, Int)? {
+  :proposed(proposal) = solve(plan) else return none
+  rebolting = try suggest_rebolting(plan, proposal)
+  mounted = try rebolting.bench.stage()
+  (rebolting.holes, rebolting.toward, mounted.part.hole.label(), mounted.stage.position)
+}
+
+expect advice(aimed(bare_michelson(), 410)) == (2, Heading.east, "J26", 30_000)
+expect advice(aimed(bare_michelson(), 0)) == (6, Heading.west, "J18", 25_000)
+
+// Mid-travel would put the stage over the edge for the first, and no hole will do for the second.
+expect advice(aimed(bare_michelson(), 540)) == (4, Heading.east, "J28", 45_000)
+expect advice(aimed(bare_michelson(), 551)) is none
+
+// A 45° mirror that was moved by a whole hole would miss the next mirror.
+expect advice(aimed(folded_arm(), 400)) is none
