@@ -34,6 +34,16 @@ pub fn Beam.leave(edit self, part: Str, heading: Heading, is_mirror: Bool = fals
   @heading = heading
 }
 
+// Where it begins, each place where it turns, and where it has got to.
+pub fn Beam.corners(self) -> List<Point> {
+  var corners = List<Point>()
+  for i, leg in @legs {
+    if i == 0 or leg.heading != @legs[i - 1].heading { corners.push(leg.from) }
+  }
+
+  corners + [@at]
+}
+
 // What a ruler would measure, in micrometres.
 pub fn Beam.length(self) -> Int { @legs.sum(leg => leg.length) }
 
