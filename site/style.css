@@ -1,4 +1,5 @@
 @import "stet/look";
+@import "./styles/layout.css";
 @import "./styles/table.css";
 
 @palette { color: #35b8d8; gray: cool }

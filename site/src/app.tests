@@ -1,4 +1,5 @@
 import test_tabs { css, open_tab }
+import ./steps { open_example, part_names, start_from }
 
 with test_tabs
 
@@ -9,4 +10,29 @@ test "the first screen draws both paths through the holes that they pass" {
   expect tab.attribute(css(".compared.side-b"), "points")
     == "112.5,362.5 237.5,362.5 237.5,62.5 517.5,62.5 517.5,112.5 337.5,112.5 337.5,237.5 687.5,237.5"
   expect tab.count(css(".beams polyline")) == 4 and tab.count(css(".end-mark")) == 2
+}
+
+test "beams that escape or reach the bounce limit are marked in words" {
+  tab = open_example(:cavity)
+  expect tab.texts(css(".flag")).sorted() == ["bounce limit", "escapes"]
+  expect tab.attribute(css(".end-mark:has(.escaped)"), "transform")
+    == "translate(750 237.5) rotate(0)"
+}
+
+test "opening an example can be undone, and outlasts a reload" {
+  tab = open_example(:michelson)
+  start_from(tab, :blank)
+  expect part_names(tab) == "LD1"
+  tab.click("Undo")
+  expect part_names(tab) == "LD1 BS1 MR1 GL1 ST1 PD1"
+  tab.click("Redo")
+  tab.reload()
+  expect part_names(tab) == "LD1" and tab.is_disabled("Undo")
+}
+
+test "one tab shows another's work, and can't undo it" {
+  first = open_example(:michelson)
+  expect not first.is_disabled("Undo")
+  _ = open_example(:blank)
+  expect part_names(first) == "LD1" and first.is_disabled("Undo")
 }

@@ -1,0 +1,14 @@
+/* Where the page's main pieces go. */
+.app { max-width: 1900px; margin-inline: auto; padding: 0 1rem 2rem }
+
+.top-bar {
+  display: flex;
+  flex-wrap: wrap;
+  align-items: center;
+  gap: 0.25rem 2rem;
+  padding-block: 0.6rem;
+
+  h1 { display: flex; align-items: center; gap: 0.6rem; margin: 0; font-size: 1.1rem }
+  h1 svg { color: var(--beam) }
+  .row { --gap: 0.15rem }
+}
