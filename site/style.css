@@ -1,5 +1,6 @@
 @import "stet/look";
 @import "./styles/layout.css";
+@import "./styles/panels.css";
 @import "./styles/table.css";
 
 @palette { color: #35b8d8; gray: cool }

@@ -3,31 +3,46 @@ import storage
 import extra/undo { History }
 import ./examples { Example }
 import ./plan { Plan, likely_pair }
+import ./solver { solve }
 
 var history = History<Plan>.new()
+
+// True from a slider's first move until it's let go, so that the whole slide is one step of Undo.
+var is_sliding = false
 
 // Undo would erase another tab's work, so that clears the history.
 live slot = storage.slot("plan", Example.delay_line.plan(), on.outside_change: @history.clear())
 
 pub live plan = @slot.value
 pub live branches = @plan.branches()
+pub live difference = @plan.pair?.difference(@branches, @plan.light)
+pub live solution = solve(@plan)
 pub live can_undo = @history.can_undo()
 pub live can_redo = @history.can_redo()
 
 // Makes a change as one step of Undo, and saves it. The first two branches to reach a detector
 // become the pair. After that only the person changes the pair, so no figure changes its meaning.
-pub fn change(make_change: fn(edit Plan)) {
+pub fn change(make_change: fn(edit Plan), is_slide: Bool = false) {
   var changed = copy @slot.value
   make_change(edit changed)
   if changed.pair is none { changed.pair = likely_pair(changed.branches()) }
   if changed == @slot.value { return }
-  @history.record(@slot.value)
+  if not (is_slide and @is_sliding) { @history.record(@slot.value) }
+  @is_sliding = is_slide
   @slot.set(changed)
 }
 
 pub fn open(opened: Plan) { change(it => it = opened) }
 
+pub fn set_stage(position: Int, is_slide: Bool = false) {
+  slid = @slot.value.bench.slid_to(position) else return
+  change(it => it.bench = slid, is_slide: is_slide)
+}
+
+pub fn end_slide() { @is_sliding = false }
+
 pub fn undo() {
+  end_slide()
   var earlier = copy @slot.value
   if @history.undo(edit earlier) { @slot.set(earlier) }
 }

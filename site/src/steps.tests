@@ -14,3 +14,10 @@ pub fn start_from(tab: BrowserTab, example: Example) {
 }
 
 pub fn part_names(tab: BrowserTab) -> Text { tab.texts(css(".part-name")).join(" ") }
+
+pub fn enter(tab: BrowserTab, field: Str, text: Str) {
+  tab.type(field, text)
+  tab.press("enter")
+}
+
+pub fn difference(tab: BrowserTab) -> Text { tab.texts(css(".difference > *")).join(", ") }

@@ -1,5 +1,6 @@
 // How the page puts branches and parts into words.
 import ./beam { Branch, whole_share }
+import ./units { error_size }
 
 pub fn ending_text(branch: Branch) -> Text {
   match branch.ending {
@@ -9,4 +10,20 @@ pub fn ending_text(branch: Branch) -> Text {
     :escaped => "Escapes {branch.beam.heading.name}"
     :bounce_limit(name) => "Bounce limit at {name}"
   }
+}
+
+// The parts that a branch meets. A stage's two mirrors are named once.
+pub fn route_text(branch: Branch) -> Text {
+  var names = List<Text>()
+  for visit in branch.beam.route {
+    if names.last() != visit.part { names.push(visit.part) }
+  }
+
+  if branch.ending is :detected(name) { names.push(name) }
+  if names.is_empty() { "Straight from the laser" } else { names.join(" › ") }
+}
+
+pub fn error_text(picometres: Int) -> Text {
+  if picometres.abs() < 50_000 { return "within 0.1 µm of the target" }
+  "{error_size(picometres)} {if picometres < 0 { "short of" } else { "over" }} the target"
 }

@@ -12,3 +12,17 @@
   h1 svg { color: var(--beam) }
   .row { --gap: 0.15rem }
 }
+
+.workbench {
+  display: grid;
+  grid-template-columns: minmax(0, 1fr) 23.5rem;
+  grid-template-rows: auto 1fr;
+  align-items: start;
+  gap: 0.75rem 1rem;
+
+  > aside { display: grid; gap: 0.75rem; grid-row: span 2 }
+}
+
+@media (max-width: 1000px) {
+  .workbench { grid-template-columns: minmax(0, 1fr) }
+}

@@ -1,0 +1,75 @@
+// The figures here were worked out apart from the page, from the holes and these group indexes at
+// 850 nm: 1.000274 for air, 1.465724 for silica and 1.524889 for N-BK7.
+import test_tabs { BrowserTab, css, open_tab }
+import ./steps { difference, enter, open_example }
+
+with test_tabs
+
+fn advice(tab: BrowserTab) -> List<Text> { tab.texts(css(".advice > *")) }
+
+test "the first screen gives both optical lengths and their difference" {
+  tab = open_tab("/")
+  expect tab.texts(css(".path span")) == ["739.794 mm", "1431.371 mm"]
+  expect tab.texts(css(".path small"))
+    == ["IR1 › BS1 › GL1 › MR4 › BS2 › PD1", "IR1 › BS1 › MR1 › ST1 › MR2 › MR3 › BS2 › PD1"]
+  expect difference(tab) == "691.577 mm, 2306.851 ps"
+  tab.click("Swap")
+  expect difference(tab) == "−691.577 mm, −2306.851 ps"
+}
+
+test "sliding to the proposal reaches the target" {
+  tab = open_tab("/")
+  tab.click("Slide to 58.944 mm")
+  expect advice(tab) == ["On target", "At 58.944 mm, the difference is 0.7 µm short of the target."]
+  expect difference(tab) == "749.480 mm, 2499.998 ps"
+  expect tab.value("Stage reading") == "58.944"
+}
+
+test "a target that's out of travel is reached from other holes" {
+  tab = open_tab("/")
+  tab.type("Unit", "mm")
+  enter(tab, "Target", "900")
+  expect advice(tab) == [
+    "The stage runs out of travel",
+    "At 100.000 mm, the difference is 68.385 mm short of the target.",
+    "Slide to 100.000 mm",
+    "Bolt it 3 holes east, and solve",
+  ]
+  tab.click("Bolt it 3 holes east, and solve")
+  expect difference(tab).starts_with("900.000 mm") and tab.value("Stage reading") == "59.183"
+}
+
+test "the proposal stops one micrometre before the beam is clipped" {
+  tab = open_example(:walk_off)
+  tab.click("Slide to 28.500 mm")
+  expect advice(tab)[0] == "The beam would slip off an optic first" and tab.count(css(".flag")) == 0
+  enter(tab, "Stage reading", "28.501")
+  expect tab.texts(css(".flag")) == ["clipped"] and difference(tab) == ""
+  expect tab.texts(css(".path.side-b span")) == ["Clipped by PD1"]
+}
+
+test "a reading outside the travel is refused" {
+  tab = open_tab("/")
+  enter(tab, "Stage reading", each("100.001", "-1"))
+  expect tab.is_visible("Stage reading has to be from 0.000 to 100.000 mm.")
+  expect tab.value("Stage reading") == "30.000" and tab.is_disabled("Undo")
+}
+
+test "a target that can't be read changes nothing" {
+  tab = open_tab("/")
+  enter(tab, "Target", each("", "far", "100000", "1.2345"))
+  expect tab.is_visible("Slide to 58.944 mm") and tab.is_disabled("Undo")
+}
+
+test "each pull of the slider is one step of Undo" {
+  tab = open_tab("/")
+  tab.type("Slide the stage", "10000")
+  tab.point_at("Slide the stage", 100.0, 8.0)
+  tab.pointer_down()
+  tab.point_at("Slide the stage", 200.0, 8.0)
+  tab.point_at("Slide the stage", -50.0, 8.0)
+  tab.pointer_up()
+  expect tab.value("Stage reading") == "0.000"
+  tab.click("Undo")
+  expect tab.value("Stage reading") == "10.000"
+}
