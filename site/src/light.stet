@@ -20,8 +20,8 @@ pub table Wavelength | nanometres: Int {
 
 // A pulse travels at the group velocity, which is slower than that of the waves inside it.
 pub table Timing | label: Str {
-  group          | "Pulses (group index)"
-  phase          | "Waves (phase index)"
+  group          | "Pulses (group)"
+  phase          | "Waves (phase)"
 }
 
 pub table Surroundings | label: Str {

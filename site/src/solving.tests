@@ -73,3 +73,34 @@ test "each pull of the slider is one step of Undo" {
   tab.click("Undo")
   expect tab.value("Stage reading") == "10.000"
 }
+
+test "every branch is listed, and pointing at one picks it out" {
+  tab = open_tab("/")
+  expect tab.texts(css(".branches .status"))
+    == ["Stopped by BD1", "Reaches PD1", "Reaches PD1", "Stopped by BD1"]
+  expect tab.texts(css(".branches tr:has(.side-a[aria-pressed=true]) > *"))[1..7]
+    == ["Reaches PD1", "1/4", "700.000 mm", "80.000 mm", "739.794 mm", "2467.688 ps"]
+  tab.hover(css(".side-b[aria-pressed=true]"))
+  expect tab.attribute(css(".pointed-at"), "points")
+    == tab.attribute(css(".compared.side-b"), "points")
+  tab.click("Use IR1 › BS1 › GL1 › MR4 › BS2 › PD1 as path B")
+  expect difference(tab) == "−691.577 mm, −2306.851 ps"
+}
+
+// 710 mm, less 40 mm of silica times 0.444024.
+test "the light's settings change what glass and air add" {
+  tab = open_tab("/")
+  tab.type("Wavelength", "1550 nm")
+  tab.type("Speed of", "Waves (phase)")
+  tab.type("Surroundings", "Vacuum")
+  expect difference(tab).starts_with("692.239 mm")
+}
+
+test "a beam that's wider than the iris is clipped there" {
+  tab = open_tab("/")
+  enter(tab, "Beam diameter", "6")
+  expect tab.count(css(".flag")) == 0
+  enter(tab, "Beam diameter", "6.001")
+  expect tab.texts(css(".branches .status")) == ["Clipped by IR1"]
+  expect tab.texts(css(".flag")) == ["clipped"]
+}

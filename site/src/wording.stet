@@ -27,3 +27,7 @@ pub fn error_text(picometres: Int) -> Text {
   if picometres.abs() < 50_000 { return "within 0.1 µm of the target" }
   "{error_size(picometres)} {if picometres < 0 { "short of" } else { "over" }} the target"
 }
+
+pub fn share_text(share: Int) -> Text {
+  if share == whole_share { "All" } else { "1/{whole_share / share}" }
+}

@@ -66,3 +66,7 @@
   &.short { --tone: #ffab5e }
   strong { color: var(--tone) }
 }
+
+.branches { max-height: 32rem }
+.side-button + .side-button { margin-inline-start: 0.25rem }
+.side-button[aria-pressed="true"] { background: var(--side); color: #10141a }

@@ -47,6 +47,7 @@
 .compared { stroke: var(--side); stroke-width: 1.5 }
 .compared.side-a { translate: 0.9px 0.9px }
 .compared.side-b { translate: -0.9px -0.9px }
+.pointed-at { stroke: #fff; stroke-width: 3.5 }
 
 .detected { fill: #d9ffe9; filter: drop-shadow(0 0 4px #3dffa0) }
 .blocked { stroke: var(--beam); stroke-width: 2; stroke-linecap: round }
