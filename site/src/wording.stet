@@ -1,5 +1,7 @@
 // How the page puts branches and parts into words.
 import ./beam { Branch, whole_share }
+import ./grid { Heading }
+import ./parts { Part }
 import ./units { error_size }
 
 pub fn ending_text(branch: Branch) -> Text {
@@ -30,4 +32,21 @@ pub fn error_text(picometres: Int) -> Text {
 
 pub fn share_text(share: Int) -> Text {
   if share == whole_share { "All" } else { "1/{whole_share / share}" }
+}
+
+pub fn orientation_text(part: Part) -> Text {
+  is_along_row = part.facing is :east | :west
+  match part.kind {
+    :mirror(true) => "Faces {half_right_of(part.facing)}"
+    :splitter => if is_along_row { "Coating runs SW to NE" } else { "Coating runs NW to SE" }
+    :glass(_) | :iris(_) => if is_along_row { "Open east to west" } else { "Open north to south" }
+    else => "Faces {part.facing.name}"
+  }
+}
+
+table half_right_of(heading: Heading) -> Str {
+  :east  => "southeast"
+  :south => "southwest"
+  :west  => "northwest"
+  :north => "northeast"
 }

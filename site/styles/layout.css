@@ -26,3 +26,10 @@
 @media (max-width: 1000px) {
   .workbench { grid-template-columns: minmax(0, 1fr) }
 }
+
+.table-area {
+  overflow: clip;
+  border: 1px solid var(--border);
+  border-radius: 0.75rem;
+  background: var(--card);
+}

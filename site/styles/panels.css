@@ -70,3 +70,23 @@
 .branches { max-height: 32rem }
 .side-button + .side-button { margin-inline-start: 0.25rem }
 .side-button[aria-pressed="true"] { background: var(--side); color: #10141a }
+
+/* Its height is the same with and without a selection, so the table doesn't jump under a drag. */
+.inspector {
+  display: flex;
+  align-items: center;
+  gap: 0.75rem;
+  height: 3.6rem;
+  padding-inline: 1rem;
+  overflow-x: auto;
+  border-bottom: 1px solid var(--border);
+  white-space: nowrap;
+
+  > * { flex: none }
+  > p { flex: 1; white-space: normal }
+  h2, p { margin: 0; font-size: 0.875rem }
+  label { display: flex; align-items: center; gap: 0.5rem }
+  select { width: auto }
+  .length { width: 7rem }
+  .row { --gap: 0.35rem }
+}

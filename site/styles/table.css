@@ -54,3 +54,9 @@
 .clipped { fill: light-dark(#c2570a, #ff9d45) }
 .escaped { fill: light-dark(#d92d3a, #ff6b78) }
 .limited { fill: light-dark(#7b3fd4, #c9a2ff) }
+
+/* Editing */
+.handle { fill: transparent; stroke-width: 1.2; outline: none; cursor: grab; touch-action: none }
+.handle:hover { fill: #ffffff14 }
+.handle:focus-visible { stroke: #fff8 }
+.handle[aria-pressed="true"] { stroke: #fff; stroke-dasharray: 4 2.5 }

@@ -1,0 +1,85 @@
+// The strip above the table, which has the selected part's settings.
+import icons { Icon }
+import ../hand
+import ../light { Material }
+import ../parts { Block, Load, Part, Stage, Travel }
+import ../wording { orientation_text }
+import ./length_field { LengthField }
+
+pub view Inspector() {
+  <section class="inspector" aria-label="Selected part">
+    if hand.selected is some((name, part)) {
+      <PartSettings key={name} name={name} part={part}/>
+    } else {
+      <p class="muted">"Click a part to turn it or change it."</p>
+    }
+  </section>
+}
+
+view PartSettings(name: Str, part: Part) {
+  <hgroup>
+    <h2>"{part.kind.title()} {name} at {part.hole.label()}"</h2>
+    <p>{orientation_text(part)}</p>
+  </hgroup>
+  match part.kind {
+    :glass(block) => <GlassSettings block={block}/>
+    :stage(stage) => <StageSettings stage={stage}/>
+    :iris(opening) => <LengthField
+      label="Opening"
+      length={opening}
+      least={100}
+      most={20_000}
+      on.enter={hand.refit(:iris(value))}
+    />
+    else => {}
+  }
+  <div class="row end">
+    <button class="small" on.click={hand.turn()}><Icon name={icons.rotate_cw}/>"Turn"</button>
+    if part.kind.has_foot() {
+      <button
+        class="small"
+        data-tip="Put its second screw in another hole"
+        on.click={hand.swing_foot()}
+      >
+        <Icon name={icons.bolt}/>"Swing foot"
+      </button>
+    }
+    <button class="small" on.click={hand.remove()}><Icon name={icons.trash_2}/>"Remove"</button>
+  </div>
+}
+
+view GlassSettings(block: Block) {
+  <select
+    aria-label="Material"
+    value={block.material}
+    on.change={hand.refit(:glass(Block { ..block, material: value }))}
+  >
+    for material in Material.all { <option value={material.name}>{material.label}</option> }
+  </select>
+  <LengthField
+    label="Thickness"
+    length={block.thickness}
+    least={100}
+    most={60_000}
+    on.enter={hand.refit(:glass(Block { ..block, thickness: value }))}
+  />
+}
+
+view StageSettings(stage: Stage) {
+  <select
+    aria-label="Carries"
+    value={stage.load}
+    on.change={hand.refit(:stage(Stage { ..stage, load: value }))}
+  >
+    for load in Load.all { <option value={load.name}>{load.label}</option> }
+  </select>
+  <select
+    aria-label="Travel"
+    value={stage.travel}
+    on.change={hand.refit(:stage(stage.with_travel(value)))}
+  >
+    for travel in Travel.all {
+      <option value={travel.name}>"{travel.length / 1000} mm of travel"</option>
+    }
+  </select>
+}
