@@ -4,6 +4,7 @@ import ./views/branch_table { BranchTable }
 import ./views/light_panel { LightPanel }
 import ./views/comparison { Comparison }
 import ./views/solver_panel { SolverPanel }
+import ./views/shelf { Shelf }
 import ./views/board { Board }
 import ./views/inspector { Inspector }
 import ./views/top_bar { TopBar }
@@ -21,6 +22,7 @@ view Workbench() {
   <main class="workbench">
     <div class="table-area">
       <Inspector/>
+      <Shelf/>
       <Board/>
     </div>
     <aside>

@@ -1,5 +1,5 @@
 import test_tabs { BrowserTab, css, open_tab }
-import ./steps { difference, enter, open_example, part_names }
+import ./steps { add_part, drag, point_at_hole, difference, enter, open_example, part_names }
 
 with test_tabs
 
@@ -29,4 +29,57 @@ test "a block's material and thickness change the difference" {
   tab.type("Thickness", "10")
   tab.click("Iris IR1")
   expect difference(tab).starts_with("704.948 mm") and tab.value("Opening") == "6.000"
+}
+
+test "a Michelson is built on an empty table and solved" {
+  tab = open_example(:blank)
+  tab.type("Surroundings", "Vacuum")
+  add_part(tab, "splitter", "J10")
+  add_part(tab, "stage", "J17")
+  add_part(tab, "mirror", "E10")
+  tab.click("Turn")
+  add_part(tab, "detector", "M10")
+  expect part_names(tab) == "LD1 BS1 ST1 MR1 PD1" and tab.is_disabled("Add stage")
+  expect difference(tab) == "100.000 mm, 333.564 ps"
+  enter(tab, "Target", "123.456")
+  tab.click("Slide to 36.728 mm")
+  expect difference(tab).starts_with("123.456 mm")
+}
+
+test "a stage that's dragged by its corner moves as far as the pointer" {
+  tab = open_tab("/")
+  drag(tab, "C25", "C27")
+  expect selection(tab) == "Stage ST1 at D24. Faces west"
+    and difference(tab).starts_with("791.604 mm")
+}
+
+test "a part that's dropped on another's screw goes back" {
+  tab = open_tab("/")
+  drag(tab, "C10", "O24")
+  expect tab.is_visible("MR4 already has one of those holes.")
+  expect selection(tab) == "Mirror MR1 at C10. Faces southeast" and tab.is_disabled("Undo")
+}
+
+test "a part that's dropped off the table goes back" {
+  tab = open_tab("/")
+  drag(tab, "C10", "C31")
+  expect selection(tab) == "Mirror MR1 at C10. Faces southeast" and tab.is_disabled("Undo")
+}
+
+test "a new part that's refused stays in hand" {
+  tab = open_example(:blank)
+  add_part(tab, "glass", "J30")
+  expect tab.is_visible("That would hang over the edge of the table.") and part_names(tab) == "LD1"
+  drag(tab, "J20", "J20")
+  expect selection(tab) == "Glass GL1 at J20. Open east to west"
+}
+
+test "a part is dragged from the shelf, and its beam shows before it's let go" {
+  tab = open_example(:blank)
+  tab.hover("Add splitter")
+  tab.pointer_down()
+  point_at_hole(tab, "J9")
+  expect tab.texts(css(".flag")) == ["escapes", "escapes"] and endings(tab) == ["Escapes east"]
+  tab.pointer_up()
+  expect endings(tab) == ["Escapes east", "Escapes north"]
 }

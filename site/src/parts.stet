@@ -73,6 +73,16 @@ pub Block is Json
 pub Kind is Json
 pub Part is Json
 
+// A new part's foot is out of the beam where it can be, so that its screw is easy to reach.
+pub fn Part.new(kind: Kind, hole: Hole, facing: Heading) -> Part {
+  Part {
+    kind,
+    hole,
+    facing,
+    foot: if kind is :iris(_) { facing.left() } else { facing.opposite() },
+  }
+}
+
 // The holes that its base covers.
 pub fn Part.footprint(self) -> Patch {
   match @kind {

@@ -8,7 +8,7 @@ pub fn sketch(entries: [(Str, Kind, Heading)]) -> Bench {
   var bench = Bench()
   for (label, kind, facing) in entries {
     name = bench.unused_name(kind)
-    part = Part { kind, hole: hole(label), facing, foot: facing.opposite() }
+    part = Part(kind, hole(label), facing)
     bench.put(name, bench.with_free_foot(name, part)) catch _ {
       panic("a sketched part doesn't fit")
     }

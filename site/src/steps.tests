@@ -1,6 +1,8 @@
 // Steps that the page's tests share.
 import test_tabs { BrowserTab, css, open_tab }
 import ./examples { Example }
+import ./sketch { hole }
+import ./views/part_art { drawn }
 
 pub fn open_example(example: Example) -> BrowserTab {
   tab = open_tab("/")
@@ -21,3 +23,20 @@ pub fn enter(tab: BrowserTab, field: Str, text: Str) {
 }
 
 pub fn difference(tab: BrowserTab) -> Text { tab.texts(css(".difference > *")).join(", ") }
+
+pub fn point_at_hole(tab: BrowserTab, label: Str) {
+  center = hole(label).center()
+  tab.point_at(css("#board"), drawn(center.x), drawn(center.y))
+}
+
+pub fn drag(tab: BrowserTab, from: Str, to: Str) {
+  point_at_hole(tab, from)
+  tab.pointer_down()
+  point_at_hole(tab, to)
+  tab.pointer_up()
+}
+
+pub fn add_part(tab: BrowserTab, kind: Str, label: Str) {
+  tab.click("Add {kind}")
+  drag(tab, label, label)
+}

@@ -73,6 +73,7 @@
 
 /* Its height is the same with and without a selection, so the table doesn't jump under a drag. */
 .inspector {
+  grid-column: 1 / -1;
   display: flex;
   align-items: center;
   gap: 0.75rem;

@@ -60,3 +60,6 @@
 .handle:hover { fill: #ffffff14 }
 .handle:focus-visible { stroke: #fff8 }
 .handle[aria-pressed="true"] { stroke: #fff; stroke-dasharray: 4 2.5 }
+.landing-area { fill: transparent; cursor: copy; touch-action: none }
+.refused { pointer-events: none }
+.refused > rect { fill: #ff475755; stroke: #ff4757 }

@@ -1,6 +1,7 @@
 // The strip above the table, which has the selected part's settings.
 import icons { Icon }
-import ../hand
+import ../carrying
+import ../selection
 import ../light { Material }
 import ../parts { Block, Load, Part, Stage, Travel }
 import ../wording { orientation_text }
@@ -8,10 +9,15 @@ import ./length_field { LengthField }
 
 pub view Inspector() {
   <section class="inspector" aria-label="Selected part">
-    if hand.selected is some((name, part)) {
+    if carrying.cargo is some(:fresh(kind)) {
+      <p>"Click a hole to bolt the {kind.title().lower_ascii()} there."</p>
+      <button class="small" on.click={carrying.cancel()}>"Cancel"</button>
+    } else if selection.selected is some((name, part)) {
       <PartSettings key={name} name={name} part={part}/>
     } else {
-      <p class="muted">"Click a part to turn it or change it."</p>
+      <p class="muted">
+        "Drag a part from the shelf into a beam. Drag one on the table to move it, or click it to turn or change it."
+      </p>
     }
   </section>
 }
@@ -29,22 +35,24 @@ view PartSettings(name: Str, part: Part) {
       length={opening}
       least={100}
       most={20_000}
-      on.enter={hand.refit(:iris(value))}
+      on.enter={selection.refit(:iris(value))}
     />
     else => {}
   }
   <div class="row end">
-    <button class="small" on.click={hand.turn()}><Icon name={icons.rotate_cw}/>"Turn"</button>
+    <button class="small" on.click={selection.turn()}><Icon name={icons.rotate_cw}/>"Turn"</button>
     if part.kind.has_foot() {
       <button
         class="small"
         data-tip="Put its second screw in another hole"
-        on.click={hand.swing_foot()}
+        on.click={selection.swing_foot()}
       >
         <Icon name={icons.bolt}/>"Swing foot"
       </button>
     }
-    <button class="small" on.click={hand.remove()}><Icon name={icons.trash_2}/>"Remove"</button>
+    <button class="small" on.click={selection.remove()}>
+      <Icon name={icons.trash_2}/>"Remove"
+    </button>
   </div>
 }
 
@@ -52,7 +60,7 @@ view GlassSettings(block: Block) {
   <select
     aria-label="Material"
     value={block.material}
-    on.change={hand.refit(:glass(Block { ..block, material: value }))}
+    on.change={selection.refit(:glass(Block { ..block, material: value }))}
   >
     for material in Material.all { <option value={material.name}>{material.label}</option> }
   </select>
@@ -61,7 +69,7 @@ view GlassSettings(block: Block) {
     length={block.thickness}
     least={100}
     most={60_000}
-    on.enter={hand.refit(:glass(Block { ..block, thickness: value }))}
+    on.enter={selection.refit(:glass(Block { ..block, thickness: value }))}
   />
 }
 
@@ -69,14 +77,14 @@ view StageSettings(stage: Stage) {
   <select
     aria-label="Carries"
     value={stage.load}
-    on.change={hand.refit(:stage(Stage { ..stage, load: value }))}
+    on.change={selection.refit(:stage(Stage { ..stage, load: value }))}
   >
     for load in Load.all { <option value={load.name}>{load.label}</option> }
   </select>
   <select
     aria-label="Travel"
     value={stage.travel}
-    on.change={hand.refit(:stage(stage.with_travel(value)))}
+    on.change={selection.refit(:stage(stage.with_travel(value)))}
   >
     for travel in Travel.all {
       <option value={travel.name}>"{travel.length / 1000} mm of travel"</option>

@@ -15,7 +15,7 @@ fn named_part(wanted: Text?) -> (Text, Part)? {
 
 pub fn select(name: Str) { @selected_name = name }
 
-pub fn let_go() { @selected_name = none }
+pub fn clear() { @selected_name = none }
 
 // A long part that has no room to turn by a quarter may still have room to turn by a half.
 pub fn turn() {

@@ -1,0 +1,97 @@
+// The part that's being carried over the table. Nothing is saved until it's put down, so a drag
+// that's interrupted leaves the plan as it was.
+import widgets/toasts
+import ./aiming { aimed_part }
+import ./editor
+import ./grid { Heading, Hole, columns, rows }
+import ./parts { Kind, Part }
+import ./plan { Plan }
+import ./selection
+
+// `grip` is the hole that was under the pointer when the part was lifted.
+pub type Cargo = fresh(Kind) | lifted(name: Text, grip: Hole)
+
+pub var cargo: Cargo? = none
+
+// The hole that's under the pointer, or none while that's off the table.
+var over: Hole? = none
+var turns = 0
+
+pub live carried = carried_part()
+
+pub live refusal = if @carried is some((name, part)) {
+  editor.plan.bench.refusal(name, part)
+} else {
+  none
+}
+
+// The plan as it would be if the part were put down here.
+pub live preview = previewed_plan()
+pub live preview_branches = if @carried is none { editor.branches } else { @preview.branches() }
+
+fn carried_part() -> (Text, Part)? {
+  (name, unturned) = try part_over(try @cargo, try @over)
+  var part = unturned
+  for _ in 0..@turns { part = part.turned() }
+
+  (name, editor.plan.bench.with_free_foot(name, part))
+}
+
+fn part_over(load: Cargo, hole: Hole) -> (Text, Part)? {
+  match load {
+    :fresh(kind) => (editor.plan.bench.unused_name(kind), aimed_part(kind, hole, editor.branches))
+    :lifted(name, grip) => {
+      part = try editor.plan.bench.parts.get(name)
+      moved = part.hole.moved(:east, hole.column - grip.column).moved(:south, hole.row - grip.row)
+      (name, Part { ..part, hole: moved })
+    }
+  }
+}
+
+fn previewed_plan() -> Plan {
+  var plan = editor.plan
+  if @carried is some((name, part)) {
+    plan.bench.put(name, part) catch _ { return editor.plan }
+  }
+
+  plan
+}
+
+pub fn take_new(kind: Kind) {
+  cancel()
+  selection.clear()
+  @cargo = :fresh(kind)
+}
+
+pub fn lift(name: Str, grip: Hole) {
+  cancel()
+  selection.select(name)
+  @cargo = :lifted(name, grip)
+  @over = grip
+}
+
+pub fn move_over(hole: Hole?) {
+  if @cargo is not none { @over = hole }
+}
+
+pub fn has_lifted(name: Str) -> Bool { @cargo is some(:lifted(lifted, _)) and lifted == name }
+
+// A new part that can't go here stays in hand, and one that was lifted goes back to its holes.
+pub fn put_down() {
+  if @refusal is some(why) {
+    toasts.show(why.message(), kind: :warning)
+  } else if @carried is some((name, _)) {
+    selection.select(name)
+    bench = @preview.bench
+    editor.change(it => it.bench = bench)
+    cancel()
+  }
+
+  if @cargo is some(:lifted(_, _)) { cancel() }
+}
+
+pub fn cancel() {
+  @cargo = none
+  @over = none
+  @turns = 0
+}
