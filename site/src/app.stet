@@ -1,5 +1,7 @@
 import widgets/toasts { ToastList }
 import widgets/tooltips { Tooltips }
+import widgets/shortcuts { Listener }
+import ./commands
 import ./views/branch_table { BranchTable }
 import ./views/light_panel { LightPanel }
 import ./views/comparison { Comparison }
@@ -10,7 +12,9 @@ import ./views/inspector { Inspector }
 import ./views/top_bar { TopBar }
 
 view Page() {
-  <div class="app dark">
+  var keys = Listener()
+
+  <div class="app dark" on.keydown={if @keys.press(event, commands.page_commands) is some(id) { commands.run(id) }}>
     <TopBar/>
     <Workbench/>
     <ToastList/>
@@ -19,8 +23,10 @@ view Page() {
 }
 
 view Workbench() {
+  var keys = Listener()
+
   <main class="workbench">
-    <div class="table-area">
+    <div class="table-area" on.keydown={if @keys.press(event, commands.part_commands) is some(id) { commands.run(id) }}>
       <Inspector/>
       <Shelf/>
       <Board/>

@@ -74,6 +74,16 @@ pub fn move_over(hole: Hole?) {
   if @cargo is not none { @over = hole }
 }
 
+// Someone who uses the keys has no pointer, so their part starts over the middle of the table.
+pub const middle = Hole { column: columns / 2, row: rows / 2 }
+
+pub fn nudge(heading: Heading) {
+  next = @over?.moved(heading, 1) else middle
+  if next.is_on_table() { move_over(next) }
+}
+
+pub fn turn() { @turns = (@turns + 1) % 8 }
+
 pub fn has_lifted(name: Str) -> Bool { @cargo is some(:lifted(lifted, _)) and lifted == name }
 
 // A new part that can't go here stays in hand, and one that was lifted goes back to its holes.
@@ -84,6 +94,7 @@ pub fn put_down() {
     selection.select(name)
     bench = @preview.bench
     editor.change(it => it.bench = bench)
+    Window.focus("part-{name}")
     cancel()
   }
 

@@ -83,3 +83,36 @@ test "a part is dragged from the shelf, and its beam shows before it's let go" {
   tab.pointer_up()
   expect endings(tab) == ["Escapes east", "Escapes north"]
 }
+
+test "a part is added, moved, turned and removed with the keys alone" {
+  tab = open_example(:blank)
+  tab.press_in("Add mirror", "enter")
+  for key in ["left", "r", "enter"] { tab.press(key) }
+  expect selection(tab) == "Mirror MR1 at J15. Faces north"
+  for key in ["up", "r"] { tab.press(key) }
+  expect selection(tab) == "Mirror MR1 at I15. Faces northeast"
+  tab.press("delete")
+  expect part_names(tab) == "LD1"
+  tab.press("ctrl+z")
+  expect part_names(tab) == "LD1 MR1"
+}
+
+test "Escape in the middle of a drag puts the part back" {
+  tab = open_tab("/")
+  point_at_hole(tab, "C10")
+  tab.pointer_down()
+  point_at_hole(tab, "G4")
+  tab.press("escape")
+  point_at_hole(tab, "G5")
+  tab.pointer_up()
+  expect selection(tab) == "Mirror MR1 at C10. Faces southeast" and tab.is_disabled("Undo")
+}
+
+test "the arrows in a slider or a select don't move the selected part" {
+  tab = open_tab("/")
+  tab.click("Glass GL1")
+  tab.press_in("Slide the stage", "right")
+  tab.press_in("Material", "down")
+  expect selection(tab) == "Glass GL1 at O16. Open east to west"
+  expect tab.value("Stage reading") == "30.001" and tab.value("Material") == "sf11"
+}

@@ -1,6 +1,7 @@
 // The part that's selected, and what can be done to it.
 import widgets/toasts
 import ./editor
+import ./grid { Heading }
 import ./parts { Kind, Part }
 
 var selected_name: Text? = none
@@ -27,6 +28,12 @@ pub fn swing_foot() {
   (name, part) = @selected else return
   feet = [part.foot.right(), part.foot.opposite(), part.foot.left()]
   put_first_that_fits(name, feet.map(foot => Part { ..part, foot }))
+}
+
+pub fn nudge(heading: Heading) {
+  (name, part) = @selected else return
+  moved = Part { ..part, hole: part.hole.moved(heading, 1) }
+  put_first_that_fits(name, [editor.plan.bench.with_free_foot(name, moved)])
 }
 
 pub fn refit(kind: Kind) {

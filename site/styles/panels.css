@@ -91,3 +91,6 @@
   .length { width: 7rem }
   .row { --gap: 0.35rem }
 }
+
+.help { width: min(54rem, 100vw - 2rem); max-width: none }
+.help h2 { outline: none }

@@ -37,6 +37,7 @@ pub view Board() {
 view Handle(name: Str, part: Part) {
   <Outline
     patch={part.footprint()}
+    id="part-{name}"
     class="handle"
     role="button"
     tabindex="0"

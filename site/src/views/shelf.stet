@@ -26,11 +26,18 @@ pub view Shelf() {
 view ShelfItem(kind: Kind) {
   live is_offered = editor.plan.bench.can_take_another(kind)
 
+  fn press_by_key() {
+    if carrying.cargo == :fresh(kind) { return carrying.put_down() }
+    carrying.take_new(kind)
+    carrying.move_over(carrying.middle)
+  }
+
   <button
     class="plain"
     aria-label="Add {kind.title().lower_ascii()}"
     aria-pressed={carrying.cargo == :fresh(kind)}
     disabled={not @is_offered}
+    on.click={if event.click_count == 0 { press_by_key() }}
     on.pointerdown={if @is_offered and event.button == 0 { carrying.take_new(kind) }}
     on.pointermove={carrying.move_over(hole_under(event))}
     on.pointerup={carrying.put_down()}

@@ -2,8 +2,11 @@ import icons { Icon }
 import widgets/menus
 import ../editor
 import ../examples { Example }
+import ./help { Help }
 
 pub view TopBar(children: view()) {
+  var shows_help = false
+
   <header class="top-bar">
     <h1><Icon name={icons.waypoints}/>"Optical Table Beam Paths"</h1>
     children()
@@ -29,8 +32,10 @@ pub view TopBar(children: view()) {
         disabled={not editor.can_redo}
         on.click={editor.redo()}
       />
+      <IconButton label="Help" icon={icons.circle_question_mark} on.click={@shows_help = true}/>
     </div>
   </header>
+  if @shows_help { <Help on.close={@shows_help = false}/> }
 }
 
 view IconButton(label: Str, icon: icons.Drawing, ...button) {
