@@ -1,6 +1,7 @@
 @import "stet/look";
 @import "./styles/layout.css";
 @import "./styles/panels.css";
+@import "./styles/paper.css";
 @import "./styles/table.css";
 
 @palette { color: #35b8d8; gray: cool }

@@ -1,7 +1,10 @@
+import widgets/shortcuts { Listener }
+import widgets/tabs
 import widgets/toasts { ToastList }
 import widgets/tooltips { Tooltips }
-import widgets/shortcuts { Listener }
+import ./carrying
 import ./commands
+import ./views/bolting_sheet { BoltingSheet }
 import ./views/branch_table { BranchTable }
 import ./views/light_panel { LightPanel }
 import ./views/comparison { Comparison }
@@ -11,12 +14,41 @@ import ./views/board { Board }
 import ./views/inspector { Inspector }
 import ./views/top_bar { TopBar }
 
+table Screen | label: Str {
+  bench      | "Bench"
+  bolting    | "Bolting plan"
+}
+
 view Page() {
+  var screen = Screen.bench
   var keys = Listener()
 
-  <div class="app dark" on.keydown={if @keys.press(event, commands.page_commands) is some(id) { commands.run(id) }}>
-    <TopBar/>
-    <Workbench/>
+  fn show(chosen: Screen) {
+    carrying.cancel()
+    @screen = chosen
+  }
+
+  <div
+    class="app dark"
+    on.keydown={if @keys.press(event, commands.page_commands) is some(id) { commands.run(id) }}
+  >
+    <TopBar>
+      <tabs.Tabs
+        id="screens"
+        aria-label="Screens"
+        items={Screen.all}
+        selected={@screen}
+        on.select={show(value)}
+      >
+        view label(tab) { {tab.label} }
+      </tabs.Tabs>
+    </TopBar>
+    <tabs.Panel id="screens">
+      match @screen {
+        :bench => <Workbench/>
+        :bolting => <BoltingSheet/>
+      }
+    </tabs.Panel>
     <ToastList/>
     <Tooltips/>
   </div>
@@ -26,7 +58,10 @@ view Workbench() {
   var keys = Listener()
 
   <main class="workbench">
-    <div class="table-area" on.keydown={if @keys.press(event, commands.part_commands) is some(id) { commands.run(id) }}>
+    <div
+      class="table-area"
+      on.keydown={if @keys.press(event, commands.part_commands) is some(id) { commands.run(id) }}
+    >
       <Inspector/>
       <Shelf/>
       <Board/>

@@ -8,10 +8,18 @@ pub view Help(on.close) {
     <h2 tabindex="-1" autofocus>"How it works"</h2>
     <div class="columns">
       <div class="stack wide">
-        <p>"Split the laser, bring two branches to a detector, and put the stage in one of them. Then say how much they should differ, slide the stage to the answer, and print the bolting plan."</p>
-        <p>"The holes are 25 mm apart, and lengths run from the hole under the laser's nose to the one under the detector. Each splitter is a 20 mm cube of N-BK7, whose glass is counted."</p>
-        <p>"A beam is clipped if any of it misses an optic's opening, and is traced no further. Mirrors and glass are 20 mm wide, splitters 18 mm and detectors 10 mm. A branch reaches the bounce limit after {max_bounces} optics or 8 splits."</p>
-        <p>"Real mounts are only placed to a fraction of a millimetre, so leave some travel to spare for the last adjustment at the bench."</p>
+        <p>
+          "Split the laser, bring two branches to a detector, and put the stage in one of them. Then say how much they should differ, slide the stage to the answer, and print the bolting plan."
+        </p>
+        <p>
+          "The holes are 25 mm apart, and lengths run from the hole under the laser's nose to the one under the detector. Each splitter is a 20 mm cube of N-BK7, whose glass is counted."
+        </p>
+        <p>
+          "A beam is clipped if any of it misses an optic's opening, and is traced no further. Mirrors and glass are 20 mm wide, splitters 18 mm and detectors 10 mm. A branch reaches the bounce limit after {max_bounces} optics or 8 splits."
+        </p>
+        <p>
+          "Real mounts are only placed to a fraction of a millimetre, so leave some travel to spare for the last adjustment at the bench."
+        </p>
       </div>
       <shortcuts.Sheet commands={part_commands + page_commands}/>
     </div>

@@ -10,7 +10,9 @@ import ./length_field { LengthField }
 pub view Inspector() {
   <section class="inspector" aria-label="Selected part">
     if carrying.cargo is some(:fresh(kind)) {
-      <p>"Click a hole to bolt the {kind.title().lower_ascii()} there, or use the arrow keys and Enter. R turns it."</p>
+      <p>
+        "Click a hole to bolt the {kind.title().lower_ascii()} there, or use the arrow keys and Enter. R turns it."
+      </p>
       <button class="small" on.click={carrying.cancel()}>"Cancel"</button>
     } else if selection.selected is some((name, part)) {
       <PartSettings key={name} name={name} part={part}/>

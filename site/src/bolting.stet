@@ -1,0 +1,94 @@
+// What the printed plan tells the person with the hex key.
+import fields { Fields }
+import ./beam { Branch }
+import ./bench { Bench }
+import ./grid { row_letter }
+import ./parts { Kind }
+import ./plan { Plan }
+import ./solver { solve }
+import ./units { mm }
+import ./wording { error_text, orientation_text }
+
+pub data Instruction { part: Text, over: Text, screws: Text, orientation: Text, setting: Text }
+
+pub Instruction is Fields
+
+// Parts are aligned one after another along the beam, so they're listed as the light meets them.
+// The laser is first, and any that no light reaches are last.
+pub fn instructions(plan: Plan) -> List<Instruction> {
+  lit = plan.branches().flat_map(parts_met)
+  var parts = plan.bench.parts.map((name, part) => (copy name, part))
+  parts.sort_by(((name, part)) => if part.kind == :laser {
+    -1
+  } else {
+    lit.find(name) else lit.size
+  })
+
+  parts.map(((name, part)) => Instruction {
+    part: "{part.kind.title()} {name}",
+    over: part.hole.label(),
+    screws: part.screws().sorted_by(it => (it.row, it.column)).map(it => it.label()).join(", "),
+    orientation: orientation_text(part),
+    setting: setting(part.kind),
+  })
+}
+
+fn parts_met(branch: Branch) -> List<Text> {
+  var names = branch.beam.route.map(visit => visit.part)
+  if branch.ending is :detected(name) | :clipped(name) | :blocked(name) { names.push(name) }
+  names
+}
+
+fn setting(kind: Kind) -> Text {
+  match kind {
+    :glass(block) => "{block.material.label}, {mm(block.thickness)} thick"
+    :iris(opening) => "Open to {mm(opening)}"
+    :splitter => "20 mm cube, 50:50"
+    :stage(stage) => "{stage.load.label}, at {mm(stage.position)} of {stage.travel.length / 1000}"
+    else => ""
+  }
+}
+
+pub fn screw_count(bench: Bench) -> Int { bench.parts.values().sum(part => part.screws().size) }
+
+// What someone should know before they build it. Branches that end alike share one warning.
+pub fn warnings(plan: Plan) -> List<Text> {
+  var found = List<Text>()
+  if target_warning(plan) is some(warning) { found.push(warning) }
+  for warning in plan.branches().filter_map(beam_warning) {
+    if not found.has(warning) { found.push(warning) }
+  }
+
+  found
+}
+
+fn target_warning(plan: Plan) -> Text? {
+  difference = plan.pair?.difference(plan.branches(), plan.light)
+    else return "The two paths don't both reach a detector."
+  error = difference - plan.target.picometres()
+  if is_solved(plan) or error.abs() < 500_000 { return none }
+  "As drawn, the difference is {error_text(error)}."
+}
+
+fn is_solved(plan: Plan) -> Bool {
+  :proposed(proposal) = solve(plan) else return false
+  proposal.verdict == :on_target and plan.bench.stage()?.stage.position == proposal.position
+}
+
+fn beam_warning(branch: Branch) -> Text? {
+  (heading, hole) = (branch.beam.heading, branch.beam.at.nearest_hole())
+  match branch.ending {
+    :escaped => {
+      line = if heading is :east | :west {
+        "row {row_letter(hole.row)}"
+      } else {
+        "column {hole.column + 1}"
+      }
+
+      "A beam leaves the {heading.name} edge at {line}. Block it before you switch on."
+    }
+    :clipped(name) => "A beam is clipped by {name}."
+    :bounce_limit(name) => "Light is still going round at {name}, where tracing stopped."
+    :detected(_) | :blocked(_) => none
+  }
+}

@@ -1,0 +1,56 @@
+import test_tabs { BrowserTab, css, open_tab }
+import ./steps { enter, open_example }
+
+with test_tabs
+
+fn cautions(tab: BrowserTab) -> List<Text> { tab.texts(css(".caution")) }
+
+test "the plan lists every mount's holes, in the order that the light meets them" {
+  tab = open_tab("/")
+  tab.resize(1200, 1600)
+  tab.click("Slide to 58.944 mm")
+  tab.click("Bolting plan")
+  expect tab.texts(css(".paper tbody tr:has(.to-tick) > *")).chunks(5).map(row => row.join("|"))
+    == [
+      "Laser LD1|O5|O2, O5|Faces east|",
+      "Iris IR1|O7|O7, P7|Open east to west|Open to 6.000 mm",
+      "Splitter BS1|O10|O10, O11|Coating runs SW to NE|20 mm cube, 50:50",
+      "Glass GL1|O16|O15, O17|Open east to west|Fused silica, 40.000 mm thick",
+      "Mirror MR4|O23|O23, O24|Faces northwest|",
+      "Splitter BS2|J23|J22, J23|Coating runs SW to NE|20 mm cube, 50:50",
+      "Dump BD1|H23|G23, H23|Faces south|",
+      "Detector PD1|J28|J28, J29|Faces west|",
+      "Mirror MR1|C10|C9, C10|Faces southeast|",
+      "Stage ST1|D22|C19, C25, E19, E25|Faces west|Mirror pair, at 58.944 mm of 100",
+      "Mirror MR2|E14|E13, E14|Faces southeast|",
+      "Mirror MR3|J14|J14, K14|Faces northeast|",
+    ]
+  expect tab.has_text(css(".paper hgroup"), "12 mounts and 26 M6 screws") and cautions(tab) == []
+  expect tab.texts(css(".figures dd")) == ["2500.000 ps", "749.480 mm, or 2499.998 ps", "58.944 mm"]
+}
+
+test "a plan that hasn't been solved says so" {
+  tab = open_tab("/")
+  tab.click("Bolting plan")
+  expect cautions(tab) == ["As drawn, the difference is 57.905 mm short of the target."]
+}
+
+test "a plan warns once of each beam that's loose" {
+  tab = open_example(:cavity)
+  tab.click("Bolting plan")
+  expect cautions(tab) == [
+    "The two paths don't both reach a detector.",
+    "A beam leaves the east edge at row J. Block it before you switch on.",
+    "Light is still going round at BS1, where tracing stopped.",
+  ]
+}
+
+test "a printout has the plan's title, and none of the page's controls" {
+  tab = open_tab("/")
+  tab.click("Bolting plan")
+  enter(tab, "Title", "时间仓干涉仪")
+  expect tab.is_visible("Print") and tab.is_visible("Undo")
+  tab.set_printing(true)
+  expect tab.is_visible("Bolting plan: 时间仓干涉仪")
+  expect not tab.is_visible("Print") and not tab.is_visible("Undo")
+}
