@@ -1,4 +1,4 @@
-import test_tabs { css, open_tab }
+import test_tabs { css, open_tab, wait }
 import ./steps { open_example, part_names, start_from }
 
 with test_tabs
@@ -35,4 +35,26 @@ test "one tab shows another's work, and can't undo it" {
   expect not first.is_disabled("Undo")
   _ = open_example(:blank)
   expect part_names(first) == "LD1" and first.is_disabled("Undo")
+}
+
+test "a pulse splits in two, and has gone once the long path's half arrives" {
+  tab = open_tab("/")
+  tab.set_frame_rate(10)
+  tab.click("Fire a pulse")
+  wait(1s)
+  expect tab.count(css(".pulse")) == 2
+  wait(1.5s)
+  expect tab.count(css(".pulse")) == 1
+  wait(2s)
+  expect tab.count(css(".pulse")) == 0
+}
+
+// The scale runs from 20 at the laser to 310 at the target, which is 739.794 + 749.481 mm.
+test "the arrivals are drawn to scale, and solving brings B to the target" {
+  tab = open_tab("/")
+  expect tab.attribute(css(".peak.side-a"), "transform") == "translate(164.1)"
+  expect tab.attribute(css(".peak.side-b"), "transform") == "translate(298.7)"
+  tab.click("Slide to 58.944 mm")
+  expect tab.attribute(css(".peak.side-b"), "transform") == "translate(310)"
+  expect tab.attribute(css(".wanted"), "transform") == "translate(310)"
 }

@@ -56,8 +56,24 @@ pub fn Beam.optical_length(self, light: Light) -> Int {
   @legs.sum(leg => leg.optical_length(light))
 }
 
-pub fn Leg.optical_length(self, light: Light) -> Int {
-  @length * (@glass.map(material => light.index_in(material)) else light.surrounding_index())
+// Where a pulse is once it has gone this optical length, or none if it has reached the end.
+pub fn Beam.place_after(self, picometres: Int, light: Light) -> Point? {
+  var left = picometres
+  for leg in @legs {
+    if left < leg.optical_length(light) {
+      return leg.from.moved(leg.heading, left / leg.index(light))
+    }
+
+    left -= leg.optical_length(light)
+  }
+
+  none
+}
+
+fn Leg.optical_length(self, light: Light) -> Int { @length * @index(light) }
+
+fn Leg.index(self, light: Light) -> Int {
+  @glass.map(material => light.index_in(material)) else light.surrounding_index()
 }
 
 pub type Ending =

@@ -114,3 +114,13 @@ test "on any bench, a beam is only ever inside a mount that its route lists" (st
     }
   }
 }
+
+test "a pulse falls behind in glass" {
+  block = Block { material: :silica, thickness: 20_000 }
+  bench = sketch([("A5", :laser, :east), ("A7", :glass(block), :west), ("A9", :detector, :west)])
+  beam = trace_bench(bench, 1500)[0].beam
+  light = Light { wavelength: :nm1550, timing: :phase, surroundings: :vacuum }
+  expect beam.place_after(40_000_000_000, light) == Point { x: 152_500, y: 12_500 }
+  expect beam.place_after(54_440_240_000, light) == Point { x: 162_500, y: 12_500 }
+  expect beam.place_after(beam.optical_length(light), light) is none
+}

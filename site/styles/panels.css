@@ -94,3 +94,15 @@
 
 .help { width: min(54rem, 100vw - 2rem); max-width: none }
 .help h2 { outline: none }
+
+.arrivals {
+  width: 100%;
+  border-radius: 0.5rem;
+  background: light-dark(#f1f3f5, #0b0e13);
+
+  .axis { stroke: #3a4556 }
+  .sweep { stroke: #fff }
+  .peak { fill: color-mix(in srgb, var(--side) 30%, transparent); stroke: var(--side) }
+  .wanted path { stroke: #9aa6b6; stroke-dasharray: 3 2 }
+  .wanted text { fill: #9aa6b6; font-size: 10px; text-anchor: middle }
+}

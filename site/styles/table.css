@@ -63,3 +63,5 @@
 .landing-area { fill: transparent; cursor: copy; touch-action: none }
 .refused { pointer-events: none }
 .refused > rect { fill: #ff475755; stroke: #ff4757 }
+
+.pulse { fill: #fff; stroke: #ffffff50; stroke-width: 6; filter: drop-shadow(0 0 6px #ff8a94) }

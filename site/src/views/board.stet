@@ -8,6 +8,7 @@ import ../parts { Part }
 import ../selection
 import ./branch_table
 import ./part_art { Optics, Outline, drawn }
+import ./pulse_art { Pulses }
 import ./table_art { BeamLine, TableArt, drawing_width, margin }
 
 pub view Board() {
@@ -24,6 +25,7 @@ pub view Board() {
           is some(branch) {
         <BeamLine beam={branch.beam} class="pointed-at"/>
       }
+      <Pulses/>
       for name, part in carrying.preview.bench.parts key name { <Handle name={name} part={part}/> }
       if carrying.refusal is not none and carrying.carried is some((_, part)) {
         <g class="refused"><Optics part={part}/><Outline patch={part.footprint()}/></g>

@@ -4,6 +4,8 @@ import ../editor
 import ../plan { Pair, Side, likely_pair }
 import ../units { delay_ps, optical_mm }
 import ../wording { ending_text, route_text }
+import ../pulse
+import ./pulse_art { Arrivals }
 
 pub view Comparison() {
   live suggested = likely_pair(editor.branches)
@@ -31,6 +33,10 @@ pub view Comparison() {
     if editor.difference is none and @suggested is some(pair) {
       <button on.click={editor.change(it => it.pair = pair)}>"Compare two that do"</button>
     }
+    <Arrivals/>
+    <button disabled={editor.branches.is_empty()} on.click={pulse.fire()}>
+      <Icon name={icons.zap}/>"Fire a pulse"
+    </button>
   </section>
 }
 
