@@ -13,6 +13,7 @@ import ./views/shelf { Shelf }
 import ./views/board { Board }
 import ./views/inspector { Inspector }
 import ./views/top_bar { TopBar }
+import ./editor
 
 table Screen | label: Str {
   bench      | "Bench"
@@ -43,6 +44,11 @@ view Page() {
         view label(tab) { {tab.label} }
       </tabs.Tabs>
     </TopBar>
+    if editor.is_unreadable {
+      <p class="alert warning">
+        "The plan that this browser kept couldn't be read, so this is an example."
+      </p>
+    }
     <tabs.Panel id="screens">
       match @screen {
         :bench => <Workbench/>

@@ -58,3 +58,27 @@ test "the arrivals are drawn to scale, and solving brings B to the target" {
   expect tab.attribute(css(".peak.side-b"), "transform") == "translate(310)"
   expect tab.attribute(css(".wanted"), "transform") == "translate(310)"
 }
+
+test "a plan that's saved as a file opens in another browser" {
+  tab = open_example(:michelson)
+  tab.click("Save")
+  other = open_tab("/", browser: "other")
+  other.add_file("bench.json", "application/json", tab.downloads()[0].body)
+  other.type(css("input[type=file]"), "bench.json")
+  expect part_names(other) == "LD1 BS1 MR1 GL1 ST1 PD1" and other.value("Target") == "300.000"
+}
+
+test "a file that isn't a plan leaves the bench alone" {
+  tab = open_example(:blank)
+  tab.add_file("notes.json", "application/json", `{"title": "Lunch"}`.bytes)
+  tab.type(css("input[type=file]"), "notes.json")
+  expect tab.is_visible("That file isn't a bench plan, or its parts don't fit the table.")
+  expect part_names(tab) == "LD1"
+}
+
+test "the page says so if what it kept can't be read" {
+  tab = open_tab("/")
+  tab.store(:local, "plan", "[]")
+  tab.reload()
+  expect tab.has_text(css(".alert"), "couldn't be read")
+}

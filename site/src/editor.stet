@@ -17,6 +17,7 @@ pub live plan = @slot.value
 pub live branches = @plan.branches()
 pub live difference = @plan.pair?.difference(@branches, @plan.light)
 pub live solution = solve(@plan)
+pub live is_unreadable = @slot.is_unreadable
 pub live can_undo = @history.can_undo()
 pub live can_redo = @history.can_redo()
 

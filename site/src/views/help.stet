@@ -3,6 +3,8 @@ import widgets/shortcuts
 import ../commands { page_commands, part_commands }
 import ../tracing { max_bounces }
 
+const all_commands = part_commands + page_commands
+
 pub view Help(on.close) {
   <Dialog class="help" aria-label="How it works" on.close={on.close()}>
     <h2 tabindex="-1" autofocus>"How it works"</h2>
@@ -21,7 +23,7 @@ pub view Help(on.close) {
           "Real mounts are only placed to a fraction of a millimetre, so leave some travel to spare for the last adjustment at the bench."
         </p>
       </div>
-      <shortcuts.Sheet commands={part_commands + page_commands}/>
+      <shortcuts.Sheet commands={all_commands}/>
     </div>
     <footer><button on.click={on.close()}>"Close"</button></footer>
   </Dialog>

@@ -1,5 +1,7 @@
 import icons { Icon }
+import uploads { FileButton }
 import widgets/menus
+import ../plan_files
 import ../editor
 import ../examples { Example }
 import ./help { Help }
@@ -20,6 +22,15 @@ pub view TopBar(children: view()) {
           <menus.MenuItem on.click={editor.open(example.plan())}>{example.title}</menus.MenuItem>
         }
       </menus.Menu>
+      <FileButton
+        class="ghost"
+        accept=".json"
+        multiple={false}
+        on.files={for file in value { plan_files.open(file) }}
+      >
+        "Open"
+      </FileButton>
+      <button class="ghost" on.click={plan_files.download()}>"Save"</button>
       <IconButton
         label="Undo"
         icon={icons.undo_2}
