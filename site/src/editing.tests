@@ -116,3 +116,23 @@ test "the arrows in a slider or a select don't move the selected part" {
   expect selection(tab) == "Glass GL1 at O16. Open east to west"
   expect tab.value("Stage reading") == "30.001" and tab.value("Material") == "sf11"
 }
+
+// The cube adds 20 mm × (1.524889 − 1.000274) to path B.
+test "the same two paths are compared after a splitter is put in one, and taken out" {
+  tab = open_tab("/")
+  add_part(tab, "splitter", "H10")
+  expect difference(tab).starts_with("702.069 mm")
+  tab.click("Remove")
+  expect difference(tab).starts_with("691.577 mm")
+}
+
+test "if the detector is moved to the other port, the page offers the paths that reach it" {
+  tab = open_tab("/")
+  drag(tab, "J28", "F23")
+  for _ in 0..3 { tab.click("Turn") }
+  tab.click("Dump BD1")
+  tab.click("Remove")
+  expect difference(tab) == ""
+  tab.click("Compare two that do")
+  expect tab.texts(css(".path span")) == ["714.788 mm", "1406.364 mm"]
+}

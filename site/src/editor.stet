@@ -22,11 +22,16 @@ pub live can_undo = @history.can_undo()
 pub live can_redo = @history.can_redo()
 
 // Makes a change as one step of Undo, and saves it. The first two branches to reach a detector
-// become the pair. After that only the person changes the pair, so no figure changes its meaning.
+// become the pair. After that the pair stays with those paths until the person picks others.
 pub fn change(make_change: fn(edit Plan), is_slide: Bool = false) {
   var changed = copy @slot.value
   make_change(edit changed)
-  if changed.pair is none { changed.pair = likely_pair(changed.branches()) }
+  if changed.pair is none {
+    changed.pair = likely_pair(changed.branches())
+  } else if changed.pair == @plan.pair {
+    changed.pair = changed.pair?.following(@branches, changed.branches())
+  }
+
   if changed == @slot.value { return }
   if not (is_slide and @is_sliding) { @history.record(@slot.value) }
   @is_sliding = is_slide

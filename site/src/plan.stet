@@ -45,6 +45,19 @@ pub fn detected_branch(branches: [Branch], forks: Str) -> Branch? {
   branches.first_where(branch => branch.beam.forks == forks and branch.is_detected())
 }
 
+// A splitter that's put into a path, or taken out of it, changes the path's forks but not its
+// line on the table. This finds the same two lines again.
+pub fn Pair.following(self, before: [Branch], after: [Branch]) -> Pair {
+  (a, b) = (forks_now(@a, before, after), forks_now(@b, before, after))
+  if a == b { self } else { Pair { a, b } }
+}
+
+fn forks_now(forks: Str, before: [Branch], after: [Branch]) -> Text {
+  line = detected_branch(before, forks)?.beam.corners() else return forks
+  same = after.first_where(branch => branch.beam.corners() == line) else return forks
+  same.beam.forks
+}
+
 // How much longer B is than A, in picometres. It's none unless both reach a detector.
 pub fn Pair.difference(self, branches: [Branch], light: Light) -> Int? {
   a = try detected_branch(branches, @a)
