@@ -82,7 +82,8 @@ pub fn nudge(heading: Heading) {
   if next.is_on_table() { move_over(next) }
 }
 
-pub fn turn() { @turns = (@turns + 1) % 8 }
+// Eight turns bring any part back to where it began.
+pub fn turn(steps: Int) { @turns = (@turns + steps).floor_mod(8) }
 
 pub fn has_lifted(name: Str) -> Bool { @cargo is some(:lifted(lifted, _)) and lifted == name }
 

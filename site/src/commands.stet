@@ -5,7 +5,7 @@ import ./editor
 import ./grid { Heading }
 import ./selection
 
-pub type Action = undo | redo | cancel | turn | swing_foot | remove | nudge(Heading)
+pub type Action = undo | redo | cancel | turn | turn_back | swing_foot | remove | nudge(Heading)
 
 pub const page_commands: List<Command<Action>> = [
   Command { id: :cancel, label: "Put back what's in hand", keys: "escape" },
@@ -16,6 +16,7 @@ pub const page_commands: List<Command<Action>> = [
 // These need the focus to be at the table, since the slider and the tabs use the arrows too.
 pub const part_commands: List<Command<Action>> = [
   Command { id: :turn, label: "Turn the part", keys: "r" },
+  Command { id: :turn_back, label: "Turn it back", keys: "shift+r" },
   Command { id: :swing_foot, label: "Swing its foot", keys: "f" },
   Command { id: :remove, label: "Remove it", keys: "delete" },
   Command { id: :remove, label: "Remove it", keys: "backspace" },
@@ -32,6 +33,7 @@ pub fn run(action: Action) {
     :redo => editor.redo()
     :cancel => selection.clear()
     :turn => selection.turn()
+    :turn_back => selection.turn_back()
     :swing_foot => selection.swing_foot()
     :remove => selection.remove()
     :nudge(heading) => selection.nudge(heading)
@@ -40,7 +42,8 @@ pub fn run(action: Action) {
 
 fn run_while_carrying(action: Action) {
   match action {
-    :turn => carrying.turn()
+    :turn => carrying.turn(1)
+    :turn_back => carrying.turn(-1)
     :nudge(heading) => carrying.nudge(heading)
     :undo | :cancel | :remove => carrying.cancel()
     :redo | :swing_foot => {}

@@ -129,7 +129,7 @@ test "the same two paths are compared after a splitter is put in one, and taken 
 test "if the detector is moved to the other port, the page offers the paths that reach it" {
   tab = open_tab("/")
   drag(tab, "J28", "F23")
-  for _ in 0..3 { tab.click("Turn") }
+  tab.click("Turn back")
   tab.click("Dump BD1")
   tab.click("Remove")
   expect difference(tab) == ""

@@ -123,6 +123,16 @@ pub fn Part.turned(self) -> Part {
   }
 }
 
+pub fn Part.turned_back(self) -> Part {
+  claim result.turned() == self
+
+  match @kind {
+    :mirror(true) => Part { ..self, kind: :mirror(false) }
+    :mirror(false) => Part { ..self, kind: :mirror(true), facing: @facing.left() }
+    else => Part { ..self, facing: @facing.left() }
+  }
+}
+
 // Leaves the load where it is on the table, or as near as the new travel allows.
 pub fn Stage.with_travel(self, travel: Travel) -> Stage {
   position = @position + (travel.length - @travel.length) / 2

@@ -24,6 +24,11 @@ pub fn turn() {
   put_first_that_fits(name, [part.turned(), part.turned().turned()])
 }
 
+pub fn turn_back() {
+  (name, part) = @selected else return
+  put_first_that_fits(name, [part.turned_back(), part.turned_back().turned_back()])
+}
+
 pub fn swing_foot() {
   (name, part) = @selected else return
   feet = [part.foot.right(), part.foot.opposite(), part.foot.left()]

@@ -42,6 +42,14 @@ view PartSettings(name: Str, part: Part) {
     else => {}
   }
   <div class="row end">
+    <button
+      class="small icon"
+      aria-label="Turn back"
+      data-tip="Turn back"
+      on.click={selection.turn_back()}
+    >
+      <Icon name={icons.rotate_ccw}/>
+    </button>
     <button class="small" on.click={selection.turn()}><Icon name={icons.rotate_cw}/>"Turn"</button>
     if part.kind.has_foot() {
       <button
