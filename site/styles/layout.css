@@ -1,5 +1,7 @@
 /* Where the page's main pieces go. */
-.app { max-width: 1900px; margin-inline: auto; padding: 0 1rem 2rem }
+
+/* On a wide screen, the table stops growing once it fills the window's height. */
+.app { max-width: max(90rem, 160vh + 9rem); margin-inline: auto; padding: 0 1rem 2rem }
 
 .top-bar {
   display: flex;

@@ -14,6 +14,9 @@
   p { margin: 0 }
 }
 
+/* The slider below mustn't jump when sliding it loses a path. */
+.difference, .no-difference { min-height: 2.6rem }
+
 .difference {
   display: flex;
   flex-wrap: wrap;
@@ -67,7 +70,8 @@
   strong { color: var(--tone) }
 }
 
-.branches { max-height: 32rem }
+.branches :is(td, th) { font-size: 0.8125rem }
+.branches :is(td, th):not(:first-child, :last-child) { padding-inline: 0.4rem }
 .side-button + .side-button { margin-inline-start: 0.25rem }
 .side-button[aria-pressed="true"] { background: var(--side); color: #10141a }
 
@@ -90,6 +94,15 @@
   select { width: auto }
   .length { width: 7rem }
   .row { --gap: 0.35rem }
+}
+
+@media (max-width: 1250px) {
+  .inspector { flex-wrap: wrap; align-content: center; gap: 0.3rem 0.75rem; height: 5.6rem }
+}
+
+@media (max-width: 600px) {
+  .inspector { height: 7.5rem; padding-inline: 0.6rem }
+  .inspector hgroup { display: flex; flex-direction: row; align-items: baseline; gap: 0.6rem; width: 100% }
 }
 
 .help { width: min(54rem, 100vw - 2rem); max-width: none }

@@ -55,12 +55,13 @@
 .escaped { fill: light-dark(#d92d3a, #ff6b78) }
 .limited { fill: light-dark(#7b3fd4, #c9a2ff) }
 
-/* Editing */
-.handle { fill: transparent; stroke-width: 1.2; outline: none; cursor: grab; touch-action: none }
+/* Editing. The margin keeps the zoom buttons off the last row of holes. */
+#board { margin-bottom: max(0px, 2.9rem - 3%); touch-action: none }
+.handle { fill: transparent; stroke-width: 1.2; outline: none; cursor: grab }
 .handle:hover { fill: #ffffff14 }
 .handle:focus-visible { stroke: #fff8 }
 .handle[aria-pressed="true"] { stroke: #fff; stroke-dasharray: 4 2.5 }
-.landing-area { fill: transparent; cursor: copy; touch-action: none }
+.landing-area { fill: transparent; cursor: copy }
 .refused { pointer-events: none }
 .refused > rect { fill: #ff475755; stroke: #ff4757 }
 

@@ -54,30 +54,33 @@ pub view BranchTable() {
     column("share", "Power"),
     column("length", "Length"),
     column("glass", "In glass"),
-    column("optical", "Optical length"),
+    column("optical", "Optical"),
     column("time", "Time"),
     column("compare", "Compare", has_data: false),
   ]
   live rows = editor.branches.map(branch => row_for(branch, editor.plan.light))
-  live table = data_table.table(@rows, row => "branch-{row.forks}", @columns, is_paged: false)
+  live table =
+    data_table.table(@rows, row => "branch-{row.forks}", @columns, default_sort: "-share")
 
-  <data_table.Table
-    table={@table}
-    label="Branches"
-    empty="There's no light yet. Put a laser on the table."
-    class="branches"
-    on.pointerleave={@pointed_at = none}
-  >
-    view row(index, row) {
-      <data_table.TableRow
-        table={@table}
-        index={index}
-        row={row}
-        cell={Cell}
-        on.pointerenter={@pointed_at = row.record.forks}
-      />
-    }
-  </data_table.Table>
+  <div class="branches">
+    <data_table.Table
+      table={@table}
+      label="Branches"
+      empty="There's no light yet. Put a laser on the table."
+      on.pointerleave={@pointed_at = none}
+    >
+      view row(index, row) {
+        <data_table.TableRow
+          table={@table}
+          index={index}
+          row={row}
+          cell={Cell}
+          on.pointerenter={@pointed_at = row.record.forks}
+        />
+      }
+    </data_table.Table>
+    if @table.page_count > 1 { <data_table.Footer table={@table}/> }
+  </div>
 }
 
 view Cell(row: BranchRow, field: Text) {

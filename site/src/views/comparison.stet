@@ -25,7 +25,9 @@ pub view Comparison() {
         <strong>{optical_mm(difference)}</strong><span>{delay_ps(difference)}</span>
       </p>
     } else {
-      <p class="muted">"Two paths have to reach a detector before they can be compared."</p>
+      <p class="no-difference muted">
+        "Two paths have to reach a detector before they can be compared."
+      </p>
     }
     if editor.plan.pair is some(pair) {
       for side in Side.all { <ComparedPath side={side} pair={pair}/> }

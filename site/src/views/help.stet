@@ -9,7 +9,7 @@ pub view Help(on.close) {
   <Dialog class="help" aria-label="How it works" on.close={on.close()}>
     <h2 tabindex="-1" autofocus>"How it works"</h2>
     <div class="columns">
-      <div class="stack wide">
+      <div class="stack">
         <p>
           "Split the laser, bring two branches to a detector, and put the stage in one of them. Then say how much they should differ, slide the stage to the answer, and print the bolting plan."
         </p>

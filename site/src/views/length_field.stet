@@ -18,7 +18,7 @@ pub view LengthField(label: Str, length: Int, least: Int, most: Int, on.enter: I
         value={Thousandths.units(length)}
         on.change={enter(value)}
       />
-      "mm"
+      <span>"mm"</span>
     </span>
   </label>
 }

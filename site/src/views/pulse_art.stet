@@ -16,6 +16,13 @@ pub view Pulses() {
 
 // When each path's pulse arrives, as an oscilloscope would show it, and when B's should.
 pub view Arrivals() {
+  <svg class="arrivals" viewBox="0 0 340 56" role="img" aria-label="When the two pulses arrive">
+    <path class="axis" d="M0 50H340"/>
+    <Peaks/>
+  </svg>
+}
+
+view Peaks() {
   pair = editor.plan.pair else return
   first = detected_branch(editor.branches, pair.a) else return
   difference = editor.difference else return
@@ -26,19 +33,16 @@ pub view Arrivals() {
   shows_target = 0 <= wanted <= 2 * max(a, b)
   span = max(max(a, b), if shows_target { wanted } else { 0 })
 
-  <svg class="arrivals" viewBox="0 0 340 56" role="img" aria-label="When the two pulses arrive">
-    <path class="axis" d="M0 50H340"/>
-    if shows_target {
-      <g class="wanted" transform="translate({across(wanted, span)})">
-        <path d="M0 15V54"/><text y="11">"target"</text>
-      </g>
-    }
-    <Peak side={:a} x={across(a, span)}/>
-    <Peak side={:b} x={across(b, span)}/>
-    if pulse.travelled is some(travelled) {
-      <path class="sweep" d="M{across(travelled, span)} 0V56"/>
-    }
-  </svg>
+  if shows_target {
+    <g class="wanted" transform="translate({across(wanted, span)})">
+      <path d="M0 15V54"/><text y="11">"target"</text>
+    </g>
+  }
+  <Peak side={:a} x={across(a, span)}/>
+  <Peak side={:b} x={across(b, span)}/>
+  if pulse.travelled is some(travelled) {
+    <path class="sweep" d="M{across(travelled, span)} 0V56"/>
+  }
 }
 
 fn across(length: Int, span: Int) -> F64 { (20.0 + 290.0 * F64(length) / F64(span)).round_to(1) }
