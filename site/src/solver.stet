@@ -2,7 +2,7 @@
 import ./beam { Branch, Visit }
 import ./bench { Bench }
 import ./grid { Heading, pitch }
-import ./parts { Part }
+import ./parts { Part, Stage }
 import ./plan { Pair, Plan, detected_branch }
 import ./tracing { trace_bench }
 import ./units { divide_to_nearest }
@@ -33,8 +33,7 @@ pub fn solve(plan: Plan) -> Solution {
   }
 
   stage = plan.bench.stage()?.stage else return :unsolvable(:no_stage)
-  before = plan.branches()
-  here = try_position(plan, before, stage.position) else return :unsolvable(:no_pair)
+  (before, here) = starting_point(plan, stage) else return :unsolvable(:no_pair)
   rate = measure_rate(plan, before, here)
   if rate == 0 { return :unsolvable(:no_effect) }
 
@@ -73,6 +72,22 @@ spec fn begins_alike(a: [Visit], b: [Visit], last: Int) -> Bool {
 }
 
 data Trial { position: Int, error: Int }
+
+// Gives the branches whose mirrors have to be kept, and a position that keeps them. The stage may
+// already have walked a beam off a mirror, so if it can, this also keeps those that are lit at
+// mid-travel, where every beam runs over the holes.
+fn starting_point(plan: Plan, stage: Stage) -> (List<Branch>, Trial)? {
+  claim if result is some((kept, here)) {
+    try_position(plan, kept, here.position) == here
+      and every branch in plan.branches() { kept.has(branch) }
+  }
+
+  middle = stage.travel.length / 2
+  both = plan.branches() + trace_bench(try plan.bench.slid_to(middle), plan.light.radius())
+  if try_position(plan, both, stage.position) is some(here) { return (both, here) }
+  if try_position(plan, both, middle) is some(here) { return (both, here) }
+  (plan.branches(), try try_position(plan, plan.branches(), stage.position))
+}
 
 // Traces the bench with its stage there. It's none if the stage can't or mustn't go there.
 fn try_position(plan: Plan, before: [Branch], position: Int) -> Trial? {

@@ -79,6 +79,17 @@ test "it keeps the beam on a mirror that neither path uses" {
   expect summary(plan) is some((:loses_beam, 32_500, _))
   plan.bench.put("MR3", Part { kind: :mirror(true), hole: hole("F25"), facing: :west })
   expect summary(plan) is some((:loses_beam, 30_571, _))
+
+  // It does so even if the stage has already been slid too far.
+  plan.bench = plan.bench.slid_to(each(32_000, 50_000)) else panic("it has a stage")
+  expect summary(plan) is some((:loses_beam, 30_571, _))
+}
+
+test "a bench can be laid out for the end of the travel, with another mirror lit at its middle" {
+  var plan = aimed(folded_arm(), 346)
+  plan.bench.put("MR3", Part(:mirror(false), hole("D19"), :south))
+  plan.bench = plan.bench.slid_to(50_000) else panic("it has a stage")
+  expect summary(plan) == (Verdict.on_target, 48_000, 0)
 }
 
 test "no position that keeps the beam is nearer the target" (

@@ -46,6 +46,8 @@ test "the proposal stops one micrometre before the beam is clipped" {
   enter(tab, "Stage reading", "28.501")
   expect tab.texts(css(".flag")) == ["clipped"] and difference(tab) == ""
   expect tab.texts(css(".path.side-b span")) == ["Clipped by PD1"]
+  tab.click("Slide to 28.500 mm")
+  expect tab.count(css(".flag")) == 0
 }
 
 test "a reading outside the travel is refused" {
