@@ -82,3 +82,22 @@ test "the page says so if what it kept can't be read" {
   tab.reload()
   expect tab.has_text(css(".alert"), "couldn't be read")
 }
+
+test "a file may name its parts as it likes" {
+  tab = open_example(:cavity)
+  tab.click("Save")
+  tab.add_file(
+    "bench.json",
+    "application/json",
+    tab.downloads()[0].body.replace("MR1", "反射镜 <1>"),
+  )
+  tab.type(css("input[type=file]"), "bench.json")
+  tab.click("Mirror 反射镜 <1>")
+  tab.click("Remove")
+  expect part_names(tab) == "LD1 BS1 MR2"
+}
+
+test "nothing that someone does at random breaks the page" {
+  set_time_limit(3m)
+  open_tab("/").run_random_steps(80)
+}

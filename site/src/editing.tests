@@ -1,4 +1,4 @@
-import test_tabs { BrowserTab, css, open_tab }
+import test_tabs { BrowserTab, css, open_tab, wait }
 import ./steps { add_part, drag, point_at_hole, difference, enter, open_example, part_names }
 
 with test_tabs
@@ -135,4 +135,23 @@ test "if the detector is moved to the other port, the page offers the paths that
   expect difference(tab) == ""
   tab.click("Compare two that do")
   expect tab.texts(css(".path span")) == ["714.788 mm", "1406.364 mm"]
+}
+
+test "a part lands under the pointer when the table is zoomed in" {
+  tab = open_tab("/")
+  tab.click("Zoom in")
+  wait(1s)
+  drag(tab, "J14", "H17")
+  expect selection(tab) == "Mirror MR3 at H17. Faces northeast"
+}
+
+test "a foot swings to the next hole, and a stage can't grow over a neighbor" {
+  tab = open_example(:michelson)
+  add_part(tab, "dump", "I27")
+  tab.click("Swing foot")
+  tab.click("Stage ST1")
+  tab.type("Travel", "100 mm of travel")
+  expect tab.is_visible("BD1 already has one of those holes.") and tab.value("Travel") == "medium"
+  tab.click("Bolting plan")
+  expect tab.is_visible("I27, J27")
 }

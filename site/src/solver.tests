@@ -133,3 +133,21 @@ expect advice(aimed(bare_michelson(), 551)) is none
 
 // A 45° mirror that was moved by a whole hole would miss the next mirror.
 expect advice(aimed(folded_arm(), 400)) is none
+
+test "it solves a bench with a hundred branches or more" {
+  var plan = Plan { ..aimed(folded_arm(), 900), pair: Pair { a: "RTTT", b: "TTTTTR" } }
+  for (label, kind, facing) in [
+    ("F18", parts.Kind.splitter, Heading.west),
+    ("F12", :splitter, :west),
+    ("J14", :splitter, :west),
+    ("F22", :mirror(false), :west),
+    ("F8", :mirror(false), :east),
+    ("H14", :mirror(false), :south),
+    ("M14", :mirror(false), :north),
+  ] {
+    plan.bench.put(plan.bench.unused_name(kind), Part(kind, hole(label), facing))
+  }
+
+  expect plan.branches().size >= 100
+  expect summary(plan) is some((:loses_beam, _, _))
+}
