@@ -54,3 +54,24 @@ test "a printout has the plan's title, and none of the page's controls" {
   expect tab.is_visible("Bolting plan: 时间仓干涉仪")
   expect not tab.is_visible("Print") and not tab.is_visible("Undo")
 }
+
+test "the plan follows each change at the bench" {
+  tab = open_tab("/")
+  enter(tab, "Stage reading", "60")
+  tab.click("Dump BD1")
+  tab.click("Remove")
+  tab.click("Bolting plan")
+  expect cautions(tab) == [
+    "As drawn, the difference is 2.112 mm over the target.",
+    "A beam leaves the north edge at column 23. Block it before you switch on.",
+  ]
+
+  tab.click("Bench")
+  tab.click("Splitter BS1")
+  tab.click("Turn")
+  tab.click("Iris IR1")
+  enter(tab, "Opening", "2")
+  tab.click("Bolting plan")
+  expect cautions(tab)[1] == "A beam is clipped by IR1."
+  expect tab.is_visible("Open to 2.000 mm") and tab.is_visible("Coating runs NW to SE")
+}
