@@ -32,13 +32,20 @@ pub fn change(make_change: fn(edit Plan), is_slide: Bool = false) {
     changed.pair = changed.pair?.following(@branches, changed.branches())
   }
 
+  save(changed, is_slide: is_slide)
+}
+
+fn save(changed: Plan, is_slide: Bool = false) {
   if changed == @slot.value { return }
   if not (is_slide and @is_sliding) { @history.record(@slot.value) }
   @is_sliding = is_slide
   @slot.set(changed)
 }
 
-pub fn open(opened: Plan) { change(it => it = opened) }
+// Its pair has nothing to do with the paths of the plan that it replaces.
+pub fn open(opened: Plan) {
+  save(Plan { ..opened, pair: opened.pair else likely_pair(opened.branches()) })
+}
 
 pub fn set_stage(position: Int, is_slide: Bool = false) {
   slid = @slot.value.bench.slid_to(position) else return

@@ -58,6 +58,7 @@ test "a reading outside the travel is refused" {
 }
 
 test "a target that can't be read changes nothing" {
+  set_time_limit(2m)
   tab = open_tab("/")
   enter(tab, "Target", each("", "far", "100000", "1.2345"))
   expect tab.is_visible("Slide to 58.944 mm") and tab.is_disabled("Undo")

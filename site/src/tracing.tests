@@ -124,3 +124,14 @@ test "a pulse falls behind in glass" {
   expect beam.place_after(54_440_240_000, light) == Point { x: 162_500, y: 12_500 }
   expect beam.place_after(beam.optical_length(light), light) is none
 }
+
+test "a beam that's off center leaves a splitter off center, and only mirrors count as mirrors" {
+  bench = sketch([
+    ("C5", :laser, :east),
+    ("C15", :stage(Stage { load: :right, position: 28_000 }), :west),
+    ("J15", :splitter, :north),
+  ])
+  turned = trace_bench(bench, 1500)[1].beam
+  expect turned.at == Point { x: table_width, y: 240_500 } and turned.length_in_glass() == 20_000
+  expect turned.route.map(visit => visit.is_mirror) == [true, false]
+}
