@@ -4,16 +4,16 @@ import widgets/toasts { ToastList }
 import widgets/tooltips { Tooltips }
 import ./carrying
 import ./commands
+import ./editor
+import ./views/board { Board }
 import ./views/bolting_sheet { BoltingSheet }
 import ./views/branch_table { BranchTable }
-import ./views/light_panel { LightPanel }
 import ./views/comparison { Comparison }
-import ./views/solver_panel { SolverPanel }
-import ./views/shelf { Shelf }
-import ./views/board { Board }
 import ./views/inspector { Inspector }
+import ./views/light_panel { LightPanel }
+import ./views/shelf { Shelf }
+import ./views/solver_panel { SolverPanel }
 import ./views/top_bar { TopBar }
-import ./editor
 
 table Screen | label: Str {
   bench      | "Bench"

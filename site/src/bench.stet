@@ -1,6 +1,6 @@
 // The parts that are bolted to the table, by name.
 import json { Json }
-import ./grid { Heading, Hole }
+import ./grid { Hole }
 import ./parts { Kind, Part, Stage }
 
 pub type Refusal = off_table | in_the_way(name: Text) | only_one(name: Text)

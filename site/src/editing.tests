@@ -1,5 +1,5 @@
 import test_tabs { BrowserTab, css, open_tab, wait }
-import ./steps { add_part, drag, point_at_hole, difference, enter, open_example, part_names }
+import ./steps { add_part, difference, drag, enter, open_example, part_names, point_at_hole }
 
 with test_tabs
 

@@ -2,9 +2,9 @@
 import icons { Icon }
 import ../editor
 import ../plan { Pair, Side, likely_pair }
+import ../pulse
 import ../units { delay_ps, optical_mm }
 import ../wording { ending_text, route_text }
-import ../pulse
 import ./pulse_art { Arrivals }
 
 pub view Comparison() {

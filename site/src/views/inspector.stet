@@ -1,9 +1,9 @@
 // The strip above the table, which has the selected part's settings.
 import icons { Icon }
 import ../carrying
-import ../selection
 import ../light { Material }
 import ../parts { Block, Load, Part, Stage, Travel }
+import ../selection
 import ../wording { orientation_text }
 import ./length_field { LengthField }
 

@@ -1,7 +1,7 @@
 // Parts as they look from above. The drawing's unit is a millimetre, and each shape is drawn at the
 // origin, facing east, and then put in its place.
 import ../grid { Heading, Patch, Point }
-import ../optics { Optic, Role, optics_of }
+import ../optics { Role, optics_of }
 import ../parts { Part, Stage }
 
 pub fn drawn(micrometres: Int) -> F64 { F64(micrometres) / 1000.0 }

@@ -1,9 +1,9 @@
 import icons { Icon }
 import uploads { FileButton }
 import widgets/menus
-import ../plan_files
 import ../editor
 import ../examples { Example }
+import ../plan_files
 import ./help { Help }
 
 pub view TopBar(children: view()) {
