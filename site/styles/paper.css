@@ -9,7 +9,6 @@
 }
 
 .paper {
-  --background: #fff;
   padding: clamp(1rem, 4vw, 2.5rem);
   border-radius: 0.25rem;
   background: #fff;
@@ -19,6 +18,7 @@
 
   > * { margin-block: 0 0.8rem }
   h2 { font-size: 1.4rem; overflow-wrap: anywhere }
+  tr { --row-background: #fff }
 }
 
 .figures {

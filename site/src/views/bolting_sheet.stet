@@ -70,7 +70,7 @@ view Drawing(plan: Plan) {
 view Checklist(plan: Plan) {
   live columns = [
     column("part", "Part", cell_class: "to-tick"),
-    column("over", "Stands over", width: 110),
+    column("over", "Center", width: 110),
     column("screws", "Screws in"),
     column("orientation", "Orientation", width: 180),
     column("setting", "Setting", width: 250, cell_class: "wrap"),
