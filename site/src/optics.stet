@@ -60,6 +60,19 @@ fn carried_by(name: Str, part: Part, stage: Stage) -> List<Optic> {
   }
 }
 
+// Whether the point is in or on what stands at the beam's height, or within `margin` of that.
+pub spec fn Optic.covers(self, point: Point, margin: Size) -> Bool {
+  (front, back) = match @role {
+    :laser => (12_000, 87_000)
+    :glass(block) if block.thickness > 24_000 =>
+      ((block.thickness + 1) / 2, (block.thickness + 1) / 2)
+    else => (12_000, 12_000)
+  }
+
+  -back - margin <= @center.distance_to(point, @facing) <= front + margin
+    and -12_000 - margin <= @center.distance_to(point, @facing.right()) <= 12_000 + margin
+}
+
 // From its middle to the side of its mount, in this direction.
 pub fn Optic.reach(self, heading: Heading) -> Int {
   if @role is :glass(block) and @is_in_line(heading) {
@@ -83,6 +96,16 @@ pub fn Optic.miss(self, ray: Ray) -> Int {
 
 // How far the beam goes before any of it reaches the mount.
 pub fn Optic.distance_along(self, ray: Ray) -> Int? {
+  // No part of the beam's width gets from outside the mount to inside it any sooner.
+  claim every aside in 1 - ray.radius..ray.radius {
+    every along: Size {
+      start = ray.from.moved(ray.heading.right(), aside)
+      if not @covers(start, 0) and @covers(start.moved(ray.heading, along), 0) {
+        result is some(gap) and gap <= along
+      }
+    }
+  }
+
   distance = ray.from.distance_to(@center, ray.heading) - @reach(ray.heading)
   if distance < 0 or @miss(ray) >= @reach(ray.heading.right()) + ray.radius { return none }
   distance

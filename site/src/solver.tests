@@ -4,6 +4,7 @@ import ./light { Light }
 import ./parts { Part, Stage }
 import ./plan { likely_pair }
 import ./sketch { hole, sketch }
+import ./solids { expect_solids_stop_beams }
 import ./units { Amount, Target }
 
 // In a vacuum, lengths can be worked out by counting holes.
@@ -133,6 +134,31 @@ expect advice(aimed(bare_michelson(), 551)) is none
 
 // A 45° mirror that was moved by a whole hole would miss the next mirror.
 expect advice(aimed(folded_arm(), 400)) is none
+
+// The stage's arm runs south, at the laser or past either end of it, and something else stands by.
+test "no proposal and no advice sends a beam through anything solid" (
+  stray: parts.Kind,
+  facing: Heading,
+  light: Light,
+  millimetres: u8,
+) {
+  for column in 5..=11 {
+    var bench = sketch([
+      ("J10", :laser, :east), ("J14", :splitter, :west), ("J20", :mirror(false), :west),
+      ("B14", :mirror(true), :south), ("B{column}", :mirror(true), :east),
+      ("P14", :detector, :north), ("F{column}", :stage(Stage {}), :north),
+    ])
+    bench.put("stray", Part(stray, hole("L5"), facing)) catch :only_one(_) {}
+    target = Target { amount: units.Thousandths.units(500_000 + Int(millimetres) * 2500) }
+    plan = Plan { bench, light, pair: Pair { a: "TR", b: "RT" }, target }
+    :proposed(proposal) = solve(plan) else continue
+    slid = bench.slid_to(proposal.position) else panic("a proposal is within the travel")
+    expect_solids_stop_beams(slid, light.radius())
+    if suggest_rebolting(plan, proposal) is some(moved) {
+      expect_solids_stop_beams(moved.bench, light.radius())
+    }
+  }
+}
 
 test "it solves a bench with a hundred branches or more" {
   var plan = Plan { ..aimed(folded_arm(), 900), pair: Pair { a: "RTTT", b: "TTTTTR" } }

@@ -30,7 +30,7 @@ spec fn ends_as_it_says(branch: Branch, optics: [Optic], radius: Size) -> Bool {
       optic.part == name and optic.role is :detector and is_within(at, optic.center, 5000 - radius)
     }
     :clipped(name) | :blocked(name) => any optic in optics {
-      optic.part == name and touches(optic, at, radius)
+      optic.part == name and optic.covers(at, radius)
     }
     :escaped => at.x == 0 or at.x == table_width or at.y == 0 or at.y == table_depth
     :bounce_limit(_) => branch.beam.route.size >= max_bounces or branch.beam.share < 2
@@ -39,11 +39,6 @@ spec fn ends_as_it_says(branch: Branch, optics: [Optic], radius: Size) -> Bool {
 
 spec fn is_within(a: Point, b: Point, distance: Int) -> Bool {
   -distance <= a.x - b.x <= distance and -distance <= a.y - b.y <= distance
-}
-
-spec fn touches(optic: Optic, at: Point, radius: Size) -> Bool {
-  (across, down) = (optic.reach(:east) + radius, optic.reach(:south) + radius)
-  -across <= at.x - optic.center.x <= across and -down <= at.y - optic.center.y <= down
 }
 
 spec fn total_share(branches: [Branch]) -> Int { branches.sum(branch => branch.beam.share) }

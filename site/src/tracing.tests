@@ -1,7 +1,8 @@
-import ./growing { Growth, grow }
+import ./growing { Growth, Piece, grow }
 import ./light { Light }
 import ./parts { Stage }
 import ./sketch { sketch }
+import ./solids { expect_solids_stop_beams }
 
 fn endings(bench: Bench) -> List<(Text, Ending, Int)> {
   trace_bench(bench, 1500).map(it => (it.beam.forks, it.ending, it.beam.length()))
@@ -93,6 +94,37 @@ test "on any bench, a branch is one unbroken line on the table" (steps: List<Gro
     }
 
     expect at == branch.beam.at
+  }
+}
+
+test "on any bench, a beam is only ever inside a mount by its opening" (
+  steps: List<Growth>,
+  light: Light,
+) {
+  expect_solids_stop_beams(grow(steps), light.radius())
+}
+
+// Three mirrors bring the beam round to cross the laser's line, anywhere from its nose to just
+// behind it, where a splitter fits and sends half at its back. The last mirror may be on a stage,
+// which shifts the beam off the holes.
+test "so is one that's folded back round the laser" (
+  facing: Heading,
+  turns_left: Bool,
+  stage: Stage,
+  steps: [Growth; 3],
+  light: Light,
+) {
+  sliding = Piece.stage(Stage { ..stage, load: if turns_left { :left } else { :right } })
+  for last in [Piece.fold, sliding] {
+    for back in 1..=5 {
+      var bench = sketch([("I12", :laser, facing)])
+      for (piece, gap) in [(Piece.fold, 1), (Piece.fold, 3), (last, back), (Piece.splitter, 3)] {
+        growing.add(edit bench, Growth { piece, branch: 0, gap, turns_left })
+      }
+
+      for step in steps { growing.add(edit bench, step) }
+      expect_solids_stop_beams(bench, light.radius())
+    }
   }
 }
 
