@@ -30,6 +30,12 @@ The brief left these open.
 - Beams run parallel to the rows and columns, as they're usually laid out on a real bench, so mirrors
   turn in steps of 45°. Every length is then a whole number of micrometres, and tracing rounds nothing.
 - A beam has one diameter all the way. If any of it misses an optic's opening, it's clipped and ends.
+- **These stand in a beam's way:** the whole laser, each optic's mount, which is 24 mm square, and a
+  glass block, which is 24 mm wide and may be longer than its mount. The mirrors on a stage have such
+  mounts too. The laser is 24 × 99 mm, from 12 mm ahead of its nose hole to 12 mm behind its rear screw
+  hole. If any of a beam's width meets one of them, other than at an opening, the branch ends at that
+  face. A beam whose edge only just touches goes past. Lengths run from the laser's nose hole.
+- **These are below the beam, and stop nothing:** feet, screws, and the bases of glass blocks and stages.
 - A splitter is a 50:50 cube of N-BK7, 20 mm on a side, and its glass is counted. A stage's reading
   goes in steps of 1 µm.
 - Indexes come from Sellmeier's formula for glass, and Ciddor's for dry air at 20 °C and sea level, to
@@ -44,9 +50,19 @@ The brief left these open.
 
 - Proved: tracing comes to an end. Each branch's last point is on the detector, mount or edge line
   that it names, or else the branch really has reached the limit. The branches' shares of the light add
-  up to the whole, so none is dropped. The search for the next mount picks the nearest one in the way.
-- Only tested: which mounts are in a beam's way, the directions of reflection, that a branch is one
-  unbroken line on the table, and the marks that the page draws.
+  up to the whole, so none is dropped.
+- Only tested: the directions of reflection, that a branch is one unbroken line on the table, and the
+  marks that the page draws.
+
+**No beam passes through anything solid at its height, other than by an optic's opening, and no
+proposal or advice from the solver relies on one** (optics.stet).
+
+- Proved: if any of a beam's width is heading into a mount or the laser's body, from any side, that's
+  found to be in its way, and no further off than its face. The search for the next mount picks the
+  nearest one in the way.
+- Only tested: that a whole trace keeps the rule, that the solver's proposals and advice do, and that
+  a beam isn't stopped short of a face or by one that it only touches. Generated benches are held
+  against a separate model of the solids, in solids.tests.
 
 **No two mounts use the same screw hole** (bench.stet).
 

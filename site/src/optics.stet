@@ -69,12 +69,24 @@ pub spec fn Optic.covers(self, point: Point, margin: Size) -> Bool {
     else => (12_000, 12_000)
   }
 
-  -back - margin <= @center.distance_to(point, @facing) <= front + margin
-    and -12_000 - margin <= @center.distance_to(point, @facing.right()) <= 12_000 + margin
+  -back - margin <= offset(@center, point, @facing) <= front + margin
+    and -12_000 - margin <= offset(@center, point, @facing.right()) <= 12_000 + margin
 }
 
-// From its middle to the side of its mount, in this direction.
+// Point.distance_to would overflow in a claim about every point, which would then say nothing.
+spec fn offset(from: Point, to: Point, heading: Heading) -> Int {
+  match heading {
+    :east => to.x - from.x
+    :south => to.y - from.y
+    :west => from.x - to.x
+    :north => from.y - to.y
+  }
+}
+
+// From its center to the side of its mount, in this direction. A laser's center is over its nose
+// hole, and its body goes back past its rear screw, three holes behind.
 pub fn Optic.reach(self, heading: Heading) -> Int {
+  if @role is :laser and heading == @facing.opposite() { return 3 * pitch + mount_half_width }
   if @role is :glass(block) and @is_in_line(heading) {
     return max(mount_half_width, (block.thickness + 1) / 2)
   }
@@ -89,6 +101,15 @@ fn Optic.is_in_line(self, heading: Heading) -> Bool {
 // A beam's middle, where it's going, and half of its width.
 pub data Ray { from: Point, heading: Heading, radius: Size }
 
+// Whether some of the beam's light sets out from `start`, and is headed for `later`.
+spec fn Ray.runs_between(self, start: Point, later: Point) -> Bool {
+  across = @heading.right()
+  offset(@from, start, @heading) == 0
+    and -@radius < offset(@from, start, across) < @radius
+    and offset(start, later, across) == 0
+    and offset(start, later, @heading) >= 0
+}
+
 // How far the middle of the beam passes from the middle of the optic.
 pub fn Optic.miss(self, ray: Ray) -> Int {
   @center.distance_to(ray.from, ray.heading.right()).abs()
@@ -97,18 +118,23 @@ pub fn Optic.miss(self, ray: Ray) -> Int {
 // How far the beam goes before any of it reaches the mount.
 pub fn Optic.distance_along(self, ray: Ray) -> Int? {
   // No part of the beam's width gets from outside the mount to inside it any sooner.
-  claim every aside in 1 - ray.radius..ray.radius {
-    every along: Size {
-      start = ray.from.moved(ray.heading.right(), aside)
-      if not @covers(start, 0) and @covers(start.moved(ray.heading, along), 0) {
-        result is some(gap) and gap <= along
+  claim every start: Point {
+    every later: Point {
+      if ray.runs_between(start, later) and not @covers(start, 0) and @covers(later, 0) {
+        result is some(gap) and gap <= offset(start, later, ray.heading)
       }
     }
   }
 
-  distance = ray.from.distance_to(@center, ray.heading) - @reach(ray.heading)
-  if distance < 0 or @miss(ray) >= @reach(ray.heading.right()) + ray.radius { return none }
+  distance = ray.from.distance_to(@center, ray.heading) - @reach(ray.heading.opposite())
+  goes_past = @is_passed_on(ray.heading.left(), ray) or @is_passed_on(ray.heading.right(), ray)
+  if distance < 0 or goes_past { return none }
   distance
+}
+
+// Whether all of the beam is beyond this side of the mount. Its edge may just touch.
+fn Optic.is_passed_on(self, side: Heading, ray: Ray) -> Bool {
+  @center.distance_to(ray.from, side) >= @reach(side) + ray.radius
 }
 
 // Half the width of the clear opening, as a beam sees it. A 20 mm mirror looks narrower at 45°.

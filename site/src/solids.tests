@@ -55,8 +55,9 @@ fn solids_of(part: Part) -> List<Solid> {
         :flat => [mount(carriage, [front], 20_000)]
         :left => [angled_mirror(carriage, front, front.right())]
         :right => [angled_mirror(carriage, front, front.left())]
-        :pair => [front.left(), front.right()]
-          .map(side => angled_mirror(carriage.moved(side, 25_000), front, side.opposite()))
+        :pair => [front.left(), front.right()].map(
+          side => angled_mirror(carriage.moved(side, 25_000), front, side.opposite())
+        )
       }
     }
   }
@@ -65,8 +66,9 @@ fn solids_of(part: Part) -> List<Solid> {
 // Whether all of the leg's width is in the opening, and it keeps to the sides that have one.
 fn Solid.admits(self, leg: Leg, radius: Size) -> Bool {
   off_center = @center.distance_to(leg.from, leg.heading.right()).abs()
-  crosses_closed_side = [(leg.from, leg.heading.opposite()), (leg.to(), leg.heading)]
-    .any(((end, side)) => not @surrounds(end) and not @open_sides.has(side))
+  crosses_closed_side = [(leg.from, leg.heading.opposite()), (leg.to(), leg.heading)].any(
+    ((end, side)) => not @surrounds(end) and not @open_sides.has(side)
+  )
   2 * (off_center + radius) <= @opening and not crosses_closed_side
 }
 

@@ -30,7 +30,7 @@ pub view Base(part: Part) {
     facing={if part.kind.has_foot() { part.foot } else { part.facing }}
   >
     match part.kind {
-      :laser => <rect class="base" x="-86" y="-12" width="98" height="24" rx="3"/>
+      :laser => <rect class="mount" x="-87" y="-12" width="99" height="24" rx="3"/>
       :glass(_) => <rect class="base" x="-34" y="-9" width="68" height="18" rx="4"/>
       :stage(stage) => <Slide stage={stage}/>
       else => <rect class="base" x="-8" y="-7.5" width="41" height="15" rx="7.5"/>
