@@ -31,3 +31,19 @@ test "a finger adds a part and then drags it" {
   tab.finger_up()
   expect tab.is_visible("Dump BD2 at H10") and part_names(tab).ends_with("BD1 BD2")
 }
+
+// On a card, the data table's styles draw a cell's data-label in the space to the left of its
+// figure. A test can't see that text, so it checks that the space is there.
+const room_for_a_name = 70.0
+
+test "each of a branch's figures has its name beside it" {
+  tab = open_on_phone()
+  for (name, figure) in [
+    ("Power", "1/4"), ("Length", "700.000 mm"), ("In glass", "80.000 mm"),
+    ("Optical", "739.794 mm"), ("Time", "2467.688 ps"),
+  ] {
+    cell = ".branches tr:has(.side-a[aria-pressed=true]) > [data-label='{name}']"
+    expect tab.texts(css(cell)) == [figure]
+    expect tab.bounding_box(css("{cell} span")).x - tab.bounding_box(css(cell)).x >= room_for_a_name
+  }
+}

@@ -87,11 +87,11 @@ view Cell(row: BranchRow, field: Text) {
   match field {
     "route" => "{row.route}"
     "ending" => <span class="status {row.tone.name}">{row.ending}</span>
-    "share" => "{share_text(row.share)}"
-    "length" => "{mm(row.length)}"
-    "glass" => "{mm(row.glass)}"
-    "optical" => "{optical_mm(row.optical)}"
-    "time" => "{delay_ps(row.time)}"
+    "share" => <span>{share_text(row.share)}</span>
+    "length" => <span>{mm(row.length)}</span>
+    "glass" => <span>{mm(row.glass)}</span>
+    "optical" => <span>{optical_mm(row.optical)}</span>
+    "time" => <span>{delay_ps(row.time)}</span>
     else => if row.tone == :success { <SideButtons row={row}/> }
   }
 }
