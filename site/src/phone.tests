@@ -47,3 +47,19 @@ test "each of a branch's figures has its name beside it" {
     expect tab.bounding_box(css("{cell} span")).x - tab.bounding_box(css(cell)).x >= room_for_a_name
   }
 }
+
+// The rows become cards at 768 pixels.
+test "at any width, every figure in the list is under its name or beside it" {
+  set_time_limit(2m)
+  tab = open_on_phone()
+  for width in [320, 390, 600, 768, 769, 1001, 1600] {
+    tab.resize(width, 800)
+    for name in ["End", "Power", "Length", "In glass", "Optical", "Time"] {
+      if tab.is_visible(css(".branches thead th", text: name)) { continue }
+      cells = tab.bounding_boxes(css(".branches [data-label='{name}']"))
+      figures = tab.bounding_boxes(css(".branches [data-label='{name}'] span"))
+      expect cells.size == 4 and figures.size == 4
+      for i, cell in cells { expect figures[i].x - cell.x >= room_for_a_name }
+    }
+  }
+}
