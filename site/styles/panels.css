@@ -71,7 +71,12 @@
 }
 
 .branches :is(td, th) { font-size: 0.8125rem }
-.branches :is(td, th):not(:first-child, :last-child) { padding-inline: 0.4rem }
+
+/* On a narrower screen the rows are cards, and a cell's padding is where its name goes. */
+@media print, (width > 48rem) {
+  .branches :is(td, th):not(:first-child, :last-child) { padding-inline: 0.4rem }
+}
+
 .side-button + .side-button { margin-inline-start: 0.25rem }
 .side-button[aria-pressed="true"] { background: var(--side); color: #10141a }
 
