@@ -1,5 +1,6 @@
 import test_tabs { BrowserTab, css, open_tab }
 import ./steps { enter }
+import ./units { Thousandths }
 
 with test_tabs
 
@@ -16,4 +17,57 @@ test "a refused target says what's allowed, and stays as it was" {
   expect messages(tab)
     == ["Target has to be a number from −99999 to 99999, with three decimal places at most."]
   expect tab.value("Target") == "2500.000" and tab.value("Unit") == "ps" and tab.is_disabled("Undo")
+}
+
+// Every field that takes a number, with a part to select that shows it.
+table Field | label: Str      | part: Str   | least: Thousandths | most: Thousandths | range: Str {
+  target    | "Target"        | "Laser LD1" | -99_999            | 99_999            | "−99999 to 99999"
+  reading   | "Stage reading" | "Laser LD1" | 0                  | 100               | "0.000 to 100.000 mm"
+  diameter  | "Beam diameter" | "Laser LD1" | 0.1                | 20                | "0.100 to 20.000 mm"
+  opening   | "Opening"       | "Iris IR1"  | 0.1                | 20                | "0.100 to 20.000 mm"
+  thickness | "Thickness"     | "Glass GL1" | 0.1                | 60                | "0.100 to 60.000 mm"
+}
+
+// Enters text that has to be refused, and gives the one message that's shown.
+fn refusal(tab: BrowserTab, field: Field, text: Str) -> Text {
+  before = tab.value(field.label)
+  enter(tab, field.label, text)
+  shown = messages(tab)
+  expect shown.size == 1 and shown[0].starts_with("{field.label} has to be")
+  expect tab.value(field.label) == before and tab.is_disabled("Undo")
+  tab.click("Dismiss")
+  shown[0]
+}
+
+test "whatever a number's field refuses, it says what's allowed" {
+  set_time_limit(5m)
+  field = each(Field.all)
+  tab = open_tab("/")
+  tab.click(field.part)
+  for outside in [field.least - 0.001, field.most + 0.001] {
+    expect refusal(tab, field, "{outside}").contains("from {field.range}")
+  }
+
+  for text in ["", "abc", "1.2345", "2 mm", "9".repeat(30)] {
+    expect refusal(tab, field, text)
+      .ends_with("a number from {field.range}, with three decimal places at most.")
+  }
+
+  for limit in [field.least, field.most] {
+    enter(tab, field.label, "{limit}")
+    expect messages(tab) == [] and tab.value(field.label) == "{limit}"
+  }
+
+  tab.click("Undo")
+  expect tab.value(field.label) == "{field.least}"
+}
+
+test "a target may be written as people write numbers" {
+  set_time_limit(2m)
+  tab = open_tab("/")
+  for (text, amount) in [("−5", "-5.000"), ("１２．５", "12.500"), (" 1,000.5 ", "1000.500")] {
+    enter(tab, "Target", text)
+    tab.reload()
+    expect tab.value("Target") == amount
+  }
 }
