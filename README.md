@@ -20,6 +20,9 @@ are experimental, and has only been tried in Chromium.
    If that's out of travel, the page looks for other holes to bolt the stage to.
 5. Print the **Bolting plan**. It warns of a target that isn't met, and of beams that escape.
 
+A target is a number from −99999 to 99999. It and each length take three decimal places at most. If an
+entry is refused, a warning says what's allowed, and the value stays as it was.
+
 The plan is kept in the browser, and **Save** and **Open** pass it round as a file. Help lists the keys.
 
 ## What it models

@@ -1,5 +1,5 @@
 import test_tabs { BrowserTab, css, open_tab }
-import ./steps { enter }
+import ./steps { drag, enter }
 import ./units { Thousandths }
 
 with test_tabs
@@ -70,4 +70,22 @@ test "a target may be written as people write numbers" {
     tab.reload()
     expect tab.value("Target") == amount
   }
+}
+
+test "a press on another part takes or refuses what was typed, once" {
+  set_time_limit(2m)
+  tab = open_tab("/")
+  for text in ["7", "abc"] {
+    tab.click("Iris IR1")
+    tab.type("Opening", text)
+    drag(tab, "O16", "O16")
+    expect tab.value("Thickness") == "40.000"
+  }
+
+  expect messages(tab)
+    == ["Opening has to be a number from 0.100 to 20.000 mm, with three decimal places at most."]
+  tab.click("Iris IR1")
+  expect tab.value("Opening") == "7.000"
+  tab.click("Undo")
+  expect tab.value("Opening") == "6.000" and tab.is_disabled("Undo")
 }

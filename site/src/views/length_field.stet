@@ -1,23 +1,25 @@
 import widgets/toasts
 import ../units { Thousandths }
+import ./decimal_input { DecimalInput }
 
 // A length that's typed in millimetres. All three numbers, and the one it sends, are micrometres.
 pub view LengthField(label: Str, length: Int, least: Int, most: Int, on.enter: Int) {
-  fn enter(typed: Thousandths) {
-    if least <= typed.units <= most { return on.enter(typed.units) }
-    range = "{Thousandths.units(least)} to {Thousandths.units(most)} mm"
-    toasts.show("{label} has to be from {range}.", kind: :warning)
+  fn enter(typed: Thousandths?) {
+    if typed is some(number) and least <= number.units <= most { return on.enter(number.units) }
+    range = "from {Thousandths.units(least)} to {Thousandths.units(most)} mm"
+    allowed = if typed is none {
+      "a number {range}, with three decimal places at most"
+    } else {
+      range
+    }
+
+    toasts.show("{label} has to be {allowed}.", kind: :warning)
   }
 
   <label>
     {label}
     <span class="input length">
-      <input
-        aria-label={label}
-        inputmode="decimal"
-        value={Thousandths.units(length)}
-        on.change={enter(value)}
-      />
+      <DecimalInput label={label} number={Thousandths.units(length)} on.enter={enter(value)}/>
       <span>"mm"</span>
     </span>
   </label>

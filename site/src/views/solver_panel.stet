@@ -1,9 +1,11 @@
 // The target, the stage's controls, and what the solver proposes.
+import widgets/toasts
 import ../bench { MountedStage }
 import ../editor
 import ../solver { Obstacle, Proposal, suggest_rebolting }
-import ../units { Unit, mm }
+import ../units { Amount, Thousandths, Unit, mm }
 import ../wording { error_text }
+import ./decimal_input { DecimalInput }
 import ./length_field { LengthField }
 
 pub view SolverPanel() {
@@ -21,17 +23,23 @@ pub view SolverPanel() {
 }
 
 view TargetField() {
+  fn enter(typed: Thousandths?) {
+    if typed is some(number) and Amount.of(number) is some(amount) {
+      return editor.change(it => it.target.amount = amount)
+    }
+
+    toasts.show(
+      "Target has to be a number from −99999 to 99999, with three decimal places at most.",
+      kind: :warning,
+    )
+  }
+
   target = editor.plan.target
 
   <label>
     "Target for B − A"
     <span class="input">
-      <input
-        aria-label="Target"
-        inputmode="decimal"
-        value={target.amount}
-        on.change={editor.change(it => it.target.amount = value)}
-      />
+      <DecimalInput label="Target" number={target.amount} on.enter={enter(value)}/>
       <select
         aria-label="Unit"
         value={target.unit}
