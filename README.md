@@ -63,9 +63,10 @@ proposal or advice from the solver relies on one** (optics.stet).
 - Proved: if any of a beam's width is heading into a mount or the laser's body, from any side, that's
   found to be in its way, and no further off than its face. The search for the next mount picks the
   nearest one in the way.
-- Only tested: that a whole trace keeps the rule, that the solver's proposals and advice do, and that
-  a beam isn't stopped short of a face or by one that it only touches. Generated benches are held
-  against a separate model of the solids, in solids.tests.
+- Only tested: where each part's mounts stand and which of their sides are open, that a whole trace
+  keeps the rule, that the solver's proposals and advice do, and that a beam isn't stopped short of a
+  face or by one that it only touches. Generated benches are held against a separate model of the
+  solids, in solids.tests.
 
 **No two mounts use the same screw hole** (bench.stet).
 

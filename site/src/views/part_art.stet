@@ -23,7 +23,7 @@ pub view Outline(patch: Patch, ...rect) {
   />
 }
 
-// All of a part that's below the beam.
+// All of a part that's drawn under the beam: its base, and the outline of each mount.
 pub view Base(part: Part) {
   <At
     point={part.hole.center()}
