@@ -22,3 +22,61 @@ test "glass slows waves more than air does, and pulses more still" (light: Light
   pulses = Light { ..light, timing: :group }
   expect vacuum_index <= light.surrounding_index() < waves.index_in(glass) < pulses.index_in(glass)
 }
+
+// Phase indexes at the F, d, r, s and t lines and in the infrared, as Schott and Malitson list
+// them. They were written from memory, and not worked out from the Sellmeier terms.
+const listed_lines = [0.48613, 0.58756, 0.70652, 0.85211, 1.01398, 2.3254]
+
+table listed_indexes(material: Material) -> List<F64> {
+  :bk7      => [1.52238, 1.5168, 1.51289, 1.5098, 1.50731, 1.48921]
+  :silica   => [1.46313, 1.45846, 1.45515, 1.45247, 1.45024, 1.43293]
+  :sf11     => [1.80651, 1.78472, 1.77119, 1.76182, 1.75542, 1.72937]
+  :fluorite => [1.43701, 1.43385, 1.43167, 1.43002, 1.42879, 1.42212]
+}
+
+// Schott's older formula has the six powers of λ from λ⁴ to λ⁻⁶. This is the one such curve that
+// goes through all the listed indexes.
+fn interpolated_index(material: Material, micrometres: F64) -> F64 {
+  x = 1.0 / (micrometres * micrometres)
+  knots = listed_lines.map(line => 1.0 / (line * line))
+  var sum = 0.0
+  for i, knot in knots {
+    var term = listed_indexes(material)[i] * (knot * knot) / (x * x)
+    for j, other in knots {
+      if j != i { term *= (x - other) / (knot - other) }
+    }
+
+    sum += term
+  }
+
+  sum
+}
+
+// The tables have five places, and a slope that's taken from them is good to about four.
+test "at each wavelength, a glass's indexes are those that its catalogue's lines give" {
+  (material, wavelength) = (each(Material.all), each(Wavelength.all))
+  at = F64(wavelength.nanometres) / 1000.0
+  phase = interpolated_index(material, at)
+  rise = interpolated_index(material, at + 0.001) - interpolated_index(material, at - 0.001)
+  group = phase - at * rise / 0.002
+  expect F64(Light { wavelength, timing: :phase }.index_in(material)).is_near(phase * 1e6, 50.0)
+  expect F64(Light { wavelength, timing: :group }.index_in(material)).is_near(group * 1e6, 150.0)
+}
+
+// These were worked out apart from the page, with each formula's exact derivative. The columns are
+// air, N-BK7, silica, N-SF11 and calcium fluoride.
+table group_indexes(wavelength: Wavelength) -> List<Int> {
+  :nm532  => [1_000_285, 1_548_936, 1_485_342, 1_909_663, 1_452_160]
+  :nm633  => [1_000_280, 1_536_742, 1_475_378, 1_854_193, 1_445_010]
+  :nm780  => [1_000_276, 1_527_475, 1_467_814, 1_814_954, 1_439_410]
+  :nm810  => [1_000_275, 1_526_265, 1_466_833, 1_809_874, 1_438_656]
+  :nm850  => [1_000_274, 1_524_889, 1_465_724, 1_804_059, 1_437_787]
+  :nm1064 => [1_000_272, 1_520_645, 1_462_398, 1_784_748, 1_434_903]
+  :nm1550 => [1_000_270, 1_520_072, 1_462_596, 1_771_240, 1_433_264]
+}
+
+test "every group index is right to six places" {
+  light = Light { wavelength: each(Wavelength.all) }
+  expect [light.surrounding_index()] + Material.all.map(material => light.index_in(material))
+    == group_indexes(light.wavelength)
+}
