@@ -6,7 +6,7 @@ import ./grid { Heading, Point }
 import ./parts { Part }
 import ./tracing { trace_bench }
 
-data Area { west: Int, north: Int, east: Int, south: Int }
+pub data Area { west: Int, north: Int, east: Int, south: Int }
 
 // The rectangle that runs from a to b, with this much on each side.
 fn strip(a: Point, b: Point, along: Heading, half_width: Int) -> Area {
@@ -21,7 +21,7 @@ fn Area.overlaps(self, other: Area) -> Bool {
 }
 
 // It has an opening in each of its `open_sides`, in line with `center`.
-data Solid { center: Point, area: Area, open_sides: List<Heading>, opening: Int }
+pub data Solid { center: Point, area: Area, open_sides: List<Heading>, opening: Int }
 
 fn mount(center: Point, open_sides: [Heading], opening: Int) -> Solid {
   area = strip(center.moved(:west, 12_000), center.moved(:east, 12_000), :east, 12_000)
@@ -30,7 +30,7 @@ fn mount(center: Point, open_sides: [Heading], opening: Int) -> Solid {
 
 fn angled_mirror(center: Point, a: Heading, b: Heading) -> Solid { mount(center, [a, b], 14_142) }
 
-fn solids_of(part: Part) -> List<Solid> {
+pub fn solids_of(part: Part) -> List<Solid> {
   (center, front, back) = (part.hole.center(), part.facing, part.facing.opposite())
   match part.kind {
     :laser => {

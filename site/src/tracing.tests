@@ -1,6 +1,8 @@
+import ./examples { Example }
 import ./growing { Growth, Piece, grow }
 import ./light { Light }
 import ./parts { Stage }
+import ./plain_tracer { plain_trace }
 import ./sketch { sketch }
 import ./solids { expect_solids_stop_beams }
 
@@ -70,20 +72,26 @@ test "light that's caught between two mirrors stops at the bounce limit" {
   expect stopped == [("RTTTTTTT", :bounce_limit("BS1"), 1_288_000)]
 }
 
-test "so does a branch that has been through sixty optics" {
+fn cavity_of_irises() -> Bench {
   iris = parts.Kind.iris(8000)
-  bench = sketch([
+  sketch([
     ("J5", :laser, :east), ("J9", :splitter, :west),
     ("C9", :mirror(false), :south), ("Q9", :mirror(false), :north),
     ("E9", iris, :south), ("G9", iris, :south), ("I9", iris, :south),
     ("L9", iris, :south), ("N9", iris, :south), ("P9", iris, :south),
   ])
-  stopped = trace_bench(bench, 1500).filter(it => it.ending is :bounce_limit(_))
+}
+
+test "so does a branch that has been through sixty optics" {
+  stopped = trace_bench(cavity_of_irises(), 1500).filter(it => it.ending is :bounce_limit(_))
   expect stopped.map(it => it.beam.route.size) == [60]
 }
 
-test "on any bench, a branch is one unbroken line on the table" (steps: List<Growth>) {
-  branches = trace_bench(grow(steps), 1500)
+test "on any bench, a branch is one unbroken line on the table" (
+  steps: List<Growth>,
+  light: Light,
+) {
+  branches = trace_bench(grow(steps), light.radius())
   expect Set.of(branches.map(branch => branch.beam.forks)).size == branches.size
   for branch in branches {
     var at = sketch.hole("I12").center()
@@ -166,4 +174,53 @@ test "a beam that's off center leaves a splitter off center, and only mirrors co
   turned = trace_bench(bench, 1500)[1].beam
   expect turned.at == Point { x: table_width, y: 240_500 } and turned.length_in_glass() == 20_000
   expect turned.route.map(visit => visit.is_mirror) == [true, false]
+}
+
+fn expect_plain_answers(bench: Bench, light: Light) {
+  branches = trace_bench(bench, light.radius())
+  expected = plain_trace(bench, light.diameter)
+  expect branches.map(it => (it.beam.forks, it.ending, it.beam.route))
+    == expected.map(it => (it.beam.forks, it.ending, it.beam.route))
+  for i, branch in branches {
+    (beam, plain) = (branch.beam, expected[i].beam)
+    expect (beam.at, beam.heading) == (plain.at(), plain.heading)
+    expect beam.share == 256 >> plain.forks.size
+    expect beam.length() == plain.length()
+    expect beam.length_in_glass() == plain.glass.sum(it => it.1)
+    expect beam.optical_length(light) == plain.optical_length(light)
+  }
+}
+
+test "on any bench, each branch's route, end and lengths are the plain tracer's" (
+  steps: List<Growth>,
+  light: Light,
+) {
+  expect_plain_answers(grow(steps), light)
+}
+
+// Each bench has splitters, so that it stays lit, and a stage that walks the beam a little way off
+// the holes before it meets anything else.
+test "so are those of a beam that runs off center, at any width" (
+  facing: Heading,
+  turns_left: Bool,
+  walk: i8,
+  steps: [Growth; 12],
+  light: Light,
+) {
+  stage = Stage { load: if turns_left { :left } else { :right }, position: 25_000 + Int(walk) * 61 }
+  var bench = sketch([("I15", :laser, facing)])
+  growing.add(edit bench, Growth { piece: :stage(stage), branch: 0, gap: 4, turns_left })
+  for i, step in steps {
+    if i % 3 == 0 { growing.add(edit bench, Growth { ..step, piece: :splitter }) }
+    growing.add(edit bench, step)
+  }
+
+  for diameter in [100, 3000, light.diameter] {
+    expect_plain_answers(bench, Light { ..light, diameter })
+  }
+}
+
+test "so are the examples', and those of a beam that reaches either bounce limit" (light: Light) {
+  for example in Example.all { expect_plain_answers(example.plan().bench, light) }
+  expect_plain_answers(cavity_of_irises(), light)
 }
