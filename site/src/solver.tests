@@ -2,6 +2,7 @@ import ./examples { Example }
 import ./growing { Growth }
 import ./light { Light }
 import ./parts { Part, Stage }
+import ./plain_solver { expect_best_answer }
 import ./plan { likely_pair }
 import ./sketch { hole, sketch }
 import ./solids { expect_solids_stop_beams }
@@ -98,6 +99,7 @@ test "no position that keeps the beam is nearer the target" (
   steps: [Growth; 4],
   millimetres: i8,
 ) {
+  set_time_limit(2m)
   var bench = sketch([
     ("J5", :laser, :east), ("J9", :splitter, :west),
     ("B9", :detector, :south), ("J17", :stage(stage), :west),
@@ -107,14 +109,37 @@ test "no position that keeps the beam is nearer the target" (
     growing.add(edit bench, Growth { piece: :detector, branch: 0, gap: 3, turns_left: false })
   }
 
-  before = trace_bench(bench, 1500)
   target = Target { amount: units.Thousandths.units(Int(millimetres) * 3000) }
-  plan = Plan { bench, pair: likely_pair(before), target }
-  :proposed(proposal) = solve(plan) else return
-  if proposal.verdict == :on_target { expect 2 * proposal.error.abs() <= proposal.rate.abs() }
-  for position in 0..=stage.travel.length by 500 {
-    trial = try_position(plan, before, position) else continue
-    expect trial.error.abs() >= proposal.error.abs()
+  _ = expect_best_answer(Plan { bench, pair: likely_pair(trace_bench(bench, 1500)), target })
+}
+
+// A target that's this many micrometres more than the difference as it stands.
+fn nudged(plan: Plan, micrometres: Int) -> Plan {
+  difference = plan.pair?.difference(plan.branches(), plan.light) else panic("both paths are lit")
+  amount = units.Thousandths.units(difference / 1_000_000 + micrometres)
+  Plan { ..plan, target: Target { amount } }
+}
+
+// Each has a stage in path B, and both paths reach a detector at mid-travel.
+fn working_plans() -> List<Plan> {
+  [Example.delay_line.plan(), Example.michelson.plan(), Example.walk_off.plan(), folded_arm()]
+}
+
+test "a bench that works gets a proposal, from wherever its stage has been left" (
+  light: Light,
+  start: u8,
+  change: i16,
+  is_swapped: Bool,
+) {
+  set_time_limit(2m)
+  for example in working_plans() {
+    var plan = Plan { ..example, light: Light { ..light, diameter: 100 + light.diameter % 5900 } }
+    if is_swapped { plan.pair = plan.pair?.swapped() }
+    plan = nudged(plan, Int(change) * 3)
+    travel = plan.bench.stage()?.stage.travel.length else panic("it has a stage")
+    plan.bench = plan.bench.slid_to(travel * Int(start) / 255) else panic("that's in its travel")
+    proposal = expect_best_answer(plan) else panic("it got no proposal")
+    if proposal.verdict == :on_target { expect proposal.error.abs() <= 1_000_285 }
   }
 }
 

@@ -1,0 +1,89 @@
+// Judges the solver's answers with the plain tracer, and none of the solver's own checks.
+import ./beam { Visit }
+import ./plain_tracer { PlainBranch, plain_trace }
+import ./plan { Plan }
+import ./solver { Proposal, solve }
+
+fn traced_at(plan: Plan, position: Int) -> List<PlainBranch>? {
+  plain_trace(try plan.bench.slid_to(position), plan.light.diameter)
+}
+
+fn path(branches: [PlainBranch], forks: Str) -> PlainBranch? {
+  branches.first_where(it => it.beam.forks == forks and it.ending is :detected(_))
+}
+
+// Each bounce off a mirror, as the route that leads to it.
+fn bounces(branches: [PlainBranch]) -> Set<List<Visit>> {
+  var found = Set<List<Visit>>()
+  for branch in branches {
+    for i, visit in branch.beam.route {
+      if visit.is_mirror { found.add(branch.beam.route[..=i]) }
+    }
+  }
+
+  found
+}
+
+// How far the difference is from the target. It's none if a path or a bounce in `kept` is lost.
+pub fn plain_error(plan: Plan, kept: [PlainBranch], after: [PlainBranch]) -> Int? {
+  pair = try plan.pair
+  var error = -plan.target.picometres()
+  for (forks, sign) in [(pair.a, -1), (pair.b, 1)] {
+    (was, now) = (try path(kept, forks), try path(after, forks))
+    if (was.beam.route, was.ending) != (now.beam.route, now.ending) { return none }
+    error += sign * now.beam.optical_length(plan.light)
+  }
+
+  made = bounces(after)
+  for bounce in bounces(kept) {
+    if not made.has(bounce) { return none }
+  }
+
+  error
+}
+
+fn error_at(plan: Plan, kept: [PlainBranch], position: Int) -> Int? {
+  plain_error(plan, kept, try traced_at(plan, position))
+}
+
+// What's lit now has to be kept, and so does what's lit at mid-travel, if either place keeps both.
+fn to_keep(plan: Plan, now: Int, middle: Int) -> List<PlainBranch>? {
+  lit = try traced_at(plan, now)
+  both = lit + (try traced_at(plan, middle))
+  if [now, middle].any(position => error_at(plan, both, position) is not none) { return both }
+  if error_at(plan, lit, now) is none { none } else { lit }
+}
+
+// The solver may only give up if it has to, and no position may be better than what it proposes.
+pub fn expect_best_answer(plan: Plan) -> Proposal? {
+  stage = plan.bench.stage()?.stage else panic("it has a stage")
+  kept = to_keep(plan, stage.position, stage.travel.length / 2) else {
+    expect solve(plan) == :unsolvable(:no_pair)
+    return none
+  }
+
+  var errors = Set<Int>()
+  for position in 0..=stage.travel.length by 500 {
+    if error_at(plan, kept, position) is some(error) { errors.add(error) }
+  }
+
+  :proposed(proposal) = solve(plan) else {
+    expect solve(plan) == :unsolvable(:no_effect) and errors.size <= 1
+    return none
+  }
+
+  expect error_at(plan, kept, proposal.position) == proposal.error
+  neighbors = [-1, 1].filter_map(step => error_at(plan, kept, proposal.position + step))
+  for error in neighbors { errors.add(error) }
+  for error in errors { expect error.abs() >= proposal.error.abs() }
+
+  is_at_an_end = proposal.position == 0 or proposal.position == stage.travel.length
+  match proposal.verdict {
+    :on_target => expect 2 * proposal.error.abs() <= proposal.rate.abs()
+    :out_of_travel => expect is_at_an_end and 2 * proposal.error.abs() >= proposal.rate.abs()
+    :loses_beam => expect neighbors.size < 2 and 2 * proposal.error.abs() >= proposal.rate.abs()
+  }
+
+  for error in neighbors { expect (error - proposal.error).abs() == proposal.rate.abs() }
+  proposal
+}
