@@ -46,12 +46,16 @@ fn error_at(plan: Plan, kept: [PlainBranch], position: Int) -> Int? {
   plain_error(plan, kept, try traced_at(plan, position))
 }
 
-// What's lit now has to be kept, and so does what's lit at mid-travel, if either place keeps both.
+// What's lit now has to be kept. So has what's lit at mid-travel, if either place keeps both. Only
+// if the paths are lost now does another reading over the holes stand in for mid-travel.
 fn to_keep(plan: Plan, now: Int, middle: Int) -> List<PlainBranch>? {
   lit = try traced_at(plan, now)
-  both = lit + (try traced_at(plan, middle))
-  if [now, middle].any(position => error_at(plan, both, position) is not none) { return both }
-  if error_at(plan, lit, now) is none { none } else { lit }
+  for other in [middle, now, middle - 25_000, middle + 25_000, middle - 50_000, middle + 50_000] {
+    both = lit + (traced_at(plan, other) else continue)
+    if [now, other].any(position => error_at(plan, both, position) is not none) { return both }
+  }
+
+  none
 }
 
 // The solver may only give up if it has to, and no position may be better than what it proposes.

@@ -1,7 +1,8 @@
 // Finds the stage position at which path B is longer than path A by the target.
 import ./beam { Branch, Visit }
-import ./bench { Bench }
+import ./bench { Bench, MountedStage }
 import ./grid { Heading, pitch }
+import ./optics { mount_half_width }
 import ./parts { Part, Stage }
 import ./plan { Pair, Plan, detected_branch }
 import ./tracing { trace_bench }
@@ -32,15 +33,16 @@ pub fn solve(plan: Plan) -> Solution {
       and it.error == difference - plan.target.picometres()
   }
 
-  stage = plan.bench.stage()?.stage else return :unsolvable(:no_stage)
+  MountedStage { part, stage, .. } = plan.bench.stage() else return :unsolvable(:no_stage)
   (before, here) = starting_point(plan, stage) else return :unsolvable(:no_pair)
-  rate = measure_rate(plan, before, here)
+  clearings = clearing_positions(part, stage, before, plan.light.radius())
+  rate = measure_rate(plan, before, here, clearings)
   if rate == 0 { return :unsolvable(:no_effect) }
 
   // So long as both paths meet the same optics, the difference is a straight line in the position.
   ideal = here.position - divide_to_nearest(here.error, rate)
   reachable = ideal.clamp(0, stage.travel.length)
-  Trial { position, error } = approach(plan, before, here, reachable)
+  Trial { position, error } = nearest(plan, before, here, clearings, reachable)
   verdict: Verdict = if position == ideal {
     :on_target
   } else if position == reachable {
@@ -75,18 +77,30 @@ data Trial { position: Int, error: Int }
 
 // Gives the branches whose mirrors have to be kept, and a position that keeps them. The stage may
 // already have walked a beam off a mirror, so if it can, this also keeps those that are lit at
-// mid-travel, where every beam runs over the holes.
+// mid-travel, where every beam runs over the holes. If a path is lost at both places, it tries the
+// other readings at which they do.
 fn starting_point(plan: Plan, stage: Stage) -> (List<Branch>, Trial)? {
   claim if result is some((kept, here)) {
     try_position(plan, kept, here.position) == here
       and every branch in plan.branches() { kept.has(branch) }
   }
 
+  lit = plan.branches()
   middle = stage.travel.length / 2
-  both = plan.branches() + trace_bench(try plan.bench.slid_to(middle), plan.light.radius())
-  if try_position(plan, both, stage.position) is some(here) { return (both, here) }
-  if try_position(plan, both, middle) is some(here) { return (both, here) }
-  (plan.branches(), try try_position(plan, plan.branches(), stage.position))
+  if start_keeping(plan, stage, lit, middle) is some(start) { return start }
+  if try_position(plan, lit, stage.position) is some(here) { return (lit, here) }
+  for holes in [-1, 1, -2, 2] {
+    if start_keeping(plan, stage, lit, middle + holes * pitch) is some(start) { return start }
+  }
+
+  none
+}
+
+// Keeps what's lit now and what's lit at the other position, if one of the two keeps both.
+fn start_keeping(plan: Plan, stage: Stage, lit: [Branch], other: Int) -> (List<Branch>, Trial)? {
+  both = lit + trace_bench(try plan.bench.slid_to(other), plan.light.radius())
+  here = try_position(plan, both, stage.position) else try try_position(plan, both, other)
+  (both, here)
 }
 
 // Traces the bench with its stage there. It's none if the stage can't or mustn't go there.
@@ -121,14 +135,61 @@ fn still_meets_its_mirrors(route: [Visit], after: [Branch]) -> Bool {
   after.any(other => last < other.beam.route.size and other.beam.route[..=last] == route[..=last])
 }
 
-// One micrometre either way is enough, since lengths are exact.
-fn measure_rate(plan: Plan, before: [Branch], here: Trial) -> Int {
-  if try_position(plan, before, here.position + 1) is some(next) { return next.error - here.error }
-  if try_position(plan, before, here.position - 1) is some(next) { return here.error - next.error }
+// A beam that runs across the stage is cut off while the load slides through it, and may be clear
+// again beyond. These are the readings at which the load would only just touch such a beam.
+fn clearing_positions(part: Part, stage: Stage, before: [Branch], radius: Size) -> Set<Int> {
+  center = part.hole.center()
+  var positions = Set<Int>()
+  for branch in before {
+    for leg in branch.beam.legs {
+      to_axis = leg.from.distance_to(center, leg.heading)
+      is_across = leg.heading == part.facing.left() or leg.heading == part.facing.right()
+      if not is_across or not (0 < to_axis < leg.length) { continue }
+      line = leg.from.nearest_hole().center()
+      in_the_beam = stage.travel.length / 2 - center.distance_to(line, part.facing)
+
+      // If the stage walks that beam the other way, the two part sooner. At four times the speed,
+      // the beam would be off its optics before it had cleared the mount.
+      for speed in 1..=3 {
+        half_gap = (mount_half_width + radius).ceil_div(speed)
+        positions.add(in_the_beam - half_gap)
+        positions.add(in_the_beam + half_gap)
+      }
+    }
+  }
+
+  positions
+}
+
+// Any one other position is enough, since lengths are exact.
+fn measure_rate(plan: Plan, before: [Branch], here: Trial, clearings: Set<Int>) -> Int {
+  for position in [here.position + 1, here.position - 1] + clearings.keys() {
+    if position == here.position { continue }
+    there = try_position(plan, before, position) else continue
+    return (there.error - here.error) / (position - here.position)
+  }
+
   0
 }
 
-// Goes to `goal`, or else finds by halving the last position on the way that keeps the beam.
+// The positions that keep the beam come in stretches. This approaches the goal along the stretch
+// that it starts in, and then along any that begins as near.
+fn nearest(plan: Plan, before: [Branch], from: Trial, clearings: Set<Int>, goal: Int) -> Trial {
+  proved require try_position(plan, before, from.position) == from
+  claim try_position(plan, before, result.position) == result
+
+  var best = approach(plan, before, from, goal)
+  for position in clearings {
+    if (position - goal).abs() > (best.position - goal).abs() { continue }
+    clear = try_position(plan, before, position) else continue
+    trial = approach(plan, before, clear, goal)
+    if trial.error.abs() < best.error.abs() { best = trial }
+  }
+
+  best
+}
+
+// Goes to `goal`, or else finds by halving a position on the way where the beam is just kept.
 fn approach(plan: Plan, before: [Branch], from: Trial, goal: Int) -> Trial {
   proved require try_position(plan, before, from.position) == from
   claim try_position(plan, before, result.position) == result

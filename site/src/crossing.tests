@@ -1,0 +1,97 @@
+// Beams that run across the stage, which its load cuts off for part of its travel.
+import ./light { Diameter, Light }
+import ./parts { Kind, Part, Stage, Travel }
+import ./plain_solver { expect_best_answer }
+import ./plan { Pair, Plan }
+import ./sketch { hole, sketch }
+import ./solver { Verdict, solve }
+import ./units { Amount, Target, Thousandths }
+
+const fold = Kind.mirror(true)
+
+// Path A runs south over the stage's base, in this column. Path B goes to the stage and back, and
+// through the cube twice. With A in column 22 and a reading of 50 mm, B − A is −39.502 mm.
+fn crossed(column: Int, stage: Stage, amount: Amount) -> Plan {
+  bench = sketch([
+    ("J6", :laser, :east), ("J12", :splitter, :west), ("J22", :stage(stage), :west),
+    ("N12", :detector, :north), ("D12", fold, :east),
+    ("D{column}", fold, :south), ("N{column}", :detector, :north),
+  ])
+  light = Light { surroundings: :vacuum }
+  Plan { bench, light, pair: Pair { a: "R", b: "TR" }, target: Target { amount } }
+}
+
+fn answer(plan: Plan) -> (Verdict, Int)? {
+  :proposed(proposal) = solve(plan) else return none
+  (proposal.verdict, proposal.position)
+}
+
+// The mount is 24 mm wide and the beam 3 mm, so the readings between 36.5 and 63.5 mm cut it off.
+test "a target that would cut the beam off gets the nearer side of the gap" {
+  stage = Stage { travel: :long, position: each(0, 100_000) }
+  expect answer(crossed(22, stage, -50)) == (Verdict.loses_beam, 36_500)
+  expect answer(crossed(22, stage, -30)) == (Verdict.loses_beam, 63_500)
+}
+
+test "a stage that has been left in the beam is brought out of it" {
+  stage = Stage { travel: :long, position: each(36_501, 50_000, 63_499) }
+  expect answer(crossed(22, stage, 20.498)) == (Verdict.on_target, 80_000)
+}
+
+test "wherever a beam crosses the stage, no position that keeps it is nearer the target" (
+  travel: Travel,
+  start: u8,
+  goal: u8,
+  diameter: Diameter,
+) {
+  set_time_limit(2m)
+  for column in 20..=24 {
+    stage = Stage { travel, position: travel.length * Int(start) / 255 }
+
+    // Each column lengthens path A by 25 mm, and the goal runs a little past both ends.
+    change = 2 * (travel.length * Int(goal) / 230 - travel.length / 2 - 1000)
+    amount = Thousandths.units(-39_502 - 25_000 * (column - 22) + change)
+    plan = crossed(column, stage, amount)
+    light = Light { ..plan.light, diameter: 100 + diameter % 9900 }
+    proposal = expect_best_answer(Plan { ..plan, light })
+
+    // A short stage can't get out of a beam that crosses its middle.
+    expect proposal is not none or (travel == :short and column == 22)
+  }
+}
+
+// A splitter at D22 sends path A south in column 22, and what it lets through comes down column 23
+// to a mirror. A 1 mm beam on each side leaves the mount just one place between them.
+test "it finds the one position between two beams, and can go on from there" {
+  var plan = crossed(23, Stage { travel: :long, position: 0 }, -30)
+  plan.light.diameter = 1000
+  plan.bench.put("BS2", Part { kind: :splitter, hole: hole("D22"), facing: :south, foot: :north })
+  plan.bench.put("PD3", Part(:detector, hole("N22"), :north))
+  plan.bench.put("PD2", Part(:mirror(false), hole("N23"), :north))
+  plan.pair = Pair { a: "RR", b: "TR" }
+  expect answer(plan) == (Verdict.loses_beam, 62_500)
+  plan.bench = plan.bench.slid_to(62_500) else panic("it has a stage")
+  plan.target.amount = 40
+  expect answer(plan) == (Verdict.on_target, 95_000)
+}
+
+// The stage's 45° mirror walks the beam east, and a loop brings some of it back across the stage as
+// far to the west, and on to the mirror at F14 again. So they clear each other in 6.25 mm.
+test "it finds the far side of a beam that the stage walks the other way" {
+  bench = sketch([
+    ("J5", :laser, :east),
+    ("J9", :splitter, :west),
+    ("B9", :detector, :south),
+    ("N9", :detector, :north),
+    ("J17", :stage(Stage { load: :left, position: 31_400 }), :west),
+    ("F17", :splitter, :south),
+    ("C17", :mirror(false), :south),
+    ("F14", :mirror(false), :east),
+    ("F22", fold, :south),
+    ("N22", fold, :west),
+    ("N17", fold, :north),
+  ])
+  light = Light { diameter: 1000, surroundings: :vacuum }
+  plan = Plan { bench, light, pair: Pair { a: "R", b: "TTTR" }, target: Target { amount: 680 } }
+  expect expect_best_answer(plan)?.position == 18_750
+}
