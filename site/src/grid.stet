@@ -50,6 +50,18 @@ pub fn Point.distance_to(self, other: Point, heading: Heading) -> Int {
   }
 }
 
+// Point.distance_to would overflow in a claim about every point, which would then say nothing.
+pub spec fn offset(from: Point, to: Point, heading: Heading) -> Int {
+  match heading {
+    :east => to.x - from.x
+    :south => to.y - from.y
+    :west => from.x - to.x
+    :north => from.y - to.y
+  }
+}
+
+pub spec fn Point.is_on_table(self) -> Bool { 0 <= @x <= table_width and 0 <= @y <= table_depth }
+
 // Both count from 0. A Hole may be off the table, as when a part is dragged past the edge.
 pub data Hole { column: Int, row: Int }
 pub Hole is Json

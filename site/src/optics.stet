@@ -1,8 +1,8 @@
 // What a beam can meet, and what happens when it does. Beams run along the rows and the columns,
 // though a stage can shift one sideways, off the line of the holes.
 import ./bench { Bench }
-import ./grid { Heading, Point, pitch }
-import ./parts { Block, Part, Stage }
+import ./grid { Heading, Point, offset, pitch, table_depth, table_width }
+import ./parts { Block, Opening, Part, Stage }
 
 // Every mount is 24 mm wide, which leaves a millimetre between neighbors.
 pub const mount_half_width = 12_000
@@ -14,7 +14,7 @@ pub type Role =
   | angled_mirror
   | splitter
   | glass(Block)
-  | iris(opening: Int)
+  | iris(opening: Opening)
   | detector
   | dump
 
@@ -22,6 +22,8 @@ pub type Role =
 pub data Optic { part: Text, role: Role, center: Point, facing: Heading }
 
 pub fn optics_on(bench: Bench) -> List<Optic> {
+  claim every optic in result { optic.is_on_table() }
+
   var optics = List<Optic>()
   for name, part in bench.parts { optics.append(optics_of(name, part)) }
 
@@ -60,6 +62,12 @@ fn carried_by(name: Str, part: Part, stage: Stage) -> List<Optic> {
   }
 }
 
+// Whether all of its mount is over the table.
+pub spec fn Optic.is_on_table(self) -> Bool {
+  @reach(:west) <= @center.x <= table_width - @reach(:east)
+    and @reach(:north) <= @center.y <= table_depth - @reach(:south)
+}
+
 // Whether the point is in or on what stands at the beam's height, or within `margin` of that.
 pub spec fn Optic.covers(self, point: Point, margin: Size) -> Bool {
   (front, back) = match @role {
@@ -71,16 +79,6 @@ pub spec fn Optic.covers(self, point: Point, margin: Size) -> Bool {
 
   -back - margin <= offset(@center, point, @facing) <= front + margin
     and -12_000 - margin <= offset(@center, point, @facing.right()) <= 12_000 + margin
-}
-
-// Point.distance_to would overflow in a claim about every point, which would then say nothing.
-spec fn offset(from: Point, to: Point, heading: Heading) -> Int {
-  match heading {
-    :east => to.x - from.x
-    :south => to.y - from.y
-    :west => from.x - to.x
-    :north => from.y - to.y
-  }
 }
 
 // From its center to the side of its mount, in this direction. A laser's center is over its nose

@@ -125,7 +125,10 @@ table off_rising_coating(heading: Heading) -> Heading {
 
 // Walks to the surface, which goes through the center and is square to the change of heading.
 fn turning_point(from: Point, heading: Heading, center: Point, leaving: Heading) -> Point {
-  if leaving == heading { return from.moved(heading, from.distance_to(center, heading)) }
+  if leaving == heading {
+    return from.moved(heading, from.distance_to(center, heading))
+  }
+
   height = center.distance_to(from, leaving) - center.distance_to(from, heading)
   from.moved(heading, if leaving == heading.opposite() { height / 2 } else { height })
 }

@@ -1,6 +1,7 @@
 // Follows the laser through every splitter, until each branch has ended.
 import ./beam { Beam, Branch, Ending, whole_share }
 import ./bench { Bench }
+import ./course { is_one_line, start_of }
 import ./grid { Heading, Point, table_depth, table_width }
 import ./optics { Optic, Ray, cube_side, optics_on }
 import ./parts { Block }
@@ -12,6 +13,11 @@ pub const max_bounces = 60
 pub fn trace_bench(bench: Bench, radius: Size) -> List<Branch> {
   claim terminates
   claim every branch in result { ends_as_it_says(branch, optics_on(bench), radius) }
+  claim every branch in result {
+    is_one_line(branch.beam) and any laser in optics_on(bench) {
+      laser.role is :laser and start_of(branch.beam) == (laser.center, laser.facing)
+    }
+  }
 
   // No light goes missing: the branches' shares add up to all that left the laser.
   claim if optics_on(bench).any(optic => optic.role is :laser) {
@@ -32,8 +38,17 @@ spec fn ends_as_it_says(branch: Branch, optics: [Optic], radius: Size) -> Bool {
     :clipped(name) | :blocked(name) => any optic in optics {
       optic.part == name and optic.covers(at, radius)
     }
-    :escaped => at.x == 0 or at.x == table_width or at.y == 0 or at.y == table_depth
-    :bounce_limit(_) => branch.beam.route.size >= max_bounces or branch.beam.share < 2
+    :escaped => match branch.beam.heading {
+      :east => at.x == table_width
+      :south => at.y == table_depth
+      :west => at.x == 0
+      :north => at.y == 0
+    }
+    :bounce_limit(name) => any optic in optics {
+      optic.part == name
+        and optic.covers(at, radius)
+        and (branch.beam.route.size >= 60 or (optic.role is :splitter and branch.beam.share < 2))
+    }
   }
 }
 
@@ -44,8 +59,14 @@ spec fn is_within(a: Point, b: Point, distance: Int) -> Bool {
 spec fn total_share(branches: [Branch]) -> Int { branches.sum(branch => branch.beam.share) }
 
 fn follow(take beam: Beam, optics: [Optic], radius: Size) -> List<Branch> {
+  proved require is_one_line(beam) and every optic in optics { optic.is_on_table() }
   claim terminates
-  claim every branch in result { ends_as_it_says(branch, optics, radius) }
+  claim every branch in result {
+    ends_as_it_says(branch, optics, radius)
+      and is_one_line(branch.beam)
+      and start_of(branch.beam) == start_of(old beam)
+  }
+
   claim total_share(result) == old beam.share
   decreases max(0, max_bounces - beam.route.size)
 
@@ -60,6 +81,15 @@ type Step = ends(Branch) | goes_on(Beam) | forks(through: Beam, turned: Beam)
 
 // Takes the beam to the next thing that it meets.
 fn step(take beam: Beam, optics: [Optic], radius: Size) -> Step {
+  proved require is_one_line(beam) and every optic in optics { optic.is_on_table() }
+  spec start = start_of(old beam)
+  claim match result {
+    :ends(branch) => is_one_line(branch.beam) and start_of(branch.beam) == start
+    :goes_on(onward) => is_one_line(onward) and start_of(onward) == start
+    :forks(a, b) =>
+      is_one_line(a) and start_of(a) == start and is_one_line(b) and start_of(b) == start
+  }
+
   spec share = old beam.share
   spec visits = old beam.route.size + 1
   claim result is :ends(_) or visits <= max_bounces
