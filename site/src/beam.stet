@@ -10,8 +10,8 @@ pub data Leg { from: Point, heading: Heading, length: Int, glass: Material? }
 
 pub fn Leg.to(self) -> Point { @from.moved(@heading, @length) }
 
-// An optic that the beam got past cleanly, and which way it left.
-pub data Visit { part: Text, leaving: Heading, is_mirror: Bool }
+// An optic that the beam got past cleanly, and which ways it was going as it came and left.
+pub data Visit { part: Text, arriving: Heading, leaving: Heading, is_mirror: Bool }
 
 // `forks` has a T for each splitter that the beam went through, and an R for each that reflected
 // it. That tells it from every other branch, and stays the same as mirrors and glass are moved.
@@ -30,7 +30,7 @@ pub fn Beam.advance(edit self, length: Int, glass: Material? = none) {
 }
 
 pub fn Beam.leave(edit self, part: Str, heading: Heading, is_mirror: Bool = false) {
-  @route.push(Visit { part, leaving: heading, is_mirror })
+  @route.push(Visit { part, arriving: @heading, leaving: heading, is_mirror })
   @heading = heading
 }
 

@@ -135,6 +135,25 @@ fn Optic.is_passed_on(self, side: Heading, ray: Ray) -> Bool {
   @center.distance_to(ray.from, side) >= @reach(side) + ray.radius
 }
 
+// The nearest mount that any of the beam would touch, and how far off it is.
+pub fn first_in_the_way(ray: Ray, optics: [Optic]) -> (Optic, Int)? {
+  claim if result is some((optic, gap)) { optics.has(optic) and optic.distance_along(ray) == gap }
+
+  // A beam never skips a mount on its way to a further one, or to the edge.
+  claim every other in optics {
+    if other.distance_along(ray) is some(distance) { result is some((_, gap)) and gap <= distance }
+  }
+
+  var nearest: (Optic, Int)? = none
+  for optic in optics {
+    distance = optic.distance_along(ray) else continue
+    if nearest is some((_, gap)) and gap <= distance { continue }
+    nearest = (optic, distance)
+  }
+
+  nearest
+}
+
 // Half the width of the clear opening, as a beam sees it. A 20 mm mirror looks narrower at 45°.
 pub table Role.aperture(self) -> Int {
   :flat_mirror or :glass(_) => 10_000

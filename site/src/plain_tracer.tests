@@ -73,7 +73,8 @@ fn follow(take beam: PlainBeam, obstacles: [Obstacle], radius: Int) -> List<Plai
     var onward = beam
     onward.points.push(turning_point(at, heading, solid.center, leaving))
     onward.heading = leaving
-    onward.route.push(Visit { part: name, leaving, is_mirror: part.kind is :mirror(_) | :stage(_) })
+    is_mirror = part.kind is :mirror(_) | :stage(_)
+    onward.route.push(Visit { part: name, arriving: heading, leaving, is_mirror })
     if part.kind is :glass(block) { onward.glass.push((block.material, block.thickness)) }
     if part.kind == :splitter {
       onward.glass.push((:bk7, 20_000))

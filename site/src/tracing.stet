@@ -1,9 +1,9 @@
 // Follows the laser through every splitter, until each branch has ended.
 import ./beam { Beam, Branch, Ending, whole_share }
 import ./bench { Bench }
-import ./course { is_one_line, start_of }
+import ./course { flights, is_one_line, is_true_end, is_true_route, start_of }
 import ./grid { Heading, Point, table_depth, table_width }
-import ./optics { Optic, Ray, cube_side, optics_on }
+import ./optics { Optic, Ray, cube_side, first_in_the_way, optics_on }
 import ./parts { Block }
 
 // Light can go round between two mirrors for ever. So a branch reaches the bounce limit after this
@@ -17,6 +17,12 @@ pub fn trace_bench(bench: Bench, radius: Size) -> List<Branch> {
     is_one_line(branch.beam) and any laser in optics_on(bench) {
       laser.role is :laser and start_of(branch.beam) == (laser.center, laser.facing)
     }
+  }
+
+  // Each bounce is recorded as one, and no mount is skipped on the way to another or to the edge.
+  claim every branch in result {
+    is_true_route(branch.beam, optics_on(bench), radius)
+      and is_true_end(branch, optics_on(bench), radius)
   }
 
   // No light goes missing: the branches' shares add up to all that left the laser.
@@ -58,15 +64,32 @@ spec fn is_within(a: Point, b: Point, distance: Int) -> Bool {
 
 spec fn total_share(branches: [Branch]) -> Int { branches.sum(branch => branch.beam.share) }
 
-fn follow(take beam: Beam, optics: [Optic], radius: Size) -> List<Branch> {
-  proved require is_one_line(beam) and every optic in optics { optic.is_on_table() }
-  claim terminates
-  claim every branch in result {
-    ends_as_it_says(branch, optics, radius)
-      and is_one_line(branch.beam)
-      and start_of(branch.beam) == start_of(old beam)
-  }
+// All that's known of a beam as it leaves the laser or an optic.
+spec fn is_under_way(beam: Beam, start: (Point, Heading), optics: [Optic], radius: Size) -> Bool {
+  start_of(beam) == start
+    and is_one_line(beam)
+    and is_true_route(beam, optics, radius)
+    and flights(beam).size == beam.route.size
+}
 
+spec fn is_finished(
+  branch: Branch,
+  start: (Point, Heading),
+  optics: [Optic],
+  radius: Size,
+) -> Bool {
+  start_of(branch.beam) == start
+    and is_one_line(branch.beam)
+    and is_true_route(branch.beam, optics, radius)
+    and is_true_end(branch, optics, radius)
+    and ends_as_it_says(branch, optics, radius)
+}
+
+fn follow(take beam: Beam, optics: [Optic], radius: Size) -> List<Branch> {
+  proved require every optic in optics { optic.is_on_table() }
+  proved require is_under_way(beam, start_of(beam), optics, radius)
+  claim terminates
+  claim every branch in result { is_finished(branch, start_of(old beam), optics, radius) }
   claim total_share(result) == old beam.share
   decreases max(0, max_bounces - beam.route.size)
 
@@ -81,20 +104,21 @@ type Step = ends(Branch) | goes_on(Beam) | forks(through: Beam, turned: Beam)
 
 // Takes the beam to the next thing that it meets.
 fn step(take beam: Beam, optics: [Optic], radius: Size) -> Step {
-  proved require is_one_line(beam) and every optic in optics { optic.is_on_table() }
+  proved require every optic in optics { optic.is_on_table() }
+  proved require is_under_way(beam, start_of(beam), optics, radius)
   spec start = start_of(old beam)
   claim match result {
-    :ends(branch) => is_one_line(branch.beam) and start_of(branch.beam) == start
-    :goes_on(onward) => is_one_line(onward) and start_of(onward) == start
+    :ends(branch) => is_finished(branch, start, optics, radius)
+    :goes_on(onward) => is_under_way(onward, start, optics, radius)
     :forks(a, b) =>
-      is_one_line(a) and start_of(a) == start and is_one_line(b) and start_of(b) == start
+      is_under_way(a, start, optics, radius) and is_under_way(b, start, optics, radius)
   }
 
   spec share = old beam.share
   spec visits = old beam.route.size + 1
   claim result is :ends(_) or visits <= max_bounces
   claim match result {
-    :ends(branch) => branch.beam.share == share and ends_as_it_says(branch, optics, radius)
+    :ends(branch) => branch.beam.share == share
     :goes_on(onward) => onward.share == share and onward.route.size == visits
     :forks(a, b) => a.share + b.share == share and a.route.size == visits and b.route.size == visits
   }
@@ -149,25 +173,6 @@ fn split(take beam: Beam, cube: Optic, ray: Ray, turn: Heading) -> Step {
   turned.leave(cube.part, turn)
   turned.advance(cube_side - depth, glass: :bk7)
   :forks(through, turned)
-}
-
-// The nearest mount that any of the beam would touch, and how far off it is.
-fn first_in_the_way(ray: Ray, optics: [Optic]) -> (Optic, Int)? {
-  claim if result is some((optic, gap)) { optics.has(optic) and optic.distance_along(ray) == gap }
-
-  // A beam never skips a mount on its way to a further one, or to the edge.
-  claim every other in optics {
-    if other.distance_along(ray) is some(distance) { result is some((_, gap)) and gap <= distance }
-  }
-
-  var nearest: (Optic, Int)? = none
-  for optic in optics {
-    distance = optic.distance_along(ray) else continue
-    if nearest is some((_, gap)) and gap <= distance { continue }
-    nearest = (optic, distance)
-  }
-
-  nearest
 }
 
 fn distance_to_edge(ray: Ray) -> Int {
