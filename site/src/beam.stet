@@ -1,5 +1,6 @@
 // One way that light takes from the laser, and how it ends.
 import ./grid { Heading, Point }
+import ./lengths { length_of, optical_length_of }
 import ./light { Light, Material }
 
 // The laser's light is counted in 256ths, so it can be halved eight times.
@@ -45,7 +46,11 @@ pub fn Beam.corners(self) -> List<Point> {
 }
 
 // What a ruler would measure, in micrometres.
-pub fn Beam.length(self) -> Int { @legs.sum(leg => leg.length) }
+pub fn Beam.length(self) -> Int {
+  claim result == length_of(@legs)
+
+  @legs.sum(leg => leg.length)
+}
 
 pub fn Beam.length_in_glass(self) -> Int {
   @legs.sum(leg => if leg.glass is none { 0 } else { leg.length })
@@ -53,7 +58,16 @@ pub fn Beam.length_in_glass(self) -> Int {
 
 // How far light would go through a vacuum in the same time, in picometres.
 pub fn Beam.optical_length(self, light: Light) -> Int {
-  @legs.sum(leg => leg.optical_length(light))
+  claim result == optical_length_of(@legs, light)
+
+  var total = 0
+  for i, leg in @legs {
+    invariant total == optical_length_of(@legs[..i], light)
+
+    total += leg.optical_length(light)
+  }
+
+  total
 }
 
 // Where a pulse is once it has gone this optical length, or none if it has reached the end.

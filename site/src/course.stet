@@ -93,7 +93,7 @@ spec fn gets_past(optic: Optic, flight: Leg, leaving: Heading, radius: Size) -> 
 
 // The surface looks halfway between `facing` and its right. Light from either side goes to the
 // other.
-spec fn reflects_at_45(facing: Heading, arriving: Heading, leaving: Heading) -> Bool {
+pub spec fn reflects_at_45(facing: Heading, arriving: Heading, leaving: Heading) -> Bool {
   (arriving.opposite(), leaving) == (facing, facing.right())
     or (arriving.opposite(), leaving) == (facing.right(), facing)
 }

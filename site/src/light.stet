@@ -61,6 +61,11 @@ pub fn Light.surrounding_index(self) -> Int {
   }
 }
 
+// What a micrometre of this glass adds to an optical length, in place of a micrometre around it.
+pub spec fn Light.slowing_in(self, material: Material) -> Int {
+  @index_in(material) - @surrounding_index()
+}
+
 // The group index is n − λ dn/dλ, where n is the phase index.
 fn Light.index_from(self, phase_index: fn(F64) -> F64) -> Int {
   micrometres = F64(@wavelength.nanometres) / 1000.0

@@ -2,6 +2,7 @@
 // though a stage can shift one sideways, off the line of the holes.
 import ./bench { Bench }
 import ./grid { Heading, Point, offset, pitch, table_depth, table_width }
+import ./lengths { is_mounted }
 import ./parts { Block, Opening, Part, Stage }
 
 // Every mount is 24 mm wide, which leaves a millimetre between neighbors.
@@ -22,7 +23,16 @@ pub type Role =
 pub data Optic { part: Text, role: Role, center: Point, facing: Heading }
 
 pub fn optics_on(bench: Bench) -> List<Optic> {
-  claim every optic in result { optic.is_on_table() }
+  claim every optic in result { optic.is_on_table() and is_mounted(optic, bench) }
+
+  // No part is left out, and nor is either mirror of a pair.
+  claim every name, part in bench.parts {
+    (any optic in result { optic.part == name })
+      and if part.kind is :stage(stage) and stage.load == :pair {
+        (any optic in result { optic.part == name and optic.facing == part.facing })
+          and (any optic in result { optic.part == name and optic.facing != part.facing })
+      }
+  }
 
   var optics = List<Optic>()
   for name, part in bench.parts { optics.append(optics_of(name, part)) }

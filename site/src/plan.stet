@@ -2,6 +2,7 @@
 import json { Json }
 import ./beam { Branch }
 import ./bench { Bench }
+import ./lengths { optical_length_is_reach, optical_length_of, optical_reach, starts_at }
 import ./light { Light }
 import ./tracing { trace_bench }
 import ./units { Target }
@@ -42,6 +43,14 @@ pub fn Pair.choosing(self, side: Side, forks: Str) -> Pair {
 }
 
 pub fn detected_branch(branches: [Branch], forks: Str) -> Branch? {
+  claim if result is some(found) {
+    branches.has(found) and found.beam.forks == forks and found.ending is :detected(_)
+  } else {
+    every branch in branches {
+      branch.beam.forks != forks or branch.ending is not :detected(_)
+    }
+  }
+
   branches.first_where(branch => branch.beam.forks == forks and branch.is_detected())
 }
 
@@ -63,6 +72,31 @@ pub fn Pair.difference(self, branches: [Branch], light: Light) -> Int? {
   a = try detected_branch(branches, @a)
   b = try detected_branch(branches, @b)
   b.beam.optical_length(light) - a.beam.optical_length(light)
+}
+
+// The difference that the page gives is the one that the holes, the stage's reading and the glass
+// on the two routes call for.
+pub proof fn difference_follows_from_the_holes(bench: Bench, light: Light, pair: Pair) {
+  claim if trace_bench(bench, light.radius()) returns branches
+      and pair.difference(branches, light) returns some(difference) {
+    detected_branch(branches, pair.a) is some(a)
+      and detected_branch(branches, pair.b) is some(b)
+      and difference == optical_reach(bench, b, light) - optical_reach(bench, a, light)
+  }
+
+  if trace_bench(bench, light.radius()) returns branches {
+    a = detected_branch(branches, pair.a) else return
+    b = detected_branch(branches, pair.b) else return
+    prove every _, laser in bench.parts {
+      if starts_at(a.beam, laser) and starts_at(b.beam, laser) {
+        optical_length_of(b.beam.legs, light) - optical_length_of(a.beam.legs, light)
+          == optical_reach(bench, b, light) - optical_reach(bench, a, light)
+      }
+    } by {
+      optical_length_is_reach(bench, a, laser, light)
+      optical_length_is_reach(bench, b, laser, light)
+    }
+  }
 }
 
 // The brightest two branches that meet at a detector, or else any two that reach one. The shorter

@@ -1,10 +1,17 @@
 // Follows the laser through every splitter, until each branch has ended.
 import ./beam { Beam, Branch, Ending, whole_share }
 import ./bench { Bench }
-import ./course { flights, is_one_line, is_true_end, is_true_route, start_of }
-import ./grid { Heading, Point, table_depth, table_width }
+import ./course { flights, is_one_line, is_true_end, is_true_route, reflects_at_45, start_of }
+import ./grid { Heading, Point, offset, table_depth, table_width }
+import ./lengths {
+  along, detour, ends_over_its_hole, glass_crossed, has_true_lengths, is_mounted, length_in,
+  length_of, starts_at,
+}
+import ./light { Material }
 import ./optics { Optic, Ray, cube_side, first_in_the_way, optics_on }
 import ./parts { Block }
+
+part proofs/tracing
 
 // Light can go round between two mirrors for ever. So a branch reaches the bounce limit after this
 // many optics, or at a splitter once its share can't be halved again.
@@ -13,10 +20,9 @@ pub const max_bounces = 60
 pub fn trace_bench(bench: Bench, radius: Size) -> List<Branch> {
   claim terminates
   claim every branch in result { ends_as_it_says(branch, optics_on(bench), radius) }
-  claim every branch in result {
-    is_one_line(branch.beam) and any laser in optics_on(bench) {
-      laser.role is :laser and start_of(branch.beam) == (laser.center, laser.facing)
-    }
+  claim every branch in result { is_one_line(branch.beam) }
+  claim result.is_empty() or any _, laser in bench.parts {
+    laser.kind == :laser and every branch in result { starts_at(branch.beam, laser) }
   }
 
   // Each bounce is recorded as one, and no mount is skipped on the way to another or to the edge.
@@ -25,14 +31,17 @@ pub fn trace_bench(bench: Bench, radius: Size) -> List<Branch> {
       and is_true_end(branch, optics_on(bench), radius)
   }
 
-  // No light goes missing: the branches' shares add up to all that left the laser.
-  claim if optics_on(bench).any(optic => optic.role is :laser) {
-    total_share(result) == whole_share
+  // Its lengths are what the holes and the glass on its route call for.
+  claim every branch in result {
+    has_true_lengths(branch.beam, bench) and ends_over_its_hole(branch, bench)
   }
+
+  // No light goes missing: the branches' shares add up to all that left the laser.
+  claim if any _, part in bench.parts { part.kind == :laser } { total_share(result) == whole_share }
 
   optics = optics_on(bench)
   laser = optics.first_where(optic => optic.role is :laser) else return []
-  follow(Beam { at: laser.center, heading: laser.facing }, optics, radius)
+  follow(Beam { at: laser.center, heading: laser.facing }, optics, radius, proof_only(bench))
 }
 
 spec fn ends_as_it_says(branch: Branch, optics: [Optic], radius: Size) -> Bool {
@@ -64,39 +73,32 @@ spec fn is_within(a: Point, b: Point, distance: Int) -> Bool {
 
 spec fn total_share(branches: [Branch]) -> Int { branches.sum(branch => branch.beam.share) }
 
-// All that's known of a beam as it leaves the laser or an optic.
-spec fn is_under_way(beam: Beam, start: (Point, Heading), optics: [Optic], radius: Size) -> Bool {
-  start_of(beam) == start
-    and is_one_line(beam)
-    and is_true_route(beam, optics, radius)
-    and flights(beam).size == beam.route.size
-}
-
-spec fn is_finished(
-  branch: Branch,
-  start: (Point, Heading),
-  optics: [Optic],
-  radius: Size,
-) -> Bool {
-  start_of(branch.beam) == start
-    and is_one_line(branch.beam)
-    and is_true_route(branch.beam, optics, radius)
-    and is_true_end(branch, optics, radius)
-    and ends_as_it_says(branch, optics, radius)
-}
-
-fn follow(take beam: Beam, optics: [Optic], radius: Size) -> List<Branch> {
-  proved require every optic in optics { optic.is_on_table() }
-  proved require is_under_way(beam, start_of(beam), optics, radius)
+fn follow(take beam: Beam, optics: [Optic], radius: Size, bench: ProofOnly<Bench>) -> List<Branch> {
+  proved require every optic in optics { optic.is_on_table() and is_mounted(optic, bench) }
+  proved require is_one_line(beam) and has_true_lengths(beam, bench)
+  proved require is_true_route(beam, optics, radius) and flights(beam).size == beam.route.size
   claim terminates
-  claim every branch in result { is_finished(branch, start_of(old beam), optics, radius) }
+  claim every branch in result {
+    ends_as_it_says(branch, optics, radius)
+      and start_of(branch.beam) == start_of(old beam)
+      and is_one_line(branch.beam)
+      and is_true_route(branch.beam, optics, radius)
+      and is_true_end(branch, optics, radius)
+      and has_true_lengths(branch.beam, bench)
+      and ends_over_its_hole(branch, bench)
+  }
+
   claim total_share(result) == old beam.share
   decreases max(0, max_bounces - beam.route.size)
 
+  proof step_keeps_one_line(beam, optics, radius)
+  proof step_keeps_a_true_route(beam, optics, radius)
+  proof step_keeps_true_lengths(beam, optics, radius, bench)
   match step(beam, optics, radius) {
     :ends(branch) => [branch]
-    :goes_on(onward) => follow(onward, optics, radius)
-    :forks(through, turned) => follow(through, optics, radius) + follow(turned, optics, radius)
+    :goes_on(onward) => follow(onward, optics, radius, bench)
+    :forks(through, turned) =>
+      follow(through, optics, radius, bench) + follow(turned, optics, radius, bench)
   }
 }
 
@@ -104,21 +106,11 @@ type Step = ends(Branch) | goes_on(Beam) | forks(through: Beam, turned: Beam)
 
 // Takes the beam to the next thing that it meets.
 fn step(take beam: Beam, optics: [Optic], radius: Size) -> Step {
-  proved require every optic in optics { optic.is_on_table() }
-  proved require is_under_way(beam, start_of(beam), optics, radius)
-  spec start = start_of(old beam)
-  claim match result {
-    :ends(branch) => is_finished(branch, start, optics, radius)
-    :goes_on(onward) => is_under_way(onward, start, optics, radius)
-    :forks(a, b) =>
-      is_under_way(a, start, optics, radius) and is_under_way(b, start, optics, radius)
-  }
-
   spec share = old beam.share
   spec visits = old beam.route.size + 1
   claim result is :ends(_) or visits <= max_bounces
   claim match result {
-    :ends(branch) => branch.beam.share == share
+    :ends(branch) => branch.beam.share == share and ends_as_it_says(branch, optics, radius)
     :goes_on(onward) => onward.share == share and onward.route.size == visits
     :forks(a, b) => a.share + b.share == share and a.route.size == visits and b.route.size == visits
   }
