@@ -29,6 +29,11 @@ pub fn Heading.right(self) -> Heading {
 pub fn Heading.opposite(self) -> Heading { @right().right() }
 pub fn Heading.left(self) -> Heading { @opposite().right() }
 
+// Of the angle between the two.
+pub fn Heading.cosine(self, other: Heading) -> Int {
+  if other == self { 1 } else if other == @opposite() { -1 } else { 0 }
+}
+
 pub data Point { x: Int, y: Int }
 
 pub fn Point.moved(self, heading: Heading, distance: Int) -> Point {

@@ -33,15 +33,16 @@ pub fn solve(plan: Plan) -> Solution {
       and it.error == difference - plan.target.picometres()
   }
 
-  MountedStage { part, stage, .. } = plan.bench.stage() else return :unsolvable(:no_stage)
+  mounted = plan.bench.stage() else return :unsolvable(:no_stage)
+  stage = mounted.stage
   (before, here) = starting_point(plan, stage) else return :unsolvable(:no_pair)
-  clearings = clearing_positions(part, stage, before, plan.light.radius())
-  rate = measure_rate(plan, before, here, clearings)
+  rate = rate_of_change(plan, before, mounted) else return :unsolvable(:no_pair)
   if rate == 0 { return :unsolvable(:no_effect) }
 
   // So long as both paths meet the same optics, the difference is a straight line in the position.
   ideal = here.position - divide_to_nearest(here.error, rate)
   reachable = ideal.clamp(0, stage.travel.length)
+  clearings = clearing_positions(mounted.part, stage, before, plan.light.radius())
   Trial { position, error } = nearest(plan, before, here, clearings, reachable)
   verdict: Verdict = if position == ideal {
     :on_target
@@ -135,6 +136,25 @@ fn still_meets_its_mirrors(route: [Visit], after: [Branch]) -> Bool {
   after.any(other => last < other.beam.route.size and other.beam.route[..=last] == route[..=last])
 }
 
+// What each micrometre of travel adds to the difference. Taking it from the routes means that the
+// beam needs no room to move.
+fn rate_of_change(plan: Plan, before: [Branch], mounted: MountedStage) -> Int? {
+  pair = try plan.pair
+  a = try detected_branch(before, pair.a)
+  b = try detected_branch(before, pair.b)
+  (stretch(b.beam.route, mounted) - stretch(a.beam.route, mounted)) * plan.light.surrounding_index()
+}
+
+// How many micrometres a route gains for each that the load backs away.
+fn stretch(route: [Visit], mounted: MountedStage) -> Int {
+  front = mounted.part.facing
+  route.sum(visit => if visit.part == mounted.name {
+    visit.leaving.cosine(front) - visit.arriving.cosine(front)
+  } else {
+    0
+  })
+}
+
 // A beam that runs across the stage is cut off while the load slides through it, and may be clear
 // again beyond. These are the readings at which the load would only just touch such a beam.
 fn clearing_positions(part: Part, stage: Stage, before: [Branch], radius: Size) -> Set<Int> {
@@ -159,17 +179,6 @@ fn clearing_positions(part: Part, stage: Stage, before: [Branch], radius: Size) 
   }
 
   positions
-}
-
-// Any one other position is enough, since lengths are exact.
-fn measure_rate(plan: Plan, before: [Branch], here: Trial, clearings: Set<Int>) -> Int {
-  for position in [here.position + 1, here.position - 1] + clearings.keys() {
-    if position == here.position { continue }
-    there = try_position(plan, before, position) else continue
-    return (there.error - here.error) / (position - here.position)
-  }
-
-  0
 }
 
 // The positions that keep the beam come in stretches. This approaches the goal along the stretch

@@ -54,6 +54,14 @@ test "it stops where the beam would slip off a detector" {
   expect summary(aimed(Example.walk_off.plan(), 20)) == (Verdict.loses_beam, 28_500, -16_500)
 }
 
+test "a beam that fills its detector leaves one position, and that's proposed" {
+  var plan = aimed(Example.walk_off.plan(), 0)
+  plan.light.diameter = 10_000
+  expect summary(plan) == (Verdict.on_target, 25_000, 0)
+  plan.target.amount = 3
+  expect summary(plan) == (Verdict.loses_beam, 25_000, -3000)
+}
+
 // The beam comes back over the stage, so it stays on the detector as it walks across MR2.
 fn folded_arm() -> Plan {
   var plan = bare_michelson()

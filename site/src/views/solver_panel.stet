@@ -75,7 +75,7 @@ view StageControls(mounted: MountedStage) {
 table explain(obstacle: Obstacle) -> Str {
   :no_stage  => "Put a stage in one of the two paths, and its position will be worked out here."
   :no_pair   => "Bring both paths to a detector, and the stage's position will be worked out here."
-  :no_effect => "The stage can't change the difference. It has to be in one path more than the other, and the beam needs room to move."
+  :no_effect => "The stage can't change the difference. It has to be in one path more than the other."
 }
 
 view Advice(proposal: Proposal) {
