@@ -123,6 +123,7 @@ pub fn Refusal.message(self) -> Text {
 pub data MountedStage { name: Text, part: Part, stage: Stage }
 
 pub fn Bench.stage(self) -> MountedStage? {
+  claim (result is none) == every _, part in @parts { part.kind is not :stage(_) }
   claim if result is some(found) {
     @parts.get(found.name) == found.part and found.part.kind == :stage(found.stage)
   }
@@ -144,8 +145,11 @@ pub fn Bench.slid_to(self, position: Int) -> Bench? {
       }
   }
 
+  claim if result is some(slid) and @stage()?.stage.position == position { identical(slid, self) }
+
   MountedStage { name, part, stage } = try @stage()
   if not (0 <= position <= stage.travel.length) { return none }
+  if position == stage.position { return self }
   var parts = @parts
   parts[name] = Part { ..part, kind: :stage(Stage { ..stage, position }) }
   Bench { parts }

@@ -47,14 +47,16 @@ pub Light is Json
 // An index is in millionths, so micrometres times an index is an optical length in picometres.
 pub const vacuum_index = 1_000_000
 
+pub type Index = Int where vacuum_index <= it <= 2 * vacuum_index
+
 // It's rounded up, so that a beam is never taken to be narrower than it is.
 pub fn Light.radius(self) -> Size { (@diameter + 1) / 2 }
 
-pub fn Light.index_in(self, material: Material) -> Int {
+pub fn Light.index_in(self, material: Material) -> Index {
   @index_from(micrometres => glass_index(material, micrometres))
 }
 
-pub fn Light.surrounding_index(self) -> Int {
+pub fn Light.surrounding_index(self) -> Index {
   match @surroundings {
     :air => @index_from(air_index)
     :vacuum => vacuum_index

@@ -2,11 +2,15 @@
 import ./beam { Branch, Visit }
 import ./bench { Bench, MountedStage }
 import ./grid { Heading, pitch }
+import ./lengths { detour, detours, ends_over_its_hole, glass_crossed, glass_on, optical_reach }
+import ./light { Light, Material }
 import ./optics { mount_half_width }
 import ./parts { Part, Stage }
-import ./plan { Pair, Plan, detected_branch }
+import ./plan { Pair, Plan, detected_branch, difference_follows_from_the_holes }
 import ./tracing { trace_bench }
 import ./units { divide_to_nearest }
+
+part proofs/solver
 
 pub type Obstacle = no_stage | no_pair | no_effect
 
@@ -33,17 +37,55 @@ pub fn solve(plan: Plan) -> Solution {
       and it.error == difference - plan.target.picometres()
   }
 
+  // Paths A and B go by the same routes to the same detectors.
+  claim if result is :proposed(it) {
+    plan.pair is some(pair)
+      and branches_at(plan, it.position) is some(there)
+      and keeps_both_paths(pair, plan.branches(), there)
+  }
+
+  // "On target" is out by a micrometre at most for each bounce that the two paths make off the
+  // stage.
+  claim if result is :proposed(it) and it.verdict == :on_target {
+    branches_at(plan, it.position) is some(there)
+      and it.error.abs() <= bounces_off_stage(plan, there) * plan.light.surrounding_index()
+  }
+
+  // Unless it says that the beam would be lost, no reading is nearer the target by the same paths.
+  claim if result is :proposed(it)
+      and it.verdict != :loses_beam
+      and branches_at(plan, it.position) is some(there) {
+    every other: Int {
+      if error_by_same_paths(plan, there, other) is some(error) { it.error.abs() <= error.abs() }
+    }
+  }
+
+  // It only gives up for want of a stage, of two lit paths, or of any reading that would matter.
+  claim (result == :unsolvable(:no_stage)) == (plan.bench.stage() is none)
+  claim if result == :unsolvable(:no_pair) { error_of(plan, plan.branches()) is none }
+  claim if result == :unsolvable(:no_effect) and error_of(plan, plan.branches()) is some(now) {
+    every other: Int {
+      if error_by_same_paths(plan, plan.branches(), other) is some(error) { error == now }
+    }
+  }
+
   mounted = plan.bench.stage() else return :unsolvable(:no_stage)
   stage = mounted.stage
   (before, here) = starting_point(plan, stage) else return :unsolvable(:no_pair)
   rate = rate_of_change(plan, before, mounted) else return :unsolvable(:no_pair)
-  if rate == 0 { return :unsolvable(:no_effect) }
+  if rate == 0 {
+    proof no_rate_means_no_effect(plan, before, mounted)
+    return :unsolvable(:no_effect)
+  }
 
   // So long as both paths meet the same optics, the difference is a straight line in the position.
   ideal = here.position - divide_to_nearest(here.error, rate)
   reachable = ideal.clamp(0, stage.travel.length)
   clearings = clearing_positions(mounted.part, stage, before, plan.light.radius())
-  Trial { position, error } = nearest(plan, before, here, clearings, reachable)
+  best = nearest(plan, before, here, clearings, reachable)
+  Trial { position, error } = best
+  proof a_trial_keeps_what_is_lit(plan, before, best)
+  proof reachable_is_best(plan, before, mounted, rate, here, ideal, best)
   verdict: Verdict = if position == ideal {
     :on_target
   } else if position == reachable {
@@ -74,6 +116,52 @@ spec fn begins_alike(a: [Visit], b: [Visit], last: Int) -> Bool {
   last < a.size and last < b.size and every at in 0..=last { a[at] == b[at] }
 }
 
+spec fn keeps_both_paths(pair: Pair, before: [Branch], after: [Branch]) -> Bool {
+  keeps_path(pair.a, before, after) and keeps_path(pair.b, before, after)
+}
+
+// It reaches a detector. If it did before, that's the same one, by the same route.
+spec fn keeps_path(forks: Str, before: [Branch], after: [Branch]) -> Bool {
+  detected_branch(after, forks) is some(now)
+    and if detected_branch(before, forks) is some(was) {
+      now.ending == was.ending and now.beam.route == was.beam.route
+    }
+}
+
+// Both paths are lit before and after, and go the same way.
+spec fn has_same_paths(plan: Plan, before: [Branch], after: [Branch]) -> Bool {
+  plan.pair is some(pair)
+    and detected_branch(before, pair.a) is not none
+    and detected_branch(before, pair.b) is not none
+    and keeps_both_paths(pair, before, after)
+}
+
+spec fn is_intact(plan: Plan, before: [Branch], after: [Branch]) -> Bool {
+  has_same_paths(plan, before, after) and keeps_every_mirror(before, after)
+}
+
+spec fn bounces_off_stage(plan: Plan, branches: [Branch]) -> Int {
+  name = plan.bench.stage()?.name else return 0
+  pair = plan.pair else return 0
+  a = detected_branch(branches, pair.a) else return 0
+  b = detected_branch(branches, pair.b) else return 0
+  a.beam.route.count(visit => visit.part == name) + b.beam.route.count(visit => visit.part == name)
+}
+
+// The error at that reading, if both paths go there as they do in `branches`.
+spec fn error_by_same_paths(plan: Plan, branches: [Branch], position: Int) -> Int? {
+  there = try branches_at(plan, position)
+  if has_same_paths(plan, branches, there) { error_of(plan, there) } else { none }
+}
+
+fn branches_at(plan: Plan, position: Int) -> List<Branch>? {
+  trace_bench(try plan.bench.slid_to(position), plan.light.radius())
+}
+
+fn error_of(plan: Plan, branches: [Branch]) -> Int? {
+  (try (try plan.pair).difference(branches, plan.light)) - plan.target.picometres()
+}
+
 data Trial { position: Int, error: Int }
 
 // Gives the branches whose mirrors have to be kept, and a position that keeps them. The stage may
@@ -82,8 +170,11 @@ data Trial { position: Int, error: Int }
 // other readings at which they do.
 fn starting_point(plan: Plan, stage: Stage) -> (List<Branch>, Trial)? {
   claim if result is some((kept, here)) {
-    try_position(plan, kept, here.position) == here
-      and every branch in plan.branches() { kept.has(branch) }
+    try_position(plan, kept, here.position) == here and kept.starts_with(plan.branches())
+  }
+
+  claim if result is none and plan.bench.stage()?.stage == stage {
+    error_of(plan, plan.branches()) is none
   }
 
   lit = plan.branches()
@@ -99,30 +190,26 @@ fn starting_point(plan: Plan, stage: Stage) -> (List<Branch>, Trial)? {
 
 // Keeps what's lit now and what's lit at the other position, if one of the two keeps both.
 fn start_keeping(plan: Plan, stage: Stage, lit: [Branch], other: Int) -> (List<Branch>, Trial)? {
-  both = lit + trace_bench(try plan.bench.slid_to(other), plan.light.radius())
+  both = lit + (try branches_at(plan, other))
   here = try_position(plan, both, stage.position) else try try_position(plan, both, other)
   (both, here)
 }
 
 // Traces the bench with its stage there. It's none if the stage can't or mustn't go there.
 fn try_position(plan: Plan, before: [Branch], position: Int) -> Trial? {
-  slid = try plan.bench.slid_to(position)
-  Trial { position, error: try error_if_intact(plan, before, slid) }
+  Trial { position, error: try error_if_intact(plan, before, try branches_at(plan, position)) }
 }
 
-fn error_if_intact(plan: Plan, before: [Branch], changed: Bench) -> Int? {
-  claim if result is not none {
-    keeps_every_mirror(before, trace_bench(changed, plan.light.radius()))
-  }
+fn error_if_intact(plan: Plan, before: [Branch], after: [Branch]) -> Int? {
+  claim result == if is_intact(plan, before, after) { error_of(plan, after) } else { none }
 
   pair = try plan.pair
-  after = trace_bench(changed, plan.light.radius())
   if not is_same_path(before, after, pair.a) or not is_same_path(before, after, pair.b) {
     return none
   }
 
   if not before.all(branch => still_meets_its_mirrors(branch.beam.route, after)) { return none }
-  (try pair.difference(after, plan.light)) - plan.target.picometres()
+  error_of(plan, after)
 }
 
 fn is_same_path(before: [Branch], after: [Branch], forks: Str) -> Bool {
@@ -132,6 +219,12 @@ fn is_same_path(before: [Branch], after: [Branch], forks: Str) -> Bool {
 }
 
 fn still_meets_its_mirrors(route: [Visit], after: [Branch]) -> Bool {
+  claim result == every at, visit in route {
+    if visit.is_mirror {
+      any other in after { begins_alike(route, other.beam.route, at) }
+    }
+  }
+
   last = route.find_last_where(visit => visit.is_mirror) else return true
   after.any(other => last < other.beam.route.size and other.beam.route[..=last] == route[..=last])
 }
@@ -147,12 +240,12 @@ fn rate_of_change(plan: Plan, before: [Branch], mounted: MountedStage) -> Int? {
 
 // How many micrometres a route gains for each that the load backs away.
 fn stretch(route: [Visit], mounted: MountedStage) -> Int {
-  front = mounted.part.facing
-  route.sum(visit => if visit.part == mounted.name {
-    visit.leaving.cosine(front) - visit.arriving.cosine(front)
-  } else {
-    0
-  })
+  route.sum(visit => stretch_at(visit, mounted))
+}
+
+fn stretch_at(visit: Visit, mounted: MountedStage) -> Int {
+  if visit.part != mounted.name { return 0 }
+  visit.leaving.cosine(mounted.part.facing) - visit.arriving.cosine(mounted.part.facing)
 }
 
 // A beam that runs across the stage is cut off while the load slides through it, and may be clear
@@ -232,7 +325,9 @@ pub fn suggest_rebolting(plan: Plan, proposal: Proposal) -> Rebolting? {
     moved.bench.put(mounted.name, part) catch _ { continue }
     :proposed(there) = solve(moved) else continue
     bench = moved.bench.slid_to(there.position) else continue
-    if there.verdict == :on_target and error_if_intact(plan, plan.branches(), bench) is not none {
+    if there.verdict == :on_target
+        and error_if_intact(plan, plan.branches(), trace_bench(bench, plan.light.radius()))
+          is not none {
       toward = if holes < 0 { backward.opposite() } else { backward }
       return Rebolting { holes: holes.abs(), toward, bench }
     }

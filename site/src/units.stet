@@ -25,6 +25,7 @@ pub fn Target.picometres(self) -> Int {
 // A half goes away from zero, so swapping two paths changes only the sign of their difference.
 pub fn divide_to_nearest(dividend: Int, divisor: Int) -> Int {
   require divisor != 0
+  claim 2 * (dividend - result * divisor).abs() <= divisor.abs()
 
   size = (dividend.abs() + divisor.abs() / 2) / divisor.abs()
   if (dividend < 0) == (divisor < 0) { size } else { -size }

@@ -1,0 +1,252 @@
+// Lemmas for the solver's claims. They show that while both paths keep their routes, the error is a
+// straight line in the stage's position.
+part of solver
+
+spec fn exact_stretch(route: [Visit], mounted: MountedStage) -> Int {
+  route.sum(visit => stretch_at(visit, mounted))
+}
+
+proof fn stretch_is_small(route: [Visit], mounted: MountedStage) {
+  claim exact_stretch(route, mounted).abs() <= 2 * route.count(visit => visit.part == mounted.name)
+
+  if route.size > 0 { stretch_is_small(route[..route.size - 1], mounted) }
+}
+
+// Only the stage has changed, and only by this much in its reading.
+spec fn is_slid(bench: Bench, slid: Bench, mounted: MountedStage, by: Int) -> Bool {
+  bench.parts.get(mounted.name) == mounted.part
+    and mounted.part.kind == :stage(mounted.stage)
+    and slid.parts.get(mounted.name) is some(part)
+    and part.kind is :stage(stage)
+    and (part.hole, part.facing) == (mounted.part.hole, mounted.part.facing)
+    and (stage.load, stage.travel) == (mounted.stage.load, mounted.stage.travel)
+    and stage.position == mounted.stage.position + by
+    and every other: Text {
+      other == mounted.name or slid.parts.get(other) == bench.parts.get(other)
+    }
+}
+
+proof fn visit_slides(bench: Bench, slid: Bench, mounted: MountedStage, by: Int, visit: Visit) {
+  require is_slid(bench, slid, mounted, by)
+
+  claim detour(slid, visit) == detour(bench, visit) + by * stretch_at(visit, mounted)
+  claim every material: Material {
+    glass_crossed(slid, visit, material) == glass_crossed(bench, visit, material)
+  }
+}
+
+proof fn route_slides(bench: Bench, slid: Bench, mounted: MountedStage, by: Int, route: [Visit]) {
+  require is_slid(bench, slid, mounted, by)
+
+  claim detours(slid, route) == detours(bench, route) + by * exact_stretch(route, mounted)
+  claim every material: Material {
+    glass_on(slid, route, material) == glass_on(bench, route, material)
+  }
+
+  visit = route.last() else return
+  route_slides(bench, slid, mounted, by, route[..route.size - 1])
+  visit_slides(bench, slid, mounted, by, visit)
+}
+
+proof fn reach_slides(
+  bench: Bench,
+  slid: Bench,
+  mounted: MountedStage,
+  by: Int,
+  was: Branch,
+  now: Branch,
+  light: Light,
+) {
+  require is_slid(bench, slid, mounted, by) and ends_over_its_hole(now, slid)
+  require now.ending is :detected(_)
+    and now.ending == was.ending
+    and now.beam.route == was.beam.route
+
+  claim optical_reach(slid, now, light)
+    == optical_reach(bench, was, light)
+      + by * exact_stretch(was.beam.route, mounted) * light.surrounding_index()
+
+  route_slides(bench, slid, mounted, by, was.beam.route)
+}
+
+// What the error would be at the present reading, by the paths that `kept` has.
+spec fn base_error(plan: Plan, kept: [Branch]) -> Int {
+  opaque
+
+  pair = plan.pair else return 0
+  a = detected_branch(kept, pair.a) else return 0
+  b = detected_branch(kept, pair.b) else return 0
+  optical_reach(plan.bench, b, plan.light)
+    - optical_reach(plan.bench, a, plan.light)
+    - plan.target.picometres()
+}
+
+proof fn error_is_on_a_line(
+  plan: Plan,
+  kept: [Branch],
+  mounted: MountedStage,
+  rate: Int,
+  position: Int,
+) {
+  require plan.bench.stage() == mounted and rate_of_change(plan, kept, mounted) == rate
+
+  claim if error_by_same_paths(plan, kept, position) is some(error) {
+    error == base_error(plan, kept) + (position - mounted.stage.position) * rate
+  }
+
+  pair = plan.pair else return
+  slid = plan.bench.slid_to(position) else return
+  there = branches_at(plan, position) else return
+  if not has_same_paths(plan, kept, there) { return }
+  by = position - mounted.stage.position
+  a_was = detected_branch(kept, pair.a) else return
+  b_was = detected_branch(kept, pair.b) else return
+  a = detected_branch(there, pair.a) else return
+  b = detected_branch(there, pair.b) else return
+  difference_follows_from_the_holes(slid, plan.light, pair)
+  reach_slides(plan.bench, slid, mounted, by, a_was, a, plan.light)
+  reach_slides(plan.bench, slid, mounted, by, b_was, b, plan.light)
+  air = plan.light.surrounding_index()
+  (stretch_a, stretch_b) =
+    (exact_stretch(a_was.beam.route, mounted), exact_stretch(b_was.beam.route, mounted))
+  prove rate == (stretch_b - stretch_a) * air
+  error = error_of(plan, there) else return
+  prove error
+    == optical_reach(slid, b, plan.light)
+      - optical_reach(slid, a, plan.light)
+      - plan.target.picometres()
+  prove by * rate == by * stretch_b * air - by * stretch_a * air
+  prove error == base_error(plan, kept) + by * rate
+}
+
+proof fn rate_is_small(
+  plan: Plan,
+  kept: [Branch],
+  there: [Branch],
+  mounted: MountedStage,
+  rate: Int,
+) {
+  require plan.bench.stage() == mounted and rate_of_change(plan, kept, mounted) == rate
+  require has_same_paths(plan, kept, there)
+
+  claim rate.abs() <= 2 * bounces_off_stage(plan, there) * plan.light.surrounding_index()
+  claim rate == 0 or rate.abs() >= 1_000_000
+
+  pair = plan.pair else return
+  a = detected_branch(kept, pair.a) else return
+  b = detected_branch(kept, pair.b) else return
+  stretch_is_small(a.beam.route, mounted)
+  stretch_is_small(b.beam.route, mounted)
+  net = exact_stretch(b.beam.route, mounted) - exact_stretch(a.beam.route, mounted)
+  prove rate == net * plan.light.surrounding_index()
+  prove net.abs() <= 2 * bounces_off_stage(plan, there)
+}
+
+// On a line that's within half a step of zero at `ideal`, the error grows with the distance from
+// it.
+proof fn further_is_worse(at_ideal: Int, rate: Int, near: Int, far: Int) {
+  require 2 * at_ideal.abs() <= rate.abs()
+  require near == 0 or 0 < near <= far or far <= near < 0
+
+  claim (at_ideal + near * rate).abs() <= (at_ideal + far * rate).abs()
+}
+
+// Every reading that keeps the paths is on the line through this trial.
+proof fn errors_line_up(
+  plan: Plan,
+  kept: [Branch],
+  mounted: MountedStage,
+  rate: Int,
+  trial: Trial,
+  other: Int,
+) {
+  require plan.bench.stage() == mounted and rate_of_change(plan, kept, mounted) == rate
+  require try_position(plan, kept, trial.position) == trial
+
+  claim if error_by_same_paths(plan, kept, other) is some(error) {
+    error == trial.error + (other - trial.position) * rate
+  }
+
+  prove error_by_same_paths(plan, kept, trial.position) == trial.error
+
+  error_is_on_a_line(plan, kept, mounted, rate, trial.position)
+  error_is_on_a_line(plan, kept, mounted, rate, other)
+}
+
+proof fn no_rate_means_no_effect(plan: Plan, kept: [Branch], mounted: MountedStage) {
+  require plan.bench.stage() == mounted and rate_of_change(plan, kept, mounted) == 0
+  require kept.starts_with(plan.branches())
+
+  claim if error_of(plan, plan.branches()) is some(now) {
+    every other: Int {
+      if error_by_same_paths(plan, plan.branches(), other) is some(error) { error == now }
+    }
+  }
+
+  lit = plan.branches()
+  now = error_of(plan, lit) else return
+  pair = plan.pair else return
+  prove detected_branch(kept, pair.a) == detected_branch(lit, pair.a)
+  prove detected_branch(kept, pair.b) == detected_branch(lit, pair.b)
+  difference_follows_from_the_holes(plan.bench, plan.light, pair)
+  prove now == base_error(plan, kept)
+  prove every other: Int {
+    if error_by_same_paths(plan, lit, other) is some(error) { error == now }
+  } by {
+    error_is_on_a_line(plan, kept, mounted, 0, other)
+  }
+}
+
+proof fn reachable_is_best(
+  plan: Plan,
+  kept: [Branch],
+  mounted: MountedStage,
+  rate: Int,
+  here: Trial,
+  ideal: Int,
+  best: Trial,
+) {
+  require plan.bench.stage() == mounted and rate_of_change(plan, kept, mounted) == rate
+  require try_position(plan, kept, here.position) == here
+    and try_position(plan, kept, best.position) == best
+  require 2 * (here.error + (ideal - here.position) * rate).abs() <= rate.abs()
+
+  claim if best.position == ideal and branches_at(plan, ideal) is some(there) {
+    best.error.abs() <= bounces_off_stage(plan, there) * plan.light.surrounding_index()
+  }
+
+  claim if best.position == ideal.clamp(0, mounted.stage.travel.length)
+      and branches_at(plan, best.position) is some(there) {
+    every other: Int {
+      if error_by_same_paths(plan, there, other) is some(error) { best.error.abs() <= error.abs() }
+    }
+  }
+
+  there = branches_at(plan, best.position) else return
+  at_ideal = here.error + (ideal - here.position) * rate
+  errors_line_up(plan, kept, mounted, rate, here, best.position)
+  prove best.error == at_ideal + (best.position - ideal) * rate
+  rate_is_small(plan, kept, there, mounted, rate)
+  if best.position != ideal.clamp(0, mounted.stage.travel.length) { return }
+  prove every other: Int {
+    if error_by_same_paths(plan, there, other) is some(error) { best.error.abs() <= error.abs() }
+  } by {
+    if error_by_same_paths(plan, there, other) is some(error) {
+      prove error_by_same_paths(plan, kept, other) == error
+      errors_line_up(plan, kept, mounted, rate, here, other)
+      prove error == at_ideal + (other - ideal) * rate
+      further_is_worse(at_ideal, rate, best.position - ideal, other - ideal)
+    }
+  }
+}
+
+proof fn a_trial_keeps_what_is_lit(plan: Plan, kept: [Branch], trial: Trial) {
+  require try_position(plan, kept, trial.position) == trial and kept.starts_with(plan.branches())
+
+  claim plan.pair is some(pair)
+    and branches_at(plan, trial.position) is some(there)
+    and keeps_every_mirror(plan.branches(), there)
+    and keeps_both_paths(pair, plan.branches(), there)
+
+  prove every branch in plan.branches() { kept.has(branch) }
+}
