@@ -47,8 +47,7 @@ pub fn solve(plan: Plan) -> Solution {
   // "On target" is out by a micrometre at most for each bounce that the two paths make off the
   // stage.
   claim if result is :proposed(it) and it.verdict == :on_target {
-    branches_at(plan, it.position) is some(there)
-      and it.error.abs() <= bounces_off_stage(plan, there) * plan.light.surrounding_index()
+    branches_at(plan, it.position) is some(there) and is_on_target(plan, there, it.error)
   }
 
   // Unless it says that the beam would be lost, no reading is nearer the target by the same paths.
@@ -69,6 +68,13 @@ pub fn solve(plan: Plan) -> Solution {
     }
   }
 
+  // If some reading is within half a micrometre of the target and loses nothing, that's the answer.
+  claim if result is :proposed(it) {
+    every other: Int {
+      if hits_the_target(plan, other) { it.verdict == :on_target and it.position == other }
+    }
+  }
+
   mounted = plan.bench.stage() else return :unsolvable(:no_stage)
   stage = mounted.stage
   (before, here) = starting_point(plan, stage) else return :unsolvable(:no_pair)
@@ -86,6 +92,14 @@ pub fn solve(plan: Plan) -> Solution {
   Trial { position, error } = best
   proof a_trial_keeps_what_is_lit(plan, before, best)
   proof reachable_is_best(plan, before, mounted, rate, here, ideal, best)
+  prove every other: Int {
+    if hits_the_target(plan, other) {
+      other == ideal and other == reachable and is_allowed(plan, before, other)
+    }
+  } by {
+    a_hit_is_ideal(plan, before, mounted, rate, here, ideal, other)
+  }
+
   verdict: Verdict = if position == ideal {
     :on_target
   } else if position == reachable {
@@ -140,12 +154,35 @@ spec fn is_intact(plan: Plan, before: [Branch], after: [Branch]) -> Bool {
   has_same_paths(plan, before, after) and keeps_every_mirror(before, after)
 }
 
+// It's out by a micrometre at most for each bounce that the two paths make off the stage.
+spec fn is_on_target(plan: Plan, branches: [Branch], error: Int) -> Bool {
+  error.abs() <= bounces_off_stage(plan, branches) * plan.light.surrounding_index()
+}
+
 spec fn bounces_off_stage(plan: Plan, branches: [Branch]) -> Int {
   name = plan.bench.stage()?.name else return 0
   pair = plan.pair else return 0
   a = detected_branch(branches, pair.a) else return 0
   b = detected_branch(branches, pair.b) else return 0
   a.beam.route.count(visit => visit.part == name) + b.beam.route.count(visit => visit.part == name)
+}
+
+// It keeps both paths, and every mirror that's lit now or at mid-travel.
+spec fn hits_the_target(plan: Plan, position: Int) -> Bool {
+  plan.bench.stage() is some(mounted)
+    and error_of(plan, plan.branches()) is not none
+    and branches_at(plan, position) is some(there)
+    and branches_at(plan, mounted.stage.travel.length / 2) is some(at_middle)
+    and is_intact(plan, plan.branches(), there)
+    and keeps_every_mirror(at_middle, there)
+    and error_of(plan, there) is some(error)
+    and error.abs() < 500_000
+}
+
+spec fn is_allowed(plan: Plan, before: [Branch], position: Int) -> Bool {
+  branches_at(plan, position) is some(there)
+    and is_intact(plan, before, there)
+    and error_of(plan, there) is not none
 }
 
 // The error at that reading, if both paths go there as they do in `branches`.
@@ -171,6 +208,13 @@ data Trial { position: Int, error: Int }
 fn starting_point(plan: Plan, stage: Stage) -> (List<Branch>, Trial)? {
   claim if result is some((kept, here)) {
     try_position(plan, kept, here.position) == here and kept.starts_with(plan.branches())
+  }
+
+  claim if result is some((kept, _))
+      and plan.bench.stage()?.stage == stage
+      and error_of(plan, plan.branches()) is not none
+      and branches_at(plan, stage.travel.length / 2) is some(at_middle) {
+    kept == plan.branches() or kept == plan.branches() + at_middle
   }
 
   claim if result is none and plan.bench.stage()?.stage == stage {
@@ -279,6 +323,7 @@ fn clearing_positions(part: Part, stage: Stage, before: [Branch], radius: Size) 
 fn nearest(plan: Plan, before: [Branch], from: Trial, clearings: Set<Int>, goal: Int) -> Trial {
   proved require try_position(plan, before, from.position) == from
   claim try_position(plan, before, result.position) == result
+  claim if is_allowed(plan, before, goal) { result.position == goal }
 
   var best = approach(plan, before, from, goal)
   for position in clearings {
@@ -295,6 +340,7 @@ fn nearest(plan: Plan, before: [Branch], from: Trial, clearings: Set<Int>, goal:
 fn approach(plan: Plan, before: [Branch], from: Trial, goal: Int) -> Trial {
   proved require try_position(plan, before, from.position) == from
   claim try_position(plan, before, result.position) == result
+  claim if is_allowed(plan, before, goal) { result.position == goal }
 
   if try_position(plan, before, goal) is some(there) { return there }
   var kept = from, lost = goal
@@ -311,8 +357,13 @@ pub data Rebolting { holes: Int, toward: Heading, bench: Bench }
 
 // For a target that's out of travel, this looks for the holes that bring it nearest to mid-travel.
 pub fn suggest_rebolting(plan: Plan, proposal: Proposal) -> Rebolting? {
+  claim if result is some(it) { moves_only_the_stage(plan.bench, it) }
   claim if result is some(it) {
-    keeps_every_mirror(plan.branches(), trace_bench(it.bench, plan.light.radius()))
+    is_intact(plan, plan.branches(), trace_bench(it.bench, plan.light.radius()))
+  }
+
+  claim if result is some(it) and trace_bench(it.bench, plan.light.radius()) returns there {
+    error_of(plan, there) is some(error) and is_on_target(plan, there, error)
   }
 
   mounted = try plan.bench.stage()
@@ -334,4 +385,19 @@ pub fn suggest_rebolting(plan: Plan, proposal: Proposal) -> Rebolting? {
   }
 
   none
+}
+
+// The stage goes along its own line by the holes that the advice names, and gets a new reading.
+spec fn moves_only_the_stage(bench: Bench, advice: Rebolting) -> Bool {
+  was = bench.stage() else return false
+  now = advice.bench.parts.get(was.name) else return false
+  :stage(stage) = now.kind else return false
+  advice.holes >= 0
+    and (advice.toward == was.part.facing or advice.toward == was.part.facing.opposite())
+    and now
+      == Part { ..was.part, kind: now.kind, hole: was.part.hole.moved(advice.toward, advice.holes) }
+    and (stage.load, stage.travel) == (was.stage.load, was.stage.travel)
+    and every other: Text {
+      other == was.name or advice.bench.parts.get(other) == bench.parts.get(other)
+    }
 }

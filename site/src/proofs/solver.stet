@@ -250,3 +250,33 @@ proof fn a_trial_keeps_what_is_lit(plan: Plan, kept: [Branch], trial: Trial) {
 
   prove every branch in plan.branches() { kept.has(branch) }
 }
+
+proof fn a_hit_is_ideal(
+  plan: Plan,
+  kept: [Branch],
+  mounted: MountedStage,
+  rate: Int,
+  here: Trial,
+  ideal: Int,
+  hit: Int,
+) {
+  require plan.bench.stage() == mounted
+    and rate_of_change(plan, kept, mounted) == rate
+    and rate != 0
+  require try_position(plan, kept, here.position) == here
+  require 2 * (here.error + (ideal - here.position) * rate).abs() <= rate.abs()
+  require hits_the_target(plan, hit)
+  require branches_at(plan, mounted.stage.travel.length / 2) is some(at_middle)
+    and (kept == plan.branches() or kept == plan.branches() + at_middle)
+
+  claim hit == ideal and is_allowed(plan, kept, hit)
+
+  there = branches_at(plan, hit) else return
+  error = error_of(plan, there) else return
+  prove has_same_paths(plan, kept, there)
+  prove keeps_every_mirror(kept, there)
+  errors_line_up(plan, kept, mounted, rate, here, hit)
+  rate_is_small(plan, kept, there, mounted, rate)
+  prove error == here.error + (ideal - here.position) * rate + (hit - ideal) * rate
+  prove hit == ideal or ((hit - ideal) * rate).abs() >= rate.abs()
+}
