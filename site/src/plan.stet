@@ -23,6 +23,17 @@ pub Plan is Json
 
 pub fn Plan.branches(self) -> List<Branch> { trace_bench(@bench, @light.radius()) }
 
+// The branches with the stage at this reading. It's none if no stage can go there.
+pub fn Plan.branches_at(self, position: Int) -> List<Branch>? {
+  trace_bench(try @bench.slid_to(position), @light.radius())
+}
+
+// The difference between the two paths among these branches, less the target.
+pub fn Plan.error_of(self, branches: [Branch]) -> Int? {
+  pair = try @pair
+  (try pair.difference(branches, @light)) - @target.picometres()
+}
+
 pub table Side | letter: Str {
   a            | "A"
   b            | "B"

@@ -7,6 +7,11 @@ import ./light { Light, Material }
 import ./optics { mount_half_width }
 import ./parts { Part, Stage }
 import ./plan { Pair, Plan, detected_branch, difference_follows_from_the_holes }
+import ./promises {
+  begins_alike, bounces_off_stage, error_by_same_paths, has_same_paths, hits_the_target, is_allowed,
+  is_intact, is_on_target, is_within_travel, keeps_both_paths, keeps_every_mirror,
+  moves_only_the_stage,
+}
 import ./tracing { trace_bench }
 import ./units { divide_to_nearest }
 
@@ -40,20 +45,20 @@ pub fn solve(plan: Plan) -> Solution {
   // Paths A and B go by the same routes to the same detectors.
   claim if result is :proposed(it) {
     plan.pair is some(pair)
-      and branches_at(plan, it.position) is some(there)
+      and plan.branches_at(it.position) is some(there)
       and keeps_both_paths(pair, plan.branches(), there)
   }
 
   // "On target" is out by a micrometre at most for each bounce that the two paths make off the
   // stage.
   claim if result is :proposed(it) and it.verdict == :on_target {
-    branches_at(plan, it.position) is some(there) and is_on_target(plan, there, it.error)
+    plan.branches_at(it.position) is some(there) and is_on_target(plan, there, it.error)
   }
 
   // Unless it says that the beam would be lost, no reading is nearer the target by the same paths.
   claim if result is :proposed(it)
       and it.verdict != :loses_beam
-      and branches_at(plan, it.position) is some(there) {
+      and plan.branches_at(it.position) is some(there) {
     every other: Int {
       if error_by_same_paths(plan, there, other) is some(error) { it.error.abs() <= error.abs() }
     }
@@ -61,8 +66,8 @@ pub fn solve(plan: Plan) -> Solution {
 
   // It only gives up for want of a stage, of two lit paths, or of any reading that would matter.
   claim (result == :unsolvable(:no_stage)) == (plan.bench.stage() is none)
-  claim if result == :unsolvable(:no_pair) { error_of(plan, plan.branches()) is none }
-  claim if result == :unsolvable(:no_effect) and error_of(plan, plan.branches()) is some(now) {
+  claim if result == :unsolvable(:no_pair) { plan.error_of(plan.branches()) is none }
+  claim if result == :unsolvable(:no_effect) and plan.error_of(plan.branches()) is some(now) {
     every other: Int {
       if error_by_same_paths(plan, plan.branches(), other) is some(error) { error == now }
     }
@@ -111,94 +116,6 @@ pub fn solve(plan: Plan) -> Solution {
   :proposed(Proposal { position, error, verdict, ideal, rate })
 }
 
-spec fn is_within_travel(bench: Bench, position: Int) -> Bool {
-  bench.stage() is some(mounted) and 0 <= position <= mounted.stage.travel.length
-}
-
-// Each time that any branch bounced off a mirror, one still does, having come there the same way.
-spec fn keeps_every_mirror(before: [Branch], after: [Branch]) -> Bool {
-  every branch in before {
-    every at, visit in branch.beam.route {
-      if visit.is_mirror {
-        any other in after { begins_alike(branch.beam.route, other.beam.route, at) }
-      }
-    }
-  }
-}
-
-spec fn begins_alike(a: [Visit], b: [Visit], last: Int) -> Bool {
-  last < a.size and last < b.size and every at in 0..=last { a[at] == b[at] }
-}
-
-spec fn keeps_both_paths(pair: Pair, before: [Branch], after: [Branch]) -> Bool {
-  keeps_path(pair.a, before, after) and keeps_path(pair.b, before, after)
-}
-
-// It reaches a detector. If it did before, that's the same one, by the same route.
-spec fn keeps_path(forks: Str, before: [Branch], after: [Branch]) -> Bool {
-  detected_branch(after, forks) is some(now)
-    and if detected_branch(before, forks) is some(was) {
-      now.ending == was.ending and now.beam.route == was.beam.route
-    }
-}
-
-// Both paths are lit before and after, and go the same way.
-spec fn has_same_paths(plan: Plan, before: [Branch], after: [Branch]) -> Bool {
-  plan.pair is some(pair)
-    and detected_branch(before, pair.a) is not none
-    and detected_branch(before, pair.b) is not none
-    and keeps_both_paths(pair, before, after)
-}
-
-spec fn is_intact(plan: Plan, before: [Branch], after: [Branch]) -> Bool {
-  has_same_paths(plan, before, after) and keeps_every_mirror(before, after)
-}
-
-// It's out by a micrometre at most for each bounce that the two paths make off the stage.
-spec fn is_on_target(plan: Plan, branches: [Branch], error: Int) -> Bool {
-  error.abs() <= bounces_off_stage(plan, branches) * plan.light.surrounding_index()
-}
-
-spec fn bounces_off_stage(plan: Plan, branches: [Branch]) -> Int {
-  name = plan.bench.stage()?.name else return 0
-  pair = plan.pair else return 0
-  a = detected_branch(branches, pair.a) else return 0
-  b = detected_branch(branches, pair.b) else return 0
-  a.beam.route.count(visit => visit.part == name) + b.beam.route.count(visit => visit.part == name)
-}
-
-// It keeps both paths, and every mirror that's lit now or at mid-travel.
-spec fn hits_the_target(plan: Plan, position: Int) -> Bool {
-  plan.bench.stage() is some(mounted)
-    and error_of(plan, plan.branches()) is not none
-    and branches_at(plan, position) is some(there)
-    and branches_at(plan, mounted.stage.travel.length / 2) is some(at_middle)
-    and is_intact(plan, plan.branches(), there)
-    and keeps_every_mirror(at_middle, there)
-    and error_of(plan, there) is some(error)
-    and error.abs() < 500_000
-}
-
-spec fn is_allowed(plan: Plan, before: [Branch], position: Int) -> Bool {
-  branches_at(plan, position) is some(there)
-    and is_intact(plan, before, there)
-    and error_of(plan, there) is not none
-}
-
-// The error at that reading, if both paths go there as they do in `branches`.
-spec fn error_by_same_paths(plan: Plan, branches: [Branch], position: Int) -> Int? {
-  there = try branches_at(plan, position)
-  if has_same_paths(plan, branches, there) { error_of(plan, there) } else { none }
-}
-
-fn branches_at(plan: Plan, position: Int) -> List<Branch>? {
-  trace_bench(try plan.bench.slid_to(position), plan.light.radius())
-}
-
-fn error_of(plan: Plan, branches: [Branch]) -> Int? {
-  (try (try plan.pair).difference(branches, plan.light)) - plan.target.picometres()
-}
-
 data Trial { position: Int, error: Int }
 
 // Gives the branches whose mirrors have to be kept, and a position that keeps them. The stage may
@@ -212,13 +129,13 @@ fn starting_point(plan: Plan, stage: Stage) -> (List<Branch>, Trial)? {
 
   claim if result is some((kept, _))
       and plan.bench.stage()?.stage == stage
-      and error_of(plan, plan.branches()) is not none
-      and branches_at(plan, stage.travel.length / 2) is some(at_middle) {
+      and plan.error_of(plan.branches()) is not none
+      and plan.branches_at(stage.travel.length / 2) is some(at_middle) {
     kept == plan.branches() or kept == plan.branches() + at_middle
   }
 
   claim if result is none and plan.bench.stage()?.stage == stage {
-    error_of(plan, plan.branches()) is none
+    plan.error_of(plan.branches()) is none
   }
 
   lit = plan.branches()
@@ -234,18 +151,18 @@ fn starting_point(plan: Plan, stage: Stage) -> (List<Branch>, Trial)? {
 
 // Keeps what's lit now and what's lit at the other position, if one of the two keeps both.
 fn start_keeping(plan: Plan, stage: Stage, lit: [Branch], other: Int) -> (List<Branch>, Trial)? {
-  both = lit + (try branches_at(plan, other))
+  both = lit + (try plan.branches_at(other))
   here = try_position(plan, both, stage.position) else try try_position(plan, both, other)
   (both, here)
 }
 
 // Traces the bench with its stage there. It's none if the stage can't or mustn't go there.
 fn try_position(plan: Plan, before: [Branch], position: Int) -> Trial? {
-  Trial { position, error: try error_if_intact(plan, before, try branches_at(plan, position)) }
+  Trial { position, error: try error_if_intact(plan, before, try plan.branches_at(position)) }
 }
 
 fn error_if_intact(plan: Plan, before: [Branch], after: [Branch]) -> Int? {
-  claim result == if is_intact(plan, before, after) { error_of(plan, after) } else { none }
+  claim result == if is_intact(plan, before, after) { plan.error_of(after) } else { none }
 
   pair = try plan.pair
   if not is_same_path(before, after, pair.a) or not is_same_path(before, after, pair.b) {
@@ -253,7 +170,7 @@ fn error_if_intact(plan: Plan, before: [Branch], after: [Branch]) -> Int? {
   }
 
   if not before.all(branch => still_meets_its_mirrors(branch.beam.route, after)) { return none }
-  error_of(plan, after)
+  plan.error_of(after)
 }
 
 fn is_same_path(before: [Branch], after: [Branch], forks: Str) -> Bool {
@@ -363,7 +280,7 @@ pub fn suggest_rebolting(plan: Plan, proposal: Proposal) -> Rebolting? {
   }
 
   claim if result is some(it) and trace_bench(it.bench, plan.light.radius()) returns there {
-    error_of(plan, there) is some(error) and is_on_target(plan, there, error)
+    plan.error_of(there) is some(error) and is_on_target(plan, there, error)
   }
 
   mounted = try plan.bench.stage()
@@ -385,19 +302,4 @@ pub fn suggest_rebolting(plan: Plan, proposal: Proposal) -> Rebolting? {
   }
 
   none
-}
-
-// The stage goes along its own line by the holes that the advice names, and gets a new reading.
-spec fn moves_only_the_stage(bench: Bench, advice: Rebolting) -> Bool {
-  was = bench.stage() else return false
-  now = advice.bench.parts.get(was.name) else return false
-  :stage(stage) = now.kind else return false
-  advice.holes >= 0
-    and (advice.toward == was.part.facing or advice.toward == was.part.facing.opposite())
-    and now
-      == Part { ..was.part, kind: now.kind, hole: was.part.hole.moved(advice.toward, advice.holes) }
-    and (stage.load, stage.travel) == (was.stage.load, was.stage.travel)
-    and every other: Text {
-      other == was.name or advice.bench.parts.get(other) == bench.parts.get(other)
-    }
 }

@@ -96,7 +96,7 @@ proof fn error_is_on_a_line(
 
   pair = plan.pair else return
   slid = plan.bench.slid_to(position) else return
-  there = branches_at(plan, position) else return
+  there = plan.branches_at(position) else return
   if not has_same_paths(plan, kept, there) { return }
   by = position - mounted.stage.position
   a_was = detected_branch(kept, pair.a) else return
@@ -110,7 +110,7 @@ proof fn error_is_on_a_line(
   (stretch_a, stretch_b) =
     (exact_stretch(a_was.beam.route, mounted), exact_stretch(b_was.beam.route, mounted))
   prove rate == (stretch_b - stretch_a) * air
-  error = error_of(plan, there) else return
+  error = plan.error_of(there) else return
   prove error
     == optical_reach(slid, b, plan.light)
       - optical_reach(slid, a, plan.light)
@@ -177,14 +177,14 @@ proof fn no_rate_means_no_effect(plan: Plan, kept: [Branch], mounted: MountedSta
   require plan.bench.stage() == mounted and rate_of_change(plan, kept, mounted) == 0
   require kept.starts_with(plan.branches())
 
-  claim if error_of(plan, plan.branches()) is some(now) {
+  claim if plan.error_of(plan.branches()) is some(now) {
     every other: Int {
       if error_by_same_paths(plan, plan.branches(), other) is some(error) { error == now }
     }
   }
 
   lit = plan.branches()
-  now = error_of(plan, lit) else return
+  now = plan.error_of(lit) else return
   pair = plan.pair else return
   prove detected_branch(kept, pair.a) == detected_branch(lit, pair.a)
   prove detected_branch(kept, pair.b) == detected_branch(lit, pair.b)
@@ -211,18 +211,18 @@ proof fn reachable_is_best(
     and try_position(plan, kept, best.position) == best
   require 2 * (here.error + (ideal - here.position) * rate).abs() <= rate.abs()
 
-  claim if best.position == ideal and branches_at(plan, ideal) is some(there) {
+  claim if best.position == ideal and plan.branches_at(ideal) is some(there) {
     best.error.abs() <= bounces_off_stage(plan, there) * plan.light.surrounding_index()
   }
 
   claim if best.position == ideal.clamp(0, mounted.stage.travel.length)
-      and branches_at(plan, best.position) is some(there) {
+      and plan.branches_at(best.position) is some(there) {
     every other: Int {
       if error_by_same_paths(plan, there, other) is some(error) { best.error.abs() <= error.abs() }
     }
   }
 
-  there = branches_at(plan, best.position) else return
+  there = plan.branches_at(best.position) else return
   at_ideal = here.error + (ideal - here.position) * rate
   errors_line_up(plan, kept, mounted, rate, here, best.position)
   prove best.error == at_ideal + (best.position - ideal) * rate
@@ -244,7 +244,7 @@ proof fn a_trial_keeps_what_is_lit(plan: Plan, kept: [Branch], trial: Trial) {
   require try_position(plan, kept, trial.position) == trial and kept.starts_with(plan.branches())
 
   claim plan.pair is some(pair)
-    and branches_at(plan, trial.position) is some(there)
+    and plan.branches_at(trial.position) is some(there)
     and keeps_every_mirror(plan.branches(), there)
     and keeps_both_paths(pair, plan.branches(), there)
 
@@ -266,13 +266,13 @@ proof fn a_hit_is_ideal(
   require try_position(plan, kept, here.position) == here
   require 2 * (here.error + (ideal - here.position) * rate).abs() <= rate.abs()
   require hits_the_target(plan, hit)
-  require branches_at(plan, mounted.stage.travel.length / 2) is some(at_middle)
+  require plan.branches_at(mounted.stage.travel.length / 2) is some(at_middle)
     and (kept == plan.branches() or kept == plan.branches() + at_middle)
 
   claim hit == ideal and is_allowed(plan, kept, hit)
 
-  there = branches_at(plan, hit) else return
-  error = error_of(plan, there) else return
+  there = plan.branches_at(hit) else return
+  error = plan.error_of(there) else return
   prove has_same_paths(plan, kept, there)
   prove keeps_every_mirror(kept, there)
   errors_line_up(plan, kept, mounted, rate, here, hit)

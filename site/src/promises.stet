@@ -1,0 +1,102 @@
+// What the solver promises, in terms of fresh traces. These are for its claims, and are never run.
+import ./beam { Branch, Visit }
+import ./bench { Bench }
+import ./parts { Part }
+import ./plan { Pair, Plan, detected_branch }
+import ./solver { Rebolting }
+
+pub spec fn is_within_travel(bench: Bench, position: Int) -> Bool {
+  bench.stage() is some(mounted) and 0 <= position <= mounted.stage.travel.length
+}
+
+// Each time that any branch bounced off a mirror, one still does, having come there the same way.
+pub spec fn keeps_every_mirror(before: [Branch], after: [Branch]) -> Bool {
+  every branch in before {
+    every at, visit in branch.beam.route {
+      if visit.is_mirror {
+        any other in after { begins_alike(branch.beam.route, other.beam.route, at) }
+      }
+    }
+  }
+}
+
+pub spec fn begins_alike(a: [Visit], b: [Visit], last: Int) -> Bool {
+  last < a.size and last < b.size and every at in 0..=last { a[at] == b[at] }
+}
+
+pub spec fn keeps_both_paths(pair: Pair, before: [Branch], after: [Branch]) -> Bool {
+  keeps_path(pair.a, before, after) and keeps_path(pair.b, before, after)
+}
+
+// It reaches a detector. If it did before, that's the same one, by the same route.
+spec fn keeps_path(forks: Str, before: [Branch], after: [Branch]) -> Bool {
+  detected_branch(after, forks) is some(now)
+    and if detected_branch(before, forks) is some(was) {
+      now.ending == was.ending and now.beam.route == was.beam.route
+    }
+}
+
+// Both paths are lit before and after, and go the same way.
+pub spec fn has_same_paths(plan: Plan, before: [Branch], after: [Branch]) -> Bool {
+  plan.pair is some(pair)
+    and detected_branch(before, pair.a) is not none
+    and detected_branch(before, pair.b) is not none
+    and keeps_both_paths(pair, before, after)
+}
+
+pub spec fn is_intact(plan: Plan, before: [Branch], after: [Branch]) -> Bool {
+  has_same_paths(plan, before, after) and keeps_every_mirror(before, after)
+}
+
+// It's out by a micrometre at most for each bounce that the two paths make off the stage.
+pub spec fn is_on_target(plan: Plan, branches: [Branch], error: Int) -> Bool {
+  error.abs() <= bounces_off_stage(plan, branches) * plan.light.surrounding_index()
+}
+
+pub spec fn bounces_off_stage(plan: Plan, branches: [Branch]) -> Int {
+  name = plan.bench.stage()?.name else return 0
+  pair = plan.pair else return 0
+  a = detected_branch(branches, pair.a) else return 0
+  b = detected_branch(branches, pair.b) else return 0
+  a.beam.route.count(visit => visit.part == name) + b.beam.route.count(visit => visit.part == name)
+}
+
+// It keeps both paths, and every mirror that's lit now or at mid-travel.
+pub spec fn hits_the_target(plan: Plan, position: Int) -> Bool {
+  plan.bench.stage() is some(mounted)
+    and plan.error_of(plan.branches()) is not none
+    and plan.branches_at(position) is some(there)
+    and plan.branches_at(mounted.stage.travel.length / 2) is some(at_middle)
+    and is_intact(plan, plan.branches(), there)
+    and keeps_every_mirror(at_middle, there)
+    and plan.error_of(there) is some(error)
+    and error.abs() < 500_000
+}
+
+// The stage may go there, and the paths and mirrors of `before` are kept.
+pub spec fn is_allowed(plan: Plan, before: [Branch], position: Int) -> Bool {
+  plan.branches_at(position) is some(there)
+    and is_intact(plan, before, there)
+    and plan.error_of(there) is not none
+}
+
+// The error at that reading, if both paths go there as they do in `branches`.
+pub spec fn error_by_same_paths(plan: Plan, branches: [Branch], position: Int) -> Int? {
+  there = try plan.branches_at(position)
+  if has_same_paths(plan, branches, there) { plan.error_of(there) } else { none }
+}
+
+// The stage goes along its own line by the holes that the advice names, and gets a new reading.
+pub spec fn moves_only_the_stage(bench: Bench, advice: Rebolting) -> Bool {
+  was = bench.stage() else return false
+  now = advice.bench.parts.get(was.name) else return false
+  :stage(stage) = now.kind else return false
+  advice.holes >= 0
+    and (advice.toward == was.part.facing or advice.toward == was.part.facing.opposite())
+    and now
+      == Part { ..was.part, kind: now.kind, hole: was.part.hole.moved(advice.toward, advice.holes) }
+    and (stage.load, stage.travel) == (was.stage.load, was.stage.travel)
+    and every other: Text {
+      other == was.name or advice.bench.parts.get(other) == bench.parts.get(other)
+    }
+}
