@@ -151,8 +151,4 @@ pub proof fn optical_length_is_reach(bench: Bench, branch: Branch, laser: Part, 
     == seat(detector, detector.facing.opposite())
       + detours(bench, route)
       - seat(laser, laser.facing)
-  prove length_in(legs, :bk7) == glass_on(bench, route, :bk7)
-  prove length_in(legs, :silica) == glass_on(bench, route, :silica)
-  prove length_in(legs, :sf11) == glass_on(bench, route, :sf11)
-  prove length_in(legs, :fluorite) == glass_on(bench, route, :fluorite)
 }

@@ -104,6 +104,7 @@ pub proof fn difference_follows_from_the_holes(bench: Bench, light: Light, pair:
           == optical_reach(bench, b, light) - optical_reach(bench, a, light)
       }
     } by {
+      // Both lengths leave out the same laser, so it cancels.
       optical_length_is_reach(bench, a, laser, light)
       optical_length_is_reach(bench, b, laser, light)
     }

@@ -135,6 +135,8 @@ proof fn rate_is_small(
   pair = plan.pair else return
   a = detected_branch(kept, pair.a) else return
   b = detected_branch(kept, pair.b) else return
+
+  // Each bounce off the stage, in either path, changes the difference by twice the slide at most.
   stretch_is_small(a.beam.route, mounted)
   stretch_is_small(b.beam.route, mounted)
   net = exact_stretch(b.beam.route, mounted) - exact_stretch(a.beam.route, mounted)
@@ -166,8 +168,6 @@ proof fn errors_line_up(
   claim if error_by_same_paths(plan, kept, other) is some(error) {
     error == trial.error + (other - trial.position) * rate
   }
-
-  prove error_by_same_paths(plan, kept, trial.position) == trial.error
 
   error_is_on_a_line(plan, kept, mounted, rate, trial.position)
   error_is_on_a_line(plan, kept, mounted, rate, other)
@@ -234,7 +234,6 @@ proof fn reachable_is_best(
     if error_by_same_paths(plan, there, other) is some(error) {
       prove error_by_same_paths(plan, kept, other) == error
       errors_line_up(plan, kept, mounted, rate, here, other)
-      prove error == at_ideal + (other - ideal) * rate
       further_is_worse(at_ideal, rate, best.position - ideal, other - ideal)
     }
   }
@@ -272,11 +271,8 @@ proof fn a_hit_is_ideal(
   claim hit == ideal and is_allowed(plan, kept, hit)
 
   there = plan.branches_at(hit) else return
-  error = plan.error_of(there) else return
   prove has_same_paths(plan, kept, there)
-  prove keeps_every_mirror(kept, there)
   errors_line_up(plan, kept, mounted, rate, here, hit)
   rate_is_small(plan, kept, there, mounted, rate)
-  prove error == here.error + (ideal - here.position) * rate + (hit - ideal) * rate
   prove hit == ideal or ((hit - ideal) * rate).abs() >= rate.abs()
 }
