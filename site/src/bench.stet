@@ -74,6 +74,9 @@ pub fn Bench.put(edit self, name: Str, part: Part) {
 
 pub fn Bench.remove(edit self, name: Str) {
   claim not @parts.has(name)
+  claim every other: Text {
+    other == name or @parts.get(other) == (old @parts).get(other)
+  }
 
   @parts.retain((other, _) => other != name)
 }

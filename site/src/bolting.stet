@@ -5,6 +5,7 @@ import ./bench { Bench }
 import ./grid { row_letter }
 import ./parts { Kind }
 import ./plan { Plan }
+import ./promises { is_on_target }
 import ./solver { solve }
 import ./units { mm }
 import ./wording { error_text, orientation_text }
@@ -63,9 +64,13 @@ pub fn warnings(plan: Plan) -> List<Text> {
 }
 
 fn target_warning(plan: Plan) -> Text? {
-  difference = plan.pair?.difference(plan.branches(), plan.light)
-    else return "The two paths don't both reach a detector."
-  error = difference - plan.target.picometres()
+  // Nobody builds a bench that misses its target without being told.
+  claim if result is none {
+    plan.error_of(plan.branches()) is some(error)
+      and (error.abs() < 500_000 or is_on_target(plan, plan.branches(), error))
+  }
+
+  error = plan.error_of(plan.branches()) else return "The two paths don't both reach a detector."
   if is_solved(plan) or error.abs() < 500_000 { return none }
   "As drawn, the difference is {error_text(error)}."
 }

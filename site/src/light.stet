@@ -50,7 +50,11 @@ pub const vacuum_index = 1_000_000
 pub type Index = Int where vacuum_index <= it <= 2 * vacuum_index
 
 // It's rounded up, so that a beam is never taken to be narrower than it is.
-pub fn Light.radius(self) -> Size { (@diameter + 1) / 2 }
+pub fn Light.radius(self) -> Size {
+  claim @diameter <= 2 * result <= @diameter + 1
+
+  (@diameter + 1) / 2
+}
 
 pub fn Light.index_in(self, material: Material) -> Index {
   @index_from(micrometres => glass_index(material, micrometres))

@@ -16,6 +16,12 @@ pub Unit is Json
 pub Target is Json
 
 pub fn Target.picometres(self) -> Int {
+  // A femtosecond, which is one unit of a delay, is 299,792.458 pm.
+  claim match @unit {
+    :mm => result == @amount.units * 1_000_000
+    :ps => (1000 * result - @amount.units * 299_792_458).abs() <= 500
+  }
+
   match @unit {
     :mm => @amount.units * 1_000_000
     :ps => divide_to_nearest(@amount.units * metres_per_second, 1000)

@@ -1,0 +1,52 @@
+import ./grid { Hole, columns, rows }
+import ./growing { Growth, grow }
+import ./parts { Part }
+import ./sketch { hole }
+
+test "every hole has a label of its own, which reads back" {
+  for column in 0..columns {
+    for row in 0..rows {
+      expect hole(Hole { column, row }.label()) == Hole { column, row }
+    }
+  }
+}
+
+// Where each screw is, as holes ahead of the part's own and to its right.
+fn screw_pattern(part: Part) -> List<Hole> {
+  offsets: List<(Int, Int)> = match part.kind {
+    :laser => [(0, 0), (-3, 0)]
+    :glass(_) => [(1, 0), (-1, 0)]
+    :stage(stage) if stage.travel == :long => [(3, 1), (3, -1), (-3, 1), (-3, -1)]
+    :stage(_) => [(2, 1), (2, -1), (-2, 1), (-2, -1)]
+    else => return [part.hole, part.hole.moved(part.foot, 1)]
+  }
+
+  offsets.map(
+    ((ahead, right)) => part.hole.moved(part.facing, ahead).moved(part.facing.right(), right)
+  )
+}
+
+test "on any bench, the plan prints each part once with its holes, and no hole twice" (
+  steps: List<Growth>,
+  unlit: List<(Kind, grid.Heading, u8, u8)>,
+) {
+  var bench = grow(steps)
+  for (kind, facing, column, row) in unlit {
+    part = Part(kind, Hole { column: Int(column) % columns, row: Int(row) % rows }, facing)
+    name = bench.unused_name(kind)
+    if bench.refusal(name, part) is none { bench.put(name, part) }
+  }
+
+  printed = instructions(Plan { bench })
+  expect printed.size == bench.parts.size
+  var used = List<Hole>()
+  for name, part in bench.parts {
+    line = printed.first_where(it => it.part.ends_with(" {name}")) else panic("a part is left out")
+    screws = line.screws.split_text(", ").list().map(label => hole(label))
+    expect hole(line.over) == part.hole and Set.of(screws) == Set.of(screw_pattern(part))
+    used.append(screws)
+  }
+
+  expect Set.of(used).size == used.size and screw_count(bench) == used.size
+  expect used.all(screw => screw.is_on_table())
+}
