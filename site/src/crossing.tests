@@ -1,10 +1,12 @@
 // Beams that run across the stage, which its load cuts off for part of its travel.
+import test_tabs { css }
 import ./light { Diameter, Light }
 import ./parts { Kind, Part, Stage, Travel }
 import ./plain_solver { expect_best_answer }
 import ./plan { Pair, Plan }
 import ./sketch { hole, sketch }
 import ./solver { Verdict, solve }
+import ./steps { difference, open_plan }
 import ./units { Amount, Target, Thousandths }
 
 const fold = Kind.mirror(true)
@@ -36,6 +38,18 @@ test "a target that would cut the beam off gets the nearer side of the gap" {
 test "a stage that has been left in the beam is brought out of it" {
   stage = Stage { travel: :long, position: each(36_501, 50_000, 63_499) }
   expect answer(crossed(22, stage, 20.498)) == (Verdict.on_target, 80_000)
+}
+
+test "the page slides the stage out of the beam, to the side that's nearer" with test_tabs {
+  tab = open_plan(crossed(22, Stage { travel: :long, position: 50_000 }, -30))
+  expect tab.texts(css(".path.side-a span")) == ["Stopped by ST1"]
+  expect tab.texts(css(".advice > *")) == [
+    "The beam would slip off an optic first",
+    "At 63.500 mm, the difference is 17.498 mm over the target.",
+    "Slide to 63.500 mm",
+  ]
+  tab.click("Slide to 63.500 mm")
+  expect difference(tab).starts_with("−12.502 mm")
 }
 
 test "wherever a beam crosses the stage, no position that keeps it is nearer the target" (

@@ -1,6 +1,5 @@
 // Beams that are folded back across the laser.
-import json
-import test_tabs { BrowserTab, css, open_tab }
+import test_tabs { css }
 import ./beam { Ending }
 import ./bench { Bench }
 import ./bolting { warnings }
@@ -8,7 +7,7 @@ import ./grid { Heading }
 import ./parts { Kind, Stage }
 import ./plan { Pair, Plan }
 import ./sketch { sketch }
-import ./steps { difference }
+import ./steps { difference, open_plan }
 import ./tracing { trace_bench }
 import ./units { Target }
 
@@ -30,13 +29,6 @@ fn arm_down(column: Int) -> Bench {
 fn end_of_arm(bench: Bench) -> (Ending, Int) {
   branch = trace_bench(bench, 1500)[1]
   (branch.ending, branch.beam.length())
-}
-
-fn open_plan(plan: Plan) -> BrowserTab {
-  tab = open_tab("/")
-  tab.add_file("bench.json", "application/json", json.encode(plan).bytes)
-  tab.type(css("input[type=file]"), "bench.json")
-  tab
 }
 
 test "the laser's side stops a beam, all along its length" {

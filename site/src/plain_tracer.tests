@@ -20,6 +20,16 @@ pub data PlainBranch { beam: PlainBeam, ending: Ending }
 
 pub fn PlainBeam.at(self) -> Point { @points[@points.size - 1] }
 
+// Its points, less those that it went straight through.
+pub fn PlainBeam.corners(self) -> List<Point> {
+  var corners: List<Point> = [@points[0]]
+  for i, visit in @route {
+    if visit.leaving != visit.arriving { corners.push(@points[i + 1]) }
+  }
+
+  corners + [@at()]
+}
+
 pub fn PlainBeam.length(self) -> Int {
   var total = 0
   for i in 1..@points.size {

@@ -2,7 +2,8 @@ import ./examples { Example }
 import ./growing { Growth }
 import ./light { Light }
 import ./parts { Part, Stage }
-import ./plain_solver { expect_best_answer }
+import ./plain_solver { expect_best_answer, plain_error }
+import ./plain_tracer { plain_trace }
 import ./plan { likely_pair }
 import ./sketch { hole, sketch }
 import ./solids { expect_solids_stop_beams }
@@ -164,6 +165,22 @@ expect advice(aimed(bare_michelson(), 0)) == (6, Heading.west, "J18", 25_000)
 // Mid-travel would put the stage over the edge for the first, and no hole will do for the second.
 expect advice(aimed(bare_michelson(), 540)) == (4, Heading.east, "J28", 45_000)
 expect advice(aimed(bare_michelson(), 551)) is none
+
+// The stage fits from J16 to J28, which with its travel gives differences from −150 to 550 mm.
+test "a target that's out of travel gets advice just if some holes would reach it" (change: i16) {
+  micrometres = 200_000 + Int(change) * 12
+  plan = aimed(bare_michelson(), units.Thousandths.units(micrometres))
+  proposal = expect_best_answer(plan) else panic("it got no proposal")
+  if 249_999 <= micrometres <= 350_001 { return }
+  expect proposal.verdict == :out_of_travel
+  rebolting = suggest_rebolting(plan, proposal) else {
+    expect not (-150_000 <= micrometres <= 550_000)
+    return
+  }
+
+  error = plain_error(plan, plain_trace(plan.bench, 3000), plain_trace(rebolting.bench, 3000))
+  expect error is some(-1_000_000..=1_000_000)
+}
 
 // A 45° mirror that was moved by a whole hole would miss the next mirror.
 expect advice(aimed(folded_arm(), 400)) is none

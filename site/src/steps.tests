@@ -1,12 +1,21 @@
 // Steps that the page's tests share.
+import json
 import test_tabs { BrowserTab, css, open_tab }
 import ./examples { Example }
+import ./plan { Plan }
 import ./sketch { hole }
 import ./views/part_art { drawn }
 
 pub fn open_example(example: Example) -> BrowserTab {
   tab = open_tab("/")
   start_from(tab, example)
+  tab
+}
+
+pub fn open_plan(plan: Plan) -> BrowserTab {
+  tab = open_tab("/")
+  tab.add_file("bench.json", "application/json", json.encode(plan).bytes)
+  tab.type(css("input[type=file]"), "bench.json")
   tab
 }
 

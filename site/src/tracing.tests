@@ -184,6 +184,7 @@ fn expect_plain_answers(bench: Bench, light: Light) {
   for i, branch in branches {
     (beam, plain) = (branch.beam, expected[i].beam)
     expect (beam.at, beam.heading) == (plain.at(), plain.heading)
+    expect beam.corners() == plain.corners()
     expect beam.share == 256 >> plain.forks.size
     expect beam.length() == plain.length()
     expect beam.length_in_glass() == plain.glass.sum(it => it.1)
