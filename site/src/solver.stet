@@ -196,15 +196,15 @@ fn rate_of_change(plan: Plan, before: [Branch], mounted: MountedStage) -> Int? {
   pair = try plan.pair
   a = try detected_branch(before, pair.a)
   b = try detected_branch(before, pair.b)
-  (stretch(b.beam.route, mounted) - stretch(a.beam.route, mounted)) * plan.light.surrounding_index()
+  (gain(b.beam.route, mounted) - gain(a.beam.route, mounted)) * plan.light.surrounding_index()
 }
 
 // How many micrometres a route gains for each that the load backs away.
-fn stretch(route: [Visit], mounted: MountedStage) -> Int {
-  route.sum(visit => stretch_at(visit, mounted))
+fn gain(route: [Visit], mounted: MountedStage) -> Int {
+  route.sum(visit => gain_at(visit, mounted))
 }
 
-fn stretch_at(visit: Visit, mounted: MountedStage) -> Int {
+fn gain_at(visit: Visit, mounted: MountedStage) -> Int {
   if visit.part != mounted.name { return 0 }
   visit.leaving.cosine(mounted.part.facing) - visit.arriving.cosine(mounted.part.facing)
 }

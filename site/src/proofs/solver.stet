@@ -2,14 +2,14 @@
 // straight line in the stage's position.
 part of solver
 
-spec fn exact_stretch(route: [Visit], mounted: MountedStage) -> Int {
-  route.sum(visit => stretch_at(visit, mounted))
+spec fn exact_gain(route: [Visit], mounted: MountedStage) -> Int {
+  route.sum(visit => gain_at(visit, mounted))
 }
 
-proof fn stretch_is_small(route: [Visit], mounted: MountedStage) {
-  claim exact_stretch(route, mounted).abs() <= 2 * route.count(visit => visit.part == mounted.name)
+proof fn gain_is_small(route: [Visit], mounted: MountedStage) {
+  claim exact_gain(route, mounted).abs() <= 2 * route.count(visit => visit.part == mounted.name)
 
-  if route.size > 0 { stretch_is_small(route[..route.size - 1], mounted) }
+  if route.size > 0 { gain_is_small(route[..route.size - 1], mounted) }
 }
 
 // Only the stage has changed, and only by this much in its reading.
@@ -29,7 +29,7 @@ spec fn is_slid(bench: Bench, slid: Bench, mounted: MountedStage, by: Int) -> Bo
 proof fn visit_slides(bench: Bench, slid: Bench, mounted: MountedStage, by: Int, visit: Visit) {
   require is_slid(bench, slid, mounted, by)
 
-  claim detour(slid, visit) == detour(bench, visit) + by * stretch_at(visit, mounted)
+  claim detour(slid, visit) == detour(bench, visit) + by * gain_at(visit, mounted)
   claim every material: Material {
     glass_crossed(slid, visit, material) == glass_crossed(bench, visit, material)
   }
@@ -38,7 +38,7 @@ proof fn visit_slides(bench: Bench, slid: Bench, mounted: MountedStage, by: Int,
 proof fn route_slides(bench: Bench, slid: Bench, mounted: MountedStage, by: Int, route: [Visit]) {
   require is_slid(bench, slid, mounted, by)
 
-  claim detours(slid, route) == detours(bench, route) + by * exact_stretch(route, mounted)
+  claim detours(slid, route) == detours(bench, route) + by * exact_gain(route, mounted)
   claim every material: Material {
     glass_on(slid, route, material) == glass_on(bench, route, material)
   }
@@ -64,7 +64,7 @@ proof fn reach_slides(
 
   claim optical_reach(slid, now, light)
     == optical_reach(bench, was, light)
-      + by * exact_stretch(was.beam.route, mounted) * light.surrounding_index()
+      + by * exact_gain(was.beam.route, mounted) * light.surrounding_index()
 
   route_slides(bench, slid, mounted, by, was.beam.route)
 }
@@ -107,15 +107,14 @@ proof fn error_is_on_a_line(
   reach_slides(plan.bench, slid, mounted, by, a_was, a, plan.light)
   reach_slides(plan.bench, slid, mounted, by, b_was, b, plan.light)
   air = plan.light.surrounding_index()
-  (stretch_a, stretch_b) =
-    (exact_stretch(a_was.beam.route, mounted), exact_stretch(b_was.beam.route, mounted))
-  prove rate == (stretch_b - stretch_a) * air
+  (gain_a, gain_b) = (exact_gain(a_was.beam.route, mounted), exact_gain(b_was.beam.route, mounted))
+  prove rate == (gain_b - gain_a) * air
   error = plan.error_of(there) else return
   prove error
     == optical_reach(slid, b, plan.light)
       - optical_reach(slid, a, plan.light)
       - plan.target.picometres()
-  prove by * rate == by * stretch_b * air - by * stretch_a * air
+  prove by * rate == by * gain_b * air - by * gain_a * air
   prove error == base_error(plan, kept) + by * rate
 }
 
@@ -137,9 +136,9 @@ proof fn rate_is_small(
   b = detected_branch(kept, pair.b) else return
 
   // Each bounce off the stage, in either path, changes the difference by twice the slide at most.
-  stretch_is_small(a.beam.route, mounted)
-  stretch_is_small(b.beam.route, mounted)
-  net = exact_stretch(b.beam.route, mounted) - exact_stretch(a.beam.route, mounted)
+  gain_is_small(a.beam.route, mounted)
+  gain_is_small(b.beam.route, mounted)
+  net = exact_gain(b.beam.route, mounted) - exact_gain(a.beam.route, mounted)
   prove rate == net * plan.light.surrounding_index()
   prove net.abs() <= 2 * bounces_off_stage(plan, there)
 }
