@@ -44,29 +44,56 @@ The brief left these open.
 - Indexes come from Sellmeier's formula for glass, and Ciddor's for dry air at 20 °C and sea level, to
   six places. You choose the group index, for pulses, or the phase index.
 - The bounce limit is 60 optics or 8 splits along one branch.
+- The solver keeps both paths, and every mirror that's lit now. It also keeps those that are lit at
+  mid-travel, if the present reading or mid-travel keeps both sets. So a beam that the stage has
+  walked off a mirror is brought back to it.
+- If a path is lost now, the solver starts from mid-travel, or else from a reading 25 or 50 mm to
+  either side. If none of those lights both paths and keeps the mirrors that are lit now, it asks you
+  to bring both paths to a detector, though some other reading might.
+- A proposal may be on the far side of a beam that crosses the stage, which is cut off on the way.
 - It leaves out divergence, polarization, losses, ghost reflections and interference.
 
 ## The rules, and how they're kept
 
-**Every branch ends at a detector, an obstacle, the table's edge or a marked bounce limit**
-(tracing.stet).
+The proofs are for every bench and every width of beam, but only for calls that return: that the code
+never panics is only tested. Generated benches are also held against a second, plain tracer, in
+plain_tracer.tests, which uses nothing in optics.stet or tracing.stet.
 
-- Proved: tracing comes to an end. Each branch's last point is on the detector, mount or edge line
-  that it names, or else the branch really has reached the limit. The branches' shares of the light add
-  up to the whole, so none is dropped.
-- Only tested: the directions of reflection, that a branch is one unbroken line on the table, and the
-  marks that the page draws.
+**Every branch ends at a detector, an obstacle, the table's edge or a marked bounce limit**
+(tracing.stet, course.stet).
+
+- Proved: tracing comes to an end. Each branch is one unbroken line from the laser, which stays on the
+  table and has no leg shorter than 0. It ends on the detector or mount that it names, or at the edge
+  that it's heading for. One at the bounce limit is at the part that it names, and has passed 60
+  optics or is too faint for that part to split. The branches' shares of the light add up to the
+  whole, so none is dropped.
+- Proved: a route lists each optic that the beam got past, in order, and says truly which are mirrors.
+  All of the beam was inside each one's opening, and it went straight on or by the law of reflection.
+- Only tested: that a beam is only stopped when it has to be, whether that's called clipped or stopped,
+  that a splitter halves it, that no two branches have the same T's and R's, and the lines and marks
+  that the page draws.
 
 **No beam passes through anything solid at its height, other than by an optic's opening, and no
 proposal or advice from the solver relies on one** (optics.stet).
 
-- Proved: if any of a beam's width is heading into a mount or the laser's body, from any side, that's
-  found to be in its way, and no further off than its face. The search for the next mount picks the
-  nearest one in the way.
-- Only tested: where each part's mounts stand and which of their sides are open, that a whole trace
-  keeps the rule, that the solver's proposals and advice do, and that a beam isn't stopped short of a
-  face or by one that it only touches. Generated benches are held against a separate model of the
-  solids, in solids.tests.
+- Proved: every part has its mounts, and they stand where its holes and the stage's reading put them.
+  If any of a beam's width is heading into a mount or the laser's body, from any side, that's found to
+  be in its way, and no further off than its face. From the laser and from each optic, a branch goes to
+  the nearest one in its way, and it only escapes if there's none.
+- Only tested: that a beam touches no neighbor while it's inside a mount, and so that a whole trace, a
+  proposal and advice keep the rule. So is that a beam isn't stopped short of a face or by one that it
+  only touches. Generated benches are held against a separate model of the solids, in solids.tests.
+
+**The optical lengths and their difference are right** (lengths.stet, plan.stet).
+
+- Proved: a branch's length, and its length in each kind of glass, equal a sum over its route of the
+  parts' holes, the stage's reading and the glass. Its optical length is each of those times its index.
+  The difference between A and B follows from the same sums. A target is converted to the nearest
+  picometre.
+- Only tested: the indexes. Each glass's phase and group index is held, at all seven wavelengths, to a
+  curve through six of its catalogue's lines, which is good to about four places. Those lines were
+  written from memory, and are worth checking against the data sheets. The last two places, and air's
+  group index, are only held to a separate working of the same formulas.
 
 **No two mounts use the same screw hole** (bench.stet).
 
@@ -74,29 +101,43 @@ proposal or advice from the solver relies on one** (optics.stet).
   other mount uses or covers that hole. A part is refused only if it would hang over the edge, overlap
   another, or be a second laser or stage, and the bench is then unchanged.
 - A plan that comes from a file or from the browser's storage is checked against the rule as it's read.
-- Only tested: that the bolting plan prints those holes.
+- Only tested: where each part's screws are, and that the bolting plan prints those holes.
 
-**A proposed stage position is within its travel, and keeps the beam on every mirror** (solver.stet).
+**A proposed stage position is within its travel, and keeps the beam on every mirror** (solver.stet,
+promises.stet).
 
 - The solver checks this on every call, by tracing the bench again at each position that it tries.
   It's proved that no proposal gets past that check: the position is within the travel, and every
-  bounce off a mirror that any branch makes now is still made, by the same route. It's also proved
-  that a beam only bounces if all of it is inside the mirror's opening, and that the error given with a
-  proposal is what a fresh trace would find. Advice to move the stage is proved to keep the mirrors too.
-- Only tested: that the solver finds a position when there is one, that it's the nearest to the target,
-  that the tracer records each bounce as one, and that a beam which the stage has already walked off a
-  mirror is brought back to it.
+  bounce off a mirror that any branch makes now is still made, by the same route. A and B both reach a
+  detector there, and one that does so now keeps its route and its detector. The error given with a
+  proposal is what a fresh trace would find.
+- Proved: **On target** is out by no more than 1 µm of air, or of vacuum, for each bounce that A and B
+  make off the stage. That's 1 µm for a flat mirror that's met once, and 2 µm for a pair. If it says
+  that, or that the stage runs out of travel, no reading is nearer the target by the same routes.
+- Proved: if there's a stage and both paths reach a detector now, there's a proposal, unless no reading
+  changes the difference by those routes. If some reading is then within 0.5 µm of the target, and
+  keeps both paths and every mirror that's lit now or at mid-travel, that's the one, and it's on target.
+- Proved: advice to bolt the stage elsewhere is on target, and keeps both paths and every mirror. It
+  changes only the stage's reading and its place, by the holes that it names.
+- Proved: the bolting plan's check of the target gives a warning, unless the bench is on target or
+  within 0.5 µm of it.
+- Only tested: that it only says that the beam would slip off when that's so, and then gives the
+  nearest position that keeps it. So are what it does when a path is lost now, that a beam which has
+  been walked off a mirror is brought back, and that there's advice when some holes would do. The
+  plain tracer judges these, in plain_solver.tests, at every 0.5 mm and 1 µm to each side of a proposal.
 
-Optical lengths, indexes, and everything that the page shows or does are only tested. The page tests
-read back figures that were worked out separately.
+Everything that the page shows or does is only tested, including how figures are rounded, and that its
+buttons apply the proposal or the advice. The page tests read back figures that were worked out
+separately.
 
 ## The code
 
-All of it is in site/src.
+All of it is in site/src. The top folder's proofs/found has searches that `stet prove` has saved.
 
 | | |
 |-|-|
 | The rules | grid, light, parts, bench, optics, beam, tracing, units, plan, solver, aiming, bolting |
+| What their claims mean, and lemmas | course, lengths, promises, and proofs/ |
 | Words and examples | wording, examples, sketch |
 | The state | editor, selection, carrying, commands, pulse, plan_files |
 | The views | app, and views/ |
