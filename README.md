@@ -115,8 +115,8 @@ promises.stet).
   make off the stage. That's 1 µm for a flat mirror that's met once, and 2 µm for a pair. If it says
   that, or that the stage runs out of travel, no reading is nearer the target by the same routes.
 - Proved: if there's a stage and both paths reach a detector now, there's a proposal, unless no reading
-  changes the difference by those routes. If some reading is then within 0.5 µm of the target, and
-  keeps both paths and every mirror that's lit now or at mid-travel, that's the one, and it's on target.
+  changes the difference by those routes. If some reading is then less than 0.5 µm out, and keeps
+  both paths and every mirror that's lit now or at mid-travel, that's the one, and it's on target.
 - Proved: advice to bolt the stage elsewhere is on target, and keeps both paths and every mirror. It
   changes only the stage's reading and its place, by the holes that it names.
 - Proved: the bolting plan's check of the target gives a warning, unless the bench is on target or
