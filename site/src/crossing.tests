@@ -109,3 +109,14 @@ test "it finds the far side of a beam that the stage walks the other way" {
   plan = Plan { bench, light, pair: Pair { a: "R", b: "TTTR" }, target: Target { amount: 680 } }
   expect expect_best_answer(plan)?.position == 18_750
 }
+
+// With A in column 24, the beam is over the last 13.5 mm of the travel, and 60 mm needs a reading
+// of 124.751 mm. With A in column 22, the stage has been left in the beam, and 110 mm needs the
+// same.
+test "a target that's out of travel gets advice, though a beam crosses the stage" with test_tabs {
+  stage = Stage { travel: :long, position: 50_000 }
+  (plan, reached) = each((crossed(24, stage, 60), "60.000"), (crossed(22, stage, 110), "110.000"))
+  tab = open_plan(plan)
+  tab.click("Bolt it 3 holes east, and solve")
+  expect difference(tab).starts_with("{reached} mm") and tab.value("Stage reading") == "49.751"
+}

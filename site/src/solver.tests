@@ -185,6 +185,15 @@ test "a target that's out of travel gets advice just if some holes would reach i
 // A 45° mirror that was moved by a whole hole would miss the next mirror.
 expect advice(aimed(folded_arm(), 400)) is none
 
+// One hole further east, the same reading would send the beam to MR3.
+test "a stage that's at the end of its travel is rebolted, though a spare mirror stands by" {
+  var plan = aimed(folded_arm(), 306)
+  stage = Stage { load: :left, position: 50_000 }
+  plan.bench.put("ST1", Part(:stage(stage), hole("J17"), :west))
+  plan.bench.put("MR3", Part(:mirror(false), hole("D19"), :south))
+  expect advice(plan) == (1, Heading.east, "J18", 28_000)
+}
+
 // The stage's arm runs south, at the laser or past either end of it, and something else stands by.
 test "no proposal and no advice sends a beam through anything solid" (
   stray: parts.Kind,
