@@ -2,7 +2,7 @@
 import test_tabs { css }
 import ./light { Diameter, Light }
 import ./parts { Kind, Part, Stage, Travel }
-import ./plain_solver { expect_best_answer }
+import ./plain_solver { expect_advice_if_it_helps, expect_best_answer }
 import ./plan { Pair, Plan }
 import ./sketch { hole, sketch }
 import ./solver { Verdict, solve }
@@ -119,4 +119,16 @@ test "a target that's out of travel gets advice, though a beam crosses the stage
   tab = open_plan(plan)
   tab.click("Bolt it 3 holes east, and solve")
   expect difference(tab).starts_with("{reached} mm") and tab.value("Stage reading") == "49.751"
+}
+
+test "wherever a beam crosses the stage, there's advice just if other holes would do" (
+  travel: Travel,
+  start: u8,
+  goal: i8,
+) {
+  for column in 20..=24 {
+    stage = Stage { travel, position: travel.length * Int(start) / 255 }
+    plan = crossed(column, stage, Thousandths.units(Int(goal) * 3001))
+    if solve(plan) is :proposed(proposal) { expect_advice_if_it_helps(plan, proposal) }
+  }
 }

@@ -1,8 +1,9 @@
 // Judges the solver's answers with the plain tracer, and none of the solver's own checks.
 import ./beam { Visit }
+import ./parts { Part, Stage }
 import ./plain_tracer { PlainBranch, plain_trace }
 import ./plan { Plan }
-import ./solver { Proposal, solve }
+import ./solver { Proposal, solve, suggest_rebolting }
 
 fn traced_at(plan: Plan, position: Int) -> List<PlainBranch>? {
   plain_trace(try plan.bench.slid_to(position), plan.light.diameter)
@@ -90,4 +91,25 @@ pub fn expect_best_answer(plan: Plan) -> Proposal? {
 
   for error in neighbors { expect (error - proposal.error).abs() == proposal.rate.abs() }
   proposal
+}
+
+// Whether the stage would be on target with its base this many holes back, and lose nothing.
+fn would_do(plan: Plan, proposal: Proposal, holes: Int) -> Bool {
+  mounted = plan.bench.stage() else panic("it has a stage")
+  kept = traced_at(plan, proposal.position) else panic("a proposal is within the travel")
+  position = proposal.ideal - 25_000 * holes
+  if not (0 <= position <= mounted.stage.travel.length) { return false }
+  var bench = plan.bench
+  hole = mounted.part.hole.moved(mounted.part.facing, -holes)
+  part = Part { ..mounted.part, hole, kind: :stage(Stage { ..mounted.stage, position }) }
+  bench.put(mounted.name, part) catch _ { return false }
+  error = plain_error(plan, kept, plain_trace(bench, plan.light.diameter)) else return false
+  2 * error.abs() <= proposal.rate.abs()
+}
+
+// If the stage can't reach the target from its holes, there's advice just if it could from others.
+pub fn expect_advice_if_it_helps(plan: Plan, proposal: Proposal) {
+  if proposal.verdict == :on_target { return }
+  helps = List.filled_by(61, i => i - 30).any(holes => would_do(plan, proposal, holes))
+  expect (suggest_rebolting(plan, proposal) is not none) == helps
 }

@@ -2,7 +2,7 @@ import ./examples { Example }
 import ./growing { Growth }
 import ./light { Light }
 import ./parts { Part, Stage }
-import ./plain_solver { expect_best_answer, plain_error }
+import ./plain_solver { expect_advice_if_it_helps, expect_best_answer, plain_error }
 import ./plain_tracer { plain_trace }
 import ./plan { likely_pair }
 import ./sketch { hole, sketch }
@@ -192,6 +192,22 @@ test "a stage that's at the end of its travel is rebolted, though a spare mirror
   plan.bench.put("ST1", Part(:stage(stage), hole("J17"), :west))
   plan.bench.put("MR3", Part(:mirror(false), hole("D19"), :south))
   expect advice(plan) == (1, Heading.east, "J18", 28_000)
+}
+
+test "a 45° mirror at either end of its travel gets advice just if other holes would do" (
+  is_at_far_end: Bool,
+  spare: parts.Kind,
+  change: i8,
+) {
+  var plan = aimed(folded_arm(), units.Thousandths.units(300_000 + Int(change) * 200))
+  (label, position) = if is_at_far_end { ("J17", 50_000) } else { ("J19", 0) }
+  plan.bench.put("ST1", Part(:stage(Stage { load: :left, position }), hole(label), :west))
+  for beside in ["D17", "D19"] {
+    plan.bench.put(beside, Part(spare, hole(beside), :south)) catch _ { continue }
+  }
+
+  proposal = expect_best_answer(plan) else panic("it got no proposal")
+  expect_advice_if_it_helps(plan, proposal)
 }
 
 // The stage's arm runs south, at the laser or past either end of it, and something else stands by.
