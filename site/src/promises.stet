@@ -44,8 +44,11 @@ pub spec fn has_same_paths(plan: Plan, before: [Branch], after: [Branch]) -> Boo
     and keeps_both_paths(pair, before, after)
 }
 
+// Both paths are lit after, and nothing that was lit before has been lost.
 pub spec fn is_intact(plan: Plan, before: [Branch], after: [Branch]) -> Bool {
-  has_same_paths(plan, before, after) and keeps_every_mirror(before, after)
+  plan.pair is some(pair)
+    and keeps_both_paths(pair, before, after)
+    and keeps_every_mirror(before, after)
 }
 
 // It's out by a micrometre at most for each bounce that the two paths make off the stage.

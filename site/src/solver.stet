@@ -5,7 +5,7 @@ import ./grid { Heading, pitch }
 import ./lengths { detour, detours, ends_over_its_hole, glass_crossed, glass_on, optical_reach }
 import ./light { Light, Material }
 import ./optics { mount_half_width }
-import ./parts { Part, Stage }
+import ./parts { Kind, Part, Stage }
 import ./plan { Pair, Plan, detected_branch, difference_follows_from_the_holes }
 import ./promises {
   begins_alike, bounces_off_stage, error_by_same_paths, has_same_paths, hits_the_target, is_allowed,
@@ -165,7 +165,8 @@ fn error_if_intact(plan: Plan, before: [Branch], after: [Branch]) -> Int? {
   claim result == if is_intact(plan, before, after) { plan.error_of(after) } else { none }
 
   pair = try plan.pair
-  if not is_same_path(before, after, pair.a) or not is_same_path(before, after, pair.b) {
+  if not still_reaches_its_detector(before, after, pair.a)
+      or not still_reaches_its_detector(before, after, pair.b) {
     return none
   }
 
@@ -173,9 +174,10 @@ fn error_if_intact(plan: Plan, before: [Branch], after: [Branch]) -> Int? {
   plan.error_of(after)
 }
 
-fn is_same_path(before: [Branch], after: [Branch], forks: Str) -> Bool {
-  was = detected_branch(before, forks) else return false
+// A path that was lost may come back by any route.
+fn still_reaches_its_detector(before: [Branch], after: [Branch], forks: Str) -> Bool {
   now = detected_branch(after, forks) else return false
+  was = detected_branch(before, forks) else return true
   was.ending == now.ending and was.beam.route == now.beam.route
 }
 
@@ -288,8 +290,11 @@ pub fn suggest_rebolting(plan: Plan, proposal: Proposal) -> Rebolting? {
   centered = divide_to_nearest(proposal.ideal - mounted.stage.travel.length / 2, pitch)
   for extra in [0, -1, 1, -2, 2] {
     holes = centered + extra
+    position = proposal.ideal - holes * pitch
+    if not (0 <= position <= mounted.stage.travel.length) { continue }
     var moved = plan
-    part = Part { ..mounted.part, hole: mounted.part.hole.moved(backward, holes) }
+    kind = Kind.stage(Stage { ..mounted.stage, position })
+    part = Part { ..mounted.part, kind, hole: mounted.part.hole.moved(backward, holes) }
     moved.bench.put(mounted.name, part) catch _ { continue }
     :proposed(there) = solve(moved) else continue
     bench = moved.bench.slid_to(there.position) else continue

@@ -96,8 +96,7 @@ view Advice(proposal: Proposal) {
         "Slide to {mm(proposal.position)}"
       </button>
     }
-    if proposal.verdict == :out_of_travel
-        and suggest_rebolting(editor.plan, proposal) is some(move) {
+    if not is_solved and suggest_rebolting(editor.plan, proposal) is some(move) {
       <button class="primary" on.click={editor.change(it => it.bench = move.bench)}>
         "Bolt it {move.holes.with_noun("hole", "holes")} {move.toward.name}, and solve"
       </button>
