@@ -103,6 +103,22 @@ test "a bench can be laid out for the end of the travel, with another mirror lit
   expect summary(plan) == (Verdict.on_target, 48_000, 0)
 }
 
+// The folded arm again, with a long stage whose mirror is over J18 at this reading. A splitter in
+// the arm sends a side beam to MR3, which the stage can walk it off before either path is lost.
+fn arm_with_side_mirror(aligned_at: Int, walk: Int) -> Plan {
+  var plan = Plan { ..folded_arm(), pair: Pair { a: "RT", b: "TTTR" } }
+  stage = Stage { load: :left, travel: :long, position: aligned_at + walk }
+  plan.bench.put("ST1", Part(:stage(stage), hole("J{20 - aligned_at / 25_000}"), :west))
+  plan.bench.put("BS2", Part { kind: :splitter, hole: hole("F18") })
+  plan.bench.put("MR3", Part { kind: :mirror(true), hole: hole("F25"), facing: :west })
+  plan
+}
+
+test "it brings a beam back to its mirror on a bench that isn't laid out for mid-travel" {
+  plan = aimed(arm_with_side_mirror(75_000, each(0, 7000)), 334)
+  expect summary(plan) is some((:loses_beam, 80_571, _))
+}
+
 test "no position that keeps the beam is nearer the target" (
   stage: Stage,
   steps: [Growth; 4],
