@@ -47,34 +47,41 @@ fn error_at(plan: Plan, kept: [PlainBranch], position: Int) -> Int? {
   plain_error(plan, kept, try traced_at(plan, position))
 }
 
-// What's lit now has to be kept. So has what's lit at mid-travel, if either place keeps both. Only
-// if the paths are lost now does another reading over the holes stand in for mid-travel.
-fn to_keep(plan: Plan, now: Int, middle: Int) -> List<PlainBranch>? {
-  lit = try traced_at(plan, now)
-  for other in [middle, now, middle - 25_000, middle + 25_000, middle - 50_000, middle + 50_000] {
-    both = lit + (traced_at(plan, other) else continue)
-    if [now, other].any(position => error_at(plan, both, position) is not none) { return both }
-  }
-
-  none
+// Both paths are lit after, and every path and bounce of `before` is kept.
+fn loses_nothing(plan: Plan, before: [PlainBranch], after: [PlainBranch]) -> Bool {
+  plain_error(plan, before + after, after) is not none
 }
 
 // The solver may only give up if it has to, and no position may be better than what it proposes.
+// One is better if it lights another mirror and loses nothing, or lights the same and is nearer.
 pub fn expect_best_answer(plan: Plan) -> Proposal? {
   stage = plan.bench.stage()?.stage else panic("it has a stage")
-  kept = to_keep(plan, stage.position, stage.travel.length / 2) else {
-    expect solve(plan) == :unsolvable(:no_pair)
-    return none
+  lit = plain_trace(plan.bench, plan.light.diameter)
+  var usable = Map<Int, List<PlainBranch>>()
+  for position in List.filled_by(stage.travel.length / 500 + 1, i => 500 * i) + [stage.position] {
+    there = traced_at(plan, position) else panic("that's within the travel")
+    if loses_nothing(plan, lit, there) { usable[position] = there }
   }
 
-  var errors = Set<Int>()
-  for position in 0..=stage.travel.length by 500 {
-    if error_at(plan, kept, position) is some(error) { errors.add(error) }
+  if solve(plan) == :unsolvable(:no_pair) {
+    expect not usable.has(stage.position)
+    expect usable.all((position, _) => (position - stage.travel.length / 2) % 25_000 != 0)
+    return none
   }
 
   :proposed(proposal) = solve(plan) else {
-    expect solve(plan) == :unsolvable(:no_effect) and errors.size <= 1
+    expect solve(plan) == :unsolvable(:no_effect)
+    first = usable.values().first() else panic("no reading lights both paths")
+    expect Set.of(usable.values().filter_map(there => plain_error(plan, first, there))).size == 1
     return none
+  }
+
+  kept = traced_at(plan, proposal.position) else panic("a proposal is within the travel")
+  expect loses_nothing(plan, lit, kept)
+  var errors = Set<Int>()
+  for _, there in usable {
+    errors.add(plain_error(plan, kept, there) else continue)
+    expect loses_nothing(plan, there, kept)
   }
 
   expect error_at(plan, kept, proposal.position) == proposal.error

@@ -51,6 +51,22 @@ pub spec fn is_intact(plan: Plan, before: [Branch], after: [Branch]) -> Bool {
     and keeps_every_mirror(before, after)
 }
 
+// What the stage carries stands over a hole at this reading, so that every beam runs over holes.
+pub spec fn is_lined_up(bench: Bench, position: Int) -> Bool {
+  bench.stage() is some(mounted) and (position - mounted.stage.travel.length / 2) % 25_000 == 0
+}
+
+// No reading that's lined up keeps all that these branches have, and lights another mirror too.
+pub spec fn leaves_no_mirror_dark(plan: Plan, branches: [Branch]) -> Bool {
+  every other: Int {
+    if is_lined_up(plan.bench, other)
+        and plan.branches_at(other) is some(there)
+        and is_intact(plan, branches, there) {
+      keeps_every_mirror(there, branches)
+    }
+  }
+}
+
 // It's out by a micrometre at most for each bounce that the two paths make off the stage.
 pub spec fn is_on_target(plan: Plan, branches: [Branch], error: Int) -> Bool {
   error.abs() <= bounces_off_stage(plan, branches) * plan.light.surrounding_index()

@@ -10,7 +10,7 @@ import ./plan { Pair, Plan, detected_branch, difference_follows_from_the_holes }
 import ./promises {
   begins_alike, bounces_off_stage, error_by_same_paths, has_same_paths, hits_the_target, is_allowed,
   is_intact, is_on_target, is_within_travel, keeps_both_paths, keeps_every_mirror,
-  moves_only_the_stage,
+  leaves_no_mirror_dark, moves_only_the_stage,
 }
 import ./tracing { trace_bench }
 import ./units { divide_to_nearest }
@@ -33,6 +33,11 @@ pub fn solve(plan: Plan) -> Solution {
   claim if result is :proposed(it) {
     plan.bench.slid_to(it.position) is some(slid)
       and keeps_every_mirror(plan.branches(), trace_bench(slid, plan.light.radius()))
+  }
+
+  // Wherever the stage has been left, a beam that it has taken off a mirror is brought back.
+  claim if result is :proposed(it) and plan.branches_at(it.position) is some(there) {
+    leaves_no_mirror_dark(plan, there)
   }
 
   // Nobody is told that a position is closer to the target than a fresh trace would show.

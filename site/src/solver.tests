@@ -119,6 +119,20 @@ test "it brings a beam back to its mirror on a bench that isn't laid out for mid
   expect summary(plan) is some((:loses_beam, 80_571, _))
 }
 
+test "whichever reading a bench is laid out for, no mirror is left dark" (
+  walk: i8,
+  change: i8,
+  diameter: light.Diameter,
+) {
+  set_time_limit(2m)
+  for aligned_at in [25_000, 50_000, 75_000] {
+    amount = units.Thousandths.units(321_000 + Int(change) * 150)
+    var plan = aimed(arm_with_side_mirror(aligned_at, Int(walk) * 80), amount)
+    plan.light.diameter = 100 + diameter % 9900
+    expect expect_best_answer(plan) is not none
+  }
+}
+
 test "no position that keeps the beam is nearer the target" (
   stage: Stage,
   steps: [Growth; 4],
