@@ -59,12 +59,13 @@ pub spec fn is_lined_up(bench: Bench, position: Int) -> Bool {
 // No reading that's lined up keeps all that these branches have, and lights another mirror too.
 pub spec fn leaves_no_mirror_dark(plan: Plan, branches: [Branch]) -> Bool {
   every other: Int {
-    if is_lined_up(plan.bench, other)
-        and plan.branches_at(other) is some(there)
-        and is_intact(plan, branches, there) {
-      keeps_every_mirror(there, branches)
-    }
+    if is_lined_up(plan.bench, other) { lights_no_more(plan, branches, other) }
   }
+}
+
+pub spec fn lights_no_more(plan: Plan, branches: [Branch], position: Int) -> Bool {
+  there = plan.branches_at(position) else return true
+  if is_intact(plan, branches, there) { keeps_every_mirror(there, branches) } else { true }
 }
 
 // It's out by a micrometre at most for each bounce that the two paths make off the stage.
@@ -80,16 +81,21 @@ pub spec fn bounces_off_stage(plan: Plan, branches: [Branch]) -> Int {
   a.beam.route.count(visit => visit.part == name) + b.beam.route.count(visit => visit.part == name)
 }
 
-// It keeps both paths, and every mirror that's lit now or at mid-travel.
+// It keeps both paths and every mirror that's lit now. It also keeps the mirrors of each reading
+// that's lined up and does the same.
 pub spec fn hits_the_target(plan: Plan, position: Int) -> Bool {
-  plan.bench.stage() is some(mounted)
-    and plan.error_of(plan.branches()) is not none
+  plan.error_of(plan.branches()) is not none
     and plan.branches_at(position) is some(there)
-    and plan.branches_at(mounted.stage.travel.length / 2) is some(at_middle)
     and is_intact(plan, plan.branches(), there)
-    and keeps_every_mirror(at_middle, there)
     and plan.error_of(there) is some(error)
     and error.abs() < 500_000
+    and every other: Int {
+      if is_lined_up(plan.bench, other)
+          and plan.branches_at(other) is some(lit)
+          and is_intact(plan, plan.branches(), lit) {
+        keeps_every_mirror(lit, there)
+      }
+    }
 }
 
 // The stage may go there, and the paths and mirrors of `before` are kept.

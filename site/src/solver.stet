@@ -9,8 +9,8 @@ import ./parts { Kind, Part, Stage }
 import ./plan { Pair, Plan, detected_branch, difference_follows_from_the_holes }
 import ./promises {
   begins_alike, bounces_off_stage, error_by_same_paths, has_same_paths, hits_the_target, is_allowed,
-  is_intact, is_on_target, is_within_travel, keeps_both_paths, keeps_every_mirror,
-  leaves_no_mirror_dark, moves_only_the_stage,
+  is_intact, is_on_target, is_within_travel, keeps_both_paths, keeps_every_mirror, is_lined_up,
+  leaves_no_mirror_dark, lights_no_more, moves_only_the_stage,
 }
 import ./tracing { trace_bench }
 import ./units { divide_to_nearest }
@@ -87,10 +87,11 @@ pub fn solve(plan: Plan) -> Solution {
 
   mounted = plan.bench.stage() else return :unsolvable(:no_stage)
   stage = mounted.stage
-  (before, here) = starting_point(plan, stage) else return :unsolvable(:no_pair)
+  (fullest, before) = fullest_reading(plan, stage)
+  here = starting_point(plan, stage, fullest, before) else return :unsolvable(:no_pair)
   rate = rate_of_change(plan, before, mounted) else return :unsolvable(:no_pair)
   if rate == 0 {
-    proof no_rate_means_no_effect(plan, before, mounted)
+    proof no_rate_means_no_effect(plan, fullest, before, mounted)
     return :unsolvable(:no_effect)
   }
 
@@ -100,14 +101,14 @@ pub fn solve(plan: Plan) -> Solution {
   clearings = clearing_positions(mounted.part, stage, before, plan.light.radius())
   best = nearest(plan, before, here, clearings, reachable)
   Trial { position, error } = best
-  proof a_trial_keeps_what_is_lit(plan, before, best)
+  proof a_trial_keeps_what_is_lit(plan, fullest, before, best)
   proof reachable_is_best(plan, before, mounted, rate, here, ideal, best)
   prove every other: Int {
     if hits_the_target(plan, other) {
       other == ideal and other == reachable and is_allowed(plan, before, other)
     }
   } by {
-    a_hit_is_ideal(plan, before, mounted, rate, here, ideal, other)
+    a_hit_is_ideal(plan, fullest, before, mounted, rate, here, ideal, other)
   }
 
   verdict: Verdict = if position == ideal {
@@ -123,42 +124,49 @@ pub fn solve(plan: Plan) -> Solution {
 
 data Trial { position: Int, error: Int }
 
-// Gives the branches whose mirrors have to be kept, and a position that keeps them. The stage may
-// already have walked a beam off a mirror, so if it can, this also keeps those that are lit at
-// mid-travel, where every beam runs over the holes. If a path is lost at both places, it tries the
-// other readings at which they do.
-fn starting_point(plan: Plan, stage: Stage) -> (List<Branch>, Trial)? {
-  claim if result is some((kept, here)) {
-    try_position(plan, kept, here.position) == here and kept.starts_with(plan.branches())
-  }
+// The stage's own reading, if that keeps all that's lit at the fullest one.
+fn starting_point(plan: Plan, stage: Stage, fullest: Int, before: [Branch]) -> Trial? {
+  proved require plan.bench.stage()?.stage == stage and is_fullest(plan, fullest, before)
+  claim if result is some(here) { try_position(plan, before, here.position) == here }
+  claim if result is none { plan.error_of(plan.branches()) is none }
 
-  claim if result is some((kept, _))
-      and plan.bench.stage()?.stage == stage
-      and plan.error_of(plan.branches()) is not none
-      and plan.branches_at(stage.travel.length / 2) is some(at_middle) {
-    kept == plan.branches() or kept == plan.branches() + at_middle
-  }
-
-  claim if result is none and plan.bench.stage()?.stage == stage {
-    plan.error_of(plan.branches()) is none
-  }
-
-  lit = plan.branches()
-  middle = stage.travel.length / 2
-  if start_keeping(plan, stage, lit, middle) is some(start) { return start }
-  if try_position(plan, lit, stage.position) is some(here) { return (lit, here) }
-  for holes in [-1, 1, -2, 2] {
-    if start_keeping(plan, stage, lit, middle + holes * pitch) is some(start) { return start }
-  }
-
-  none
+  proof keeps_its_own_mirrors(before)
+  try_position(plan, before, stage.position) else try try_position(plan, before, fullest)
 }
 
-// Keeps what's lit now and what's lit at the other position, if one of the two keeps both.
-fn start_keeping(plan: Plan, stage: Stage, lit: [Branch], other: Int) -> (List<Branch>, Trial)? {
-  both = lit + (try plan.branches_at(other))
-  here = try_position(plan, both, stage.position) else try try_position(plan, both, other)
-  (both, here)
+// The stage may already have taken a beam off a mirror, or lost a path. So this tries the readings
+// at which every beam runs over the holes, and moves on to each that loses nothing. It
+// gives the last, with its branches, whose paths and mirrors are the ones to keep.
+fn fullest_reading(plan: Plan, stage: Stage) -> (Int, List<Branch>) {
+  proved require plan.bench.stage()?.stage == stage
+  claim is_fullest(plan, result.0, result.1)
+
+  var fullest = stage.position, kept = plan.branches()
+  readings = lined_up_readings(stage)
+  for i, position in readings {
+    invariant plan.branches_at(fullest) == kept
+    invariant fullest == stage.position
+      or (is_lined_up(plan.bench, fullest) and is_intact(plan, plan.branches(), kept))
+    invariant every other in readings[..i] { lights_no_more(plan, kept, other) }
+
+    there = plan.branches_at(position) else continue
+    if error_if_intact(plan, kept, there) is none { continue }
+    proof intact_twice(plan, plan.branches(), kept, there)
+    proof keeps_its_own_mirrors(there)
+    prove every other in readings[..i] { lights_no_more(plan, there, other) } by {
+      still_lights_no_more(plan, kept, there, other)
+    }
+
+    (fullest, kept) = (position, there)
+  }
+
+  (fullest, kept)
+}
+
+// Those nearest mid-travel come first. Some may be beyond the travel.
+fn lined_up_readings(stage: Stage) -> List<Int> {
+  middle = stage.travel.length / 2
+  [middle, middle - pitch, middle + pitch, middle - 2 * pitch, middle + 2 * pitch]
 }
 
 // Traces the bench with its stage there. It's none if the stage can't or mustn't go there.
@@ -293,6 +301,7 @@ pub fn suggest_rebolting(plan: Plan, proposal: Proposal) -> Rebolting? {
   mounted = try plan.bench.stage()
   backward = mounted.part.facing.opposite()
   centered = divide_to_nearest(proposal.ideal - mounted.stage.travel.length / 2, pitch)
+  (fullest, kept) = fullest_reading(plan, mounted.stage)
   for extra in [0, -1, 1, -2, 2] {
     holes = centered + extra
     position = proposal.ideal - holes * pitch
@@ -303,9 +312,9 @@ pub fn suggest_rebolting(plan: Plan, proposal: Proposal) -> Rebolting? {
     moved.bench.put(mounted.name, part) catch _ { continue }
     :proposed(there) = solve(moved) else continue
     bench = moved.bench.slid_to(there.position) else continue
-    if there.verdict == :on_target
-        and error_if_intact(plan, plan.branches(), trace_bench(bench, plan.light.radius()))
-          is not none {
+    branches = trace_bench(bench, plan.light.radius())
+    if there.verdict == :on_target and error_if_intact(plan, kept, branches) is not none {
+      proof keeps_what_is_lit(plan, fullest, kept, branches)
       toward = if holes < 0 { backward.opposite() } else { backward }
       return Rebolting { holes: holes.abs(), toward, bench }
     }

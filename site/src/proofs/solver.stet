@@ -172,9 +172,20 @@ proof fn errors_line_up(
   error_is_on_a_line(plan, kept, mounted, rate, other)
 }
 
-proof fn no_rate_means_no_effect(plan: Plan, kept: [Branch], mounted: MountedStage) {
+// These are the branches now, or at a lined-up reading that loses nothing. They leave nothing dark.
+spec fn is_fullest(plan: Plan, reading: Int, kept: [Branch]) -> Bool {
+  opaque
+
+  plan.branches_at(reading) is some(there)
+    and identical(there[..], kept)
+    and leaves_no_mirror_dark(plan, kept)
+    and (reading == plan.bench.stage()?.stage.position
+      or (is_lined_up(plan.bench, reading) and is_intact(plan, plan.branches(), kept)))
+}
+
+proof fn no_rate_means_no_effect(plan: Plan, fullest: Int, kept: [Branch], mounted: MountedStage) {
   require plan.bench.stage() == mounted and rate_of_change(plan, kept, mounted) == 0
-  require kept.starts_with(plan.branches())
+  require is_fullest(plan, fullest, kept)
 
   claim if plan.error_of(plan.branches()) is some(now) {
     every other: Int {
@@ -185,9 +196,9 @@ proof fn no_rate_means_no_effect(plan: Plan, kept: [Branch], mounted: MountedSta
   lit = plan.branches()
   now = plan.error_of(lit) else return
   pair = plan.pair else return
-  prove detected_branch(kept, pair.a) == detected_branch(lit, pair.a)
-  prove detected_branch(kept, pair.b) == detected_branch(lit, pair.b)
-  difference_follows_from_the_holes(plan.bench, plan.light, pair)
+  prove plan.branches_at(mounted.stage.position) == lit
+  prove error_by_same_paths(plan, kept, mounted.stage.position) == now
+  error_is_on_a_line(plan, kept, mounted, 0, mounted.stage.position)
   prove now == base_error(plan, kept)
   prove every other: Int {
     if error_by_same_paths(plan, lit, other) is some(error) { error == now }
@@ -238,19 +249,60 @@ proof fn reachable_is_best(
   }
 }
 
-proof fn a_trial_keeps_what_is_lit(plan: Plan, kept: [Branch], trial: Trial) {
-  require try_position(plan, kept, trial.position) == trial and kept.starts_with(plan.branches())
+proof fn keeps_its_own_mirrors(branches: [Branch]) { claim keeps_every_mirror(branches, branches) }
 
-  claim plan.pair is some(pair)
-    and plan.branches_at(trial.position) is some(there)
-    and keeps_every_mirror(plan.branches(), there)
-    and keeps_both_paths(pair, plan.branches(), there)
+proof fn mirrors_kept_twice(first: [Branch], second: [Branch], third: [Branch]) {
+  claim if keeps_every_mirror(first, second) and keeps_every_mirror(second, third) {
+    keeps_every_mirror(first, third)
+  }
+}
 
-  prove every branch in plan.branches() { kept.has(branch) }
+proof fn intact_twice(plan: Plan, first: [Branch], second: [Branch], third: [Branch]) {
+  claim if is_intact(plan, first, second) and is_intact(plan, second, third) {
+    is_intact(plan, first, third)
+  }
+
+  mirrors_kept_twice(first, second, third)
+}
+
+proof fn still_lights_no_more(plan: Plan, kept: [Branch], fuller: [Branch], other: Int) {
+  require is_intact(plan, kept, fuller) and lights_no_more(plan, kept, other)
+
+  claim lights_no_more(plan, fuller, other)
+
+  there = plan.branches_at(other) else return
+  intact_twice(plan, kept, fuller, there)
+  mirrors_kept_twice(there, kept, fuller)
+}
+
+proof fn keeps_what_is_lit(plan: Plan, fullest: Int, kept: [Branch], after: [Branch]) {
+  require is_fullest(plan, fullest, kept) and is_intact(plan, kept, after)
+
+  claim is_intact(plan, plan.branches(), after)
+
+  intact_twice(plan, plan.branches(), kept, after)
+}
+
+proof fn a_trial_keeps_what_is_lit(plan: Plan, fullest: Int, kept: [Branch], trial: Trial) {
+  require try_position(plan, kept, trial.position) == trial
+  require is_fullest(plan, fullest, kept)
+
+  claim plan.branches_at(trial.position) is some(there)
+    and is_intact(plan, plan.branches(), there)
+    and leaves_no_mirror_dark(plan, there)
+
+  there = plan.branches_at(trial.position) else return
+  keeps_what_is_lit(plan, fullest, kept, there)
+  prove every other: Int {
+    if is_lined_up(plan.bench, other) { lights_no_more(plan, there, other) }
+  } by {
+    if is_lined_up(plan.bench, other) { still_lights_no_more(plan, kept, there, other) }
+  }
 }
 
 proof fn a_hit_is_ideal(
   plan: Plan,
+  fullest: Int,
   kept: [Branch],
   mounted: MountedStage,
   rate: Int,
@@ -264,8 +316,7 @@ proof fn a_hit_is_ideal(
   require try_position(plan, kept, here.position) == here
   require 2 * (here.error + (ideal - here.position) * rate).abs() <= rate.abs()
   require hits_the_target(plan, hit)
-  require plan.branches_at(mounted.stage.travel.length / 2) is some(at_middle)
-    and (kept == plan.branches() or kept == plan.branches() + at_middle)
+  require is_fullest(plan, fullest, kept)
 
   claim hit == ideal and is_allowed(plan, kept, hit)
 
