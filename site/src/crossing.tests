@@ -40,6 +40,13 @@ test "a stage that has been left in the beam is brought out of it" {
   expect answer(crossed(22, stage, 20.498)) == (Verdict.on_target, 80_000)
 }
 
+// A short stage has 12.5 mm to go each way, and its mount clears a 0.8 mm beam after 12.4 mm.
+test "so is one that only clears the beam at the ends of its travel" {
+  var plan = crossed(22, Stage { travel: :short, position: 12_500 }, -14.502)
+  plan.light.diameter = 800
+  expect answer(plan) == (Verdict.on_target, 25_000)
+}
+
 test "the page slides the stage out of the beam, to the side that's nearer" with test_tabs {
   tab = open_plan(crossed(22, Stage { travel: :long, position: 50_000 }, -30))
   expect tab.texts(css(".path.side-a span")) == ["Stopped by ST1"]
