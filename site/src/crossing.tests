@@ -76,8 +76,8 @@ test "wherever a beam crosses the stage, no position that keeps it is nearer the
     light = Light { ..plan.light, diameter: 100 + diameter % 9900 }
     proposal = expect_best_answer(Plan { ..plan, light })
 
-    // A short stage can't get out of a beam that crosses its middle.
-    expect proposal is not none or (travel == :short and column == 22)
+    // A short stage can only get out of a thin beam that crosses its middle.
+    expect proposal is not none or (travel == :short and column == 22 and light.diameter > 1000)
   }
 }
 

@@ -64,8 +64,7 @@ pub fn expect_best_answer(plan: Plan) -> Proposal? {
   }
 
   if solve(plan) == :unsolvable(:no_pair) {
-    expect not usable.has(stage.position)
-    expect usable.all((position, _) => (position - stage.travel.length / 2) % 25_000 != 0)
+    expect usable.is_empty()
     return none
   }
 

@@ -51,9 +51,10 @@ pub spec fn is_intact(plan: Plan, before: [Branch], after: [Branch]) -> Bool {
     and keeps_every_mirror(before, after)
 }
 
-// What the stage carries stands over a hole at this reading, so that every beam runs over holes.
+// What the stage carries is over a hole at this reading, so that every beam runs over holes. Or it's
+// halfway between two, and so as far as it can be from the beams that cross there.
 pub spec fn is_lined_up(bench: Bench, position: Int) -> Bool {
-  bench.stage() is some(mounted) and (position - mounted.stage.travel.length / 2) % 25_000 == 0
+  bench.stage() is some(mounted) and (position - mounted.stage.travel.length / 2) % 12_500 == 0
 }
 
 // No reading that's lined up keeps all that these branches have, and lights another mirror too.

@@ -72,6 +72,12 @@ pub fn solve(plan: Plan) -> Solution {
   // It only gives up for want of a stage, of two lit paths, or of any reading that would matter.
   claim (result == :unsolvable(:no_stage)) == (plan.bench.stage() is none)
   claim if result == :unsolvable(:no_pair) { plan.error_of(plan.branches()) is none }
+  claim if result == :unsolvable(:no_pair) {
+    every other: Int {
+      if is_lined_up(plan.bench, other) { not is_allowed(plan, plan.branches(), other) }
+    }
+  }
+
   claim if result == :unsolvable(:no_effect) and plan.error_of(plan.branches()) is some(now) {
     every other: Int {
       if error_by_same_paths(plan, plan.branches(), other) is some(error) { error == now }
