@@ -51,8 +51,8 @@ pub spec fn is_intact(plan: Plan, before: [Branch], after: [Branch]) -> Bool {
     and keeps_every_mirror(before, after)
 }
 
-// What the stage carries is over a hole at this reading, so that every beam runs over holes. Or it's
-// halfway between two, and so as far as it can be from the beams that cross there.
+// What the stage carries is over a hole at this reading, so that every beam runs over holes. Or
+// it's halfway between two, and so as far as it can be from the beams that cross there.
 pub spec fn is_lined_up(bench: Bench, position: Int) -> Bool {
   bench.stage() is some(mounted) and (position - mounted.stage.travel.length / 2) % 12_500 == 0
 }
@@ -65,6 +65,8 @@ pub spec fn leaves_no_mirror_dark(plan: Plan, branches: [Branch]) -> Bool {
 }
 
 pub spec fn lights_no_more(plan: Plan, branches: [Branch], position: Int) -> Bool {
+  opaque
+
   there = plan.branches_at(position) else return true
   if is_intact(plan, branches, there) { keeps_every_mirror(there, branches) } else { true }
 }

@@ -134,18 +134,23 @@ data Trial { position: Int, error: Int }
 fn starting_point(plan: Plan, stage: Stage, fullest: Int, before: [Branch]) -> Trial? {
   proved require plan.bench.stage()?.stage == stage and is_fullest(plan, fullest, before)
   claim if result is some(here) { try_position(plan, before, here.position) == here }
-  claim if result is none { plan.error_of(plan.branches()) is none }
+  claim if result is none {
+    plan.error_of(plan.branches()) is none and plan.error_of(before) is none
+  }
 
   proof keeps_its_own_mirrors(before)
   try_position(plan, before, stage.position) else try try_position(plan, before, fullest)
 }
 
 // The stage may already have taken a beam off a mirror, or lost a path. So this tries the readings
-// at which every beam runs over the holes, and moves on to each that loses nothing. It
-// gives the last, with its branches, whose paths and mirrors are the ones to keep.
+// that are lined up with the holes, and moves on to each that loses nothing. It gives the last,
+// with its branches, whose paths and mirrors are the ones to keep.
 fn fullest_reading(plan: Plan, stage: Stage) -> (Int, List<Branch>) {
   proved require plan.bench.stage()?.stage == stage
   claim is_fullest(plan, result.0, result.1)
+  claim plan.error_of(result.1) is not none or every other: Int {
+    if is_lined_up(plan.bench, other) { not is_allowed(plan, plan.branches(), other) }
+  }
 
   var fullest = stage.position, kept = plan.branches()
   readings = lined_up_readings(stage)
@@ -154,11 +159,19 @@ fn fullest_reading(plan: Plan, stage: Stage) -> (Int, List<Branch>) {
     invariant fullest == stage.position
       or (is_lined_up(plan.bench, fullest) and is_intact(plan, plan.branches(), kept))
     invariant every other in readings[..i] { lights_no_more(plan, kept, other) }
+    invariant plan.error_of(kept) is not none
+      or (fullest == stage.position
+        and every other in readings[..i] { not is_allowed(plan, plan.branches(), other) })
 
     there = plan.branches_at(position) else continue
-    if error_if_intact(plan, kept, there) is none { continue }
+    if error_if_intact(plan, kept, there) is none {
+      prove lights_no_more(plan, kept, position)
+      continue
+    }
+
     proof intact_twice(plan, plan.branches(), kept, there)
     proof keeps_its_own_mirrors(there)
+    prove lights_no_more(plan, there, position)
     prove every other in readings[..i] { lights_no_more(plan, there, other) } by {
       still_lights_no_more(plan, kept, there, other)
     }
@@ -169,10 +182,14 @@ fn fullest_reading(plan: Plan, stage: Stage) -> (Int, List<Branch>) {
   (fullest, kept)
 }
 
-// Those nearest mid-travel come first. Some may be beyond the travel.
+// The holes come first, from mid-travel outward, and then the places halfway between them. Some may
+// be beyond the travel.
 fn lined_up_readings(stage: Stage) -> List<Int> {
-  middle = stage.travel.length / 2
-  [middle, middle - pitch, middle + pitch, middle - 2 * pitch, middle + 2 * pitch]
+  claim every other in 0..=stage.travel.length {
+    if (other - stage.travel.length / 2) % 12_500 == 0 { result.has(other) }
+  }
+
+  [0, -2, 2, -4, 4, -1, 1, -3, 3].map(halves => stage.travel.length / 2 + halves * (pitch / 2))
 }
 
 // Traces the bench with its stage there. It's none if the stage can't or mustn't go there.
@@ -182,6 +199,7 @@ fn try_position(plan: Plan, before: [Branch], position: Int) -> Trial? {
 
 fn error_if_intact(plan: Plan, before: [Branch], after: [Branch]) -> Int? {
   claim result == if is_intact(plan, before, after) { plan.error_of(after) } else { none }
+  claim (result is not none) == is_intact(plan, before, after)
 
   pair = try plan.pair
   if not still_reaches_its_detector(before, after, pair.a)
