@@ -25,6 +25,19 @@ test "sliding to the proposal reaches the target" {
   expect tab.value("Stage reading") == "58.944"
 }
 
+// Each micrometre of travel adds two, so 31.172 and 31.173 mm are both 1 µm out.
+test "a target that's halfway between two readings is reached too" {
+  tab = open_example(:michelson)
+  tab.click("Glass GL1")
+  tab.click("Remove")
+  tab.type("Surroundings", "Vacuum")
+  enter(tab, "Target", "312.345")
+  tab.click(css(".advice button"))
+  expect advice(tab)[0] == "On target"
+  tab.click("Bolting plan")
+  expect tab.is_visible("As drawn") and tab.count(css(".caution")) == 0
+}
+
 test "a target that's out of travel is reached from other holes" {
   tab = open_tab("/")
   tab.type("Unit", "mm")
