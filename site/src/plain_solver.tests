@@ -96,6 +96,10 @@ pub fn expect_best_answer(plan: Plan) -> Proposal? {
   }
 
   for error in neighbors { expect (error - proposal.error).abs() == proposal.rate.abs() }
+
+  // Someone who slides there isn't asked to slide again.
+  bench = plan.bench.slid_to(proposal.position) else panic("a proposal is within the travel")
+  expect solve(Plan { ..plan, bench }) is :proposed(again) and again.position == proposal.position
   proposal
 }
 

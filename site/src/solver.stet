@@ -60,6 +60,15 @@ pub fn solve(plan: Plan) -> Solution {
     plan.branches_at(it.position) is some(there) and is_on_target(plan, there, it.error)
   }
 
+  // Nobody is asked to slide to the target from a reading that's as near, and lights as much.
+  claim if result is :proposed(it)
+      and it.verdict == :on_target
+      and plan.branches_at(it.position) is some(there)
+      and is_intact(plan, there, plan.branches())
+      and plan.error_of(plan.branches()) is some(now) {
+    plan.bench.stage()?.stage.position == it.position or it.error.abs() < now.abs()
+  }
+
   // Unless it says that the beam would be lost, no reading is nearer the target by the same paths.
   claim if result is :proposed(it)
       and it.verdict != :loses_beam

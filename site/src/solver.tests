@@ -38,6 +38,12 @@ test "the stage can be in path A, and can start from either end" {
   expect summary(swapped) == (Verdict.on_target, 20_000, 0)
 }
 
+test "any target gets the best answer, to the micrometre" (start: u8, change: i16) {
+  var plan = aimed(bare_michelson(), units.Thousandths.units(300_000 + Int(change)))
+  plan.bench = plan.bench.slid_to(Int(start) * 196) else panic("that's in its travel")
+  expect expect_best_answer(plan)?.verdict == Verdict.on_target
+}
+
 test "it says why there's nothing to solve" {
   var plan = bare_michelson()
   expect solve(Plan { ..plan, pair: none }) == :unsolvable(:no_pair)
