@@ -111,12 +111,13 @@ pub fn solve(plan: Plan) -> Solution {
   }
 
   // So long as both paths meet the same optics, the difference is a straight line in the position.
-  ideal = here.position - divide_to_nearest(here.error, rate)
+  ideal = here.position - steps_past_target(here.error, rate)
   reachable = ideal.clamp(0, stage.travel.length)
   clearings = clearing_positions(mounted.part, stage, before, plan.light.radius())
   best = nearest(plan, before, here, clearings, reachable)
   Trial { position, error } = best
   proof a_trial_keeps_what_is_lit(plan, fullest, before, best)
+  proof a_slide_gets_nearer(plan, before, mounted, rate, here, ideal, best)
   proof reachable_is_best(plan, before, mounted, rate, here, ideal, best)
   prove every other: Int {
     if hits_the_target(plan, other) {
@@ -137,12 +138,26 @@ pub fn solve(plan: Plan) -> Solution {
   :proposed(Proposal { position, error, verdict, ideal, rate })
 }
 
+// A half goes toward zero, so a stage that's at one of two equally good readings stays there.
+fn steps_past_target(error: Int, rate: Int) -> Int {
+  require rate != 0
+  claim 2 * (error - result * rate).abs() <= rate.abs()
+  claim result == 0 or rate.abs() < 2 * error.abs()
+
+  size = (error.abs() + (rate.abs() - 1) / 2) / rate.abs()
+  if (error < 0) == (rate < 0) { size } else { -size }
+}
+
 data Trial { position: Int, error: Int }
 
 // The stage's own reading, if that keeps all that's lit at the fullest one.
 fn starting_point(plan: Plan, stage: Stage, fullest: Int, before: [Branch]) -> Trial? {
   proved require plan.bench.stage()?.stage == stage and is_fullest(plan, fullest, before)
-  claim if result is some(here) { try_position(plan, before, here.position) == here }
+  claim if result is some(here) {
+    try_position(plan, before, here.position) == here
+      and (here.position == stage.position or not is_intact(plan, before, plan.branches()))
+  }
+
   claim if result is none {
     plan.error_of(plan.branches()) is none and plan.error_of(before) is none
   }

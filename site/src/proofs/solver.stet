@@ -249,6 +249,35 @@ proof fn reachable_is_best(
   }
 }
 
+proof fn a_slide_gets_nearer(
+  plan: Plan,
+  kept: [Branch],
+  mounted: MountedStage,
+  rate: Int,
+  here: Trial,
+  ideal: Int,
+  best: Trial,
+) {
+  require plan.bench.stage() == mounted and rate_of_change(plan, kept, mounted) == rate
+  require try_position(plan, kept, here.position) == here
+    and try_position(plan, kept, best.position) == best
+  require here.position == mounted.stage.position or not is_intact(plan, kept, plan.branches())
+  require 2 * (here.error + (ideal - here.position) * rate).abs() <= rate.abs()
+  require ideal == here.position or rate.abs() < 2 * here.error.abs()
+
+  claim if best.position == ideal
+      and plan.branches_at(ideal) is some(there)
+      and is_intact(plan, there, plan.branches())
+      and plan.error_of(plan.branches()) is some(now) {
+    ideal == mounted.stage.position or best.error.abs() < now.abs()
+  }
+
+  there = plan.branches_at(best.position) else return
+  intact_twice(plan, kept, there, plan.branches())
+  errors_line_up(plan, kept, mounted, rate, here, best.position)
+  prove best.error == here.error + (best.position - here.position) * rate
+}
+
 proof fn keeps_its_own_mirrors(branches: [Branch]) { claim keeps_every_mirror(branches, branches) }
 
 proof fn mirrors_kept_twice(first: [Branch], second: [Branch], third: [Branch]) {
