@@ -1,7 +1,7 @@
 import ./grid { Hole, columns, rows }
 import ./growing { Growth, grow }
-import ./parts { Part }
-import ./sketch { hole }
+import ./parts { Part, Stage }
+import ./sketch { hole, sketch }
 
 test "every hole has a label of its own, which reads back" {
   for column in 0..columns {
@@ -9,6 +9,14 @@ test "every hole has a label of its own, which reads back" {
       expect hole(Hole { column, row }.label()) == Hole { column, row }
     }
   }
+}
+
+// The dump's mount reaches 12 mm to the side, and the beam is 3 mm wide.
+test "a beam that partly misses a dump is warned of" {
+  (walk, is_clipped) = each((10_500, false), (10_501, true), (13_499, true))
+  stage = Stage { load: :right, position: 25_000 + walk }
+  bench = sketch([("C5", :laser, :east), ("C15", :stage(stage), :west), ("J15", :dump, :north)])
+  expect warnings(Plan { bench }).has("A beam is clipped by BD1.") == is_clipped
 }
 
 // Where each screw is, as holes ahead of the part's own and to its right.
