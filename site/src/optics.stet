@@ -91,6 +91,15 @@ pub spec fn Optic.covers(self, point: Point, margin: Size) -> Bool {
     and -12_000 - margin <= offset(@center, point, @facing.right()) <= 12_000 + margin
 }
 
+// Whether every point across a beam's width, where it has got to, is in or on the mount.
+pub spec fn Optic.catches_all(self, at: Point, heading: Heading, radius: Size) -> Bool {
+  every point: Point {
+    if offset(at, point, heading) == 0 and offset(at, point, heading.right()).abs() <= radius {
+      @covers(point, 0)
+    }
+  }
+}
+
 // From its center to the side of its mount, in this direction. A laser's center is over its nose
 // hole, and its body goes back past its rear screw, three holes behind.
 pub fn Optic.reach(self, heading: Heading) -> Int {

@@ -68,7 +68,12 @@ fn follow(take beam: PlainBeam, obstacles: [Obstacle], radius: Int) -> List<Plai
 
   to_face = extent(solid.area, at, heading).0
   off_center = at.distance_to(solid.center, heading.right()).abs()
-  if not solid.open_sides.has(heading.opposite()) { return ended(beam, to_face, :blocked(name)) }
+  if not solid.open_sides.has(heading.opposite()) {
+    (left, right) = extent(solid.area, at, heading.right())
+    spills = left > -radius or right < radius
+    return ended(beam, to_face, if spills { :clipped(name) } else { :blocked(name) })
+  }
+
   if 2 * (off_center + radius) > solid.opening { return ended(beam, to_face, :clipped(name)) }
   if part.kind == :detector {
     return ended(beam, at.distance_to(solid.center, heading), :detected(name))

@@ -50,8 +50,9 @@ spec fn ends_as_it_says(branch: Branch, optics: [Optic], radius: Size) -> Bool {
     :detected(name) => any optic in optics {
       optic.part == name and optic.role is :detector and is_within(at, optic.center, 5000 - radius)
     }
-    :clipped(name) | :blocked(name) => any optic in optics {
-      optic.part == name and optic.covers(at, radius)
+    :clipped(name) => any optic in optics { optic.part == name and optic.covers(at, radius) }
+    :blocked(name) => any optic in optics {
+      optic.part == name and optic.catches_all(at, branch.beam.heading, radius)
     }
     :escaped => match branch.beam.heading {
       :east => at.x == table_width

@@ -221,6 +221,19 @@ test "so are those of a beam that runs off center, at any width" (
   }
 }
 
+test "so are those of a beam that's walked across any part, from any side" (
+  kind: parts.Kind,
+  facing: Heading,
+  light: Light,
+) {
+  for position in 0..=100_000 by 2500 {
+    stage = Stage { load: :right, travel: :long, position }
+    var bench = sketch([("C5", :laser, :east), ("C15", :stage(stage), :west)])
+    bench.put("X", parts.Part(kind, sketch.hole("J15"), facing)) catch :only_one(_) {}
+    expect_plain_answers(bench, light)
+  }
+}
+
 test "so are the examples', and those of a beam that reaches either bounce limit" (light: Light) {
   for example in Example.all { expect_plain_answers(example.plan().bench, light) }
   expect_plain_answers(cavity_of_irises(), light)
