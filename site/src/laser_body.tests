@@ -50,7 +50,7 @@ test "the laser's back stops a beam" {
 
 test "a beam that only just touches the laser goes past" {
   (position, ending, length) =
-    each((13_500, Ending.escaped, 751_000), (13_499, Ending.blocked("LD1"), 526_499))
+    each((13_500, Ending.escaped, 751_000), (13_499, Ending.clipped("LD1"), 526_499))
   bench = arm_with([("E6", :stage(Stage { load: :left, position }), :east)])
   expect end_of_arm(bench) == (ending, length)
 }

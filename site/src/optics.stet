@@ -154,6 +154,11 @@ fn Optic.is_passed_on(self, side: Heading, ray: Ray) -> Bool {
   @center.distance_to(ray.from, side) >= @reach(side) + ray.radius
 }
 
+// Whether any of the beam is beyond this side of the mount.
+fn Optic.is_overhung_on(self, side: Heading, ray: Ray) -> Bool {
+  @center.distance_to(ray.from, side) + ray.radius > @reach(side)
+}
+
 // The nearest mount that any of the beam would touch, and how far off it is.
 pub fn first_in_the_way(ray: Ray, optics: [Optic]) -> (Optic, Int)? {
   claim if result is some((optic, gap)) { optics.has(optic) and optic.distance_along(ray) == gap }
@@ -203,7 +208,11 @@ pub fn Optic.meet(self, ray: Ray) -> Outcome {
     @role is :flat_mirror | :angled_mirror and @miss(ray) + ray.radius <= 10_000
   }
 
-  outcome = @outcome_if_clear(ray.heading) else return :blocked
+  outcome = @outcome_if_clear(ray.heading) else {
+    spills = @is_overhung_on(ray.heading.left(), ray) or @is_overhung_on(ray.heading.right(), ray)
+    return if spills { :clipped } else { :blocked }
+  }
+
   if @miss(ray) + ray.radius > @role.aperture() { :clipped } else { outcome }
 }
 
