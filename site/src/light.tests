@@ -13,6 +13,12 @@ test "silica has its well-known indexes at 1550 nm" {
   expect Light { wavelength: :nm1550, timing: :group }.index_in(:silica) == 1_462_596
 }
 
+// A catalogue's index compares the glass with the air that it was measured in.
+test "at 1550 nm, a metre of silica takes as long as 1.444024 m of air" {
+  light = Light { wavelength: :nm1550, timing: :phase }
+  expect (F64(light.index_in(:silica)) / F64(light.surrounding_index())).is_near(1.444024, 2e-6)
+}
+
 expect Light { wavelength: :nm633, timing: :phase }.surrounding_index() == 1_000_272
 expect Light { surroundings: :vacuum }.surrounding_index() == 1_000_000
 expect Light { diameter: 101 }.radius() == 51
