@@ -58,15 +58,20 @@ fn interpolated_index(material: Material, micrometres: F64) -> F64 {
   sum
 }
 
-// The tables have five places, and a slope that's taken from them is good to about four.
+// The tables have five places, and a slope that's taken from them is good to about four. They're
+// against air, whose phase index is 1.000273 to within 0.000005 at all of these wavelengths.
 test "at each wavelength, a glass's indexes are those that its catalogue's lines give" {
   (material, wavelength) = (each(Material.all), each(Wavelength.all))
   at = F64(wavelength.nanometres) / 1000.0
   phase = interpolated_index(material, at)
   rise = interpolated_index(material, at + 0.001) - interpolated_index(material, at - 0.001)
   group = phase - at * rise / 0.002
-  expect F64(Light { wavelength, timing: :phase }.index_in(material)).is_near(phase * 1e6, 50.0)
-  expect F64(Light { wavelength, timing: :group }.index_in(material)).is_near(group * 1e6, 150.0)
+  air = 1_000_273.0
+  for surroundings in Surroundings.all {
+    waves = Light { wavelength, timing: :phase, surroundings }
+    expect F64(waves.index_in(material)).is_near(phase * air, 50.0)
+    expect F64(Light { ..waves, timing: :group }.index_in(material)).is_near(group * air, 150.0)
+  }
 }
 
 // These were worked out apart from the page, with each formula's exact derivative. The columns are
