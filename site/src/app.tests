@@ -49,12 +49,12 @@ test "a pulse splits in two, and has gone once the long path's half arrives" {
   expect tab.count(css(".pulse")) == 0
 }
 
-// The scale runs from 20 at the laser to 310 at the target, which is 739.794 + 749.481 mm.
+// The scale runs from 20 at the laser to 310 at the target, which is 739.827 + 749.481 mm.
 test "the arrivals are drawn to scale, and solving brings B to the target" {
   tab = open_tab("/")
   expect tab.attribute(css(".peak.side-a"), "transform") == "translate(164.1)"
   expect tab.attribute(css(".peak.side-b"), "transform") == "translate(298.7)"
-  tab.click("Slide to 58.944 mm")
+  tab.click("Slide to 58.952 mm")
   expect tab.attribute(css(".peak.side-b"), "transform") == "translate(310)"
   expect tab.attribute(css(".wanted"), "transform") == "translate(310)"
 }

@@ -12,7 +12,7 @@ import ./units { Amount, Target, Thousandths }
 const fold = Kind.mirror(true)
 
 // Path A runs south over the stage's base, in this column. Path B goes to the stage and back, and
-// through the cube twice. With A in column 22 and a reading of 50 mm, B − A is −39.502 mm.
+// through the cube twice. With A in column 22 and a reading of 50 mm, B − A is −39.494 mm.
 fn crossed(column: Int, stage: Stage, amount: Amount) -> Plan {
   bench = sketch([
     ("J6", :laser, :east), ("J12", :splitter, :west), ("J22", :stage(stage), :west),
@@ -37,12 +37,12 @@ test "a target that would cut the beam off gets the nearer side of the gap" {
 
 test "a stage that has been left in the beam is brought out of it" {
   stage = Stage { travel: :long, position: each(36_501, 50_000, 63_499) }
-  expect answer(crossed(22, stage, 20.498)) == (Verdict.on_target, 80_000)
+  expect answer(crossed(22, stage, 20.506)) == (Verdict.on_target, 80_000)
 }
 
 // A short stage has 12.5 mm to go each way, and its mount clears a 0.8 mm beam after 12.4 mm.
 test "so is one that only clears the beam at the ends of its travel" {
-  var plan = crossed(22, Stage { travel: :short, position: 12_500 }, -14.502)
+  var plan = crossed(22, Stage { travel: :short, position: 12_500 }, -14.494)
   plan.light.diameter = 800
   expect answer(plan) == (Verdict.on_target, 25_000)
 }
@@ -52,11 +52,11 @@ test "the page slides the stage out of the beam, to the side that's nearer" with
   expect tab.texts(css(".path.side-a span")) == ["Stopped by ST1"]
   expect tab.texts(css(".advice > *")) == [
     "The beam would slip off an optic first",
-    "At 63.500 mm, the difference is 17.498 mm over the target.",
+    "At 63.500 mm, the difference is 17.506 mm over the target.",
     "Slide to 63.500 mm",
   ]
   tab.click("Slide to 63.500 mm")
-  expect difference(tab).starts_with("−12.502 mm")
+  expect difference(tab).starts_with("−12.494 mm")
 }
 
 test "wherever a beam crosses the stage, no position that keeps it is nearer the target" (
@@ -71,7 +71,7 @@ test "wherever a beam crosses the stage, no position that keeps it is nearer the
 
     // Each column lengthens path A by 25 mm, and the goal runs a little past both ends.
     change = 2 * (travel.length * Int(goal) / 230 - travel.length / 2 - 1000)
-    amount = Thousandths.units(-39_502 - 25_000 * (column - 22) + change)
+    amount = Thousandths.units(-39_494 - 25_000 * (column - 22) + change)
     plan = crossed(column, stage, amount)
     light = Light { ..plan.light, diameter: 100 + diameter % 9900 }
     proposal = expect_best_answer(Plan { ..plan, light })
@@ -118,14 +118,14 @@ test "it finds the far side of a beam that the stage walks the other way" {
 }
 
 // With A in column 24, the beam is over the last 13.5 mm of the travel, and 60 mm needs a reading
-// of 124.751 mm. With A in column 22, the stage has been left in the beam, and 110 mm needs the
+// of 124.747 mm. With A in column 22, the stage has been left in the beam, and 110 mm needs the
 // same.
 test "a target that's out of travel gets advice, though a beam crosses the stage" with test_tabs {
   stage = Stage { travel: :long, position: 50_000 }
   (plan, reached) = each((crossed(24, stage, 60), "60.000"), (crossed(22, stage, 110), "110.000"))
   tab = open_plan(plan)
   tab.click("Bolt it 3 holes east, and solve")
-  expect difference(tab).starts_with("{reached} mm") and tab.value("Stage reading") == "49.751"
+  expect difference(tab).starts_with("{reached} mm") and tab.value("Stage reading") == "49.747"
 }
 
 test "wherever a beam crosses the stage, there's advice just if other holes would do" (

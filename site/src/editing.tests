@@ -18,17 +18,17 @@ test "turning a mirror away loses its path, and Undo brings it back" {
   expect selection(tab) == "" and endings(tab)[0] == "Escapes east"
   tab.click("Undo")
   tab.click("Undo")
-  expect difference(tab) == "691.577 mm, 2306.851 ps"
+  expect difference(tab) == "691.560 mm, 2306.797 ps"
 }
 
-// 710 mm × 1.000274, less 10 mm × (1.524889 − 1.000274).
+// 710 mm × 1.000274, less 10 mm × (1.525308 − 1.000274).
 test "a block's material and thickness change the difference" {
   tab = open_tab("/")
   tab.click("Glass GL1")
   tab.type("Material", "N-BK7")
   tab.type("Thickness", "10")
   tab.click("Iris IR1")
-  expect difference(tab).starts_with("704.948 mm") and tab.value("Opening") == "6.000"
+  expect difference(tab).starts_with("704.944 mm") and tab.value("Opening") == "6.000"
 }
 
 test "a Michelson is built on an empty table and solved" {
@@ -50,7 +50,7 @@ test "a stage that's dragged by its corner moves as far as the pointer" {
   tab = open_tab("/")
   drag(tab, "C25", "C27")
   expect selection(tab) == "Stage ST1 at D24. Faces west"
-    and difference(tab).starts_with("791.604 mm")
+    and difference(tab).starts_with("791.588 mm")
 }
 
 test "a part that's dropped on another's screw goes back" {
@@ -117,13 +117,13 @@ test "the arrows in a slider or a select don't move the selected part" {
   expect tab.value("Stage reading") == "30.001" and tab.value("Material") == "sf11"
 }
 
-// The cube adds 20 mm × (1.524889 − 1.000274) to path B.
+// The cube adds 20 mm × (1.525308 − 1.000274) to path B.
 test "the same two paths are compared after a splitter is put in one, and taken out" {
   tab = open_tab("/")
   add_part(tab, "splitter", "H10")
-  expect difference(tab).starts_with("702.069 mm")
+  expect difference(tab).starts_with("702.061 mm")
   tab.click("Remove")
-  expect difference(tab).starts_with("691.577 mm")
+  expect difference(tab).starts_with("691.560 mm")
 }
 
 test "if the detector is moved to the other port, the page offers the paths that reach it" {
@@ -134,7 +134,7 @@ test "if the detector is moved to the other port, the page offers the paths that
   tab.click("Remove")
   expect difference(tab) == ""
   tab.click("Compare two that do")
-  expect tab.texts(css(".path span")) == ["714.788 mm", "1406.364 mm"]
+  expect tab.texts(css(".path span")) == ["714.820 mm", "1406.381 mm"]
 }
 
 test "a part lands under the pointer when the table is zoomed in" {

@@ -72,7 +72,7 @@ test "the bolting plan doesn't warn of a beam that the laser stops" {
 test "the page gives no difference for an arm that the laser stops" with test_tabs {
   tab = open_plan(Plan { bench: arm_down(8), pair: Pair { a: "T", b: "R" } })
   expect tab.texts(css(".branches tr:has(.status) + tr > *"))[1..6]
-    == ["Stopped by LD1", "1/2", "488.000 mm", "20.000 mm", "498.626 mm"]
+    == ["Stopped by LD1", "1/2", "488.000 mm", "20.000 mm", "498.634 mm"]
   expect tab.texts(css(".path.side-b span")) == ["Stopped by LD1"] and difference(tab) == ""
 }
 

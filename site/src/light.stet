@@ -56,8 +56,9 @@ pub fn Light.radius(self) -> Size {
   (@diameter + 1) / 2
 }
 
+// A catalogue gives a glass's index against air, and an optical length needs it against a vacuum.
 pub fn Light.index_in(self, material: Material) -> Index {
-  @index_from(micrometres => glass_index(material, micrometres))
+  @index_from(micrometres => catalogue_index(material, micrometres) * air_index(micrometres))
 }
 
 pub fn Light.surrounding_index(self) -> Index {
@@ -85,7 +86,7 @@ fn Light.index_from(self, phase_index: fn(F64) -> F64) -> Int {
   (index * F64(vacuum_index)).round().to_int() else panic("an index is finite")
 }
 
-fn glass_index(material: Material, micrometres: F64) -> F64 {
+fn catalogue_index(material: Material, micrometres: F64) -> F64 {
   squared = micrometres * micrometres
   var sum = 1.0
   for (strength, resonance) in sellmeier_terms(material) {

@@ -5,12 +5,13 @@ test "each glass has its catalogue index at the helium d line" {
     (Material.sf11, 1.78472),
     (Material.fluorite, 1.43385),
   )
-  expect glass_index(material, 0.5875618).is_near(listed, 0.00001)
+  expect catalogue_index(material, 0.5875618).is_near(listed, 0.00001)
 }
 
+// Against air, they're 1.444024 and 1.462596.
 test "silica has its well-known indexes at 1550 nm" {
-  expect Light { wavelength: :nm1550, timing: :phase }.index_in(:silica) == 1_444_024
-  expect Light { wavelength: :nm1550, timing: :group }.index_in(:silica) == 1_462_596
+  expect Light { wavelength: :nm1550, timing: :phase }.index_in(:silica) == 1_444_411
+  expect Light { wavelength: :nm1550, timing: :group }.index_in(:silica) == 1_462_991
 }
 
 // A catalogue's index compares the glass with the air that it was measured in.
@@ -77,13 +78,13 @@ test "at each wavelength, a glass's indexes are those that its catalogue's lines
 // These were worked out apart from the page, with each formula's exact derivative. The columns are
 // air, N-BK7, silica, N-SF11 and calcium fluoride.
 table group_indexes(wavelength: Wavelength) -> List<Int> {
-  :nm532  => [1_000_285, 1_548_936, 1_485_342, 1_909_663, 1_452_160]
-  :nm633  => [1_000_280, 1_536_742, 1_475_378, 1_854_193, 1_445_010]
-  :nm780  => [1_000_276, 1_527_475, 1_467_814, 1_814_954, 1_439_410]
-  :nm810  => [1_000_275, 1_526_265, 1_466_833, 1_809_874, 1_438_656]
-  :nm850  => [1_000_274, 1_524_889, 1_465_724, 1_804_059, 1_437_787]
-  :nm1064 => [1_000_272, 1_520_645, 1_462_398, 1_784_748, 1_434_903]
-  :nm1550 => [1_000_270, 1_520_072, 1_462_596, 1_771_240, 1_433_264]
+  :nm532  => [1_000_285, 1_549_377, 1_485_765, 1_910_205, 1_452_573]
+  :nm633  => [1_000_280, 1_537_172, 1_475_790, 1_854_711, 1_445_414]
+  :nm780  => [1_000_276, 1_527_896, 1_468_219, 1_815_454, 1_439_807]
+  :nm810  => [1_000_275, 1_526_684, 1_467_236, 1_810_371, 1_439_052]
+  :nm850  => [1_000_274, 1_525_308, 1_466_126, 1_804_553, 1_438_181]
+  :nm1064 => [1_000_272, 1_521_059, 1_462_796, 1_785_233, 1_435_293]
+  :nm1550 => [1_000_270, 1_520_482, 1_462_991, 1_771_718, 1_433_650]
 }
 
 test "every group index is right to six places" {

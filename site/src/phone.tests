@@ -40,7 +40,7 @@ test "each of a branch's figures has its name beside it" {
   tab = open_on_phone()
   for (name, figure) in [
     ("Power", "1/4"), ("Length", "700.000 mm"), ("In glass", "80.000 mm"),
-    ("Optical", "739.794 mm"), ("Time", "2467.688 ps"),
+    ("Optical", "739.827 mm"), ("Time", "2467.798 ps"),
   ] {
     cell = ".branches tr:has(.side-a[aria-pressed=true]) > [data-label='{name}']"
     expect tab.texts(css(cell)) == [figure]

@@ -8,8 +8,8 @@ test "a Michelson's arms differ by twice their lengths, less twice what the glas
   light = Light { wavelength: :nm1064, timing: :phase, surroundings: :vacuum }
   pair = Pair { a: "RT", b: "TR" }
 
-  // N-BK7 has an index of 1.506635 at this wavelength.
-  by_hand = 2 * 150_000 * 1_000_000 - 2 * 20_000 * 506_635
+  // Against a vacuum, N-BK7 has an index of 1.507041 at this wavelength.
+  by_hand = 2 * 150_000 * 1_000_000 - 2 * 20_000 * 507_041
   expect pair.difference(plan.branches(), light) == by_hand
   expect pair.swapped().difference(plan.branches(), light) == -by_hand
   expect Pair { a: "RT", b: "TT" }.difference(plan.branches(), light) is none

@@ -8,7 +8,7 @@ fn cautions(tab: BrowserTab) -> List<Text> { tab.texts(css(".caution")) }
 test "the plan lists every mount's holes, in the order that the light meets them" {
   tab = open_tab("/")
   tab.resize(1200, 1600)
-  tab.click("Slide to 58.944 mm")
+  tab.click("Slide to 58.952 mm")
   tab.click("Bolting plan")
   expect tab.texts(css(".paper tbody tr:has(.to-tick) > *")).chunks(5).map(row => row.join("|"))
     == [
@@ -21,18 +21,18 @@ test "the plan lists every mount's holes, in the order that the light meets them
       "Dump BD1|H23|G23, H23|Faces south|",
       "Detector PD1|J28|J28, J29|Faces west|",
       "Mirror MR1|C10|C9, C10|Faces southeast|",
-      "Stage ST1|D22|C19, C25, E19, E25|Faces west|Mirror pair, at 58.944 mm of 100",
+      "Stage ST1|D22|C19, C25, E19, E25|Faces west|Mirror pair, at 58.952 mm of 100",
       "Mirror MR2|E14|E13, E14|Faces southeast|",
       "Mirror MR3|J14|J14, K14|Faces northeast|",
     ]
   expect tab.has_text(css(".paper hgroup"), "12 mounts and 26 M6 screws") and cautions(tab) == []
-  expect tab.texts(css(".figures dd")) == ["2500.000 ps", "749.480 mm, or 2499.998 ps", "58.944 mm"]
+  expect tab.texts(css(".figures dd")) == ["2500.000 ps", "749.480 mm, or 2499.997 ps", "58.952 mm"]
 }
 
 test "a plan that hasn't been solved says so" {
   tab = open_tab("/")
   tab.click("Bolting plan")
-  expect cautions(tab) == ["As drawn, the difference is 57.905 mm short of the target."]
+  expect cautions(tab) == ["As drawn, the difference is 57.921 mm short of the target."]
 }
 
 test "a plan warns once of each beam that's loose" {
@@ -62,7 +62,7 @@ test "the plan follows each change at the bench" {
   tab.click("Remove")
   tab.click("Bolting plan")
   expect cautions(tab) == [
-    "As drawn, the difference is 2.112 mm over the target.",
+    "As drawn, the difference is 2.096 mm over the target.",
     "A beam leaves the north edge at column 23. Block it before you switch on.",
   ]
 

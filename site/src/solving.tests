@@ -1,5 +1,5 @@
 // The figures here were worked out apart from the page, from the holes and these group indexes at
-// 850 nm: 1.000274 for air, 1.465724 for silica and 1.524889 for N-BK7.
+// 850 nm: 1.000274 for air, 1.466126 for silica and 1.525308 for N-BK7.
 import test_tabs { BrowserTab, css, open_tab }
 import ./steps { difference, enter, open_example }
 
@@ -9,20 +9,20 @@ fn advice(tab: BrowserTab) -> List<Text> { tab.texts(css(".advice > *")) }
 
 test "the first screen gives both optical lengths and their difference" {
   tab = open_tab("/")
-  expect tab.texts(css(".path span")) == ["739.794 mm", "1431.371 mm"]
+  expect tab.texts(css(".path span")) == ["739.827 mm", "1431.388 mm"]
   expect tab.texts(css(".path small"))
     == ["IR1 › BS1 › GL1 › MR4 › BS2 › PD1", "IR1 › BS1 › MR1 › ST1 › MR2 › MR3 › BS2 › PD1"]
-  expect difference(tab) == "691.577 mm, 2306.851 ps"
+  expect difference(tab) == "691.560 mm, 2306.797 ps"
   tab.click("Swap")
-  expect difference(tab) == "−691.577 mm, −2306.851 ps"
+  expect difference(tab) == "−691.560 mm, −2306.797 ps"
 }
 
 test "sliding to the proposal reaches the target" {
   tab = open_tab("/")
-  tab.click("Slide to 58.944 mm")
-  expect advice(tab) == ["On target", "At 58.944 mm, the difference is 0.7 µm short of the target."]
-  expect difference(tab) == "749.480 mm, 2499.998 ps"
-  expect tab.value("Stage reading") == "58.944"
+  tab.click("Slide to 58.952 mm")
+  expect advice(tab) == ["On target", "At 58.952 mm, the difference is 0.8 µm short of the target."]
+  expect difference(tab) == "749.480 mm, 2499.997 ps"
+  expect tab.value("Stage reading") == "58.952"
 }
 
 // Each micrometre of travel adds two, so 31.172 and 31.173 mm are both 1 µm out.
@@ -44,12 +44,12 @@ test "a target that's out of travel is reached from other holes" {
   enter(tab, "Target", "900")
   expect advice(tab) == [
     "The stage runs out of travel",
-    "At 100.000 mm, the difference is 68.385 mm short of the target.",
+    "At 100.000 mm, the difference is 68.401 mm short of the target.",
     "Slide to 100.000 mm",
     "Bolt it 3 holes east, and solve",
   ]
   tab.click("Bolt it 3 holes east, and solve")
-  expect difference(tab).starts_with("900.000 mm") and tab.value("Stage reading") == "59.183"
+  expect difference(tab).starts_with("900.000 mm") and tab.value("Stage reading") == "59.191"
 }
 
 test "the proposal stops one micrometre before the beam is clipped" {
@@ -74,7 +74,7 @@ test "a target that can't be read changes nothing" {
   set_time_limit(2m)
   tab = open_tab("/")
   enter(tab, "Target", each("", "far", "100000", "1.2345"))
-  expect tab.is_visible("Slide to 58.944 mm") and tab.is_disabled("Undo")
+  expect tab.is_visible("Slide to 58.952 mm") and tab.is_disabled("Undo")
 }
 
 test "each pull of the slider is one step of Undo" {
@@ -95,21 +95,21 @@ test "every branch is listed, and pointing at one picks it out" {
   expect tab.texts(css(".branches .status"))
     == ["Stopped by BD1", "Reaches PD1", "Reaches PD1", "Stopped by BD1"]
   expect tab.texts(css(".branches tr:has(.side-a[aria-pressed=true]) > *"))[1..7]
-    == ["Reaches PD1", "1/4", "700.000 mm", "80.000 mm", "739.794 mm", "2467.688 ps"]
+    == ["Reaches PD1", "1/4", "700.000 mm", "80.000 mm", "739.827 mm", "2467.798 ps"]
   tab.hover(css(".side-b[aria-pressed=true]"))
   expect tab.attribute(css(".pointed-at"), "points")
     == tab.attribute(css(".compared.side-b"), "points")
   tab.click("Use IR1 › BS1 › GL1 › MR4 › BS2 › PD1 as path B")
-  expect difference(tab) == "−691.577 mm, −2306.851 ps"
+  expect difference(tab) == "−691.560 mm, −2306.797 ps"
 }
 
-// 710 mm, less 40 mm of silica times 0.444024.
+// 710 mm, less 40 mm of silica times 0.444411.
 test "the light's settings change what glass and air add" {
   tab = open_tab("/")
   tab.type("Wavelength", "1550 nm")
   tab.type("Speed of", "Waves (phase)")
   tab.type("Surroundings", "Vacuum")
-  expect difference(tab).starts_with("692.239 mm")
+  expect difference(tab).starts_with("692.224 mm")
 }
 
 test "a beam that's wider than the iris is clipped there" {

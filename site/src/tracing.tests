@@ -33,7 +33,7 @@ test "glass adds its thickness times its index less one" {
   beam = trace_bench(bench, 1500)[0].beam
   light = Light { wavelength: :nm1550, timing: :phase, surroundings: :vacuum }
   expect beam.length() == 100_000 and beam.length_in_glass() == 10_001
-  expect beam.optical_length(light) == 100_000 * 1_000_000 + 10_001 * 444_024
+  expect beam.optical_length(light) == 100_000 * 1_000_000 + 10_001 * 444_411
 }
 
 test "a mirror pair sends the beam back two rows over, and adds twice its slide" {
@@ -161,7 +161,7 @@ test "a pulse falls behind in glass" {
   beam = trace_bench(bench, 1500)[0].beam
   light = Light { wavelength: :nm1550, timing: :phase, surroundings: :vacuum }
   expect beam.place_after(40_000_000_000, light) == Point { x: 152_500, y: 12_500 }
-  expect beam.place_after(54_440_240_000, light) == Point { x: 162_500, y: 12_500 }
+  expect beam.place_after(54_444_110_000, light) == Point { x: 162_500, y: 12_500 }
   expect beam.place_after(beam.optical_length(light), light) is none
 }
 
