@@ -126,6 +126,15 @@ test "the same two paths are compared after a splitter is put in one, and taken 
   expect difference(tab).starts_with("691.560 mm")
 }
 
+test "and after a monitor is put in, while one of them has no detector" {
+  tab = open_example(:walk_off)
+  drag(tab, "D19", "B22")
+  add_part(tab, "splitter", "N8")
+  add_part(tab, "detector", "F8")
+  drag(tab, "B22", "D19")
+  expect tab.texts(css(".path small")) == ["BS2 › BS1 › MR2 › PD2", "BS2 › BS1 › ST1 › MR1 › PD1"]
+}
+
 test "if the detector is moved to the other port, the page offers the paths that reach it" {
   tab = open_tab("/")
   drag(tab, "J28", "F23")
