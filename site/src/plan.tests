@@ -1,7 +1,9 @@
 import json
 import ./examples { Example }
+import ./growing { Growth, grow }
 import ./parts
 import ./sketch
+import ./grid
 
 test "a Michelson's arms differ by twice their lengths, less twice what the glass adds" {
   plan = Example.michelson.plan()
@@ -30,6 +32,32 @@ test "a bright branch to a monitor isn't taken for one of the pair" {
 expect likely_pair(Example.walk_off.plan().branches()) == Pair { a: "T", b: "R" }
 expect Pair { a: "T", b: "R" }.choosing(:a, "R") == Pair { a: "R", b: "T" }
 expect Pair { a: "T", b: "RR" }.choosing(:b, "RT") == Pair { a: "T", b: "RT" }
+
+fn line_of(branches: [Branch], forks: Str) -> List<grid.Point>? {
+  branches.first_where(it => it.beam.forks == forks)?.beam.corners()
+}
+
+test "however two branches end, the pair stays with them as a splitter goes in and comes out" (
+  steps: [Growth; 8],
+  first: u8,
+  second: u8,
+) {
+  var bench = grow([Growth { piece: :splitter, branch: 0, gap: 4, turns_left: true }] + steps[..])
+  before = trace_bench(bench, 1500)
+  (a, b) = (before[Int(first) % before.size].beam, before[Int(second) % before.size].beam)
+  if a == b { return }
+  pair = Pair { a: a.forks, b: b.forks }
+  for leg in a.legs + b.legs {
+    splitter = parts.Part(:splitter, leg.from.nearest_hole().moved(leg.heading, 2), :east)
+    bench.put("new", splitter) catch _ { continue }
+    after = trace_bench(bench, 1500)
+    lines = after.map(it => it.beam.corners())
+    if not lines.has(a.corners()) or not lines.has(b.corners()) { continue }
+    followed = pair.following(before, after)
+    expect line_of(after, followed.a) == a.corners() and line_of(after, followed.b) == b.corners()
+    expect followed.following(after, before) == pair
+  }
+}
 
 test "every example reads back as it was saved" (example: Example) {
   expect json.try_decode<Plan>(json.encode(example.plan())) == example.plan()
