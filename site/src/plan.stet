@@ -66,14 +66,14 @@ pub fn detected_branch(branches: [Branch], forks: Str) -> Branch? {
 }
 
 // A splitter that's put into a path, or taken out of it, changes the path's forks but not its
-// line on the table. This finds the same two lines again.
+// line on the table. This finds the same two lines again, even if they miss their detectors.
 pub fn Pair.following(self, before: [Branch], after: [Branch]) -> Pair {
   (a, b) = (forks_now(@a, before, after), forks_now(@b, before, after))
   if a == b { self } else { Pair { a, b } }
 }
 
 fn forks_now(forks: Str, before: [Branch], after: [Branch]) -> Text {
-  line = detected_branch(before, forks)?.beam.corners() else return forks
+  line = before.first_where(branch => branch.beam.forks == forks)?.beam.corners() else return forks
   same = after.first_where(branch => branch.beam.corners() == line) else return forks
   same.beam.forks
 }
