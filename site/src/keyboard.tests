@@ -1,5 +1,7 @@
 // Whatever the pointer can do or find out, so can someone who has only the keys.
 import test_tabs { BrowserTab, css, open_tab }
+import ./examples { Example }
+import ./steps { open_example }
 
 with test_tabs
 
@@ -27,4 +29,39 @@ test "a branch that ends at a dump is picked out with the keys alone" {
   tab = open_tab("/")
   expect tab_to(tab, css(".branches tbody tr:first-child"))
   expect tab.attribute(css(".pointed-at"), "points") == "112.5,362.5 562.5,362.5 562.5,199.5"
+}
+
+test "the keys reach the end of every part's settings, and it stays selected" {
+  set_time_limit(2m)
+  tab = open_tab("/")
+  key = each("enter", "space")
+  for name, part in Example.delay_line.plan().bench.parts {
+    tab.click("{part.kind.title()} {name}")
+    clicked = tab.texts(css(".inspector"))
+    tab.press("escape")
+    tab.press_in("{part.kind.title()} {name}", key)
+    expect tab_to(tab, "Remove") and tab.texts(css(".inspector")) == clicked
+  }
+}
+
+test "the keys pick out every branch, just as the pointer does" {
+  set_time_limit(2m)
+  tab = open_example(each(:delay_line, :cavity))
+  rows = List.filled_by(
+    tab.count(css(".branches .status")),
+    i => css(".branches tbody tr:nth-child({i + 1})"),
+  )
+  var lines = List<Text?>()
+  for row in rows {
+    tab.hover(row)
+    lines.push(tab.attribute(css(".pointed-at"), "points"))
+  }
+
+  tab.hover("Help")
+  for i, row in rows {
+    expect tab_to(tab, row) and tab.attribute(css(".pointed-at"), "points") == lines[i]
+  }
+
+  tab.focus("Help")
+  expect rows.size >= 4 and tab.count(css(".pointed-at")) == 0
 }
