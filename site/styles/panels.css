@@ -70,6 +70,7 @@
   strong { color: var(--tone) }
 }
 
+.branches tr { outline-offset: -2px }
 .branches :is(td, th) { font-size: 0.8125rem }
 
 /* On a narrower screen the rows are cards, and a cell's padding is where its name goes. */
@@ -91,6 +92,7 @@
   overflow-x: auto;
   border-bottom: 1px solid var(--border);
   white-space: nowrap;
+  outline-offset: -3px;
 
   > * { flex: none }
   > p { flex: 1; white-space: normal }

@@ -37,6 +37,12 @@ pub view Board() {
 
 // The presses here are kept from the frame, which would pan the table.
 view Handle(name: Str, part: Part) {
+  // Tab selects each part that it passes, so the settings need a way of their own.
+  fn go_to_settings() {
+    selection.select(name)
+    Window.focus("inspector")
+  }
+
   <Outline
     patch={part.footprint()}
     id="part-{name}"
@@ -46,6 +52,8 @@ view Handle(name: Str, part: Part) {
     aria-label="{part.kind.title()} {name}"
     aria-pressed={selection.selected?.0 == name}
     on.focus={selection.select(name)}
+    on.keydown.enter.prevent={go_to_settings()}
+    on.keydown.space.prevent={go_to_settings()}
     on.pointerdown={
       event.stop_propagation()
       if event.button == 0 and hole_under(event) is some(grip) { carrying.lift(name, grip) }

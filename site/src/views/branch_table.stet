@@ -8,7 +8,7 @@ import ../plan { Side }
 import ../units { delay_ps, mm, optical_mm }
 import ../wording { ending_text, route_text, share_text }
 
-// The forks of the branch whose row is under the pointer.
+// The forks of the branch whose row is under the pointer, or has the focus.
 pub var pointed_at: Text? = none
 
 data BranchRow {
@@ -75,6 +75,9 @@ pub view BranchTable() {
           index={index}
           row={row}
           cell={Cell}
+          tabindex="0"
+          on.focusin={@pointed_at = row.record.forks}
+          on.focusout={@pointed_at = none}
           on.pointerenter={@pointed_at = row.record.forks}
         />
       }

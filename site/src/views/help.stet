@@ -22,6 +22,9 @@ pub view Help(on.close) {
         <p>
           "Real mounts are only placed to a fraction of a millimetre, so leave some travel to spare for the last adjustment at the bench."
         </p>
+        <p>
+          "With the keys, Tab selects each part in turn, and Enter goes to its settings. Tab also picks out each branch in the list."
+        </p>
       </div>
       <shortcuts.Sheet commands={all_commands}/>
     </div>

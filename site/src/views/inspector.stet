@@ -8,7 +8,7 @@ import ../wording { orientation_text }
 import ./length_field { LengthField }
 
 pub view Inspector() {
-  <section class="inspector" aria-label="Selected part">
+  <section id="inspector" class="inspector" tabindex="-1" aria-label="Selected part">
     if carrying.cargo is some(:fresh(kind)) {
       <p>
         "Click a hole to bolt the {kind.title().lower_ascii()} there, or use the arrow keys and Enter. R turns it."
