@@ -1,6 +1,8 @@
 // Nothing that someone has made is lost.
+import json
 import test_tabs { css, open_tab }
-import ./steps { enter, start_from }
+import ./examples { Example }
+import ./steps { enter, open_example, start_from }
 
 with test_tabs
 
@@ -22,4 +24,39 @@ test "a title is printed and kept, even if Enter isn't pressed" {
   tab.reload()
   tab.click("Bolting plan")
   expect tab.value("Title") == "Time bins"
+}
+
+type Replacement = by_example | by_file | in_another_tab
+
+test "however plans are replaced, each comes back just as it was" {
+  set_time_limit(3m)
+  way = each(Replacement.all)
+  tab = open_tab("/")
+  var made = List<Text?>()
+  for number in 0..3 {
+    tab.click("Bench")
+    enter(tab, "Target", "{number}")
+    tab.click("Bolting plan")
+    enter(tab, "Title", "Plan {number}")
+    made.push(tab.stored(:local, "plan"))
+    match way {
+      :by_example => start_from(tab, :delay_line)
+      :by_file => {
+        tab.add_file("b.json", "application/json", json.encode(Example.delay_line.plan()).bytes)
+        tab.type(css("input[type=file]"), "b.json")
+      }
+      :in_another_tab => open_example(:delay_line).close()
+    }
+
+    tab.reload()
+  }
+
+  for number, saved in made {
+    tab.click("Start from")
+
+    // An example that wasn't changed isn't offered again, and no plan is offered twice.
+    expect tab.count(css("[role=menuitem]")) == Example.all.size + 3
+    tab.click("Back to Plan {number} (12 parts)")
+    expect tab.stored(:local, "plan") == saved
+  }
 }
