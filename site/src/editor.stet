@@ -3,6 +3,7 @@ import storage
 import extra/undo { History }
 import ./examples { Example }
 import ./plan { Plan, likely_pair }
+import ./replaced { set_aside }
 import ./solver { solve }
 
 var history = History<Plan>.new()
@@ -13,6 +14,10 @@ var is_sliding = false
 // Undo would erase another tab's work, so that clears the history.
 live slot = storage.slot("plan", Example.delay_line.plan(), on.outside_change: @history.clear())
 
+// Undo doesn't outlast the page, so a plan that's replaced is kept here too.
+live replaced_slot = storage.slot("replaced-plans", List<Plan>())
+
+pub live replaced_plans = @replaced_slot.value
 pub live plan = @slot.value
 pub live branches = @plan.branches()
 pub live difference = @plan.pair?.difference(@branches, @plan.light)
@@ -44,6 +49,8 @@ fn save(changed: Plan, is_slide: Bool = false) {
 
 // Its pair has nothing to do with the paths of the plan that it replaces.
 pub fn open(opened: Plan) {
+  leaving = copy @slot.value
+  @replaced_slot.change(plans => set_aside(edit plans, leaving))
   save(Plan { ..opened, pair: opened.pair else likely_pair(opened.branches()) })
 }
 

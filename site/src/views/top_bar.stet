@@ -21,6 +21,11 @@ pub view TopBar(children: view()) {
         for example in Example.all {
           <menus.MenuItem on.click={editor.open(example.plan())}>{example.title}</menus.MenuItem>
         }
+        for i, plan in editor.replaced_plans key i {
+          <menus.MenuItem on.click={editor.open(plan)}>
+            "Back to {plan.title} ({plan.bench.parts.size.with_noun("part", "parts")})"
+          </menus.MenuItem>
+        }
       </menus.Menu>
       <FileButton
         class="ghost"
