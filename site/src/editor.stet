@@ -8,8 +8,8 @@ import ./solver { solve }
 
 var history = History<Plan>.new()
 
-// True from a slider's first move until it's let go, so that the whole slide is one step of Undo.
-var is_sliding = false
+// True while a slider is held or a title is typed, so that the whole of that is one step of Undo.
+var is_in_a_step = false
 
 // Undo would erase another tab's work, so that clears the history.
 live slot = storage.slot("plan", Example.delay_line.plan(), on.outside_change: @history.clear())
@@ -28,7 +28,7 @@ pub live can_redo = @history.can_redo()
 
 // Makes a change as one step of Undo, and saves it. The first two branches to reach a detector
 // become the pair. After that the pair stays with those paths until the person picks others.
-pub fn change(make_change: fn(edit Plan), is_slide: Bool = false) {
+pub fn change(make_change: fn(edit Plan), is_ongoing: Bool = false) {
   var changed = copy @slot.value
   make_change(edit changed)
   if changed.pair is none {
@@ -37,13 +37,13 @@ pub fn change(make_change: fn(edit Plan), is_slide: Bool = false) {
     changed.pair = changed.pair?.following(@branches, changed.branches())
   }
 
-  save(changed, is_slide: is_slide)
+  save(changed, is_ongoing: is_ongoing)
 }
 
-fn save(changed: Plan, is_slide: Bool = false) {
+fn save(changed: Plan, is_ongoing: Bool = false) {
   if changed == @slot.value { return }
-  if not (is_slide and @is_sliding) { @history.record(@slot.value) }
-  @is_sliding = is_slide
+  if not (is_ongoing and @is_in_a_step) { @history.record(@slot.value) }
+  @is_in_a_step = is_ongoing
   @slot.set(changed)
 }
 
@@ -54,15 +54,15 @@ pub fn open(opened: Plan) {
   save(Plan { ..opened, pair: opened.pair else likely_pair(opened.branches()) })
 }
 
-pub fn set_stage(position: Int, is_slide: Bool = false) {
+pub fn set_stage(position: Int, is_ongoing: Bool = false) {
   slid = @slot.value.bench.slid_to(position) else return
-  change(it => it.bench = slid, is_slide: is_slide)
+  change(it => it.bench = slid, is_ongoing: is_ongoing)
 }
 
-pub fn end_slide() { @is_sliding = false }
+pub fn end_step() { @is_in_a_step = false }
 
 pub fn undo() {
-  end_slide()
+  end_step()
   var earlier = copy @slot.value
   if @history.undo(edit earlier) { @slot.set(earlier) }
 }

@@ -26,6 +26,16 @@ test "a title is printed and kept, even if Enter isn't pressed" {
   expect tab.value("Title") == "Time bins"
 }
 
+test "each title that's typed is one step of Undo" {
+  tab = open_tab("/")
+  tab.click("Bolting plan")
+  enter(tab, "Title", "T")
+  for key in ["i", "m", "e"] { tab.press(key) }
+  expect tab.is_visible("Bolting plan: Time")
+  tab.click("Undo")
+  expect tab.value("Title") == "T"
+}
+
 type Replacement = by_example | by_file | in_another_tab
 
 test "however plans are replaced, each comes back just as it was" {

@@ -13,7 +13,12 @@ pub view BoltingSheet() {
   <main class="bolting">
     <div class="row sheet-tools">
       <label>
-        "Title" <input value={editor.plan.title} on.change={editor.change(it => it.title = value)}/>
+        "Title"
+        <input
+          value={editor.plan.title}
+          on.input={editor.change(it => it.title = value, is_ongoing: true)}
+          on.change={editor.end_step()}
+        />
       </label>
       <button class="primary end" on.click={Window.print()}>
         <Icon name={icons.printer}/>"Print"

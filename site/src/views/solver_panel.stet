@@ -67,8 +67,8 @@ view StageControls(mounted: MountedStage) {
     min="0"
     max={travel}
     value={position}
-    on.input={editor.set_stage(value, is_slide: true)}
-    on.change={editor.end_slide()}
+    on.input={editor.set_stage(value, is_ongoing: true)}
+    on.change={editor.end_step()}
   />
 }
 
