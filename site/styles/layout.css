@@ -15,6 +15,8 @@
   .row { --gap: 0.15rem }
 }
 
+.replaced-plan { max-width: 30rem; padding-block: 0.35rem; white-space: normal; overflow-wrap: anywhere }
+
 .workbench {
   display: grid;
   grid-template-columns: minmax(0, 1fr) 23.5rem;

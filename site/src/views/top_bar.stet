@@ -22,7 +22,7 @@ pub view TopBar(children: view()) {
           <menus.MenuItem on.click={editor.open(example.plan())}>{example.title}</menus.MenuItem>
         }
         for i, plan in editor.replaced_plans key i {
-          <menus.MenuItem on.click={editor.open(plan)}>
+          <menus.MenuItem class="replaced-plan" on.click={editor.open(plan)}>
             "Back to {plan.title} ({plan.bench.parts.size.with_noun("part", "parts")})"
           </menus.MenuItem>
         }
