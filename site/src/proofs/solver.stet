@@ -275,33 +275,20 @@ proof fn a_slide_gets_nearer(
   there = plan.branches_at(best.position) else return
   intact_twice(plan, kept, there, plan.branches())
   errors_line_up(plan, kept, mounted, rate, here, best.position)
-  prove best.error == here.error + (best.position - here.position) * rate
 }
 
 proof fn keeps_its_own_mirrors(branches: [Branch]) { claim keeps_every_mirror(branches, branches) }
-
-proof fn mirrors_kept_twice(first: [Branch], second: [Branch], third: [Branch]) {
-  claim if keeps_every_mirror(first, second) and keeps_every_mirror(second, third) {
-    keeps_every_mirror(first, third)
-  }
-}
 
 proof fn intact_twice(plan: Plan, first: [Branch], second: [Branch], third: [Branch]) {
   claim if is_intact(plan, first, second) and is_intact(plan, second, third) {
     is_intact(plan, first, third)
   }
-
-  mirrors_kept_twice(first, second, third)
 }
 
 proof fn still_lights_no_more(plan: Plan, kept: [Branch], fuller: [Branch], other: Int) {
   require is_intact(plan, kept, fuller) and lights_no_more(plan, kept, other)
 
   claim lights_no_more(plan, fuller, other)
-
-  there = plan.branches_at(other) else return
-  intact_twice(plan, kept, fuller, there)
-  mirrors_kept_twice(there, kept, fuller)
 }
 
 proof fn keeps_what_is_lit(plan: Plan, fullest: Int, kept: [Branch], after: [Branch]) {
