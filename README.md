@@ -10,6 +10,20 @@ are experimental, and has only been tried in Chromium.
     stet test --thorough --scripts     # needs Chromium
     stet release                       # writes the site to site/dist
 
+## Questions for the owner
+
+- **Are the glass indexes right?** Nobody has checked them against the data sheets. The page takes
+  Schott's and Malitson's figures to be against air, and multiplies them by air's index. That adds
+  0.4 µm for each millimetre of glass.
+- **What should become of a path that no longer exists?** A and B are known by where they go through a
+  splitter or reflect off one. If you remove the splitter that a path reflects off, or add or remove one
+  while the path is cut off before its last, another branch may take its place. Only the route under its
+  letter shows that. Knowing paths by their splitters' names would prevent it, but changes saved plans.
+- **May the solver take a beam off a mirror to bring a lost path back?** Now it never does, even if the
+  mirror is only lit by accident, and asks you to bring both paths to a detector.
+- **Should it look for a path that only works with the beam off the holes?** A 45° mirror can walk a beam
+  past the end of a thick block, say. The solver keeps such a path if it's lit, but doesn't search for it.
+
 ## Using it
 
 1. Choose an example or an empty table under **Start from**.
@@ -17,13 +31,14 @@ are experimental, and has only been tried in Chromium.
 3. Bring two branches to a detector. They become paths A and B, and you can pick others in the list.
    **Fire a pulse** races them in slow motion.
 4. Put the stage in one path, type the target in millimetres or picoseconds, and slide to the answer.
-   If that's out of travel, the page looks for other holes to bolt the stage to.
+   If the stage can't reach it, the page looks for other holes to bolt the stage to.
 5. Print the **Bolting plan**. It warns of a target that isn't met, and of beams that escape.
 
 A target is a number from −99999 to 99999. It and each length take three decimal places at most. If an
 entry is refused, a warning says what's allowed, and the value stays as it was.
 
-The plan is kept in the browser, and **Save** and **Open** pass it round as a file. Help lists the keys.
+The plan is kept in the browser, and **Save** and **Open** pass it round as a file. **Start from** also
+offers the last 20 plans that an example or a file has replaced. Help lists the keys.
 
 ## What it models
 
@@ -37,19 +52,20 @@ The brief left these open.
   glass block, which is 24 mm wide and may be longer than its mount. The mirrors on a stage have such
   mounts too. The laser is 24 × 99 mm, from 12 mm ahead of its nose hole to 12 mm behind its rear screw
   hole. If any of a beam's width meets one of them, other than at an opening, the branch ends at that
-  face. A beam whose edge only just touches goes past. Lengths run from the laser's nose hole.
+  face. It's stopped if all of it lands on a side that has no opening, and otherwise it's clipped, which
+  is marked and warned of. A beam whose edge only just touches goes past. Lengths run from the laser's
+  nose hole.
 - **These are below the beam, and stop nothing:** feet, screws, and the bases of glass blocks and stages.
 - A splitter is a 50:50 cube of N-BK7, 20 mm on a side, and its glass is counted. A stage's reading
   goes in steps of 1 µm.
 - Indexes come from Sellmeier's formula for glass, and Ciddor's for dry air at 20 °C and sea level, to
-  six places. You choose the group index, for pulses, or the phase index.
+  six places, and are against a vacuum. You choose the group index, for pulses, or the phase index.
 - The bounce limit is 60 optics or 8 splits along one branch.
-- The solver keeps both paths, and every mirror that's lit now. It also keeps those that are lit at
-  mid-travel, if the present reading or mid-travel keeps both sets. So a beam that the stage has
-  walked off a mirror is brought back to it.
-- If a path is lost now, the solver starts from mid-travel, or else from a reading 25 or 50 mm to
-  either side. If none of those lights both paths and keeps the mirrors that are lit now, it asks you
-  to bring both paths to a detector, though some other reading might.
+- The solver keeps both paths, and every mirror that's lit now. It also tries the readings that are
+  *lined up*, which are every 12.5 mm from mid-travel. If one lights more and loses nothing, it keeps
+  that too. So a beam that the stage has walked off a mirror, or cut off from one, is brought back to
+  it, and so is a path that's lost.
+- If two readings are as near the target, it takes the one that's nearer the stage's own.
 - A proposal may be on the far side of a beam that crosses the stage, which is cut off on the way.
 - It leaves out divergence, polarization, losses, ghost reflections and interference.
 
@@ -66,12 +82,11 @@ plain_tracer.tests, which uses nothing in optics.stet or tracing.stet.
   table and has no leg shorter than 0. It ends on the detector or mount that it names, or at the edge
   that it's heading for. One at the bounce limit is at the part that it names, and has passed 60
   optics or is too faint for that part to split. The branches' shares of the light add up to the
-  whole, so none is dropped.
+  whole, so none is dropped. One that's called stopped has all of its width on the mount.
 - Proved: a route lists each optic that the beam got past, in order, and says truly which are mirrors.
   All of the beam was inside each one's opening, and it went straight on or by the law of reflection.
-- Only tested: that a beam is only stopped when it has to be, whether that's called clipped or stopped,
-  that a splitter halves it, that no two branches have the same T's and R's, and the lines and marks
-  that the page draws.
+- Only tested: that a beam is only stopped or clipped when it has to be, that a splitter halves it, that
+  no two branches have the same T's and R's, and the lines and marks that the page draws.
 
 **No beam passes through anything solid at its height, other than by an optic's opening, and no
 proposal or advice from the solver relies on one** (optics.stet).
@@ -90,10 +105,11 @@ proposal or advice from the solver relies on one** (optics.stet).
   parts' holes, the stage's reading and the glass. Its optical length is each of those times its index.
   The difference between A and B follows from the same sums. A target is converted to the nearest
   picometre.
-- Only tested: the indexes. Each glass's phase and group index is held, at all seven wavelengths, to a
-  curve through six of its catalogue's lines, which is good to about four places. Those lines were
-  written from memory, and are worth checking against the data sheets. The last two places, and air's
-  group index, are only held to a separate working of the same formulas.
+- Only tested: the indexes, and that A and B stay the same paths when a splitter is put in their way.
+  Each glass's phase and group index is held, at all seven wavelengths, to air's times a curve through
+  six of its catalogue's lines, which is good to about four places. Those lines were written from
+  memory. The last two places, and air's group index, are only held to a separate working of the same
+  formulas.
 
 **No two mounts use the same screw hole** (bench.stet).
 
@@ -114,17 +130,22 @@ promises.stet).
 - Proved: **On target** is out by no more than 1 µm of air, or of vacuum, for each bounce that A and B
   make off the stage. That's 1 µm for a flat mirror that's met once, and 2 µm for a pair. If it says
   that, or that the stage runs out of travel, no reading is nearer the target by the same routes.
-- Proved: if there's a stage and both paths reach a detector now, there's a proposal, unless no reading
-  changes the difference by those routes. If some reading is then less than 0.5 µm out, and keeps
-  both paths and every mirror that's lit now or at mid-travel, that's the one, and it's on target.
-- Proved: advice to bolt the stage elsewhere is on target, and keeps both paths and every mirror. It
-  changes only the stage's reading and its place, by the holes that it names.
+- Proved: no lined-up reading keeps all that a proposal lights, and lights another mirror too.
+- Proved: if there's a stage, it only asks for both paths to be lit if they aren't now, and no lined-up
+  reading lights them and keeps the mirrors. If they're lit now, there's a proposal, unless no reading
+  changes the difference by those routes.
+- Proved: if both paths are lit now, and a reading that keeps them is less than 0.5 µm out, that's the
+  proposal, and it's on target. It has to keep the mirrors that are lit now, and those of each lined-up
+  reading that loses nothing.
+- Proved: it doesn't ask for a slide to the target from a reading that's as near, and lights as much.
+- Proved: advice to bolt the stage elsewhere is on target, lights both paths, and keeps the routes and
+  mirrors that are lit now. It changes only the stage's reading and its place, by the holes that it names.
 - Proved: the bolting plan's check of the target gives a warning, unless the bench is on target or
   within 0.5 µm of it.
 - Only tested: that it only says that the beam would slip off when that's so, and then gives the
-  nearest position that keeps it. So are what it does when a path is lost now, that a beam which has
-  been walked off a mirror is brought back, and that there's advice when some holes would do. The
-  plain tracer judges these, in plain_solver.tests, at every 0.5 mm and 1 µm to each side of a proposal.
+  nearest position that keeps it. So are that a stage which has been slid to a proposal isn't asked to
+  move again, and that there's advice when some holes would do. The plain tracer judges these, in
+  plain_solver.tests, at every 0.5 mm and 1 µm to each side of a proposal.
 
 Everything that the page shows or does is only tested, including how figures are rounded, and that its
 buttons apply the proposal or the advice. The page tests read back figures that were worked out
@@ -139,7 +160,7 @@ All of it is in site/src. The top folder's proofs/found has searches that `stet 
 | The rules | grid, light, parts, bench, optics, beam, tracing, units, plan, solver, aiming, bolting |
 | What their claims mean, and lemmas | course, lengths, promises, and proofs/ |
 | Words and examples | wording, examples, sketch |
-| The state | editor, selection, carrying, commands, pulse, plan_files |
+| The state | editor, replaced, selection, carrying, commands, pulse, plan_files |
 | The views | app, and views/ |
 
 It uses Stet's look, data table, zoomable frame, undo, file button, icons, dialog, toasts, tabs, menus,
