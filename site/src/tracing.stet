@@ -9,7 +9,6 @@ import ./lengths {
 }
 import ./light { Material }
 import ./optics { Optic, Ray, cube_side, first_in_the_way, optics_on }
-import ./parts { Block }
 
 part proofs/tracing
 

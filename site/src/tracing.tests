@@ -1,7 +1,7 @@
 import ./examples { Example }
 import ./growing { Growth, Piece, grow }
 import ./light { Light }
-import ./parts { Stage }
+import ./parts { Block, Stage }
 import ./plain_tracer { plain_trace }
 import ./sketch { sketch }
 import ./solids { expect_solids_stop_beams }
