@@ -14,9 +14,13 @@ pub fn open_example(example: Example) -> BrowserTab {
 
 pub fn open_plan(plan: Plan) -> BrowserTab {
   tab = open_tab("/")
-  tab.add_file("bench.json", "application/json", json.encode(plan).bytes)
-  tab.type(css("input[type=file]"), "bench.json")
+  open_file(tab, json.encode(plan))
   tab
+}
+
+pub fn open_file(tab: BrowserTab, contents: [u8]) {
+  tab.add_file("bench.json", "application/json", contents)
+  tab.type(css("input[type=file]"), "bench.json")
 }
 
 pub fn start_from(tab: BrowserTab, example: Example) {
@@ -48,4 +52,9 @@ pub fn drag(tab: BrowserTab, from: Str, to: Str) {
 pub fn add_part(tab: BrowserTab, kind: Str, label: Str) {
   tab.click("Add {kind}")
   drag(tab, label, label)
+}
+
+pub fn remove_part(tab: BrowserTab, label: Str) {
+  tab.click(label)
+  tab.click("Remove")
 }
