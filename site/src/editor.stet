@@ -26,18 +26,11 @@ pub live is_unreadable = @slot.is_unreadable
 pub live can_undo = @history.can_undo()
 pub live can_redo = @history.can_redo()
 
-// Makes a change as one step of Undo, and saves it. The first two branches to reach a detector
-// become the pair. After that the pair stays with those paths until the person picks others.
+// Makes a change as one step of Undo, and saves it.
 pub fn change(make_change: fn(edit Plan), is_ongoing: Bool = false) {
   var changed = copy @slot.value
   make_change(edit changed)
-  if changed.pair is none {
-    changed.pair = likely_pair(changed.branches())
-  } else if changed.pair == @plan.pair {
-    changed.pair = changed.pair?.following(@branches, changed.branches())
-  }
-
-  save(changed, is_ongoing: is_ongoing)
+  save(changed.with_pair_settled(@plan), is_ongoing: is_ongoing)
 }
 
 fn save(changed: Plan, is_ongoing: Bool = false) {

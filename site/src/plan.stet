@@ -34,6 +34,14 @@ pub fn Plan.error_of(self, branches: [Branch]) -> Int? {
   (try pair.difference(branches, @light)) - @target.picometres()
 }
 
+// The first two branches to reach a detector become the pair. After that the pair stays with those
+// paths until the person picks others.
+pub fn Plan.with_pair_settled(self, before: Plan) -> Plan {
+  pair = @pair else return Plan { ..self, pair: likely_pair(@branches()) }
+  if pair != before.pair { return self }
+  Plan { ..self, pair: pair.following(before.branches(), @branches()) }
+}
+
 pub table Side | letter: Str {
   a            | "A"
   b            | "B"
@@ -42,6 +50,13 @@ pub table Side | letter: Str {
 pub fn Pair.forks(self, side: Side) -> Text {
   if side == :a { @a } else { @b }
 }
+
+// The branch that has this side's letter, however it ends. It's none while the path is lost.
+pub fn Pair.branch(self, side: Side, branches: [Branch]) -> Branch? {
+  branches.first_where(branch => branch.beam.forks == @forks(side))
+}
+
+pub fn Pair.of(a: Branch, b: Branch) -> Pair { Pair { a: a.beam.forks, b: b.beam.forks } }
 
 pub fn Pair.swapped(self) -> Pair { Pair { a: @b, b: @a } }
 
@@ -119,6 +134,6 @@ pub fn likely_pair(branches: [Branch]) -> Pair? {
     detected.first_where(it => detected.count(other => other.ending == it.ending) > 1)?.ending
   candidates = detected.filter(it => meeting is none or meeting == it.ending)
   [first, second, ..] = candidates else return none
-  pair = Pair { a: first.beam.forks, b: second.beam.forks }
+  pair = Pair.of(first, second)
   if first.beam.length() <= second.beam.length() { pair } else { pair.swapped() }
 }

@@ -45,7 +45,7 @@ pub view Comparison() {
 pub view ComparedPath(side: Side, pair: Pair) {
   <div class="path side-{side.name}">
     <b class="letter">{side.letter}</b>
-    if editor.branches.first_where(it => it.beam.forks == pair.forks(side)) is some(branch) {
+    if pair.branch(side, editor.branches) is some(branch) {
       if branch.is_detected() {
         <span>{optical_mm(branch.beam.optical_length(editor.plan.light))}</span>
       } else {

@@ -45,7 +45,7 @@ view Beams(plan: Plan, branches: [Branch]) {
   pair = plan.pair else return
 
   for side in Side.all {
-    branch = branches.first_where(it => it.beam.forks == pair.forks(side)) else continue
+    branch = pair.branch(side, branches) else continue
     <BeamLine beam={branch.beam} class="compared side-{side.name}"/>
   }
 }
