@@ -15,7 +15,7 @@ pub fn Leg.to(self) -> Point { @from.moved(@heading, @length) }
 pub data Visit { part: Text, arriving: Heading, leaving: Heading, is_mirror: Bool }
 
 // `forks` has a T for each splitter that the beam went through, and an R for each that reflected
-// it. That tells it from every other branch, and stays the same as mirrors and glass are moved.
+// it. That tells it from every other branch of the same trace.
 pub data Beam {
   at: Point,
   heading: Heading,

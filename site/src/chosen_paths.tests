@@ -29,13 +29,9 @@ fn is_steered_by(chosen: [Meeting], meetings: [Meeting]) -> Bool {
   var ahead: List<Meeting> = chosen
   for met in meetings {
     turn = ahead.find_where(it => it.reflects) else ahead.size
-    if ahead[..turn].find(met) is some(at) {
-      ahead.remove(at)
-    } else if ahead.get(turn) == met {
-      ahead.remove_range(0, turn + 1)
-    } else if met.reflects or ahead.get(turn)?.splitter == met.splitter {
-      return false
-    }
+    at = ahead.find_where(it => it.splitter == met.splitter) else ahead.size
+    if met.reflects != (at == turn and at < ahead.size) { return false }
+    if met.reflects { ahead.remove_range(0, turn + 1) } else if at < turn { ahead.remove(at) }
   }
 
   not ahead.any(it => it.reflects)
@@ -66,6 +62,7 @@ fn Session.expect_chosen_paths(self) {
     expect shown == @branch(side, @plan.bench)?.beam.route
   }
 
+  expect pair.branch(:a, branches) is none or pair.branch(:a, branches) != pair.branch(:b, branches)
   expect pair.difference(branches, @plan.light) == @difference(@plan.bench)
   expect json.try_decode<Plan>(json.encode(@plan)) == @plan
 }
@@ -123,7 +120,7 @@ type Step =
   | choose(u8, u8)
 
 fn Session.set_bench(edit self, bench: Bench) {
-  @plan = Plan { ..@plan, bench }.with_pair_settled(@plan)
+  @plan = Plan { ..@plan, bench }.with_pair_settled()
   @numbers.retain((name, _) => bench.parts.has(name))
   for name, part in bench.parts {
     if part.kind != :splitter or @numbers.has(name) { continue }

@@ -6,7 +6,8 @@ with test_tabs
 
 const lost = "No light goes this way now"
 
-// The page saved this while it knew a path by its T's and R's alone.
+// The page saved these while it knew a path by its T's and R's alone.
+const old_michelson: Str = embed "old_plans/michelson_with_dump.json"
 const old_walk_off: Str = embed "old_plans/walk_off_with_monitor.json"
 
 // Its length or how it ends, and then its route.
@@ -159,4 +160,26 @@ fn open_old_plan(saved: Str, source: Source) -> BrowserTab {
 test "an old plan opens with its two branches, and keeps them from its first step" {
   set_time_limit(2m)
   expect_removing_bs1_loses_a(open_old_plan(old_walk_off, each(Source.all)))
+}
+
+// The dump stops B before it comes back to the splitter.
+test "an old plan's path that was cut off is lost until another is picked" {
+  set_time_limit(2m)
+  tab = open_old_plan(old_michelson, each(Source.all))
+  remove_part(tab, "Dump BD1")
+  expect path(tab, "a").ends_with("mm, BS1 › GL1 › MR1 › GL1 › BS1 › PD1")
+  expect path(tab, "b") == lost and difference(tab) == ""
+  tab.click("Compare two that do")
+  expect difference(tab).starts_with("279.081 mm")
+}
+
+test "both paths can be lost for good, and the plan is still kept" {
+  tab = open_example(:michelson)
+  remove_part(tab, "Splitter BS1")
+  tab.click("Swap")
+  tab.reload()
+  add_part(tab, "splitter", "J12")
+  expect path(tab, "a") == lost and path(tab, "b") == lost
+  tab.click("Use BS1 › ST1 › BS1 › PD1 as path A")
+  expect path(tab, "a").ends_with("mm, BS1 › ST1 › BS1 › PD1") and path(tab, "b") == lost
 }

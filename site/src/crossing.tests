@@ -2,9 +2,10 @@
 import test_tabs { css }
 import ./light { Diameter, Light }
 import ./parts { Kind, Part, Stage, Travel }
+import ./paths { Reflection }
 import ./plain_solver { expect_advice_if_it_helps, expect_best_answer }
 import ./plan { Pair, Plan }
-import ./sketch { hole, sketch }
+import ./sketch { hole, off, sketch }
 import ./solver { Verdict, solve }
 import ./steps { difference, open_plan }
 import ./units { Amount, Target, Thousandths }
@@ -20,7 +21,12 @@ fn crossed(column: Int, stage: Stage, amount: Amount) -> Plan {
     ("D{column}", fold, :south), ("N{column}", :detector, :north),
   ])
   light = Light { surroundings: :vacuum }
-  Plan { bench, light, pair: Pair { a: "R", b: "TR" }, target: Target { amount } }
+  Plan {
+    bench,
+    light,
+    pair: Pair { a: off("BS1"), b: off("BS1", passes: 1) },
+    target: Target { amount },
+  }
 }
 
 fn answer(plan: Plan) -> (Verdict, Int)? {
@@ -89,7 +95,11 @@ test "it finds the one position between two beams, and can go on from there" {
   plan.bench.put("BS2", Part { kind: :splitter, hole: hole("D22"), facing: :south, foot: :north })
   plan.bench.put("PD3", Part(:detector, hole("N22"), :north))
   plan.bench.put("PD2", Part(:mirror(false), hole("N23"), :north))
-  plan.pair = Pair { a: "RR", b: "TR" }
+  plan.pair = Pair {
+    a: :reflects_off([Reflection { splitter: "BS1" }, Reflection { splitter: "BS2" }]),
+    b: off("BS1", passes: 1),
+  }
+
   expect answer(plan) == (Verdict.loses_beam, 62_500)
   plan.bench = plan.bench.slid_to(62_500) else panic("it has a stage")
   plan.target.amount = 40
@@ -113,7 +123,13 @@ test "it finds the far side of a beam that the stage walks the other way" {
     ("N17", fold, :north),
   ])
   light = Light { diameter: 1000, surroundings: :vacuum }
-  plan = Plan { bench, light, pair: Pair { a: "R", b: "TTTR" }, target: Target { amount: 680 } }
+  plan = Plan {
+    bench,
+    light,
+    pair: Pair { a: off("BS1"), b: off("BS1", passes: 1) },
+    target: Target { amount: 680 },
+  }
+
   expect expect_best_answer(plan)?.position == 18_750
 }
 

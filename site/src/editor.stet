@@ -2,7 +2,7 @@
 import storage
 import extra/undo { History }
 import ./examples { Example }
-import ./plan { Plan, likely_pair }
+import ./plan { Plan }
 import ./replaced { set_aside }
 import ./solver { solve }
 
@@ -30,7 +30,7 @@ pub live can_redo = @history.can_redo()
 pub fn change(make_change: fn(edit Plan), is_ongoing: Bool = false) {
   var changed = copy @slot.value
   make_change(edit changed)
-  save(changed.with_pair_settled(@plan), is_ongoing: is_ongoing)
+  save(changed.with_pair_settled(), is_ongoing: is_ongoing)
 }
 
 fn save(changed: Plan, is_ongoing: Bool = false) {
@@ -40,11 +40,10 @@ fn save(changed: Plan, is_ongoing: Bool = false) {
   @slot.set(changed)
 }
 
-// Its pair has nothing to do with the paths of the plan that it replaces.
 pub fn open(opened: Plan) {
   leaving = copy @slot.value
   @replaced_slot.change(plans => set_aside(edit plans, leaving))
-  save(Plan { ..opened, pair: opened.pair else likely_pair(opened.branches()) })
+  save(opened.with_pair_settled())
 }
 
 pub fn set_stage(position: Int, is_ongoing: Bool = false) {

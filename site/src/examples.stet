@@ -1,7 +1,7 @@
 // Benches to start from.
 import ./parts { Block, Kind, Stage }
 import ./plan { Pair, Plan }
-import ./sketch { sketch }
+import ./sketch { off, sketch, straight_through }
 import ./units { Target }
 
 const fold = Kind.mirror(true)
@@ -40,7 +40,12 @@ fn delay_line(title: Str) -> Plan {
     ("J28", :detector, :west),
     ("H23", :dump, :south),
   ])
-  Plan { title, bench, pair: Pair { a: "TR", b: "RT" }, target: Target { amount: 2500, unit: :ps } }
+  Plan {
+    title,
+    bench,
+    pair: Pair { a: off("BS2"), b: off("BS1") },
+    target: Target { amount: 2500, unit: :ps },
+  }
 }
 
 fn michelson(title: Str) -> Plan {
@@ -52,7 +57,12 @@ fn michelson(title: Str) -> Plan {
     ("J24", :stage(Stage {}), :west),
     ("P12", :detector, :north),
   ])
-  Plan { title, bench, pair: Pair { a: "RT", b: "TR" }, target: Target { amount: 300 } }
+  Plan {
+    title,
+    bench,
+    pair: Pair { a: off("BS1"), b: off("BS1", passes: 1) },
+    target: Target { amount: 300 },
+  }
 }
 
 fn walk_off(title: Str) -> Plan {
@@ -65,7 +75,12 @@ fn walk_off(title: Str) -> Plan {
     ("D11", fold, :east),
     ("D19", :detector, :west),
   ])
-  Plan { title, bench, pair: Pair { a: "R", b: "T" }, target: Target { amount: 20 } }
+  Plan {
+    title,
+    bench,
+    pair: Pair { a: off("BS1"), b: straight_through },
+    target: Target { amount: 20 },
+  }
 }
 
 fn cavity(title: Str) -> Plan {

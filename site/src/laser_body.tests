@@ -6,7 +6,7 @@ import ./bolting { warnings }
 import ./grid { Heading }
 import ./parts { Kind, Stage }
 import ./plan { Pair, Plan }
-import ./sketch { sketch }
+import ./sketch { off, sketch, straight_through }
 import ./steps { difference, open_plan }
 import ./tracing { trace_bench }
 import ./units { Target }
@@ -70,7 +70,7 @@ test "the bolting plan doesn't warn of a beam that the laser stops" {
 }
 
 test "the page gives no difference for an arm that the laser stops" with test_tabs {
-  tab = open_plan(Plan { bench: arm_down(8), pair: Pair { a: "T", b: "R" } })
+  tab = open_plan(Plan { bench: arm_down(8), pair: Pair { a: straight_through, b: off("BS1") } })
   expect tab.texts(css(".branches tr:has(.status) + tr > *"))[1..6]
     == ["Stopped by LD1", "1/2", "488.000 mm", "20.000 mm", "498.634 mm"]
   expect tab.texts(css(".path.side-b span")) == ["Stopped by LD1"] and difference(tab) == ""
@@ -82,7 +82,12 @@ test "the page doesn't advise bolting the stage beyond the laser" with test_tabs
     ("B14", fold, :south), ("B8", fold, :east), ("P14", :detector, :north),
     ("F8", :stage(Stage {}), :north),
   ])
-  tab = open_plan(Plan { bench, pair: Pair { a: "TR", b: "RT" }, target: Target { amount: 1000 } })
+  tab = open_plan(Plan {
+    bench,
+    pair: Pair { a: off("BS1", passes: 1), b: off("BS1") },
+    target: Target { amount: 1000 },
+  })
+
   expect tab.texts(css(".advice > *")) == [
     "The stage runs out of travel",
     "At 50.000 mm, the difference is 349.822 mm short of the target.",

@@ -1,6 +1,7 @@
 // Judges the solver's answers with the plain tracer, and none of the solver's own checks.
 import ./beam { Visit }
 import ./parts { Part, Stage }
+import ./paths { LightPath }
 import ./plain_tracer { PlainBranch, plain_trace }
 import ./plan { Plan }
 import ./solver { Proposal, solve, suggest_rebolting }
@@ -9,8 +10,26 @@ fn traced_at(plan: Plan, position: Int) -> List<PlainBranch>? {
   plain_trace(try plan.bench.slid_to(position), plan.light.diameter)
 }
 
-fn path(branches: [PlainBranch], forks: Str) -> PlainBranch? {
-  branches.first_where(it => it.beam.forks == forks and it.ending is :detected(_))
+fn path(branches: [PlainBranch], chosen: LightPath) -> PlainBranch? {
+  branches.first_where(it => it.ending is :detected(_) and follows(it.beam.route, chosen))
+}
+
+// Ticks off the path's passes and reflections, as the route makes them.
+fn follows(route: [Visit], chosen: LightPath) -> Bool {
+  :reflects_off(reflections) = chosen else return false
+  var made = 0, passes = 0
+  for visit in route.filter(it => not it.is_mirror) {
+    next = reflections.get(made)
+    is_due = next?.splitter == visit.part and next?.passes == passes
+    if is_due != (visit.leaving != visit.arriving) { return false }
+    if is_due {
+      (made, passes) = (made + 1, 0)
+    } else if next?.splitter == visit.part {
+      passes += 1
+    }
+  }
+
+  made == reflections.size
 }
 
 // Each bounce off a mirror, as the route that leads to it.
@@ -29,8 +48,8 @@ fn bounces(branches: [PlainBranch]) -> Set<List<Visit>> {
 pub fn plain_error(plan: Plan, kept: [PlainBranch], after: [PlainBranch]) -> Int? {
   pair = try plan.pair
   var error = -plan.target.picometres()
-  for (forks, sign) in [(pair.a, -1), (pair.b, 1)] {
-    (was, now) = (try path(kept, forks), try path(after, forks))
+  for (chosen, sign) in [(pair.a, -1), (pair.b, 1)] {
+    (was, now) = (try path(kept, chosen), try path(after, chosen))
     if (was.beam.route, was.ending) != (now.beam.route, now.ending) { return none }
     error += sign * now.beam.optical_length(plan.light)
   }

@@ -4,11 +4,13 @@ import ./beam { Branch }
 import ./bench { Bench }
 import ./lengths { optical_length_is_reach, optical_length_of, optical_reach, starts_at }
 import ./light { Light }
+import ./old_plans { PlanV1 }
+import ./paths { LightPath, path_of }
 import ./tracing { trace_bench }
 import ./units { Target }
 
-// The two branches to compare, by their forks.
-pub data Pair { a: Text, b: Text } where a != b
+// The two paths to compare.
+pub data Pair { a: LightPath, b: LightPath } where a != b or a == :lost_for_good
 
 pub data Plan {
   title: Text = "Untitled bench",
@@ -19,7 +21,12 @@ pub data Plan {
 }
 
 pub Pair is Json
-pub Plan is Json
+
+pub Plan is Json {
+  is_saved = true
+  version = 2
+  fn upgrade(take old: PlanV1) -> Plan { old.upgraded() }
+}
 
 pub fn Plan.branches(self) -> List<Branch> { trace_bench(@bench, @light.radius()) }
 
@@ -36,10 +43,9 @@ pub fn Plan.error_of(self, branches: [Branch]) -> Int? {
 
 // The first two branches to reach a detector become the pair. After that the pair stays with those
 // paths until the person picks others.
-pub fn Plan.with_pair_settled(self, before: Plan) -> Plan {
+pub fn Plan.with_pair_settled(self) -> Plan {
   pair = @pair else return Plan { ..self, pair: likely_pair(@branches()) }
-  if pair != before.pair { return self }
-  Plan { ..self, pair: pair.following(before.branches(), @branches()) }
+  Plan { ..self, pair: Pair { a: pair.a.left_on(@bench), b: pair.b.left_on(@bench) } }
 }
 
 pub table Side | letter: Str {
@@ -47,50 +53,35 @@ pub table Side | letter: Str {
   b            | "B"
 }
 
-pub fn Pair.forks(self, side: Side) -> Text {
+pub fn Pair.path(self, side: Side) -> LightPath {
   if side == :a { @a } else { @b }
 }
 
 // The branch that has this side's letter, however it ends. It's none while the path is lost.
 pub fn Pair.branch(self, side: Side, branches: [Branch]) -> Branch? {
-  branches.first_where(branch => branch.beam.forks == @forks(side))
+  branches.first_where(branch => path_of(branch) == @path(side))
 }
 
-pub fn Pair.of(a: Branch, b: Branch) -> Pair { Pair { a: a.beam.forks, b: b.beam.forks } }
+pub fn Pair.of(a: Branch, b: Branch) -> Pair { Pair { a: path_of(a), b: path_of(b) } }
 
 pub fn Pair.swapped(self) -> Pair { Pair { a: @b, b: @a } }
 
 // Choosing the branch that the other side has swaps the two.
-pub fn Pair.choosing(self, side: Side, forks: Str) -> Pair {
+pub fn Pair.choosing(self, side: Side, path: LightPath) -> Pair {
   match side {
-    :a => if forks == @b { @swapped() } else { Pair { a: forks, b: @b } }
-    :b => if forks == @a { @swapped() } else { Pair { a: @a, b: forks } }
+    :a => if path == @b { @swapped() } else { Pair { a: path, b: @b } }
+    :b => if path == @a { @swapped() } else { Pair { a: @a, b: path } }
   }
 }
 
-pub fn detected_branch(branches: [Branch], forks: Str) -> Branch? {
+pub fn detected_branch(branches: [Branch], path: LightPath) -> Branch? {
   claim if result is some(found) {
-    branches.has(found) and found.beam.forks == forks and found.ending is :detected(_)
+    branches.has(found) and path_of(found) == path and found.ending is :detected(_)
   } else {
-    every branch in branches {
-      branch.beam.forks != forks or branch.ending is not :detected(_)
-    }
+    every branch in branches { path_of(branch) != path or branch.ending is not :detected(_) }
   }
 
-  branches.first_where(branch => branch.beam.forks == forks and branch.is_detected())
-}
-
-// A splitter that's put into a path, or taken out of it, changes the path's forks but not its
-// line on the table. This finds the same two lines again, even if they miss their detectors.
-pub fn Pair.following(self, before: [Branch], after: [Branch]) -> Pair {
-  (a, b) = (forks_now(@a, before, after), forks_now(@b, before, after))
-  if a == b { self } else { Pair { a, b } }
-}
-
-fn forks_now(forks: Str, before: [Branch], after: [Branch]) -> Text {
-  line = before.first_where(branch => branch.beam.forks == forks)?.beam.corners() else return forks
-  same = after.first_where(branch => branch.beam.corners() == line) else return forks
-  same.beam.forks
+  branches.first_where(branch => branch.is_detected() and path_of(branch) == path)
 }
 
 // How much longer B is than A, in picometres. It's none unless both reach a detector.

@@ -2,6 +2,7 @@
 import ./beam { Branch, Visit }
 import ./bench { Bench }
 import ./parts { Part }
+import ./paths { LightPath }
 import ./plan { Pair, Plan, detected_branch }
 import ./solver { Rebolting }
 
@@ -29,9 +30,9 @@ pub spec fn keeps_both_paths(pair: Pair, before: [Branch], after: [Branch]) -> B
 }
 
 // It reaches a detector. If it did before, that's the same one, by the same route.
-spec fn keeps_path(forks: Str, before: [Branch], after: [Branch]) -> Bool {
-  detected_branch(after, forks) is some(now)
-    and if detected_branch(before, forks) is some(was) {
+spec fn keeps_path(path: LightPath, before: [Branch], after: [Branch]) -> Bool {
+  detected_branch(after, path) is some(now)
+    and if detected_branch(before, path) is some(was) {
       now.ending == was.ending and now.beam.route == was.beam.route
     }
 }

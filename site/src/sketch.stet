@@ -2,6 +2,7 @@
 import ./bench { Bench }
 import ./grid { Heading, Hole }
 import ./parts { Kind, Part }
+import ./paths { LightPath, Reflection }
 
 // Each entry has a hole's label, what stands there, and which way it faces.
 pub fn sketch(entries: [(Str, Kind, Heading)]) -> Bench {
@@ -16,6 +17,13 @@ pub fn sketch(entries: [(Str, Kind, Heading)]) -> Bench {
 
   bench
 }
+
+// The path that reflects off just this splitter, after going through it so many times.
+pub fn off(splitter: Str, passes: Size = 0) -> LightPath {
+  :reflects_off([Reflection { splitter, passes }])
+}
+
+pub const straight_through = LightPath.reflects_off([])
 
 pub fn hole(label: Str) -> Hole {
   number = label[1..].to_int() else panic("a hole's label is a letter and a number")

@@ -6,6 +6,7 @@ import ./lengths { detour, detours, ends_over_its_hole, glass_crossed, glass_on,
 import ./light { Light, Material }
 import ./optics { mount_half_width }
 import ./parts { Kind, Part, Stage }
+import ./paths { LightPath }
 import ./plan { Pair, Plan, detected_branch, difference_follows_from_the_holes }
 import ./promises {
   begins_alike, bounces_off_stage, error_by_same_paths, has_same_paths, hits_the_target, is_allowed,
@@ -236,9 +237,9 @@ fn error_if_intact(plan: Plan, before: [Branch], after: [Branch]) -> Int? {
 }
 
 // A path that was lost may come back by any route.
-fn still_reaches_its_detector(before: [Branch], after: [Branch], forks: Str) -> Bool {
-  now = detected_branch(after, forks) else return false
-  was = detected_branch(before, forks) else return true
+fn still_reaches_its_detector(before: [Branch], after: [Branch], path: LightPath) -> Bool {
+  now = detected_branch(after, path) else return false
+  was = detected_branch(before, path) else return true
   was.ending == now.ending and was.beam.route == now.beam.route
 }
 

@@ -5,7 +5,7 @@ import ./parts { Part, Stage }
 import ./plain_solver { expect_advice_if_it_helps, expect_best_answer, plain_error }
 import ./plain_tracer { plain_trace }
 import ./plan { likely_pair }
-import ./sketch { hole, sketch }
+import ./sketch { hole, off, sketch }
 import ./solids { expect_solids_stop_beams }
 import ./units { Amount, Target }
 
@@ -91,7 +91,7 @@ fn folded_arm() -> Plan {
 expect summary(aimed(folded_arm(), 340)) == (Verdict.loses_beam, 33_500, -23_000)
 
 test "it keeps the beam on a mirror that neither path uses" {
-  var plan = Plan { ..aimed(folded_arm(), 360), pair: Pair { a: "RT", b: "TTTR" } }
+  var plan = aimed(folded_arm(), 360)
   plan.bench.put("BS2", Part { kind: :splitter, hole: hole("F18") })
   expect summary(plan) is some((:loses_beam, 32_500, _))
   plan.bench.put("MR3", Part { kind: :mirror(true), hole: hole("F25"), facing: :west })
@@ -112,7 +112,7 @@ test "a bench can be laid out for the end of the travel, with another mirror lit
 // The folded arm again, with a long stage whose mirror is over J18 at this reading. A splitter in
 // the arm sends a side beam to MR3, which the stage can walk it off before either path is lost.
 fn arm_with_side_mirror(aligned_at: Int, walk: Int) -> Plan {
-  var plan = Plan { ..folded_arm(), pair: Pair { a: "RT", b: "TTTR" } }
+  var plan = folded_arm()
   stage = Stage { load: :left, travel: :long, position: aligned_at + walk }
   plan.bench.put("ST1", Part(:stage(stage), hole("J{20 - aligned_at / 25_000}"), :west))
   plan.bench.put("BS2", Part { kind: :splitter, hole: hole("F18") })
@@ -261,7 +261,7 @@ test "no proposal and no advice sends a beam through anything solid" (
     ])
     bench.put("stray", Part(stray, hole("L5"), facing)) catch :only_one(_) {}
     target = Target { amount: units.Thousandths.units(500_000 + Int(millimetres) * 2500) }
-    plan = Plan { bench, light, pair: Pair { a: "TR", b: "RT" }, target }
+    plan = Plan { bench, light, pair: Pair { a: off("BS1", passes: 1), b: off("BS1") }, target }
     :proposed(proposal) = solve(plan) else continue
     slid = bench.slid_to(proposal.position) else panic("a proposal is within the travel")
     expect_solids_stop_beams(slid, light.radius())
@@ -272,7 +272,7 @@ test "no proposal and no advice sends a beam through anything solid" (
 }
 
 test "it solves a bench with a hundred branches or more" {
-  var plan = Plan { ..aimed(folded_arm(), 900), pair: Pair { a: "RTTT", b: "TTTTTR" } }
+  var plan = aimed(folded_arm(), 900)
   for (label, kind, facing) in [
     ("F18", parts.Kind.splitter, Heading.west),
     ("F12", :splitter, :west),

@@ -4,6 +4,7 @@ import extra/data_table { column }
 import ../beam { Branch }
 import ../editor
 import ../light { Light }
+import ../paths { path_of }
 import ../plan { Side }
 import ../units { delay_ps, mm, optical_mm }
 import ../wording { ending_text, route_text, share_text }
@@ -101,13 +102,14 @@ view Cell(row: BranchRow, field: Text) {
 
 view SideButtons(row: BranchRow) {
   pair = editor.plan.pair else return
+  path = path_of(editor.branches.first_where(it => it.beam.forks == row.forks) else return)
 
   for side in Side.all {
     <button
       class="small side-button side-{side.name}"
       aria-label="Use {row.route} as path {side.letter}"
-      aria-pressed={pair.forks(side) == row.forks}
-      on.click={editor.change(it => it.pair = pair.choosing(side, row.forks))}
+      aria-pressed={pair.path(side) == path}
+      on.click={editor.change(it => it.pair = pair.choosing(side, path))}
     >
       {side.letter}
     </button>
