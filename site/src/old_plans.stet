@@ -22,9 +22,14 @@ pub PairV1 is Json
 pub PlanV1 is Json
 
 pub fn PlanV1.upgraded(self) -> Plan {
-  branches = trace_bench(@bench, @light.radius())
-  pair = @pair.map(it => Pair { a: path_with(it.a, branches), b: path_with(it.b, branches) })
+  pair = @pair?.among(trace_bench(@bench, @light.radius()))
   Plan { title: @title, bench: @bench, light: @light, pair, target: @target }
+}
+
+// Picks its two branches afresh, as a person would in the list.
+fn PairV1.among(self, branches: [Branch]) -> Pair {
+  neither = Pair { a: :lost_for_good, b: :lost_for_good }
+  neither.choosing(:a, path_with(@a, branches)).choosing(:b, path_with(@b, branches))
 }
 
 // If no branch has those forks, there's no telling which splitters they were at.

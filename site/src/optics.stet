@@ -161,6 +161,7 @@ fn Optic.is_overhung_on(self, side: Heading, ray: Ray) -> Bool {
 
 // The nearest mount that any of the beam would touch, and how far off it is.
 pub fn first_in_the_way(ray: Ray, optics: [Optic]) -> (Optic, Int)? {
+  proved require ray.from.is_on_table() and every optic in optics { optic.is_on_table() }
   claim if result is some((optic, gap)) { optics.has(optic) and optic.distance_along(ray) == gap }
 
   // A beam never skips a mount on its way to a further one, or to the edge.
@@ -200,6 +201,7 @@ pub type Outcome =
 // What happens to a beam that has reached the mount. One that's clipped at all goes no further,
 // since what's left of it is no use for a measurement.
 pub fn Optic.meet(self, ray: Ray) -> Outcome {
+  proved require @is_on_table() and ray.from.is_on_table()
   claim result is :clipped | :blocked or @miss(ray) + ray.radius <= @role.aperture()
   claim if result is :detected { @role is :detector and ray.heading == @facing.opposite() }
 
@@ -237,6 +239,8 @@ fn Optic.deflect(self, heading: Heading) -> Heading {
 // How far the beam goes to the surface that sends it this way. On a surface at 45°, a beam that's
 // off center lands early or late by as much as it's off.
 pub fn Optic.distance_to_surface(self, ray: Ray, leaving: Heading) -> Int {
+  proved require @is_on_table() and ray.from.is_on_table()
+
   to_center = ray.from.distance_to(@center, ray.heading)
   if leaving == ray.heading.opposite() { return to_center }
   to_center + @center.distance_to(ray.from, leaving)

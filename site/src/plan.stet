@@ -53,7 +53,7 @@ pub table Side | letter: Str {
   b            | "B"
 }
 
-pub fn Pair.path(self, side: Side) -> LightPath {
+pub fn Pair.path(self, side: Side) -> read LightPath {
   if side == :a { @a } else { @b }
 }
 

@@ -18,6 +18,9 @@ pub const max_bounces = 60
 
 pub fn trace_bench(bench: Bench, radius: Size) -> List<Branch> {
   claim terminates
+
+  // An old plan is traced as it's read, so this mustn't fail. It goes max_bounces calls deep.
+  claim never panics except ["deep recursion"]
   claim every branch in result { ends_as_it_says(branch, optics_on(bench), radius) }
   claim every branch in result { is_one_line(branch.beam) }
   claim result.is_empty() or any _, laser in bench.parts {
@@ -106,6 +109,7 @@ type Step = ends(Branch) | goes_on(Beam) | forks(through: Beam, turned: Beam)
 
 // Takes the beam to the next thing that it meets.
 fn step(take beam: Beam, optics: [Optic], radius: Size) -> Step {
+  proved require beam.at.is_on_table() and every optic in optics { optic.is_on_table() }
   spec share = old beam.share
   spec visits = old beam.route.size + 1
   claim result is :ends(_) or visits <= max_bounces
@@ -152,6 +156,8 @@ fn end(take beam: Beam, distance: Int, ending: Ending) -> Step {
 // A splitter is a cube of N-BK7. Both halves cross a whole side's length of it, wherever they meet
 // the coating.
 fn split(take beam: Beam, cube: Optic, ray: Ray, turn: Heading) -> Step {
+  proved require beam.at.is_on_table() and ray.from.is_on_table() and cube.is_on_table()
+
   to_face = ray.from.distance_to(cube.center, ray.heading) - cube_side / 2
   depth = cube.distance_to_surface(ray, turn) - to_face
   beam.advance(to_face)
@@ -168,6 +174,8 @@ fn split(take beam: Beam, cube: Optic, ray: Ray, turn: Heading) -> Step {
 }
 
 fn distance_to_edge(ray: Ray) -> Int {
+  proved require ray.from.is_on_table()
+
   match ray.heading {
     :east => table_width - ray.from.x
     :south => table_depth - ray.from.y

@@ -18,6 +18,7 @@ proof fn step_keeps_one_line(beam: Beam, optics: [Optic], radius: Size) {
 }
 
 proof fn step_keeps_a_true_route(beam: Beam, optics: [Optic], radius: Size) {
+  require is_one_line(beam) and every optic in optics { optic.is_on_table() }
   require is_true_route(beam, optics, radius) and flights(beam).size == beam.route.size
 
   claim if step(beam, optics, radius) returns next {
@@ -35,6 +36,7 @@ proof fn step_keeps_a_true_route(beam: Beam, optics: [Optic], radius: Size) {
 }
 
 proof fn step_keeps_true_lengths(beam: Beam, optics: [Optic], radius: Size, bench: Bench) {
+  require beam.at.is_on_table() and every optic in optics { optic.is_on_table() }
   require has_true_lengths(beam, bench) and every optic in optics { is_mounted(optic, bench) }
 
   claim if step(beam, optics, radius) returns next {
@@ -61,6 +63,7 @@ proof fn step_keeps_true_lengths(beam: Beam, optics: [Optic], radius: Size, benc
 }
 
 proof fn step_grows(beam: Beam, optics: [Optic], radius: Size, optic: Optic) {
+  require beam.at.is_on_table() and every other in optics { other.is_on_table() }
   require first_in_the_way(Ray { from: beam.at, heading: beam.heading, radius }, optics)
       is some((met, _))
     and met == optic
