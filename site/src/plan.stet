@@ -5,7 +5,7 @@ import ./bench { Bench }
 import ./lengths { optical_length_is_reach, optical_length_of, optical_reach, starts_at }
 import ./light { Light }
 import ./old_plans { PlanV1 }
-import ./paths { LightPath, path_of }
+import ./paths { LightPath, is_on, keeps_to, path_of }
 import ./tracing { trace_bench }
 import ./units { Target }
 
@@ -44,6 +44,13 @@ pub fn Plan.error_of(self, branches: [Branch]) -> Int? {
 // The first two branches to reach a detector become the pair. After that the pair stays with those
 // paths until the person picks others.
 pub fn Plan.with_pair_settled(self) -> Plan {
+  claim identical(result, Plan { ..self, pair: result.pair })
+  claim if @pair is some(was) {
+    result.pair is some(now) and every side: Side {
+      now.path(side) == if is_on(was.path(side), @bench) { was.path(side) } else { :lost_for_good }
+    }
+  }
+
   pair = @pair else return Plan { ..self, pair: likely_pair(@branches()) }
   Plan { ..self, pair: Pair { a: pair.a.left_on(@bench), b: pair.b.left_on(@bench) } }
 }
@@ -59,6 +66,9 @@ pub fn Pair.path(self, side: Side) -> read LightPath {
 
 // The branch that has this side's letter, however it ends. It's none while the path is lost.
 pub fn Pair.branch(self, side: Side, branches: [Branch]) -> Branch? {
+  claim if result is some(found) { branches.has(found) and keeps_to(found, @path(side)) }
+  claim (result is none) == every branch in branches { path_of(branch) != @path(side) }
+
   branches.first_where(branch => path_of(branch) == @path(side))
 }
 
@@ -86,6 +96,18 @@ pub fn detected_branch(branches: [Branch], path: LightPath) -> Branch? {
 
 // How much longer B is than A, in picometres. It's none unless both reach a detector.
 pub fn Pair.difference(self, branches: [Branch], light: Light) -> Int? {
+  // It's never for a branch that has taken a chosen path's place.
+  claim if result is some(difference) {
+    any a in branches {
+      any b in branches {
+        keeps_to(a, @a)
+          and keeps_to(b, @b)
+          and a != b
+          and difference == b.beam.optical_length(light) - a.beam.optical_length(light)
+      }
+    }
+  }
+
   a = try detected_branch(branches, @a)
   b = try detected_branch(branches, @b)
   b.beam.optical_length(light) - a.beam.optical_length(light)
