@@ -1,6 +1,8 @@
 // A and B stay on the paths that were chosen.
 import test_tabs { BrowserTab, css, open_tab }
-import ./steps { add_part, difference, drag, open_example, open_file, remove_part, start_from }
+import ./steps {
+  add_part, difference, drag, enter, open_example, open_file, remove_part, start_from,
+}
 
 with test_tabs
 
@@ -135,6 +137,30 @@ test "nor of one that had its hole too, until that branch is picked" {
   expect path(tab, "a") == lost and difference(tab) == ""
   tab.click("Use BS1 › MR2 › PD2 as path A")
   expect_both_walk_off_paths(tab)
+}
+
+test "nor of one that was removed in another tab" {
+  first = walk_off_with_monitor()
+  second = open_tab("/")
+  remove_part(first, "Splitter BS1")
+  add_part(second, "splitter", "N11")
+  expect path(first, "a") == lost and path(second, "a") == lost
+}
+
+// The stage's 45° mirror walks B off MR2, so that it never gets back to BS1.
+test "the solver brings back a path that the stage has lost, through a new splitter" {
+  set_time_limit(2m)
+  tab = open_example(:michelson)
+  tab.click("Stage ST1")
+  tab.type("Carries", "45° mirror, to the left")
+  add_part(tab, "mirror", "G24")
+  tab.click("Turn back")
+  expect difference(tab) != ""
+  enter(tab, "Stage reading", "50")
+  add_monitor(tab, "J15", "G15")
+  expect path(tab, "b") == lost
+  tab.click(css(".advice button"))
+  expect path(tab, "b").ends_with("mm, BS1 › BS2 › ST1 › MR2 › ST1 › BS2 › BS1 › PD1")
 }
 
 type Source = file | browser | start_from
