@@ -75,3 +75,10 @@ test "the plan follows each change at the bench" {
   expect cautions(tab)[1] == "A beam is clipped by IR1."
   expect tab.is_visible("Open to 2.000 mm") and tab.is_visible("Coating runs NW to SE")
 }
+
+test "no instruction is cut short on the screen" {
+  tab = open_example(:walk_off)
+  tab.resize(1280, 1600)
+  tab.click("Bolting plan")
+  expect tab.is_visible("M17, M21, O17, O21") and not tab.overflows_horizontally(css(".paper td"))
+}
