@@ -76,7 +76,7 @@ view Checklist(plan: Plan) {
   live columns = [
     column("part", "Part", cell_class: "to-tick"),
     column("over", "Center", width: 110),
-    column("screws", "Screws in"),
+    column("screws", "Screws in", cell_class: "wrap"),
     column("orientation", "Orientation", width: 180),
     column("setting", "Setting", width: 250, cell_class: "wrap"),
   ]
