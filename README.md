@@ -10,20 +10,6 @@ are experimental, and has only been tried in Chromium.
     stet test --thorough --scripts     # needs Chromium
     stet release                       # writes the site to site/dist
 
-## Questions for the owner
-
-- **Are the glass indexes right?** Nobody has checked them against the data sheets. The page takes
-  Schott's and Malitson's figures to be against air, and multiplies them by air's index. That adds
-  0.4 µm for each millimetre of glass.
-- **What should become of a path that no longer exists?** A and B are known by where they go through a
-  splitter or reflect off one. If you remove the splitter that a path reflects off, or add or remove one
-  while the path is cut off before its last, another branch may take its place. Only the route under its
-  letter shows that. Knowing paths by their splitters' names would prevent it, but changes saved plans.
-- **May the solver take a beam off a mirror to bring a lost path back?** Now it never does, even if the
-  mirror is only lit by accident, and asks you to bring both paths to a detector.
-- **Should it look for a path that only works with the beam off the holes?** A 45° mirror can walk a beam
-  past the end of a thick block, say. The solver keeps such a path if it's lit, but doesn't search for it.
-
 ## Using it
 
 1. Choose an example or an empty table under **Start from**.
@@ -39,6 +25,26 @@ entry is refused, a warning says what's allowed, and the value stays as it was.
 
 The plan is kept in the browser, and **Save** and **Open** pass it round as a file. **Start from** also
 offers the last 20 plans that an example or a file has replaced. Help lists the keys.
+
+## Which paths are A and B
+
+A path is known by its splitters: which ones it meets, in order, and whether it goes through or reflects
+off each. Until you pick others, A and B stay on the paths that were chosen, through a reload, Save and
+Open, and a stay under Start from.
+
+- A path goes straight through a splitter that's put in its way, and carries on without one that it
+  only goes through. That's also so while it's cut off. A path that has made all of its reflections
+  isn't lost: the page shows where it ends, and compares it if that's at any detector.
+- While a path doesn't meet a splitter that it should reflect off, it's **lost**, and says "No light
+  goes this way now". No other branch takes its letter, there's no difference, and the bolting plan
+  warns of it. It comes back when the light meets its splitters again.
+- If a path goes through a splitter and then comes back to reflect off it, as one arm of a Michelson
+  does, it has to do both, in that order.
+- A splitter that's moved or turned is the same one. One that's added is new, even with the name or the
+  hole of one that was removed. So only Undo brings back a path whose splitter was removed.
+- A plan from before paths were known this way opens with the same two branches. **If one of them said
+  "No light goes this way now" when it was saved, it stays lost until you pick another,** even if only
+  the stage had cut it off. The earlier page can't read a plan that this one has saved.
 
 ## What it models
 
@@ -60,19 +66,27 @@ The brief left these open.
   goes in steps of 1 µm.
 - Indexes come from Sellmeier's formula for glass, and Ciddor's for dry air at 20 °C and sea level, to
   six places, and are against a vacuum. You choose the group index, for pulses, or the phase index.
+- The page takes Schott's and Malitson's figures for glass to be against air, and multiplies them by
+  air's index, which adds 0.4 µm for each millimetre of glass. **Neither the figures nor that convention
+  has been checked against the data sheets.**
 - The bounce limit is 60 optics or 8 splits along one branch.
 - The solver keeps both paths, and every mirror that's lit now. It also tries the readings that are
   *lined up*, which are every 12.5 mm from mid-travel. If one lights more and loses nothing, it keeps
   that too. So a beam that the stage has walked off a mirror, or cut off from one, is brought back to
-  it, and so is a path that's lost.
+  it, and so is a path that the stage has lost.
+- The solver never takes a beam off a lit mirror, even to bring a lost path back. It asks you to bring
+  both paths to a detector instead.
+- It doesn't search for a path that only works with the beam off the holes, though it keeps one that's
+  lit.
 - If two readings are as near the target, it takes the one that's nearer the stage's own.
 - A proposal may be on the far side of a beam that crosses the stage, which is cut off on the way.
 - It leaves out divergence, polarization, losses, ghost reflections and interference.
 
 ## The rules, and how they're kept
 
-The proofs are for every bench and every width of beam, but only for calls that return: that the code
-never panics is only tested. Generated benches are also held against a second, plain tracer, in
+The proofs are for every bench and every width of beam, but only for calls that return. It's proved that
+tracing and the upgrade of an old plan never panic, given room on the stack for 60 optics. For the rest
+that's only tested. Generated benches are also held against a second, plain tracer, in
 plain_tracer.tests, which uses nothing in optics.stet or tracing.stet.
 
 **Every branch ends at a detector, an obstacle, the table's edge or a marked bounce limit**
@@ -105,11 +119,29 @@ proposal or advice from the solver relies on one** (optics.stet).
   parts' holes, the stage's reading and the glass. Its optical length is each of those times its index.
   The difference between A and B follows from the same sums. A target is converted to the nearest
   picometre.
-- Only tested: the indexes, and that A and B stay the same paths when a splitter is put in their way.
-  Each glass's phase and group index is held, at all seven wavelengths, to air's times a curve through
-  six of its catalogue's lines, which is good to about four places. Those lines were written from
-  memory. The last two places, and air's group index, are only held to a separate working of the same
-  formulas.
+- Only tested: the indexes. Each glass's phase and group index is held, at all seven wavelengths, to
+  air's times a curve through six of its catalogue's lines, which is good to about four places. Those
+  lines were written from memory. The last two places, and air's group index, are only held to a
+  separate working of the same formulas.
+
+**A and B each reflect off the same splitters, in the same order, as when they were chosen, or else are
+lost. No difference, proposal or printed plan is for a branch that has taken their place** (paths.stet,
+plan.stet).
+
+- Proved: the branch that has a letter reflects off the splitters that its path names, in order, and off
+  no other. So do the two branches that a difference is for, and they're never the same one. The
+  solver's errors and the bolting plan's check of the target are proved to come from that difference.
+- Proved: when the pair is settled after a change, each path is left as it is if all of those splitters
+  are still on the bench, and is otherwise lost for good.
+- Only tested: that the page settles the pair after every change, and so that a new splitter never
+  stands in for an old one. So are which of its meetings with a splitter a path reflects at, and that
+  it's only lost when it has to be. Generated edits are held against a model that numbers the splitters,
+  in chosen_paths.tests.
+
+**A plan that was saved before still opens, and compares the same two branches** (old_plans.stet).
+
+- Only tested, on generated plans, and on two that the earlier page saved, from a file, from the browser
+  and from Start from.
 
 **No two mounts use the same screw hole** (bench.stet).
 
@@ -153,11 +185,12 @@ separately.
 
 ## The code
 
-All of it is in site/src. The top folder's proofs/found has searches that `stet prove` has saved.
+All of it is in site/src. The top folder's proofs/found has searches that `stet prove` has saved. An old
+plan is traced as it's read, so saved/ has a copy of the tracer, and a change to that has to be accepted.
 
 | | |
 |-|-|
-| The rules | grid, light, parts, bench, optics, beam, tracing, units, plan, solver, aiming, bolting |
+| The rules | grid, light, parts, bench, optics, beam, tracing, units, paths, plan, old_plans, solver, aiming, bolting |
 | What their claims mean, and lemmas | course, lengths, promises, and proofs/ |
 | Words and examples | wording, examples, sketch |
 | The state | editor, replaced, selection, carrying, commands, pulse, plan_files |
