@@ -199,7 +199,6 @@ proof fn no_rate_means_no_effect(plan: Plan, fullest: Int, kept: [Branch], mount
   prove plan.branches_at(mounted.stage.position) == lit
   prove error_by_same_paths(plan, kept, mounted.stage.position) == now
   error_is_on_a_line(plan, kept, mounted, 0, mounted.stage.position)
-  prove now == base_error(plan, kept)
   prove every other: Int {
     if error_by_same_paths(plan, lit, other) is some(error) { error == now }
   } by {
@@ -339,6 +338,8 @@ proof fn a_hit_is_ideal(
   there = plan.branches_at(hit) else return
   prove has_same_paths(plan, kept, there)
   errors_line_up(plan, kept, mounted, rate, here, hit)
+
+  // Each step changes the error by a micrometre at least, so only one reading can be this near.
   rate_is_small(plan, kept, there, mounted, rate)
   prove hit == ideal or ((hit - ideal) * rate).abs() >= rate.abs()
 }

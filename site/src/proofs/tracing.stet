@@ -55,6 +55,7 @@ proof fn step_keeps_true_lengths(beam: Beam, optics: [Optic], radius: Size, benc
       :ends(_) => {}
       :goes_on(onward) => growth_keeps_true_lengths(beam, onward, optic, bench)
       :forks(a, b) => {
+        // Each half is a beam that has gone on.
         growth_keeps_true_lengths(beam, a, optic, bench)
         growth_keeps_true_lengths(beam, b, optic, bench)
       }
