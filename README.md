@@ -46,6 +46,42 @@ Open, and a stay under Start from.
   "No light goes this way now" when it was saved, it stays lost until you pick another,** even if only
   the stage had cut it off. The earlier page can't read a plan that this one has saved.
 
+## Where the mounts really stand
+
+There are two tolerances, each from 0 to 5 mm. Older plans and the examples open with the first values.
+
+- **Placing**, 0.5 mm at first: each part may stand that far east or west of where it's drawn, and also
+  that far north or south. The stage moves as one piece, with what it carries.
+- **Glass**, 0.1 mm at first: each block and each splitter's cube may be that much thicker or thinner.
+  All of it is counted, even for a block that's thinner than the tolerance.
+- A mirror, splitter, detector or stage may have its **own placing**. Clearing that goes back to the
+  plan's. It stays with a part that's moved, turned or rebolted. A new part has none, whatever its name.
+
+**The ± figure** beside a difference is the most by which it could be out, in optical length, with every
+error at once. It takes it that the beams are aligned through the same optics. **Tilt and sideways
+clipping are left out.**
+
+- A part is in one place, however often it's met. So what it does to both paths alike cancels, and what
+  it does at several meetings is taken together.
+- The parts that count are listed with their shares, largest first and then by name, with MR2 before
+  MR10. Figures are only rounded for display, to the nearest, so the shares may not seem to add up.
+
+**The search range** comes with a proposal that's on target. It's the proposal, less and plus the travel
+that makes up the ± figure, rounded up to a micrometre. It goes by the routes at the proposal, so there
+may be a range while the stage has lost a path and there's no figure. It's given whole, even beyond the
+travel, and is marked on the slider.
+
+- It's **covered** if every reading in it is within the travel, keeps A and B on their routes, and keeps
+  every mirror that's lit at the proposal. Otherwise the page warns, gives the unbroken part around the
+  proposal that's clear, and says whether the travel or the beam cuts it short. If each cuts off one end,
+  it names both.
+- If bolting the stage further along its own line would put it on target and cover the range, the page
+  offers that. It takes the holes that leave the reading nearest mid-travel, and then the fewest.
+- The bolting plan prints both tolerances, any part's own, the ± figure and the range. It warns of a
+  range that isn't covered.
+
+Tolerances change no trace, difference or proposal, nor the advice for a target that's out of reach.
+
 ## What it models
 
 The brief left these open.
