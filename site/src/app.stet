@@ -8,6 +8,7 @@ import ./editor
 import ./views/board { Board }
 import ./views/bolting_sheet { BoltingSheet }
 import ./views/branch_table { BranchTable }
+import ./views/budget_panel { BudgetPanel }
 import ./views/comparison { Comparison }
 import ./views/inspector { Inspector }
 import ./views/light_panel { LightPanel }
@@ -75,6 +76,7 @@ view Workbench() {
     <aside>
       <Comparison/>
       <SolverPanel/>
+      <BudgetPanel/>
       <LightPanel/>
     </aside>
     <BranchTable/>

@@ -19,13 +19,15 @@ test "a refused target says what's allowed, and stays as it was" {
   expect tab.value("Target") == "2500.000" and tab.value("Unit") == "ps" and tab.is_disabled("Undo")
 }
 
-// Every field that takes a number, with a part to select that shows it.
+// Every field that has to have a number, with a part to select that shows it.
 table Field | label: Str      | part: Str   | least: Thousandths | most: Thousandths | range: Str {
   target    | "Target"        | "Laser LD1" | -99_999            | 99_999            | "−99999 to 99999"
   reading   | "Stage reading" | "Laser LD1" | 0                  | 100               | "0.000 to 100.000 mm"
   diameter  | "Beam diameter" | "Laser LD1" | 0.1                | 20                | "0.100 to 20.000 mm"
   opening   | "Opening"       | "Iris IR1"  | 0.1                | 20                | "0.100 to 20.000 mm"
   thickness | "Thickness"     | "Glass GL1" | 0.1                | 60                | "0.100 to 60.000 mm"
+  placing   | "Placing"       | "Laser LD1" | 0                  | 5                 | "0.000 to 5.000 mm"
+  glass     | "Glass"         | "Laser LD1" | 0                  | 5                 | "0.000 to 5.000 mm"
 }
 
 // Enters text that has to be refused, and gives the one message that's shown.

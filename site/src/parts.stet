@@ -2,6 +2,7 @@
 import json { Json }
 import ./grid { Heading, Hole, Patch }
 import ./light { Material }
+import ./tolerances { Tolerance }
 
 // `reach` is how many holes the stage's base covers on each side of its middle one.
 pub table Travel | length: Int | reach: Size {
@@ -64,7 +65,19 @@ pub table Kind.prefix(self) -> Str {
 // A small mount stands over one hole, and its foot reaches to a second screw in the next one.
 pub fn Kind.has_foot(self) -> Bool { self is not (:laser | :glass(_) | :stage(_)) }
 
-pub data Part { kind: Kind, hole: Hole, facing: Heading = :east, foot: Heading = :south }
+// It makes no difference to B − A where any other kind of part stands.
+pub fn Kind.may_have_own_placing(self) -> Bool {
+  self is :mirror(_) | :splitter | :detector | :stage(_)
+}
+
+// `placing` is a tolerance of its own, in place of the plan's.
+pub data Part {
+  kind: Kind,
+  hole: Hole,
+  facing: Heading = :east,
+  foot: Heading = :south,
+  placing: Tolerance? = none,
+}
 
 pub Travel is Json
 pub Load is Json

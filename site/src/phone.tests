@@ -63,3 +63,17 @@ test "at any width, every figure in the list is under its name or beside it" {
     }
   }
 }
+
+test "at any width, a part's settings fit the strip above the table" {
+  set_time_limit(3m)
+  tab = open_on_phone()
+  for part in ["Stage ST1", "Splitter BS1", "Glass GL1"] {
+    tab.focus(part)
+    for width in [320, 390, 501, 601, 768, 1001, 1341, 1600] {
+      tab.resize(width, 800)
+      (strip, last) = (tab.bounding_box(css(".inspector")), tab.bounding_box("Remove"))
+      expect not tab.overflows_horizontally(css(".inspector"))
+      expect last.y + last.height <= strip.y + strip.height
+    }
+  }
+}

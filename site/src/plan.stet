@@ -6,6 +6,7 @@ import ./lengths { optical_length_is_reach, optical_length_of, optical_reach, st
 import ./light { Light }
 import ./old_plans { PlanV1 }
 import ./paths { LightPath, is_on, keeps_to, path_of }
+import ./tolerances { Tolerances }
 import ./tracing { trace_bench }
 import ./units { Target }
 
@@ -18,6 +19,7 @@ pub data Plan {
   light: Light = Light {},
   pair: Pair? = none,
   target: Target = Target {},
+  tolerances: Tolerances = Tolerances {},
 }
 
 pub Pair is Json

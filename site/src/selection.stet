@@ -3,6 +3,7 @@ import widgets/toasts
 import ./editor
 import ./grid { Heading }
 import ./parts { Kind, Part }
+import ./tolerances { Tolerance }
 
 var selected_name: Text? = none
 
@@ -44,6 +45,11 @@ pub fn nudge(heading: Heading) {
 pub fn refit(kind: Kind) {
   (name, part) = @selected else return
   put_first_that_fits(name, [Part { ..part, kind }])
+}
+
+pub fn set_placing(placing: Tolerance?) {
+  (name, part) = @selected else return
+  put_first_that_fits(name, [Part { ..part, placing }])
 }
 
 pub fn remove() {

@@ -98,18 +98,23 @@
   > p { flex: 1; white-space: normal }
   h2, p { margin: 0; font-size: 0.875rem }
   label { display: flex; align-items: center; gap: 0.5rem }
-  select { width: auto }
+  select { flex-shrink: 1; width: auto; min-width: 0 }
   .length { width: 7rem }
-  .row { --gap: 0.35rem }
+  .row { --gap: 0.35rem; max-width: 100% }
 }
 
-@media (max-width: 1250px) {
+@media (max-width: 1340px) {
   .inspector { flex-wrap: wrap; align-content: center; gap: 0.3rem 0.75rem; height: 5.6rem }
 }
 
 @media (max-width: 600px) {
   .inspector { height: 7.5rem; padding-inline: 0.6rem }
   .inspector hgroup { display: flex; flex-direction: row; align-items: baseline; gap: 0.6rem; width: 100% }
+}
+
+@media (max-width: 500px) {
+  .inspector { height: 10.75rem }
+  .inspector select { flex: 1 1 7rem }
 }
 
 .help { width: min(54rem, 100vw - 2rem); max-width: none }

@@ -1,9 +1,11 @@
 // The strip above the table, which has the selected part's settings.
 import icons { Icon }
 import ../carrying
+import ../editor
 import ../light { Material }
 import ../parts { Block, Load, Part, Stage, Travel }
 import ../selection
+import ../tolerances { max_tolerance }
 import ../wording { orientation_text }
 import ./length_field { LengthField }
 
@@ -40,6 +42,17 @@ view PartSettings(name: Str, part: Part) {
       on.enter={selection.refit(:iris(value))}
     />
     else => {}
+  }
+  if part.kind.may_have_own_placing() {
+    <LengthField
+      label="Own placing"
+      length={part.placing}
+      least={0}
+      most={max_tolerance}
+      fallback={editor.plan.tolerances.placing}
+      on.enter={selection.set_placing(value)}
+      on.clear={selection.set_placing(none)}
+    />
   }
   <div class="row end">
     <button

@@ -3,7 +3,16 @@ import ../units { Thousandths }
 import ./decimal_input { DecimalInput }
 
 // A length that's typed in millimetres. All three numbers, and the one it sends, are micrometres.
-pub view LengthField(label: Str, length: Int, least: Int, most: Int, on.enter: Int) {
+// If it has a `fallback`, it may be cleared, and then shows that faintly.
+pub view LengthField(
+  label: Str,
+  length: Int?,
+  least: Int,
+  most: Int,
+  fallback: Int? = none,
+  on.enter: Int,
+  on.clear,
+) {
   fn enter(typed: Thousandths?) {
     if typed is some(number) and least <= number.units <= most { return on.enter(number.units) }
     range = "from {Thousandths.units(least)} to {Thousandths.units(most)} mm"
@@ -19,7 +28,13 @@ pub view LengthField(label: Str, length: Int, least: Int, most: Int, on.enter: I
   <label>
     {label}
     <span class="input length">
-      <DecimalInput label={label} number={Thousandths.units(length)} on.enter={enter(value)}/>
+      <DecimalInput
+        label={label}
+        number={length.map(it => Thousandths.units(it))}
+        fallback={fallback.map(it => Thousandths.units(it))}
+        on.enter={enter(value)}
+        on.clear={on.clear()}
+      />
       <span>"mm"</span>
     </span>
   </label>
