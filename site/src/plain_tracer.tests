@@ -45,12 +45,23 @@ pub fn PlainBeam.optical_length(self, light: Light) -> Int {
   @length() * air + added
 }
 
-data Obstacle { name: Text, part: Part, solid: Solid }
+// How far a part really stands from where it's drawn, and how much more glass it has.
+pub data Misplacing { east: Int = 0, south: Int = 0, thicker: Int = 0 }
 
-pub fn plain_trace(bench: Bench, diameter: Int) -> List<PlainBranch> {
+data Obstacle { name: Text, part: Part, solid: Solid, thicker: Int }
+
+pub fn plain_trace(
+  bench: Bench,
+  diameter: Int,
+  errors: Map<Text, Misplacing> = Map(),
+) -> List<PlainBranch> {
   var obstacles = List<Obstacle>()
   for name, part in bench.parts {
-    for solid in solids_of(part) { obstacles.push(Obstacle { name, part, solid }) }
+    error = errors.get(name) else Misplacing {}
+    for solid in solids_of(part) {
+      real = solid.moved(error.east, error.south)
+      obstacles.push(Obstacle { name, part, solid: real, thicker: error.thicker })
+    }
   }
 
   laser = obstacles.first_where(it => it.part.kind == :laser) else return []
@@ -61,7 +72,7 @@ pub fn plain_trace(bench: Bench, diameter: Int) -> List<PlainBranch> {
 fn follow(take beam: PlainBeam, obstacles: [Obstacle], radius: Int) -> List<PlainBranch> {
   (at, heading) = (beam.at(), beam.heading)
   ahead = obstacles.filter(it => is_in_the_way(it.solid.area, at, heading, radius))
-  Obstacle { name, part, solid } = ahead.min_by(it => extent(it.solid.area, at, heading).0) else {
+  Obstacle { name, part, solid, thicker } = ahead.min_by(it => extent(it.solid.area, at, heading).0) else {
     table_top = Area { west: 0, north: 0, east: 750_000, south: 450_000 }
     return ended(beam, extent(table_top, at, heading).1, :escaped)
   }
@@ -90,9 +101,9 @@ fn follow(take beam: PlainBeam, obstacles: [Obstacle], radius: Int) -> List<Plai
     onward.heading = leaving
     is_mirror = part.kind is :mirror(_) | :stage(_)
     onward.route.push(Visit { part: name, arriving: heading, leaving, is_mirror })
-    if part.kind is :glass(block) { onward.glass.push((block.material, block.thickness)) }
+    if part.kind is :glass(block) { onward.glass.push((block.material, block.thickness + thicker)) }
     if part.kind == :splitter {
-      onward.glass.push((:bk7, 20_000))
+      onward.glass.push((:bk7, 20_000 + thicker))
       onward.forks.add(if leaving == heading { "T" } else { "R" })
     }
 

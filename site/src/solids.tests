@@ -23,6 +23,17 @@ fn Area.overlaps(self, other: Area) -> Bool {
 // It has an opening in each of its `open_sides`, in line with `center`.
 pub data Solid { center: Point, area: Area, open_sides: List<Heading>, opening: Int }
 
+pub fn Solid.moved(self, east: Int, south: Int) -> Solid {
+  area = Area {
+    west: @area.west + east,
+    north: @area.north + south,
+    east: @area.east + east,
+    south: @area.south + south,
+  }
+
+  Solid { ..self, center: @center.moved(:east, east).moved(:south, south), area }
+}
+
 fn mount(center: Point, open_sides: [Heading], opening: Int) -> Solid {
   area = strip(center.moved(:west, 12_000), center.moved(:east, 12_000), :east, 12_000)
   Solid { center, area, open_sides, opening }
