@@ -1,6 +1,7 @@
 // The plan that's open, and all that follows from it.
 import storage
 import extra/undo { History }
+import ./budget { error_budget }
 import ./examples { Example }
 import ./plan { Plan }
 import ./replaced { set_aside }
@@ -21,6 +22,7 @@ pub live replaced_plans = @replaced_slot.value
 pub live plan = @slot.value
 pub live branches = @plan.branches()
 pub live difference = @plan.pair?.difference(@branches, @plan.light)
+pub live budget = error_budget(@plan, @branches)
 pub live solution = solve(@plan)
 pub live is_unreadable = @slot.is_unreadable
 pub live can_undo = @history.can_undo()

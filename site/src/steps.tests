@@ -58,3 +58,8 @@ pub fn remove_part(tab: BrowserTab, label: Str) {
   tab.click(label)
   tab.click("Remove")
 }
+
+pub fn set_own_placing(tab: BrowserTab, part: Str, text: Str) {
+  tab.click(part)
+  enter(tab, "Own placing", text)
+}

@@ -15,9 +15,9 @@
 }
 
 /* The slider below mustn't jump when sliding it loses a path. */
-.difference, .no-difference { min-height: 2.6rem }
+.result { min-height: 4rem }
 
-.difference {
+.difference, .uncertainty {
   display: flex;
   flex-wrap: wrap;
   align-items: baseline;
@@ -25,7 +25,29 @@
   gap: 0 0.75rem;
 
   strong { font-size: 2rem; line-height: 1.1; letter-spacing: -0.02em }
+  b { font-size: 1rem; font-weight: 600 }
   span { color: var(--muted-foreground); font-size: 1rem }
+}
+
+/* Each share has a bar behind it, and the longest is the largest. */
+.shares {
+  columns: 9rem;
+  column-gap: 0.6rem;
+  margin: 0;
+  padding: 0;
+
+  li {
+    display: flex;
+    justify-content: space-between;
+    gap: 0.5rem;
+    margin: 0 0 0.2rem;
+    padding: 0.1rem 0.4rem;
+    border-radius: 0.25rem;
+    background: linear-gradient(#35b8d830 0 0) no-repeat;
+    break-inside: avoid;
+  }
+  b { font-weight: 600; overflow-wrap: anywhere }
+  span { white-space: nowrap }
 }
 
 .path {

@@ -20,15 +20,22 @@ pub view Comparison() {
         </button>
       }
     </header>
-    if editor.difference is some(difference) {
-      <p class="difference">
-        <strong>{optical_mm(difference)}</strong><span>{delay_ps(difference)}</span>
-      </p>
-    } else {
-      <p class="no-difference muted">
-        "Two paths have to reach a detector before they can be compared."
-      </p>
-    }
+    <div class="result">
+      if editor.difference is some(difference) {
+        <p class="difference">
+          <strong>{optical_mm(difference)}</strong><span>{delay_ps(difference)}</span>
+        </p>
+      } else {
+        <p class="no-difference muted">
+          "Two paths have to reach a detector before they can be compared."
+        </p>
+      }
+      if editor.budget is some(budget) {
+        <p class="uncertainty">
+          <b>"± {optical_mm(budget.total)}"</b><span>"± {delay_ps(budget.total)}"</span>
+        </p>
+      }
+    </div>
     if editor.plan.pair is some(pair) {
       for side in Side.all { <ComparedPath side={side} pair={pair}/> }
     }
