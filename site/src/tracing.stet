@@ -105,10 +105,10 @@ fn follow(take beam: Beam, optics: [Optic], radius: Size, bench: ProofOnly<Bench
   }
 }
 
-type Step = ends(Branch) | goes_on(Beam) | forks(through: Beam, turned: Beam)
+pub type Step = ends(Branch) | goes_on(Beam) | forks(through: Beam, turned: Beam)
 
 // Takes the beam to the next thing that it meets.
-fn step(take beam: Beam, optics: [Optic], radius: Size) -> Step {
+pub fn step(take beam: Beam, optics: [Optic], radius: Size) -> Step {
   proved require beam.at.is_on_table() and every optic in optics { optic.is_on_table() }
   spec share = old beam.share
   spec visits = old beam.route.size + 1
