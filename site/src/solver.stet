@@ -222,7 +222,7 @@ fn try_position(plan: Plan, before: [Branch], position: Int) -> Trial? {
   Trial { position, error: try error_if_intact(plan, before, try plan.branches_at(position)) }
 }
 
-fn error_if_intact(plan: Plan, before: [Branch], after: [Branch]) -> Int? {
+pub fn error_if_intact(plan: Plan, before: [Branch], after: [Branch]) -> Int? {
   claim result == if is_intact(plan, before, after) { plan.error_of(after) } else { none }
   claim (result is not none) == is_intact(plan, before, after)
 

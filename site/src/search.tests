@@ -1,0 +1,164 @@
+import ./examples { Example }
+import ./grid { Heading }
+import ./growing { Growth }
+import ./light { Diameter, Light }
+import ./parts { Part, Stage }
+import ./plain_solver { plain_error }
+import ./plain_tracer { PlainBranch, plain_trace }
+import ./plan { Pair, likely_pair }
+import ./sketch { hole, sketch }
+import ./solver { Proposal, solve, suggest_rebolting }
+import ./tolerances { Tolerance, Tolerances }
+import ./units { Amount, Target, Thousandths }
+
+fn aimed(example: Example, amount: Amount) -> Plan {
+  Plan { ..example.plan(), target: Target { amount } }
+}
+
+// The range, the part that's clear, and why.
+fn summary(plan: Plan) -> Text {
+  Search { range, clear, coverage } = search_for(plan, solve(plan)) else return "none"
+  "{range.from} {range.to}, {clear.from} {clear.to}, {coverage.name}"
+}
+
+expect summary(Example.delay_line.plan()) == "55428 62476, 55428 62476, covered"
+expect summary(aimed(:michelson, 328)) == "47400 51506, 47400 50000, cut_by_travel"
+expect summary(aimed(:michelson, 230)) == "-1587 2519, 0 2519, cut_by_travel"
+expect summary(aimed(:walk_off, 0)) == "20000 30000, 21500 28500, cut_by_beam"
+expect summary(each(Example.walk_off, Example.cavity, Example.blank).plan()) == "none"
+expect summary(aimed(:michelson, 400)) == "none"
+
+test "a range that just reaches the end of the travel is covered" {
+  plan = aimed(:michelson, 329.094)
+  expect summary(Plan { ..plan, tolerances: Tolerances { placing: 0, glass: 0 } })
+    == "50000 50000, 50000 50000, covered"
+  expect summary(Plan { ..plan, tolerances: Tolerances { placing: 0, glass: 1 } })
+    == "49999 50001, 49999 50000, cut_by_travel"
+}
+
+test "it goes by the routes at the proposal, while the stage has lost a path" {
+  var plan = aimed(:walk_off, 0)
+  plan.bench = plan.bench.slid_to(40_000) else panic("it has a stage")
+  expect error_budget(plan, plan.branches()) is none
+  expect summary(plan) == summary(aimed(:walk_off, 0))
+}
+
+// A beam that neither path uses runs north over the stage's base, at a reading of 75 mm.
+fn crossed_delay_line() -> Plan {
+  var plan = Example.delay_line.plan()
+  plan.bench.remove("BD1")
+  plan.bench.put("MR5", Part {
+    kind: :mirror(false),
+    hole: hole("A23"),
+    facing: :south,
+    foot: :east,
+  })
+
+  Plan { ..plan, tolerances: Tolerances { placing: 5000 } }
+}
+
+expect summary(crossed_delay_line()) == "23928 93976, 23928 61500, cut_by_beam"
+
+expect summary(Plan { ..crossed_delay_line(), target: Target { amount: 691.56 } })
+  == "-5024 65024, 0 61500, cut_by_both"
+
+test "a beam that only goes to a dump may be cut off" {
+  var plan = crossed_delay_line()
+  plan.bench.put("MR5", Part { kind: :dump, hole: hole("A23"), facing: :south, foot: :east })
+  expect summary(plan) == "23928 93976, 23928 93976, covered"
+}
+
+// A splitter in the walked beam sends some of it through an iris, which clips it after 1 mm.
+test "an optic that's lost on the way only matters if a mirror is behind it" {
+  var plan = aimed(:walk_off, 0)
+  plan.bench.put("BS2", Part { kind: :splitter, hole: hole("K19"), foot: :west })
+  plan.bench.put("IR1", Part(:iris(5000), hole("K23"), :west))
+  plan.target.amount = 10.5
+  expect search_for(plan, solve(plan))?.clear == Readings { from: 21_500, to: 28_500 }
+  plan.bench.put("MR3", Part(:mirror(true), hole("K26"), :west))
+  expect search_for(plan, solve(plan))?.clear == Readings { from: 24_000, to: 26_000 }
+}
+
+fn is_clear(plan: Plan, lit: [PlainBranch], reading: Int) -> Bool {
+  bench = plan.bench.slid_to(reading) else return false
+  plain_error(plan, lit, plain_trace(bench, plan.light.diameter)) is not none
+}
+
+// Judges it with the plain tracer, at every `stride` of the part that's clear and at both its ends.
+fn expect_true_search(plan: Plan, stride: Int) {
+  solution = solve(plan)
+  found = search_for(plan, solution)
+  expect (found is not none) == (solution is :proposed(it) and it.verdict == :on_target)
+  (some(Search { range, clear, coverage }), :proposed(proposal)) = (found, solution) else return
+  bench = plan.bench.slid_to(proposal.position) else panic("a proposal is within the travel")
+  lit = plain_trace(bench, plan.light.diameter)
+  expect range.from <= clear.from <= proposal.position <= clear.to <= range.to
+  for reading in clear.from..clear.to by stride { expect is_clear(plan, lit, reading) }
+
+  expect is_clear(plan, lit, clear.to)
+  lost = [clear.from - 1, clear.to + 1].filter(it => range.from <= it <= range.to)
+  expect lost.all(reading => not is_clear(plan, lit, reading))
+  expect coverage == match lost.map(it => plan.bench.slid_to(it) is none) {
+    [] => Coverage.covered
+    [true] | [true, true] => Coverage.cut_by_travel
+    [false] | [false, false] => Coverage.cut_by_beam
+    else => Coverage.cut_by_both
+  }
+}
+
+test "every micrometre that's called clear is, where a beam crosses the stage or is walked off" {
+  set_time_limit(3m)
+  expect_true_search(each(crossed_delay_line(), aimed(:walk_off, 0)), 1)
+}
+
+// Its target is what the difference would be at this reading, if both paths are lit there.
+fn aimed_at_reading(plan: Plan, reading: Int) -> Plan {
+  difference = plan.pair?.difference(plan.branches_at(reading) else [], plan.light) else return plan
+  Plan { ..plan, target: Target { amount: Thousandths.units(difference / 1_000_000) } }
+}
+
+fn grown_plan(stage: Stage, steps: [Growth], diameter: Diameter, placing: Tolerance) -> Plan {
+  middle = Stage { ..stage, position: stage.travel.length / 2 }
+  var bench = sketch([
+    ("J5", :laser, :east), ("J9", :splitter, :west),
+    ("B9", :detector, :south), ("J17", :stage(middle), :west),
+  ])
+  for step in steps { growing.add(edit bench, step) }
+  for _ in 0..3 {
+    growing.add(edit bench, Growth { piece: :detector, branch: 0, gap: 3, turns_left: false })
+  }
+
+  light = Light { diameter: 100 + diameter / 3 }
+  pair = likely_pair(trace_bench(bench, 1500))
+  plan = Plan { bench, light, pair, tolerances: Tolerances { placing } }
+  aimed_at_reading(aimed_at_reading(plan, middle.position), stage.position)
+}
+
+test "on any bench, the part that's clear is, and ends for the reason that's given" (
+  stage: Stage,
+  steps: [Growth; 6],
+  diameter: Diameter,
+  placing: Tolerance,
+) {
+  set_time_limit(2m)
+  expect_true_search(grown_plan(stage, steps, diameter, placing), 250)
+}
+
+test "tolerances change no trace, proposal or advice" (
+  example: Example,
+  tolerances: Tolerances,
+  own: Tolerance,
+  millimetres: u8,
+) {
+  plan = aimed(example, Thousandths.units(Int(millimetres) * 4000))
+  var loose = Plan { ..plan, tolerances }
+  for name, part in plan.bench.parts { loose.bench.put(name, Part { ..part, placing: own }) }
+
+  expect loose.branches() == plan.branches() and solve(loose) == solve(plan)
+  :proposed(proposal) = solve(plan) else return
+  expect advice(loose, proposal) == advice(plan, proposal)
+}
+
+fn advice(plan: Plan, proposal: Proposal) -> (Int, Heading, Stage?)? {
+  suggest_rebolting(plan, proposal).map(it => (it.holes, it.toward, it.bench.stage()?.stage))
+}
