@@ -5,6 +5,7 @@ import ./parts { Part }
 import ./paths { LightPath }
 import ./plan { Pair, Plan, detected_branch }
 import ./solver { Rebolting }
+import ./tracing { trace_bench }
 
 pub spec fn is_within_travel(bench: Bench, position: Int) -> Bool {
   bench.stage() is some(mounted) and 0 <= position <= mounted.stage.travel.length
@@ -115,8 +116,17 @@ pub spec fn error_by_same_paths(plan: Plan, branches: [Branch], position: Int) -
   if has_same_paths(plan, branches, there) { plan.error_of(there) } else { none }
 }
 
+// It moves only the stage, keeps the routes and mirrors that are lit now, and is on target.
+pub spec fn is_sound_advice(plan: Plan, advice: Rebolting) -> Bool {
+  there = trace_bench(advice.bench, plan.light.radius())
+  moves_only_the_stage(plan.bench, advice)
+    and is_intact(plan, plan.branches(), there)
+    and plan.error_of(there) is some(error)
+    and is_on_target(plan, there, error)
+}
+
 // The stage goes along its own line by the holes that the advice names, and gets a new reading.
-pub spec fn moves_only_the_stage(bench: Bench, advice: Rebolting) -> Bool {
+spec fn moves_only_the_stage(bench: Bench, advice: Rebolting) -> Bool {
   was = bench.stage() else return false
   now = advice.bench.parts.get(was.name) else return false
   :stage(stage) = now.kind else return false

@@ -1,9 +1,11 @@
 // The readings to search on the real bench, and whether the stage can get to them all.
 import ./beam { Branch }
 import ./budget { error_budget }
+import ./grid { pitch }
 import ./leeway { leeway }
 import ./plan { Plan }
-import ./solver { Solution, error_if_intact }
+import ./promises { is_sound_advice }
+import ./solver { Proposal, Rebolting, Solution, error_if_intact, first_rebolting, solve }
 import ./tracing { trace_bench }
 
 // Both ends are included. They may be beyond the stage's travel.
@@ -54,3 +56,21 @@ fn last_clear(plan: Plan, lit: [Branch], from: Int, goal: Int) -> Int {
 
   clear
 }
+
+// The holes that would cover the range: those nearest mid-travel, and then the fewest.
+pub fn rebolting_to_cover(plan: Plan, proposal: Proposal, search: Search) -> Rebolting? {
+  claim if result is some(it) {
+    is_sound_advice(plan, it) and is_covered(Plan { ..plan, bench: it.bench })
+  }
+
+  // The load has to go through the same places from any holes, so they're no help with the beam.
+  if search.coverage != :cut_by_travel { return none }
+  travel = try plan.bench.stage()?.stage.travel.length
+  most = travel / pitch
+  var choices = List.filled_by(2 * most + 1, i => i - most)
+  choices.retain(holes => search.range.to - travel <= holes * pitch <= search.range.from)
+  choices.sort_by(holes => ((proposal.position - holes * pitch - travel / 2).abs(), holes.abs()))
+  first_rebolting(plan, proposal, choices, bench => is_covered(Plan { ..plan, bench }))
+}
+
+fn is_covered(plan: Plan) -> Bool { search_for(plan, solve(plan))?.coverage == Coverage.covered }

@@ -2,7 +2,7 @@ import ./examples { Example }
 import ./grid { Heading }
 import ./growing { Growth }
 import ./light { Diameter, Light }
-import ./parts { Part, Stage }
+import ./parts { Part, Stage, Travel }
 import ./plain_solver { plain_error }
 import ./plain_tracer { PlainBranch, plain_trace }
 import ./plan { Pair, likely_pair }
@@ -161,4 +161,74 @@ test "tolerances change no trace, proposal or advice" (
 
 fn advice(plan: Plan, proposal: Proposal) -> (Int, Heading, Stage?)? {
   suggest_rebolting(plan, proposal).map(it => (it.holes, it.toward, it.bench.stage()?.stage))
+}
+
+// The holes, and the reading there.
+fn offer(plan: Plan) -> (Int, Heading, Int)? {
+  :proposed(proposal) = solve(plan) else return none
+  move = try rebolting_to_cover(plan, proposal, try search_for(plan, solve(plan)))
+  (move.holes, move.toward, try move.bench.stage()?.stage.position)
+}
+
+expect offer(aimed(:michelson, 328)) == (1, Heading.east, 24_453)
+expect offer(aimed(:michelson, 230)) == (1, Heading.west, 25_466)
+expect offer(each(Example.michelson.plan(), aimed(:walk_off, 0), crossed_delay_line())) is none
+
+// The delay line, with a range of 14.024 mm each way.
+fn loose_delay_line(reading: Int) -> Plan {
+  aimed_at_reading(
+    Plan { ..Example.delay_line.plan(), tolerances: Tolerances { placing: 2000 } },
+    reading,
+  )
+}
+
+test "it takes the holes that are nearest mid-travel, then the fewest, and then any that fit" {
+  expect offer(loose_delay_line(87_501)) == (2, Heading.east, 37_501)
+  expect offer(loose_delay_line(87_500)) == (1, Heading.east, 62_500)
+  expect offer(loose_delay_line(12_500)) == (1, Heading.west, 37_500)
+  var plan = loose_delay_line(99_000)
+  plan.bench.put("BD2", Part(:dump, hole("D27"), :west))
+  expect offer(plan) == (1, Heading.east, 74_000)
+  plan.bench.put("BD2", Part(:dump, hole("D26"), :west))
+  expect offer(plan) is none
+}
+
+// Tries every hole on the stage's line, and judges each with the plain tracer.
+fn plain_offer(plan: Plan) -> (Int, Heading, Int)? {
+  :proposed(proposal) = solve(plan) else return none
+  search = try search_for(plan, solve(plan))
+  if search.coverage == :covered { return none }
+  mounted = try plan.bench.stage()
+  (facing, travel) = (mounted.part.facing, mounted.stage.travel.length)
+  lit = plain_trace(try plan.bench.slid_to(proposal.position), plan.light.diameter)
+  var offers = List<(Int, Heading, Int)>()
+  for holes in -30..=30 {
+    var moved = plan
+    part = Part { ..mounted.part, hole: mounted.part.hole.moved(facing, holes) }
+    moved.bench.put(mounted.name, part) catch _ { continue }
+    (from, to) = (search.range.from + holes * 25_000, search.range.to + holes * 25_000)
+    readings = List.filled_by(51, i => from + (to - from) * i / 50)
+    if not readings.all(reading => is_clear(moved, lit, reading)) { continue }
+    offers.push((holes.abs(), if holes > 0 { facing } else { facing.opposite() }, (from + to) / 2))
+  }
+
+  offers.min_by(((holes, _, reading)) => ((reading - travel / 2).abs(), holes))
+}
+
+test "there's an offer just if some holes would cover the range, and it's the best" (
+  is_crossed: Bool,
+  travel: Travel,
+  placing: Tolerance,
+  goal: u8,
+  dump: u8,
+) {
+  set_time_limit(2m)
+  var plan = if is_crossed { crossed_delay_line() } else { Example.delay_line.plan() }
+  plan.tolerances.placing = placing / 2
+  stage = Stage { load: :pair, travel, position: 0 }
+  plan.bench.put("ST1", Part(:stage(stage), hole("D{20 + goal % 5}"), :west))
+  plan.bench.put("BD2", Part(:dump, hole("D{16 + dump % 14}"), :west)) catch _ {}
+  for reading in [Int(goal) * 50, travel.length - Int(goal) * 50] {
+    expect offer(aimed_at_reading(plan, reading)) == plain_offer(aimed_at_reading(plan, reading))
+  }
 }

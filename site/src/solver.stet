@@ -11,7 +11,7 @@ import ./plan { Pair, Plan, detected_branch, difference_follows_from_the_holes }
 import ./promises {
   begins_alike, bounces_off_stage, error_by_same_paths, has_same_paths, hits_the_target, is_allowed,
   is_intact, is_on_target, is_within_travel, keeps_both_paths, keeps_every_mirror, is_lined_up,
-  leaves_no_mirror_dark, lights_no_more, moves_only_the_stage,
+  leaves_no_mirror_dark, lights_no_more, is_sound_advice,
 }
 import ./tracing { trace_bench }
 import ./units { divide_to_nearest }
@@ -338,21 +338,26 @@ pub data Rebolting { holes: Int, toward: Heading, bench: Bench }
 
 // For a target that's out of travel, this looks for the holes that bring it nearest to mid-travel.
 pub fn suggest_rebolting(plan: Plan, proposal: Proposal) -> Rebolting? {
-  claim if result is some(it) { moves_only_the_stage(plan.bench, it) }
-  claim if result is some(it) {
-    is_intact(plan, plan.branches(), trace_bench(it.bench, plan.light.radius()))
-  }
+  claim if result is some(it) { is_sound_advice(plan, it) }
 
-  claim if result is some(it) and trace_bench(it.bench, plan.light.radius()) returns there {
-    plan.error_of(there) is some(error) and is_on_target(plan, there, error)
-  }
+  travel = try plan.bench.stage()?.stage.travel.length
+  centered = divide_to_nearest(proposal.ideal - travel / 2, pitch)
+  first_rebolting(plan, proposal, [0, -1, 1, -2, 2].map(extra => centered + extra), _ => true)
+}
+
+// Bolts the stage each of these numbers of holes further back, until one is on target and will do.
+pub fn first_rebolting(
+  plan: Plan,
+  proposal: Proposal,
+  choices: [Int],
+  will_do: fn(Bench) -> Bool,
+) -> Rebolting? {
+  claim if result is some(it) { is_sound_advice(plan, it) and will_do(it.bench) }
 
   mounted = try plan.bench.stage()
   backward = mounted.part.facing.opposite()
-  centered = divide_to_nearest(proposal.ideal - mounted.stage.travel.length / 2, pitch)
   (fullest, kept) = fullest_reading(plan, mounted.stage)
-  for extra in [0, -1, 1, -2, 2] {
-    holes = centered + extra
+  for holes in choices {
     position = proposal.ideal - holes * pitch
     if not (0 <= position <= mounted.stage.travel.length) { continue }
     var moved = plan
@@ -362,7 +367,8 @@ pub fn suggest_rebolting(plan: Plan, proposal: Proposal) -> Rebolting? {
     :proposed(there) = solve(moved) else continue
     bench = moved.bench.slid_to(there.position) else continue
     branches = trace_bench(bench, plan.light.radius())
-    if there.verdict == :on_target and error_if_intact(plan, kept, branches) is not none {
+    is_intact_there = error_if_intact(plan, kept, branches) is not none
+    if there.verdict == :on_target and is_intact_there and will_do(bench) {
       proof keeps_what_is_lit(plan, fullest, kept, branches)
       toward = if holes < 0 { backward.opposite() } else { backward }
       return Rebolting { holes: holes.abs(), toward, bench }
