@@ -5,6 +5,7 @@ import ./budget { error_budget }
 import ./examples { Example }
 import ./plan { Plan }
 import ./replaced { set_aside }
+import ./search { search_for }
 import ./solver { solve }
 
 var history = History<Plan>.new()
@@ -24,6 +25,7 @@ pub live branches = @plan.branches()
 pub live difference = @plan.pair?.difference(@branches, @plan.light)
 pub live budget = error_budget(@plan, @branches)
 pub live solution = solve(@plan)
+pub live search = search_for(@plan, @solution)
 pub live is_unreadable = @slot.is_unreadable
 pub live can_undo = @history.can_undo()
 pub live can_redo = @history.can_redo()

@@ -1,5 +1,5 @@
 import test_tabs { BrowserTab, css, open_blank_tab }
-import ./steps { part_names }
+import ./steps { enter, part_names, search_advice, start_from }
 
 with test_tabs
 
@@ -17,6 +17,16 @@ test "both screens fit a phone" {
   expect not tab.overflows_horizontally(css("html"))
     and not tab.overflows_horizontally(css(".inspector"))
   tab.tap("Bolting plan")
+  expect not tab.overflows_horizontally(css("html"))
+}
+
+test "so does a search range that's far wider than the travel" {
+  set_time_limit(2m)
+  tab = open_on_phone()
+  start_from(tab, :michelson)
+  enter(tab, "Placing", "5")
+  enter(tab, "Target", "328")
+  expect search_advice(tab)[0] == "Search 29.400 to 69.506 mm"
   expect not tab.overflows_horizontally(css("html"))
 }
 

@@ -63,3 +63,5 @@ pub fn set_own_placing(tab: BrowserTab, part: Str, text: Str) {
   tab.click(part)
   enter(tab, "Own placing", text)
 }
+
+pub fn search_advice(tab: BrowserTab) -> List<Text> { tab.texts(css(".search > *")) }

@@ -2,7 +2,8 @@
 import ./beam { Branch, whole_share }
 import ./grid { Heading }
 import ./parts { Part }
-import ./units { error_size }
+import ./search { Readings, Search }
+import ./units { error_size, mm, with_minus }
 
 pub fn ending_text(branch: Branch) -> Text {
   match branch.ending {
@@ -28,6 +29,26 @@ pub fn route_text(branch: Branch) -> Text {
 pub fn error_text(picometres: Int) -> Text {
   if picometres.abs() < 50_000 { return "within 0.1 µm of the target" }
   "{error_size(picometres)} {if picometres < 0 { "short of" } else { "over" }} the target"
+}
+
+pub fn readings_text(readings: Readings) -> Text {
+  if readings.from == readings.to { return "{mm(readings.to)} alone" }
+  "{with_minus(readings.from)} to {mm(readings.to)}"
+}
+
+pub fn search_warning(search: Search) -> Text? {
+  claim (result is none) == (search.coverage == :covered)
+
+  cause = match search.coverage {
+    :covered => return none
+    :cut_by_travel => "the travel"
+    :cut_by_beam => "the beam"
+    :cut_by_both => "the travel at one end and the beam at the other"
+  }
+
+  Readings { from, to } = search.clear
+  clear = if from == to { mm(to) } else { readings_text(search.clear) }
+  "The search range isn't covered. Only {clear} is clear, because of {cause}."
 }
 
 pub fn share_text(share: Int) -> Text {

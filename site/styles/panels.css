@@ -75,11 +75,25 @@
   grid-template-columns: repeat(2, minmax(0, 1fr));
   gap: 0.6rem;
 
-  > input { grid-column: span 2 }
   input { min-width: 0 }
 }
 
-.advice {
+.slider {
+  grid-column: span 2;
+  position: relative;
+  display: grid;
+
+  input { position: relative; width: 100% }
+
+  /* The thumb's middle stops half of its width from each end, and a range that's beyond the travel
+     runs on into that room. */
+  .marks { position: absolute; inset: calc(50% - 10px) 8px; overflow: clip; overflow-clip-margin: 8px }
+  .marks span { position: absolute; min-width: 2px; height: 100% }
+  .range { background: #b9733a }
+  .clear { background: #2c7d59 }
+}
+
+.advice, .search {
   --tone: var(--muted-foreground);
   display: grid;
   gap: 0.4rem;
@@ -89,7 +103,7 @@
 
   &.solved { --tone: #4ade9a }
   &.short { --tone: #ffab5e }
-  strong { color: var(--tone) }
+  strong { display: flex; align-items: center; gap: 0.4rem; color: var(--tone) }
 }
 
 .branches tr { outline-offset: -2px }

@@ -20,7 +20,7 @@ pub view Help(on.close) {
           "A beam is clipped if any of it misses an optic's opening, and is traced no further. Mirrors and glass are 20 mm wide, splitters 18 mm and detectors 10 mm. A branch reaches the bounce limit after {max_bounces} optics or 8 splits."
         </p>
         <p>
-          "Real mounts are only placed to a fraction of a millimetre, so leave some travel to spare for the last adjustment at the bench."
+          "Real mounts are only placed to a fraction of a millimetre. The ± figure is the worst that the tolerances allow, leaving out tilt and sideways clipping, and the search range has the readings that make up for it. Click a mirror, splitter, detector or stage to give it its own placing."
         </p>
         <p>
           "With the keys, Tab selects each part in turn, and Enter goes to its settings. Tab also picks out each branch in the list."

@@ -1,10 +1,12 @@
 // The target, the stage's controls, and what the solver proposes.
+import icons { Icon }
 import widgets/toasts
 import ../bench { MountedStage }
 import ../editor
-import ../solver { Obstacle, Proposal, suggest_rebolting }
+import ../search { Readings, Search, rebolting_to_cover }
+import ../solver { Obstacle, Proposal, Rebolting, suggest_rebolting }
 import ../units { Amount, Thousandths, Unit, mm }
-import ../wording { error_text }
+import ../wording { error_text, readings_text, search_warning }
 import ./decimal_input { DecimalInput }
 import ./length_field { LengthField }
 
@@ -17,7 +19,10 @@ pub view SolverPanel() {
     </div>
     match editor.solution {
       :unsolvable(obstacle) => <div class="advice"><p>{explain(obstacle)}</p></div>
-      :proposed(proposal) => <Advice proposal={proposal}/>
+      :proposed(proposal) => {
+        <Advice proposal={proposal}/>
+        if editor.search is some(search) { <SearchRange proposal={proposal} search={search}/> }
+      }
     }
   </section>
 }
@@ -61,15 +66,33 @@ view StageControls(mounted: MountedStage) {
     most={travel}
     on.enter={editor.set_stage(value)}
   />
-  <input
-    type="range"
-    aria-label="Slide the stage"
-    min="0"
-    max={travel}
-    value={position}
-    on.input={editor.set_stage(value, is_ongoing: true)}
-    on.change={editor.end_step()}
-  />
+  <div class="slider">
+    if editor.search is some(search) {
+      <div class="marks" role="img" aria-label="Search range, {readings_text(search.range)}">
+        <Mark readings={search.range} travel={travel} class="range"/>
+        <Mark readings={search.clear} travel={travel} class="clear"/>
+      </div>
+    }
+    <input
+      type="range"
+      aria-label="Slide the stage"
+      min="0"
+      max={travel}
+      value={position}
+      on.input={editor.set_stage(value, is_ongoing: true)}
+      on.change={editor.end_step()}
+    />
+  </div>
+}
+
+view Mark(readings: Readings, travel: Int, ...span) {
+  percent = 100.0 / F64(travel)
+
+  <span
+    style.left="{F64(readings.from) * percent}%"
+    style.width="{F64(readings.to - readings.from) * percent}%"
+    ...
+  ></span>
 }
 
 table explain(obstacle: Obstacle) -> Str {
@@ -97,9 +120,28 @@ view Advice(proposal: Proposal) {
       </button>
     }
     if not is_solved and suggest_rebolting(editor.plan, proposal) is some(move) {
-      <button class="primary" on.click={editor.change(it => it.bench = move.bench)}>
-        "Bolt it {move.holes.with_noun("hole", "holes")} {move.toward.name}, and solve"
-      </button>
+      <ReboltButton move={move} class="primary"/>
     }
   </div>
+}
+
+view SearchRange(proposal: Proposal, search: Search) {
+  is_covered = search.coverage == :covered
+
+  <div class="search" class.solved={is_covered} class.short={not is_covered}>
+    <strong>
+      if not is_covered { <Icon name={icons.triangle_alert}/> }
+      "Search {readings_text(search.range)}"
+    </strong>
+    <p>
+      {search_warning(search) else "It's covered: all of it is within the travel, and keeps both paths and every lit mirror."}
+    </p>
+    if rebolting_to_cover(editor.plan, proposal, search) is some(move) { <ReboltButton move={move}/> }
+  </div>
+}
+
+view ReboltButton(move: Rebolting, ...button) {
+  <button on.click={editor.change(it => it.bench = move.bench)} ...>
+    "Bolt it {move.holes.with_noun("hole", "holes")} {move.toward.name}, and solve"
+  </button>
 }
