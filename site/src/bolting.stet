@@ -3,12 +3,13 @@ import fields { Fields }
 import ./beam { Branch }
 import ./bench { Bench }
 import ./grid { row_letter }
-import ./parts { Kind }
+import ./parts { Kind, Part }
 import ./plan { Plan }
 import ./promises { is_on_target }
-import ./solver { solve }
+import ./search { search_for }
+import ./solver { Solution, solve }
 import ./units { mm }
-import ./wording { error_text, orientation_text }
+import ./wording { error_text, orientation_text, search_warning }
 
 pub data Instruction { part: Text, over: Text, screws: Text, orientation: Text, setting: Text }
 
@@ -30,7 +31,7 @@ pub fn instructions(plan: Plan) -> List<Instruction> {
     over: part.hole.label(),
     screws: part.screws().sorted_by(it => (it.row, it.column)).map(it => it.label()).join(", "),
     orientation: orientation_text(part),
-    setting: setting(part.kind),
+    setting: [setting(part.kind), own_placing(part)].filter(it => it != "").join(". "),
   })
 }
 
@@ -50,12 +51,19 @@ fn setting(kind: Kind) -> Text {
   }
 }
 
+fn own_placing(part: Part) -> Text { "Own placing ± {mm(part.placing else return "")}" }
+
 pub fn screw_count(bench: Bench) -> Int { bench.parts.values().sum(part => part.screws().size) }
 
 // What someone should know before they build it. Branches that end alike share one warning.
 pub fn warnings(plan: Plan) -> List<Text> {
   var found = List<Text>()
-  if target_warning(plan) is some(warning) { found.push(warning) }
+  solution = solve(plan)
+  if target_warning(plan, solution) is some(warning) { found.push(warning) }
+  if search_for(plan, solution) is some(search) and search_warning(search) is some(warning) {
+    found.push(warning)
+  }
+
   for warning in plan.branches().filter_map(beam_warning) {
     if not found.has(warning) { found.push(warning) }
   }
@@ -63,7 +71,9 @@ pub fn warnings(plan: Plan) -> List<Text> {
   found
 }
 
-fn target_warning(plan: Plan) -> Text? {
+fn target_warning(plan: Plan, solution: Solution) -> Text? {
+  proved require solution == solve(plan)
+
   // Nobody builds a bench that misses its target without being told.
   claim if result is none {
     plan.error_of(plan.branches()) is some(error)
@@ -71,12 +81,12 @@ fn target_warning(plan: Plan) -> Text? {
   }
 
   error = plan.error_of(plan.branches()) else return "The two paths don't both reach a detector."
-  if is_solved(plan) or error.abs() < 500_000 { return none }
+  if is_solved(plan, solution) or error.abs() < 500_000 { return none }
   "As drawn, the difference is {error_text(error)}."
 }
 
-fn is_solved(plan: Plan) -> Bool {
-  :proposed(proposal) = solve(plan) else return false
+fn is_solved(plan: Plan, solution: Solution) -> Bool {
+  :proposed(proposal) = solution else return false
   proposal.verdict == :on_target and plan.bench.stage()?.stage.position == proposal.position
 }
 

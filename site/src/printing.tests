@@ -1,5 +1,5 @@
 import test_tabs { BrowserTab, css, open_tab }
-import ./steps { enter, open_example }
+import ./steps { add_part, enter, open_example, search_advice, set_own_placing }
 
 with test_tabs
 
@@ -81,4 +81,53 @@ test "no instruction is cut short on the screen" {
   tab.resize(1280, 1600)
   tab.click("Bolting plan")
   expect tab.is_visible("M17, M21, O17, O21") and not tab.overflows_horizontally(css(".paper td"))
+}
+
+fn allowances(tab: BrowserTab) -> List<Text> { tab.texts(css(".allowances dd")) }
+
+test "the plan prints the ± figure and the range, and warns until that's covered" {
+  set_time_limit(2m)
+  tab = open_example(:michelson)
+  add_part(tab, "dump", "J27")
+  enter(tab, "Target", "328")
+  tab.click("Slide to 49.453 mm")
+  warning =
+    "The search range isn't covered. Only 47.400 to 50.000 mm is clear, because of the travel."
+  expect search_advice(tab) == ["Search 47.400 to 51.506 mm", warning]
+  tab.click("Bolting plan")
+  expect allowances(tab)
+    == ["± 0.500 mm", "± 0.100 mm", "± 4.106 mm, or ± 13.696 ps", "47.400 to 51.506 mm"]
+  expect cautions(tab) == [warning]
+
+  tab.click("Bench")
+  enter(tab, "Placing", "0.1")
+  expect search_advice(tab)[0] == "Search 49.000 to 49.906 mm"
+  expect search_advice(tab)[1].starts_with("It's covered")
+  tab.click("Bolting plan")
+  expect allowances(tab)
+    == ["± 0.100 mm", "± 0.100 mm", "± 0.905 mm, or ± 3.020 ps", "49.000 to 49.906 mm"]
+  expect cautions(tab) == []
+}
+
+test "a part's own placing is printed with it" {
+  set_time_limit(2m)
+  tab = open_example(:michelson)
+  tab.resize(1200, 1600)
+  set_own_placing(tab, "Stage ST1", "0.05")
+  set_own_placing(tab, "Mirror MR1", "0")
+  tab.click("Bolting plan")
+  expect tab.texts(css(".paper tbody tr:has(.to-tick) > :last-child")) == [
+    "",
+    "20 mm cube, 50:50",
+    "Flat mirror, at 25.000 mm of 50. Own placing ± 0.050 mm",
+    "",
+    "N-BK7, 20.000 mm thick",
+    "Own placing ± 0.000 mm",
+  ]
+}
+
+test "a plan with no difference prints just the tolerances" {
+  tab = open_example(:cavity)
+  tab.click("Bolting plan")
+  expect allowances(tab) == ["± 0.500 mm", "± 0.100 mm"]
 }

@@ -21,7 +21,7 @@
   tr { --row-background: #fff }
 }
 
-.figures {
+.figures, .allowances {
   display: flex;
   flex-wrap: wrap;
   gap: 0.5rem 3rem;
@@ -30,6 +30,14 @@
 
   dt { color: var(--muted-foreground) }
   dd { margin: 0; font-size: 1.15rem; font-weight: 650 }
+}
+
+.allowances {
+  column-gap: 2rem;
+  padding-top: 0;
+  border-top: none;
+
+  dd { font-size: 1em }
 }
 
 .caution { display: flex; align-items: center; gap: 0.5rem; color: #9a3412; font-weight: 600 }

@@ -5,6 +5,7 @@ import ../bolting { instructions, screw_count, warnings }
 import ../editor
 import ../plan { Plan, Side }
 import ../units { delay_ps, mm, optical_mm }
+import ../wording { readings_text }
 import ./comparison { ComparedPath }
 import ./part_art { Screws }
 import ./table_art { TableArt }
@@ -50,6 +51,19 @@ view Summary(plan: Plan) {
     }
     if plan.bench.stage() is some(mounted) {
       <div><dt>"Stage reading"</dt><dd>{mm(mounted.stage.position)}</dd></div>
+    }
+  </dl>
+  <dl class="allowances">
+    <div><dt>"Placing tolerance"</dt><dd>"± {mm(plan.tolerances.placing)}"</dd></div>
+    <div><dt>"Glass tolerance"</dt><dd>"± {mm(plan.tolerances.glass)}"</dd></div>
+    if editor.budget is some(budget) {
+      <div>
+        <dt>"B − A could be out by"</dt>
+        <dd>"± {optical_mm(budget.total)}, or ± {delay_ps(budget.total)}"</dd>
+      </div>
+    }
+    if editor.search is some(search) {
+      <div><dt>"Readings to search"</dt><dd>{readings_text(search.range)}</dd></div>
     }
   </dl>
   for warning in warnings(plan) {
