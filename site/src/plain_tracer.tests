@@ -72,7 +72,9 @@ pub fn plain_trace(
 fn follow(take beam: PlainBeam, obstacles: [Obstacle], radius: Int) -> List<PlainBranch> {
   (at, heading) = (beam.at(), beam.heading)
   ahead = obstacles.filter(it => is_in_the_way(it.solid.area, at, heading, radius))
-  Obstacle { name, part, solid, thicker } = ahead.min_by(it => extent(it.solid.area, at, heading).0) else {
+  Obstacle { name, part, solid, thicker } = ahead.min_by(
+    it => extent(it.solid.area, at, heading).0
+  ) else {
     table_top = Area { west: 0, north: 0, east: 750_000, south: 450_000 }
     return ended(beam, extent(table_top, at, heading).1, :escaped)
   }
@@ -101,7 +103,10 @@ fn follow(take beam: PlainBeam, obstacles: [Obstacle], radius: Int) -> List<Plai
     onward.heading = leaving
     is_mirror = part.kind is :mirror(_) | :stage(_)
     onward.route.push(Visit { part: name, arriving: heading, leaving, is_mirror })
-    if part.kind is :glass(block) { onward.glass.push((block.material, block.thickness + thicker)) }
+    if part.kind is :glass(block) {
+      onward.glass.push((block.material, block.thickness + thicker))
+    }
+
     if part.kind == :splitter {
       onward.glass.push((:bk7, 20_000 + thicker))
       onward.forks.add(if leaving == heading { "T" } else { "R" })

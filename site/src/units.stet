@@ -53,7 +53,9 @@ pub fn error_size(picometres: Int) -> Text {
   "{tenths / 10}.{tenths % 10} µm"
 }
 
-pub fn with_minus(thousandths: Int) -> Text { Thousandths.units(thousandths).text().replace("-", "−") }
+pub fn with_minus(thousandths: Int) -> Text {
+  Thousandths.units(thousandths).text().replace("-", "−")
+}
 
 expect Target { amount: 1000, unit: :ps }.picometres() == 299_792_458_000
 expect Target { amount: -0.5, unit: :mm }.picometres() == -500_000_000

@@ -134,9 +134,14 @@ view SearchRange(proposal: Proposal, search: Search) {
       "Search {readings_text(search.range)}"
     </strong>
     <p>
-      {search_warning(search) else "It's covered: all of it is within the travel, and keeps both paths and every lit mirror."}
+      {
+        search_warning(search)
+          else "It's covered: all of it is within the travel, and keeps both paths and every lit mirror."
+      }
     </p>
-    if rebolting_to_cover(editor.plan, proposal, search) is some(move) { <ReboltButton move={move}/> }
+    if rebolting_to_cover(editor.plan, proposal, search) is some(move) {
+      <ReboltButton move={move}/>
+    }
   </div>
 }
 
