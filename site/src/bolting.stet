@@ -72,7 +72,7 @@ pub fn warnings(plan: Plan) -> List<Text> {
 }
 
 fn target_warning(plan: Plan, solution: Solution) -> Text? {
-  proved require solution == solve(plan)
+  proved require solve(plan) returns _ and solution == solve(plan)
 
   // Nobody builds a bench that misses its target without being told.
   claim if result is none {

@@ -1,11 +1,19 @@
 // How far the stage can slide before a beam could lose an optic. A range may have 100,000 readings,
 // which is too many to trace. But while a beam keeps its route, it drifts in step with the stage,
 // so each margin that it has is a straight line in the reading.
-import ./beam { Beam }
+import ./beam { Beam, Branch }
 import ./bench { Bench }
-import ./grid { Heading, Point }
+import ./grid { Heading, Point, offset }
+import ./lengths { is_mounted }
 import ./optics { Optic, Ray, first_in_the_way, optics_on }
-import ./tracing { step }
+import ./plan { Plan }
+import ./promises { is_kept_by, keeps_every_optic, loses_no_optic }
+import ./tracing {
+  followed, is_over_the_table, max_bounces, next_step, step, step_keeps_one_line, trace_bench,
+}
+import ./course { is_one_line }
+
+part proofs/leeway
 
 // Each step moves what this stage carries by a micrometre, that way.
 data Slide { stage: Text, toward: Heading }
@@ -17,17 +25,36 @@ fn Slide.drift_of(self, optic: Optic) -> Point {
   if optic.part == @stage { still.moved(@toward, 1) } else { still }
 }
 
-// For this many steps up or down the readings, and `most` at most, every beam gets past each optic
-// that it does now, and to the same detector.
-pub fn leeway(bench: Bench, radius: Size, is_upward: Bool, most: Size) -> Size {
-  mounted = bench.stage() else return most
-  facing = mounted.part.facing
-  slide = Slide { stage: mounted.name, toward: if is_upward { facing.opposite() } else { facing } }
-  optics = optics_on(bench)
-  laser = optics.first_where(optic => optic.role is :laser) else return most
-  leeway_from(Beam { at: laser.center, heading: laser.facing }, still, optics, radius, slide, most)
+// A reading on the way to `goal`. Up to there, every beam gets past each optic that it does at
+// `from`, and to the same detector.
+pub fn end_of_leeway(plan: Plan, from: Int, goal: Int) -> Int {
+  claim min(from, goal) <= result <= max(from, goal)
+  claim every reading in min(from, result)..=max(from, result) {
+    reading == from or loses_no_optic(plan, from, reading)
+  }
+
+  (bench, radius) = (plan.bench, plan.light.radius())
+  mounted = bench.stage() else panic("it has a stage")
+  start = bench.slid_to(from) else panic("that's within the travel")
+  toward = if from < goal { mounted.part.facing.opposite() } else { mounted.part.facing }
+  slide = Slide { stage: copy mounted.name, toward }
+  optics = optics_on(start)
+  laser = optics.first_where(optic => optic.role is :laser) else return goal
+  beam = Beam { at: laser.center, heading: laser.facing }
+  steps = leeway_from(beam, still, optics, radius, slide, (goal - from).abs())
+  end = if from < goal { from + steps } else { from - steps }
+  prove every reading in min(from, end)..=max(from, end) {
+    reading == from or loses_no_optic(plan, from, reading)
+  } by {
+    if reading != from and bench.slid_to(reading) is some(slid) {
+      room_keeps_the_trace(start, slid, radius, slide, (reading - from).abs())
+    }
+  }
+
+  end
 }
 
+// For how many steps, up to `most`, this beam and its branches keep the optics that are ahead.
 fn leeway_from(
   beam: Beam,
   drift: Point,
@@ -36,21 +63,28 @@ fn leeway_from(
   slide: Slide,
   most: Size,
 ) -> Size {
+  proved require is_one_line(beam) and every optic in optics { optic.is_on_table() }
+  claim result <= most
+  claim every steps in 1..=result { has_room(beam, drift, optics, radius, slide, steps) }
+
+  proof step_keeps_one_line(beam, optics, radius)
   ray = Ray { from: beam.at, heading: beam.heading, radius }
   (met, _) = first_in_the_way(ray, optics) else return most
-  onward: List<Beam> = match step(beam, optics, radius) {
-    :ends(branch) => if branch.is_detected() { [] } else { return most }
-    :goes_on(only) => [only]
-    :forks(through, turned) => [through, turned]
+  own = slide.drift_of(met)
+  here = keeps_meeting(met, ray, drift, optics, slide, most)
+  match step(beam, optics, radius) {
+    :ends(branch) => if branch.is_detected() { here } else { most }
+    :goes_on(onward) => {
+      onward_drift = drift_after(met, own, drift, beam.heading, onward.heading)
+      leeway_from(onward, onward_drift, optics, radius, slide, here)
+    }
+    :forks(a, b) => {
+      a_drift = drift_after(met, own, drift, beam.heading, a.heading)
+      b_drift = drift_after(met, own, drift, beam.heading, b.heading)
+      by_a = leeway_from(a, a_drift, optics, radius, slide, here)
+      leeway_from(b, b_drift, optics, radius, slide, by_a)
+    }
   }
-
-  var steps = keeps_meeting(met, ray, drift, optics, slide, most)
-  for next in onward {
-    next_drift = drift_after(met, slide.drift_of(met), drift, beam.heading, next.heading)
-    steps = leeway_from(next, next_drift, optics, radius, slide, steps)
-  }
-
-  steps
 }
 
 // Room to spare, in micrometres, and what each step adds to it.
@@ -58,6 +92,9 @@ data Margin { now: Int, change: Int }
 
 // For how many steps it's at least 0. It's −1 if it's already less.
 fn Margin.lasts(self, most: Size) -> Int {
+  claim result <= most
+  claim every steps in 0..=result { @now + steps * @change >= 0 }
+
   if @now < 0 { -1 } else if @change >= 0 { most } else { min(most, @now / -@change) }
 }
 
@@ -70,20 +107,36 @@ fn keeps_meeting(
   slide: Slide,
   most: Size,
 ) -> Size {
+  claim result <= most
+  claim every steps in 1..=result { still_meets(met, ray, drift, optics, slide, steps) }
+
   own = slide.drift_of(met)
   ahead = gap_to(met, own, ray, drift)
-  var steps = ahead.lasts(most)
-  for side in [ray.heading.left(), ray.heading.right()] {
-    spare = met.role.aperture() - ray.radius - met.center.distance_to(ray.from, side)
-    steps = min(steps, Margin { now: spare, change: drift.distance_to(own, side) }.lasts(most))
-  }
+  left = room_in_opening(met, own, ray, drift, ray.heading.left())
+  right = room_in_opening(met, own, ray, drift, ray.heading.right())
+  in_opening = min(ahead.lasts(most), min(left.lasts(most), right.lasts(most)))
+  var least = in_opening
+  for i, other in optics {
+    invariant least <= in_opening
+    invariant every steps in 1..=least {
+      every done in optics[..i] {
+        done == met
+          or is_out_of_the_way(
+            done,
+            slide.drift_of(done),
+            ray,
+            drift,
+            steps,
+            ahead.now + steps * ahead.change,
+          )
+      }
+    }
 
-  for other in optics {
     if other == met { continue }
-    steps = min(steps, stays_out_of_the_way(other, slide.drift_of(other), ray, drift, ahead, most))
+    least = min(least, stays_out_of_the_way(other, slide.drift_of(other), ray, drift, ahead, most))
   }
 
-  max(steps, 0)
+  max(least, 0)
 }
 
 // It has to stay to one side of the beam, or behind it, or further off than what's `ahead`.
@@ -95,6 +148,10 @@ fn stays_out_of_the_way(
   ahead: Margin,
   most: Size,
 ) -> Int {
+  claim every steps in 1..=result {
+    is_out_of_the_way(optic, own, ray, drift, steps, ahead.now + steps * ahead.change)
+  }
+
   gap = gap_to(optic, own, ray, drift)
   behind = Margin { now: -gap.now - 1, change: -gap.change }
   beyond = Margin { now: gap.now - ahead.now - 1, change: gap.change - ahead.change }
@@ -108,6 +165,14 @@ fn gap_to(optic: Optic, own: Point, ray: Ray, drift: Point) -> Margin {
   Margin {
     now: ray.from.distance_to(optic.center, ray.heading) - optic.reach(ray.heading.opposite()),
     change: drift.distance_to(own, ray.heading),
+  }
+}
+
+// From the beam's edge out to this side of the opening.
+fn room_in_opening(optic: Optic, own: Point, ray: Ray, drift: Point, side: Heading) -> Margin {
+  Margin {
+    now: optic.role.aperture() - ray.radius - optic.center.distance_to(ray.from, side),
+    change: drift.distance_to(own, side),
   }
 }
 

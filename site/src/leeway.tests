@@ -1,22 +1,27 @@
-import ./beam { Branch }
 import ./examples { Example }
 import ./growing { Growth, grow }
-import ./light { Diameter }
+import ./light { Diameter, Light }
 import ./parts { Part, Stage }
 import ./sketch { hole }
-import ./tracing { trace_bench }
 
 // A 3 mm beam has 3.5 mm to spare on a 10 mm detector, and a flat mirror walks no beam anywhere.
-expect leeway(Example.walk_off.plan().bench, 1500, each(true, false), 25_000) == 3500
-expect leeway(Example.michelson.plan().bench, 1500, each(true, false), 25_000) == 25_000
+expect end_of_leeway(Example.walk_off.plan(), 25_000, 0) == 21_500
+expect end_of_leeway(Example.walk_off.plan(), 25_000, 50_000) == 28_500
+expect end_of_leeway(Example.michelson.plan(), 50_000, 0) == 0
 
-// Column 23 is over a reading of 75 mm. The mounts are 24 mm wide, and the stage is at 30 mm.
+// Column 23 is over a reading of 75 mm. The mounts are 24 mm wide, and the beam is 3 mm.
 test "it ends where a mount would first touch a beam that crosses the stage" {
-  var bench = Example.delay_line.plan().bench
-  bench.remove("BD1")
-  expect leeway(bench, 1500, true, 70_000) == 70_000
-  bench.put("MR5", Part { kind: :mirror(false), hole: hole("A23"), facing: :south, foot: :east })
-  expect leeway(bench, 1500, true, 70_000) == 31_500
+  var plan = Example.delay_line.plan()
+  plan.bench.remove("BD1")
+  expect end_of_leeway(plan, 30_000, 100_000) == 100_000
+  plan.bench.put("MR5", Part {
+    kind: :mirror(false),
+    hole: hole("A23"),
+    facing: :south,
+    foot: :east,
+  })
+
+  expect end_of_leeway(plan, 30_000, 100_000) == 61_500
 }
 
 fn is_kept(branch: Branch, after: [Branch]) -> Bool {
@@ -37,12 +42,12 @@ test "no optic is lost within it, and one is lost at the next step" (
 ) {
   middle = Stage { ..stage, position: stage.travel.length / 2 }
   bench = grow([Growth { piece: :stage(middle), branch: 0, gap: 5, turns_left: true }] + steps[..])
-  radius = diameter / 4
-  before = trace_bench(bench, radius)
-  found = leeway(bench, radius, is_upward, middle.position)
+  plan = Plan { bench, light: Light { diameter: 100 + diameter / 2 } }
+  before = plan.branches()
+  goal = if is_upward { stage.travel.length } else { 0 }
+  found = (end_of_leeway(plan, middle.position, goal) - middle.position).abs()
   for count in [found / 3, found / 2, found, found + 1] {
-    slid = bench.slid_to(middle.position + if is_upward { count } else { -count }) else continue
-    after = trace_bench(slid, radius)
+    after = plan.branches_at(middle.position + if is_upward { count } else { -count }) else continue
     expect before.all(branch => is_kept(branch, after)) == (count <= found)
   }
 }

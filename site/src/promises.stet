@@ -26,6 +26,27 @@ pub spec fn begins_alike(a: [Visit], b: [Visit], last: Int) -> Bool {
   last < a.size and last < b.size and every at in 0..=last { a[at] == b[at] }
 }
 
+pub spec fn loses_no_optic(plan: Plan, from: Int, to: Int) -> Bool {
+  if plan.branches_at(from) is some(before) and plan.branches_at(to) is some(after) {
+    keeps_every_optic(before, after)
+  }
+}
+
+// Each branch gets as far as it did by the same route, and to its detector if it had one.
+pub spec fn keeps_every_optic(before: [Branch], after: [Branch]) -> Bool {
+  every branch in before {
+    any other in after { is_kept_by(branch, other) }
+  }
+}
+
+pub spec fn is_kept_by(branch: Branch, other: Branch) -> Bool {
+  if branch.is_detected() {
+    other.beam.route == branch.beam.route and other.ending == branch.ending
+  } else {
+    branch.beam.route.is_prefix_of(other.beam.route)
+  }
+}
+
 pub spec fn keeps_both_paths(pair: Pair, before: [Branch], after: [Branch]) -> Bool {
   keeps_path(pair.a, before, after) and keeps_path(pair.b, before, after)
 }
@@ -116,6 +137,30 @@ pub spec fn error_by_same_paths(plan: Plan, branches: [Branch], position: Int) -
   if has_same_paths(plan, branches, there) { plan.error_of(there) } else { none }
 }
 
+// The reading is within the travel. A and B go there as they do in `lit`, by the same routes to the
+// same detectors, and every mirror of `lit` is kept.
+pub spec fn is_clear(plan: Plan, lit: [Branch], reading: Int) -> Bool {
+  is_within_travel(plan.bench, reading)
+    and plan.pair is some(pair)
+    and if plan.branches_at(reading) is some(there) {
+      keeps_every_mirror(lit, there)
+        and has_its_route(pair.a, lit, there)
+        and has_its_route(pair.b, lit, there)
+    }
+}
+
+pub spec fn lights_both_paths(plan: Plan, branches: [Branch]) -> Bool {
+  plan.pair is some(pair)
+    and detected_branch(branches, pair.a) is not none
+    and detected_branch(branches, pair.b) is not none
+}
+
+pub spec fn has_its_route(path: LightPath, lit: [Branch], there: [Branch]) -> Bool {
+  detected_branch(lit, path) is some(was) and any now in there {
+    now.beam.route == was.beam.route and now.ending == was.ending
+  }
+}
+
 // It moves only the stage, keeps the routes and mirrors that are lit now, and is on target.
 pub spec fn is_sound_advice(plan: Plan, advice: Rebolting) -> Bool {
   there = trace_bench(advice.bench, plan.light.radius())
@@ -126,7 +171,7 @@ pub spec fn is_sound_advice(plan: Plan, advice: Rebolting) -> Bool {
 }
 
 // The stage goes along its own line by the holes that the advice names, and gets a new reading.
-spec fn moves_only_the_stage(bench: Bench, advice: Rebolting) -> Bool {
+pub spec fn moves_only_the_stage(bench: Bench, advice: Rebolting) -> Bool {
   was = bench.stage() else return false
   now = advice.bench.parts.get(was.name) else return false
   :stage(stage) = now.kind else return false

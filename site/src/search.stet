@@ -2,11 +2,16 @@
 import ./beam { Branch }
 import ./budget { error_budget }
 import ./grid { pitch }
-import ./leeway { leeway }
-import ./plan { Plan }
-import ./promises { is_sound_advice }
+import ./leeway { end_of_leeway }
+import ./paths { LightPath }
+import ./plan { Plan, detected_branch }
+import ./promises {
+  has_its_route, is_allowed, is_clear, is_intact, is_sound_advice, lights_both_paths,
+  is_within_travel, keeps_every_mirror, keeps_every_optic, loses_no_optic,
+}
 import ./solver { Proposal, Rebolting, Solution, error_if_intact, first_rebolting, solve }
-import ./tracing { trace_bench }
+
+part proofs/search
 
 // Both ends are included. They may be beyond the stage's travel.
 pub data Readings { from: Int, to: Int }
@@ -19,6 +24,35 @@ pub data Search { range: Readings, clear: Readings, coverage: Coverage }
 
 // It's none unless the solution is on target.
 pub fn search_for(plan: Plan, solution: Solution) -> Search? {
+  // If it's called covered, no reading in the range is out of travel, or loses a path or a mirror.
+  claim if result is some(it) and it.coverage == :covered {
+    solution is :proposed(proposal)
+      and plan.branches_at(proposal.position) is some(lit)
+      and every reading in it.range.from..=it.range.to { is_clear(plan, lit, reading) }
+  }
+
+  // The part that's called clear is, and it only ends early at a reading that isn't allowed.
+  claim if result is some(it)
+      and solution is :proposed(proposal)
+      and plan.branches_at(proposal.position) is some(lit) {
+    it.range.from <= it.clear.from <= proposal.position <= it.clear.to <= it.range.to
+      and (every reading in it.clear.from..=it.clear.to { is_clear(plan, lit, reading) })
+      and (it.clear.from == it.range.from or not is_allowed(plan, lit, it.clear.from - 1))
+      and (it.clear.to == it.range.to or not is_allowed(plan, lit, it.clear.to + 1))
+      and (it.coverage == :covered) == (it.clear == it.range)
+  }
+
+  // Each way, it has the least travel that makes up the ± figure at the proposal.
+  claim if result is some(it)
+      and solution is :proposed(proposal)
+      and plan.branches_at(proposal.position) is some(lit) {
+    error_budget(plan, lit) is some(budget)
+      and it.range.to - proposal.position == proposal.position - it.range.from
+      and 0
+        <= (it.range.to - proposal.position) * proposal.rate.abs() - budget.total
+        < proposal.rate.abs()
+  }
+
   :proposed(proposal) = solution else return none
   if proposal.verdict != :on_target { return none }
   travel = try plan.bench.stage()?.stage.travel.length
@@ -26,6 +60,7 @@ pub fn search_for(plan: Plan, solution: Solution) -> Search? {
   spread = (try error_budget(plan, lit)).total.ceil_div(proposal.rate.abs())
   range = Readings { from: proposal.position - spread, to: proposal.position + spread }
   reachable = Readings { from: max(range.from, 0), to: min(range.to, travel) }
+  proof is_clear_where_it_was_lit(plan, lit, proposal.position)
   clear = Readings {
     from: last_clear(plan, lit, proposal.position, reachable.from),
     to: last_clear(plan, lit, proposal.position, reachable.to),
@@ -44,14 +79,27 @@ pub fn search_for(plan: Plan, solution: Solution) -> Search? {
 // Goes toward `goal`, and stops short of the first reading that loses a path or a mirror of `lit`.
 // It only traces those at which some beam may have lost an optic, which need not be one of them.
 fn last_clear(plan: Plan, lit: [Branch], from: Int, goal: Int) -> Int {
-  (is_upward, radius) = (from < goal, plan.light.radius())
-  sign = if is_upward { 1 } else { -1 }
+  proved require lights_both_paths(plan, lit)
+    and is_clear(plan, lit, from)
+    and is_within_travel(plan.bench, goal)
+  claim min(from, goal) <= result <= max(from, goal)
+  claim every reading in min(from, result)..=max(from, result) { is_clear(plan, lit, reading) }
+  claim result == goal
+    or not is_allowed(plan, lit, if from < goal { result + 1 } else { result - 1 })
+
   var clear = from
   while clear != goal {
-    next = clear + sign
-    bench = plan.bench.slid_to(next) else panic("the goal is within the travel")
-    if error_if_intact(plan, lit, trace_bench(bench, radius)) is none { break }
-    clear = next + sign * leeway(bench, radius, is_upward, (goal - next).abs())
+    invariant min(from, goal) <= clear <= max(from, goal)
+    invariant every reading in min(from, clear)..=max(from, clear) { is_clear(plan, lit, reading) }
+
+    next = if from < goal { clear + 1 } else { clear - 1 }
+    there = plan.branches_at(next) else panic("the goal is within the travel")
+    if error_if_intact(plan, lit, there) is none { break }
+    clear = end_of_leeway(plan, next, goal)
+    proof what_is_intact_is_clear(plan, lit, there, next)
+    prove every reading in min(next, clear)..=max(next, clear) { is_clear(plan, lit, reading) } by {
+      if reading != next { stays_clear(plan, lit, next, reading) }
+    }
   }
 
   clear

@@ -7,7 +7,8 @@ import ./plain_solver { plain_error }
 import ./plain_tracer { PlainBranch, plain_trace }
 import ./plan { Pair, likely_pair }
 import ./sketch { hole, sketch }
-import ./solver { Proposal, solve, suggest_rebolting }
+import ./solver { suggest_rebolting }
+import ./tracing { trace_bench }
 import ./tolerances { Tolerance, Tolerances }
 import ./units { Amount, Target, Thousandths }
 
@@ -79,7 +80,7 @@ test "an optic that's lost on the way only matters if a mirror is behind it" {
   expect search_for(plan, solve(plan))?.clear == Readings { from: 24_000, to: 26_000 }
 }
 
-fn is_clear(plan: Plan, lit: [PlainBranch], reading: Int) -> Bool {
+fn is_plainly_clear(plan: Plan, lit: [PlainBranch], reading: Int) -> Bool {
   bench = plan.bench.slid_to(reading) else return false
   plain_error(plan, lit, plain_trace(bench, plan.light.diameter)) is not none
 }
@@ -93,11 +94,11 @@ fn expect_true_search(plan: Plan, stride: Int) {
   bench = plan.bench.slid_to(proposal.position) else panic("a proposal is within the travel")
   lit = plain_trace(bench, plan.light.diameter)
   expect range.from <= clear.from <= proposal.position <= clear.to <= range.to
-  for reading in clear.from..clear.to by stride { expect is_clear(plan, lit, reading) }
+  for reading in clear.from..clear.to by stride { expect is_plainly_clear(plan, lit, reading) }
 
-  expect is_clear(plan, lit, clear.to)
+  expect is_plainly_clear(plan, lit, clear.to)
   lost = [clear.from - 1, clear.to + 1].filter(it => range.from <= it <= range.to)
-  expect lost.all(reading => not is_clear(plan, lit, reading))
+  expect lost.all(reading => not is_plainly_clear(plan, lit, reading))
   expect coverage == match lost.map(it => plan.bench.slid_to(it) is none) {
     [] => Coverage.covered
     [true] | [true, true] => Coverage.cut_by_travel
@@ -208,7 +209,7 @@ fn plain_offer(plan: Plan) -> (Int, Heading, Int)? {
     moved.bench.put(mounted.name, part) catch _ { continue }
     (from, to) = (search.range.from + holes * 25_000, search.range.to + holes * 25_000)
     readings = List.filled_by(51, i => from + (to - from) * i / 50)
-    if not readings.all(reading => is_clear(moved, lit, reading)) { continue }
+    if not readings.all(reading => is_plainly_clear(moved, lit, reading)) { continue }
     offers.push((holes.abs(), if holes > 0 { facing } else { facing.opposite() }, (from + to) / 2))
   }
 

@@ -11,7 +11,7 @@ import ./plan { Pair, Plan, detected_branch, difference_follows_from_the_holes }
 import ./promises {
   begins_alike, bounces_off_stage, error_by_same_paths, has_same_paths, hits_the_target, is_allowed,
   is_intact, is_on_target, is_within_travel, keeps_both_paths, keeps_every_mirror, is_lined_up,
-  leaves_no_mirror_dark, lights_no_more, is_sound_advice,
+  leaves_no_mirror_dark, lights_no_more, is_sound_advice, moves_only_the_stage,
 }
 import ./tracing { trace_bench }
 import ./units { divide_to_nearest }
@@ -371,7 +371,11 @@ pub fn first_rebolting(
     if there.verdict == :on_target and is_intact_there and will_do(bench) {
       proof keeps_what_is_lit(plan, fullest, kept, branches)
       toward = if holes < 0 { backward.opposite() } else { backward }
-      return Rebolting { holes: holes.abs(), toward, bench }
+      advice = Rebolting { holes: holes.abs(), toward, bench }
+      prove moves_only_the_stage(plan.bench, advice)
+      prove is_intact(plan, plan.branches(), branches)
+      prove plan.error_of(branches) is some(error) and is_on_target(plan, branches, error)
+      return advice
     }
   }
 

@@ -92,6 +92,7 @@ fn follow(take beam: Beam, optics: [Optic], radius: Size, bench: ProofOnly<Bench
   }
 
   claim total_share(result) == old beam.share
+  claim followed(old beam, optics, radius) is some(all) and all == result
   decreases max(0, max_bounces - beam.route.size)
 
   proof step_keeps_one_line(beam, optics, radius)
@@ -103,6 +104,31 @@ fn follow(take beam: Beam, optics: [Optic], radius: Size, bench: ProofOnly<Bench
     :forks(through, turned) =>
       follow(through, optics, radius, bench) + follow(turned, optics, radius, bench)
   }
+}
+
+pub spec fn is_over_the_table(beam: Beam, optics: [Optic]) -> Bool {
+  beam.at.is_on_table() and every optic in optics { optic.is_on_table() }
+}
+
+// What `follow` gives, for proofs that compare two traces, since they can't look inside it.
+pub spec fn followed(beam: Beam, optics: [Optic], radius: Size) -> [Branch]? {
+  opaque
+
+  decreases max(0, max_bounces - beam.route.size)
+
+  if not is_over_the_table(beam, optics) { return none }
+  match try next_step(beam, optics, radius) {
+    :ends(branch) => [branch]
+    :goes_on(onward) => followed(onward, optics, radius)
+    :forks(a, b) => (try followed(a, optics, radius)) + (try followed(b, optics, radius))
+  }
+}
+
+// This is only for proofs, to which it's none if the step doesn't return.
+pub fn next_step(beam: Beam, optics: [Optic], radius: Size) -> Step? {
+  proved require is_over_the_table(beam, optics)
+
+  step(beam, optics, radius)
 }
 
 pub type Step = ends(Branch) | goes_on(Beam) | forks(through: Beam, turned: Beam)

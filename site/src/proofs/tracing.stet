@@ -2,7 +2,7 @@
 part of tracing
 
 // Each of these lemmas follows one rule through a step, which keeps the proofs small.
-proof fn step_keeps_one_line(beam: Beam, optics: [Optic], radius: Size) {
+pub proof fn step_keeps_one_line(beam: Beam, optics: [Optic], radius: Size) {
   require is_one_line(beam) and every optic in optics { optic.is_on_table() }
 
   claim if step(beam, optics, radius) returns next {

@@ -1,0 +1,438 @@
+// Lemmas for the leeway's claim. They follow a beam beside the one that takes its place once the
+// stage has moved, and show that the second gets past each optic that the first does.
+part of leeway
+
+spec fn has_drifted(from: Point, to: Point, drift: Point, steps: Int) -> Bool {
+  to.x == from.x + steps * drift.x and to.y == from.y + steps * drift.y
+}
+
+spec fn is_moved(optic: Optic, moved: Optic, slide: Slide, steps: Int) -> Bool {
+  (moved.part, moved.role, moved.facing) == (optic.part, optic.role, optic.facing)
+    and has_drifted(optic.center, moved.center, slide.drift_of(optic), steps)
+}
+
+spec fn are_moved(here: [Optic], there: [Optic], slide: Slide, steps: Int) -> Bool {
+  (every optic in here {
+    any moved in there { is_moved(optic, moved, slide, steps) }
+  })
+    and (every moved in there {
+      any optic in here { is_moved(optic, moved, slide, steps) }
+    })
+}
+
+spec fn is_beside(beam: Beam, other: Beam, drift: Point, steps: Int) -> Bool {
+  (other.heading, other.share, other.route) == (beam.heading, beam.share, beam.route)
+    and has_drifted(beam.at, other.at, drift, steps)
+}
+
+// After these steps, how far the beam will start from the optic's middle, in this direction.
+spec fn apart(
+  optic: Optic,
+  own: Point,
+  ray: Ray,
+  drift: Point,
+  steps: Int,
+  toward: Heading,
+) -> Int {
+  offset(optic.center, ray.from, toward) + steps * offset(own, drift, toward)
+}
+
+spec fn later_gap(optic: Optic, own: Point, ray: Ray, drift: Point, steps: Int) -> Int {
+  back = ray.heading.opposite()
+  apart(optic, own, ray, drift, steps, back) - optic.reach(back)
+}
+
+spec fn is_out_of_the_way(
+  optic: Optic,
+  own: Point,
+  ray: Ray,
+  drift: Point,
+  steps: Int,
+  ahead: Int,
+) -> Bool {
+  (left, right) = (ray.heading.left(), ray.heading.right())
+  later_gap(optic, own, ray, drift, steps) < 0
+    or later_gap(optic, own, ray, drift, steps) > ahead
+    or apart(optic, own, ray, drift, steps, left) >= optic.reach(left) + ray.radius
+    or apart(optic, own, ray, drift, steps, right) >= optic.reach(right) + ray.radius
+}
+
+spec fn still_meets(
+  met: Optic,
+  ray: Ray,
+  drift: Point,
+  optics: [Optic],
+  slide: Slide,
+  steps: Int,
+) -> Bool {
+  own = slide.drift_of(met)
+  ahead = later_gap(met, own, ray, drift, steps)
+  ahead >= 0
+    and apart(met, own, ray, drift, steps, ray.heading.left()) + ray.radius <= met.role.aperture()
+    and apart(met, own, ray, drift, steps, ray.heading.right()) + ray.radius <= met.role.aperture()
+    and every other in optics {
+      other == met or is_out_of_the_way(other, slide.drift_of(other), ray, drift, steps, ahead)
+    }
+}
+
+// The margins hold at each optic that this beam, or a branch of it, gets past or is detected by.
+spec fn has_room(
+  beam: Beam,
+  drift: Point,
+  optics: [Optic],
+  radius: Size,
+  slide: Slide,
+  steps: Int,
+) -> Bool {
+  decreases max(0, max_bounces - beam.route.size)
+
+  if not is_over_the_table(beam, optics) { return true }
+  ray = Ray { from: beam.at, heading: beam.heading, radius }
+  (met, _) = first_in_the_way(ray, optics) else return true
+  own = slide.drift_of(met)
+  meets = still_meets(met, ray, drift, optics, slide, steps)
+  next = next_step(beam, optics, radius) else return true
+  match next {
+    :ends(branch) => meets or not branch.is_detected()
+    :goes_on(only) => meets
+      and drift_after(met, own, drift, beam.heading, only.heading) returns _
+      and has_room(
+        only,
+        drift_after(met, own, drift, beam.heading, only.heading),
+        optics,
+        radius,
+        slide,
+        steps,
+      )
+    :forks(a, b) => meets
+      and drift_after(met, own, drift, beam.heading, a.heading) returns _
+      and has_room(
+        a,
+        drift_after(met, own, drift, beam.heading, a.heading),
+        optics,
+        radius,
+        slide,
+        steps,
+      )
+      and drift_after(met, own, drift, beam.heading, b.heading) returns _
+      and has_room(
+        b,
+        drift_after(met, own, drift, beam.heading, b.heading),
+        optics,
+        radius,
+        slide,
+        steps,
+      )
+  }
+}
+
+proof fn is_as_far_apart(
+  optic: Optic,
+  moved: Optic,
+  ray: Ray,
+  other: Ray,
+  drift: Point,
+  slide: Slide,
+  steps: Int,
+) {
+  require is_moved(optic, moved, slide, steps) and has_drifted(ray.from, other.from, drift, steps)
+
+  claim every toward: Heading {
+    offset(moved.center, other.from, toward)
+      == apart(optic, slide.drift_of(optic), ray, drift, steps, toward)
+  }
+}
+
+proof fn meets_the_same_optic(
+  met: Optic,
+  ray: Ray,
+  other: Ray,
+  drift: Point,
+  here: [Optic],
+  there: [Optic],
+  slide: Slide,
+  steps: Int,
+) {
+  require other.from.is_on_table() and every optic in there { optic.is_on_table() }
+  require here.has(met) and are_moved(here, there, slide, steps)
+  require (other.heading, other.radius) == (ray.heading, ray.radius)
+    and has_drifted(ray.from, other.from, drift, steps)
+  require still_meets(met, ray, drift, here, slide, steps)
+
+  claim first_in_the_way(other, there) is some((moved, _))
+    and is_moved(met, moved, slide, steps)
+    and moved.miss(other) + other.radius <= moved.role.aperture()
+
+  same = there.first_where(it => is_moved(met, it, slide, steps)) else return
+  is_as_far_apart(met, same, ray, other, drift, slide, steps)
+  prove same.miss(other) + other.radius <= same.role.aperture()
+  ahead = later_gap(met, slide.drift_of(met), ray, drift, steps)
+  prove same.distance_along(other) is some(distance) and distance == ahead
+  (found, gap) = first_in_the_way(other, there) else return
+  prove gap <= ahead
+  was = here.first_where(it => is_moved(it, found, slide, steps)) else return
+  is_as_far_apart(was, found, ray, other, drift, slide, steps)
+  prove not is_out_of_the_way(was, slide.drift_of(was), ray, drift, steps, ahead)
+  prove was == met
+}
+
+spec fn goes_on_beside(
+  beam: Beam,
+  next: Beam,
+  other: Beam,
+  met: Optic,
+  drift: Point,
+  slide: Slide,
+  steps: Int,
+) -> Bool {
+  if drift_after(met, slide.drift_of(met), drift, beam.heading, next.heading) returns later {
+    is_beside(next, other, later, steps)
+  }
+}
+
+proof fn steps_alike(
+  beam: Beam,
+  other: Beam,
+  met: Optic,
+  moved: Optic,
+  drift: Point,
+  here: [Optic],
+  there: [Optic],
+  radius: Size,
+  slide: Slide,
+  steps: Int,
+) {
+  spec ray = Ray { from: beam.at, heading: beam.heading, radius }
+  spec other_ray = Ray { from: other.at, heading: other.heading, radius }
+
+  require is_over_the_table(beam, here) and is_over_the_table(other, there)
+  require is_beside(beam, other, drift, steps) and is_moved(met, moved, slide, steps)
+  require first_in_the_way(ray, here) is some((first, _)) and first == met
+  require first_in_the_way(other_ray, there) is some((first, _)) and first == moved
+  require moved.miss(other_ray) + radius <= moved.role.aperture()
+
+  claim if step(beam, here, radius) returns next and step(other, there, radius) returns beside {
+    match next {
+      :ends(branch) => if branch.is_detected() {
+        beside is :ends(it) and it.ending == branch.ending
+      }
+      :goes_on(only) =>
+        beside is :goes_on(it) and goes_on_beside(beam, only, it, met, drift, slide, steps)
+      :forks(a, b) => beside is :forks(c, d)
+        and goes_on_beside(beam, a, c, met, drift, slide, steps)
+        and goes_on_beside(beam, b, d, met, drift, slide, steps)
+    }
+  }
+}
+
+proof fn step_adds_to_the_route(beam: Beam, optics: [Optic], radius: Size) {
+  require is_over_the_table(beam, optics)
+
+  claim if step(beam, optics, radius) returns next {
+    match next {
+      :ends(branch) => branch.beam.route == beam.route
+      :goes_on(only) => beam.route.is_prefix_of(only.route)
+      :forks(a, _) => beam.route.is_prefix_of(a.route)
+    }
+  }
+}
+
+proof fn some_branch_goes_on(beam: Beam, optics: [Optic], radius: Size) {
+  claim if followed(beam, optics, radius) is some(branches) {
+    branches.size > 0 and beam.route.is_prefix_of(branches[0].beam.route)
+  }
+
+  decreases max(0, max_bounces - beam.route.size)
+
+  if not is_over_the_table(beam, optics) { return }
+  step_adds_to_the_route(beam, optics, radius)
+  if step(beam, optics, radius) returns next {
+    match next {
+      :ends(_) => {}
+      :goes_on(first) | :forks(first, _) => some_branch_goes_on(first, optics, radius)
+    }
+  }
+}
+
+proof fn keeps_both_halves(a: [Branch], b: [Branch], c: [Branch], d: [Branch]) {
+  require keeps_every_optic(a, c) and keeps_every_optic(b, d)
+
+  claim keeps_every_optic(a + b, c + d)
+}
+
+proof fn room_keeps_every_optic(
+  beam: Beam,
+  other: Beam,
+  drift: Point,
+  here: [Optic],
+  there: [Optic],
+  radius: Size,
+  slide: Slide,
+  steps: Int,
+) {
+  require is_beside(beam, other, drift, steps) and are_moved(here, there, slide, steps)
+  require has_room(beam, drift, here, radius, slide, steps)
+
+  claim if followed(beam, here, radius) is some(before)
+      and followed(other, there, radius) is some(after) {
+    keeps_every_optic(before, after)
+  }
+
+  decreases max(0, max_bounces - beam.route.size)
+
+  before = followed(beam, here, radius) else return
+  after = followed(other, there, radius) else return
+  prove is_over_the_table(beam, here) and is_over_the_table(other, there)
+  if step(beam, here, radius) returns next and step(other, there, radius) returns beside {
+    step_adds_to_the_route(beam, here, radius)
+    step_adds_to_the_route(other, there, radius)
+    if next is :ends(branch) and not branch.is_detected() {
+      some_branch_goes_on(other, there, radius)
+      prove before == [branch] and is_kept_by(branch, after[0])
+      return
+    }
+
+    ray = Ray { from: beam.at, heading: beam.heading, radius }
+    other_ray = Ray { from: other.at, heading: other.heading, radius }
+    (met, _) = first_in_the_way(ray, here) else return
+    meets_the_same_optic(met, ray, other_ray, drift, here, there, slide, steps)
+    (moved, _) = first_in_the_way(other_ray, there) else return
+    steps_alike(beam, other, met, moved, drift, here, there, radius, slide, steps)
+    own = slide.drift_of(met)
+    if next is :ends(branch) and beside is :ends(it) {
+      prove before == [branch] and after == [it] and is_kept_by(branch, after[0])
+    }
+
+    if next is :goes_on(only)
+        and beside is :goes_on(it)
+        and drift_after(met, own, drift, beam.heading, only.heading) returns later {
+      room_keeps_every_optic(only, it, later, here, there, radius, slide, steps)
+    }
+
+    if next is :forks(a, b)
+        and beside is :forks(c, d)
+        and drift_after(met, own, drift, beam.heading, a.heading) returns a_drift
+        and drift_after(met, own, drift, beam.heading, b.heading) returns b_drift {
+      room_keeps_every_optic(a, c, a_drift, here, there, radius, slide, steps)
+      room_keeps_every_optic(b, d, b_drift, here, there, radius, slide, steps)
+      from_a = followed(a, here, radius) else return
+      from_b = followed(b, here, radius) else return
+      from_c = followed(c, there, radius) else return
+      from_d = followed(d, there, radius) else return
+      keeps_both_halves(from_a, from_b, from_c, from_d)
+    }
+  }
+}
+
+// Only the stage's reading differs, by as much as takes its load these steps that way.
+spec fn is_slid(bench: Bench, slid: Bench, slide: Slide, steps: Int) -> Bool {
+  bench.parts.get(slide.stage) is some(was)
+    and was.kind is :stage(stage)
+    and slid.parts.get(slide.stage) is some(now)
+    and now.kind is :stage(moved)
+    and (now.hole, now.facing, moved.load, moved.travel)
+      == (was.hole, was.facing, stage.load, stage.travel)
+    and ((slide.toward == was.facing and moved.position == stage.position - steps)
+      or (slide.toward == was.facing.opposite() and moved.position == stage.position + steps))
+    and every other: Text {
+      other == slide.stage or slid.parts.get(other) == bench.parts.get(other)
+    }
+}
+
+spec fn is_pair(bench: Bench, name: Text) -> Bool {
+  bench.parts.get(name) is some(part) and part.kind is :stage(stage) and stage.load == :pair
+}
+
+proof fn mount_moves(
+  bench: Bench,
+  slid: Bench,
+  slide: Slide,
+  steps: Int,
+  optic: Optic,
+  moved: Optic,
+) {
+  require is_slid(bench, slid, slide, steps)
+    and is_mounted(optic, bench)
+    and is_mounted(moved, slid)
+  require moved.part == optic.part
+    and (moved.facing == optic.facing or not is_pair(bench, optic.part))
+
+  claim is_moved(optic, moved, slide, steps)
+}
+
+proof fn optic_moves(
+  bench: Bench,
+  slid: Bench,
+  slide: Slide,
+  steps: Int,
+  optic: Optic,
+  there: [Optic],
+) {
+  require is_slid(bench, slid, slide, steps) and is_mounted(optic, bench)
+  require optics_on(slid) returns _ and optics_on(slid) == there
+
+  claim any moved in there { is_moved(optic, moved, slide, steps) }
+
+  part = slid.parts.get(optic.part) else return
+  same = there.first_where(
+    it => it.part == optic.part
+      and (not is_pair(bench, optic.part)
+        or (it.facing == part.facing) == (optic.facing == part.facing))
+  ) else return
+  mount_moves(bench, slid, slide, steps, optic, same)
+}
+
+proof fn optics_move(bench: Bench, slid: Bench, slide: Slide, steps: Int) {
+  require is_slid(bench, slid, slide, steps)
+
+  claim if optics_on(bench) returns here and optics_on(slid) returns there {
+    are_moved(here, there, slide, steps)
+  }
+
+  if optics_on(bench) returns here and optics_on(slid) returns there {
+    prove every optic in here {
+      any moved in there { is_moved(optic, moved, slide, steps) }
+    } by {
+      optic_moves(bench, slid, slide, steps, optic, there)
+    }
+
+    prove every moved in there {
+      any optic in here { is_moved(optic, moved, slide, steps) }
+    } by {
+      optic_moves(slid, bench, slide, -steps, moved, here)
+      if here.first_where(it => is_moved(moved, it, slide, -steps)) is some(back) {
+        prove is_moved(back, moved, slide, steps)
+      }
+    }
+  }
+}
+
+proof fn room_keeps_the_trace(bench: Bench, slid: Bench, radius: Size, slide: Slide, steps: Int) {
+  require is_slid(bench, slid, slide, steps)
+  require optics_on(bench) returns _
+  require if optics_on(bench).first_where(it => it.role is :laser) is some(laser) {
+    has_room(
+      Beam { at: laser.center, heading: laser.facing },
+      still,
+      optics_on(bench),
+      radius,
+      slide,
+      steps,
+    )
+  }
+
+  claim if trace_bench(bench, radius) returns before and trace_bench(slid, radius) returns after {
+    keeps_every_optic(before, after)
+  }
+
+  optics_move(bench, slid, slide, steps)
+  if optics_on(bench) returns here and optics_on(slid) returns there {
+    laser = here.first_where(it => it.role is :laser) else return
+    same = there.first_where(it => it.role is :laser) else return
+    prove same.part == laser.part
+    mount_moves(bench, slid, slide, steps, laser, same)
+    beam = Beam { at: laser.center, heading: laser.facing }
+    other = Beam { at: same.center, heading: same.facing }
+    room_keeps_every_optic(beam, other, still, here, there, radius, slide, steps)
+  }
+}
