@@ -155,7 +155,7 @@ pub spec fn lights_both_paths(plan: Plan, branches: [Branch]) -> Bool {
     and detected_branch(branches, pair.b) is not none
 }
 
-pub spec fn has_its_route(path: LightPath, lit: [Branch], there: [Branch]) -> Bool {
+spec fn has_its_route(path: LightPath, lit: [Branch], there: [Branch]) -> Bool {
   detected_branch(lit, path) is some(was) and any now in there {
     now.beam.route == was.beam.route and now.ending == was.ending
   }

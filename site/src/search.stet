@@ -3,11 +3,10 @@ import ./beam { Branch }
 import ./budget { error_budget }
 import ./grid { pitch }
 import ./leeway { end_of_leeway }
-import ./paths { LightPath }
-import ./plan { Plan, detected_branch }
+import ./plan { Plan }
 import ./promises {
-  has_its_route, is_allowed, is_clear, is_intact, is_sound_advice, lights_both_paths,
-  is_within_travel, keeps_every_mirror, keeps_every_optic, loses_no_optic,
+  is_allowed, is_clear, is_intact, is_sound_advice, lights_both_paths, is_within_travel,
+  keeps_every_mirror, keeps_every_optic, loses_no_optic,
 }
 import ./solver { Proposal, Rebolting, Solution, error_if_intact, first_rebolting, solve }
 

@@ -131,6 +131,7 @@ proof fn slip_is_bounded(lever: Leverage, slip: Slip, placing: Int, glass: Int) 
 
   claim lever.on(slip).abs() <= lever.most(placing, glass)
 
+  // The three errors are independent, so each is bounded by itself.
   product_is_bounded(lever.east, slip.shift.x, placing)
   product_is_bounded(lever.south, slip.shift.y, placing)
   product_is_bounded(lever.thicker, slip.thicker, glass)

@@ -400,9 +400,6 @@ proof fn optics_move(bench: Bench, slid: Bench, slide: Slide, steps: Int) {
       any optic in here { is_moved(optic, moved, slide, steps) }
     } by {
       optic_moves(slid, bench, slide, -steps, moved, here)
-      if here.first_where(it => is_moved(moved, it, slide, -steps)) is some(back) {
-        prove is_moved(back, moved, slide, steps)
-      }
     }
   }
 }

@@ -21,23 +21,13 @@ proof fn mirrors_are_optics(lit: [Branch], near: [Branch], far: [Branch]) {
   claim keeps_every_mirror(lit, far)
 }
 
-proof fn routes_are_optics(path: LightPath, lit: [Branch], near: [Branch], far: [Branch]) {
-  require has_its_route(path, lit, near) and keeps_every_optic(near, far)
-
-  claim has_its_route(path, lit, far)
-}
-
 proof fn stays_clear(plan: Plan, lit: [Branch], near: Int, far: Int) {
   require is_clear(plan, lit, near) and is_within_travel(plan.bench, far)
   require plan.branches_at(near) is not none and loses_no_optic(plan, near, far)
 
   claim is_clear(plan, lit, far)
 
-  pair = plan.pair else return
   here = plan.branches_at(near) else return
   there = plan.branches_at(far) else return
-  prove keeps_every_optic(here, there)
   mirrors_are_optics(lit, here, there)
-  routes_are_optics(pair.a, lit, here, there)
-  routes_are_optics(pair.b, lit, here, there)
 }
