@@ -1,8 +1,8 @@
 import ./examples { Example }
-import ./grid { Heading }
+import ./grid { Heading, Hole }
 import ./growing { Growth }
 import ./light { Diameter, Light }
-import ./parts { Part, Stage, Travel }
+import ./parts { Kind, Load, Part, Stage, Travel }
 import ./plain_solver { plain_error }
 import ./plain_tracer { PlainBranch, plain_trace }
 import ./plan { Pair, likely_pair }
@@ -232,4 +232,41 @@ test "there's an offer just if some holes would cover the range, and it's the be
   for reading in [Int(goal) * 50, travel.length - Int(goal) * 50] {
     expect offer(aimed_at_reading(plan, reading)) == plain_offer(aimed_at_reading(plan, reading))
   }
+}
+
+// The Michelson, with more cavities in its arms, and a dump in each hole that no beam is near.
+fn crowded_plan(load: Load) -> Plan {
+  var plan = Example.michelson.plan()
+  plan.bench.remove("GL1")
+  plan.bench.put("ST1", Part(:stage(Stage { load }), hole("J18"), :west))
+  for (label, kind, facing) in [
+    ("D18", Kind.mirror(false), Heading.south),
+    ("F18", :splitter, :west),
+    ("F12", :splitter, :west),
+    ("J14", :splitter, :west),
+    ("F22", :mirror(false), :west),
+    ("F8", :mirror(false), :east),
+    ("H14", :mirror(false), :south),
+    ("M14", :mirror(false), :north),
+  ] {
+    plan.bench.put(plan.bench.unused_name(kind), Part(kind, hole(label), facing))
+  }
+
+  for row in 0..18 {
+    for column in 0..30 {
+      dump = Part { kind: :dump, hole: Hole { column, row } }
+      if row is 4 | 5 | 8 | 9 or column is 11 | 13 | 17 { continue }
+      plan.bench.put(plan.bench.unused_name(:dump), dump) catch _ { continue }
+    }
+  }
+
+  aimed_at_reading(Plan { ..plan, tolerances: Tolerances { placing: 5000, glass: 5000 } }, 26_000)
+}
+
+test "it finds the range on a full table with a hundred branches or more" {
+  set_time_limit(3m)
+  plan = crowded_plan(:left)
+  expect plan.branches().size >= 100 and plan.bench.parts.size >= 180
+  expect search_for(plan, solve(plan))?.coverage == Coverage.cut_by_beam
+  expect_true_search(plan, 1000)
 }
