@@ -97,12 +97,15 @@ test "with no tolerances, no part is listed and there's one reading to try" {
 }
 
 test "two detectors each count, and the beam cuts the range short" {
+  set_time_limit(2m)
   tab = open_example(:walk_off)
   expect figure(tab).starts_with("± 5.001 mm")
   expect shares(tab)[4..] == ["PD1 0.500 mm", "PD2 0.500 mm"] and search_advice(tab) == []
   enter(tab, "Target", "0")
   expect search_advice(tab)
     == ["Search 20.000 to 30.000 mm", only("21.500 to 28.500 mm", "the beam")]
+  enter(tab, "Stage reading", "40")
+  expect figure(tab) == "" and search_advice(tab)[0] == "Search 20.000 to 30.000 mm"
   enter(tab, "Beam diameter", "10")
   expect search_advice(tab)[1] == only("25.000 mm", "the beam")
 }

@@ -25,10 +25,18 @@ pub live branches = @plan.branches()
 pub live difference = @plan.pair?.difference(@branches, @plan.light)
 pub live budget = error_budget(@plan, @branches)
 pub live solution = solve(@plan)
-pub live search = search_for(@plan, @solution)
+pub live search = search_for(@proposed_plan, @solution)
 pub live is_unreadable = @slot.is_unreadable
 pub live can_undo = @history.can_undo()
 pub live can_redo = @history.can_redo()
+
+// This stays the same while the slider is pulled, so the search isn't worked out again.
+live proposed_plan = if @solution is :proposed(it)
+    and @plan.bench.slid_to(it.position) is some(bench) {
+  Plan { ..@plan, bench }
+} else {
+  @plan
+}
 
 // Makes a change as one step of Undo, and saves it.
 pub fn change(make_change: fn(edit Plan), is_ongoing: Bool = false) {

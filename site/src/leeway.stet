@@ -70,10 +70,12 @@ fn leeway_from(
   proof step_keeps_one_line(beam, optics, radius)
   ray = Ray { from: beam.at, heading: beam.heading, radius }
   (met, _) = first_in_the_way(ray, optics) else return most
+  next = step(beam, optics, radius)
+  if next is :ends(branch) and not branch.is_detected() { return most }
   own = slide.drift_of(met)
   here = keeps_meeting(met, ray, drift, optics, slide, most)
-  match step(beam, optics, radius) {
-    :ends(branch) => if branch.is_detected() { here } else { most }
+  match next {
+    :ends(_) => here
     :goes_on(onward) => {
       onward_drift = drift_after(met, own, drift, beam.heading, onward.heading)
       leeway_from(onward, onward_drift, optics, radius, slide, here)
@@ -152,12 +154,14 @@ fn stays_out_of_the_way(
     is_out_of_the_way(optic, own, ray, drift, steps, ahead.now + steps * ahead.change)
   }
 
+  left = clearance(optic, own, ray, drift, ray.heading.left()).lasts(most)
+  if left == most { return most }
+  right = clearance(optic, own, ray, drift, ray.heading.right()).lasts(most)
+  if right == most { return most }
   gap = gap_to(optic, own, ray, drift)
   behind = Margin { now: -gap.now - 1, change: -gap.change }
   beyond = Margin { now: gap.now - ahead.now - 1, change: gap.change - ahead.change }
-  left = clearance(optic, own, ray, drift, ray.heading.left())
-  right = clearance(optic, own, ray, drift, ray.heading.right())
-  max(max(behind.lasts(most), beyond.lasts(most)), max(left.lasts(most), right.lasts(most)))
+  max(max(left, right), max(behind.lasts(most), beyond.lasts(most)))
 }
 
 // From the beam's start to the near face of the mount.

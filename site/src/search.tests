@@ -142,7 +142,13 @@ test "on any bench, the part that's clear is, and ends for the reason that's giv
   placing: Tolerance,
 ) {
   set_time_limit(2m)
-  expect_true_search(grown_plan(stage, steps, diameter, placing), 250)
+  plan = grown_plan(stage, steps, diameter, placing)
+  expect_true_search(plan, 250)
+
+  // The page works it out with the stage at the proposal.
+  :proposed(proposal) = solve(plan) else return
+  bench = plan.bench.slid_to(proposal.position) else panic("a proposal is within the travel")
+  expect search_for(Plan { ..plan, bench }, solve(plan)) == search_for(plan, solve(plan))
 }
 
 test "tolerances change no trace, proposal or advice" (
