@@ -131,3 +131,13 @@ test "a plan with no difference prints just the tolerances" {
   tab.click("Bolting plan")
   expect allowances(tab) == ["± 0.500 mm", "± 0.100 mm"]
 }
+
+// A sheet of A4 is about 720 pixels wide between its margins.
+test "on paper, a part's name has room on one line" {
+  tab = open_tab("/")
+  tab.resize(720, 1000)
+  tab.click("Bolting plan")
+  tab.set_printing(true)
+  cells = tab.bounding_boxes(css(".paper tbody .to-tick"))
+  expect cells.size == 12 and cells.all(cell => cell.height < 25.0)
+}

@@ -58,4 +58,5 @@ tbody .to-tick::before {
   .app, .paper { padding: 0 }
   .paper, .paper table { font-size: 8.5pt }
   .paper :is(td, th) { height: auto; padding-block: 2px }
+  .paper .to-tick { white-space: nowrap }
 }
