@@ -18,7 +18,9 @@ are experimental, and has only been tried in Chromium.
    **Fire a pulse** races them in slow motion.
 4. Put the stage in one path, type the target in millimetres or picoseconds, and slide to the answer.
    If the stage can't reach it, the page looks for other holes to bolt the stage to.
-5. Print the **Bolting plan**. It warns of a target that isn't met, and of beams that escape.
+5. Set the tolerances, and check that the readings to search are covered.
+6. Print the **Bolting plan**. It warns of a target that isn't met, a search range that isn't covered,
+   and beams that escape.
 
 A target is a number from −99999 to 99999. It and each length take three decimal places at most. If an
 entry is refused, a warning says what's allowed, and the value stays as it was.
@@ -49,6 +51,7 @@ Open, and a stay under Start from.
 ## Where the mounts really stand
 
 There are two tolerances, each from 0 to 5 mm. Older plans and the examples open with the first values.
+The page from before tolerances can open a newer plan, but drops them.
 
 - **Placing**, 0.5 mm at first: each part may stand that far east or west of where it's drawn, and also
   that far north or south. The stage moves as one piece, with what it carries.
@@ -215,6 +218,31 @@ promises.stet).
   move again, and that there's advice when some holes would do. The plain tracer judges these, in
   plain_solver.tests, at every 0.5 mm and 1 µm to each side of a proposal.
 
+**However the parts stand within their tolerances, B − A by the same routes is out by no more than the
+± figure, and some such placing is out by all of it** (budget.stet, misplacing.stet).
+
+- Proved, with each part in one place. What a placing adds is taken from the same sum over the routes
+  that gives the difference, with the parts shifted and the glass thickened. There's a figure just when
+  both paths reach a detector, and the listed shares add up to it.
+- Only tested: that a bench whose parts have really been moved agrees with that sum, that each part has
+  its own share, and the order of the list. The plain tracer judges the first two, in budget.tests, with
+  tolerances of up to 0.255 mm so that beams are seldom clipped.
+
+**If the page calls a range covered, every reading in it is within the travel, and keeps both paths and
+every mirror that the proposal lights** (search.stet, leeway.stet, promises.stet).
+
+- Proved, for every micrometre of a covered range and of the part that's called clear: a fresh trace has
+  branches with A's and B's routes and detectors, and makes every bounce that the proposal does. The
+  clear part only ends early where the next reading is out of travel or loses one of those, and a range
+  is called covered just if all of it is clear.
+- Proved: each way, the range has the least travel that makes up the figure at the proposal, going by
+  the solver's rate. An offer of other holes keeps the promises of the solver's advice, and the range
+  there is covered. The offer is checked for those on every call.
+- Only tested: that rate, that the branches with those routes are the ones that have the letters, that
+  every proposal on target gets a range, and whether the travel or the beam is blamed. So are that there's
+  an offer when some holes would do, that it's the best, and that tolerances change no trace, proposal or
+  advice. The plain tracer judges the ranges and the offers, in search.tests.
+
 Everything that the page shows or does is only tested, including how figures are rounded, and that its
 buttons apply the proposal or the advice. The page tests read back figures that were worked out
 separately.
@@ -226,12 +254,14 @@ plan is traced as it's read, so saved/ has a copy of the tracer, and a change to
 
 | | |
 |-|-|
-| The rules | grid, light, parts, bench, optics, beam, tracing, units, paths, plan, old_plans, solver, aiming, bolting |
-| What their claims mean, and lemmas | course, lengths, promises, and proofs/ |
+| The rules | grid, light, parts, bench, optics, beam, tracing, units, paths, plan, old_plans, solver, tolerances, budget, leeway, search, aiming, bolting |
+| What their claims mean, and lemmas | course, lengths, misplacing, promises, and proofs/ |
 | Words and examples | wording, examples, sketch |
 | The state | editor, replaced, selection, carrying, commands, pulse, plan_files |
 | The views | app, and views/ |
 
 It uses Stet's look, data table, zoomable frame, undo, file button, icons, dialog, toasts, tabs, menus,
 tooltips and shortcuts. It leaves out extra/panes, since the table has a fixed shape and the page
-scrolls, so a divider would have nothing to trade.
+scrolls, so a divider would have nothing to trade. The list of shares isn't a data table, since it has
+one figure a part and a fixed order, and would become a card for each on a phone. The search range isn't
+a range slider, since it's only shown and has no thumbs to pull.
