@@ -3,6 +3,7 @@
 // so each margin that it has is a straight line in the reading.
 import ./beam { Beam, Branch }
 import ./bench { Bench }
+import ./course { is_one_line }
 import ./grid { Heading, Point, offset }
 import ./lengths { is_mounted }
 import ./optics { Optic, Ray, first_in_the_way, optics_on }
@@ -11,7 +12,6 @@ import ./promises { is_kept_by, keeps_every_optic, loses_no_optic }
 import ./tracing {
   followed, is_over_the_table, max_bounces, next_step, step, step_keeps_one_line, trace_bench,
 }
-import ./course { is_one_line }
 
 part proofs/leeway
 
