@@ -14,8 +14,8 @@ are experimental, and has only been tried in Chromium.
 
 1. Choose an example or an empty table under **Start from**.
 2. Drag parts from the shelf into the beam. Click a part to turn it or change it.
-3. Bring two branches to a detector. They become paths A and B, and you can pick others in the list.
-   **Fire a pulse** races them in slow motion.
+3. Bring two branches to a detector. They become paths A and B, and you can pick others in the list,
+   whose buttons are in sight at any width. **Fire a pulse** races them in slow motion.
 4. Put the stage in one path, type the target in millimetres or picoseconds, and slide to the answer.
    If the stage can't reach it, the page looks for other holes to bolt the stage to.
 5. Set the tolerances, and check that the readings to search are covered.
@@ -48,6 +48,22 @@ Open, and a stay under Start from.
   "No light goes this way now" when it was saved, it stays lost until you pick another,** even if only
   the stage had cut it off. The earlier page can't read a plan that this one has saved.
 
+## Readings that you can dial
+
+A stage's **division** is 1, 2, 5, 10, 20, 50 or 100 µm, and its *marks* are the whole divisions from 0.
+Every reading that the page shows, proposes or prints is on a mark, and with 1 µm every answer is as it
+was before there were divisions.
+
+- A new stage, the examples and older plans have 1 µm. The division is undone and saved, and stays when
+  the stage is moved, turned, rebolted or given another travel or load. It changes no ± figure.
+- The slider goes by marks. A typed reading goes to the nearest mark, and a half goes up, but one that's
+  outside the travel is refused. A new division moves the reading in the same way, in the same step of
+  Undo.
+- A proposal is the mark that's nearest the target, with the error there. It's **on target** if it's no
+  more than half a division from the exact answer. Both kinds of advice to rebolt go by marks too.
+- The bolting plan prints the division with the stage's setting, and doesn't warn of the error that's
+  left at a mark that's on target.
+
 ## Where the mounts really stand
 
 There are two tolerances, each from 0 to 5 mm. Older plans and the examples open with the first values.
@@ -69,10 +85,11 @@ clipping are left out.**
 - The parts that count are listed with their shares, largest first and then by name, with MR2 before
   MR10. Figures are only rounded for display, to the nearest, so the shares may not seem to add up.
 
-**The search range** comes with a proposal that's on target. It's the proposal, less and plus the travel
-that makes up the ± figure, rounded up to a micrometre. It goes by the routes at the proposal, so there
-may be a range while the stage has lost a path and there's no figure. It's given whole, even beyond the
-travel, and is marked on the slider.
+**The search range** comes with a proposal that's on target. It's the exact answer, to the nearest
+micrometre, less and plus the travel that makes up the ± figure, rounded up to a micrometre. Each end
+then moves outward to a mark. It goes by the routes at the proposal, so there may be a range while the
+stage has lost a path and there's no figure. It's given whole, even beyond the travel, and is marked on
+the slider.
 
 - It's **covered** if every reading in it is within the travel, keeps A and B on their routes, and keeps
   every mirror that's lit at the proposal. Otherwise the page warns, gives the unbroken part around the
@@ -101,8 +118,7 @@ The brief left these open.
   is marked and warned of. A beam whose edge only just touches goes past. Lengths run from the laser's
   nose hole.
 - **These are below the beam, and stop nothing:** feet, screws, and the bases of glass blocks and stages.
-- A splitter is a 50:50 cube of N-BK7, 20 mm on a side, and its glass is counted. A stage's reading
-  goes in steps of 1 µm.
+- A splitter is a 50:50 cube of N-BK7, 20 mm on a side, and its glass is counted.
 - Indexes come from Sellmeier's formula for glass, and Ciddor's for dry air at 20 °C and sea level, to
   six places, and are against a vacuum. You choose the group index, for pulses, or the phase index.
 - The page takes Schott's and Malitson's figures for glass to be against air, and multiplies them by
