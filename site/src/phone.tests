@@ -1,5 +1,7 @@
+import json
 import test_tabs { BrowserTab, css, open_blank_tab }
-import ./steps { enter, part_names, search_advice, start_from }
+import ./examples { Example }
+import ./steps { enter, open_file, part_names, search_advice, start_from }
 
 with test_tabs
 
@@ -72,6 +74,33 @@ test "at any width, every figure in the list is under its name or beside it" {
       for i, cell in cells { expect figures[i].x - cell.x >= room_for_a_name }
     }
   }
+}
+
+fn expect_buttons_in_sight(tab: BrowserTab, widths: [Int]) {
+  for width in widths {
+    tab.resize(width, 800)
+    list = tab.bounding_box(css(".branches"))
+    buttons = tab.bounding_boxes(css(".side-button"))
+    expect buttons.size == 4 and not tab.overflows_horizontally(css("html"))
+    expect buttons.all(it => list.x <= it.x and it.x + it.width <= list.x + list.width + 0.5)
+  }
+}
+
+test "at any width, the A and B buttons are in sight, and cover none of the first list" {
+  set_time_limit(2m)
+  tab = open_on_phone()
+  for width in [320, 390, 768, 769, 800, 1000, 1001, 1024, 1100, 1200, 1230, 1440] {
+    expect_buttons_in_sight(tab, [width])
+    expect not tab.overflows_horizontally(css(".branches .data-table"))
+  }
+}
+
+test "they stay in sight in a list that's too wide to fit" {
+  set_time_limit(2m)
+  tab = open_on_phone()
+  open_file(tab, json.encode(Example.delay_line.plan()).replace("BD1", "W".repeat(40)))
+  expect_buttons_in_sight(tab, [769, 800, 1024, 1100, 1440])
+  expect tab.overflows_horizontally(css(".branches .data-table"))
 }
 
 test "at any width, a part's settings fit the strip above the table" {

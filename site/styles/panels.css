@@ -106,12 +106,29 @@
   strong { display: flex; align-items: center; gap: 0.4rem; color: var(--tone) }
 }
 
+.branches { container: branches / inline-size }
 .branches tr { outline-offset: -2px }
 .branches :is(td, th) { font-size: 0.8125rem }
 
 /* On a narrower screen the rows are cards, and a cell's padding is where its name goes. */
 @media print, (width > 48rem) {
   .branches :is(td, th):not(:first-child, :last-child) { padding-inline: 0.4rem }
+
+  /* Units go under their figures to make room. If the list is still too wide, the rest of it
+     scrolls under the A and B buttons. */
+  @container branches (width < 50rem) {
+    .branches :is(td, th, .status) { white-space: normal }
+    .branches .wrap { min-width: 5.5rem }
+    .branches :is(td, th):not(:first-child, :last-child) { padding-inline: 0.25rem }
+  }
+
+  .branches :is(td, th):last-child {
+    position: sticky;
+    inset-inline-end: 0;
+    padding-inline-start: 0.4rem;
+    background: var(--row-background, var(--background));
+    white-space: nowrap;
+  }
 }
 
 .side-button + .side-button { margin-inline-start: 0.25rem }
