@@ -1,6 +1,7 @@
 // The parts that are bolted to the table, by name.
 import json { Json }
 import ./grid { Hole }
+import ./marks { Division }
 import ./parts { Kind, Part, Stage }
 
 pub type Refusal = off_table | in_the_way(name: Text) | only_one(name: Text)
@@ -138,9 +139,9 @@ pub fn Bench.stage(self) -> MountedStage? {
   none
 }
 
-// The same bench with its stage at this reading. It's none if no stage can go there.
+// The same bench with its stage at this reading. It's none if no stage has a mark there.
 pub fn Bench.slid_to(self, position: Int) -> Bench? {
-  claim (result is not none) == (@stage() is some(it) and 0 <= position <= it.stage.travel.length)
+  claim (result is not none) == (@stage() is some(it) and it.stage.can_read(position))
   claim if result is some(slid) and @stage() is some(it) {
     slid.parts.get(it.name) == Part { ..it.part, kind: :stage(Stage { ..it.stage, position }) }
       and every other: Text {
@@ -151,9 +152,17 @@ pub fn Bench.slid_to(self, position: Int) -> Bench? {
   claim if result is some(slid) and @stage()?.stage.position == position { identical(slid, self) }
 
   MountedStage { name, part, stage } = try @stage()
-  if not (0 <= position <= stage.travel.length) { return none }
+  if not stage.can_read(position) { return none }
   if position == stage.position { return self }
   var parts = @parts
   parts[name] = Part { ..part, kind: :stage(Stage { ..stage, position }) }
+  Bench { parts }
+}
+
+// The same bench with this division on its stage, if it has one.
+pub fn Bench.with_division(self, division: Division) -> Bench {
+  MountedStage { name, part, stage } = @stage() else return self
+  var parts = @parts
+  parts[name] = Part { ..part, kind: :stage(stage.with_division(division)) }
   Bench { parts }
 }

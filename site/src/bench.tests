@@ -1,4 +1,5 @@
 import json
+import ./parts { Travel }
 
 fn mirror_at(column: Int, row: Int) -> Part {
   Part { kind: :mirror(true), hole: Hole { column, row } }
@@ -50,3 +51,14 @@ test "a saved bench is refused if two mounts share a hole" {
 
 expect Stage { position: 30_000 }.with_travel(:long).position == 55_000
 expect Stage { position: 50_000 }.with_travel(:short).position == 25_000
+
+test "a stage keeps its division, and stays on a mark, with any travel" {
+  stage = Stage { position: 35_457 }.with_division(each(Division.all))
+  expect stage.with_travel(each(Travel.all)).division == stage.division
+}
+
+test "a saved stage is refused if it's between marks, and has 1 µm if it gives no division" {
+  expect json.try_decode<Stage>(`{"position":35457}`) == Stage { position: 35_457, division: :um1 }
+  expect json.try_decode<Stage>(`{"position":35450,"division":"um50"}`)?.division == Division.um50
+  expect json.try_decode<Stage>(`{"position":35457,"division":"um50"}`) is none
+}

@@ -1,7 +1,8 @@
 // Beams that run across the stage, which its load cuts off for part of its travel.
 import test_tabs { css }
 import ./light { Diameter, Light }
-import ./parts { Kind, Part, Stage, Travel }
+import ./marks { Division }
+import ./parts { Block, Kind, Part, Stage, Travel }
 import ./paths { Reflection }
 import ./plain_solver { expect_advice_if_it_helps, expect_best_answer }
 import ./plan { Pair, Plan }
@@ -41,6 +42,28 @@ test "a target that would cut the beam off gets the nearer side of the gap" {
   expect answer(crossed(22, stage, -30)) == (Verdict.loses_beam, 63_500)
 }
 
+// With a 2.9 mm beam, the gap is from 36.55 to 63.45 mm.
+test "the sides of the gap are marks" {
+  var plan = crossed(22, Stage { travel: :long, position: each(0, 100_000), division: :um100 }, -50)
+  plan.light.diameter = 2900
+  expect answer(plan) == (Verdict.loses_beam, 36_500)
+  plan.target.amount = -30
+  expect answer(plan) == (Verdict.loses_beam, 63_500)
+}
+
+// Both paths have as much glass, and the exact answer is half a division inside the gap's far side.
+fn tied(division: Division) -> Plan {
+  var plan = crossed(22, Stage { travel: :long, position: 0, division }, 0)
+  plan.bench.put("GL1", Part(:glass(Block {}), hole("G12"), :south))
+  plan.target.amount = Thousandths.units(-23_000 - division.micrometres)
+  plan
+}
+
+test "of two marks that tie, the one beyond the gap is on target, but for 1 µm, which is as it was" {
+  expect answer(tied(each(Division.all[1..]))) == (Verdict.on_target, 63_500)
+  expect answer(tied(:um1)) == (Verdict.loses_beam, 63_500)
+}
+
 test "a stage that has been left in the beam is brought out of it" {
   stage = Stage { travel: :long, position: each(36_501, 50_000, 63_499) }
   expect answer(crossed(22, stage, 20.506)) == (Verdict.on_target, 80_000)
@@ -70,6 +93,7 @@ test "wherever a beam crosses the stage, no position that keeps it is nearer the
   start: u8,
   goal: u8,
   diameter: Diameter,
+  division: Division,
 ) {
   set_time_limit(2m)
   for column in 20..=24 {
@@ -80,10 +104,12 @@ test "wherever a beam crosses the stage, no position that keeps it is nearer the
     amount = Thousandths.units(-39_494 - 25_000 * (column - 22) + change)
     plan = crossed(column, stage, amount)
     light = Light { ..plan.light, diameter: 100 + diameter % 9900 }
-    proposal = expect_best_answer(Plan { ..plan, light })
+    for marks in Set.of([Division.um1, division]) {
+      proposal = expect_best_answer(Plan { ..plan, light }.with_division(marks))
 
-    // A short stage can only get out of a thin beam that crosses its middle.
-    expect proposal is not none or (travel == :short and column == 22 and light.diameter > 1000)
+      // A short stage can only get out of a thin beam that crosses its middle.
+      expect proposal is not none or (travel == :short and column == 22 and light.diameter > 1000)
+    }
   }
 }
 
@@ -148,10 +174,14 @@ test "wherever a beam crosses the stage, there's advice just if other holes woul
   travel: Travel,
   start: u8,
   goal: i8,
+  division: Division,
 ) {
+  set_time_limit(2m)
   for column in 20..=24 {
     stage = Stage { travel, position: travel.length * Int(start) / 255 }
-    plan = crossed(column, stage, Thousandths.units(Int(goal) * 3001))
-    if solve(plan) is :proposed(proposal) { expect_advice_if_it_helps(plan, proposal) }
+    for marks in Set.of([Division.um1, division]) {
+      plan = crossed(column, stage.with_division(marks), Thousandths.units(Int(goal) * 3001))
+      if solve(plan) is :proposed(proposal) { expect_advice_if_it_helps(plan, proposal) }
+    }
   }
 }

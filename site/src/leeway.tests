@@ -40,7 +40,7 @@ test "no optic is lost within it, and one is lost at the next step" (
   diameter: Diameter,
   is_upward: Bool,
 ) {
-  middle = Stage { ..stage, position: stage.travel.length / 2 }
+  middle = Stage { ..stage, position: stage.travel.length / 2, division: :um1 }
   bench = grow([Growth { piece: :stage(middle), branch: 0, gap: 5, turns_left: true }] + steps[..])
   plan = Plan { bench, light: Light { diameter: 100 + diameter / 2 } }
   before = plan.branches()

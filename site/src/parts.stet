@@ -2,6 +2,7 @@
 import json { Json }
 import ./grid { Heading, Hole, Patch }
 import ./light { Material }
+import ./marks { Division }
 import ./tolerances { Tolerance }
 
 // `reach` is how many holes the stage's base covers on each side of its middle one.
@@ -20,8 +21,12 @@ pub table Load | label: Str {
 }
 
 // `position` is the micrometer's reading. It grows as the load backs away from the beam.
-pub data Stage { load: Load = :flat, travel: Travel = :medium, position: Int = 25_000 }
-  where 0 <= position <= travel.length
+pub data Stage {
+  load: Load = :flat,
+  travel: Travel = :medium,
+  position: Int = 25_000,
+  division: Division = :um1,
+} where 0 <= position <= travel.length and division.has_mark(position)
 
 pub type Thickness = Int where 100 <= it <= 60_000
 pub type Opening = Int where 100 <= it <= 20_000
@@ -148,6 +153,20 @@ pub fn Part.turned_back(self) -> Part {
 
 // Leaves the load where it is on the table, or as near as the new travel allows.
 pub fn Stage.with_travel(self, travel: Travel) -> Stage {
+  claim (result.load, result.travel, result.division) == (@load, travel, @division)
+
   position = @position + (travel.length - @travel.length) / 2
-  Stage { load: @load, travel, position: position.clamp(0, travel.length) }
+  Stage { ..self, travel, position: position.clamp(0, travel.length) }
+}
+
+// The reading goes to the nearest mark, and a half goes up.
+pub fn Stage.with_division(self, division: Division) -> Stage {
+  claim (result.load, result.travel, result.division) == (@load, @travel, division)
+  claim -division.micrometres < 2 * (result.position - @position) <= division.micrometres
+
+  Stage { ..self, division, position: division.round(@position) }
+}
+
+pub fn Stage.can_read(self, position: Int) -> Bool {
+  0 <= position <= @travel.length and @division.has_mark(position)
 }

@@ -71,7 +71,7 @@ fn loses_nothing(plan: Plan, before: [PlainBranch], after: [PlainBranch]) -> Boo
   plain_error(plan, before + after, after) is not none
 }
 
-// The solver may only give up if it has to, and no position may be better than what it proposes.
+// The solver may only give up if it has to, and no mark may be better than what it proposes.
 // One is better if it lights another mirror and loses nothing, or lights the same and is nearer.
 pub fn expect_best_answer(plan: Plan) -> Proposal? {
   stage = plan.bench.stage()?.stage else panic("it has a stage")
@@ -105,18 +105,25 @@ pub fn expect_best_answer(plan: Plan) -> Proposal? {
   }
 
   expect error_at(plan, kept, proposal.position) == proposal.error
-  neighbors = [-1, 1].filter_map(step => error_at(plan, kept, proposal.position + step))
+  step = stage.division.micrometres
+  neighbors = [-step, step].filter_map(by => error_at(plan, kept, proposal.position + by))
   for error in neighbors { errors.add(error) }
   for error in errors { expect error.abs() >= proposal.error.abs() }
 
   is_at_an_end = proposal.position == 0 or proposal.position == stage.travel.length
+  per_mark = proposal.rate.abs() * step
+
+  // At 1 µm, a reading that's out by just half a step may be called either.
+  misses =
+    2 * proposal.error.abs() > per_mark or (step == 1 and 2 * proposal.error.abs() == per_mark)
   match proposal.verdict {
-    :on_target => expect 2 * proposal.error.abs() <= proposal.rate.abs()
-    :out_of_travel => expect is_at_an_end and 2 * proposal.error.abs() >= proposal.rate.abs()
-    :loses_beam => expect neighbors.size < 2 and 2 * proposal.error.abs() >= proposal.rate.abs()
+    :on_target => expect 2 * proposal.error.abs() <= per_mark
+    :out_of_travel => expect is_at_an_end and misses
+    :loses_beam => expect neighbors.size < 2 and misses
   }
 
-  for error in neighbors { expect (error - proposal.error).abs() == proposal.rate.abs() }
+  expect proposal.position % step == 0
+  for error in neighbors { expect (error - proposal.error).abs() == per_mark }
 
   // Someone who slides there isn't asked to slide again.
   bench = plan.bench.slid_to(proposal.position) else panic("a proposal is within the travel")
@@ -135,7 +142,7 @@ fn would_do(plan: Plan, proposal: Proposal, holes: Int) -> Bool {
   part = Part { ..mounted.part, hole, kind: :stage(Stage { ..mounted.stage, position }) }
   bench.put(mounted.name, part) catch _ { return false }
   error = plain_error(plan, kept, plain_trace(bench, plan.light.diameter)) else return false
-  2 * error.abs() <= proposal.rate.abs()
+  2 * error.abs() <= proposal.rate.abs() * mounted.stage.division.micrometres
 }
 
 // If the stage can't reach the target from its holes, there's advice just if it could from others.

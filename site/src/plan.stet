@@ -4,6 +4,7 @@ import ./beam { Branch }
 import ./bench { Bench }
 import ./lengths { optical_length_is_reach, optical_length_of, optical_reach, starts_at }
 import ./light { Light }
+import ./marks { Division }
 import ./old_plans { PlanV1 }
 import ./paths { LightPath, is_on, keeps_to, path_of }
 import ./tolerances { Tolerances }
@@ -32,9 +33,13 @@ pub Plan is Json {
 
 pub fn Plan.branches(self) -> List<Branch> { trace_bench(@bench, @light.radius()) }
 
-// The branches with the stage at this reading. It's none if no stage can go there.
+// The branches with the stage at this reading. It's none if no stage has a mark there.
 pub fn Plan.branches_at(self, position: Int) -> List<Branch>? {
   trace_bench(try @bench.slid_to(position), @light.radius())
+}
+
+pub fn Plan.with_division(self, division: Division) -> Plan {
+  Plan { ..self, bench: @bench.with_division(division) }
 }
 
 // The difference between the two paths among these branches, less the target.

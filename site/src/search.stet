@@ -60,9 +60,12 @@ pub fn search_for(plan: Plan, solution: Solution) -> Search? {
   range = Readings { from: proposal.position - spread, to: proposal.position + spread }
   reachable = Readings { from: max(range.from, 0), to: min(range.to, travel) }
   proof is_clear_where_it_was_lit(plan, lit, proposal.position)
+
+  // The stage goes through the micrometres between its marks too.
+  fine = plan.with_division(:um1)
   clear = Readings {
-    from: last_clear(plan, lit, proposal.position, reachable.from),
-    to: last_clear(plan, lit, proposal.position, reachable.to),
+    from: last_clear(fine, lit, proposal.position, reachable.from),
+    to: last_clear(fine, lit, proposal.position, reachable.to),
   }
 
   runs_out = range.from < clear.from == 0 or travel == clear.to < range.to

@@ -81,7 +81,7 @@ test "an optic that's lost on the way only matters if a mirror is behind it" {
 }
 
 fn is_plainly_clear(plan: Plan, lit: [PlainBranch], reading: Int) -> Bool {
-  bench = plan.bench.slid_to(reading) else return false
+  bench = plan.bench.with_division(:um1).slid_to(reading) else return false
   plain_error(plan, lit, plain_trace(bench, plan.light.diameter)) is not none
 }
 
@@ -99,7 +99,7 @@ fn expect_true_search(plan: Plan, stride: Int) {
   expect is_plainly_clear(plan, lit, clear.to)
   lost = [clear.from - 1, clear.to + 1].filter(it => range.from <= it <= range.to)
   expect lost.all(reading => not is_plainly_clear(plan, lit, reading))
-  expect coverage == match lost.map(it => plan.bench.slid_to(it) is none) {
+  expect coverage == match lost.map(it => plan.bench.with_division(:um1).slid_to(it) is none) {
     [] => Coverage.covered
     [true] | [true, true] => Coverage.cut_by_travel
     [false] | [false, false] => Coverage.cut_by_beam

@@ -1,9 +1,10 @@
-// Finds the stage position at which path B is longer than path A by the target.
+// Finds the mark on the stage at which path B is longer than path A by the target.
 import ./beam { Branch, Visit }
 import ./bench { Bench, MountedStage }
 import ./grid { Heading, pitch }
 import ./lengths { detour, detours, ends_over_its_hole, glass_crossed, glass_on, optical_reach }
 import ./light { Light, Material }
+import ./marks { Division }
 import ./optics { mount_half_width }
 import ./parts { Kind, Part, Stage }
 import ./paths { LightPath }
@@ -24,7 +25,8 @@ pub type Obstacle = no_stage | no_pair | no_effect
 pub type Verdict = on_target | out_of_travel | loses_beam
 
 // `error` is the difference there less the target, and `rate` is what each micrometre of travel
-// adds to the difference. Both are in picometres. `ideal` is where the stage would go if it could.
+// adds to the difference. Both are in picometres. `ideal` is the mark that the stage would go to if
+// it could.
 pub data Proposal { position: Int, error: Int, verdict: Verdict, ideal: Int, rate: Int }
 
 pub type Solution = proposed(Proposal) | unsolvable(Obstacle)
@@ -112,10 +114,11 @@ pub fn solve(plan: Plan) -> Solution {
   }
 
   // So long as both paths meet the same optics, the difference is a straight line in the position.
-  ideal = here.position - steps_past_target(here.error, rate)
+  step = stage.division.micrometres
+  ideal = here.position - steps_past_target(here.error, rate * step) * step
   reachable = ideal.clamp(0, stage.travel.length)
   clearings = clearing_positions(mounted.part, stage, before, plan.light.radius())
-  best = nearest(plan, before, here, clearings, reachable)
+  best = nearest(plan, before, here, clearings, reachable, stage.division)
   Trial { position, error } = best
   proof a_trial_keeps_what_is_lit(plan, fullest, before, best)
   proof a_slide_gets_nearer(plan, before, mounted, rate, here, ideal, best)
@@ -128,7 +131,7 @@ pub fn solve(plan: Plan) -> Solution {
     a_hit_is_ideal(plan, fullest, before, mounted, rate, here, ideal, other)
   }
 
-  verdict: Verdict = if position == ideal {
+  verdict: Verdict = if position == ideal or is_near_enough(error, rate, stage.division) {
     :on_target
   } else if position == reachable {
     :out_of_travel
@@ -137,6 +140,12 @@ pub fn solve(plan: Plan) -> Solution {
   }
 
   :proposed(Proposal { position, error, verdict, ideal, rate })
+}
+
+// Whether a mark with this error is on target, even if it isn't the ideal one. At 1 µm, answers are
+// as they were before there were divisions, when only the ideal reading would do.
+pub fn is_near_enough(error: Int, rate: Int, division: Division) -> Bool {
+  division != :um1 and 2 * error.abs() <= rate.abs() * division.micrometres
 }
 
 // A half goes toward zero, so a stage that's at one of two equally good readings stays there.
@@ -274,7 +283,8 @@ fn gain_at(visit: Visit, mounted: MountedStage) -> Int {
 }
 
 // A beam that runs across the stage is cut off while the load slides through it, and may be clear
-// again beyond. These are the readings at which the load would only just touch such a beam.
+// again beyond. These are the last marks on each side at which the load would leave such a beam
+// clear.
 fn clearing_positions(part: Part, stage: Stage, before: [Branch], radius: Size) -> Set<Int> {
   center = part.hole.center()
   var positions = Set<Int>()
@@ -290,8 +300,8 @@ fn clearing_positions(part: Part, stage: Stage, before: [Branch], radius: Size) 
       // the beam would be off its optics before it had cleared the mount.
       for speed in 1..=3 {
         half_gap = (mount_half_width + radius).ceil_div(speed)
-        positions.add(in_the_beam - half_gap)
-        positions.add(in_the_beam + half_gap)
+        positions.add(stage.division.round_down(in_the_beam - half_gap))
+        positions.add(stage.division.round_up(in_the_beam + half_gap))
       }
     }
   }
@@ -301,32 +311,39 @@ fn clearing_positions(part: Part, stage: Stage, before: [Branch], radius: Size) 
 
 // The positions that keep the beam come in stretches. This approaches the goal along the stretch
 // that it starts in, and then along any that begins as near.
-fn nearest(plan: Plan, before: [Branch], from: Trial, clearings: Set<Int>, goal: Int) -> Trial {
+fn nearest(
+  plan: Plan,
+  before: [Branch],
+  from: Trial,
+  clearings: Set<Int>,
+  goal: Int,
+  division: Division,
+) -> Trial {
   proved require try_position(plan, before, from.position) == from
   claim try_position(plan, before, result.position) == result
   claim if is_allowed(plan, before, goal) { result.position == goal }
 
-  var best = approach(plan, before, from, goal)
+  var best = approach(plan, before, from, goal, division)
   for position in clearings {
     if (position - goal).abs() > (best.position - goal).abs() { continue }
     clear = try_position(plan, before, position) else continue
-    trial = approach(plan, before, clear, goal)
+    trial = approach(plan, before, clear, goal, division)
     if trial.error.abs() < best.error.abs() { best = trial }
   }
 
   best
 }
 
-// Goes to `goal`, or else finds by halving a position on the way where the beam is just kept.
-fn approach(plan: Plan, before: [Branch], from: Trial, goal: Int) -> Trial {
+// Goes to `goal`, or else finds by halving a mark on the way where the beam is just kept.
+fn approach(plan: Plan, before: [Branch], from: Trial, goal: Int, division: Division) -> Trial {
   proved require try_position(plan, before, from.position) == from
   claim try_position(plan, before, result.position) == result
   claim if is_allowed(plan, before, goal) { result.position == goal }
 
   if try_position(plan, before, goal) is some(there) { return there }
   var kept = from, lost = goal
-  while (lost - kept.position).abs() > 1 {
-    middle = (kept.position + lost) / 2
+  while (lost - kept.position).abs() > division.micrometres {
+    middle = division.round_down((kept.position + lost) / 2)
     if try_position(plan, before, middle) is some(trial) { kept = trial } else { lost = middle }
   }
 
@@ -359,7 +376,7 @@ pub fn first_rebolting(
   (fullest, kept) = fullest_reading(plan, mounted.stage)
   for holes in choices {
     position = proposal.ideal - holes * pitch
-    if not (0 <= position <= mounted.stage.travel.length) { continue }
+    if not mounted.stage.can_read(position) { continue }
     var moved = plan
     kind = Kind.stage(Stage { ..mounted.stage, position })
     part = Part { ..mounted.part, kind, hole: mounted.part.hole.moved(backward, holes) }

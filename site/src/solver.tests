@@ -1,6 +1,7 @@
 import ./examples { Example }
 import ./growing { Growth }
 import ./light { Light }
+import ./marks { Division }
 import ./parts { Part, Stage }
 import ./plain_solver { expect_advice_if_it_helps, expect_best_answer, plain_error }
 import ./plain_tracer { plain_trace }
@@ -44,6 +45,20 @@ test "any target gets the best answer, to the micrometre" (start: u8, change: i1
   expect expect_best_answer(plan)?.verdict == Verdict.on_target
 }
 
+test "and the best mark, from either side" (division: Division, start: u8, change: i16) {
+  var plan = aimed(bare_michelson(), units.Thousandths.units(300_000 + Int(change)))
+  plan.bench = plan.bench.slid_to(Int(start) * 196) else panic("that's in its travel")
+  expect expect_best_answer(plan.with_division(division))?.verdict == Verdict.on_target
+}
+
+test "an end of the travel is on target for half a division beyond it" {
+  plan = bare_michelson().with_division(:um100)
+  expect summary(aimed(plan, 350.1)) == (Verdict.on_target, 50_000, -100)
+  expect summary(aimed(plan, 350.101)) == (Verdict.out_of_travel, 50_000, -101)
+  expect summary(aimed(plan, 249.9)) == (Verdict.on_target, 0, 100)
+  expect summary(aimed(plan, 249.899)) == (Verdict.out_of_travel, 0, 101)
+}
+
 test "it says why there's nothing to solve" {
   var plan = bare_michelson()
   expect solve(Plan { ..plan, pair: none }) == :unsolvable(:no_pair)
@@ -59,6 +74,16 @@ test "it says why there's nothing to solve" {
 test "it stops where the beam would slip off a detector" {
   expect summary(aimed(Example.walk_off.plan(), 3)) == (Verdict.on_target, 28_000, 0)
   expect summary(aimed(Example.walk_off.plan(), 20)) == (Verdict.loses_beam, 28_500, -16_500)
+}
+
+// This beam slips off beyond 28.570 mm.
+test "it stops at the last mark that keeps the beam, though the exact answer would keep it too" {
+  var plan = aimed(Example.walk_off.plan(), 3.55).with_division(:um100)
+  plan.light.diameter = 2860
+  expect summary(plan) == (Verdict.on_target, 28_500, -50)
+  plan.target.amount = 3.56
+  expect summary(plan) == (Verdict.loses_beam, 28_500, -60)
+  expect summary(plan.with_division(:um20)) == (Verdict.on_target, 28_560, 0)
 }
 
 test "a beam that fills its detector leaves one position, and that's proposed" {
@@ -175,6 +200,7 @@ test "a bench that works gets a proposal, from wherever its stage has been left"
   start: u8,
   change: i16,
   is_swapped: Bool,
+  division: Division,
 ) {
   set_time_limit(2m)
   for example in working_plans() {
@@ -185,6 +211,8 @@ test "a bench that works gets a proposal, from wherever its stage has been left"
     plan.bench = plan.bench.slid_to(travel * Int(start) / 255) else panic("that's in its travel")
     proposal = expect_best_answer(plan) else panic("it got no proposal")
     if proposal.verdict == :on_target { expect proposal.error.abs() <= 1_000_285 }
+    by_marks = expect_best_answer(plan.with_division(division)) else panic("it got no proposal")
+    expect (by_marks.position - proposal.position).abs() < division.micrometres
   }
 }
 
