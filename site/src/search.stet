@@ -12,7 +12,7 @@ import ./solver { Proposal, Rebolting, Solution, error_if_intact, first_reboltin
 
 part proofs/search
 
-// Both ends are included. They may be beyond the stage's travel.
+// Both ends are marks, and are included. They may be beyond the stage's travel.
 pub data Readings { from: Int, to: Int }
 
 // If it's cut by both, the travel cuts off one end and the beam the other.
@@ -54,18 +54,24 @@ pub fn search_for(plan: Plan, solution: Solution) -> Search? {
 
   :proposed(proposal) = solution else return none
   if proposal.verdict != :on_target { return none }
-  travel = try plan.bench.stage()?.stage.travel.length
+  stage = try plan.bench.stage()?.stage
+  (travel, division) = (stage.travel.length, stage.division)
   lit = try plan.branches_at(proposal.position)
   spread = (try error_budget(plan, lit)).total.ceil_div(proposal.rate.abs())
-  range = Readings { from: proposal.position - spread, to: proposal.position + spread }
+  exact = proposal.exact_reading()
+  range = Readings {
+    from: division.round_down(exact - spread),
+    to: division.round_up(exact + spread),
+  }
+
   reachable = Readings { from: max(range.from, 0), to: min(range.to, travel) }
   proof is_clear_where_it_was_lit(plan, lit, proposal.position)
 
   // The stage goes through the micrometres between its marks too.
   fine = plan.with_division(:um1)
   clear = Readings {
-    from: last_clear(fine, lit, proposal.position, reachable.from),
-    to: last_clear(fine, lit, proposal.position, reachable.to),
+    from: division.round_up(last_clear(fine, lit, proposal.position, reachable.from)),
+    to: division.round_down(last_clear(fine, lit, proposal.position, reachable.to)),
   }
 
   runs_out = range.from < clear.from == 0 or travel == clear.to < range.to

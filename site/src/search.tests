@@ -2,6 +2,7 @@ import ./examples { Example }
 import ./grid { Heading, Hole }
 import ./growing { Growth }
 import ./light { Diameter, Light }
+import ./marks { Division }
 import ./parts { Kind, Load, Part, Stage, Travel }
 import ./plain_solver { plain_error }
 import ./plain_tracer { PlainBranch, plain_trace }
@@ -35,6 +36,31 @@ test "a range that just reaches the end of the travel is covered" {
     == "50000 50000, 50000 50000, covered"
   expect summary(Plan { ..plan, tolerances: Tolerances { placing: 0, glass: 1 } })
     == "49999 50001, 49999 50000, cut_by_travel"
+}
+
+test "each end of the range goes out to a mark, and each end of the clear part goes in to one" {
+  expect summary(aimed(:michelson, 230).with_division(:um100))
+    == "-1600 2600, 0 2600, cut_by_travel"
+  var plan = aimed(:walk_off, 0.001).with_division(:um100)
+  plan.light.diameter = 2860
+  expect summary(plan) == "20000 30100, 21500 28500, cut_by_beam"
+}
+
+// The beam slips off beyond 28.570 mm, and the range ends at 28.510 mm.
+test "a range isn't covered if the mark that it goes out to loses the beam" {
+  var plan = Plan { ..aimed(:walk_off, 3.5), tolerances: Tolerances { placing: 1, glass: 0 } }
+  plan.light.diameter = 2860
+  expect summary(plan.with_division(:um50)) == "28450 28550, 28450 28550, covered"
+  expect summary(plan.with_division(:um100)) == "28400 28600, 28400 28500, cut_by_beam"
+}
+
+// The exact answer is 31.1735 mm.
+test "sliding to the proposal doesn't change a range that's measured from half a micrometre" {
+  var plan = Plan { ..aimed(:michelson, 312.347), tolerances: Tolerances { placing: 0, glass: 0 } }
+  plan.bench.remove("GL1")
+  plan.light.surroundings = :vacuum
+  plan.bench = plan.bench.slid_to(each(0, 31_174, 50_000)) else panic("it has a stage")
+  expect summary(plan.with_division(:um2)) == "31174 31174, 31174 31174, covered"
 }
 
 test "it goes by the routes at the proposal, while the stage has lost a path" {
@@ -97,9 +123,11 @@ fn expect_true_search(plan: Plan, stride: Int) {
   for reading in clear.from..clear.to by stride { expect is_plainly_clear(plan, lit, reading) }
 
   expect is_plainly_clear(plan, lit, clear.to)
-  lost = [clear.from - 1, clear.to + 1].filter(it => range.from <= it <= range.to)
+  step = plan.bench.stage()?.stage.division.micrometres else panic("it has a stage")
+  expect [range.from, range.to, clear.from, clear.to].all(it => it % step == 0)
+  lost = [clear.from - step, clear.to + step].filter(it => range.from <= it <= range.to)
   expect lost.all(reading => not is_plainly_clear(plan, lit, reading))
-  expect coverage == match lost.map(it => plan.bench.with_division(:um1).slid_to(it) is none) {
+  expect coverage == match lost.map(it => plan.bench.slid_to(it) is none) {
     [] => Coverage.covered
     [true] | [true, true] => Coverage.cut_by_travel
     [false] | [false, false] => Coverage.cut_by_beam
@@ -149,6 +177,23 @@ test "on any bench, the part that's clear is, and ends for the reason that's giv
   :proposed(proposal) = solve(plan) else return
   bench = plan.bench.slid_to(proposal.position) else panic("a proposal is within the travel")
   expect search_for(Plan { ..plan, bench }, solve(plan)) == search_for(plan, solve(plan))
+}
+
+test "a division changes no trace or ± figure, and only moves the range out to its marks" (
+  division: Division,
+  tolerances: Tolerances,
+  change: i16,
+) {
+  for (example, amount) in [(Example.delay_line, 730_000), (Example.michelson, 280_000)] {
+    fine = Plan { ..aimed(example, Thousandths.units(amount + Int(change))), tolerances }
+    plan = fine.with_division(division)
+    expect plan.branches() == fine.branches()
+    expect error_budget(plan, plan.branches()) == error_budget(fine, fine.branches())
+    was = search_for(fine, solve(fine))?.range else panic("it's within the travel")
+    now = search_for(plan, solve(plan))?.range else panic("it's within the travel")
+    expect [now.from, now.to].all(it => it % division.micrometres == 0)
+    expect [was.from - now.from, now.to - was.to].all(it => 0 <= it < division.micrometres)
+  }
 }
 
 test "tolerances change no trace, proposal or advice" (
@@ -216,7 +261,8 @@ fn plain_offer(plan: Plan) -> (Int, Heading, Int)? {
     (from, to) = (search.range.from + holes * 25_000, search.range.to + holes * 25_000)
     readings = List.filled_by(51, i => from + (to - from) * i / 50)
     if not readings.all(reading => is_plainly_clear(moved, lit, reading)) { continue }
-    offers.push((holes.abs(), if holes > 0 { facing } else { facing.opposite() }, (from + to) / 2))
+    toward = if holes > 0 { facing } else { facing.opposite() }
+    offers.push((holes.abs(), toward, proposal.position + holes * 25_000))
   }
 
   offers.min_by(((holes, _, reading)) => ((reading - travel / 2).abs(), holes))
@@ -228,6 +274,7 @@ test "there's an offer just if some holes would cover the range, and it's the be
   placing: Tolerance,
   goal: u8,
   dump: u8,
+  division: Division,
 ) {
   set_time_limit(2m)
   var plan = if is_crossed { crossed_delay_line() } else { Example.delay_line.plan() }
@@ -236,7 +283,10 @@ test "there's an offer just if some holes would cover the range, and it's the be
   plan.bench.put("ST1", Part(:stage(stage), hole("D{20 + goal % 5}"), :west))
   plan.bench.put("BD2", Part(:dump, hole("D{16 + dump % 14}"), :west)) catch _ {}
   for reading in [Int(goal) * 50, travel.length - Int(goal) * 50] {
-    expect offer(aimed_at_reading(plan, reading)) == plain_offer(aimed_at_reading(plan, reading))
+    for marks in Set.of([Division.um1, division]) {
+      aimed_there = aimed_at_reading(plan, reading).with_division(marks)
+      expect offer(aimed_there) == plain_offer(aimed_there)
+    }
   }
 }
 
@@ -275,4 +325,5 @@ test "it finds the range on a full table with a hundred branches or more" {
   expect plan.branches().size >= 100 and plan.bench.parts.size >= 180
   expect search_for(plan, solve(plan))?.coverage == Coverage.cut_by_beam
   expect_true_search(plan, 1000)
+  expect_true_search(plan.with_division(:um100), 1000)
 }

@@ -29,6 +29,15 @@ pub type Verdict = on_target | out_of_travel | loses_beam
 // it could.
 pub data Proposal { position: Int, error: Int, verdict: Verdict, ideal: Int, rate: Int }
 
+// The exact answer, to the nearest micrometre. A half goes toward the proposal, so that sliding
+// there doesn't change it.
+pub fn Proposal.exact_reading(self) -> Int {
+  require @rate != 0
+  claim 2 * (@error + (result - @position) * @rate).abs() <= @rate.abs()
+
+  @position - steps_past_target(@error, @rate)
+}
+
 pub type Solution = proposed(Proposal) | unsolvable(Obstacle)
 
 pub fn solve(plan: Plan) -> Solution {
