@@ -58,8 +58,10 @@ pub fn open(opened: Plan) {
   save(opened.with_pair_settled())
 }
 
+// Slides it to the nearest mark.
 pub fn set_stage(position: Int, is_ongoing: Bool = false) {
-  slid = @slot.value.bench.slid_to(position) else return
+  division = @slot.value.bench.stage()?.stage.division else return
+  slid = @slot.value.bench.slid_to(division.round(position)) else return
   change(it => it.bench = slid, is_ongoing: is_ongoing)
 }
 

@@ -93,6 +93,8 @@
   .clear { background: #2c7d59 }
 }
 
+.division { grid-column: span 2; display: grid; grid-template-columns: subgrid; align-items: center; gap: inherit }
+
 .advice, .search {
   --tone: var(--muted-foreground);
   display: grid;

@@ -11,7 +11,7 @@ pub view Help(on.close) {
     <div class="columns">
       <div class="stack">
         <p>
-          "Split the laser, bring two branches to a detector, and put the stage in one of them. Then say how much they should differ, slide the stage to the answer, and print the bolting plan."
+          "Split the laser, bring two branches to a detector, and put the stage in one of them. Then say how much they should differ, slide the stage to the answer, and print the bolting plan. Choose your micrometer's division, and every reading will be on one of its marks."
         </p>
         <p>
           "The holes are 25 mm apart, and lengths run from the hole under the laser's nose to the one under the detector. Each splitter is a 20 mm cube of N-BK7, whose glass is counted."

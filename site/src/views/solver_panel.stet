@@ -3,6 +3,7 @@ import icons { Icon }
 import widgets/toasts
 import ../bench { MountedStage }
 import ../editor
+import ../marks { Division }
 import ../search { Readings, Search, rebolting_to_cover }
 import ../solver { Obstacle, Proposal, Rebolting, suggest_rebolting }
 import ../units { Amount, Thousandths, Unit, mm }
@@ -58,6 +59,7 @@ view TargetField() {
 
 view StageControls(mounted: MountedStage) {
   (position, travel) = (mounted.stage.position, mounted.stage.travel.length)
+  division = mounted.stage.division
 
   <LengthField
     label="Stage reading"
@@ -78,11 +80,18 @@ view StageControls(mounted: MountedStage) {
       aria-label="Slide the stage"
       min="0"
       max={travel}
+      step={division.micrometres}
       value={position}
       on.input={editor.set_stage(value, is_ongoing: true)}
       on.change={editor.end_step()}
     />
   </div>
+  <label class="division">
+    "Division"
+    <select value={division} on.change={editor.change(it => it.bench = it.bench.with_division(value))}>
+      for choice in Division.all { <option value={choice.name}>{choice.label()}</option> }
+    </select>
+  </label>
 }
 
 view Mark(readings: Readings, travel: Int, ...span) {
