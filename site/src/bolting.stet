@@ -7,7 +7,7 @@ import ./parts { Kind, Part }
 import ./plan { Plan }
 import ./promises { is_on_target }
 import ./search { search_for }
-import ./solver { Solution, solve }
+import ./solver { Solution, is_near_enough, solve }
 import ./units { mm }
 import ./wording { error_text, orientation_text, search_warning }
 
@@ -46,7 +46,10 @@ fn setting(kind: Kind) -> Text {
     :glass(block) => "{block.material.label}, {mm(block.thickness)} thick"
     :iris(opening) => "Open to {mm(opening)}"
     :splitter => "20 mm cube, 50:50"
-    :stage(stage) => "{stage.load.label}, at {mm(stage.position)} of {stage.travel.length / 1000}"
+    :stage(stage) => {
+      reading = "{mm(stage.position)} of {stage.travel.length / 1000}"
+      "{stage.load.label}, at {reading}. Division {stage.division.label()}"
+    }
     else => ""
   }
 }
@@ -81,13 +84,16 @@ fn target_warning(plan: Plan, solution: Solution) -> Text? {
   }
 
   error = plan.error_of(plan.branches()) else return "The two paths don't both reach a detector."
-  if is_solved(plan, solution) or error.abs() < 500_000 { return none }
+  if is_solved(plan, solution, error) or error.abs() < 500_000 { return none }
   "As drawn, the difference is {error_text(error)}."
 }
 
-fn is_solved(plan: Plan, solution: Solution) -> Bool {
+// The stage's own mark may be on target though the proposal isn't, if that brings back a mirror.
+fn is_solved(plan: Plan, solution: Solution, error: Int) -> Bool {
   :proposed(proposal) = solution else return false
-  proposal.verdict == :on_target and plan.bench.stage()?.stage.position == proposal.position
+  stage = plan.bench.stage()?.stage else return false
+  (proposal.verdict == :on_target and stage.position == proposal.position)
+    or is_near_enough(error, proposal.rate, stage.division)
 }
 
 fn beam_warning(branch: Branch) -> Text? {

@@ -1,7 +1,10 @@
+import ./examples { Example }
 import ./grid { Hole, columns, rows }
 import ./growing { Growth, grow }
+import ./marks { Division }
 import ./parts { Part, Stage }
 import ./sketch { hole, sketch }
+import ./units { Target, Thousandths }
 
 test "every hole has a label of its own, which reads back" {
   for column in 0..columns {
@@ -17,6 +20,34 @@ test "a beam that partly misses a dump is warned of" {
   stage = Stage { load: :right, position: 25_000 + walk }
   bench = sketch([("C5", :laser, :east), ("C15", :stage(stage), :west), ("J15", :dump, :north)])
   expect warnings(Plan { bench }).has("A beam is clipped by BD1.") == is_clipped
+}
+
+// In a vacuum, its difference is 300 mm at 25 mm, and grows by twice what the stage moves.
+fn folded_arm(position: Int, division: Division, micrometres: Int) -> Plan {
+  var plan = Example.michelson.plan()
+  plan.bench.remove("GL1")
+  plan.bench.put("ST1", Part(:stage(Stage { load: :left, position, division }), hole("J18"), :west))
+  plan.bench.put("MR2", Part(:mirror(false), hole("D18"), :south))
+  plan.light.surroundings = :vacuum
+  Plan { ..plan, target: Target { amount: Thousandths.units(micrometres) } }
+}
+
+fn misses_target(plan: Plan) -> Bool { warnings(plan).any(it => it.starts_with("As drawn")) }
+
+test "a mark is warned of just if it's more than half a division from the exact answer" {
+  (division, sign) = (each(Division.all), each(-1, 1))
+  expect not misses_target(folded_arm(25_000, division, 300_000 + sign * division.micrometres))
+  expect misses_target(folded_arm(25_000, division, 300_000 + sign * (division.micrometres + 1)))
+}
+
+test "nor is one that's on target with the beam off a side mirror, whose clipping is warned of" {
+  var plan = folded_arm(32_000, :um100, 0)
+  plan.bench.put("BS2", Part { kind: :splitter, hole: hole("F18") })
+  plan.bench.put("MR3", Part { kind: :mirror(true), hole: hole("F25"), facing: :west })
+  difference = plan.error_of(plan.branches()) else panic("both paths are lit")
+  plan.target.amount = Thousandths.units(difference / 1_000_000 + 90)
+  expect solve(plan) is :proposed(it) and it.position == 30_500
+  expect not misses_target(plan) and warnings(plan).has("A beam is clipped by MR3.")
 }
 
 // Where each screw is, as holes ahead of the part's own and to its right.

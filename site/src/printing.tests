@@ -21,12 +21,28 @@ test "the plan lists every mount's holes, in the order that the light meets them
       "Dump BD1|H23|G23, H23|Faces south|",
       "Detector PD1|J28|J28, J29|Faces west|",
       "Mirror MR1|C10|C9, C10|Faces southeast|",
-      "Stage ST1|D22|C19, C25, E19, E25|Faces west|Mirror pair, at 58.952 mm of 100",
+      "Stage ST1|D22|C19, C25, E19, E25|Faces west|Mirror pair, at 58.952 mm of 100. Division 1 µm",
       "Mirror MR2|E14|E13, E14|Faces southeast|",
       "Mirror MR3|J14|J14, K14|Faces northeast|",
     ]
   expect tab.has_text(css(".paper hgroup"), "12 mounts and 26 M6 screws") and cautions(tab) == []
   expect tab.texts(css(".figures dd")) == ["2500.000 ps", "749.480 mm, or 2499.997 ps", "58.952 mm"]
+}
+
+test "the plan prints the division, and doesn't warn of the error at a mark that's on target" {
+  set_time_limit(2m)
+  tab = open_example(:michelson)
+  tab.resize(1200, 1600)
+  tab.type("Division", "10 µm")
+  tab.click("Slide to 35.460 mm")
+  tab.click("Bolting plan")
+  expect tab.is_visible("Flat mirror, at 35.460 mm of 50. Division 10 µm") and cautions(tab) == []
+  expect tab.texts(css(".figures dd")) == ["300.000 mm", "300.007 mm, or 1000.714 ps", "35.460 mm"]
+  expect allowances(tab)[3] == "33.400 to 37.510 mm"
+  tab.click("Bench")
+  enter(tab, "Stage reading", "35.45")
+  tab.click("Bolting plan")
+  expect cautions(tab) == ["As drawn, the difference is 13.4 µm short of the target."]
 }
 
 test "a plan that hasn't been solved says so" {
@@ -119,7 +135,7 @@ test "a part's own placing is printed with it" {
   expect tab.texts(css(".paper tbody tr:has(.to-tick) > :last-child")) == [
     "",
     "20 mm cube, 50:50",
-    "Flat mirror, at 25.000 mm of 50. Own placing ± 0.050 mm",
+    "Flat mirror, at 25.000 mm of 50. Division 1 µm. Own placing ± 0.050 mm",
     "",
     "N-BK7, 20.000 mm thick",
     "Own placing ± 0.000 mm",

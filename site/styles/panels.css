@@ -93,7 +93,14 @@
   .clear { background: #2c7d59 }
 }
 
-.division { grid-column: span 2; display: grid; grid-template-columns: subgrid; align-items: center; gap: inherit }
+.division {
+  grid-column: span 2;
+  display: flex;
+  align-items: center;
+  justify-content: space-between;
+
+  select { width: calc(50% - 0.3rem) }
+}
 
 .advice, .search {
   --tone: var(--muted-foreground);

@@ -59,4 +59,7 @@ tbody .to-tick::before {
   .paper, .paper table { font-size: 8.5pt }
   .paper :is(td, th) { height: auto; padding-block: 2px }
   .paper .to-tick { white-space: nowrap }
+
+  /* The type is smaller, so the widths that suit the screen would leave a setting too little room. */
+  .paper :is(col, th) { width: auto !important }
 }
