@@ -149,6 +149,7 @@ pub fn Bench.slid_to(self, position: Int) -> Bench? {
       }
   }
 
+  claim if result is some(slid) { slid.parts.keys() == @parts.keys() }
   claim if result is some(slid) and @stage()?.stage.position == position { identical(slid, self) }
 
   MountedStage { name, part, stage } = try @stage()
@@ -161,8 +162,20 @@ pub fn Bench.slid_to(self, position: Int) -> Bench? {
 
 // The same bench with this division on its stage, if it has one.
 pub fn Bench.with_division(self, division: Division) -> Bench {
+  claim result.parts.keys() == @parts.keys()
+  claim if @stage() is some(was) {
+    result.stage() is some(now)
+      and now.name == was.name
+      and now.part == Part { ..was.part, kind: :stage(was.stage.with_division(division)) }
+      and every other: Text {
+        other == was.name or result.parts.get(other) == @parts.get(other)
+      }
+  } else {
+    identical(result, self)
+  }
+
   MountedStage { name, part, stage } = @stage() else return self
-  var parts = @parts
+  var parts = copy @parts
   parts[name] = Part { ..part, kind: :stage(stage.with_division(division)) }
   Bench { parts }
 }

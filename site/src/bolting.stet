@@ -5,7 +5,7 @@ import ./bench { Bench }
 import ./grid { row_letter }
 import ./parts { Kind, Part }
 import ./plan { Plan }
-import ./promises { is_on_target }
+import ./promises { division_of, is_on_target }
 import ./search { search_for }
 import ./solver { Solution, is_near_enough, solve }
 import ./units { mm }
@@ -83,7 +83,18 @@ fn target_warning(plan: Plan, solution: Solution) -> Text? {
       and (error.abs() < 500_000 or is_on_target(plan, plan.branches(), error))
   }
 
+  // Nor is anybody told of the error that's left where the solver has put the stage on target.
+  claim if solution is :proposed(it)
+      and it.verdict == :on_target
+      and plan.bench.stage()?.stage.position == it.position {
+    result is none
+  }
+
   error = plan.error_of(plan.branches()) else return "The two paths don't both reach a detector."
+  prove if solution is :proposed(it) and is_solved(plan, solution, error) {
+    2 * error.abs() <= it.rate.abs() * division_of(plan.bench)
+  }
+
   if is_solved(plan, solution, error) or error.abs() < 500_000 { return none }
   "As drawn, the difference is {error_text(error)}."
 }

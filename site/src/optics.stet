@@ -34,10 +34,17 @@ pub fn optics_on(bench: Bench) -> List<Optic> {
       }
   }
 
+  claim identical(result, bench.parts.keys().flat_map(name => optics_named(bench, name)))
+
   var optics = List<Optic>()
   for name, part in bench.parts { optics.append(optics_of(name, part)) }
 
   optics
+}
+
+pub spec fn optics_named(bench: Bench, name: Text) -> List<Optic> {
+  part = bench.parts.get(name) else return []
+  optics_of(name, part)
 }
 
 pub fn optics_of(name: Str, part: Part) -> List<Optic> {

@@ -6,6 +6,7 @@ import ./lengths { optical_length_is_reach, optical_length_of, optical_reach, st
 import ./light { Light }
 import ./marks { Division }
 import ./old_plans { PlanV1 }
+import ./optics { optics_named, optics_on }
 import ./paths { LightPath, is_on, keeps_to, path_of }
 import ./tolerances { Tolerances }
 import ./tracing { trace_bench }
@@ -40,6 +41,31 @@ pub fn Plan.branches_at(self, position: Int) -> List<Branch>? {
 
 pub fn Plan.with_division(self, division: Division) -> Plan {
   Plan { ..self, bench: @bench.with_division(division) }
+}
+
+// At a mark that two divisions share, the trace is the same with either.
+pub proof fn division_changes_no_trace(plan: Plan, division: Division, mark: Int) {
+  claim if plan.branches_at(mark) returns some(branches)
+      and plan.with_division(division).branches_at(mark) returns some(same) {
+    identical(branches, same)
+  }
+
+  slid = plan.bench.slid_to(mark) else return
+  other = plan.bench.with_division(division).slid_to(mark) else return
+  if optics_on(slid) returns here and optics_on(other) returns there {
+    prove slid.parts.keys() == other.parts.keys()
+    prove every name in slid.parts.keys() {
+      identical(optics_named(slid, name), optics_named(other, name))
+    }
+
+    flat_map_same(
+      slid.parts.keys(),
+      name => optics_named(slid, name),
+      other.parts.keys(),
+      name => optics_named(other, name),
+    )
+    prove identical(here, there)
+  }
 }
 
 // The difference between the two paths among these branches, less the target.

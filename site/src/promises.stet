@@ -4,12 +4,18 @@ import ./bench { Bench }
 import ./parts { Part }
 import ./paths { LightPath }
 import ./plan { Pair, Plan, detected_branch }
-import ./solver { Rebolting }
+import ./search { Readings }
+import ./solver { Proposal, Rebolting }
 import ./tracing { trace_bench }
 
 pub spec fn is_within_travel(bench: Bench, position: Int) -> Bool {
   bench.stage() is some(mounted) and 0 <= position <= mounted.stage.travel.length
 }
+
+// The micrometres from one mark to the next.
+pub spec fn division_of(bench: Bench) -> Int { bench.stage()?.stage.division.micrometres else 1 }
+
+pub spec fn is_on_a_mark(bench: Bench, position: Int) -> Bool { position % division_of(bench) == 0 }
 
 // Each time that any branch bounced off a mirror, one still does, having come there the same way.
 pub spec fn keeps_every_mirror(before: [Branch], after: [Branch]) -> Bool {
@@ -94,9 +100,10 @@ pub spec fn lights_no_more(plan: Plan, branches: [Branch], position: Int) -> Boo
   if is_intact(plan, branches, there) { keeps_every_mirror(there, branches) } else { true }
 }
 
-// It's out by a micrometre at most for each bounce that the two paths make off the stage.
+// It's out by a division at most for each bounce that the two paths make off the stage.
 pub spec fn is_on_target(plan: Plan, branches: [Branch], error: Int) -> Bool {
-  error.abs() <= bounces_off_stage(plan, branches) * plan.light.surrounding_index()
+  error.abs()
+    <= bounces_off_stage(plan, branches) * plan.light.surrounding_index() * division_of(plan.bench)
 }
 
 pub spec fn bounces_off_stage(plan: Plan, branches: [Branch]) -> Int {
@@ -114,7 +121,7 @@ pub spec fn hits_the_target(plan: Plan, position: Int) -> Bool {
     and plan.branches_at(position) is some(there)
     and is_intact(plan, plan.branches(), there)
     and plan.error_of(there) is some(error)
-    and error.abs() < 500_000
+    and error.abs() < 500_000 * division_of(plan.bench)
     and every other: Int {
       if is_lined_up(plan.bench, other)
           and plan.branches_at(other) is some(lit)
@@ -149,6 +156,31 @@ pub spec fn is_clear(plan: Plan, lit: [Branch], reading: Int) -> Bool {
     }
 }
 
+// One of these readings is out of travel, or loses a path or a mirror of `lit`.
+pub spec fn is_cut_off(plan: Plan, lit: [Branch], from: Int, to: Int) -> Bool {
+  any reading in from..=to { not is_allowed(plan, lit, reading) }
+}
+
+// All of it is clear. Where it ends short of the range, the way to the next mark isn't.
+pub spec fn is_the_clear_part(
+  plan: Plan,
+  lit: [Branch],
+  range: Readings,
+  clear: Readings,
+  step: Int,
+) -> Bool {
+  (every reading in clear.from..=clear.to { is_clear(plan, lit, reading) })
+    and (clear.from == range.from or is_cut_off(plan, lit, clear.from - step, clear.from - 1))
+    and (clear.to == range.to or is_cut_off(plan, lit, clear.to + 1, clear.to + step))
+}
+
+// The slide from the exact answer to either end makes up the figure, and a step less wouldn't.
+pub spec fn just_makes_up(figure: Int, range: Readings, proposal: Proposal, step: Int) -> Bool {
+  (exact, rate) = (proposal.exact_reading(), proposal.rate.abs())
+  0 <= (exact - range.from) * rate - figure < step * rate
+    and 0 <= (range.to - exact) * rate - figure < step * rate
+}
+
 pub spec fn lights_both_paths(plan: Plan, branches: [Branch]) -> Bool {
   plan.pair is some(pair)
     and detected_branch(branches, pair.a) is not none
@@ -179,7 +211,8 @@ pub spec fn moves_only_the_stage(bench: Bench, advice: Rebolting) -> Bool {
     and (advice.toward == was.part.facing or advice.toward == was.part.facing.opposite())
     and now
       == Part { ..was.part, kind: now.kind, hole: was.part.hole.moved(advice.toward, advice.holes) }
-    and (stage.load, stage.travel) == (was.stage.load, was.stage.travel)
+    and (stage.load, stage.travel, stage.division)
+      == (was.stage.load, was.stage.travel, was.stage.division)
     and every other: Text {
       other == was.name or advice.bench.parts.get(other) == bench.parts.get(other)
     }

@@ -3,10 +3,12 @@ import ./beam { Branch }
 import ./budget { error_budget }
 import ./grid { pitch }
 import ./leeway { end_of_leeway }
+import ./marks { Division }
 import ./plan { Plan }
 import ./promises {
-  is_allowed, is_clear, is_intact, is_sound_advice, lights_both_paths, is_within_travel,
-  keeps_every_mirror, keeps_every_optic, loses_no_optic,
+  division_of, is_allowed, is_clear, is_cut_off, is_the_clear_part, just_makes_up, is_on_a_mark,
+  is_intact, is_sound_advice, lights_both_paths, is_within_travel, keeps_every_mirror,
+  keeps_every_optic, loses_no_optic,
 }
 import ./solver { Proposal, Rebolting, Solution, error_if_intact, first_rebolting, solve }
 
@@ -21,59 +23,66 @@ pub type Coverage = covered | cut_by_travel | cut_by_beam | cut_by_both
 // `clear` is the unbroken part of the range, around the proposal, that loses nothing.
 pub data Search { range: Readings, clear: Readings, coverage: Coverage }
 
-// It's none unless the solution is on target.
+// It's none unless the solution is on target. The stage goes through the micrometres between its
+// marks too, so the beam is judged on the same plan with a division of 1 µm.
 pub fn search_for(plan: Plan, solution: Solution) -> Search? {
   // If it's called covered, no reading in the range is out of travel, or loses a path or a mirror.
   claim if result is some(it) and it.coverage == :covered {
     solution is :proposed(proposal)
-      and plan.branches_at(proposal.position) is some(lit)
-      and every reading in it.range.from..=it.range.to { is_clear(plan, lit, reading) }
+      and plan.with_division(:um1).branches_at(proposal.position) is some(lit)
+      and every reading in it.range.from..=it.range.to {
+        is_clear(plan.with_division(:um1), lit, reading)
+      }
   }
 
-  // The part that's called clear is, and it only ends early at a reading that isn't allowed.
+  // The part that's called clear is, and it only ends early if the next mark is cut off.
   claim if result is some(it)
       and solution is :proposed(proposal)
-      and plan.branches_at(proposal.position) is some(lit) {
+      and plan.with_division(:um1).branches_at(proposal.position) is some(lit) {
     it.range.from <= it.clear.from <= proposal.position <= it.clear.to <= it.range.to
-      and (every reading in it.clear.from..=it.clear.to { is_clear(plan, lit, reading) })
-      and (it.clear.from == it.range.from or not is_allowed(plan, lit, it.clear.from - 1))
-      and (it.clear.to == it.range.to or not is_allowed(plan, lit, it.clear.to + 1))
+      and is_the_clear_part(
+        plan.with_division(:um1),
+        lit,
+        it.range,
+        it.clear,
+        division_of(plan.bench),
+      )
       and (it.coverage == :covered) == (it.clear == it.range)
   }
 
-  // Each way, it has the least travel that makes up the ± figure at the proposal.
+  claim if result is some(it) {
+    every end in [it.range.from, it.range.to, it.clear.from, it.clear.to] {
+      is_on_a_mark(plan.bench, end)
+    }
+  }
+
+  // Each way, it ends at the first mark that makes up the ± figure at the proposal.
   claim if result is some(it)
       and solution is :proposed(proposal)
-      and plan.branches_at(proposal.position) is some(lit) {
+      and plan.with_division(:um1).branches_at(proposal.position) is some(lit) {
     error_budget(plan, lit) is some(budget)
-      and it.range.to - proposal.position == proposal.position - it.range.from
-      and 0
-        <= (it.range.to - proposal.position) * proposal.rate.abs() - budget.total
-        < proposal.rate.abs()
+      and just_makes_up(budget.total, it.range, proposal, division_of(plan.bench))
   }
 
   :proposed(proposal) = solution else return none
   if proposal.verdict != :on_target { return none }
   stage = try plan.bench.stage()?.stage
   (travel, division) = (stage.travel.length, stage.division)
-  lit = try plan.branches_at(proposal.position)
-  spread = (try error_budget(plan, lit)).total.ceil_div(proposal.rate.abs())
-  exact = proposal.exact_reading()
-  range = Readings {
-    from: division.round_down(exact - spread),
-    to: division.round_up(exact + spread),
-  }
-
-  reachable = Readings { from: max(range.from, 0), to: min(range.to, travel) }
-  proof is_clear_where_it_was_lit(plan, lit, proposal.position)
-
-  // The stage goes through the micrometres between its marks too.
   fine = plan.with_division(:um1)
+  lit = try fine.branches_at(proposal.position)
+  prove plan.with_division(:um1).branches_at(proposal.position) is some(same)
+    and identical(same, lit)
+  range = range_around(proposal, (try error_budget(plan, lit)).total, division)
+  reachable = Readings { from: max(range.from, 0), to: min(range.to, travel) }
+  proof is_clear_where_it_was_lit(fine, lit, proposal.position)
   clear = Readings {
-    from: division.round_up(last_clear(fine, lit, proposal.position, reachable.from)),
-    to: division.round_down(last_clear(fine, lit, proposal.position, reachable.to)),
+    from: last_clear_mark(fine, lit, proposal.position, reachable.from, division),
+    to: last_clear_mark(fine, lit, proposal.position, reachable.to, division),
   }
 
+  prove not is_allowed(fine, lit, -1) and not is_allowed(fine, lit, travel + 1)
+  prove is_the_clear_part(fine, lit, range, clear, division.micrometres)
+  prove is_the_clear_part(plan.with_division(:um1), lit, range, clear, division.micrometres)
   runs_out = range.from < clear.from == 0 or travel == clear.to < range.to
   coverage: Coverage = if clear == reachable {
     if runs_out { :cut_by_travel } else { :covered }
@@ -84,10 +93,46 @@ pub fn search_for(plan: Plan, solution: Solution) -> Search? {
   Search { range, clear, coverage }
 }
 
+fn range_around(proposal: Proposal, figure: Int, division: Division) -> Readings {
+  require figure >= 0 and division.has_mark(proposal.position)
+  require 2 * proposal.error.abs() <= proposal.rate.abs() * division.micrometres
+  claim division.has_mark(result.from) and division.has_mark(result.to)
+  claim result.from <= proposal.position <= result.to
+  claim just_makes_up(figure, result, proposal, division.micrometres)
+
+  spread = figure.ceil_div(proposal.rate.abs())
+  exact = proposal.exact_reading()
+  proof exact_reading_is_near(proposal, division.micrometres)
+  proof first_marks_that_reach(division, spread, proposal.rate.abs(), figure)
+  Readings { from: division.round_down(exact - spread), to: division.round_up(exact + spread) }
+}
+
+// The last mark toward `goal` that the stage gets to without losing anything on the way.
+fn last_clear_mark(fine: Plan, lit: [Branch], from: Int, goal: Int, division: Division) -> Int {
+  proved require division.has_mark(from) and division.has_mark(goal)
+  proved require division_of(fine.bench) == 1
+    and lights_both_paths(fine, lit)
+    and is_clear(fine, lit, from)
+    and is_within_travel(fine.bench, goal)
+  claim division.has_mark(result) and min(from, goal) <= result <= max(from, goal)
+  claim every reading in min(from, result)..=max(from, result) { is_clear(fine, lit, reading) }
+  claim if result < goal {
+    is_cut_off(fine, lit, result + 1, result + division.micrometres)
+  }
+
+  claim if result > goal {
+    is_cut_off(fine, lit, result - division.micrometres, result - 1)
+  }
+
+  last = last_clear(fine, lit, from, goal)
+  if from < goal { division.round_down(last) } else { division.round_up(last) }
+}
+
 // Goes toward `goal`, and stops short of the first reading that loses a path or a mirror of `lit`.
 // It only traces those at which some beam may have lost an optic, which need not be one of them.
 fn last_clear(plan: Plan, lit: [Branch], from: Int, goal: Int) -> Int {
-  proved require lights_both_paths(plan, lit)
+  proved require division_of(plan.bench) == 1
+    and lights_both_paths(plan, lit)
     and is_clear(plan, lit, from)
     and is_within_travel(plan.bench, goal)
   claim min(from, goal) <= result <= max(from, goal)

@@ -10,9 +10,10 @@ import ./parts { Kind, Part, Stage }
 import ./paths { LightPath }
 import ./plan { Pair, Plan, detected_branch, difference_follows_from_the_holes }
 import ./promises {
-  begins_alike, bounces_off_stage, error_by_same_paths, has_same_paths, hits_the_target, is_allowed,
-  is_intact, is_on_target, is_within_travel, keeps_both_paths, keeps_every_mirror, is_lined_up,
-  leaves_no_mirror_dark, lights_no_more, is_sound_advice, moves_only_the_stage,
+  begins_alike, bounces_off_stage, division_of, is_on_a_mark, error_by_same_paths, has_same_paths,
+  hits_the_target, is_allowed, is_intact, is_on_target, is_within_travel, keeps_both_paths,
+  keeps_every_mirror, is_lined_up, leaves_no_mirror_dark, lights_no_more, is_sound_advice,
+  moves_only_the_stage,
 }
 import ./tracing { trace_bench }
 import ./units { divide_to_nearest }
@@ -34,6 +35,7 @@ pub data Proposal { position: Int, error: Int, verdict: Verdict, ideal: Int, rat
 pub fn Proposal.exact_reading(self) -> Int {
   require @rate != 0
   claim 2 * (@error + (result - @position) * @rate).abs() <= @rate.abs()
+  claim result == @position or @rate.abs() < 2 * @error.abs()
 
   @position - steps_past_target(@error, @rate)
 }
@@ -42,6 +44,7 @@ pub type Solution = proposed(Proposal) | unsolvable(Obstacle)
 
 pub fn solve(plan: Plan) -> Solution {
   claim if result is :proposed(it) { is_within_travel(plan.bench, it.position) }
+  claim if result is :proposed(it) { is_on_a_mark(plan.bench, it.position) }
   claim if result is :proposed(it) {
     plan.bench.slid_to(it.position) is some(slid)
       and keeps_every_mirror(plan.branches(), trace_bench(slid, plan.light.radius()))
@@ -66,8 +69,33 @@ pub fn solve(plan: Plan) -> Solution {
       and keeps_both_paths(pair, plan.branches(), there)
   }
 
-  // "On target" is out by a micrometre at most for each bounce that the two paths make off the
-  // stage.
+  // The rate is true, so the exact answer is error / rate before the proposal.
+  claim if result is :proposed(it) and plan.branches_at(it.position) is some(there) {
+    it.rate != 0 and every other: Int {
+      if error_by_same_paths(plan, there, other) is some(error) {
+        error == it.error + (other - it.position) * it.rate
+      }
+    }
+  }
+
+  // It's on target just if it's no more than half a division from that. At 1 µm, an exact half may
+  // not be called so.
+  claim if result is :proposed(it) {
+    step = division_of(plan.bench)
+    beyond_half = 2 * it.error.abs() - it.rate.abs() * step
+    if it.verdict == :on_target {
+      beyond_half <= 0
+    } else {
+      beyond_half > 0 or (step, beyond_half) == (1, 0)
+    }
+  }
+
+  // A slide changes the difference by twice as much at most, for each bounce off the stage.
+  claim if result is :proposed(it) and plan.error_of(plan.branches()) is not none {
+    it.rate.abs() <= 2 * bounces_off_stage(plan, plan.branches()) * plan.light.surrounding_index()
+  }
+
+  // "On target" is out by a division at most for each bounce that the two paths make off the stage.
   claim if result is :proposed(it) and it.verdict == :on_target {
     plan.branches_at(it.position) is some(there) and is_on_target(plan, there, it.error)
   }
@@ -81,7 +109,7 @@ pub fn solve(plan: Plan) -> Solution {
     plan.bench.stage()?.stage.position == it.position or it.error.abs() < now.abs()
   }
 
-  // Unless it says that the beam would be lost, no reading is nearer the target by the same paths.
+  // Unless it says that the beam would be lost, no mark is nearer the target by the same paths.
   claim if result is :proposed(it)
       and it.verdict != :loses_beam
       and plan.branches_at(it.position) is some(there) {
@@ -105,7 +133,7 @@ pub fn solve(plan: Plan) -> Solution {
     }
   }
 
-  // If some reading is within half a micrometre of the target and loses nothing, that's the answer.
+  // If some mark's error is less than half a division, and it loses nothing, that's the answer.
   claim if result is :proposed(it) {
     every other: Int {
       if hits_the_target(plan, other) { it.verdict == :on_target and it.position == other }
@@ -130,7 +158,8 @@ pub fn solve(plan: Plan) -> Solution {
   best = nearest(plan, before, here, clearings, reachable, stage.division)
   Trial { position, error } = best
   proof a_trial_keeps_what_is_lit(plan, fullest, before, best)
-  proof a_slide_gets_nearer(plan, before, mounted, rate, here, ideal, best)
+  proof rate_is_true(plan, before, mounted, rate, best)
+  proof a_slide_gets_nearer(plan, before, mounted, rate, here, best)
   proof reachable_is_best(plan, before, mounted, rate, here, ideal, best)
   prove every other: Int {
     if hits_the_target(plan, other) {

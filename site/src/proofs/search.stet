@@ -1,6 +1,24 @@
 // Lemmas for the search range's claims.
 part of search
 
+proof fn exact_reading_is_near(proposal: Proposal, step: Int) {
+  require proposal.rate != 0
+    and step >= 1
+    and 2 * proposal.error.abs() <= proposal.rate.abs() * step
+
+  claim (proposal.exact_reading() - proposal.position).abs() < step
+}
+
+proof fn first_marks_that_reach(division: Division, spread: Int, rate: Int, total: Int) {
+  require 0 <= spread * rate - total < rate
+
+  claim every end: Int {
+    if spread <= end < spread + division.micrometres {
+      0 <= end * rate - total < division.micrometres * rate
+    }
+  }
+}
+
 proof fn is_clear_where_it_was_lit(plan: Plan, lit: [Branch], reading: Int) {
   require plan.branches_at(reading) is some(there) and there == lit
   require lights_both_paths(plan, lit)

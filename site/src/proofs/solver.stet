@@ -145,11 +145,31 @@ proof fn rate_is_small(
 
 // On a line that's within half a step of zero at `ideal`, the error grows with the distance from
 // it.
-proof fn further_is_worse(at_ideal: Int, rate: Int, near: Int, far: Int) {
-  require 2 * at_ideal.abs() <= rate.abs()
-  require near == 0 or 0 < near <= far or far <= near < 0
+proof fn further_is_worse(at_ideal: Int, rate: Int, step: Int, near: Int, far: Int) {
+  require step > 0 and 2 * at_ideal.abs() <= rate.abs() * step
+  require (near == 0 and (far == 0 or far.abs() >= step))
+    or step <= near <= far
+    or far <= near <= -step
 
   claim (at_ideal + near * rate).abs() <= (at_ideal + far * rate).abs()
+}
+
+proof fn only_one_is_within_half(at_ideal: Int, rate: Int, step: Int, by: Int) {
+  require 2 * at_ideal.abs() <= rate.abs() * step and by.abs() >= step
+
+  claim 2 * (at_ideal + by * rate).abs() >= rate.abs() * step
+}
+
+proof fn marks_are_apart(division: Division, a: Int, b: Int) {
+  require division.has_mark(a) and division.has_mark(b)
+
+  claim a == b or (a - b).abs() >= division.micrometres
+}
+
+// It's a mark, and no more than half a division from where the line through `here` is on target.
+spec fn is_ideal(division: Division, rate: Int, here: Trial, ideal: Int) -> Bool {
+  division.has_mark(ideal)
+    and 2 * (here.error + (ideal - here.position) * rate).abs() <= rate.abs() * division.micrometres
 }
 
 // Every reading that keeps the paths is on the line through this trial.
@@ -206,6 +226,37 @@ proof fn no_rate_means_no_effect(plan: Plan, fullest: Int, kept: [Branch], mount
   }
 }
 
+proof fn rate_is_true(plan: Plan, kept: [Branch], mounted: MountedStage, rate: Int, best: Trial) {
+  require plan.bench.stage() == mounted and rate_of_change(plan, kept, mounted) == rate
+  require try_position(plan, kept, best.position) == best
+
+  claim if plan.branches_at(best.position) is some(there) {
+    rate.abs() <= 2 * bounces_off_stage(plan, there) * plan.light.surrounding_index()
+      and every other: Int {
+        if error_by_same_paths(plan, there, other) is some(error) {
+          error == best.error + (other - best.position) * rate
+        }
+      }
+  }
+
+  there = plan.branches_at(best.position) else return
+  rate_is_small(plan, kept, there, mounted, rate)
+  prove every other: Int {
+    if error_by_same_paths(plan, there, other) is some(error) {
+      error == best.error + (other - best.position) * rate
+    }
+  } by {
+    if error_by_same_paths(plan, there, other) is some(error) {
+      prove error_by_same_paths(plan, kept, other) == error
+      errors_line_up(plan, kept, mounted, rate, best, other)
+    }
+  }
+}
+
+spec fn is_within_half(division: Division, rate: Int, trial: Trial) -> Bool {
+  2 * trial.error.abs() <= rate.abs() * division.micrometres
+}
+
 proof fn reachable_is_best(
   plan: Plan,
   kept: [Branch],
@@ -218,13 +269,21 @@ proof fn reachable_is_best(
   require plan.bench.stage() == mounted and rate_of_change(plan, kept, mounted) == rate
   require try_position(plan, kept, here.position) == here
     and try_position(plan, kept, best.position) == best
-  require 2 * (here.error + (ideal - here.position) * rate).abs() <= rate.abs()
+  require is_ideal(mounted.stage.division, rate, here, ideal)
 
-  claim if best.position == ideal and plan.branches_at(ideal) is some(there) {
-    best.error.abs() <= bounces_off_stage(plan, there) * plan.light.surrounding_index()
+  claim if best.position == ideal {
+    is_within_half(mounted.stage.division, rate, best)
+  } else {
+    2 * best.error.abs() >= rate.abs() * mounted.stage.division.micrometres
   }
 
-  claim if best.position == ideal.clamp(0, mounted.stage.travel.length)
+  claim if is_within_half(mounted.stage.division, rate, best)
+      and plan.branches_at(best.position) is some(there) {
+    is_on_target(plan, there, best.error)
+  }
+
+  claim if (is_within_half(mounted.stage.division, rate, best)
+        or best.position == ideal.clamp(0, mounted.stage.travel.length))
       and plan.branches_at(best.position) is some(there) {
     every other: Int {
       if error_by_same_paths(plan, there, other) is some(error) { best.error.abs() <= error.abs() }
@@ -235,15 +294,25 @@ proof fn reachable_is_best(
   at_ideal = here.error + (ideal - here.position) * rate
   errors_line_up(plan, kept, mounted, rate, here, best.position)
   prove best.error == at_ideal + (best.position - ideal) * rate
-  rate_is_small(plan, kept, there, mounted, rate)
-  if best.position != ideal.clamp(0, mounted.stage.travel.length) { return }
+  rate_is_true(plan, kept, mounted, rate, best)
+  division = mounted.stage.division
+  marks_are_apart(division, best.position, ideal)
+  if best.position != ideal {
+    only_one_is_within_half(at_ideal, rate, division.micrometres, best.position - ideal)
+  }
+
+  is_near = is_within_half(division, rate, best)
+  if not is_near and best.position != ideal.clamp(0, mounted.stage.travel.length) { return }
   prove every other: Int {
     if error_by_same_paths(plan, there, other) is some(error) { best.error.abs() <= error.abs() }
   } by {
     if error_by_same_paths(plan, there, other) is some(error) {
-      prove error_by_same_paths(plan, kept, other) == error
-      errors_line_up(plan, kept, mounted, rate, here, other)
-      further_is_worse(at_ideal, rate, best.position - ideal, other - ideal)
+      marks_are_apart(division, other, best.position)
+      if is_near {
+        further_is_worse(best.error, rate, division.micrometres, 0, other - best.position)
+      } else {
+        further_is_worse(at_ideal, rate, division.micrometres, best.position - ideal, other - ideal)
+      }
     }
   }
 }
@@ -254,21 +323,19 @@ proof fn a_slide_gets_nearer(
   mounted: MountedStage,
   rate: Int,
   here: Trial,
-  ideal: Int,
   best: Trial,
 ) {
   require plan.bench.stage() == mounted and rate_of_change(plan, kept, mounted) == rate
   require try_position(plan, kept, here.position) == here
     and try_position(plan, kept, best.position) == best
   require here.position == mounted.stage.position or not is_intact(plan, kept, plan.branches())
-  require 2 * (here.error + (ideal - here.position) * rate).abs() <= rate.abs()
-  require ideal == here.position or rate.abs() < 2 * here.error.abs()
+  require best.position == here.position or not is_within_half(mounted.stage.division, rate, here)
 
-  claim if best.position == ideal
-      and plan.branches_at(ideal) is some(there)
+  claim if is_within_half(mounted.stage.division, rate, best)
+      and plan.branches_at(best.position) is some(there)
       and is_intact(plan, there, plan.branches())
       and plan.error_of(plan.branches()) is some(now) {
-    ideal == mounted.stage.position or best.error.abs() < now.abs()
+    best.position == mounted.stage.position or best.error.abs() < now.abs()
   }
 
   there = plan.branches_at(best.position) else return
@@ -329,7 +396,7 @@ proof fn a_hit_is_ideal(
     and rate_of_change(plan, kept, mounted) == rate
     and rate != 0
   require try_position(plan, kept, here.position) == here
-  require 2 * (here.error + (ideal - here.position) * rate).abs() <= rate.abs()
+  require is_ideal(mounted.stage.division, rate, here, ideal)
   require hits_the_target(plan, hit)
   require is_fullest(plan, fullest, kept)
 
@@ -339,7 +406,9 @@ proof fn a_hit_is_ideal(
   prove has_same_paths(plan, kept, there)
   errors_line_up(plan, kept, mounted, rate, here, hit)
 
-  // Each step changes the error by a micrometre at least, so only one reading can be this near.
+  // Each mark changes the error by a division at least, so only one of them can be this near.
   rate_is_small(plan, kept, there, mounted, rate)
-  prove hit == ideal or ((hit - ideal) * rate).abs() >= rate.abs()
+  marks_are_apart(mounted.stage.division, hit, ideal)
+  prove hit == ideal
+    or ((hit - ideal) * rate).abs() >= rate.abs() * mounted.stage.division.micrometres
 }

@@ -88,7 +88,10 @@ view StageControls(mounted: MountedStage) {
   </div>
   <label class="division">
     "Division"
-    <select value={division} on.change={editor.change(it => it.bench = it.bench.with_division(value))}>
+    <select
+      value={division}
+      on.change={editor.change(it => it.bench = it.bench.with_division(value))}
+    >
       for choice in Division.all { <option value={choice.name}>{choice.label()}</option> }
     </select>
   </label>
