@@ -54,9 +54,6 @@ pub proof fn division_changes_no_trace(plan: Plan, division: Division, mark: Int
   other = plan.bench.with_division(division).slid_to(mark) else return
   if optics_on(slid) returns here and optics_on(other) returns there {
     prove slid.parts.keys() == other.parts.keys()
-    prove every name in slid.parts.keys() {
-      identical(optics_named(slid, name), optics_named(other, name))
-    }
 
     flat_map_same(
       slid.parts.keys(),

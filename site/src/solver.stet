@@ -429,6 +429,9 @@ pub fn first_rebolting(
       advice = Rebolting { holes: holes.abs(), toward, bench }
       prove moves_only_the_stage(plan.bench, advice)
       prove is_intact(plan, plan.branches(), branches)
+      prove division_of(moved.bench) == division_of(plan.bench)
+      prove bounces_off_stage(moved, branches) == bounces_off_stage(plan, branches)
+      prove plan.error_of(branches) == there.error and is_on_target(moved, branches, there.error)
       prove plan.error_of(branches) is some(error) and is_on_target(plan, branches, error)
       return advice
     }

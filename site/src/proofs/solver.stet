@@ -340,7 +340,6 @@ proof fn a_slide_gets_nearer(
 
   there = plan.branches_at(best.position) else return
   intact_twice(plan, kept, there, plan.branches())
-  errors_line_up(plan, kept, mounted, rate, here, best.position)
 }
 
 proof fn keeps_its_own_mirrors(branches: [Branch]) { claim keeps_every_mirror(branches, branches) }
@@ -409,6 +408,10 @@ proof fn a_hit_is_ideal(
   // Each mark changes the error by a division at least, so only one of them can be this near.
   rate_is_small(plan, kept, there, mounted, rate)
   marks_are_apart(mounted.stage.division, hit, ideal)
-  prove hit == ideal
-    or ((hit - ideal) * rate).abs() >= rate.abs() * mounted.stage.division.micrometres
+  step = mounted.stage.division.micrometres
+  at_ideal = here.error + (ideal - here.position) * rate
+  error = plan.error_of(there) else return
+  prove error == at_ideal + (hit - ideal) * rate
+  prove 2 * error.abs() < rate.abs() * step
+  if hit != ideal { only_one_is_within_half(at_ideal, rate, step, hit - ideal) }
 }
