@@ -16,8 +16,8 @@ are experimental, and has only been tried in Chromium.
 2. Drag parts from the shelf into the beam. Click a part to turn it or change it.
 3. Bring two branches to a detector. They become paths A and B, and you can pick others in the list,
    whose buttons are in sight at any width. **Fire a pulse** races them in slow motion.
-4. Put the stage in one path, type the target in millimetres or picoseconds, and slide to the answer.
-   If the stage can't reach it, the page looks for other holes to bolt the stage to.
+4. Put the stage in one path, choose its division, type the target in millimetres or picoseconds, and
+   slide to the answer. If the stage can't reach it, the page looks for other holes to bolt it to.
 5. Set the tolerances, and check that the readings to search are covered.
 6. Print the **Bolting plan**. It warns of a target that isn't met, a search range that isn't covered,
    and beams that escape.
@@ -55,7 +55,9 @@ Every reading that the page shows, proposes or prints is on a mark, and with 1 �
 was before there were divisions.
 
 - A new stage, the examples and older plans have 1 µm. The division is undone and saved, and stays when
-  the stage is moved, turned, rebolted or given another travel or load. It changes no ± figure.
+  the stage is moved, turned, rebolted or given another travel or load. It changes no ± figure. The page
+  from before divisions can open a newer plan, but drops it. A file whose reading isn't on a mark is
+  refused.
 - The slider goes by marks. A typed reading goes to the nearest mark, and a half goes up, but one that's
   outside the travel is refused. A new division moves the reading in the same way, in the same step of
   Undo.
@@ -63,6 +65,10 @@ was before there were divisions.
   more than half a division from the exact answer. Both kinds of advice to rebolt go by marks too.
 - The bolting plan prints the division with the stage's setting, and doesn't warn of the error that's
   left at a mark that's on target.
+- **At 1 µm, the earlier answer stands where those rules would change it.** If two readings tie and the
+  one that the solver would take loses a beam, it proposes the other, but only calls it on target once
+  the stage is there. And while a mirror is dark that the solver would light, the bolting plan warns of
+  any error of 0.5 µm or more.
 
 ## Where the mounts really stand
 
@@ -91,10 +97,12 @@ then moves outward to a mark. It goes by the routes at the proposal, so there ma
 stage has lost a path and there's no figure. It's given whole, even beyond the travel, and is marked on
 the slider.
 
-- It's **covered** if every reading in it is within the travel, keeps A and B on their routes, and keeps
-  every mirror that's lit at the proposal. Otherwise the page warns, gives the unbroken part around the
-  proposal that's clear, and says whether the travel or the beam cuts it short. If each cuts off one end,
-  it names both.
+- If the exact answer is halfway between two micrometres, it takes the one that's nearer the proposal.
+  So sliding to the proposal doesn't change the range.
+- It's **covered** if every micrometre of it, on a mark or not, is within the travel, keeps A and B on
+  their routes, and keeps every mirror that's lit at the proposal. Otherwise the page warns, gives the
+  unbroken part around the proposal that's clear, from mark to mark, and says whether the travel or the
+  beam cuts it short. If each cuts off one end, it names both.
 - If bolting the stage further along its own line would put it on target and cover the range, the page
   offers that. It takes the holes that leave the reading nearest mid-travel, and then the fewest.
 - The bolting plan prints both tolerances, any part's own, the ± figure and the range. It warns of a
@@ -133,7 +141,8 @@ The brief left these open.
   both paths to a detector instead.
 - It doesn't search for a path that only works with the beam off the holes, though it keeps one that's
   lit.
-- If two readings are as near the target, it takes the one that's nearer the stage's own.
+- If two marks are as near the target, it takes the one that's nearer the stage's own. If the stage has
+  lost a path or a mirror there, it goes by the lined-up reading that brings that back.
 - A proposal may be on the far side of a beam that crosses the stage, which is cut off on the way.
 - It leaves out divergence, polarization, losses, ghost reflections and interference.
 
@@ -214,25 +223,43 @@ promises.stet).
   bounce off a mirror that any branch makes now is still made, by the same route. A and B both reach a
   detector there, and one that does so now keeps its route and its detector. The error given with a
   proposal is what a fresh trace would find.
-- Proved: **On target** is out by no more than 1 µm of air, or of vacuum, for each bounce that A and B
-  make off the stage. That's 1 µm for a flat mirror that's met once, and 2 µm for a pair. If it says
-  that, or that the stage runs out of travel, no reading is nearer the target by the same routes.
+- Proved: a proposal is **on target** just if it's no more than half a division from the exact answer,
+  except that at 1 µm an exact half may not be called so. The exact answer comes from the solver's rate,
+  which is proved true at every mark that keeps the routes.
+- Proved: on target is out by no more than a division of air, or of vacuum, for each bounce that A and B
+  make off the stage. That's one for a flat mirror that's met once, and two for a pair. If it says that,
+  or that the stage runs out of travel, no mark is nearer the target by the same routes.
 - Proved: no lined-up reading keeps all that a proposal lights, and lights another mirror too.
 - Proved: if there's a stage, it only asks for both paths to be lit if they aren't now, and no lined-up
   reading lights them and keeps the mirrors. If they're lit now, there's a proposal, unless no reading
   changes the difference by those routes.
-- Proved: if both paths are lit now, and a reading that keeps them is less than 0.5 µm out, that's the
-  proposal, and it's on target. It has to keep the mirrors that are lit now, and those of each lined-up
-  reading that loses nothing.
+- Proved: if both paths are lit now, and a mark that keeps them leaves an error of less than half a
+  division, that's the proposal, and it's on target. It has to keep the mirrors that are lit now, and
+  those of each lined-up reading that loses nothing.
 - Proved: it doesn't ask for a slide to the target from a reading that's as near, and lights as much.
-- Proved: advice to bolt the stage elsewhere is on target, lights both paths, and keeps the routes and
-  mirrors that are lit now. It changes only the stage's reading and its place, by the holes that it names.
-- Proved: the bolting plan's check of the target gives a warning, unless the bench is on target or
-  within 0.5 µm of it.
+- Proved: advice to bolt the stage elsewhere is out by a division at most for each of those bounces,
+  lights both paths, and keeps the routes and mirrors that are lit now. It changes only the stage's
+  reading and its place, by the holes that it names.
+- Proved: the bolting plan's check of the target gives a warning, unless the bench is as near as that, or
+  within 0.5 µm. It gives none if the stage is at a proposal that's on target. That it warns of a mark
+  that's just over half a division away is only tested.
 - Only tested: that it only says that the beam would slip off when that's so, and then gives the
   nearest position that keeps it. So are that a stage which has been slid to a proposal isn't asked to
   move again, and that there's advice when some holes would do. The plain tracer judges these, in
-  plain_solver.tests, at every 0.5 mm and 1 µm to each side of a proposal.
+  plain_solver.tests, at every 0.5 mm and at the marks on each side of a proposal. Which of two marks
+  wins a tie is only tested too.
+
+**Every stage reading that the page shows, proposes or prints is on a mark** (marks.stet, parts.stet).
+
+- It's a rule of the stage's type, and is checked whenever a stage is made or read. That covers the
+  reading that's printed, and the one in any advice.
+- Proved: a proposal is on a mark, and so is each end of a search range and of its clear part. Rounding
+  gives the nearest mark, with a half going up, and a new division moves the reading just so. Another
+  travel and the solver's advice keep the division. At a mark that two divisions share, the trace is the
+  same with either.
+- Only tested: that the page rounds what's typed, that the division stays through the other edits, Undo
+  and saving, and that it changes no ± figure. So is that answers at 1 µm are as they were, by the tests
+  from before divisions.
 
 **However the parts stand within their tolerances, B − A by the same routes is out by no more than the
 ± figure, and some such placing is out by all of it** (budget.stet, misplacing.stet).
@@ -249,13 +276,14 @@ every mirror that the proposal lights** (search.stet, leeway.stet, promises.stet
 
 - Proved, for every micrometre of a covered range and of the part that's called clear: a fresh trace has
   branches with A's and B's routes and detectors, and makes every bounce that the proposal does. The
-  clear part only ends early where the next reading is out of travel or loses one of those, and a range
-  is called covered just if all of it is clear.
-- Proved: each way, the range has the least travel that makes up the figure at the proposal, going by
-  the solver's rate. An offer of other holes keeps the promises of the solver's advice, and the range
-  there is covered. The offer is checked for those on every call.
-- Only tested: that rate, that the branches with those routes are the ones that have the letters, that
-  every proposal on target gets a range, and whether the travel or the beam is blamed. So are that there's
+  clear part only ends early where the way to the next mark is out of travel or loses one of those, and
+  a range is called covered just if all of it is clear.
+- Proved: each way from the exact answer, to the nearest micrometre, the range ends at the first mark
+  that makes up the figure at the proposal, going by the solver's rate. An offer of other holes keeps
+  the promises of the solver's advice, and the range there is covered. The offer is checked for those on
+  every call.
+- Only tested: that the branches with those routes are the ones that have the letters, that every
+  proposal on target gets a range, and whether the travel or the beam is blamed. So are that there's
   an offer when some holes would do, that it's the best, and that tolerances change no trace, proposal or
   advice. The plain tracer judges the ranges and the offers, in search.tests.
 
@@ -270,7 +298,7 @@ plan is traced as it's read, so saved/ has a copy of the tracer, and a change to
 
 | | |
 |-|-|
-| The rules | grid, light, parts, bench, optics, beam, tracing, units, paths, plan, old_plans, solver, tolerances, budget, leeway, search, aiming, bolting |
+| The rules | grid, light, marks, parts, bench, optics, beam, tracing, units, paths, plan, old_plans, solver, tolerances, budget, leeway, search, aiming, bolting |
 | What their claims mean, and lemmas | course, lengths, misplacing, promises, and proofs/ |
 | Words and examples | wording, examples, sketch |
 | The state | editor, replaced, selection, carrying, commands, pulse, plan_files |
@@ -280,4 +308,6 @@ It uses Stet's look, data table, zoomable frame, undo, file button, icons, dialo
 tooltips and shortcuts. It leaves out extra/panes, since the table has a fixed shape and the page
 scrolls, so a divider would have nothing to trade. The list of shares isn't a data table, since it has
 one figure a part and a fixed order, and would become a card for each on a phone. The search range isn't
-a range slider, since it's only shown and has no thumbs to pull.
+a range slider, since it's only shown and has no thumbs to pull. The branch list doesn't use the data
+table's `in-pane`, whose cards are four times as tall and still leave some widths too narrow. Its cells
+wrap instead, and its last column is pinned.
