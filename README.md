@@ -148,23 +148,31 @@ The brief left these open.
 
 ## The rules, and how they're kept
 
-The proofs are for every bench and every width of beam, but only for calls that return. It's proved that
-tracing and the upgrade of an old plan never panic, given room on the stack for 60 optics. For the rest
-that's only tested. Generated benches are also held against a second, plain tracer, in
-plain_tracer.tests, which uses nothing in optics.stet or tracing.stet.
+The proofs hold for every bench and every width of beam. They all have these limits:
+
+- They're about the answers that the page is given. Everything that it then shows, prints or does is only
+  tested, including how figures are rounded, and that its buttons apply the proposal or the advice. The
+  page tests read back figures that were worked out separately.
+- They don't rule out an error in place of an answer. That's only proved of tracing and of upgrading an
+  old plan, given room on the stack for 60 optics.
+- What they say of where a beam goes is for the bench as it's drawn. A part that stands a little off
+  could still clip it.
+
+Many of the tests use the *plain tracer*, in plain_tracer.tests. It's a second tracer, which uses nothing
+in optics.stet or tracing.stet.
 
 **Every branch ends at a detector, an obstacle, the table's edge or a marked bounce limit**
 (tracing.stet, course.stet).
 
-- Proved: tracing comes to an end. Each branch is one unbroken line from the laser, which stays on the
-  table and has no leg shorter than 0. It ends on the detector or mount that it names, or at the edge
-  that it's heading for. One at the bounce limit is at the part that it names, and has passed 60
-  optics or is too faint for that part to split. The branches' shares of the light add up to the
-  whole, so none is dropped. One that's called stopped has all of its width on the mount.
+- Proved: tracing comes to an end. Each branch is one unbroken line from the laser, and stays on the
+  table. It ends on the detector or mount that it names, or at the edge that it's heading for. The
+  branches' shares of the light add up to the whole, so none is dropped.
+- Proved: a branch at the bounce limit has passed 60 optics, or is too faint to split again. One that's
+  called stopped has all of its width on the mount.
 - Proved: a route lists each optic that the beam got past, in order, and says truly which are mirrors.
   All of the beam was inside each one's opening, and it went straight on or by the law of reflection.
 - Only tested: that a beam is only stopped or clipped when it has to be, that a splitter halves it, that
-  no two branches have the same T's and R's, and the lines and marks that the page draws.
+  no two branches take the same way through the splitters, and the lines and marks that the page draws.
 
 **No beam passes through anything solid at its height, other than by an optic's opening, and no
 proposal or advice from the solver relies on one** (optics.stet).
@@ -192,15 +200,16 @@ proposal or advice from the solver relies on one** (optics.stet).
 lost. No difference, proposal or printed plan is for a branch that has taken their place** (paths.stet,
 plan.stet).
 
-- Proved: the branch that has a letter reflects off the splitters that its path names, in order, and off
-  no other. So do the two branches that a difference is for, and they're never the same one. The
-  solver's errors and the bolting plan's check of the target are proved to come from that difference.
-- Proved: when the pair is settled after a change, each path is left as it is if all of those splitters
-  are still on the bench, and is otherwise lost for good.
-- Only tested: that the page settles the pair after every change, and so that a new splitter never
-  stands in for an old one. So are which of its meetings with a splitter a path reflects at, and that
-  it's only lost when it has to be. Generated edits are held against a model that numbers the splitters,
-  in chosen_paths.tests.
+- Proved: the branch that has a letter reflects off its path's splitters, in order, and off no other. So
+  do the two branches that a difference is for, and they're never the same one. The solver's errors and
+  the bolting plan's check of the target come from that difference.
+- Only tested: telling apart two paths that reflect off the same splitters, **as a Michelson's two arms
+  do.**
+- Proved: the check that follows an edit keeps a path if all of its splitters are still on the bench, and
+  otherwise drops it for good.
+- Only tested: that the page runs that check after every edit, and so that a new splitter never stands in
+  for an old one, and that a path is only lost when it has to be. Generated edits are held against a
+  model that numbers the splitters, in chosen_paths.tests.
 
 **A plan that was saved before still opens, and compares the same two branches** (old_plans.stet).
 
@@ -218,41 +227,48 @@ plan.stet).
 **A proposed stage position is within its travel, and keeps the beam on every mirror** (solver.stet,
 promises.stet).
 
-- The solver checks this on every call, by tracing the bench again at each position that it tries.
-  It's proved that no proposal gets past that check: the position is within the travel, and every
-  bounce off a mirror that any branch makes now is still made, by the same route. A and B both reach a
-  detector there, and one that does so now keeps its route and its detector. The error given with a
-  proposal is what a fresh trace would find.
+- Checked on every call, by tracing the bench again, and proved that no proposal gets past the check: it's
+  within the travel, and every mirror that's lit now is still lit by the same route. A and B both reach a
+  detector, and one that does so now keeps its route and its detector. The error that's given is what a
+  fresh trace would find.
+- For a mirror that's dark now, less is proved: no lined-up reading lights it while keeping all that the
+  proposal lights.
+
+What the solver says of the target:
+
 - Proved: a proposal is **on target** just if it's no more than half a division from the exact answer,
-  except that at 1 µm an exact half may not be called so. The exact answer comes from the solver's rate,
-  which is proved true at every mark that keeps the routes.
-- Proved: on target is out by no more than a division of air, or of vacuum, for each bounce that A and B
-  make off the stage. That's one for a flat mirror that's met once, and two for a pair. If it says that,
-  or that the stage runs out of travel, no mark is nearer the target by the same routes.
-- Proved: no lined-up reading keeps all that a proposal lights, and lights another mirror too.
-- Proved: if there's a stage, it only asks for both paths to be lit if they aren't now, and no lined-up
-  reading lights them and keeps the mirrors. If they're lit now, there's a proposal, unless no reading
-  changes the difference by those routes.
-- Proved: if both paths are lit now, and a mark that keeps them leaves an error of less than half a
-  division, that's the proposal, and it's on target. It has to keep the mirrors that are lit now, and
-  those of each lined-up reading that loses nothing.
-- Proved: it doesn't ask for a slide to the target from a reading that's as near, and lights as much.
-- Proved: advice to bolt the stage elsewhere is out by a division at most for each of those bounces,
-  lights both paths, and keeps the routes and mirrors that are lit now. It changes only the stage's
-  reading and its place, by the holes that it names.
-- Proved: the bolting plan's check of the target gives a warning, unless the bench is as near as that, or
-  within 0.5 µm. It gives none if the stage is at a proposal that's on target. That it warns of a mark
-  that's just over half a division away is only tested.
-- Only tested: that it only says that the beam would slip off when that's so, and then gives the
-  nearest position that keeps it. So are that a stage which has been slid to a proposal isn't asked to
-  move again, and that there's advice when some holes would do. The plain tracer judges these, in
-  plain_solver.tests, at every 0.5 mm and at the marks on each side of a proposal. Which of two marks
-  wins a tie is only tested too.
+  except that at 1 µm an exact half may not be called so. The exact answer goes by how fast the stage
+  changes B − A, and that's right at every mark that keeps the routes.
+- Proved: on target, B − A is out by one division at most for each bounce that A and B make off the
+  stage. So at 10 µm, it's 10 µm of air or vacuum for a flat mirror that's met once, and 20 for a pair.
+- Proved: if it says that it's on target, or out of travel, no mark is nearer by the same routes. It
+  doesn't ask for a slide to the target if the stage is already as near, and lights as much.
+- Proved: while both paths are lit, it finds any mark where B − A is out by less than half a division,
+  and calls it on target. That mark has to keep both paths, the mirrors that are lit now, and any that a
+  lined-up reading would add.
+- Proved: while both paths are lit, there's a proposal, unless there's no stage or it can't change B − A.
+  It only asks you to bring both paths to a detector if no lined-up reading would do that and keep the
+  lit mirrors.
+- Only tested: that it only says that the beam would slip off when that's so, and then gives the nearest
+  mark that keeps it. So are that a lost path gets a proposal when a lined-up reading brings it back,
+  that a stage at a proposal isn't asked to move again, and which mark wins a tie. The plain tracer judges
+  proposals at every 0.5 mm and at the marks on each side, in plain_solver.tests.
+
+Advice to rebolt, and the bolting plan:
+
+- Advice is checked on every call, and it's proved that none gets past the check. It's out by a division
+  at most for each bounce, lights both paths, and keeps the routes and mirrors that are lit now. It
+  changes only the stage's reading, and its place by the holes that it names.
+- Only tested: that there's advice when some holes would do. It may be withheld where the solver would
+  light another mirror from those holes instead.
+- Proved: the bolting plan's check of the target warns if B − A is out by over a division for each bounce,
+  unless that's under 0.5 µm. It doesn't warn at a proposal that's on target. That it warns of a mark
+  that's just over half a division from the exact answer is only tested.
 
 **Every stage reading that the page shows, proposes or prints is on a mark** (marks.stet, parts.stet).
 
-- It's a rule of the stage's type, and is checked whenever a stage is made or read. That covers the
-  reading that's printed, and the one in any advice.
+- It's checked whenever a stage is made, changed or read from a file. That covers the reading that's
+  printed, and the one in any advice.
 - Proved: a proposal is on a mark, and so is each end of a search range and of its clear part. Rounding
   gives the nearest mark, with a half going up, and a new division moves the reading just so. Another
   travel and the solver's advice keep the division. At a mark that two divisions share, the trace is the
@@ -264,32 +280,30 @@ promises.stet).
 **However the parts stand within their tolerances, B − A by the same routes is out by no more than the
 ± figure, and some such placing is out by all of it** (budget.stet, misplacing.stet).
 
-- Proved, with each part in one place. What a placing adds is taken from the same sum over the routes
-  that gives the difference, with the parts shifted and the glass thickened. There's a figure just when
-  both paths reach a detector, and the listed shares add up to it.
-- Only tested: that a bench whose parts have really been moved agrees with that sum, that each part has
-  its own share, and the order of the list. The plain tracer judges the first two, in budget.tests, with
-  tolerances of up to 0.255 mm so that beams are seldom clipped.
+- Proved, going by a formula for what each part's shift and thickness add to a route, with each part in
+  one place. There's a figure just when both paths reach a detector, and the listed shares add up to it.
+- Only tested: **that the formula agrees with a trace of a bench whose parts have really been moved,**
+  that each part has its own share, and the order of the list. The plain tracer judges the first two, in
+  budget.tests, with tolerances of up to 0.255 mm so that beams are seldom clipped.
 
 **If the page calls a range covered, every reading in it is within the travel, and keeps both paths and
 every mirror that the proposal lights** (search.stet, leeway.stet, promises.stet).
 
-- Proved, for every micrometre of a covered range and of the part that's called clear: a fresh trace has
-  branches with A's and B's routes and detectors, and makes every bounce that the proposal does. The
-  clear part only ends early where the way to the next mark is out of travel or loses one of those, and
-  a range is called covered just if all of it is clear.
+- Proved, for every micrometre of a covered range, and of the part that's called clear: it's within the
+  travel, light takes A's and B's routes to their detectors, and the proposal's mirrors are all lit.
+- Proved: the clear part only ends early where the way to the next mark is out of travel, or loses one of
+  those. A range is called covered just if all of it is clear.
 - Proved: each way from the exact answer, to the nearest micrometre, the range ends at the first mark
-  that makes up the figure at the proposal, going by the solver's rate. An offer of other holes keeps
-  the promises of the solver's advice, and the range there is covered. The offer is checked for those on
-  every call.
-- Only tested: that the branches with those routes are the ones that have the letters, that every
-  proposal on target gets a range, and whether the travel or the beam is blamed. So are that there's
-  an offer when some holes would do, that it's the best, and that tolerances change no trace, proposal or
-  advice. The plain tracer judges the ranges and the offers, in search.tests.
-
-Everything that the page shows or does is only tested, including how figures are rounded, and that its
-buttons apply the proposal or the advice. The page tests read back figures that were worked out
-separately.
+  that makes up the ± figure at the proposal.
+- An offer of other holes is checked on every call, as advice to rebolt is, and so is that the range
+  there is covered.
+- Only tested: that the light on those routes still has the letters A and B, that every proposal on target
+  gets a range, and whether the travel or the beam is blamed. So are that there's an offer when some holes
+  would do, that it's the best, and that tolerances change no trace, proposal or advice. The plain tracer
+  judges the ranges and the offers, in search.tests.
+- **A bolting plan with no warning doesn't show that a range is covered,** unless it prints one. If the
+  solver gives up the target to light a dark mirror, there's no range, even where the stage's own reading
+  meets the target.
 
 ## The code
 
