@@ -64,3 +64,69 @@ README.md allows each of these, but they could hurt a user.
 
 Still open from before: the glass's figures haven't been checked against data sheets, and I had none.
 At 320 px the target's field shows 2500.000 as "2500.0".
+
+## 2027-01-08, a second look at the same code (6ad9919)
+
+Four new bugs: three in printing and pointing, and a tiny one in the tracer. I found no wrong length,
+± figure, proposal or range, and no shared screw hole. The two bugs above are still open.
+
+### What I tried
+
+- A tracer of my own, which rebuilt each bench from the words of its bolting plan alone. On 1,673
+  generated benches it agreed with the built page on 5,198 branches, 658 proposals, 357 ranges and 38
+  offers to rebolt, and on 984 ± figures, which it found by moving each part. It has the same formulas
+  for the indexes, so those still need data sheets.
+- The Print button through Chromium's real print dialog, also from a 390 px window. PDFs in landscape,
+  and of 184 parts.
+- Mouse and emulated fingers: slips, pinches, double clicks, and presses at the edge of a zoomed table.
+- Keys in selects and on the zoom frame, a title typed by a Chinese input method, full-width digits,
+  a list of 210 branches in pages, and a full Start from menu in a short window.
+- The pages from before divisions, tolerances and chosen paths, on a new plan. Each did as README.md says.
+
+### Bugs
+
+**1. With 84 parts or more, the Print button leaves most of the mounts off the list.**
+
+- Input: add 78 dumps to the Michelson, clear of its beams. In a window of 1440 × 1000, go to Bolting
+  plan and press **Print**.
+- Right: all 84 mounts with their screw holes, as there are with 83 parts. That list is the plan.
+- Seen: four mounts, then "[… +80]", and then four pages that have only the headings. The glass and the
+  fixed mirror are among those missing. A second press does the same.
+- To see it: a PDF from DevTools (`Page.printToPDF`) has every row, so it takes the button itself. I ran
+  Chromium with `--ozone-platform=headless --kiosk-printing`, no `--headless`, and Save as PDF.
+
+**2. A pinch moves a part, and doesn't zoom, if a finger lands on one.**
+
+- Input: the Michelson on a touch screen 390 px wide. Put one finger on J20, which is bare, and another
+  on J23, which is on the stage. Spread them by 32 px each.
+- Right: the table zooms and the plan stays as it was, as it does from M18 and M20. A hole is 11 px wide
+  there, so people have to zoom in on the parts.
+- Seen: no zoom. The stage is rebolted from J24 to J27, and B − A goes from 279.081 to 429.122 mm. That's
+  saved with no message, though Undo is there.
+
+**3. A click that slips by one pixel can move a part by a whole hole.**
+
+- Input: the Michelson at 1440 px. Press on the stage midway between J24 and J25, move 1 px east, and let
+  go. On a touch screen 390 px wide, a tap 3 px east of J24 that slips 3 px more does it too.
+- Right: the stage is selected and stays put. The page says to "click it to turn or change it", and the
+  pointer moved under 1 mm of the table.
+- Seen: the stage is rebolted at J25, and B − A goes from 279.081 to 329.095 mm, with no message.
+
+**4. A beam that just fits an iris is called clipped if its width is an odd number of micrometres.**
+
+- Input: in the Mach–Zehnder, set IR1's opening and the beam's diameter both to 3.175 mm, which is 1/8 in.
+- Right: it goes through, as it does with both at 3.174 or 3.176. None of it misses the opening, and
+  README.md says that tracing rounds nothing.
+- Seen: "Clipped by IR1". It errs on the safe side, by 1 µm.
+
+### For the owner to decide
+
+1. **Should the plan warn of a beam that escapes while the range is searched?** In the Michelson, add a
+   splitter at J9 (SW to NE), a dump at M9, and mirrors at B9 (facing southeast) and B24 (southwest). Set
+   placing to 1 mm, and slide to 35.457 mm, where the stage's mount stops the side beam. The plan has no
+   warning, and says to search 31.404 to 39.510 mm. At 38.5 and 39.5 mm, that beam leaves the south edge
+   with the laser on. README.md only promises both paths and the lit mirrors in a covered range.
+2. **Should the list give a compass direction for a 45° mirror on the stage?** "A stage that walks the
+   beam off" prints "Faces west" and "45° mirror, to the left". That's the beam's left, so the mirror
+   faces northwest, which is to the stage's right. Only the drawing settles it. Every other angled mirror
+   that's bolted down has its direction printed.
