@@ -1,0 +1,91 @@
+// Beams that leave the table while the range is searched.
+import test_tabs { BrowserTab, css }
+import ./examples { Example }
+import ./parts { Kind, Part }
+import ./plan { Plan }
+import ./sketch { hole }
+import ./steps { add_part, enter, open_example, open_plan, search_advice }
+
+with test_tabs
+
+// The Michelson, with a side beam that runs south into the stage's mount.
+fn side_beam_plan() -> Plan {
+  var plan = Example.michelson.plan()
+  plan.bench.put("BS2", Part { kind: :splitter, hole: hole("J9") })
+  plan.bench.put("BD1", Part(:dump, hole("M9"), :north))
+  plan.bench.put("MR2", Part(Kind.mirror(true), hole("B9"), :east))
+  plan.bench.put("MR3", Part(Kind.mirror(true), hole("B24"), :south))
+  plan
+}
+
+fn open_side_beam(placing: Str) -> BrowserTab {
+  tab = open_plan(side_beam_plan())
+  enter(tab, "Placing", placing)
+  tab.click("Slide to 35.457 mm")
+  tab
+}
+
+fn printed_warnings(tab: BrowserTab) -> List<Text> {
+  tab.click("Bolting plan")
+  found = tab.texts(css(".caution"))
+  tab.click("Bench")
+  found
+}
+
+fn in_search(place: Str) -> Text {
+  "A beam leaves the {place} during the search. Block it before you switch on."
+}
+
+const covered =
+  "It's covered: all of it is within the travel, and keeps both paths and every lit mirror."
+
+test "a beam that gets past the stage in a covered range is warned of, until it's blocked" {
+  set_time_limit(2m)
+  tab = open_side_beam("1")
+  warning = in_search("south edge at column 24")
+  expect search_advice(tab) == ["Search 31.404 to 39.510 mm", covered, warning]
+  expect printed_warnings(tab) == [warning]
+  add_part(tab, "dump", "P24")
+  expect search_advice(tab) == ["Search 31.404 to 39.510 mm", covered]
+  expect printed_warnings(tab) == []
+}
+
+test "the last micrometres of the range count, and the plan names a place once" {
+  set_time_limit(2m)
+  tab = open_side_beam("0.747")
+  expect search_advice(tab) == ["Search 32.416 to 38.498 mm", covered]
+  expect printed_warnings(tab) == []
+  enter(tab, "Placing", "0.748")
+  warning = in_search("south edge at column 24")
+  expect search_advice(tab) == ["Search 32.412 to 38.502 mm", covered, warning]
+  expect printed_warnings(tab) == [warning]
+  enter(tab, "Stage reading", "39")
+  expect search_advice(tab)[2..] == [warning]
+  expect printed_warnings(tab) == [
+    "As drawn, the difference is 7.088 mm over the target.",
+    "A beam leaves the south edge at column 24. Block it before you switch on.",
+  ]
+}
+
+// The bench and the plan both say that the range isn't covered, and then name these columns.
+fn expect_north_exits(tab: BrowserTab, range: Str, columns: [Int]) {
+  advice = search_advice(tab)
+  expect advice[0] == "Search {range}" and advice[1].starts_with("The search range isn't covered.")
+  expect advice[2..] == columns.map(it => in_search("north edge at column {it}"))
+  expect printed_warnings(tab) == advice[1..]
+}
+
+test "so is each place in a range that isn't covered, even a gap between two mounts" {
+  set_time_limit(2m)
+  tab = open_example(:walk_off)
+  tab.type("Surroundings", "Vacuum")
+  enter(tab, "Target", "0")
+  expect_north_exits(tab, "20.000 to 30.000 mm", [])
+  enter(tab, "Placing", "1.5")
+  expect_north_exits(tab, "10.000 to 40.000 mm", [18, 20])
+  add_part(tab, "dump", "F18")
+  add_part(tab, "dump", "F20")
+  expect_north_exits(tab, "10.000 to 40.000 mm", [])
+  enter(tab, "Beam diameter", "0.5")
+  expect_north_exits(tab, "10.000 to 40.000 mm", [18, 19, 20])
+}
