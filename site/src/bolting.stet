@@ -2,14 +2,14 @@
 import fields { Fields }
 import ./beam { Branch }
 import ./bench { Bench }
-import ./grid { row_letter }
+import ./exits { exit_of }
 import ./parts { Kind, Part }
 import ./plan { Plan }
 import ./promises { division_of, is_on_target }
 import ./search { search_for }
 import ./solver { Solution, is_near_enough, solve }
 import ./units { mm }
-import ./wording { error_text, orientation_text, search_warning }
+import ./wording { error_text, exit_warning, orientation_text, search_exit_warning, search_warning }
 
 pub data Instruction { part: Text, over: Text, screws: Text, orientation: Text, setting: Text }
 
@@ -60,6 +60,19 @@ pub fn screw_count(bench: Bench) -> Int { bench.parts.values().sum(part => part.
 
 // What someone should know before they build it. Branches that end alike share one warning.
 pub fn warnings(plan: Plan) -> List<Text> {
+  // Nobody is told to search a reading at which a beam leaves the table, without being told where.
+  claim if search_for(plan, solve(plan)) is some(search) {
+    every reading in search.range.from..=search.range.to {
+      if plan.with_division(:um1).branches_at(reading) is some(there) {
+        every branch in there {
+          if exit_of(branch) is some(exit) {
+            result.has(exit_warning(exit)) or result.has(search_exit_warning(exit))
+          }
+        }
+      }
+    }
+  }
+
   var found = List<Text>()
   solution = solve(plan)
   if target_warning(plan, solution) is some(warning) { found.push(warning) }
@@ -108,17 +121,8 @@ fn is_solved(plan: Plan, solution: Solution, error: Int) -> Bool {
 }
 
 fn beam_warning(branch: Branch) -> Text? {
-  (heading, hole) = (branch.beam.heading, branch.beam.at.nearest_hole())
   match branch.ending {
-    :escaped => {
-      line = if heading is :east | :west {
-        "row {row_letter(hole.row)}"
-      } else {
-        "column {hole.column + 1}"
-      }
-
-      "A beam leaves the {heading.name} edge at {line}. Block it before you switch on."
-    }
+    :escaped => exit_warning(try exit_of(branch))
     :clipped(name) => "A beam is clipped by {name}."
     :bounce_limit(name) => "Light is still going round at {name}, where tracing stopped."
     :detected(_) | :blocked(_) => none

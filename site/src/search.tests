@@ -13,7 +13,7 @@ import ./tracing { trace_bench }
 import ./tolerances { Tolerance, Tolerances }
 import ./units { Amount, Target, Thousandths }
 
-fn aimed(example: Example, amount: Amount) -> Plan {
+pub fn aimed(example: Example, amount: Amount) -> Plan {
   Plan { ..example.plan(), target: Target { amount } }
 }
 
@@ -71,7 +71,7 @@ test "it goes by the routes at the proposal, while the stage has lost a path" {
 }
 
 // A beam that neither path uses runs north over the stage's base, at a reading of 75 mm.
-fn crossed_delay_line() -> Plan {
+pub fn crossed_delay_line() -> Plan {
   var plan = Example.delay_line.plan()
   plan.bench.remove("BD1")
   plan.bench.put("MR5", Part {
@@ -146,7 +146,7 @@ fn aimed_at_reading(plan: Plan, reading: Int) -> Plan {
   Plan { ..plan, target: Target { amount: Thousandths.units(difference / 1_000_000) } }
 }
 
-fn grown_plan(stage: Stage, steps: [Growth], diameter: Diameter, placing: Tolerance) -> Plan {
+pub fn grown_plan(stage: Stage, steps: [Growth], diameter: Diameter, placing: Tolerance) -> Plan {
   middle = Stage { ..stage, position: stage.travel.length / 2 }
   var bench = sketch([
     ("J5", :laser, :east), ("J9", :splitter, :west),
@@ -291,7 +291,7 @@ test "there's an offer just if some holes would cover the range, and it's the be
 }
 
 // The Michelson, with more cavities in its arms, and a dump in each hole that no beam is near.
-fn crowded_plan(load: Load) -> Plan {
+pub fn crowded_plan(load: Load) -> Plan {
   var plan = Example.michelson.plan()
   plan.bench.remove("GL1")
   plan.bench.put("ST1", Part(:stage(Stage { load }), hole("J18"), :west))

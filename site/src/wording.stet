@@ -1,6 +1,7 @@
 // How the page puts branches and parts into words.
 import ./beam { Branch, whole_share }
-import ./grid { Heading }
+import ./exits { Exit }
+import ./grid { Heading, row_letter }
 import ./parts { Part }
 import ./search { Readings, Search }
 import ./units { error_size, mm, with_minus }
@@ -49,6 +50,24 @@ pub fn search_warning(search: Search) -> Text? {
   Readings { from, to } = search.clear
   clear = if from == to { mm(to) } else { readings_text(search.clear) }
   "The search range isn't covered. Only {clear} is clear, because of {cause}."
+}
+
+pub fn exit_warning(exit: Exit) -> Text {
+  "A beam leaves the {exit_text(exit)}. Block it before you switch on."
+}
+
+pub fn search_exit_warning(exit: Exit) -> Text {
+  "A beam leaves the {exit_text(exit)} during the search. Block it before you switch on."
+}
+
+fn exit_text(exit: Exit) -> Text {
+  line = if exit.edge is :east | :west {
+    "row {row_letter(exit.line)}"
+  } else {
+    "column {exit.line + 1}"
+  }
+
+  "{exit.edge.name} edge at {line}"
 }
 
 pub fn share_text(share: Int) -> Text {
