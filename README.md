@@ -20,7 +20,7 @@ are experimental, and has only been tried in Chromium.
    slide to the answer. If the stage can't reach it, the page looks for other holes to bolt it to.
 5. Set the tolerances, and check that the readings to search are covered.
 6. Print the **Bolting plan**. It warns of a target that isn't met, a search range that isn't covered,
-   and beams that escape.
+   and beams that escape, as drawn or during the search.
 
 A target is a number from −99999 to 99999. It and each length take three decimal places at most. If an
 entry is refused, a warning says what's allowed, and the value stays as it was.
@@ -103,6 +103,10 @@ the slider.
   their routes, and keeps every mirror that's lit at the proposal. Otherwise the page warns, gives the
   unbroken part around the proposal that's clear, from mark to mark, and says whether the travel or the
   beam cuts it short. If each cuts off one end, it names both.
+- **A beam that leaves the table during the search** is warned of, beside the range and on the bolting
+  plan. That's for every micrometre of the range that's within the travel, on a mark or not, whether the
+  range is covered or not. Each edge and row or column is named once, and the plan doesn't repeat one
+  that a beam leaves by as it's drawn. It changes no range, coverage, proposal or advice.
 - If bolting the stage further along its own line would put it on target and cover the range, the page
   offers that. It takes the holes that leave the reading nearest mid-travel, and then the fewest.
 - The bolting plan prints both tolerances, any part's own, the ± figure and the range. It warns of a
@@ -305,6 +309,17 @@ every mirror that the proposal lights** (search.stet, leeway.stet, promises.stet
   solver gives up the target to light a dark mirror, there's no range, even where the stage's own reading
   meets the target.
 
+**No beam leaves the table at a reading that the plan says to search, unless the plan warns of it**
+(exits.stet, leeway.stet, bolting.stet).
+
+- Proved, for every micrometre of the range that's within the travel: if a beam leaves the table there,
+  the plan's warnings have one for that edge and the row or column that's nearest the beam. Each place
+  that's found for the search is one that a beam does leave by, at some reading in the range.
+- Only tested: the warnings' words, that the plan names a place just once, and that the page shows them
+  with the range that they're for. The plain tracer judges the places, in exits.tests.
+- **Only the stage is taken to move, and only within the range.** There's no warning for the way to the
+  range, or for a beam that's only clipped during the search.
+
 ## The code
 
 All of it is in site/src. The top folder's proofs/found has searches that `stet prove` has saved. An old
@@ -312,7 +327,7 @@ plan is traced as it's read, so saved/ has a copy of the tracer, and a change to
 
 | | |
 |-|-|
-| The rules | grid, light, marks, parts, bench, optics, beam, tracing, units, paths, plan, old_plans, solver, tolerances, budget, leeway, search, aiming, bolting |
+| The rules | grid, light, marks, parts, bench, optics, beam, tracing, units, paths, plan, old_plans, solver, tolerances, budget, leeway, search, exits, aiming, bolting |
 | What their claims mean, and lemmas | course, lengths, misplacing, promises, and proofs/ |
 | Words and examples | wording, examples, sketch |
 | The state | editor, replaced, selection, carrying, commands, pulse, plan_files |

@@ -2,11 +2,11 @@
 import fields { Fields }
 import ./beam { Branch }
 import ./bench { Bench }
-import ./exits { exit_of }
+import ./exits { Exit, exit_of, exits_during }
 import ./parts { Kind, Part }
 import ./plan { Plan }
 import ./promises { division_of, is_on_target }
-import ./search { search_for }
+import ./search { Readings, search_for }
 import ./solver { Solution, is_near_enough, solve }
 import ./units { mm }
 import ./wording { error_text, exit_warning, orientation_text, search_exit_warning, search_warning }
@@ -62,26 +62,46 @@ pub fn screw_count(bench: Bench) -> Int { bench.parts.values().sum(part => part.
 pub fn warnings(plan: Plan) -> List<Text> {
   // Nobody is told to search a reading at which a beam leaves the table, without being told where.
   claim if search_for(plan, solve(plan)) is some(search) {
-    every reading in search.range.from..=search.range.to {
-      if plan.with_division(:um1).branches_at(reading) is some(there) {
-        every branch in there {
-          if exit_of(branch) is some(exit) {
-            result.has(exit_warning(exit)) or result.has(search_exit_warning(exit))
-          }
-        }
-      }
-    }
+    names_every_exit(plan, search.range, result)
   }
 
   var found = List<Text>()
   solution = solve(plan)
   if target_warning(plan, solution) is some(warning) { found.push(warning) }
-  if search_for(plan, solution) is some(search) and search_warning(search) is some(warning) {
-    found.push(warning)
-  }
-
+  searched = search_for(plan, solution)
+  if searched is some(search) and search_warning(search) is some(warning) { found.push(warning) }
   for warning in plan.branches().filter_map(beam_warning) {
     if not found.has(warning) { found.push(warning) }
+  }
+
+  range = searched?.range else return found
+  prove search_for(plan, solve(plan)) is some(search) and search.range == range
+  with_search_exits(found, plan, range)
+}
+
+spec fn names_every_exit(plan: Plan, range: Readings, found: [Text]) -> Bool {
+  every reading in range.from..=range.to {
+    if plan.with_division(:um1).branches_at(reading) is some(there) {
+      every branch in there {
+        if exit_of(branch) is some(exit) { is_warned_of(exit, found) }
+      }
+    }
+  }
+}
+
+spec fn is_warned_of(exit: Exit, found: [Text]) -> Bool {
+  found.has(exit_warning(exit)) or found.has(search_exit_warning(exit))
+}
+
+// A place that's already named isn't named again.
+fn with_search_exits(take found: List<Text>, plan: Plan, range: Readings) -> List<Text> {
+  claim names_every_exit(plan, range, result)
+
+  exits = exits_during(plan, range)
+  for exit in exits {
+    invariant every done in exits { _rest.has(done) or is_warned_of(done, found) }
+
+    if not found.has(exit_warning(exit)) { found.push(search_exit_warning(exit)) }
   }
 
   found

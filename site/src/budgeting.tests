@@ -141,12 +141,17 @@ test "a beam that crosses the stage cuts the range short, though both its ends a
   tab.click("Turn back")
   enter(tab, "Placing", "5")
   expect figure(tab).starts_with("± 70.066 mm") and tab.is_visible("Slide to 58.952 mm")
+
+  // The mirror sends light back the way it came, and some goes through BS1.
+  loose =
+    "A beam leaves the south edge at column 10 during the search. Block it before you switch on."
   expect search_advice(tab)
-    == ["Search 23.928 to 93.976 mm", only("23.928 to 61.500 mm", "the beam")]
+    == ["Search 23.928 to 93.976 mm", only("23.928 to 61.500 mm", "the beam"), loose]
   enter(tab, "Target", "2306.797")
   expect search_advice(tab) == [
     "Search −5.024 to 65.024 mm",
     only("0.000 to 61.500 mm", "the travel at one end and the beam at the other"),
+    loose,
   ]
 }
 

@@ -3,6 +3,7 @@ import storage
 import extra/undo { History }
 import ./budget { error_budget }
 import ./examples { Example }
+import ./exits { exits_during }
 import ./plan { Plan }
 import ./replaced { set_aside }
 import ./search { search_for }
@@ -26,6 +27,13 @@ pub live difference = @plan.pair?.difference(@branches, @plan.light)
 pub live budget = error_budget(@plan, @branches)
 pub live solution = solve(@plan)
 pub live search = search_for(@proposed_plan, @solution)
+
+pub live search_exits = if @search is some(it) {
+  exits_during(@proposed_plan, it.range)
+} else {
+  Set()
+}
+
 pub live is_unreadable = @slot.is_unreadable
 pub live can_undo = @history.can_undo()
 pub live can_redo = @history.can_redo()

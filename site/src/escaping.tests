@@ -61,8 +61,10 @@ test "the last micrometres of the range count, and the plan names a place once" 
   expect printed_warnings(tab) == [warning]
   enter(tab, "Stage reading", "39")
   expect search_advice(tab)[2..] == [warning]
+
+  // 279.081 mm at 25 mm, and 28 mm more of air, whose index is 1.000274.
   expect printed_warnings(tab) == [
-    "As drawn, the difference is 7.088 mm over the target.",
+    "As drawn, the difference is 7.089 mm over the target.",
     "A beam leaves the south edge at column 24. Block it before you switch on.",
   ]
 }

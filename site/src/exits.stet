@@ -1,6 +1,10 @@
 // Where beams leave the table.
 import ./beam { Branch }
 import ./grid { Heading, pitch }
+import ./leeway { end_of_leeway }
+import ./plan { Plan }
+import ./promises { has_every_exit, leaves_by }
+import ./search { Readings }
 
 // `line` is the row that a beam leaves by, or at the north or south edge the column. It's from 0.
 pub data Exit { edge: Heading, line: Int }
@@ -17,4 +21,48 @@ pub fn exit_of(branch: Branch) -> Exit? {
   if branch.ending != :escaped { return none }
   (edge, hole) = (branch.beam.heading, branch.beam.at.nearest_hole())
   Exit { edge, line: if edge is :east | :west { hole.row } else { hole.column } }
+}
+
+// Those of every micrometre of the range that's within the travel, as the reading rises.
+pub fn exits_during(plan: Plan, range: Readings) -> Set<Exit> {
+  claim has_every_exit(plan.with_division(:um1), range.from, range.to, result)
+  claim every exit in result {
+    any reading in range.from..=range.to { leaves_by(plan.with_division(:um1), reading, exit) }
+  }
+
+  exits_between(plan.with_division(:um1), range.from, range.to)
+}
+
+// It only traces the readings at which some beam may end differently.
+fn exits_between(plan: Plan, from: Int, to: Int) -> Set<Exit> {
+  claim has_every_exit(plan, from, to, result)
+  claim every exit in result {
+    any reading in from..=to { leaves_by(plan, reading, exit) }
+  }
+
+  var exits = Set<Exit>()
+  last = min(to, plan.bench.stage()?.stage.travel.length else return exits)
+  var next = max(from, 0)
+  while next <= last {
+    invariant next >= from and has_every_exit(plan, from, next - 1, exits)
+    invariant every exit in exits {
+      any reading in from..=to { leaves_by(plan, reading, exit) }
+    }
+
+    there = plan.branches_at(next) else panic("that's within the travel")
+    add_exits(edit exits, there)
+    next = end_of_leeway(plan, next, last, keeps_ends: true) + 1
+  }
+
+  exits
+}
+
+fn add_exits(edit exits: Set<Exit>, branches: [Branch]) {
+  claim every exit: Exit {
+    exits.has(exit) == ((old exits).has(exit) or any branch in branches { exit_of(branch) == exit })
+  }
+
+  for branch in branches {
+    if exit_of(branch) is some(exit) { exits.add(exit) }
+  }
 }

@@ -1,10 +1,11 @@
 import ./bolting { warnings }
+import ./examples { Example }
 import ./growing { Growth }
 import ./light { Diameter }
-import ./parts { Stage }
+import ./parts { Part, Stage }
 import ./plain_tracer { plain_trace }
-import ./plan { Plan }
-import ./search { grown_plan, search_for }
+import ./search { aimed, crowded_plan, grown_plan, search_for }
+import ./sketch { hole }
 import ./solver { solve }
 import ./tolerances { Tolerance }
 
@@ -45,4 +46,48 @@ test "on any bench, the plan names once each place where a beam leaves during th
   warned = warned_places(plan)
   expect Set.of(warned).size == warned.size
   for place in plain_places(plan, 250) { expect warned.has(place) }
+}
+
+// The stage walks its beam across the mounts of three columns, which leave gaps of 1 mm.
+fn walked_along_mounts(diameter: Diameter) -> Plan {
+  var plan = aimed(:walk_off, 0).with_division(:um100)
+  plan.light.diameter = diameter
+  plan.tolerances.placing = 1500
+  plan.bench.put("BD1", Part(:dump, hole("F18"), :south))
+  plan.bench.put("BD2", Part(:dump, hole("F20"), :south))
+  plan
+}
+
+// A beam of 1 mm only fits at 12.500 and 37.500 mm, where its middle is just in the next column.
+test "a gap that's open for one micrometre of the travel is found" {
+  expect warned_places(walked_along_mounts(1000))
+    == ["north edge at column 19", "north edge at column 20"]
+  expect warned_places(walked_along_mounts(1002)) == []
+}
+
+test "it names the places of every micrometre, and no others" {
+  set_time_limit(3m)
+  plan = walked_along_mounts(each(998, 1000))
+  places = plain_places(plan, 1)
+  expect places.size >= 2 and Set.of(warned_places(plan)) == places
+}
+
+test "readings beyond the travel don't count" {
+  plan = Example.walk_off.plan()
+  expect exits_during(plan, Readings { from: -9000, to: -1 }).size == 0
+  expect exits_during(plan, Readings { from: 25_000, to: 90_000 })
+    == Set.of([Exit { edge: :north, line: 19 }])
+}
+
+test "it finds them on a full table with a hundred branches or more" {
+  set_time_limit(3m)
+  var plan = crowded_plan(:left)
+  for row in ["A", "C", "G"] {
+    for column in [17, 19] {
+      plan.bench.remove(plan.bench.name_at(hole("{row}{column}")) else continue)
+    }
+  }
+
+  places = plain_places(plan, 1000)
+  expect places.size > 0 and Set.of(warned_places(plan)) == places
 }

@@ -51,3 +51,20 @@ test "no optic is lost within it, and one is lost at the next step" (
     expect before.all(branch => is_kept(branch, after)) == (count <= found)
   }
 }
+
+// A beam that stopped it at every step, as one on two mounts might, would take a trace for each.
+test "with the ends kept too, a whole travel takes few traces" (
+  stage: Stage,
+  steps: [Growth; 10],
+  diameter: Diameter,
+) {
+  fine = Stage { ..stage, division: :um1 }
+  bench = grow([Growth { piece: :stage(fine), branch: 0, gap: 5, turns_left: true }] + steps[..])
+  plan = Plan { bench, light: Light { diameter } }
+  var next = 0, traces = 0
+  while next <= stage.travel.length {
+    next = end_of_leeway(plan, next, stage.travel.length, keeps_ends: true) + 1
+    traces += 1
+    expect traces <= 100
+  }
+}

@@ -1,6 +1,7 @@
 // What the solver promises, in terms of fresh traces. These are for its claims, and are never run.
 import ./beam { Branch, Visit }
 import ./bench { Bench }
+import ./exits { Exit, exit_of }
 import ./parts { Part }
 import ./paths { LightPath }
 import ./plan { Pair, Plan, detected_branch }
@@ -50,6 +51,34 @@ pub spec fn is_kept_by(branch: Branch, other: Branch) -> Bool {
     other.beam.route == branch.beam.route and other.ending == branch.ending
   } else {
     branch.beam.route.is_prefix_of(other.beam.route)
+  }
+}
+
+pub spec fn adds_no_exit(plan: Plan, from: Int, to: Int) -> Bool {
+  if plan.branches_at(from) is some(before) and plan.branches_at(to) is some(after) {
+    has_no_other_exit(before, after)
+  }
+}
+
+pub spec fn has_no_other_exit(before: [Branch], after: [Branch]) -> Bool {
+  every branch in after {
+    branch.ending != :escaped or any other in before { exit_of(other) == exit_of(branch) }
+  }
+}
+
+// The reading is within the travel, and a beam leaves the table at this place there.
+pub spec fn leaves_by(plan: Plan, reading: Int, exit: Exit) -> Bool {
+  plan.branches_at(reading) is some(there) and any branch in there { exit_of(branch) == exit }
+}
+
+// No beam leaves the table anywhere else, at any of these readings that's within the travel.
+pub spec fn has_every_exit(plan: Plan, from: Int, to: Int, exits: Set<Exit>) -> Bool {
+  every reading in from..=to {
+    if plan.branches_at(reading) is some(there) {
+      every branch in there {
+        if exit_of(branch) is some(exit) { exits.has(exit) }
+      }
+    }
   }
 }
 

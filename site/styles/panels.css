@@ -113,6 +113,7 @@
   &.solved { --tone: #4ade9a }
   &.short { --tone: #ffab5e }
   strong { display: flex; align-items: center; gap: 0.4rem; color: var(--tone) }
+  .escape { display: flex; align-items: center; gap: 0.5rem; color: #ff8f99; font-weight: 600 }
 }
 
 .branches { container: branches / inline-size }

@@ -1,5 +1,6 @@
 // Lemmas for the leeway's claim. They follow a beam beside the one that takes its place once the
-// stage has moved, and show that the second gets past each optic that the first does.
+// stage has moved, and show that the second gets past each optic that the first does. If the ends
+// are kept, it also only leaves the table where the first does.
 part of leeway
 
 spec fn has_drifted(from: Point, to: Point, drift: Point, steps: Int) -> Bool {
@@ -57,6 +58,12 @@ spec fn is_out_of_the_way(
     or apart(optic, own, ray, drift, steps, right) >= optic.reach(right) + ray.radius
 }
 
+spec fn fits_opening(optic: Optic, own: Point, ray: Ray, drift: Point, steps: Int) -> Bool {
+  apart(optic, own, ray, drift, steps, ray.heading.left()) + ray.radius <= optic.role.aperture()
+    and apart(optic, own, ray, drift, steps, ray.heading.right()) + ray.radius
+      <= optic.role.aperture()
+}
+
 spec fn still_meets(
   met: Optic,
   ray: Ray,
@@ -67,33 +74,64 @@ spec fn still_meets(
 ) -> Bool {
   own = slide.drift_of(met)
   ahead = later_gap(met, own, ray, drift, steps)
-  ahead >= 0
-    and apart(met, own, ray, drift, steps, ray.heading.left()) + ray.radius <= met.role.aperture()
-    and apart(met, own, ray, drift, steps, ray.heading.right()) + ray.radius <= met.role.aperture()
-    and every other in optics {
-      other == met or is_out_of_the_way(other, slide.drift_of(other), ray, drift, steps, ahead)
+  ahead >= 0 and fits_opening(met, own, ray, drift, steps) and every other in optics {
+    other == met or is_out_of_the_way(other, slide.drift_of(other), ray, drift, steps, ahead)
+  }
+}
+
+spec fn still_misses(
+  met: Optic,
+  ray: Ray,
+  drift: Point,
+  optics: [Optic],
+  slide: Slide,
+  steps: Int,
+) -> Bool {
+  ahead = later_gap(met, slide.drift_of(met), ray, drift, steps)
+  not is_out_of_the_way(met, slide.drift_of(met), ray, drift, steps, ahead)
+    and every optic in optics {
+      is_out_of_the_way(optic, slide.drift_of(optic), ray, drift, steps, ahead)
+        or not fits_opening(optic, slide.drift_of(optic), ray, drift, steps)
     }
 }
 
+spec fn still_escapes(ray: Ray, drift: Point, optics: [Optic], slide: Slide, steps: Int) -> Bool {
+  (across, change) = if ray.heading is :east | :west {
+    (ray.from.y, drift.y)
+  } else {
+    (ray.from.x, drift.x)
+  }
+
+  0 <= across.floor_mod(pitch) + steps * change < pitch and every optic in optics {
+    is_out_of_the_way(optic, slide.drift_of(optic), ray, drift, steps, table_width)
+  }
+}
+
 // The margins hold at each optic that this beam, or a branch of it, gets past or is detected by.
+// With `keeps_ends`, they also hold where the other branches end.
 spec fn has_room(
   beam: Beam,
   drift: Point,
   optics: [Optic],
   radius: Size,
   slide: Slide,
+  keeps_ends: Bool,
   steps: Int,
 ) -> Bool {
   decreases max(0, max_bounces - beam.route.size)
 
   if not is_over_the_table(beam, optics) { return true }
   ray = Ray { from: beam.at, heading: beam.heading, radius }
-  (met, _) = first_in_the_way(ray, optics) else return true
+  (met, _) = first_in_the_way(ray, optics)
+    else return not keeps_ends or still_escapes(ray, drift, optics, slide, steps)
+
   own = slide.drift_of(met)
   meets = still_meets(met, ray, drift, optics, slide, steps)
   next = next_step(beam, optics, radius) else return true
   match next {
-    :ends(branch) => meets or not branch.is_detected()
+    :ends(branch) if branch.is_detected() => meets
+    :ends(_) => not keeps_ends
+      or if fits(met, ray) { meets } else { still_misses(met, ray, drift, optics, slide, steps) }
     :goes_on(only) => meets
       and drift_after(met, own, drift, beam.heading, only.heading) returns _
       and has_room(
@@ -102,6 +140,7 @@ spec fn has_room(
         optics,
         radius,
         slide,
+        keeps_ends,
         steps,
       )
     :forks(a, b) => meets
@@ -112,6 +151,7 @@ spec fn has_room(
         optics,
         radius,
         slide,
+        keeps_ends,
         steps,
       )
       and drift_after(met, own, drift, beam.heading, b.heading) returns _
@@ -121,6 +161,7 @@ spec fn has_room(
         optics,
         radius,
         slide,
+        keeps_ends,
         steps,
       )
   }
@@ -213,7 +254,7 @@ proof fn steps_alike(
 
   claim if step(beam, here, radius) returns next and step(other, there, radius) returns beside {
     match next {
-      :ends(branch) => if branch.is_detected() {
+      :ends(branch) => if branch.is_detected() or fits(met, ray) {
         beside is :ends(it) and it.ending == branch.ending
       }
       :goes_on(only) =>
@@ -268,10 +309,11 @@ proof fn room_keeps_every_optic(
   there: [Optic],
   radius: Size,
   slide: Slide,
+  keeps_ends: Bool,
   steps: Int,
 ) {
   require is_beside(beam, other, drift, steps) and are_moved(here, there, slide, steps)
-  require has_room(beam, drift, here, radius, slide, steps)
+  require has_room(beam, drift, here, radius, slide, keeps_ends, steps)
 
   claim if followed(beam, here, radius) is some(before)
       and followed(other, there, radius) is some(after) {
@@ -306,20 +348,151 @@ proof fn room_keeps_every_optic(
     if next is :goes_on(only)
         and beside is :goes_on(it)
         and drift_after(met, own, drift, beam.heading, only.heading) returns later {
-      room_keeps_every_optic(only, it, later, here, there, radius, slide, steps)
+      room_keeps_every_optic(only, it, later, here, there, radius, slide, keeps_ends, steps)
     }
 
     if next is :forks(a, b)
         and beside is :forks(c, d)
         and drift_after(met, own, drift, beam.heading, a.heading) returns a_drift
         and drift_after(met, own, drift, beam.heading, b.heading) returns b_drift {
-      room_keeps_every_optic(a, c, a_drift, here, there, radius, slide, steps)
-      room_keeps_every_optic(b, d, b_drift, here, there, radius, slide, steps)
+      room_keeps_every_optic(a, c, a_drift, here, there, radius, slide, keeps_ends, steps)
+      room_keeps_every_optic(b, d, b_drift, here, there, radius, slide, keeps_ends, steps)
       from_a = followed(a, here, radius) else return
       from_b = followed(b, here, radius) else return
       from_c = followed(c, there, radius) else return
       from_d = followed(d, there, radius) else return
       keeps_both_halves(from_a, from_b, from_c, from_d)
+    }
+  }
+}
+
+proof fn escapes_alike(
+  beam: Beam,
+  other: Beam,
+  drift: Point,
+  here: [Optic],
+  there: [Optic],
+  radius: Size,
+  slide: Slide,
+  steps: Int,
+) {
+  spec ray = Ray { from: beam.at, heading: beam.heading, radius }
+
+  require is_over_the_table(beam, here) and is_over_the_table(other, there)
+  require is_beside(beam, other, drift, steps) and are_moved(here, there, slide, steps)
+  require first_in_the_way(ray, here) is none and still_escapes(ray, drift, here, slide, steps)
+
+  claim if step(beam, here, radius) returns next and step(other, there, radius) returns beside {
+    next is :ends(branch) and beside is :ends(it) and exit_of(it) == exit_of(branch)
+  }
+
+  other_ray = Ray { from: other.at, heading: other.heading, radius }
+  if first_in_the_way(other_ray, there) is some((found, _)) {
+    was = here.first_where(it => is_moved(it, found, slide, steps)) else return
+    is_as_far_apart(was, found, ray, other_ray, drift, slide, steps)
+    prove not is_out_of_the_way(was, slide.drift_of(was), ray, drift, steps, table_width)
+  }
+}
+
+proof fn is_still_stopped(
+  met: Optic,
+  ray: Ray,
+  other: Ray,
+  drift: Point,
+  here: [Optic],
+  there: [Optic],
+  slide: Slide,
+  steps: Int,
+) {
+  require other.from.is_on_table() and every optic in there { optic.is_on_table() }
+  require here.has(met) and are_moved(here, there, slide, steps)
+  require (other.heading, other.radius) == (ray.heading, ray.radius)
+    and has_drifted(ray.from, other.from, drift, steps)
+  require still_misses(met, ray, drift, here, slide, steps)
+
+  claim first_in_the_way(other, there) is some((found, _)) and not fits(found, other)
+
+  same = there.first_where(it => is_moved(met, it, slide, steps)) else return
+  is_as_far_apart(met, same, ray, other, drift, slide, steps)
+  ahead = later_gap(met, slide.drift_of(met), ray, drift, steps)
+  prove same.distance_along(other) is some(distance) and distance == ahead
+  (found, gap) = first_in_the_way(other, there) else return
+  prove gap <= ahead
+  was = here.first_where(it => is_moved(it, found, slide, steps)) else return
+  is_as_far_apart(was, found, ray, other, drift, slide, steps)
+  prove not is_out_of_the_way(was, slide.drift_of(was), ray, drift, steps, ahead)
+  prove not fits_opening(was, slide.drift_of(was), ray, drift, steps)
+}
+
+proof fn neither_half_adds_an_exit(a: [Branch], b: [Branch], c: [Branch], d: [Branch]) {
+  require has_no_other_exit(a, c) and has_no_other_exit(b, d)
+
+  claim has_no_other_exit(a + b, c + d)
+}
+
+proof fn room_adds_no_exit(
+  beam: Beam,
+  other: Beam,
+  drift: Point,
+  here: [Optic],
+  there: [Optic],
+  radius: Size,
+  slide: Slide,
+  steps: Int,
+) {
+  require is_beside(beam, other, drift, steps) and are_moved(here, there, slide, steps)
+  require has_room(beam, drift, here, radius, slide, true, steps)
+
+  claim if followed(beam, here, radius) is some(before)
+      and followed(other, there, radius) is some(after) {
+    has_no_other_exit(before, after)
+  }
+
+  decreases max(0, max_bounces - beam.route.size)
+
+  before = followed(beam, here, radius) else return
+  after = followed(other, there, radius) else return
+  prove is_over_the_table(beam, here) and is_over_the_table(other, there)
+  if step(beam, here, radius) returns next and step(other, there, radius) returns beside {
+    ray = Ray { from: beam.at, heading: beam.heading, radius }
+    other_ray = Ray { from: other.at, heading: other.heading, radius }
+    (met, _) = first_in_the_way(ray, here) else {
+      escapes_alike(beam, other, drift, here, there, radius, slide, steps)
+      prove next is :ends(branch) and beside is :ends(it) and before == [branch] and after == [it]
+      return
+    }
+
+    if not fits(met, ray) {
+      is_still_stopped(met, ray, other_ray, drift, here, there, slide, steps)
+      prove beside is :ends(it) and it.ending != :escaped and after == [it]
+      return
+    }
+
+    meets_the_same_optic(met, ray, other_ray, drift, here, there, slide, steps)
+    (moved, _) = first_in_the_way(other_ray, there) else return
+    steps_alike(beam, other, met, moved, drift, here, there, radius, slide, steps)
+    own = slide.drift_of(met)
+    if next is :ends(_) {
+      prove beside is :ends(it) and it.ending != :escaped and after == [it]
+    }
+
+    if next is :goes_on(only)
+        and beside is :goes_on(it)
+        and drift_after(met, own, drift, beam.heading, only.heading) returns later {
+      room_adds_no_exit(only, it, later, here, there, radius, slide, steps)
+    }
+
+    if next is :forks(a, b)
+        and beside is :forks(c, d)
+        and drift_after(met, own, drift, beam.heading, a.heading) returns a_drift
+        and drift_after(met, own, drift, beam.heading, b.heading) returns b_drift {
+      room_adds_no_exit(a, c, a_drift, here, there, radius, slide, steps)
+      room_adds_no_exit(b, d, b_drift, here, there, radius, slide, steps)
+      from_a = followed(a, here, radius) else return
+      from_b = followed(b, here, radius) else return
+      from_c = followed(c, there, radius) else return
+      from_d = followed(d, there, radius) else return
+      neither_half_adds_an_exit(from_a, from_b, from_c, from_d)
     }
   }
 }
@@ -404,7 +577,14 @@ proof fn optics_move(bench: Bench, slid: Bench, slide: Slide, steps: Int) {
   }
 }
 
-proof fn room_keeps_the_trace(bench: Bench, slid: Bench, radius: Size, slide: Slide, steps: Int) {
+proof fn room_keeps_the_trace(
+  bench: Bench,
+  slid: Bench,
+  radius: Size,
+  slide: Slide,
+  keeps_ends: Bool,
+  steps: Int,
+) {
   require is_slid(bench, slid, slide, steps)
   require optics_on(bench) returns _
   require if optics_on(bench).first_where(it => it.role is :laser) is some(laser) {
@@ -414,12 +594,13 @@ proof fn room_keeps_the_trace(bench: Bench, slid: Bench, radius: Size, slide: Sl
       optics_on(bench),
       radius,
       slide,
+      keeps_ends,
       steps,
     )
   }
 
   claim if trace_bench(bench, radius) returns before and trace_bench(slid, radius) returns after {
-    keeps_every_optic(before, after)
+    keeps_every_optic(before, after) and (not keeps_ends or has_no_other_exit(before, after))
   }
 
   optics_move(bench, slid, slide, steps)
@@ -430,6 +611,9 @@ proof fn room_keeps_the_trace(bench: Bench, slid: Bench, radius: Size, slide: Sl
     mount_moves(bench, slid, slide, steps, laser, same)
     beam = Beam { at: laser.center, heading: laser.facing }
     other = Beam { at: same.center, heading: same.facing }
-    room_keeps_every_optic(beam, other, still, here, there, radius, slide, steps)
+    room_keeps_every_optic(beam, other, still, here, there, radius, slide, keeps_ends, steps)
+    if keeps_ends {
+      room_adds_no_exit(beam, other, still, here, there, radius, slide, steps)
+    }
   }
 }

@@ -7,7 +7,7 @@ import ../marks { Division }
 import ../search { Readings, Search, rebolting_to_cover }
 import ../solver { Obstacle, Proposal, Rebolting, suggest_rebolting }
 import ../units { Amount, Thousandths, Unit, mm }
-import ../wording { error_text, readings_text, search_warning }
+import ../wording { error_text, readings_text, search_exit_warning, search_warning }
 import ./decimal_input { DecimalInput }
 import ./length_field { LengthField }
 
@@ -151,6 +151,9 @@ view SearchRange(proposal: Proposal, search: Search) {
           else "It's covered: all of it is within the travel, and keeps both paths and every lit mirror."
       }
     </p>
+    for warning in editor.search_exits.map(search_exit_warning) {
+      <p class="escape"><Icon name={icons.triangle_alert}/>{warning}</p>
+    }
     if rebolting_to_cover(editor.plan, proposal, search) is some(move) {
       <ReboltButton move={move}/>
     }
