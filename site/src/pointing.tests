@@ -1,0 +1,80 @@
+// Presses, drags and pinches on the table, by the pixel.
+import test_tabs { BrowserTab, css, open_blank_tab }
+import ./sketch { hole }
+import ./steps { difference, start_from }
+import ./views/part_art { drawn }
+import ./views/table_art { drawing_width }
+
+with test_tabs
+
+// The Michelson, with nothing to undo.
+fn open_michelson(width: Int, has_touch: Bool = false) -> BrowserTab {
+  tab = open_blank_tab()
+  if has_touch { tab.add_touch_screen() }
+  tab.resize(width, if has_touch { 800 } else { 1000 })
+  tab.visit("/")
+  start_from(tab, :michelson)
+  tab.reload()
+  tab
+}
+
+fn pixels_a_millimetre(tab: BrowserTab) -> F64 {
+  tab.bounding_box(css("#board")).width / drawing_width
+}
+
+// A place on the table, in the drawing's millimetres.
+data Spot { x: F64, y: F64 }
+
+fn spot(label: Str) -> Spot {
+  center = hole(label).center()
+  Spot { x: drawn(center.x), y: drawn(center.y) }
+}
+
+fn shifted(tab: BrowserTab, from: Spot, pixels_east: F64, pixels_south: F64 = 0.0) -> Spot {
+  scale = pixels_a_millimetre(tab)
+  Spot { x: from.x + pixels_east / scale, y: from.y + pixels_south / scale }
+}
+
+// Presses at the first spot, goes by the others, and lets go.
+fn stroke(tab: BrowserTab, spots: [Spot], is_finger: Bool = false) {
+  if is_finger {
+    tab.finger_down(css("#board"), spots[0].x, spots[0].y)
+    for it in spots[1..] { tab.finger_move(css("#board"), it.x, it.y) }
+    tab.finger_up()
+  } else {
+    tab.point_at(css("#board"), spots[0].x, spots[0].y)
+    tab.pointer_down()
+    for it in spots[1..] { tab.point_at(css("#board"), it.x, it.y) }
+    tab.pointer_up()
+  }
+}
+
+fn selected(tab: BrowserTab) -> Text { tab.texts(css(".inspector h2")).join("") }
+
+fn expect_stage_moved(tab: BrowserTab, has_moved: Bool) {
+  (label, length) = if has_moved { ("J25", "329.095 mm") } else { ("J24", "279.081 mm") }
+  expect selected(tab) == "Stage ST1 at {label}" and difference(tab).starts_with(length)
+  expect tab.is_disabled("Undo") != has_moved
+}
+
+test "a click that slips only selects the stage, and a drag of over half a hole moves it" {
+  set_time_limit(2m)
+  tab = open_michelson(1440)
+  expect 28.0 < 25.0 * pixels_a_millimetre(tab) < 30.0
+  grip = shifted(tab, Spot { ..spot("J24"), x: 600.0 }, -0.5)
+  for pixels in [1.0, 12.0, 20.0] {
+    stroke(tab, [grip, shifted(tab, grip, pixels)])
+    expect_stage_moved(tab, pixels == 20.0)
+  }
+}
+
+test "so does a tap that slips by over half a hole, on a phone" {
+  set_time_limit(2m)
+  tab = open_michelson(390, has_touch: true)
+  expect 10.0 < 25.0 * pixels_a_millimetre(tab) < 12.0
+  grip = shifted(tab, spot("J24"), 3.0)
+  for pixels in [3.0, 7.0, 12.0] {
+    stroke(tab, [grip, shifted(tab, grip, pixels)], is_finger: true)
+    expect_stage_moved(tab, pixels == 12.0)
+  }
+}
