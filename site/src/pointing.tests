@@ -1,7 +1,8 @@
 // Presses, drags and pinches on the table, by the pixel.
-import test_tabs { BrowserTab, css, open_blank_tab }
+import random
+import test_tabs { BrowserTab, css, open_blank_tab, wait }
 import ./sketch { hole }
-import ./steps { difference, start_from }
+import ./steps { add_part, difference, start_from }
 import ./views/part_art { drawn }
 import ./views/table_art { drawing_width }
 
@@ -76,5 +77,40 @@ test "so does a tap that slips by over half a hole, on a phone" {
   for pixels in [3.0, 7.0, 12.0] {
     stroke(tab, [grip, shifted(tab, grip, pixels)], is_finger: true)
     expect_stage_moved(tab, pixels == 12.0)
+  }
+}
+
+// Each stroke grips a stage anywhere on its base, and goes by two points that are up to 1.3 holes
+// or 12 pixels off each way. The stage is in the middle of the table, where it has room.
+test "any stroke moves a part by the nearest holes to its length, unless it stays within 8 pixels" {
+  set_time_limit(4m)
+  (width, is_finger, is_zoomed) =
+    each((1440, false, false), (1440, false, true), (390, true, false), (390, true, true))
+  tab = open_michelson(width, has_touch: is_finger)
+  start_from(tab, :blank)
+  add_part(tab, "stage", "J16")
+  tab.reload()
+  if is_zoomed { tab.click("Zoom in") }
+  wait(1s)
+  hole_width = 25.0 * pixels_a_millimetre(tab)
+  var draws = random.new(width)
+  for _ in 0..16 {
+    grip = Spot { x: 327.0 + 121.0 * draws.float(), y: 202.0 + 71.0 * draws.float() }
+    reach = if draws.below(2) == 0 { 1.3 * hole_width } else { 12.0 }
+    slips = List.filled_by(
+      2,
+      _ => (reach * (2.0 * draws.float() - 1.0), reach * (2.0 * draws.float() - 1.0)),
+    )
+    stroke(tab, [grip] + slips.map(((x, y)) => shifted(tab, grip, x, y)), is_finger: is_finger)
+
+    var expected = hole("J16")
+    if slips.any(((x, y)) => x * x + y * y > 64.0) {
+      expected.column += (slips[1].0 / hole_width).round().to_int_clamped()
+      expected.row += (slips[1].1 / hole_width).round().to_int_clamped()
+    }
+
+    expect selected(tab) == "Stage ST1 at {expected.label()}"
+    if expected != hole("J16") { tab.click("Undo") }
+    expect tab.is_disabled("Undo")
   }
 }
