@@ -28,6 +28,13 @@ entry is refused, a warning says what's allowed, and the value stays as it was.
 The plan is kept in the browser, and **Save** and **Open** pass it round as a file. **Start from** also
 offers the last 20 plans that an example or a file has replaced. Help lists the keys.
 
+## Pressing and dragging
+
+A press on a part only selects it, until the pointer has been more than 8 px from where it began. From
+then on it's a drag. The part moves by as much of the table as the pointer has, to the nearest hole each
+way, wherever it was gripped and at any zoom. If it's dropped off the table, or where it can't go, it goes
+back to its holes.
+
 ## Which paths are A and B
 
 A path is known by its splitters: which ones it meets, in order, and whether it goes through or reflects
@@ -327,7 +334,7 @@ plan is traced as it's read, so saved/ has a copy of the tracer, and a change to
 
 | | |
 |-|-|
-| The rules | grid, light, marks, parts, bench, optics, beam, tracing, units, paths, plan, old_plans, solver, tolerances, budget, leeway, search, exits, aiming, bolting |
+| The rules | grid, light, marks, parts, bench, optics, beam, tracing, units, paths, plan, old_plans, solver, tolerances, budget, leeway, search, exits, aiming, grip, bolting |
 | What their claims mean, and lemmas | course, lengths, misplacing, promises, and proofs/ |
 | Words and examples | wording, examples, sketch |
 | The state | editor, replaced, selection, carrying, commands, pulse, plan_files |

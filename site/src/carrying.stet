@@ -3,17 +3,17 @@
 import widgets/toasts
 import ./aiming { aimed_part }
 import ./editor
-import ./grid { Heading, Hole, columns, rows }
+import ./grid { Heading, Hole, Point, columns, rows }
+import ./grip { Grip, Pixel }
 import ./parts { Kind, Part }
 import ./plan { Plan }
 import ./selection
 
-// `grip` is the hole that was under the pointer when the part was lifted.
-pub type Cargo = fresh(Kind) | lifted(name: Text, grip: Hole)
+pub type Cargo = fresh(Kind) | lifted(name: Text, grip: Grip)
 
 pub var cargo: Cargo? = none
 
-// The hole that's under the pointer, or none while that's off the table.
+// The hole that the part would stand over, or none while the pointer is off the table.
 var over: Hole? = none
 var turns = 0
 
@@ -40,11 +40,7 @@ fn carried_part() -> (Text, Part)? {
 fn part_over(load: Cargo, hole: Hole) -> (Text, Part)? {
   match load {
     :fresh(kind) => (editor.plan.bench.unused_name(kind), aimed_part(kind, hole, editor.branches))
-    :lifted(name, grip) => {
-      part = try editor.plan.bench.parts.get(name)
-      moved = part.hole.moved(:east, hole.column - grip.column).moved(:south, hole.row - grip.row)
-      (name, Part { ..part, hole: moved })
-    }
+    :lifted(name, _) => (name, Part { ..(try editor.plan.bench.parts.get(name)), hole })
   }
 }
 
@@ -63,11 +59,20 @@ pub fn take_new(kind: Kind) {
   @cargo = :fresh(kind)
 }
 
-pub fn lift(name: Str, grip: Hole) {
+pub fn lift(name: Str, grip: Grip) {
   cancel()
   selection.select(name)
   @cargo = :lifted(name, grip)
-  @over = grip
+  @over = editor.plan.bench.parts.get(name)?.hole
+}
+
+// The part that was lifted stays over its holes until the press has become a drag.
+pub fn drag_to(pixel: Pixel, point: Point?) {
+  if edit @cargo is some(:lifted(name, grip)) {
+    grip.follow(pixel)
+    part = editor.plan.bench.parts.get(name) else return
+    if grip.is_drag { @over = point.map(it => grip.carry(part.hole, it)) }
+  }
 }
 
 pub fn move_over(hole: Hole?) {

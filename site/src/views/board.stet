@@ -3,11 +3,12 @@ import page
 import extra/zoomable { Zoomable }
 import ../carrying
 import ../editor
-import ../grid { Hole, Patch, columns, pitch, rows }
+import ../grid { Hole, Patch, Point, columns, rows }
+import ../grip { Grip, Pixel }
 import ../parts { Part }
 import ../selection
 import ./branch_table
-import ./part_art { Optics, Outline, drawn }
+import ./part_art { Optics, Outline }
 import ./pulse_art { Pulses }
 import ./table_art { BeamLine, TableArt, drawing_width, margin }
 
@@ -56,9 +57,11 @@ view Handle(name: Str, part: Part) {
     on.keydown.space.prevent={go_to_settings()}
     on.pointerdown={
       event.stop_propagation()
-      if event.button == 0 and hole_under(event) is some(grip) { carrying.lift(name, grip) }
+      if event.button == 0 and point_under(event) is some(point) {
+        carrying.lift(name, Grip { pixel: pixel_of(event), point })
+      }
     }
-    on.pointermove={if carrying.has_lifted(name) { carrying.move_over(hole_under(event)) }}
+    on.pointermove={if carrying.has_lifted(name) { carrying.drag_to(pixel_of(event), point_under(event)) }}
     on.pointerup={if carrying.has_lifted(name) { carrying.put_down() }}
     on.pointercancel={carrying.cancel()}
   />
@@ -79,17 +82,20 @@ view LandingArea() {
   />
 }
 
+fn pixel_of(pointer: PointerEvent) -> Pixel { Pixel { x: pointer.client_x, y: pointer.client_y } }
+
+pub fn hole_under(pointer: PointerEvent) -> Hole? { point_under(pointer)?.nearest_hole() }
+
 // It's none beyond the table, and beyond the frame, which hides some of a table that's zoomed in.
-pub fn hole_under(pointer: PointerEvent) -> Hole? {
+fn point_under(pointer: PointerEvent) -> Point? {
   (x, y) = (pointer.client_x, pointer.client_y)
   frame = try page.rect("#board-frame")
   if not (0.0 <= x - frame.x <= frame.width and 0.0 <= y - frame.y <= frame.height) { return none }
   drawing = try page.rect("#board")
   scale = drawing_width / drawing.width
-  hole = Hole { column: holes_in((x - drawing.x) * scale), row: holes_in((y - drawing.y) * scale) }
-  if hole.is_on_table() { hole } else { none }
+  point = Point { x: on_table((x - drawing.x) * scale), y: on_table((y - drawing.y) * scale) }
+  if point.nearest_hole().is_on_table() { point } else { none }
 }
 
-fn holes_in(from_corner: F64) -> Int {
-  ((from_corner - margin) / drawn(pitch)).floor().to_int_clamped()
-}
+// From millimetres in the drawing, with its margin, to micrometres on the table.
+fn on_table(from_corner: F64) -> Int { ((from_corner - margin) * 1000.0).floor().to_int_clamped() }
