@@ -2,9 +2,9 @@
 import random
 import test_tabs { BrowserTab, css, open_blank_tab, wait }
 import ./sketch { hole }
-import ./steps { add_part, difference, start_from }
+import ./steps { add_part, difference, part_names, start_from }
 import ./views/part_art { drawn }
-import ./views/table_art { drawing_width }
+import ./views/table_art { drawing_width, margin }
 
 with test_tabs
 
@@ -113,4 +113,79 @@ test "any stroke moves a part by the nearest holes to its length, unless it stay
     if expected != hole("J16") { tab.click("Undo") }
     expect tab.is_disabled("Undo")
   }
+}
+
+// The table moves under a pinch, so these fingers go by pixels in its frame, which doesn't.
+data Finger { number: Int, x: F64, y: F64 }
+
+fn finger_at(tab: BrowserTab, number: Int, place: Spot) -> Finger {
+  (frame, board) = (tab.bounding_box(css("#board-frame")), tab.bounding_box(css("#board")))
+  scale = board.width / drawing_width
+  Finger {
+    number,
+    x: board.x - frame.x + (place.x + margin) * scale,
+    y: board.y - frame.y + (place.y + margin) * scale,
+  }
+}
+
+fn put_finger(tab: BrowserTab, number: Int, place: Spot) -> Finger {
+  finger = finger_at(tab, number, place)
+  tab.finger_down(css("#board-frame"), finger.x, finger.y, finger: number)
+  finger
+}
+
+fn slide_finger(tab: BrowserTab, edit finger: Finger, east: F64, south: F64 = 0.0) {
+  finger = Finger { ..finger, x: finger.x + east, y: finger.y + south }
+  tab.finger_move(css("#board-frame"), finger.x, finger.y, finger: finger.number)
+}
+
+// Moves each of them 32 pixels away from the other, and lifts them. The table has to grow as the
+// gap between them does, up to its limit.
+fn expect_spread_to_zoom(tab: BrowserTab, take first: Finger, take second: Finger) {
+  (across, down) = (second.x - first.x, second.y - first.y)
+  gap = (across * across + down * down).sqrt()
+  before = pixels_a_millimetre(tab)
+  slide_finger(tab, edit first, -32.0 * across / gap, -32.0 * down / gap)
+  slide_finger(tab, edit second, 32.0 * across / gap, 32.0 * down / gap)
+  tab.finger_up(first.number)
+  tab.finger_up(second.number)
+  wait(1s)
+  expect (pixels_a_millimetre(tab) / before - min(4.0, (gap + 64.0) / gap)).abs() < 0.02
+}
+
+fn expect_michelson_unchanged(tab: BrowserTab) {
+  expect tab.is_disabled("Undo") and difference(tab).starts_with("279.081 mm")
+  expect part_names(tab) == "LD1 BS1 MR1 GL1 ST1 PD1"
+}
+
+test "a pinch zooms the table, with either finger or both on the stage" {
+  set_time_limit(2m)
+  (first, second) = each(("J20", "J23"), ("J23", "J20"), ("J22", "J25"))
+  tab = open_michelson(390, has_touch: true)
+  expect_spread_to_zoom(tab, put_finger(tab, 1, spot(first)), put_finger(tab, 2, spot(second)))
+  expect_michelson_unchanged(tab)
+}
+
+fn stage_edge(tab: BrowserTab) -> Text? { tab.attribute("Stage ST1", "x") }
+
+test "a part that the first finger was dragging goes back to its holes" {
+  set_time_limit(2m)
+  tab = open_michelson(390, has_touch: true)
+  var first = put_finger(tab, 1, spot("J23"))
+  slide_finger(tab, edit first, 50.0 * pixels_a_millimetre(tab))
+  expect stage_edge(tab) == "575"
+  second = put_finger(tab, 2, spot("J20"))
+  expect stage_edge(tab) == "525"
+  expect_spread_to_zoom(tab, first, second)
+  expect_michelson_unchanged(tab)
+}
+
+test "a new part stays in hand through a pinch, and a tap then puts it down" {
+  set_time_limit(2m)
+  tab = open_michelson(390, has_touch: true)
+  tab.tap("Add dump")
+  expect_spread_to_zoom(tab, put_finger(tab, 1, spot("M18")), put_finger(tab, 2, spot("M20")))
+  expect_michelson_unchanged(tab)
+  stroke(tab, [spot("M19")], is_finger: true)
+  expect selected(tab) == "Dump BD1 at M19"
 }
