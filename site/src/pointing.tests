@@ -189,3 +189,51 @@ test "a new part stays in hand through a pinch, and a tap then puts it down" {
   stroke(tab, [spot("M19")], is_finger: true)
   expect selected(tab) == "Dump BD1 at M19"
 }
+
+type InHand = nothing | tapped_dump | dump_from_shelf
+
+// Two fingers on parts, on bare table, on its margin or below it. The first may have moved already.
+test "no pinch changes the plan, wherever its fingers land and whatever is in hand" {
+  set_time_limit(4m)
+  in_hand = each(InHand.all)
+  places = ["J23", "J5", "D12", "M18", "C26"].map(it => spot(it))
+    + [Spot { x: 200.0, y: -12.0 }, Spot { x: 100.0, y: 500.0 }]
+  tab = open_michelson(390, has_touch: true)
+  var draws = random.new(Int(in_hand))
+  for i, place in places {
+    other = places[(i + 1 + draws.below(places.size - 1)) % places.size]
+    if in_hand == :dump_from_shelf and not (0.0 < place.y < 450.0) { continue }
+    if in_hand == :tapped_dump { tab.tap("Add dump") }
+    var first = finger_at(tab, 1, place)
+    if in_hand == :dump_from_shelf {
+      tab.finger_down("Add dump", 10.0, 10.0)
+      slide_finger(tab, edit first, 0.0)
+    } else {
+      first = put_finger(tab, 1, place)
+    }
+
+    if draws.below(2) == 0 { slide_finger(tab, edit first, 0.0, 20.0) }
+    expect_spread_to_zoom(tab, first, put_finger(tab, 2, other))
+    expect_michelson_unchanged(tab)
+    expect (tab.attribute("Add dump", "aria-pressed") == "true") == (in_hand != :nothing)
+    tab.reload()
+  }
+}
+
+test "nor does a third finger, or the last one that's left, and the next one alone drags again" {
+  set_time_limit(2m)
+  tab = open_michelson(390, has_touch: true)
+  var first = put_finger(tab, 1, spot("J23")), second = put_finger(tab, 2, spot("M18"))
+  var third = put_finger(tab, 3, spot("D12"))
+  tab.finger_up(2)
+  slide_finger(tab, edit third, 12.0)
+  tab.finger_up(3)
+  slide_finger(tab, edit first, 24.0)
+  second = put_finger(tab, 2, spot("G12"))
+  tab.finger_up(1)
+  slide_finger(tab, edit second, 24.0)
+  tab.finger_up(2)
+  expect_michelson_unchanged(tab)
+  stroke(tab, [spot("J24"), spot("J25")], is_finger: true)
+  expect_stage_moved(tab, true)
+}
