@@ -28,12 +28,16 @@ entry is refused, a warning says what's allowed, and the value stays as it was.
 The plan is kept in the browser, and **Save** and **Open** pass it round as a file. **Start from** also
 offers the last 20 plans that an example or a file has replaced. Help lists the keys.
 
-## Pressing and dragging
+## Pressing, dragging and pinching
 
 A press on a part only selects it, until the pointer has been more than 8 px from where it began. From
 then on it's a drag. The part moves by as much of the table as the pointer has, to the nearest hole each
 way, wherever it was gripped and at any zoom. If it's dropped off the table, or where it can't go, it goes
 back to its holes.
+
+Two fingers on the table zoom it, wherever they land and in either order. They never move or add a part,
+and nor does the one that's left until it has lifted too. A part that the first finger was dragging goes
+back to its holes, and a new one stays in hand, even if it was dragged from the shelf.
 
 ## Which paths are A and B
 
@@ -327,6 +331,13 @@ every mirror that the proposal lights** (search.stet, leeway.stet, promises.stet
 - **Only the stage is taken to move, and only within the range.** There's no warning for the way to the
   range, or for a beam that's only clipped during the search.
 
+**Selecting a part, or zooming the table, never changes the plan** (grip.stet, views/pinch.stet).
+
+- Only tested, with Chromium's mouse and emulated fingers, in pointing.tests. It hasn't been tried on a
+  real touch screen.
+- Proved: given where on the table a drag began and where it is now, the part's hole moves by the nearest
+  whole holes each way. Finding those places from the pointer is only tested.
+
 ## The code
 
 All of it is in site/src. The top folder's proofs/found has searches that `stet prove` has saved. An old
@@ -340,7 +351,7 @@ plan is traced as it's read, so saved/ has a copy of the tracer, and a change to
 | The state | editor, replaced, selection, carrying, commands, pulse, plan_files |
 | The views | app, and views/ |
 
-It uses Stet's look, data table, zoomable frame, undo, file button, icons, dialog, toasts, tabs, menus,
+It uses Stet's look, data table, zoomable frame, gestures, undo, file button, icons, dialog, toasts, tabs, menus,
 tooltips and shortcuts. It leaves out extra/panes, since the table has a fixed shape and the page
 scrolls, so a divider would have nothing to trade. The list of shares isn't a data table, since it has
 one figure a part and a fixed order, and would become a card for each on a phone. The search range isn't

@@ -12,6 +12,7 @@ import ./views/budget_panel { BudgetPanel }
 import ./views/comparison { Comparison }
 import ./views/inspector { Inspector }
 import ./views/light_panel { LightPanel }
+import ./views/pinch
 import ./views/shelf { Shelf }
 import ./views/solver_panel { SolverPanel }
 import ./views/top_bar { TopBar }
@@ -68,6 +69,9 @@ view Workbench() {
     <div
       class="table-area"
       on.keydown={if @keys.press(event, commands.part_commands) is some(id) { commands.run(id) }}
+      on.pointermove={pinch.follow(event)}
+      // A finger leaves when it lifts or is interrupted, even if what it landed on has gone.
+      on.pointerleave={pinch.remove(event)}
     >
       <Inspector/>
       <Shelf/>

@@ -107,6 +107,11 @@ pub fn put_down() {
   if @cargo is some(:lifted(_, _)) { cancel() }
 }
 
+// A part that was lifted goes back to its holes, and a new one stays in hand, off the table.
+pub fn hold_back() {
+  if @cargo is some(:fresh(_)) { @over = none } else { cancel() }
+}
+
 pub fn cancel() {
   @cargo = none
   @over = none

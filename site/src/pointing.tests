@@ -237,3 +237,12 @@ test "nor does a third finger, or the last one that's left, and the next one alo
   stroke(tab, [spot("J24"), spot("J25")], is_finger: true)
   expect_stage_moved(tab, true)
 }
+
+test "a pinch that's interrupted is over" {
+  set_time_limit(2m)
+  tab = open_michelson(390, has_touch: true)
+  for number, label in ["J23", "M18"] { _ = put_finger(tab, number + 1, spot(label)) }
+  tab.cancel_touch()
+  stroke(tab, [spot("J24"), spot("J25")], is_finger: true)
+  expect_stage_moved(tab, true)
+}

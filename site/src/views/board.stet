@@ -1,19 +1,19 @@
 // The table as it's edited: the drawing, with a handle over each part.
 import page
-import extra/zoomable { Zoomable }
 import ../carrying
 import ../editor
-import ../grid { Hole, Patch, Point, columns, rows }
+import ../grid { Patch, Point, columns, rows }
 import ../grip { Grip, Pixel }
 import ../parts { Part }
 import ../selection
 import ./branch_table
 import ./part_art { Optics, Outline }
+import ./pinch { PinchFrame }
 import ./pulse_art { Pulses }
 import ./table_art { BeamLine, TableArt, drawing_width, margin }
 
 pub view Board() {
-  <Zoomable id="board-frame" label="Optical table" most={4.0}>
+  <PinchFrame>
     <TableArt
       id="board"
       plan={carrying.preview}
@@ -33,7 +33,7 @@ pub view Board() {
       }
       if carrying.cargo is some(:fresh(_)) { <LandingArea/> }
     </TableArt>
-  </Zoomable>
+  </PinchFrame>
 }
 
 // The presses here are kept from the frame, which would pan the table.
@@ -57,7 +57,8 @@ view Handle(name: Str, part: Part) {
     on.keydown.space.prevent={go_to_settings()}
     on.pointerdown={
       event.stop_propagation()
-      if event.button == 0 and point_under(event) is some(point) {
+      pinch.add(event)
+      if not pinch.is_on and event.button == 0 and point_under(event) is some(point) {
         carrying.lift(name, Grip { pixel: pixel_of(event), point })
       }
     }
@@ -74,20 +75,24 @@ view LandingArea() {
     class="landing-area"
     on.pointerdown={
       event.stop_propagation()
-      carrying.move_over(hole_under(event))
+      pinch.add(event)
+      carry_under(event)
     }
-    on.pointermove={carrying.move_over(hole_under(event))}
+    on.pointermove={carry_under(event)}
     on.pointerleave={carrying.move_over(none)}
     on.pointerup={if event.button == 0 { carrying.put_down() }}
   />
 }
 
+// Brings a new part under the pointer.
+pub fn carry_under(pointer: PointerEvent) {
+  if not pinch.is_on { carrying.move_over(point_under(pointer)?.nearest_hole()) }
+}
+
 fn pixel_of(pointer: PointerEvent) -> Pixel { Pixel { x: pointer.client_x, y: pointer.client_y } }
 
-pub fn hole_under(pointer: PointerEvent) -> Hole? { point_under(pointer)?.nearest_hole() }
-
 // It's none beyond the table, and beyond the frame, which hides some of a table that's zoomed in.
-fn point_under(pointer: PointerEvent) -> Point? {
+pub fn point_under(pointer: PointerEvent) -> Point? {
   (x, y) = (pointer.client_x, pointer.client_y)
   frame = try page.rect("#board-frame")
   if not (0.0 <= x - frame.x <= frame.width and 0.0 <= y - frame.y <= frame.height) { return none }

@@ -3,8 +3,9 @@ import ../carrying
 import ../editor
 import ../grid { Hole }
 import ../parts { Block, Kind, Part, Stage }
-import ./board { hole_under }
+import ./board { carry_under, point_under }
 import ./part_art { Base, Optics }
+import ./pinch
 
 const kinds: List<Kind> = [
   :mirror(true),
@@ -32,6 +33,12 @@ view ShelfItem(kind: Kind) {
     carrying.move_over(carrying.middle)
   }
 
+  // A finger that has come from here may be one of two on the table.
+  fn follow(pointer: PointerEvent) {
+    if point_under(pointer) is not none { pinch.add(pointer) }
+    carry_under(pointer)
+  }
+
   <button
     class="plain"
     aria-label="Add {kind.title().lower_ascii()}"
@@ -39,7 +46,7 @@ view ShelfItem(kind: Kind) {
     disabled={not @is_offered}
     on.click={if event.click_count == 0 { press_by_key() }}
     on.pointerdown={if @is_offered and event.button == 0 { carrying.take_new(kind) }}
-    on.pointermove={carrying.move_over(hole_under(event))}
+    on.pointermove={follow(event)}
     on.pointerup={carrying.put_down()}
     on.pointercancel={carrying.cancel()}
   >
