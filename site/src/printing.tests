@@ -1,5 +1,9 @@
 import test_tabs { BrowserTab, css, open_tab }
-import ./steps { add_part, enter, open_example, search_advice, set_own_placing }
+import ./examples { Example }
+import ./grid { Hole, columns, rows }
+import ./parts { Part }
+import ./plan { Plan }
+import ./steps { add_part, enter, open_example, open_plan, search_advice, set_own_placing }
 
 with test_tabs
 
@@ -156,4 +160,35 @@ test "on paper, a part's name has room on one line" {
   tab.set_printing(true)
   cells = tab.bounding_boxes(css(".paper tbody .to-tick"))
   expect cells.size == 12 and cells.all(cell => cell.height < 25.0)
+}
+
+// The Michelson, with dumps that are clear of its beams, or as many as there's room for.
+fn with_dumps(count: Int) -> Plan {
+  var plan = Example.michelson.plan()
+  for row in 0..rows {
+    for column in 0..columns {
+      if plan.bench.parts.size == 6 + count { return plan }
+      if row == 9 or column == 11 { continue }
+      name = plan.bench.unused_name(:dump)
+      dump = plan.bench.with_free_foot(name, Part { kind: :dump, hole: Hole { column, row } })
+      plan.bench.put(name, dump) catch _ { continue }
+    }
+  }
+
+  plan
+}
+
+fn listed(tab: BrowserTab, column: Int) -> List<Text> {
+  tab.texts(css(".paper tbody tr:has(.to-tick) > :nth-child({column})"))
+}
+
+// The Print button prints the rows that are on the page when it's pressed. `set_printing` would
+// hide a fault in those, since a table that draws only the rows in view then draws them all.
+test "a list of 84 mounts is all there to print" {
+  set_time_limit(2m)
+  tab = open_plan(with_dumps(78))
+  tab.resize(1440, 1000)
+  tab.click("Bolting plan")
+  parts = listed(tab, 1)
+  expect parts.size == 84 and parts.has("Glass GL1") and parts.has("Mirror MR1")
 }
