@@ -3,7 +3,9 @@ import ./examples { Example }
 import ./grid { Hole, columns, rows }
 import ./parts { Part }
 import ./plan { Plan }
-import ./steps { add_part, enter, open_example, open_plan, search_advice, set_own_placing }
+import ./steps {
+  add_part, enter, open_example, open_plan, remove_part, search_advice, set_own_placing,
+}
 
 with test_tabs
 
@@ -191,4 +193,33 @@ test "a list of 84 mounts is all there to print" {
   tab.click("Bolting plan")
   parts = listed(tab, 1)
   expect parts.size == 84 and parts.has("Glass GL1") and parts.has("Mirror MR1")
+}
+
+test "every mount is there once with its screws, however long the list and whatever the window" {
+  set_time_limit(4m)
+  plan = with_dumps(each(0, 20, 78, 194, columns * rows))
+  tab = open_plan(plan)
+  var wanted = plan.bench.parts.map((name, part) => {
+    screws = part.screws().sorted_by(it => (it.row, it.column)).map(it => it.label())
+    "{part.kind.title()} {name}: {screws.join(", ")}"
+  })
+
+  wanted.sort()
+  for (width, height) in [(1440, 1000), (1366, 650), (390, 800)] {
+    tab.resize(width, height)
+    tab.click("Bolting plan")
+    (parts, screws) = (listed(tab, 1), listed(tab, 3))
+    expect List.filled_by(parts.size, i => "{parts[i]}: {screws[i]}").sorted() == wanted
+
+    // A row that only holds a place would print as pages of headings.
+    expect tab.count(css(".paper tbody tr")) == wanted.size
+    tab.click("Bench")
+  }
+}
+
+test "an empty table's plan says that there's nothing on it" {
+  tab = open_example(:blank)
+  remove_part(tab, "Laser LD1")
+  tab.click("Bolting plan")
+  expect tab.is_visible("There's nothing on the table yet.")
 }
