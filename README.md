@@ -331,6 +331,12 @@ every mirror that the proposal lights** (search.stet, leeway.stet, promises.stet
 - **Only the stage is taken to move, and only within the range.** There's no warning for the way to the
   range, or for a beam that's only clipped during the search.
 
+**The printed plan lists every mount** (bolting.stet, views/bolting_sheet.stet).
+
+- Only tested: each mount is on the page once with its screw holes, up to a full table and in any window.
+  The tests can't open the browser's print dialog, so what the Print button gives was checked by hand, in
+  Chromium, with 84 and 200 mounts.
+
 **Selecting a part, or zooming the table, never changes the plan** (grip.stet, views/pinch.stet).
 
 - Only tested, with Chromium's mouse and emulated fingers, in pointing.tests. It hasn't been tried on a
@@ -357,4 +363,5 @@ scrolls, so a divider would have nothing to trade. The list of shares isn't a da
 one figure a part and a fixed order, and would become a card for each on a phone. The search range isn't
 a range slider, since it's only shown and has no thumbs to pull. The branch list doesn't use the data
 table's `in-pane`, whose cards are four times as tall and still leave some widths too narrow. Its cells
-wrap instead, and its last column is pinned.
+wrap instead, and its last column is pinned. The list of mounts draws its own rows, since the data table
+only draws those of a long list that are in view, and the Print button would miss the rest.

@@ -96,5 +96,12 @@ view Checklist(plan: Plan) {
   ]
   live table = data_table.table(instructions(plan), row => row.part, @columns, is_paged: false)
 
-  <data_table.Table table={@table} label="Mounts" empty="There's nothing on the table yet."/>
+  <data_table.Table table={@table} label="Mounts" empty="There's nothing on the table yet.">
+    // The table's own body only draws the rows that are in view, and Print would get just those.
+    view body() {
+      for index, row in @table.page key row.id {
+        <data_table.TableRow table={@table} index={index} row={row}/>
+      }
+    }
+  </data_table.Table>
 }
