@@ -1,4 +1,4 @@
-import test_tabs { BrowserTab, css, open_tab }
+import test_tabs { BrowserTab, css, open_blank_tab, open_tab }
 import ./steps { drag, enter }
 import ./units { Thousandths }
 
@@ -90,4 +90,38 @@ test "a press on another part takes or refuses what was typed, once" {
   expect tab.value("Opening") == "7.000"
   tab.click("Undo")
   expect tab.value("Opening") == "6.000" and tab.is_disabled("Undo")
+}
+
+fn open_in(language: Str) -> BrowserTab {
+  tab = open_blank_tab()
+  tab.set_language(language)
+  tab.visit("/")
+  tab
+}
+
+fn two_numbers(label: Str) -> Text {
+  "{label} could be two numbers. Write it with a point for the decimal mark, and no comma."
+}
+
+test "a point is the decimal mark in any language, and a comma that's unclear gets one message" {
+  set_time_limit(3m)
+  tab = open_in(each("de", "es", "fr", "en", "zh"))
+  enter(tab, "Stage reading", "58,952")
+  expect messages(tab) == [two_numbers("Stage reading")] and tab.value("Stage reading") == "30.000"
+  tab.click("Dismiss")
+  entries = [("Stage reading", "58.952"), ("Target", "2400.125"), ("Placing", "1.250")]
+  for (label, text) in entries { enter(tab, label, text) }
+
+  expect messages(tab) == []
+  tab.click("Bolting plan")
+  expect tab.is_visible("58.952 mm")
+    and tab.is_visible("2400.125 ps")
+    and tab.is_visible("± 1.250 mm")
+}
+
+test "a German browser takes the proposed reading, or one with a comma that's clear" {
+  (text, reading) = each(("58.952", "58.952"), ("58,95", "58.950"))
+  tab = open_in("de")
+  enter(tab, "Stage reading", text)
+  expect tab.value("Stage reading") == reading and messages(tab) == []
 }
