@@ -1,3 +1,4 @@
+import random
 import test_tabs { BrowserTab, css, open_blank_tab, open_tab }
 import ./steps { drag, enter }
 import ./units { Thousandths }
@@ -124,4 +125,57 @@ test "a German browser takes the proposed reading, or one with a comma that's cl
   tab = open_in("de")
   enter(tab, "Stage reading", text)
   expect tab.value("Stage reading") == reading and messages(tab) == []
+}
+
+// A browser that groups thousands with a point would take 1.250 for 1250.
+test "every field takes any number as the page writes it, and refuses it once with a comma" {
+  set_time_limit(5m)
+  tab = open_in(each("de", "es", "pt-BR", "en"))
+  var draws = random.new(5)
+  fields = Field.all.map(it => (it.label, it.part, it.most.units))
+  for (label, part, most) in fields + [("Own placing", "Mirror MR1", 5000)] {
+    tab.click(part)
+    number = Thousandths.units(1000 + draws.below(min(most, 999_999) - 999))
+    enter(tab, label, number.text())
+    expect messages(tab) == [] and tab.value(label) == number.text()
+    enter(tab, label, (number + 0.001).text().replace(".", ","))
+    expect messages(tab) == [two_numbers(label)] and tab.value(label) == number.text()
+    tab.click("Dismiss")
+  }
+}
+
+test "other entries are read as the browser's language has them" {
+  set_time_limit(3m)
+  is_german = each(true, false)
+  tab = open_in(if is_german { "de" } else { "en" })
+  for (text, german, english) in [
+    ("−5.125", "-5.125", "-5.125"), (" +1.000 ", "1.000", "1.000"),
+    ("５８.９５２", "58.952", "58.952"), ("٥٧.٩٥٢", "57.952", "57.952"), ("0,952", "0.952", ""),
+    ("2400,125", "2400.125", ""), ("1,000.5", "", "1000.500"), ("58,95", "58.950", ""),
+    ("1.000.000", "", ""), ("1.2345", "", ""),
+  ] {
+    (before, wanted) = (tab.value("Target"), if is_german { german } else { english })
+    enter(tab, "Target", text)
+    if wanted != "" {
+      expect messages(tab) == [] and tab.value("Target") == wanted
+      continue
+    }
+
+    expect messages(tab).size == 1 and messages(tab)[0].starts_with("Target has to be a number")
+    expect tab.value("Target") == before
+    tab.click("Dismiss")
+  }
+}
+
+test "that's also so when a press on the table ends the entry" {
+  set_time_limit(2m)
+  tab = open_in("de")
+  for text in ["7.125", "7,250"] {
+    tab.click("Iris IR1")
+    tab.type("Opening", text)
+    drag(tab, "O16", "O16")
+  }
+
+  tab.click("Iris IR1")
+  expect tab.value("Opening") == "7.125" and messages(tab) == [two_numbers("Opening")]
 }
