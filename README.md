@@ -25,6 +25,10 @@ are experimental, and has only been tried in Chromium.
 A target is a number from −99999 to 99999. It and each length take three decimal places at most. If an
 entry is refused, a warning says what's allowed, and the value stays as it was.
 
+In every language and every number field, **a point in a number that has no comma is the decimal mark.**
+Other entries go by the browser's language, so `58,95` is 58.950 in German. One that could be two numbers,
+such as `58,952`, is refused, with one message that says to write it with a point.
+
 The plan is kept in the browser, and **Save** and **Open** pass it round as a file. **Start from** also
 offers the last 20 plans that an example or a file has replaced. Help lists the keys.
 
@@ -351,7 +355,7 @@ plan is traced as it's read, so saved/ has a copy of the tracer, and a change to
 
 | | |
 |-|-|
-| The rules | grid, light, marks, parts, bench, optics, beam, tracing, units, paths, plan, old_plans, solver, tolerances, budget, leeway, search, exits, aiming, grip, bolting |
+| The rules | grid, light, marks, parts, bench, optics, beam, tracing, units, paths, plan, old_plans, solver, tolerances, budget, leeway, search, exits, aiming, grip, entries, bolting |
 | What their claims mean, and lemmas | course, lengths, misplacing, promises, and proofs/ |
 | Words and examples | wording, examples, sketch |
 | The state | editor, replaced, selection, carrying, commands, pulse, plan_files |

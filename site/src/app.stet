@@ -10,6 +10,7 @@ import ./views/bolting_sheet { BoltingSheet }
 import ./views/branch_table { BranchTable }
 import ./views/budget_panel { BudgetPanel }
 import ./views/comparison { Comparison }
+import ./views/decimal_input { DecimalForm }
 import ./views/inspector { Inspector }
 import ./views/light_panel { LightPanel }
 import ./views/pinch
@@ -57,6 +58,7 @@ view Page() {
         :bolting => <BoltingSheet/>
       }
     </tabs.Panel>
+    <DecimalForm/>
     <ToastList/>
     <Tooltips/>
   </div>
