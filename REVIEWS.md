@@ -1,5 +1,8 @@
 # Reviews
 
+Mended since: the first review's bug 1, and the second's bugs 1 to 3. The second's question 1 is
+answered too, and the page now warns. The rest are open.
+
 ## 2027-01-08, after the stage's division (aa832ce)
 
 Two small bugs. I found no wrong length, lost mirror, shared screw hole or reading that's off a mark.

@@ -62,7 +62,9 @@ view Handle(name: Str, part: Part) {
         carrying.lift(name, Grip { pixel: pixel_of(event), point })
       }
     }
-    on.pointermove={if carrying.has_lifted(name) { carrying.drag_to(pixel_of(event), point_under(event)) }}
+    on.pointermove={
+      if carrying.has_lifted(name) { carrying.drag_to(pixel_of(event), point_under(event)) }
+    }
     on.pointerup={if carrying.has_lifted(name) { carrying.put_down() }}
     on.pointercancel={carrying.cancel()}
   />
