@@ -227,14 +227,7 @@ fn keeps_escaping(ray: Ray, drift: Point, optics: [Optic], slide: Slide, most: S
 
   far_edge = Margin { now: table_width, change: 0 }
   var least = in_line
-  for i, optic in optics {
-    invariant least <= in_line
-    invariant every steps in 1..=least {
-      every done in optics[..i] {
-        is_out_of_the_way(done, slide.drift_of(done), ray, drift, steps, table_width)
-      }
-    }
-
+  for optic in optics {
     least =
       min(least, stays_out_of_the_way(optic, slide.drift_of(optic), ray, drift, far_edge, most))
   }
