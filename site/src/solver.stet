@@ -13,7 +13,7 @@ import ./promises {
   begins_alike, bounces_off_stage, division_of, is_on_a_mark, error_by_same_paths, has_same_paths,
   hits_the_target, is_allowed, is_intact, is_on_target, is_within_travel, keeps_both_paths,
   keeps_every_mirror, is_lined_up, leaves_no_mirror_dark, lights_no_more, is_sound_advice,
-  moves_only_the_stage,
+  lights_both_paths, moves_only_the_stage,
 }
 import ./tracing { trace_bench }
 import ./units { divide_to_nearest }
@@ -144,6 +144,7 @@ pub fn solve(plan: Plan) -> Solution {
   stage = mounted.stage
   (fullest, before) = fullest_reading(plan, stage)
   here = starting_point(plan, stage, fullest, before) else return :unsolvable(:no_pair)
+  proof fullest_keeps_both_paths(plan, fullest, before)
   rate = rate_of_change(plan, before, mounted) else return :unsolvable(:no_pair)
   if rate == 0 {
     proof no_rate_means_no_effect(plan, fullest, before, mounted)

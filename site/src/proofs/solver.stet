@@ -415,3 +415,10 @@ proof fn a_hit_is_ideal(
   prove 2 * error.abs() < rate.abs() * step
   if hit != ideal { only_one_is_within_half(at_ideal, rate, step, hit - ideal) }
 }
+
+// If both paths are lit now, they are at the fullest reading too.
+proof fn fullest_keeps_both_paths(plan: Plan, fullest: Int, before: [Branch]) {
+  require is_fullest(plan, fullest, before)
+
+  claim if plan.error_of(plan.branches()) is not none { lights_both_paths(plan, before) }
+}
