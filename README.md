@@ -177,7 +177,7 @@ The proofs hold for every bench and every width of beam. They all have these lim
 - What they say of where a beam goes is for the bench as it's drawn. A part that stands a little off
   could still clip it.
 
-Many of the tests use the *plain tracer*, in plain_tracer.tests. It's a second tracer, which uses nothing
+Many of the tests use the *plain tracer*, in tests/helpers/plain_tracer.tests. It's a second tracer, which uses nothing
 in optics.stet or tracing.stet.
 
 **Every branch ends at a detector, an obstacle, the table's edge or a marked bounce limit**
@@ -202,7 +202,7 @@ proposal or advice from the solver relies on one** (optics.stet).
   the nearest one in its way, and it only escapes if there's none.
 - Only tested: that a beam touches no neighbor while it's inside a mount, and so that a whole trace, a
   proposal and advice keep the rule. So is that a beam isn't stopped short of a face or by one that it
-  only touches. Generated benches are held against a separate model of the solids, in solids.tests.
+  only touches. Generated benches are held against a separate model of the solids, in plain_solids.tests.
 
 **The optical lengths and their difference are right** (lengths.stet, plan.stet).
 
@@ -343,7 +343,7 @@ every mirror that the proposal lights** (search.stet, leeway.stet, promises.stet
 
 **Selecting a part, or zooming the table, never changes the plan** (grip.stet, views/pinch.stet).
 
-- Only tested, with Chromium's mouse and emulated fingers, in pointing.tests. It hasn't been tried on a
+- Only tested, with Chromium's mouse and emulated fingers, in mouse_and_touch.tests. It hasn't been tried on a
   real touch screen.
 - Proved: given where on the table a drag began and where it is now, the part's hole moves by the nearest
   whole holes each way. Finding those places from the pointer is only tested.

@@ -1,5 +1,6 @@
+// The page as a whole: what it draws, its examples, its files, and random use.
 import test_tabs { css, open_tab, wait }
-import ./steps { open_example, part_names, start_from }
+import ./tests/helpers/page_steps { open_example, part_names, start_from }
 
 with test_tabs
 

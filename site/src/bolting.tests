@@ -1,9 +1,9 @@
 import ./examples { Example }
 import ./grid { Hole, columns, rows }
-import ./growing { Growth, grow }
 import ./marks { Division }
 import ./parts { Part, Stage }
 import ./sketch { hole, sketch }
+import ./tests/helpers/bench_growth { Growth, grow }
 import ./units { Target, Thousandths }
 
 test "every hole has a label of its own, which reads back" {

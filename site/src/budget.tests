@@ -1,11 +1,12 @@
-// Holds the budget against the plain tracer, with the parts really put out of place.
+// The ± figure and its shares, held against the plain tracer with the parts really put out of
+// place.
 import random
 import ./examples { Example }
-import ./growing { Growth, grow }
 import ./parts { Block, Stage }
-import ./plain_tracer { Misplacing, plain_trace }
 import ./plan { Pair }
 import ./sketch { hole, off, sketch, straight_through }
+import ./tests/helpers/bench_growth { Growth, grow }
+import ./tests/helpers/plain_tracer { Misplacing, plain_trace }
 import ./tolerances { Tolerances }
 
 fn shares(plan: Plan) -> List<(Text, Int)> {

@@ -1,12 +1,13 @@
+// The places where beams leave the table during a search, held against the plain tracer.
 import ./bolting { warnings }
 import ./examples { Example }
-import ./growing { Growth }
 import ./light { Diameter }
 import ./parts { Part, Stage }
-import ./plain_tracer { plain_trace }
 import ./search { aimed, crowded_plan, grown_plan, search_for }
 import ./sketch { hole }
 import ./solver { solve }
+import ./tests/helpers/bench_growth { Growth }
+import ./tests/helpers/plain_tracer { plain_trace }
 import ./tolerances { Tolerance }
 
 // Where the plain tracer finds beams leaving, at every `stride` of the range and at both its ends.

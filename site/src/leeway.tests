@@ -1,8 +1,8 @@
 import ./examples { Example }
-import ./growing { Growth, grow }
 import ./light { Diameter, Light }
 import ./parts { Part, Stage }
 import ./sketch { hole }
+import ./tests/helpers/bench_growth { Growth, grow }
 
 // A 3 mm beam has 3.5 mm to spare on a 10 mm detector, and a flat mirror walks no beam anywhere.
 expect end_of_leeway(Example.walk_off.plan(), 25_000, 0) == 21_500

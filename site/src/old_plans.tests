@@ -1,6 +1,6 @@
 import json
-import ./growing { Growth, grow }
 import ./plan { Side }
+import ./tests/helpers/bench_growth { Growth, grow }
 
 test "any old plan opens as it was, and compares the branches that it did" (
   steps: List<Growth>,

@@ -1,8 +1,8 @@
 import json
 import ./examples { Example }
-import ./growing { Growth, grow }
 import ./parts
 import ./sketch { off, straight_through }
+import ./tests/helpers/bench_growth { Growth, grow }
 
 test "a Michelson's arms differ by twice their lengths, less twice what the glass adds" {
   plan = Example.michelson.plan()

@@ -1,16 +1,17 @@
+// The search range and the part of it that's clear, held against the plain tracer.
 import ./examples { Example }
 import ./grid { Heading, Hole }
-import ./growing { Growth }
 import ./light { Diameter, Light }
 import ./marks { Division }
 import ./parts { Kind, Load, Part, Stage, Travel }
-import ./plain_solver { plain_error }
-import ./plain_tracer { PlainBranch, plain_trace }
 import ./plan { Pair, likely_pair }
 import ./sketch { hole, sketch }
 import ./solver { suggest_rebolting }
-import ./tracing { trace_bench }
+import ./tests/helpers/bench_growth { Growth }
+import ./tests/helpers/plain_solver { plain_error }
+import ./tests/helpers/plain_tracer { PlainBranch, plain_trace }
 import ./tolerances { Tolerance, Tolerances }
+import ./tracing { trace_bench }
 import ./units { Amount, Target, Thousandths }
 
 pub fn aimed(example: Example, amount: Amount) -> Plan {
@@ -152,9 +153,9 @@ pub fn grown_plan(stage: Stage, steps: [Growth], diameter: Diameter, placing: To
     ("J5", :laser, :east), ("J9", :splitter, :west),
     ("B9", :detector, :south), ("J17", :stage(middle), :west),
   ])
-  for step in steps { growing.add(edit bench, step) }
+  for step in steps { bench_growth.add(edit bench, step) }
   for _ in 0..3 {
-    growing.add(edit bench, Growth { piece: :detector, branch: 0, gap: 3, turns_left: false })
+    bench_growth.add(edit bench, Growth { piece: :detector, branch: 0, gap: 3, turns_left: false })
   }
 
   light = Light { diameter: 100 + diameter / 3 }

@@ -1,13 +1,14 @@
+// The solver's proposals and its advice to rebolt, held against the plain solver.
 import ./examples { Example }
-import ./growing { Growth }
 import ./light { Light }
 import ./marks { Division }
 import ./parts { Part, Stage }
-import ./plain_solver { expect_advice_if_it_helps, expect_best_answer, plain_error }
-import ./plain_tracer { plain_trace }
 import ./plan { likely_pair }
 import ./sketch { hole, off, sketch }
-import ./solids { expect_solids_stop_beams }
+import ./tests/helpers/bench_growth { Growth }
+import ./tests/helpers/plain_solids { expect_solids_stop_beams }
+import ./tests/helpers/plain_solver { expect_advice_if_it_helps, expect_best_answer, plain_error }
+import ./tests/helpers/plain_tracer { plain_trace }
 import ./units { Amount, Target }
 
 // In a vacuum, lengths can be worked out by counting holes.
@@ -174,9 +175,9 @@ test "no position that keeps the beam is nearer the target" (
     ("J5", :laser, :east), ("J9", :splitter, :west),
     ("B9", :detector, :south), ("J17", :stage(stage), :west),
   ])
-  for step in steps { growing.add(edit bench, step) }
+  for step in steps { bench_growth.add(edit bench, step) }
   for _ in 0..3 {
-    growing.add(edit bench, Growth { piece: :detector, branch: 0, gap: 3, turns_left: false })
+    bench_growth.add(edit bench, Growth { piece: :detector, branch: 0, gap: 3, turns_left: false })
   }
 
   target = Target { amount: units.Thousandths.units(Int(millimetres) * 3000) }

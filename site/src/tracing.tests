@@ -1,10 +1,10 @@
 import ./examples { Example }
-import ./growing { Growth, Piece, grow }
 import ./light { Light }
 import ./parts { Block, Stage }
-import ./plain_tracer { plain_trace }
 import ./sketch { sketch }
-import ./solids { expect_solids_stop_beams }
+import ./tests/helpers/bench_growth { Growth, Piece, grow }
+import ./tests/helpers/plain_solids { expect_solids_stop_beams }
+import ./tests/helpers/plain_tracer { plain_trace }
 
 fn endings(bench: Bench) -> List<(Text, Ending, Int)> {
   trace_bench(bench, 1500).map(it => (it.beam.forks, it.ending, it.beam.length()))
@@ -127,10 +127,10 @@ test "so is one that's folded back round the laser" (
     for back in 1..=5 {
       var bench = sketch([("I12", :laser, facing)])
       for (piece, gap) in [(Piece.fold, 1), (Piece.fold, 3), (last, back), (Piece.splitter, 3)] {
-        growing.add(edit bench, Growth { piece, branch: 0, gap, turns_left })
+        bench_growth.add(edit bench, Growth { piece, branch: 0, gap, turns_left })
       }
 
-      for step in steps { growing.add(edit bench, step) }
+      for step in steps { bench_growth.add(edit bench, step) }
       expect_solids_stop_beams(bench, light.radius())
     }
   }
@@ -210,10 +210,13 @@ test "so are those of a beam that runs off center, at any width" (
 ) {
   stage = Stage { load: if turns_left { :left } else { :right }, position: 25_000 + Int(walk) * 61 }
   var bench = sketch([("I15", :laser, facing)])
-  growing.add(edit bench, Growth { piece: :stage(stage), branch: 0, gap: 4, turns_left })
+  bench_growth.add(edit bench, Growth { piece: :stage(stage), branch: 0, gap: 4, turns_left })
   for i, step in steps {
-    if i % 3 == 0 { growing.add(edit bench, Growth { ..step, piece: :splitter }) }
-    growing.add(edit bench, step)
+    if i % 3 == 0 {
+      bench_growth.add(edit bench, Growth { ..step, piece: :splitter })
+    }
+
+    bench_growth.add(edit bench, step)
   }
 
   for diameter in [100, 3000, light.diameter] {

@@ -1,10 +1,10 @@
 // Builds benches for generated tests. Parts that were scattered at random would seldom be lit, so
 // each one is put in the way of a beam that was escaping.
-import ./bench { Bench }
-import ./grid { Heading }
-import ./parts { Block, Kind, Part, Stage }
-import ./sketch { sketch }
-import ./tracing { trace_bench }
+import ../../bench { Bench }
+import ../../grid { Heading }
+import ../../parts { Block, Kind, Part, Stage }
+import ../../sketch { sketch }
+import ../../tracing { trace_bench }
 
 pub type Piece =
   | fold

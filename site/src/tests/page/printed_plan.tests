@@ -1,9 +1,10 @@
+// What the bolting plan prints, and what it warns of.
 import test_tabs { BrowserTab, css, open_tab }
-import ./examples { Example }
-import ./grid { Hole, columns, rows }
-import ./parts { Part }
-import ./plan { Plan }
-import ./steps {
+import ../../examples { Example }
+import ../../grid { Hole, columns, rows }
+import ../../parts { Part }
+import ../../plan { Plan }
+import ../helpers/page_steps {
   add_part, enter, open_example, open_plan, remove_part, search_advice, set_own_placing,
 }
 

@@ -1,6 +1,6 @@
 // A and B stay on the paths that were chosen.
 import test_tabs { BrowserTab, css, open_tab }
-import ./steps {
+import ../helpers/page_steps {
   add_part, difference, drag, enter, open_example, open_file, remove_part, start_from,
 }
 
@@ -9,8 +9,8 @@ with test_tabs
 const lost = "No light goes this way now"
 
 // The page saved these while it knew a path by its T's and R's alone.
-const old_michelson: Str = embed "old_plans/michelson_with_dump.json"
-const old_walk_off: Str = embed "old_plans/walk_off_with_monitor.json"
+const old_michelson: Str = embed "../../old_plans/michelson_with_dump.json"
+const old_walk_off: Str = embed "../../old_plans/walk_off_with_monitor.json"
 
 // Its length or how it ends, and then its route.
 fn path(tab: BrowserTab, side: Str) -> Text {

@@ -1,10 +1,10 @@
-// Beams that leave the table while the range is searched.
+// The page's warnings of beams that leave the table while the range is searched.
 import test_tabs { BrowserTab, css }
-import ./examples { Example }
-import ./parts { Kind, Part }
-import ./plan { Plan }
-import ./sketch { hole }
-import ./steps { add_part, enter, open_example, open_plan, search_advice }
+import ../../examples { Example }
+import ../../parts { Kind, Part }
+import ../../plan { Plan }
+import ../../sketch { hole }
+import ../helpers/page_steps { add_part, enter, open_example, open_plan, search_advice }
 
 with test_tabs
 

@@ -1,8 +1,8 @@
 // Nothing that someone has made is lost.
 import json
 import test_tabs { css, open_tab }
-import ./examples { Example }
-import ./steps { enter, open_example, start_from }
+import ../../examples { Example }
+import ../helpers/page_steps { enter, open_example, start_from }
 
 with test_tabs
 

@@ -1,10 +1,10 @@
 // Presses, drags and pinches on the table, by the pixel.
 import random
 import test_tabs { BrowserTab, css, open_blank_tab, wait }
-import ./sketch { hole }
-import ./steps { add_part, difference, part_names, start_from }
-import ./views/part_art { drawn }
-import ./views/table_art { drawing_width, margin }
+import ../../sketch { hole }
+import ../../views/part_art { drawn }
+import ../../views/table_art { drawing_width, margin }
+import ../helpers/page_steps { add_part, difference, part_names, start_from }
 
 with test_tabs
 

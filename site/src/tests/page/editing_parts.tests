@@ -1,5 +1,8 @@
+// Adding, moving, turning, refitting and removing parts.
 import test_tabs { BrowserTab, css, open_tab, wait }
-import ./steps { add_part, difference, drag, enter, open_example, part_names, point_at_hole }
+import ../helpers/page_steps {
+  add_part, difference, drag, enter, open_example, part_names, point_at_hole,
+}
 
 with test_tabs
 

@@ -1,11 +1,11 @@
 // A second, plain tracer, for generated tests to hold the real one and the solver against. It
 // follows README.md, and uses nothing in optics.stet or tracing.stet, nor any of a Beam's sums.
-import ./beam { Ending, Visit }
-import ./bench { Bench }
-import ./grid { Heading, Point }
-import ./light { Light, Material }
-import ./parts { Kind, Part }
-import ./solids { Area, Solid, solids_of }
+import ../../beam { Ending, Visit }
+import ../../bench { Bench }
+import ../../grid { Heading, Point }
+import ../../light { Light, Material }
+import ../../parts { Kind, Part }
+import ./plain_solids { Area, Solid, solids_of }
 
 // A beam is kept as the points where it has met something, and a list of the glass on its way.
 pub data PlainBeam {

@@ -1,14 +1,14 @@
 // The ± figure, the list of parts and the search range, as the page shows them. The figures are the
 // ticket's.
 import test_tabs { BrowserTab, css, open_tab }
-import ./steps {
+import ../helpers/page_steps {
   add_part, difference, enter, open_example, open_file, remove_part, search_advice, set_own_placing,
   start_from,
 }
 
 with test_tabs
 
-const earlier_michelson: Str = embed "old_plans/michelson_before_tolerances.json"
+const earlier_michelson: Str = embed "../../old_plans/michelson_before_tolerances.json"
 
 fn figure(tab: BrowserTab) -> Text { tab.texts(css(".uncertainty > *")).join(", ") }
 

@@ -1,10 +1,10 @@
 // Steps that the page's tests share.
 import json
 import test_tabs { BrowserTab, css, open_tab }
-import ./examples { Example }
-import ./plan { Plan }
-import ./sketch { hole }
-import ./views/part_art { drawn }
+import ../../examples { Example }
+import ../../plan { Plan }
+import ../../sketch { hole }
+import ../../views/part_art { drawn }
 
 pub fn open_example(example: Example) -> BrowserTab {
   tab = open_tab("/")

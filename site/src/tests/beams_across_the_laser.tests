@@ -1,15 +1,15 @@
 // Beams that are folded back across the laser.
 import test_tabs { css }
-import ./beam { Ending }
-import ./bench { Bench }
-import ./bolting { warnings }
-import ./grid { Heading }
-import ./parts { Kind, Stage }
-import ./plan { Pair, Plan }
-import ./sketch { off, sketch, straight_through }
-import ./steps { difference, open_plan }
-import ./tracing { trace_bench }
-import ./units { Target }
+import ../beam { Ending }
+import ../bench { Bench }
+import ../bolting { warnings }
+import ../grid { Heading }
+import ../parts { Kind, Stage }
+import ../plan { Pair, Plan }
+import ../sketch { off, sketch, straight_through }
+import ../tracing { trace_bench }
+import ../units { Target }
+import ./helpers/page_steps { difference, open_plan }
 
 const fold = Kind.mirror(true)
 

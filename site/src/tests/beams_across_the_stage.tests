@@ -1,15 +1,15 @@
 // Beams that run across the stage, which its load cuts off for part of its travel.
 import test_tabs { css }
-import ./light { Diameter, Light }
-import ./marks { Division }
-import ./parts { Block, Kind, Part, Stage, Travel }
-import ./paths { Reflection }
-import ./plain_solver { expect_advice_if_it_helps, expect_best_answer }
-import ./plan { Pair, Plan }
-import ./sketch { hole, off, sketch }
-import ./solver { Verdict, solve }
-import ./steps { difference, open_plan }
-import ./units { Amount, Target, Thousandths }
+import ../light { Diameter, Light }
+import ../marks { Division }
+import ../parts { Block, Kind, Part, Stage, Travel }
+import ../paths { Reflection }
+import ../plan { Pair, Plan }
+import ../sketch { hole, off, sketch }
+import ../solver { Verdict, solve }
+import ../units { Amount, Target, Thousandths }
+import ./helpers/page_steps { difference, open_plan }
+import ./helpers/plain_solver { expect_advice_if_it_helps, expect_best_answer }
 
 const fold = Kind.mirror(true)
 

@@ -1,7 +1,7 @@
 // Whatever the pointer can do or find out, so can someone who has only the keys.
 import test_tabs { BrowserTab, css, open_tab }
-import ./examples { Example }
-import ./steps { open_example }
+import ../../examples { Example }
+import ../helpers/page_steps { open_example }
 
 with test_tabs
 

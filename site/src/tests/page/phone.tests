@@ -1,7 +1,8 @@
+// The page on a phone, and at other widths.
 import json
 import test_tabs { BrowserTab, css, open_blank_tab }
-import ./examples { Example }
-import ./steps { enter, open_file, part_names, search_advice, start_from }
+import ../../examples { Example }
+import ../helpers/page_steps { enter, open_file, part_names, search_advice, start_from }
 
 with test_tabs
 

@@ -1,10 +1,10 @@
 // A plain model of all that stands at the beam's height, for generated tests to hold a trace
 // against. It's worked out from the parts and their screws, and uses nothing in optics.stet.
-import ./beam { Leg }
-import ./bench { Bench }
-import ./grid { Heading, Point }
-import ./parts { Part }
-import ./tracing { trace_bench }
+import ../../beam { Leg }
+import ../../bench { Bench }
+import ../../grid { Heading, Point }
+import ../../parts { Part }
+import ../../tracing { trace_bench }
 
 pub data Area { west: Int, north: Int, east: Int, south: Int }
 

@@ -1,7 +1,8 @@
+// What the number fields take and refuse, in several languages.
 import random
 import test_tabs { BrowserTab, css, open_blank_tab, open_tab }
-import ./steps { drag, enter }
-import ./units { Thousandths }
+import ../../units { Thousandths }
+import ../helpers/page_steps { drag, enter }
 
 with test_tabs
 

@@ -1,10 +1,10 @@
 // Judges the solver's answers with the plain tracer, and none of the solver's own checks.
-import ./beam { Visit }
-import ./parts { Part, Stage }
-import ./paths { LightPath }
+import ../../beam { Visit }
+import ../../parts { Part, Stage }
+import ../../paths { LightPath }
+import ../../plan { Plan }
+import ../../solver { Proposal, solve, suggest_rebolting }
 import ./plain_tracer { PlainBranch, plain_trace }
-import ./plan { Plan }
-import ./solver { Proposal, solve, suggest_rebolting }
 
 fn traced_at(plan: Plan, position: Int) -> List<PlainBranch>? {
   plain_trace(try plan.bench.slid_to(position), plan.light.diameter)

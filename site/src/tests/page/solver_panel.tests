@@ -1,7 +1,9 @@
+// The difference, the proposal and the advice, as the page shows them.
+//
 // The figures here were worked out apart from the page, from the holes and these group indexes at
 // 850 nm: 1.000274 for air, 1.466126 for silica and 1.525308 for N-BK7.
 import test_tabs { BrowserTab, css, open_tab }
-import ./steps { difference, enter, open_example }
+import ../helpers/page_steps { difference, enter, open_example }
 
 with test_tabs
 

@@ -1,13 +1,13 @@
 // The stage's division, as the page shows it. The figures are the ticket's.
 import test_tabs { BrowserTab, css, open_tab }
-import ./examples { Example }
-import ./steps {
+import ../../examples { Example }
+import ../helpers/page_steps {
   add_part, drag, enter, open_example, open_file, remove_part, search_advice, start_from,
 }
 
 with test_tabs
 
-const earlier_michelson: Str = embed "old_plans/michelson_before_tolerances.json"
+const earlier_michelson: Str = embed "../../old_plans/michelson_before_tolerances.json"
 
 fn open_at(example: Example, division: Str) -> BrowserTab {
   tab = open_example(example)

@@ -1,16 +1,18 @@
 // Tolerances are entered, undone and saved as other lengths are.
 import json
 import test_tabs { BrowserTab, css, open_tab }
-import ./examples { Example }
-import ./plan { Plan }
-import ./steps { add_part, drag, enter, open_example, open_file, remove_part, start_from }
-import ./tolerances { Tolerances }
-import ./parts { Part }
+import ../../examples { Example }
+import ../../parts { Part }
+import ../../plan { Plan }
+import ../../tolerances { Tolerances }
+import ../helpers/page_steps {
+  add_part, drag, enter, open_example, open_file, remove_part, start_from,
+}
 
 with test_tabs
 
 // The page saved this before it had tolerances.
-const earlier_michelson: Str = embed "old_plans/michelson_before_tolerances.json"
+const earlier_michelson: Str = embed "../../old_plans/michelson_before_tolerances.json"
 
 fn shown(tab: BrowserTab) -> List<Text> { [tab.value("Placing"), tab.value("Glass")] }
 

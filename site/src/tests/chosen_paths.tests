@@ -1,15 +1,15 @@
 // Whatever is done to a bench, A and B are the paths that were chosen. This follows README.md with
 // the plain tracer, and gives each splitter a number that no other ever has.
 import json
-import ./aiming { aimed_part }
-import ./bench { Bench }
-import ./examples { Example }
-import ./grid { Hole }
-import ./growing { Growth, grow }
-import ./parts { Kind, Part }
-import ./plain_tracer { PlainBranch, plain_trace }
-import ./plan { Pair, Plan, Side }
-import ./solver { solve, suggest_rebolting }
+import ../aiming { aimed_part }
+import ../bench { Bench }
+import ../examples { Example }
+import ../grid { Hole }
+import ../parts { Kind, Part }
+import ../plan { Pair, Plan, Side }
+import ../solver { solve, suggest_rebolting }
+import ./helpers/bench_growth { Growth, grow }
+import ./helpers/plain_tracer { PlainBranch, plain_trace }
 
 data Meeting { splitter: Int, reflects: Bool }
 
