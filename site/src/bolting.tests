@@ -1,10 +1,10 @@
-import ./examples { Example }
 import ./grid { Hole, columns, rows }
 import ./marks { Division }
 import ./parts { Part, Stage }
 import ./sketch { hole, sketch }
 import ./tests/helpers/bench_growth { Growth, grow }
-import ./units { Target, Thousandths }
+import ./tests/helpers/sample_plans { aimed_in_vacuum, folded_arm, folded_arm_with_side_mirror }
+import ./units { Thousandths }
 
 test "every hole has a label of its own, which reads back" {
   for column in 0..columns {
@@ -22,28 +22,22 @@ test "a beam that partly misses a dump is warned of" {
   expect warnings(Plan { bench }).has("A beam is clipped by BD1.") == is_clipped
 }
 
-// In a vacuum, its difference is 300 mm at 25 mm, and grows by twice what the stage moves.
-fn folded_arm(position: Int, division: Division, micrometres: Int) -> Plan {
-  var plan = Example.michelson.plan()
-  plan.bench.remove("GL1")
-  plan.bench.put("ST1", Part(:stage(Stage { load: :left, position, division }), hole("J18"), :west))
-  plan.bench.put("MR2", Part(:mirror(false), hole("D18"), :south))
-  plan.light.surroundings = :vacuum
-  Plan { ..plan, target: Target { amount: Thousandths.units(micrometres) } }
+// The stage is at 25 mm, where the difference is 300 mm.
+fn aimed_off_by(micrometres: Int, division: Division) -> Plan {
+  aimed_in_vacuum(folded_arm(), Thousandths.units(300_000 + micrometres)).with_division(division)
 }
 
 fn misses_target(plan: Plan) -> Bool { warnings(plan).any(it => it.starts_with("As drawn")) }
 
 test "a mark is warned of just if it's more than half a division from the exact answer" {
   (division, sign) = (each(Division.all), each(-1, 1))
-  expect not misses_target(folded_arm(25_000, division, 300_000 + sign * division.micrometres))
-  expect misses_target(folded_arm(25_000, division, 300_000 + sign * (division.micrometres + 1)))
+  expect not misses_target(aimed_off_by(sign * division.micrometres, division))
+  expect misses_target(aimed_off_by(sign * (division.micrometres + 1), division))
 }
 
 test "nor is one that's on target with the beam off a side mirror, whose clipping is warned of" {
-  var plan = folded_arm(32_000, :um100, 0)
-  plan.bench.put("BS2", Part { kind: :splitter, hole: hole("F18") })
-  plan.bench.put("MR3", Part { kind: :mirror(true), hole: hole("F25"), facing: :west })
+  var plan = aimed_in_vacuum(folded_arm_with_side_mirror(), 0).with_division(:um100)
+  plan.bench = plan.bench.slid_to(32_000) else panic("it has a stage")
   difference = plan.error_of(plan.branches()) else panic("both paths are lit")
   plan.target.amount = Thousandths.units(difference / 1_000_000 + 90)
   expect solve(plan) is :proposed(it) and it.position == 30_500

@@ -3,11 +3,12 @@ import ./bolting { warnings }
 import ./examples { Example }
 import ./light { Diameter }
 import ./parts { Part, Stage }
-import ./search { aimed, crowded_plan, grown_plan, search_for }
+import ./search { search_for }
 import ./sketch { hole }
 import ./solver { solve }
 import ./tests/helpers/bench_growth { Growth }
 import ./tests/helpers/plain_tracer { plain_trace }
+import ./tests/helpers/sample_plans { aimed, crowded_plan, grown_plan }
 import ./tolerances { Tolerance }
 
 // Where the plain tracer finds beams leaving, at every `stride` of the range and at both its ends.
@@ -82,7 +83,7 @@ test "readings beyond the travel don't count" {
 
 test "it finds them on a full table with a hundred branches or more" {
   set_time_limit(3m)
-  var plan = crowded_plan(:left)
+  var plan = crowded_plan()
   for row in ["A", "C", "G"] {
     for column in [17, 19] {
       plan.bench.remove(plan.bench.name_at(hole("{row}{column}")) else continue)

@@ -1,8 +1,8 @@
 import ./examples { Example }
 import ./light { Diameter, Light }
-import ./parts { Part, Stage }
-import ./sketch { hole }
+import ./parts { Stage }
 import ./tests/helpers/bench_growth { Growth, grow }
+import ./tests/helpers/sample_plans { crossed_delay_line }
 
 // A 3 mm beam has 3.5 mm to spare on a 10 mm detector, and a flat mirror walks no beam anywhere.
 expect end_of_leeway(Example.walk_off.plan(), 25_000, 0) == 21_500
@@ -11,17 +11,10 @@ expect end_of_leeway(Example.michelson.plan(), 50_000, 0) == 0
 
 // Column 23 is over a reading of 75 mm. The mounts are 24 mm wide, and the beam is 3 mm.
 test "it ends where a mount would first touch a beam that crosses the stage" {
-  var plan = Example.delay_line.plan()
-  plan.bench.remove("BD1")
-  expect end_of_leeway(plan, 30_000, 100_000) == 100_000
-  plan.bench.put("MR5", Part {
-    kind: :mirror(false),
-    hole: hole("A23"),
-    facing: :south,
-    foot: :east,
-  })
-
+  var plan = crossed_delay_line()
   expect end_of_leeway(plan, 30_000, 100_000) == 61_500
+  plan.bench.remove("MR5")
+  expect end_of_leeway(plan, 30_000, 100_000) == 100_000
 }
 
 fn is_kept(branch: Branch, after: [Branch]) -> Bool {

@@ -1,22 +1,19 @@
 // The search range and the part of it that's clear, held against the plain tracer.
 import ./examples { Example }
-import ./grid { Heading, Hole }
-import ./light { Diameter, Light }
+import ./grid { Heading }
+import ./light { Diameter }
 import ./marks { Division }
-import ./parts { Kind, Load, Part, Stage, Travel }
-import ./plan { Pair, likely_pair }
-import ./sketch { hole, sketch }
+import ./parts { Part, Stage, Travel }
+import ./sketch { hole }
 import ./solver { suggest_rebolting }
 import ./tests/helpers/bench_growth { Growth }
 import ./tests/helpers/plain_solver { plain_error }
 import ./tests/helpers/plain_tracer { PlainBranch, plain_trace }
-import ./tolerances { Tolerance, Tolerances }
-import ./tracing { trace_bench }
-import ./units { Amount, Target, Thousandths }
-
-pub fn aimed(example: Example, amount: Amount) -> Plan {
-  Plan { ..example.plan(), target: Target { amount } }
+import ./tests/helpers/sample_plans {
+  aimed, aimed_at_reading, crossed_delay_line, crowded_plan, grown_plan,
 }
+import ./tolerances { Tolerance, Tolerances }
+import ./units { Target, Thousandths }
 
 // The range, the part that's clear, and why.
 fn summary(plan: Plan) -> Text {
@@ -69,20 +66,6 @@ test "it goes by the routes at the proposal, while the stage has lost a path" {
   plan.bench = plan.bench.slid_to(40_000) else panic("it has a stage")
   expect error_budget(plan, plan.branches()) is none
   expect summary(plan) == summary(aimed(:walk_off, 0))
-}
-
-// A beam that neither path uses runs north over the stage's base, at a reading of 75 mm.
-pub fn crossed_delay_line() -> Plan {
-  var plan = Example.delay_line.plan()
-  plan.bench.remove("BD1")
-  plan.bench.put("MR5", Part {
-    kind: :mirror(false),
-    hole: hole("A23"),
-    facing: :south,
-    foot: :east,
-  })
-
-  Plan { ..plan, tolerances: Tolerances { placing: 5000 } }
 }
 
 expect summary(crossed_delay_line()) == "23928 93976, 23928 61500, cut_by_beam"
@@ -139,29 +122,6 @@ fn expect_true_search(plan: Plan, stride: Int) {
 test "every micrometre that's called clear is, where a beam crosses the stage or is walked off" {
   set_time_limit(3m)
   expect_true_search(each(crossed_delay_line(), aimed(:walk_off, 0)), 1)
-}
-
-// Its target is what the difference would be at this reading, if both paths are lit there.
-fn aimed_at_reading(plan: Plan, reading: Int) -> Plan {
-  difference = plan.pair?.difference(plan.branches_at(reading) else [], plan.light) else return plan
-  Plan { ..plan, target: Target { amount: Thousandths.units(difference / 1_000_000) } }
-}
-
-pub fn grown_plan(stage: Stage, steps: [Growth], diameter: Diameter, placing: Tolerance) -> Plan {
-  middle = Stage { ..stage, position: stage.travel.length / 2 }
-  var bench = sketch([
-    ("J5", :laser, :east), ("J9", :splitter, :west),
-    ("B9", :detector, :south), ("J17", :stage(middle), :west),
-  ])
-  for step in steps { bench_growth.add(edit bench, step) }
-  for _ in 0..3 {
-    bench_growth.add(edit bench, Growth { piece: :detector, branch: 0, gap: 3, turns_left: false })
-  }
-
-  light = Light { diameter: 100 + diameter / 3 }
-  pair = likely_pair(trace_bench(bench, 1500))
-  plan = Plan { bench, light, pair, tolerances: Tolerances { placing } }
-  aimed_at_reading(aimed_at_reading(plan, middle.position), stage.position)
 }
 
 test "on any bench, the part that's clear is, and ends for the reason that's given" (
@@ -291,38 +251,9 @@ test "there's an offer just if some holes would cover the range, and it's the be
   }
 }
 
-// The Michelson, with more cavities in its arms, and a dump in each hole that no beam is near.
-pub fn crowded_plan(load: Load) -> Plan {
-  var plan = Example.michelson.plan()
-  plan.bench.remove("GL1")
-  plan.bench.put("ST1", Part(:stage(Stage { load }), hole("J18"), :west))
-  for (label, kind, facing) in [
-    ("D18", Kind.mirror(false), Heading.south),
-    ("F18", :splitter, :west),
-    ("F12", :splitter, :west),
-    ("J14", :splitter, :west),
-    ("F22", :mirror(false), :west),
-    ("F8", :mirror(false), :east),
-    ("H14", :mirror(false), :south),
-    ("M14", :mirror(false), :north),
-  ] {
-    plan.bench.put(plan.bench.unused_name(kind), Part(kind, hole(label), facing))
-  }
-
-  for row in 0..18 {
-    for column in 0..30 {
-      dump = Part { kind: :dump, hole: Hole { column, row } }
-      if row is 4 | 5 | 8 | 9 or column is 11 | 13 | 17 { continue }
-      plan.bench.put(plan.bench.unused_name(:dump), dump) catch _ { continue }
-    }
-  }
-
-  aimed_at_reading(Plan { ..plan, tolerances: Tolerances { placing: 5000, glass: 5000 } }, 26_000)
-}
-
 test "it finds the range on a full table with a hundred branches or more" {
   set_time_limit(3m)
-  plan = crowded_plan(:left)
+  plan = crowded_plan()
   expect plan.branches().size >= 100 and plan.bench.parts.size >= 180
   expect search_for(plan, solve(plan))?.coverage == Coverage.cut_by_beam
   expect_true_search(plan, 1000)

@@ -9,55 +9,49 @@ import ./tests/helpers/bench_growth { Growth }
 import ./tests/helpers/plain_solids { expect_solids_stop_beams }
 import ./tests/helpers/plain_solver { expect_advice_if_it_helps, expect_best_answer, plain_error }
 import ./tests/helpers/plain_tracer { plain_trace }
-import ./units { Amount, Target }
-
-// In a vacuum, lengths can be worked out by counting holes.
-fn aimed(plan: Plan, amount: Amount) -> Plan {
-  Plan { ..plan, light: Light { surroundings: :vacuum }, target: Target { amount } }
+import ./tests/helpers/sample_plans {
+  aimed_in_vacuum, bare_michelson, folded_arm, folded_arm_with_cavities,
+  folded_arm_with_side_mirror, grown_interferometer,
 }
+import ./units { Target }
 
 fn summary(plan: Plan) -> (Verdict, Int, Int)? {
   :proposed(proposal) = solve(plan) else return none
   (proposal.verdict, proposal.position, proposal.error / 1_000_000)
 }
 
-// Its arms differ by 300 mm, there and back, with the stage at 25 mm.
-fn bare_michelson() -> Plan {
-  var plan = Example.michelson.plan()
-  plan.bench.remove("GL1")
-  plan
-}
+expect summary(aimed_in_vacuum(bare_michelson(), 312.346)) == (Verdict.on_target, 31_173, 0)
+expect summary(aimed_in_vacuum(bare_michelson(), 350)) == (Verdict.on_target, 50_000, 0)
+expect summary(aimed_in_vacuum(bare_michelson(), 350.002)) == (Verdict.out_of_travel, 50_000, -2)
 
-expect summary(aimed(bare_michelson(), 312.346)) == (Verdict.on_target, 31_173, 0)
-expect summary(aimed(bare_michelson(), 350)) == (Verdict.on_target, 50_000, 0)
-expect summary(aimed(bare_michelson(), 350.002)) == (Verdict.out_of_travel, 50_000, -2)
-expect summary(aimed(bare_michelson(), -99_999)) == (Verdict.out_of_travel, 0, 100_249_000)
+expect summary(aimed_in_vacuum(bare_michelson(), -99_999))
+  == (Verdict.out_of_travel, 0, 100_249_000)
 
 test "the stage can be in path A, and can start from either end" {
-  plan = aimed(bare_michelson(), -290)
+  plan = aimed_in_vacuum(bare_michelson(), -290)
   bench = plan.bench.slid_to(each(0, 50_000)) else panic("it has a stage")
   swapped = Plan { ..plan, bench, pair: plan.pair?.swapped() }
   expect summary(swapped) == (Verdict.on_target, 20_000, 0)
 }
 
 test "any target gets the best answer, to the micrometre" (start: u8, change: i16) {
-  var plan = aimed(bare_michelson(), units.Thousandths.units(300_000 + Int(change)))
+  var plan = aimed_in_vacuum(bare_michelson(), units.Thousandths.units(300_000 + Int(change)))
   plan.bench = plan.bench.slid_to(Int(start) * 196) else panic("that's in its travel")
   expect expect_best_answer(plan)?.verdict == Verdict.on_target
 }
 
 test "and the best mark, from either side" (division: Division, start: u8, change: i16) {
-  var plan = aimed(bare_michelson(), units.Thousandths.units(300_000 + Int(change)))
+  var plan = aimed_in_vacuum(bare_michelson(), units.Thousandths.units(300_000 + Int(change)))
   plan.bench = plan.bench.slid_to(Int(start) * 196) else panic("that's in its travel")
   expect expect_best_answer(plan.with_division(division))?.verdict == Verdict.on_target
 }
 
 test "an end of the travel is on target for half a division beyond it" {
   plan = bare_michelson().with_division(:um100)
-  expect summary(aimed(plan, 350.1)) == (Verdict.on_target, 50_000, -100)
-  expect summary(aimed(plan, 350.101)) == (Verdict.out_of_travel, 50_000, -101)
-  expect summary(aimed(plan, 249.9)) == (Verdict.on_target, 0, 100)
-  expect summary(aimed(plan, 249.899)) == (Verdict.out_of_travel, 0, 101)
+  expect summary(aimed_in_vacuum(plan, 350.1)) == (Verdict.on_target, 50_000, -100)
+  expect summary(aimed_in_vacuum(plan, 350.101)) == (Verdict.out_of_travel, 50_000, -101)
+  expect summary(aimed_in_vacuum(plan, 249.9)) == (Verdict.on_target, 0, 100)
+  expect summary(aimed_in_vacuum(plan, 249.899)) == (Verdict.out_of_travel, 0, 101)
 }
 
 test "it says why there's nothing to solve" {
@@ -73,13 +67,14 @@ test "it says why there's nothing to solve" {
 // A 3 mm beam has 3.5 mm to spare on a 10 mm detector. Sliding lengthens two legs and shortens the
 // one between them, so the path grows by just what the stage moves.
 test "it stops where the beam would slip off a detector" {
-  expect summary(aimed(Example.walk_off.plan(), 3)) == (Verdict.on_target, 28_000, 0)
-  expect summary(aimed(Example.walk_off.plan(), 20)) == (Verdict.loses_beam, 28_500, -16_500)
+  expect summary(aimed_in_vacuum(Example.walk_off.plan(), 3)) == (Verdict.on_target, 28_000, 0)
+  expect summary(aimed_in_vacuum(Example.walk_off.plan(), 20))
+    == (Verdict.loses_beam, 28_500, -16_500)
 }
 
 // This beam slips off beyond 28.570 mm.
 test "it stops at the last mark that keeps the beam, though the exact answer would keep it too" {
-  var plan = aimed(Example.walk_off.plan(), 3.55).with_division(:um100)
+  var plan = aimed_in_vacuum(Example.walk_off.plan(), 3.55).with_division(:um100)
   plan.light.diameter = 2860
   expect summary(plan) == (Verdict.on_target, 28_500, -50)
   plan.target.amount = 3.56
@@ -88,36 +83,17 @@ test "it stops at the last mark that keeps the beam, though the exact answer wou
 }
 
 test "a beam that fills its detector leaves one position, and that's proposed" {
-  var plan = aimed(Example.walk_off.plan(), 0)
+  var plan = aimed_in_vacuum(Example.walk_off.plan(), 0)
   plan.light.diameter = 10_000
   expect summary(plan) == (Verdict.on_target, 25_000, 0)
   plan.target.amount = 3
   expect summary(plan) == (Verdict.loses_beam, 25_000, -3000)
 }
 
-// The beam comes back over the stage, so it stays on the detector as it walks across MR2.
-fn folded_arm() -> Plan {
-  var plan = bare_michelson()
-  plan.bench.put("ST1", Part {
-    kind: :stage(Stage { load: :left }),
-    hole: hole("J18"),
-    facing: :west,
-  })
-
-  plan.bench.put("MR2", Part {
-    kind: :mirror(false),
-    hole: hole("D18"),
-    facing: :south,
-    foot: :north,
-  })
-
-  plan
-}
-
-expect summary(aimed(folded_arm(), 340)) == (Verdict.loses_beam, 33_500, -23_000)
+expect summary(aimed_in_vacuum(folded_arm(), 340)) == (Verdict.loses_beam, 33_500, -23_000)
 
 test "it keeps the beam on a mirror that neither path uses" {
-  var plan = aimed(folded_arm(), 360)
+  var plan = aimed_in_vacuum(folded_arm(), 360)
   plan.bench.put("BS2", Part { kind: :splitter, hole: hole("F18") })
   expect summary(plan) is some((:loses_beam, 32_500, _))
   plan.bench.put("MR3", Part { kind: :mirror(true), hole: hole("F25"), facing: :west })
@@ -129,25 +105,22 @@ test "it keeps the beam on a mirror that neither path uses" {
 }
 
 test "a bench can be laid out for the end of the travel, with another mirror lit at its middle" {
-  var plan = aimed(folded_arm(), 346)
+  var plan = aimed_in_vacuum(folded_arm(), 346)
   plan.bench.put("MR3", Part(:mirror(false), hole("D19"), :south))
   plan.bench = plan.bench.slid_to(50_000) else panic("it has a stage")
   expect summary(plan) == (Verdict.on_target, 48_000, 0)
 }
 
-// The folded arm again, with a long stage whose mirror is over J18 at this reading. A splitter in
-// the arm sends a side beam to MR3, which the stage can walk it off before either path is lost.
-fn arm_with_side_mirror(aligned_at: Int, walk: Int) -> Plan {
-  var plan = folded_arm()
+// It has a long stage, whose mirror is over J18 at this reading.
+fn long_arm_with_side_mirror(aligned_at: Int, walk: Int) -> Plan {
+  var plan = folded_arm_with_side_mirror()
   stage = Stage { load: :left, travel: :long, position: aligned_at + walk }
   plan.bench.put("ST1", Part(:stage(stage), hole("J{20 - aligned_at / 25_000}"), :west))
-  plan.bench.put("BS2", Part { kind: :splitter, hole: hole("F18") })
-  plan.bench.put("MR3", Part { kind: :mirror(true), hole: hole("F25"), facing: :west })
   plan
 }
 
 test "it brings a beam back to its mirror on a bench that isn't laid out for mid-travel" {
-  plan = aimed(arm_with_side_mirror(75_000, each(0, 7000)), 334)
+  plan = aimed_in_vacuum(long_arm_with_side_mirror(75_000, each(0, 7000)), 334)
   expect summary(plan) is some((:loses_beam, 80_571, _))
 }
 
@@ -159,7 +132,7 @@ test "whichever reading a bench is laid out for, no mirror is left dark" (
   set_time_limit(2m)
   for aligned_at in [25_000, 50_000, 75_000] {
     amount = units.Thousandths.units(321_000 + Int(change) * 150)
-    var plan = aimed(arm_with_side_mirror(aligned_at, Int(walk) * 80), amount)
+    var plan = aimed_in_vacuum(long_arm_with_side_mirror(aligned_at, Int(walk) * 80), amount)
     plan.light.diameter = 100 + diameter % 9900
     expect expect_best_answer(plan) is not none
   }
@@ -171,15 +144,7 @@ test "no position that keeps the beam is nearer the target" (
   millimetres: i8,
 ) {
   set_time_limit(2m)
-  var bench = sketch([
-    ("J5", :laser, :east), ("J9", :splitter, :west),
-    ("B9", :detector, :south), ("J17", :stage(stage), :west),
-  ])
-  for step in steps { bench_growth.add(edit bench, step) }
-  for _ in 0..3 {
-    bench_growth.add(edit bench, Growth { piece: :detector, branch: 0, gap: 3, turns_left: false })
-  }
-
+  bench = grown_interferometer(stage, steps)
   target = Target { amount: units.Thousandths.units(Int(millimetres) * 3000) }
   _ = expect_best_answer(Plan { bench, pair: likely_pair(trace_bench(bench, 1500)), target })
 }
@@ -224,17 +189,17 @@ fn advice(plan: Plan) -> (Int, Heading, Text, Int)? {
   (rebolting.holes, rebolting.toward, mounted.part.hole.label(), mounted.stage.position)
 }
 
-expect advice(aimed(bare_michelson(), 410)) == (2, Heading.east, "J26", 30_000)
-expect advice(aimed(bare_michelson(), 0)) == (6, Heading.west, "J18", 25_000)
+expect advice(aimed_in_vacuum(bare_michelson(), 410)) == (2, Heading.east, "J26", 30_000)
+expect advice(aimed_in_vacuum(bare_michelson(), 0)) == (6, Heading.west, "J18", 25_000)
 
 // Mid-travel would put the stage over the edge for the first, and no hole will do for the second.
-expect advice(aimed(bare_michelson(), 540)) == (4, Heading.east, "J28", 45_000)
-expect advice(aimed(bare_michelson(), 551)) is none
+expect advice(aimed_in_vacuum(bare_michelson(), 540)) == (4, Heading.east, "J28", 45_000)
+expect advice(aimed_in_vacuum(bare_michelson(), 551)) is none
 
 // The stage fits from J16 to J28, which with its travel gives differences from −150 to 550 mm.
 test "a target that's out of travel gets advice just if some holes would reach it" (change: i16) {
   micrometres = 200_000 + Int(change) * 12
-  plan = aimed(bare_michelson(), units.Thousandths.units(micrometres))
+  plan = aimed_in_vacuum(bare_michelson(), units.Thousandths.units(micrometres))
   proposal = expect_best_answer(plan) else panic("it got no proposal")
   if 249_999 <= micrometres <= 350_001 { return }
   expect proposal.verdict == :out_of_travel
@@ -248,11 +213,11 @@ test "a target that's out of travel gets advice just if some holes would reach i
 }
 
 // A 45° mirror that was moved by a whole hole would miss the next mirror.
-expect advice(aimed(folded_arm(), 400)) is none
+expect advice(aimed_in_vacuum(folded_arm(), 400)) is none
 
 // One hole further east, the same reading would send the beam to MR3.
 test "a stage that's at the end of its travel is rebolted, though a spare mirror stands by" {
-  var plan = aimed(folded_arm(), 306)
+  var plan = aimed_in_vacuum(folded_arm(), 306)
   stage = Stage { load: :left, position: 50_000 }
   plan.bench.put("ST1", Part(:stage(stage), hole("J17"), :west))
   plan.bench.put("MR3", Part(:mirror(false), hole("D19"), :south))
@@ -264,7 +229,7 @@ test "a 45° mirror at either end of its travel gets advice just if other holes 
   spare: parts.Kind,
   change: i8,
 ) {
-  var plan = aimed(folded_arm(), units.Thousandths.units(300_000 + Int(change) * 200))
+  var plan = aimed_in_vacuum(folded_arm(), units.Thousandths.units(300_000 + Int(change) * 200))
   (label, position) = if is_at_far_end { ("J17", 50_000) } else { ("J19", 0) }
   plan.bench.put("ST1", Part(:stage(Stage { load: :left, position }), hole(label), :west))
   for beside in ["D17", "D19"] {
@@ -301,19 +266,7 @@ test "no proposal and no advice sends a beam through anything solid" (
 }
 
 test "it solves a bench with a hundred branches or more" {
-  var plan = aimed(folded_arm(), 900)
-  for (label, kind, facing) in [
-    ("F18", parts.Kind.splitter, Heading.west),
-    ("F12", :splitter, :west),
-    ("J14", :splitter, :west),
-    ("F22", :mirror(false), :west),
-    ("F8", :mirror(false), :east),
-    ("H14", :mirror(false), :south),
-    ("M14", :mirror(false), :north),
-  ] {
-    plan.bench.put(plan.bench.unused_name(kind), Part(kind, hole(label), facing))
-  }
-
+  plan = aimed_in_vacuum(folded_arm_with_cavities(), 900)
   expect plan.branches().size >= 100
   expect summary(plan) is some((:loses_beam, _, _))
 }
