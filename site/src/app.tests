@@ -1,6 +1,6 @@
 // The page as a whole: what it draws, its examples, its files, and random use.
 import test_tabs { css, open_tab, wait }
-import ./tests/helpers/page_steps { open_example, part_names, start_from }
+import ./tests/helpers/page_steps { open_example, open_file, part_names, remove_part, start_from }
 
 with test_tabs
 
@@ -64,15 +64,13 @@ test "a plan that's saved as a file opens in another browser" {
   tab = open_example(:michelson)
   tab.click("Save")
   other = open_tab("/", browser: "other")
-  other.add_file("bench.json", "application/json", tab.downloads()[0].body)
-  other.type(css("input[type=file]"), "bench.json")
+  open_file(other, tab.downloads()[0].body)
   expect part_names(other) == "LD1 BS1 MR1 GL1 ST1 PD1" and other.value("Target") == "300.000"
 }
 
 test "a file that isn't a plan leaves the bench alone" {
   tab = open_example(:blank)
-  tab.add_file("notes.json", "application/json", `{"title": "Lunch"}`.bytes)
-  tab.type(css("input[type=file]"), "notes.json")
+  open_file(tab, `{"title": "Lunch"}`)
   expect tab.is_visible("That file isn't a bench plan, or its parts don't fit the table.")
   expect part_names(tab) == "LD1"
 }
@@ -87,14 +85,8 @@ test "the page says so if what it kept can't be read" {
 test "a file may name its parts as it likes" {
   tab = open_example(:cavity)
   tab.click("Save")
-  tab.add_file(
-    "bench.json",
-    "application/json",
-    tab.downloads()[0].body.replace("MR1", "反射镜 <1>"),
-  )
-  tab.type(css("input[type=file]"), "bench.json")
-  tab.click("Mirror 反射镜 <1>")
-  tab.click("Remove")
+  open_file(tab, tab.downloads()[0].body.replace("MR1", "反射镜 <1>"))
+  remove_part(tab, "Mirror 反射镜 <1>")
   expect part_names(tab) == "LD1 BS1 MR2"
 }
 

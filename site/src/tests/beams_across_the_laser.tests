@@ -9,7 +9,7 @@ import ../plan { Pair, Plan }
 import ../sketch { off, sketch, straight_through }
 import ../tracing { trace_bench }
 import ../units { Target }
-import ./helpers/page_steps { difference, open_plan }
+import ./helpers/page_steps { advice, difference, open_plan }
 
 const fold = Kind.mirror(true)
 
@@ -88,7 +88,7 @@ test "the page doesn't advise bolting the stage beyond the laser" with test_tabs
     target: Target { amount: 1000 },
   })
 
-  expect tab.texts(css(".advice > *")) == [
+  expect advice(tab) == [
     "The stage runs out of travel",
     "At 50.000 mm, the difference is 349.822 mm short of the target.",
     "Slide to 50.000 mm",

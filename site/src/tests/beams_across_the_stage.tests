@@ -8,7 +8,7 @@ import ../plan { Pair, Plan }
 import ../sketch { hole, off, sketch }
 import ../solver { Verdict, solve }
 import ../units { Amount, Target, Thousandths }
-import ./helpers/page_steps { difference, open_plan }
+import ./helpers/page_steps { advice, difference, open_plan }
 import ./helpers/plain_solver { expect_advice_if_it_helps, expect_best_answer }
 
 const fold = Kind.mirror(true)
@@ -79,7 +79,7 @@ test "so is one that only clears the beam at the ends of its travel" {
 test "the page slides the stage out of the beam, to the side that's nearer" with test_tabs {
   tab = open_plan(crossed(22, Stage { travel: :long, position: 50_000 }, -30))
   expect tab.texts(css(".path.side-a span")) == ["Stopped by ST1"]
-  expect tab.texts(css(".advice > *")) == [
+  expect advice(tab) == [
     "The beam would slip off an optic first",
     "At 63.500 mm, the difference is 17.506 mm over the target.",
     "Slide to 63.500 mm",

@@ -1,6 +1,6 @@
 // Steps that the page's tests share.
 import json
-import test_tabs { BrowserTab, css, open_tab }
+import test_tabs { BrowserTab, css, open_blank_tab, open_tab }
 import ../../examples { Example }
 import ../../plan { Plan }
 import ../../sketch { hole }
@@ -15,6 +15,14 @@ pub fn open_example(example: Example) -> BrowserTab {
 pub fn open_plan(plan: Plan) -> BrowserTab {
   tab = open_tab("/")
   open_file(tab, json.encode(plan))
+  tab
+}
+
+pub fn open_on_phone() -> BrowserTab {
+  tab = open_blank_tab()
+  tab.add_touch_screen()
+  tab.resize(390, 800)
+  tab.visit("/")
   tab
 }
 
@@ -64,4 +72,12 @@ pub fn set_own_placing(tab: BrowserTab, part: Str, text: Str) {
   enter(tab, "Own placing", text)
 }
 
+pub fn cautions(tab: BrowserTab) -> List<Text> { tab.texts(css(".caution")) }
+
+pub fn advice(tab: BrowserTab) -> List<Text> { tab.texts(css(".advice > *")) }
+
 pub fn search_advice(tab: BrowserTab) -> List<Text> { tab.texts(css(".search > *")) }
+
+// What that says under a range that's covered.
+pub const covered =
+  "It's covered: all of it is within the travel, and keeps both paths and every lit mirror."

@@ -1,7 +1,7 @@
 // Adding, moving, turning, refitting and removing parts.
 import test_tabs { BrowserTab, css, open_tab, wait }
 import ../helpers/page_steps {
-  add_part, difference, drag, enter, open_example, part_names, point_at_hole,
+  add_part, difference, drag, enter, open_example, part_names, point_at_hole, remove_part,
 }
 
 with test_tabs
@@ -142,8 +142,7 @@ test "if the detector is moved to the other port, the page offers the paths that
   tab = open_tab("/")
   drag(tab, "J28", "F23")
   tab.click("Turn back")
-  tab.click("Dump BD1")
-  tab.click("Remove")
+  remove_part(tab, "Dump BD1")
   expect difference(tab) == ""
   tab.click("Compare two that do")
   expect tab.texts(css(".path span")) == ["714.820 mm", "1406.381 mm"]

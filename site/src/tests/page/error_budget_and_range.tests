@@ -2,18 +2,14 @@
 // ticket's.
 import test_tabs { BrowserTab, css, open_tab }
 import ../helpers/page_steps {
-  add_part, difference, enter, open_example, open_file, remove_part, search_advice, set_own_placing,
-  start_from,
+  add_part, covered, difference, enter, open_example, open_file, remove_part, search_advice,
+  set_own_placing, start_from,
 }
+import ../helpers/saved_plans { earlier_michelson }
 
 with test_tabs
 
-const earlier_michelson: Str = embed "../../old_plans/michelson_before_tolerances.json"
-
 fn figure(tab: BrowserTab) -> Text { tab.texts(css(".uncertainty > *")).join(", ") }
-
-const covered =
-  "It's covered: all of it is within the travel, and keeps both paths and every lit mirror."
 
 fn only(clear: Str, cause: Str) -> Text {
   "The search range isn't covered. Only {clear} is clear, because of {cause}."

@@ -4,7 +4,9 @@ import ../../examples { Example }
 import ../../parts { Kind, Part }
 import ../../plan { Plan }
 import ../../sketch { hole }
-import ../helpers/page_steps { add_part, enter, open_example, open_plan, search_advice }
+import ../helpers/page_steps {
+  add_part, cautions, covered, enter, open_example, open_plan, search_advice,
+}
 
 with test_tabs
 
@@ -27,7 +29,7 @@ fn open_side_beam(placing: Str) -> BrowserTab {
 
 fn printed_warnings(tab: BrowserTab) -> List<Text> {
   tab.click("Bolting plan")
-  found = tab.texts(css(".caution"))
+  found = cautions(tab)
   tab.click("Bench")
   found
 }
@@ -35,9 +37,6 @@ fn printed_warnings(tab: BrowserTab) -> List<Text> {
 fn in_search(place: Str) -> Text {
   "A beam leaves the {place} during the search. Block it before you switch on."
 }
-
-const covered =
-  "It's covered: all of it is within the travel, and keeps both paths and every lit mirror."
 
 test "a beam that gets past the stage in a covered range is warned of, until it's blocked" {
   set_time_limit(2m)

@@ -2,7 +2,7 @@
 import json
 import test_tabs { css, open_tab }
 import ../../examples { Example }
-import ../helpers/page_steps { enter, open_example, start_from }
+import ../helpers/page_steps { enter, open_example, open_file, start_from }
 
 with test_tabs
 
@@ -51,10 +51,7 @@ test "however plans are replaced, each comes back just as it was" {
     made.push(tab.stored(:local, "plan"))
     match way {
       :by_example => start_from(tab, :delay_line)
-      :by_file => {
-        tab.add_file("b.json", "application/json", json.encode(Example.delay_line.plan()).bytes)
-        tab.type(css("input[type=file]"), "b.json")
-      }
+      :by_file => open_file(tab, json.encode(Example.delay_line.plan()))
       :in_another_tab => open_example(:delay_line).close()
     }
 

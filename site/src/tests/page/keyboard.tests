@@ -1,7 +1,7 @@
 // Whatever the pointer can do or find out, so can someone who has only the keys.
 import test_tabs { BrowserTab, css, open_tab }
 import ../../examples { Example }
-import ../helpers/page_steps { open_example }
+import ../helpers/page_steps { enter, open_example }
 
 with test_tabs
 
@@ -19,8 +19,7 @@ test "a block's thickness is changed with the keys alone" {
   tab = open_tab("/")
   tab.press_in("Glass GL1", "enter")
   expect tab_to(tab, "Thickness")
-  tab.type("Thickness", "10")
-  tab.press("enter")
+  enter(tab, "Thickness", "10")
   tab.click("Bolting plan")
   expect tab.is_visible("Fused silica, 10.000 mm thick")
 }

@@ -4,16 +4,20 @@ import test_tabs { BrowserTab, css, open_blank_tab, wait }
 import ../../sketch { hole }
 import ../../views/part_art { drawn }
 import ../../views/table_art { drawing_width, margin }
-import ../helpers/page_steps { add_part, difference, part_names, start_from }
+import ../helpers/page_steps { add_part, difference, open_on_phone, part_names, start_from }
 
 with test_tabs
 
-// The Michelson, with nothing to undo.
-fn open_michelson(width: Int, has_touch: Bool = false) -> BrowserTab {
+fn open_on_desktop() -> BrowserTab {
   tab = open_blank_tab()
-  if has_touch { tab.add_touch_screen() }
-  tab.resize(width, if has_touch { 800 } else { 1000 })
+  tab.resize(1440, 1000)
   tab.visit("/")
+  tab
+}
+
+// The Michelson, with nothing to undo.
+fn open_michelson(on_phone: Bool = false) -> BrowserTab {
+  tab = if on_phone { open_on_phone() } else { open_on_desktop() }
   start_from(tab, :michelson)
   tab.reload()
   tab
@@ -60,7 +64,7 @@ fn expect_stage_moved(tab: BrowserTab, has_moved: Bool) {
 
 test "a click that slips only selects the stage, and a drag of over half a hole moves it" {
   set_time_limit(2m)
-  tab = open_michelson(1440)
+  tab = open_michelson()
   expect 28.0 < 25.0 * pixels_a_millimetre(tab) < 30.0
   grip = shifted(tab, Spot { ..spot("J24"), x: 600.0 }, -0.5)
   for pixels in [1.0, 12.0, 20.0] {
@@ -71,7 +75,7 @@ test "a click that slips only selects the stage, and a drag of over half a hole 
 
 test "so does a tap that slips by over half a hole, on a phone" {
   set_time_limit(2m)
-  tab = open_michelson(390, has_touch: true)
+  tab = open_michelson(on_phone: true)
   expect 10.0 < 25.0 * pixels_a_millimetre(tab) < 12.0
   grip = shifted(tab, spot("J24"), 3.0)
   for pixels in [3.0, 7.0, 12.0] {
@@ -84,16 +88,16 @@ test "so does a tap that slips by over half a hole, on a phone" {
 // or 12 pixels off each way. The stage is in the middle of the table, where it has room.
 test "any stroke moves a part by the nearest holes to its length, unless it stays within 8 pixels" {
   set_time_limit(4m)
-  (width, is_finger, is_zoomed) =
+  (seed, is_finger, is_zoomed) =
     each((1440, false, false), (1440, false, true), (390, true, false), (390, true, true))
-  tab = open_michelson(width, has_touch: is_finger)
+  tab = open_michelson(on_phone: is_finger)
   start_from(tab, :blank)
   add_part(tab, "stage", "J16")
   tab.reload()
   if is_zoomed { tab.click("Zoom in") }
   wait(1s)
   hole_width = 25.0 * pixels_a_millimetre(tab)
-  var draws = random.new(width)
+  var draws = random.new(seed)
   for _ in 0..16 {
     grip = Spot { x: 327.0 + 121.0 * draws.float(), y: 202.0 + 71.0 * draws.float() }
     reach = if draws.below(2) == 0 { 1.3 * hole_width } else { 12.0 }
@@ -161,7 +165,7 @@ fn expect_michelson_unchanged(tab: BrowserTab) {
 test "a pinch zooms the table, with either finger or both on the stage" {
   set_time_limit(2m)
   (first, second) = each(("J20", "J23"), ("J23", "J20"), ("J22", "J25"))
-  tab = open_michelson(390, has_touch: true)
+  tab = open_michelson(on_phone: true)
   expect_spread_to_zoom(tab, put_finger(tab, 1, spot(first)), put_finger(tab, 2, spot(second)))
   expect_michelson_unchanged(tab)
 }
@@ -170,7 +174,7 @@ fn stage_edge(tab: BrowserTab) -> Text? { tab.attribute("Stage ST1", "x") }
 
 test "a part that the first finger was dragging goes back to its holes" {
   set_time_limit(2m)
-  tab = open_michelson(390, has_touch: true)
+  tab = open_michelson(on_phone: true)
   var first = put_finger(tab, 1, spot("J23"))
   slide_finger(tab, edit first, 50.0 * pixels_a_millimetre(tab))
   expect stage_edge(tab) == "575"
@@ -182,7 +186,7 @@ test "a part that the first finger was dragging goes back to its holes" {
 
 test "a new part stays in hand through a pinch, and a tap then puts it down" {
   set_time_limit(2m)
-  tab = open_michelson(390, has_touch: true)
+  tab = open_michelson(on_phone: true)
   tab.tap("Add dump")
   expect_spread_to_zoom(tab, put_finger(tab, 1, spot("M18")), put_finger(tab, 2, spot("M20")))
   expect_michelson_unchanged(tab)
@@ -198,7 +202,7 @@ test "no pinch changes the plan, wherever its fingers land and whatever is in ha
   in_hand = each(InHand.all)
   places = ["J23", "J5", "D12", "M18", "C26"].map(it => spot(it))
     + [Spot { x: 200.0, y: -12.0 }, Spot { x: 100.0, y: 500.0 }]
-  tab = open_michelson(390, has_touch: true)
+  tab = open_michelson(on_phone: true)
   var draws = random.new(Int(in_hand))
   for i, place in places {
     other = places[(i + 1 + draws.below(places.size - 1)) % places.size]
@@ -222,7 +226,7 @@ test "no pinch changes the plan, wherever its fingers land and whatever is in ha
 
 test "nor does a third finger, or the last one that's left, and the next one alone drags again" {
   set_time_limit(2m)
-  tab = open_michelson(390, has_touch: true)
+  tab = open_michelson(on_phone: true)
   var first = put_finger(tab, 1, spot("J23")), second = put_finger(tab, 2, spot("M18"))
   var third = put_finger(tab, 3, spot("D12"))
   tab.finger_up(2)
@@ -240,7 +244,7 @@ test "nor does a third finger, or the last one that's left, and the next one alo
 
 test "a pinch that's interrupted is over" {
   set_time_limit(2m)
-  tab = open_michelson(390, has_touch: true)
+  tab = open_michelson(on_phone: true)
   for number, label in ["J23", "M18"] { _ = put_finger(tab, number + 1, spot(label)) }
   tab.cancel_touch()
   stroke(tab, [spot("J24"), spot("J25")], is_finger: true)

@@ -1,16 +1,13 @@
 // A and B stay on the paths that were chosen.
 import test_tabs { BrowserTab, css, open_tab }
 import ../helpers/page_steps {
-  add_part, difference, drag, enter, open_example, open_file, remove_part, start_from,
+  add_part, cautions, difference, drag, enter, open_example, open_file, remove_part, start_from,
 }
+import ../helpers/saved_plans { old_michelson, old_walk_off }
 
 with test_tabs
 
 const lost = "No light goes this way now"
-
-// The page saved these while it knew a path by its T's and R's alone.
-const old_michelson: Str = embed "../../old_plans/michelson_with_dump.json"
-const old_walk_off: Str = embed "../../old_plans/walk_off_with_monitor.json"
 
 // Its length or how it ends, and then its route.
 fn path(tab: BrowserTab, side: Str) -> Text {
@@ -96,7 +93,7 @@ fn expect_removing_bs1_loses_a(tab: BrowserTab) {
   expect path(tab, "a") == lost and path(tab, "b") == "585.658 mm, BS2 › ST1 › MR1 › PD1"
   expect difference(tab) == "" and offers(tab) == [] and tab.count(css(".compared.side-a")) == 0
   tab.click("Bolting plan")
-  expect tab.texts(css(".caution")) == ["The two paths don't both reach a detector."]
+  expect cautions(tab) == ["The two paths don't both reach a detector."]
   expect path(tab, "a") == lost and not tab.is_visible("As drawn")
   tab.click("Undo")
   expect tab.is_visible("As drawn")

@@ -1,18 +1,12 @@
 // The page on a phone, and at other widths.
 import json
-import test_tabs { BrowserTab, css, open_blank_tab }
+import test_tabs { BrowserTab, css }
 import ../../examples { Example }
-import ../helpers/page_steps { enter, open_file, part_names, search_advice, start_from }
+import ../helpers/page_steps {
+  enter, open_file, open_on_phone, part_names, search_advice, start_from,
+}
 
 with test_tabs
-
-fn open_on_phone() -> BrowserTab {
-  tab = open_blank_tab()
-  tab.add_touch_screen()
-  tab.resize(390, 800)
-  tab.visit("/")
-  tab
-}
 
 test "both screens fit a phone" {
   tab = open_on_phone()

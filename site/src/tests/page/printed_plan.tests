@@ -5,12 +5,10 @@ import ../../grid { Hole, columns, rows }
 import ../../parts { Part }
 import ../../plan { Plan }
 import ../helpers/page_steps {
-  add_part, enter, open_example, open_plan, remove_part, search_advice, set_own_placing,
+  add_part, cautions, enter, open_example, open_plan, remove_part, search_advice, set_own_placing,
 }
 
 with test_tabs
-
-fn cautions(tab: BrowserTab) -> List<Text> { tab.texts(css(".caution")) }
 
 test "the plan lists every mount's holes, in the order that the light meets them" {
   tab = open_tab("/")
@@ -81,8 +79,7 @@ test "a printout has the plan's title, and none of the page's controls" {
 test "the plan follows each change at the bench" {
   tab = open_tab("/")
   enter(tab, "Stage reading", "60")
-  tab.click("Dump BD1")
-  tab.click("Remove")
+  remove_part(tab, "Dump BD1")
   tab.click("Bolting plan")
   expect cautions(tab) == [
     "As drawn, the difference is 2.096 mm over the target.",

@@ -3,11 +3,9 @@
 // The figures here were worked out apart from the page, from the holes and these group indexes at
 // 850 nm: 1.000274 for air, 1.466126 for silica and 1.525308 for N-BK7.
 import test_tabs { BrowserTab, css, open_tab }
-import ../helpers/page_steps { difference, enter, open_example }
+import ../helpers/page_steps { advice, difference, enter, open_example, remove_part }
 
 with test_tabs
-
-fn advice(tab: BrowserTab) -> List<Text> { tab.texts(css(".advice > *")) }
 
 test "the first screen gives both optical lengths and their difference" {
   tab = open_tab("/")
@@ -30,8 +28,7 @@ test "sliding to the proposal reaches the target" {
 // Each micrometre of travel adds two, so 31.172 and 31.173 mm are both 1 µm out.
 test "a target that's halfway between two readings is reached too" {
   tab = open_example(:michelson)
-  tab.click("Glass GL1")
-  tab.click("Remove")
+  remove_part(tab, "Glass GL1")
   tab.type("Surroundings", "Vacuum")
   enter(tab, "Target", "312.345")
   tab.click(css(".advice button"))

@@ -2,12 +2,11 @@
 import test_tabs { BrowserTab, css, open_tab }
 import ../../examples { Example }
 import ../helpers/page_steps {
-  add_part, drag, enter, open_example, open_file, remove_part, search_advice, start_from,
+  add_part, advice, drag, enter, open_example, open_file, remove_part, search_advice, start_from,
 }
+import ../helpers/saved_plans { earlier_michelson }
 
 with test_tabs
-
-const earlier_michelson: Str = embed "../../old_plans/michelson_before_tolerances.json"
 
 fn open_at(example: Example, division: Str) -> BrowserTab {
   tab = open_example(example)
@@ -18,8 +17,7 @@ fn open_at(example: Example, division: Str) -> BrowserTab {
 fn setting(tab: BrowserTab) -> Text { "{tab.value("Division")} {tab.value("Stage reading")}" }
 
 fn expect_advice(tab: BrowserTab, verdict: Str, reading: Str, error: Str) {
-  expect tab.texts(css(".advice > *"))[..2]
-    == [verdict, "At {reading} mm, the difference is {error} the target."]
+  expect advice(tab)[..2] == [verdict, "At {reading} mm, the difference is {error} the target."]
 }
 
 fn expect_covered(tab: BrowserTab, range: Str) {

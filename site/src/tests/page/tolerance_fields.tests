@@ -6,13 +6,11 @@ import ../../parts { Part }
 import ../../plan { Plan }
 import ../../tolerances { Tolerances }
 import ../helpers/page_steps {
-  add_part, drag, enter, open_example, open_file, remove_part, start_from,
+  add_part, drag, enter, open_example, open_file, remove_part, set_own_placing, start_from,
 }
+import ../helpers/saved_plans { earlier_michelson }
 
 with test_tabs
-
-// The page saved this before it had tolerances.
-const earlier_michelson: Str = embed "../../old_plans/michelson_before_tolerances.json"
 
 fn shown(tab: BrowserTab) -> List<Text> { [tab.value("Placing"), tab.value("Glass")] }
 
@@ -80,10 +78,7 @@ test "a part's own placing is refused, cleared and undone" {
 
 test "a press on another part clears the placing of the one that was being edited" {
   tab = open_tab("/")
-  for part in ["Mirror MR2", "Mirror MR1"] {
-    tab.click(part)
-    enter(tab, "Own placing", "2")
-  }
+  for part in ["Mirror MR2", "Mirror MR1"] { set_own_placing(tab, part, "2") }
 
   tab.type("Own placing", "")
   drag(tab, "E14", "E14")
@@ -93,10 +88,7 @@ test "a press on another part clears the placing of the one that was being edite
 test "its own placing stays with a part that's moved, turned, refitted or rebolted" {
   set_time_limit(2m)
   tab = open_example(:michelson)
-  for part in ["Mirror MR1", "Stage ST1"] {
-    tab.click(part)
-    enter(tab, "Own placing", "0.05")
-  }
+  for part in ["Mirror MR1", "Stage ST1"] { set_own_placing(tab, part, "0.05") }
 
   tab.type("Travel", "25 mm of travel")
   enter(tab, "Target", "400")
@@ -113,8 +105,7 @@ test "its own placing stays with a part that's moved, turned, refitted or rebolt
 test "a new part has none, though it has the name and the hole of one that did" {
   set_time_limit(2m)
   tab = open_example(:michelson)
-  tab.click("Mirror MR1")
-  enter(tab, "Own placing", "0.05")
+  set_own_placing(tab, "Mirror MR1", "0.05")
   remove_part(tab, "Mirror MR1")
   add_part(tab, "mirror", "D12")
   expect own_placing(tab, "Mirror MR1") == ""
