@@ -45,6 +45,13 @@ pub fn enter(tab: BrowserTab, field: Str, text: Str) {
 
 pub fn difference(tab: BrowserTab) -> Text { tab.texts(css(".difference > *")).join(", ") }
 
+// The ± figure.
+pub fn figure(tab: BrowserTab) -> Text { tab.texts(css(".uncertainty > *")).join(", ") }
+
+pub fn shares(tab: BrowserTab) -> List<Text> {
+  tab.texts(css(".shares li > *")).chunks(2).map(share => share.join(" "))
+}
+
 pub fn point_at_hole(tab: BrowserTab, label: Str) {
   center = hole(label).center()
   tab.point_at(css("#board"), drawn(center.x), drawn(center.y))
@@ -81,3 +88,8 @@ pub fn search_advice(tab: BrowserTab) -> List<Text> { tab.texts(css(".search > *
 // What that says under a range that's covered.
 pub const covered =
   "It's covered: all of it is within the travel, and keeps both paths and every lit mirror."
+
+// The bolting plan's list has a row for each mount, such as "Mirror MR1|C10|C9, C10|Faces south|".
+pub fn mount_rows(tab: BrowserTab) -> List<Text> {
+  tab.texts(css(".paper tbody tr:has(.to-tick) > *")).chunks(5).map(row => row.join("|"))
+}

@@ -1,7 +1,8 @@
 // Adding, moving, turning, refitting and removing parts.
 import test_tabs { BrowserTab, css, open_tab, wait }
 import ../helpers/page_steps {
-  add_part, difference, drag, enter, open_example, part_names, point_at_hole, remove_part,
+  add_part, difference, drag, enter, mount_rows, open_example, part_names, point_at_hole,
+  remove_part,
 }
 
 with test_tabs
@@ -98,6 +99,35 @@ test "a part is added, moved, turned and removed with the keys alone" {
   expect part_names(tab) == "LD1"
   tab.press("ctrl+z")
   expect part_names(tab) == "LD1 MR1"
+}
+
+test "the keys also turn a part back, redo that, and swing its foot" {
+  set_time_limit(2m)
+  tab = open_example(:michelson)
+  tab.click("Bolting plan")
+  expect mount_rows(tab).has("Mirror MR1|D12|C12, D12|Faces south|")
+  tab.click("Bench")
+  tab.click("Mirror MR1")
+  for (key, facing) in [
+    ("shift+r", "southeast"), ("ctrl+z", "south"), ("ctrl+shift+z", "southeast"), ("r", "south"),
+  ] {
+    tab.press(key)
+    expect selection(tab) == "Mirror MR1 at D12. Faces {facing}"
+  }
+
+  tab.press("f")
+  expect difference(tab).starts_with("279.081 mm")
+  tab.click("Bolting plan")
+  expect mount_rows(tab).has("Mirror MR1|D12|D12, D13|Faces south|")
+}
+
+test "a part that has no room for a quarter turn turns by a half" {
+  tab = open_example(:blank)
+  drag(tab, "J5", "A5")
+  tab.click("Turn")
+  expect selection(tab) == "Laser LD1 at A5. Faces west" and endings(tab) == ["Escapes west"]
+  tab.click("Bolting plan")
+  expect mount_rows(tab) == ["Laser LD1|A5|A5, A8|Faces west|"]
 }
 
 test "Escape in the middle of a drag puts the part back" {

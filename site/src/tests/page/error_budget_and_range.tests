@@ -2,21 +2,15 @@
 // ticket's.
 import test_tabs { BrowserTab, css, open_tab }
 import ../helpers/page_steps {
-  add_part, covered, difference, enter, open_example, open_file, remove_part, search_advice,
-  set_own_placing, start_from,
+  add_part, covered, difference, enter, figure, open_example, open_file, remove_part, search_advice,
+  set_own_placing, shares, start_from,
 }
 import ../helpers/saved_plans { earlier_michelson }
 
 with test_tabs
 
-fn figure(tab: BrowserTab) -> Text { tab.texts(css(".uncertainty > *")).join(", ") }
-
 fn only(clear: Str, cause: Str) -> Text {
   "The search range isn't covered. Only {clear} is clear, because of {cause}."
-}
-
-fn shares(tab: BrowserTab) -> List<Text> {
-  tab.texts(css(".shares li > *")).chunks(2).map(share => share.join(" "))
 }
 
 test "the delay line's budget follows the parts that are added" {

@@ -1,11 +1,11 @@
 // The page's warnings of beams that leave the table while the range is searched.
 import test_tabs { BrowserTab, css }
 import ../../examples { Example }
-import ../../parts { Kind, Part }
+import ../../parts { Kind, Part, Stage }
 import ../../plan { Plan }
-import ../../sketch { hole }
+import ../../sketch { hole, sketch }
 import ../helpers/page_steps {
-  add_part, cautions, covered, enter, open_example, open_plan, search_advice,
+  add_part, advice, cautions, covered, enter, open_example, open_plan, search_advice,
 }
 
 with test_tabs
@@ -70,10 +70,10 @@ test "the last micrometres of the range count, and the plan names a place once" 
 
 // The bench and the plan both say that the range isn't covered, and then name these columns.
 fn expect_north_exits(tab: BrowserTab, range: Str, columns: [Int]) {
-  advice = search_advice(tab)
-  expect advice[0] == "Search {range}" and advice[1].starts_with("The search range isn't covered.")
-  expect advice[2..] == columns.map(it => in_search("north edge at column {it}"))
-  expect printed_warnings(tab) == advice[1..]
+  shown = search_advice(tab)
+  expect shown[0] == "Search {range}" and shown[1].starts_with("The search range isn't covered.")
+  expect shown[2..] == columns.map(it => in_search("north edge at column {it}"))
+  expect printed_warnings(tab) == shown[1..]
 }
 
 test "so is each place in a range that isn't covered, even a gap between two mounts" {
@@ -89,4 +89,28 @@ test "so is each place in a range that isn't covered, even a gap between two mou
   expect_north_exits(tab, "10.000 to 40.000 mm", [])
   enter(tab, "Beam diameter", "0.5")
   expect_north_exits(tab, "10.000 to 40.000 mm", [18, 19, 20])
+}
+
+test "a beam that leaves by the east edge is named by its row" {
+  set_time_limit(2m)
+  bench = sketch([
+    ("D10", :laser, :south),
+    ("F10", :splitter, :south),
+    ("F20", :detector, :west),
+    ("L18", :detector, :west),
+    ("L10", :stage(Stage { load: :left }), :north),
+  ])
+  tab = open_plan(Plan { bench })
+  tab.type("Surroundings", "Vacuum")
+  enter(tab, "Target", "100")
+  enter(tab, "Placing", "2.5")
+  expect tab.texts(css(".path.side-b small")) == ["BS1 › ST1 › PD2"]
+    and advice(tab)[0] == "On target"
+  warnings: List<Text> = [
+    "The search range isn't covered. Only 21.500 to 28.500 mm is clear, because of the beam.",
+    in_search("east edge at row K"),
+    in_search("east edge at row M"),
+  ]
+  expect search_advice(tab)[0] == "Search 10.000 to 40.000 mm"
+  expect search_advice(tab)[1..] == warnings and printed_warnings(tab) == warnings
 }

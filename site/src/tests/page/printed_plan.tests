@@ -5,7 +5,8 @@ import ../../grid { Hole, columns, rows }
 import ../../parts { Part }
 import ../../plan { Plan }
 import ../helpers/page_steps {
-  add_part, cautions, enter, open_example, open_plan, remove_part, search_advice, set_own_placing,
+  add_part, cautions, enter, mount_rows, open_example, open_plan, remove_part, search_advice,
+  set_own_placing,
 }
 
 with test_tabs
@@ -15,21 +16,20 @@ test "the plan lists every mount's holes, in the order that the light meets them
   tab.resize(1200, 1600)
   tab.click("Slide to 58.952 mm")
   tab.click("Bolting plan")
-  expect tab.texts(css(".paper tbody tr:has(.to-tick) > *")).chunks(5).map(row => row.join("|"))
-    == [
-      "Laser LD1|O5|O2, O5|Faces east|",
-      "Iris IR1|O7|O7, P7|Open east to west|Open to 6.000 mm",
-      "Splitter BS1|O10|O10, O11|Coating runs SW to NE|20 mm cube, 50:50",
-      "Glass GL1|O16|O15, O17|Open east to west|Fused silica, 40.000 mm thick",
-      "Mirror MR4|O23|O23, O24|Faces northwest|",
-      "Splitter BS2|J23|J22, J23|Coating runs SW to NE|20 mm cube, 50:50",
-      "Dump BD1|H23|G23, H23|Faces south|",
-      "Detector PD1|J28|J28, J29|Faces west|",
-      "Mirror MR1|C10|C9, C10|Faces southeast|",
-      "Stage ST1|D22|C19, C25, E19, E25|Faces west|Mirror pair, at 58.952 mm of 100. Division 1 µm",
-      "Mirror MR2|E14|E13, E14|Faces southeast|",
-      "Mirror MR3|J14|J14, K14|Faces northeast|",
-    ]
+  expect mount_rows(tab) == [
+    "Laser LD1|O5|O2, O5|Faces east|",
+    "Iris IR1|O7|O7, P7|Open east to west|Open to 6.000 mm",
+    "Splitter BS1|O10|O10, O11|Coating runs SW to NE|20 mm cube, 50:50",
+    "Glass GL1|O16|O15, O17|Open east to west|Fused silica, 40.000 mm thick",
+    "Mirror MR4|O23|O23, O24|Faces northwest|",
+    "Splitter BS2|J23|J22, J23|Coating runs SW to NE|20 mm cube, 50:50",
+    "Dump BD1|H23|G23, H23|Faces south|",
+    "Detector PD1|J28|J28, J29|Faces west|",
+    "Mirror MR1|C10|C9, C10|Faces southeast|",
+    "Stage ST1|D22|C19, C25, E19, E25|Faces west|Mirror pair, at 58.952 mm of 100. Division 1 µm",
+    "Mirror MR2|E14|E13, E14|Faces southeast|",
+    "Mirror MR3|J14|J14, K14|Faces northeast|",
+  ]
   expect tab.has_text(css(".paper hgroup"), "12 mounts and 26 M6 screws") and cautions(tab) == []
   expect tab.texts(css(".figures dd")) == ["2500.000 ps", "749.480 mm, or 2499.997 ps", "58.952 mm"]
 }

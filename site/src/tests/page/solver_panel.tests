@@ -3,7 +3,13 @@
 // The figures here were worked out apart from the page, from the holes and these group indexes at
 // 850 nm: 1.000274 for air, 1.466126 for silica and 1.525308 for N-BK7.
 import test_tabs { BrowserTab, css, open_tab }
-import ../helpers/page_steps { advice, difference, enter, open_example, remove_part }
+import ../../parts { Stage }
+import ../../plan { Plan }
+import ../../sketch { sketch }
+import ../helpers/page_steps {
+  add_part, advice, covered, difference, drag, enter, figure, mount_rows, open_example, open_plan,
+  remove_part, search_advice, shares,
+}
 
 with test_tabs
 
@@ -49,6 +55,91 @@ test "a target that's out of travel is reached from other holes" {
   ]
   tab.click("Bolt it 3 holes east, and solve")
   expect difference(tab).starts_with("900.000 mm") and tab.value("Stage reading") == "59.191"
+}
+
+test "a stage that runs north and south is solved, and rebolted along its column" {
+  set_time_limit(2m)
+  bench = sketch([
+    ("D6", :laser, :east), ("D12", :splitter, :south), ("D18", :mirror(false), :west),
+    ("B12", :detector, :south), ("L12", :stage(Stage {}), :north),
+  ])
+  tab = open_plan(Plan { bench })
+  tab.type("Surroundings", "Vacuum")
+  expect tab.texts(css(".path.side-b small")) == ["BS1 › ST1 › BS1 › PD1"]
+  expect difference(tab).starts_with("100.000 mm") and figure(tab).starts_with("± 4.000 mm")
+  enter(tab, "Target", "210")
+  expect advice(tab)[..2] == [
+    "The stage runs out of travel",
+    "At 50.000 mm, the difference is 60.000 mm short of the target.",
+  ]
+  tab.click("Bolt it 2 holes south, and solve")
+  expect search_advice(tab) == ["Search 28.000 to 32.000 mm", covered]
+  tab.click("Bolting plan")
+  expect mount_rows(tab).has(
+    "Stage ST1|N12|L11, L13, P11, P13|Faces north|Flat mirror, at 30.000 mm of 50. Division 1 µm"
+  )
+}
+
+test "a stage that's passed twice counts twice" {
+  set_time_limit(2m)
+  tab = open_example(:michelson)
+  drag(tab, "J24", "K24")
+  tab.type("Carries", "Mirror pair")
+  tab.type("Division", "10 µm")
+  add_part(tab, "mirror", "L18")
+  tab.click("Turn")
+  expect tab.is_visible("Mirror MR2 at L18") and tab.is_visible("Faces east")
+  expect difference(tab).starts_with("679.190 mm") and figure(tab).starts_with("± 6.107 mm")
+  expect shares(tab).has("ST1 2.001 mm")
+  enter(tab, "Target", "700")
+  expect advice(tab)[1..]
+    == ["At 30.200 mm, the difference is 3.9 µm short of the target.", "Slide to 30.200 mm"]
+  expect search_advice(tab) == ["Search 28.670 to 31.730 mm", covered]
+}
+
+test "the stage can be in path A" {
+  set_time_limit(2m)
+  tab = open_example(:michelson)
+  tab.click("Swap")
+  tab.type("Division", "50 µm")
+  enter(tab, "Target", "−300")
+  expect difference(tab).starts_with("−279.081 mm") and figure(tab).starts_with("± 4.106 mm")
+  expect advice(tab)[1..]
+    == ["At 35.450 mm, the difference is 13.4 µm over the target.", "Slide to 35.450 mm"]
+  expect search_advice(tab) == ["Search 33.400 to 37.550 mm", covered]
+}
+
+test "a new unit keeps the target's number" {
+  set_time_limit(2m)
+  tab = open_example(:michelson)
+  tab.type("Unit", "ps")
+  expect tab.value("Target") == "300.000"
+  expect advice(tab)[..2] == [
+    "The stage runs out of travel",
+    "At 0.000 mm, the difference is 139.129 mm over the target.",
+  ]
+  tab.click("Bolt it 4 holes west, and solve")
+  expect advice(tab) == ["On target", "At 30.454 mm, the difference is 0.7 µm short of the target."]
+  tab.click("Stage ST1")
+  expect tab.is_visible("Stage ST1 at J20") and tab.value("Stage reading") == "30.454"
+}
+
+test "the page says why there's nothing to solve" {
+  set_time_limit(2m)
+  tab = open_example(:michelson)
+  remove_part(tab, "Stage ST1")
+  expect advice(tab)
+    == ["Put a stage in one of the two paths, and its position will be worked out here."]
+  add_part(tab, "mirror", "J24")
+  tab.click("Turn back")
+  expect tab.is_visible("Mirror MR2 at J24") and tab.is_visible("Faces west")
+  add_part(tab, "stage", "C22")
+  expect difference(tab).starts_with("279.081 mm")
+  expect advice(tab)
+    == ["The stage can't change the difference. It has to be in one path more than the other."]
+  remove_part(tab, "Detector PD1")
+  expect advice(tab)
+    == ["Bring both paths to a detector, and the stage's position will be worked out here."]
 }
 
 test "the proposal stops one micrometre before the beam is clipped" {
