@@ -5,7 +5,8 @@ import ./bench { Bench }
 import ./exits { Exit, exit_of, exits_during }
 import ./parts { Kind, Part }
 import ./plan { Plan }
-import ./promises { division_of, is_on_target }
+import ./promises/of_solver { is_on_target }
+import ./promises/terms { division_of }
 import ./search { Readings, search_for }
 import ./solver { Solution, is_near_enough, solve }
 import ./units { mm }

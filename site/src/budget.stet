@@ -8,7 +8,7 @@ import ./misplacing {
 }
 import ./parts { Kind, Part }
 import ./plan { Plan, detected_branch }
-import ./promises { lights_both_paths }
+import ./promises/terms { lights_both_paths }
 import ./tolerances { Tolerance }
 
 part proofs/budget

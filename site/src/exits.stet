@@ -3,7 +3,7 @@ import ./beam { Branch }
 import ./grid { Heading, pitch }
 import ./leeway { end_of_leeway }
 import ./plan { Plan }
-import ./promises { has_every_exit, leaves_by }
+import ./promises/of_exits { has_every_exit, leaves_by }
 import ./search { Readings }
 
 // `line` is the row that a beam leaves by, or at the north or south edge the column. It's from 0.

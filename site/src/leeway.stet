@@ -9,7 +9,9 @@ import ./grid { Heading, Point, offset, pitch, table_width }
 import ./lengths { is_mounted }
 import ./optics { Optic, Ray, first_in_the_way, optics_on }
 import ./plan { Plan }
-import ./promises { adds_no_exit, has_no_other_exit, is_kept_by, keeps_every_optic, loses_no_optic }
+import ./promises/of_leeway {
+  adds_no_exit, has_no_other_exit, is_kept_by, keeps_every_optic, loses_no_optic,
+}
 import ./tracing {
   followed, is_over_the_table, max_bounces, next_step, step, step_keeps_one_line, trace_bench,
 }

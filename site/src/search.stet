@@ -5,10 +5,12 @@ import ./grid { pitch }
 import ./leeway { end_of_leeway }
 import ./marks { Division }
 import ./plan { Plan }
-import ./promises {
-  division_of, is_allowed, is_clear, is_cut_off, is_the_clear_part, just_makes_up, is_on_a_mark,
-  is_intact, is_sound_advice, lights_both_paths, is_within_travel, keeps_every_mirror,
-  keeps_every_optic, loses_no_optic,
+import ./promises/of_leeway { keeps_every_optic, loses_no_optic }
+import ./promises/of_rebolting { is_sound_advice }
+import ./promises/of_search { is_clear, is_cut_off, is_the_clear_part, just_makes_up }
+import ./promises/terms {
+  division_of, is_allowed, is_intact, is_on_a_mark, is_within_travel, keeps_every_mirror,
+  lights_both_paths,
 }
 import ./solver { Proposal, Rebolting, Solution, error_if_intact, first_rebolting, solve }
 

@@ -8,12 +8,15 @@ import ./marks { Division }
 import ./optics { mount_half_width }
 import ./parts { Kind, Part, Stage }
 import ./paths { LightPath }
-import ./plan { Pair, Plan, detected_branch, difference_follows_from_the_holes }
-import ./promises {
-  begins_alike, bounces_off_stage, division_of, is_on_a_mark, error_by_same_paths, has_same_paths,
-  hits_the_target, is_allowed, is_intact, is_on_target, is_within_travel, keeps_both_paths,
-  keeps_every_mirror, is_lined_up, leaves_no_mirror_dark, lights_no_more, is_sound_advice,
-  lights_both_paths, moves_only_the_stage,
+import ./plan { Plan, detected_branch, difference_follows_from_the_holes }
+import ./promises/of_rebolting { is_sound_advice, moves_only_the_stage }
+import ./promises/of_solver {
+  bounces_off_stage, error_by_same_paths, has_same_paths, hits_the_target, is_lined_up,
+  is_on_target, leaves_no_mirror_dark, lights_no_more,
+}
+import ./promises/terms {
+  begins_alike, division_of, is_allowed, is_intact, is_on_a_mark, is_within_travel,
+  keeps_both_paths, keeps_every_mirror, lights_both_paths,
 }
 import ./tracing { trace_bench }
 import ./units { divide_to_nearest }

@@ -3,7 +3,7 @@ import ./examples { Example }
 import ./light { Light }
 import ./marks { Division }
 import ./parts { Part, Stage }
-import ./plan { likely_pair }
+import ./plan { Pair, likely_pair }
 import ./sketch { hole, off, sketch }
 import ./tests/helpers/bench_growth { Growth }
 import ./tests/helpers/plain_solids { expect_solids_stop_beams }
