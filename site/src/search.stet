@@ -2,6 +2,7 @@
 import ./beam { Branch }
 import ./budget { error_budget }
 import ./grid { pitch }
+import ./intact { error_if_intact }
 import ./leeway { end_of_leeway }
 import ./marks { Division }
 import ./plan { Plan }
@@ -12,7 +13,7 @@ import ./promises/terms {
   division_of, is_allowed, is_intact, is_on_a_mark, is_within_travel, keeps_every_mirror,
   lights_both_paths,
 }
-import ./solver { Proposal, Rebolting, Solution, error_if_intact, first_rebolting, solve }
+import ./solver { Proposal, Rebolting, Solution, first_rebolting, solve }
 
 part proofs/search
 
@@ -31,20 +32,20 @@ pub fn search_for(plan: Plan, solution: Solution) -> Search? {
   // If it's called covered, no reading in the range is out of travel, or loses a path or a mirror.
   claim if result is some(it) and it.coverage == :covered {
     solution is :proposed(proposal)
-      and plan.with_division(:um1).branches_at(proposal.position) is some(lit)
+      and plan.with_division(:um1).branches_at(proposal.position) is some(kept)
       and every reading in it.range.from..=it.range.to {
-        is_clear(plan.with_division(:um1), lit, reading)
+        is_clear(plan.with_division(:um1), kept, reading)
       }
   }
 
   // The part that's called clear is, and it only ends early if the next mark is cut off.
   claim if result is some(it)
       and solution is :proposed(proposal)
-      and plan.with_division(:um1).branches_at(proposal.position) is some(lit) {
+      and plan.with_division(:um1).branches_at(proposal.position) is some(kept) {
     it.range.from <= it.clear.from <= proposal.position <= it.clear.to <= it.range.to
       and is_the_clear_part(
         plan.with_division(:um1),
-        lit,
+        kept,
         it.range,
         it.clear,
         division_of(plan.bench),
@@ -61,8 +62,8 @@ pub fn search_for(plan: Plan, solution: Solution) -> Search? {
   // Each way, it ends at the first mark that makes up the ± figure at the proposal.
   claim if result is some(it)
       and solution is :proposed(proposal)
-      and plan.with_division(:um1).branches_at(proposal.position) is some(lit) {
-    error_budget(plan, lit) is some(budget)
+      and plan.with_division(:um1).branches_at(proposal.position) is some(kept) {
+    error_budget(plan, kept) is some(budget)
       and just_makes_up(budget.total, it.range, proposal, division_of(plan.bench))
   }
 
@@ -71,20 +72,20 @@ pub fn search_for(plan: Plan, solution: Solution) -> Search? {
   stage = try plan.bench.stage()?.stage
   (travel, division) = (stage.travel.length, stage.division)
   fine = plan.with_division(:um1)
-  lit = try fine.branches_at(proposal.position)
+  kept = try fine.branches_at(proposal.position)
   prove plan.with_division(:um1).branches_at(proposal.position) is some(same)
-    and identical(same, lit)
-  range = range_around(proposal, (try error_budget(plan, lit)).total, division)
+    and identical(same, kept)
+  range = range_around(proposal, (try error_budget(plan, kept)).total, division)
   reachable = Readings { from: max(range.from, 0), to: min(range.to, travel) }
-  proof is_clear_where_it_was_lit(fine, lit, proposal.position)
+  proof is_clear_where_it_was_lit(fine, kept, proposal.position)
   clear = Readings {
-    from: last_clear_mark(fine, lit, proposal.position, reachable.from, division),
-    to: last_clear_mark(fine, lit, proposal.position, reachable.to, division),
+    from: last_clear_mark(fine, kept, proposal.position, reachable.from, division),
+    to: last_clear_mark(fine, kept, proposal.position, reachable.to, division),
   }
 
-  prove not is_allowed(fine, lit, -1) and not is_allowed(fine, lit, travel + 1)
-  prove is_the_clear_part(fine, lit, range, clear, division.micrometres)
-  prove is_the_clear_part(plan.with_division(:um1), lit, range, clear, division.micrometres)
+  prove not is_allowed(fine, kept, -1) and not is_allowed(fine, kept, travel + 1)
+  prove is_the_clear_part(fine, kept, range, clear, division.micrometres)
+  prove is_the_clear_part(plan.with_division(:um1), kept, range, clear, division.micrometres)
   runs_out = range.from < clear.from == 0 or travel == clear.to < range.to
   coverage: Coverage = if clear == reachable {
     if runs_out { :cut_by_travel } else { :covered }
@@ -110,50 +111,52 @@ fn range_around(proposal: Proposal, figure: Int, division: Division) -> Readings
 }
 
 // The last mark toward `goal` that the stage gets to without losing anything on the way.
-fn last_clear_mark(fine: Plan, lit: [Branch], from: Int, goal: Int, division: Division) -> Int {
+fn last_clear_mark(fine: Plan, kept: [Branch], from: Int, goal: Int, division: Division) -> Int {
   proved require division.has_mark(from) and division.has_mark(goal)
   proved require division_of(fine.bench) == 1
-    and lights_both_paths(fine, lit)
-    and is_clear(fine, lit, from)
+    and lights_both_paths(fine, kept)
+    and is_clear(fine, kept, from)
     and is_within_travel(fine.bench, goal)
   claim division.has_mark(result) and min(from, goal) <= result <= max(from, goal)
-  claim every reading in min(from, result)..=max(from, result) { is_clear(fine, lit, reading) }
+  claim every reading in min(from, result)..=max(from, result) { is_clear(fine, kept, reading) }
   claim if result < goal {
-    is_cut_off(fine, lit, result + 1, result + division.micrometres)
+    is_cut_off(fine, kept, result + 1, result + division.micrometres)
   }
 
   claim if result > goal {
-    is_cut_off(fine, lit, result - division.micrometres, result - 1)
+    is_cut_off(fine, kept, result - division.micrometres, result - 1)
   }
 
-  last = last_clear(fine, lit, from, goal)
+  last = last_clear(fine, kept, from, goal)
   if from < goal { division.round_down(last) } else { division.round_up(last) }
 }
 
-// Goes toward `goal`, and stops short of the first reading that loses a path or a mirror of `lit`.
+// Goes toward `goal`, and stops short of the first reading that loses a path or a mirror of `kept`.
 // It only traces those at which some beam may have lost an optic, which need not be one of them.
-fn last_clear(plan: Plan, lit: [Branch], from: Int, goal: Int) -> Int {
+fn last_clear(plan: Plan, kept: [Branch], from: Int, goal: Int) -> Int {
   proved require division_of(plan.bench) == 1
-    and lights_both_paths(plan, lit)
-    and is_clear(plan, lit, from)
+    and lights_both_paths(plan, kept)
+    and is_clear(plan, kept, from)
     and is_within_travel(plan.bench, goal)
   claim min(from, goal) <= result <= max(from, goal)
-  claim every reading in min(from, result)..=max(from, result) { is_clear(plan, lit, reading) }
+  claim every reading in min(from, result)..=max(from, result) { is_clear(plan, kept, reading) }
   claim result == goal
-    or not is_allowed(plan, lit, if from < goal { result + 1 } else { result - 1 })
+    or not is_allowed(plan, kept, if from < goal { result + 1 } else { result - 1 })
 
   var clear = from
   while clear != goal {
     invariant min(from, goal) <= clear <= max(from, goal)
-    invariant every reading in min(from, clear)..=max(from, clear) { is_clear(plan, lit, reading) }
+    invariant every reading in min(from, clear)..=max(from, clear) { is_clear(plan, kept, reading) }
 
     next = if from < goal { clear + 1 } else { clear - 1 }
     there = plan.branches_at(next) else panic("the goal is within the travel")
-    if error_if_intact(plan, lit, there) is none { break }
+    if error_if_intact(plan, kept, there) is none { break }
     clear = end_of_leeway(plan, next, goal)
-    proof what_is_intact_is_clear(plan, lit, there, next)
-    prove every reading in min(next, clear)..=max(next, clear) { is_clear(plan, lit, reading) } by {
-      if reading != next { stays_clear(plan, lit, next, reading) }
+    proof what_is_intact_is_clear(plan, kept, there, next)
+    prove every reading in min(next, clear)..=max(next, clear) {
+      is_clear(plan, kept, reading)
+    } by {
+      if reading != next { stays_clear(plan, kept, next, reading) }
     }
   }
 

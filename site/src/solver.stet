@@ -2,12 +2,15 @@
 import ./beam { Branch, Visit }
 import ./bench { Bench, MountedStage }
 import ./grid { Heading, pitch }
+import ./intact {
+  error_if_intact, fullest_keeps_both_paths, fullest_reading, intact_twice, is_fullest,
+  keeps_its_own_mirrors, keeps_what_is_lit, still_lights_no_more,
+}
 import ./lengths { detour, detours, ends_over_its_hole, glass_crossed, glass_on, optical_reach }
 import ./light { Light, Material }
 import ./marks { Division }
 import ./optics { mount_half_width }
 import ./parts { Kind, Part, Stage }
-import ./paths { LightPath }
 import ./plan { Plan, detected_branch, difference_follows_from_the_holes }
 import ./promises/of_rebolting { is_sound_advice, moves_only_the_stage }
 import ./promises/of_solver {
@@ -15,8 +18,8 @@ import ./promises/of_solver {
   is_on_target, leaves_no_mirror_dark, lights_no_more,
 }
 import ./promises/terms {
-  begins_alike, division_of, is_allowed, is_intact, is_on_a_mark, is_within_travel,
-  keeps_both_paths, keeps_every_mirror, lights_both_paths,
+  division_of, is_allowed, is_intact, is_on_a_mark, is_within_travel, keeps_both_paths,
+  keeps_every_mirror,
 }
 import ./tracing { trace_bench }
 import ./units { divide_to_nearest }
@@ -145,12 +148,12 @@ pub fn solve(plan: Plan) -> Solution {
 
   mounted = plan.bench.stage() else return :unsolvable(:no_stage)
   stage = mounted.stage
-  (fullest, before) = fullest_reading(plan, stage)
-  here = starting_point(plan, stage, fullest, before) else return :unsolvable(:no_pair)
-  proof fullest_keeps_both_paths(plan, fullest, before)
-  rate = rate_of_change(plan, before, mounted) else return :unsolvable(:no_pair)
+  (fullest, kept) = fullest_reading(plan, stage)
+  here = starting_point(plan, stage, fullest, kept) else return :unsolvable(:no_pair)
+  proof fullest_keeps_both_paths(plan, fullest, kept)
+  rate = rate_of_change(plan, kept, mounted) else return :unsolvable(:no_pair)
   if rate == 0 {
-    proof no_rate_means_no_effect(plan, fullest, before, mounted)
+    proof no_rate_means_no_effect(plan, fullest, kept, mounted)
     return :unsolvable(:no_effect)
   }
 
@@ -158,19 +161,19 @@ pub fn solve(plan: Plan) -> Solution {
   step = stage.division.micrometres
   ideal = here.position - steps_past_target(here.error, rate * step) * step
   reachable = ideal.clamp(0, stage.travel.length)
-  clearings = clearing_positions(mounted.part, stage, before, plan.light.radius())
-  best = nearest(plan, before, here, clearings, reachable, stage.division)
+  clearings = clearing_positions(mounted.part, stage, kept, plan.light.radius())
+  best = nearest(plan, kept, here, clearings, reachable, stage.division)
   Trial { position, error } = best
-  proof a_trial_keeps_what_is_lit(plan, fullest, before, best)
-  proof rate_is_true(plan, before, mounted, rate, best)
-  proof a_slide_gets_nearer(plan, before, mounted, rate, here, best)
-  proof reachable_is_best(plan, before, mounted, rate, here, ideal, best)
+  proof a_trial_keeps_what_is_lit(plan, fullest, kept, best)
+  proof rate_is_true(plan, kept, mounted, rate, best)
+  proof a_slide_gets_nearer(plan, kept, mounted, rate, here, best)
+  proof reachable_is_best(plan, kept, mounted, rate, here, ideal, best)
   prove every other: Int {
     if hits_the_target(plan, other) {
-      other == ideal and other == reachable and is_allowed(plan, before, other)
+      other == ideal and other == reachable and is_allowed(plan, kept, other)
     }
   } by {
-    a_hit_is_ideal(plan, fullest, before, mounted, rate, here, ideal, other)
+    a_hit_is_ideal(plan, fullest, kept, mounted, rate, here, ideal, other)
   }
 
   verdict: Verdict = if position == ideal or is_near_enough(error, rate, stage.division) {
@@ -203,114 +206,32 @@ fn steps_past_target(error: Int, rate: Int) -> Int {
 data Trial { position: Int, error: Int }
 
 // The stage's own reading, if that keeps all that's lit at the fullest one.
-fn starting_point(plan: Plan, stage: Stage, fullest: Int, before: [Branch]) -> Trial? {
-  proved require plan.bench.stage()?.stage == stage and is_fullest(plan, fullest, before)
+fn starting_point(plan: Plan, stage: Stage, fullest: Int, kept: [Branch]) -> Trial? {
+  proved require plan.bench.stage()?.stage == stage and is_fullest(plan, fullest, kept)
   claim if result is some(here) {
-    try_position(plan, before, here.position) == here
-      and (here.position == stage.position or not is_intact(plan, before, plan.branches()))
+    try_position(plan, kept, here.position) == here
+      and (here.position == stage.position or not is_intact(plan, kept, plan.branches()))
   }
 
   claim if result is none {
-    plan.error_of(plan.branches()) is none and plan.error_of(before) is none
+    plan.error_of(plan.branches()) is none and plan.error_of(kept) is none
   }
 
-  proof keeps_its_own_mirrors(before)
-  try_position(plan, before, stage.position) else try try_position(plan, before, fullest)
-}
-
-// The stage may already have taken a beam off a mirror, or lost a path. So this tries the readings
-// that are lined up with the holes, and moves on to each that loses nothing. It gives the last,
-// with its branches, whose paths and mirrors are the ones to keep.
-fn fullest_reading(plan: Plan, stage: Stage) -> (Int, List<Branch>) {
-  proved require plan.bench.stage()?.stage == stage
-  claim is_fullest(plan, result.0, result.1)
-  claim plan.error_of(result.1) is not none or every other: Int {
-    if is_lined_up(plan.bench, other) { not is_allowed(plan, plan.branches(), other) }
-  }
-
-  var fullest = stage.position, kept = plan.branches()
-  readings = lined_up_readings(stage)
-  for i, position in readings {
-    invariant plan.branches_at(fullest) == kept
-    invariant fullest == stage.position
-      or (is_lined_up(plan.bench, fullest) and is_intact(plan, plan.branches(), kept))
-    invariant every other in readings[..i] { lights_no_more(plan, kept, other) }
-    invariant plan.error_of(kept) is not none
-      or (fullest == stage.position
-        and every other in readings[..i] { not is_allowed(plan, plan.branches(), other) })
-
-    there = plan.branches_at(position) else continue
-    if error_if_intact(plan, kept, there) is none {
-      prove lights_no_more(plan, kept, position)
-      continue
-    }
-
-    proof intact_twice(plan, plan.branches(), kept, there)
-    proof keeps_its_own_mirrors(there)
-    prove lights_no_more(plan, there, position)
-    prove every other in readings[..i] { lights_no_more(plan, there, other) } by {
-      still_lights_no_more(plan, kept, there, other)
-    }
-
-    (fullest, kept) = (position, there)
-  }
-
-  (fullest, kept)
-}
-
-// The holes come first, from mid-travel outward, and then the places halfway between them. Some may
-// be beyond the travel.
-fn lined_up_readings(stage: Stage) -> List<Int> {
-  claim every other in 0..=stage.travel.length {
-    if (other - stage.travel.length / 2) % 12_500 == 0 { result.has(other) }
-  }
-
-  [0, -2, 2, -4, 4, -1, 1, -3, 3].map(halves => stage.travel.length / 2 + halves * (pitch / 2))
+  proof keeps_its_own_mirrors(kept)
+  try_position(plan, kept, stage.position) else try try_position(plan, kept, fullest)
 }
 
 // Traces the bench with its stage there. It's none if the stage can't or mustn't go there.
-fn try_position(plan: Plan, before: [Branch], position: Int) -> Trial? {
-  Trial { position, error: try error_if_intact(plan, before, try plan.branches_at(position)) }
-}
-
-pub fn error_if_intact(plan: Plan, before: [Branch], after: [Branch]) -> Int? {
-  claim result == if is_intact(plan, before, after) { plan.error_of(after) } else { none }
-  claim (result is not none) == is_intact(plan, before, after)
-
-  pair = try plan.pair
-  if not still_reaches_its_detector(before, after, pair.a)
-      or not still_reaches_its_detector(before, after, pair.b) {
-    return none
-  }
-
-  if not before.all(branch => still_meets_its_mirrors(branch.beam.route, after)) { return none }
-  plan.error_of(after)
-}
-
-// A path that was lost may come back by any route.
-fn still_reaches_its_detector(before: [Branch], after: [Branch], path: LightPath) -> Bool {
-  now = detected_branch(after, path) else return false
-  was = detected_branch(before, path) else return true
-  was.ending == now.ending and was.beam.route == now.beam.route
-}
-
-fn still_meets_its_mirrors(route: [Visit], after: [Branch]) -> Bool {
-  claim result == every at, visit in route {
-    if visit.is_mirror {
-      any other in after { begins_alike(route, other.beam.route, at) }
-    }
-  }
-
-  last = route.find_last_where(visit => visit.is_mirror) else return true
-  after.any(other => last < other.beam.route.size and other.beam.route[..=last] == route[..=last])
+fn try_position(plan: Plan, kept: [Branch], position: Int) -> Trial? {
+  Trial { position, error: try error_if_intact(plan, kept, try plan.branches_at(position)) }
 }
 
 // What each micrometre of travel adds to the difference. Taking it from the routes means that the
 // beam needs no room to move.
-fn rate_of_change(plan: Plan, before: [Branch], mounted: MountedStage) -> Int? {
+fn rate_of_change(plan: Plan, kept: [Branch], mounted: MountedStage) -> Int? {
   pair = try plan.pair
-  a = try detected_branch(before, pair.a)
-  b = try detected_branch(before, pair.b)
+  a = try detected_branch(kept, pair.a)
+  b = try detected_branch(kept, pair.b)
   (gain(b.beam.route, mounted) - gain(a.beam.route, mounted)) * plan.light.surrounding_index()
 }
 
@@ -327,10 +248,10 @@ fn gain_at(visit: Visit, mounted: MountedStage) -> Int {
 // A beam that runs across the stage is cut off while the load slides through it, and may be clear
 // again beyond. These are the last marks on each side at which the load would leave such a beam
 // clear.
-fn clearing_positions(part: Part, stage: Stage, before: [Branch], radius: Size) -> Set<Int> {
+fn clearing_positions(part: Part, stage: Stage, kept: [Branch], radius: Size) -> Set<Int> {
   center = part.hole.center()
   var positions = Set<Int>()
-  for branch in before {
+  for branch in kept {
     for leg in branch.beam.legs {
       to_axis = leg.from.distance_to(center, leg.heading)
       is_across = leg.heading == part.facing.left() or leg.heading == part.facing.right()
@@ -355,21 +276,21 @@ fn clearing_positions(part: Part, stage: Stage, before: [Branch], radius: Size) 
 // that it starts in, and then along any that begins as near.
 fn nearest(
   plan: Plan,
-  before: [Branch],
+  kept: [Branch],
   from: Trial,
   clearings: Set<Int>,
   goal: Int,
   division: Division,
 ) -> Trial {
-  proved require try_position(plan, before, from.position) == from
-  claim try_position(plan, before, result.position) == result
-  claim if is_allowed(plan, before, goal) { result.position == goal }
+  proved require try_position(plan, kept, from.position) == from
+  claim try_position(plan, kept, result.position) == result
+  claim if is_allowed(plan, kept, goal) { result.position == goal }
 
-  var best = approach(plan, before, from, goal, division)
+  var best = approach(plan, kept, from, goal, division)
   for position in clearings {
     if (position - goal).abs() > (best.position - goal).abs() { continue }
-    clear = try_position(plan, before, position) else continue
-    trial = approach(plan, before, clear, goal, division)
+    clear = try_position(plan, kept, position) else continue
+    trial = approach(plan, kept, clear, goal, division)
     if trial.error.abs() < best.error.abs() { best = trial }
   }
 
@@ -377,19 +298,19 @@ fn nearest(
 }
 
 // Goes to `goal`, or else finds by halving a mark on the way where the beam is just kept.
-fn approach(plan: Plan, before: [Branch], from: Trial, goal: Int, division: Division) -> Trial {
-  proved require try_position(plan, before, from.position) == from
-  claim try_position(plan, before, result.position) == result
-  claim if is_allowed(plan, before, goal) { result.position == goal }
+fn approach(plan: Plan, kept: [Branch], from: Trial, goal: Int, division: Division) -> Trial {
+  proved require try_position(plan, kept, from.position) == from
+  claim try_position(plan, kept, result.position) == result
+  claim if is_allowed(plan, kept, goal) { result.position == goal }
 
-  if try_position(plan, before, goal) is some(there) { return there }
-  var kept = from, lost = goal
-  while (lost - kept.position).abs() > division.micrometres {
-    middle = division.round_down((kept.position + lost) / 2)
-    if try_position(plan, before, middle) is some(trial) { kept = trial } else { lost = middle }
+  if try_position(plan, kept, goal) is some(there) { return there }
+  var reached = from, lost = goal
+  while (lost - reached.position).abs() > division.micrometres {
+    middle = division.round_down((reached.position + lost) / 2)
+    if try_position(plan, kept, middle) is some(trial) { reached = trial } else { lost = middle }
   }
 
-  kept
+  reached
 }
 
 // The bench with its stage bolted some holes further along, and set on target there.

@@ -4,18 +4,18 @@ import ../bench { Bench }
 import ../plan { Plan, detected_branch }
 import ./terms { division_of, is_intact, keeps_both_paths, keeps_every_mirror }
 
-// Both paths are lit before and after, and go the same way.
-pub spec fn has_same_paths(plan: Plan, before: [Branch], after: [Branch]) -> Bool {
+// Both paths are lit in each of these traces, and go the same way.
+pub spec fn has_same_paths(plan: Plan, kept: [Branch], there: [Branch]) -> Bool {
   plan.pair is some(pair)
-    and detected_branch(before, pair.a) is not none
-    and detected_branch(before, pair.b) is not none
-    and keeps_both_paths(pair, before, after)
+    and detected_branch(kept, pair.a) is not none
+    and detected_branch(kept, pair.b) is not none
+    and keeps_both_paths(pair, kept, there)
 }
 
-// The error at that reading, if both paths go there as they do in `branches`.
-pub spec fn error_by_same_paths(plan: Plan, branches: [Branch], position: Int) -> Int? {
+// The error at that reading, if both paths go there as they do in `kept`.
+pub spec fn error_by_same_paths(plan: Plan, kept: [Branch], position: Int) -> Int? {
   there = try plan.branches_at(position)
-  if has_same_paths(plan, branches, there) { plan.error_of(there) } else { none }
+  if has_same_paths(plan, kept, there) { plan.error_of(there) } else { none }
 }
 
 // What the stage carries is over a hole at this reading, so that every beam runs over holes. Or
@@ -24,18 +24,18 @@ pub spec fn is_lined_up(bench: Bench, position: Int) -> Bool {
   bench.stage() is some(mounted) and (position - mounted.stage.travel.length / 2) % 12_500 == 0
 }
 
-// No reading that's lined up keeps all that these branches have, and lights another mirror too.
-pub spec fn leaves_no_mirror_dark(plan: Plan, branches: [Branch]) -> Bool {
+// No reading that's lined up keeps all that `kept` has, and lights another mirror too.
+pub spec fn leaves_no_mirror_dark(plan: Plan, kept: [Branch]) -> Bool {
   every other: Int {
-    if is_lined_up(plan.bench, other) { lights_no_more(plan, branches, other) }
+    if is_lined_up(plan.bench, other) { lights_no_more(plan, kept, other) }
   }
 }
 
-pub spec fn lights_no_more(plan: Plan, branches: [Branch], position: Int) -> Bool {
+pub spec fn lights_no_more(plan: Plan, kept: [Branch], position: Int) -> Bool {
   opaque
 
   there = plan.branches_at(position) else return true
-  if is_intact(plan, branches, there) { keeps_every_mirror(there, branches) } else { true }
+  if is_intact(plan, kept, there) { keeps_every_mirror(there, kept) } else { true }
 }
 
 // It's out by a division at most for each bounce that the two paths make off the stage.
@@ -62,9 +62,9 @@ pub spec fn hits_the_target(plan: Plan, position: Int) -> Bool {
     and error.abs() < 500_000 * division_of(plan.bench)
     and every other: Int {
       if is_lined_up(plan.bench, other)
-          and plan.branches_at(other) is some(lit)
-          and is_intact(plan, plan.branches(), lit) {
-        keeps_every_mirror(lit, there)
+          and plan.branches_at(other) is some(lined_up)
+          and is_intact(plan, plan.branches(), lined_up) {
+        keeps_every_mirror(lined_up, there)
       }
     }
 }

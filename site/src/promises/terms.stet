@@ -1,5 +1,5 @@
 // The terms that the promises in this folder share. A promise says what a module's claims mean, by
-// fresh traces, and is never run.
+// fresh traces, and is never run. `kept` and `there` are as in intact.stet.
 import ../beam { Branch, Visit }
 import ../bench { Bench }
 import ../paths { LightPath }
@@ -20,12 +20,12 @@ pub spec fn lights_both_paths(plan: Plan, branches: [Branch]) -> Bool {
     and detected_branch(branches, pair.b) is not none
 }
 
-// Each time that any branch bounced off a mirror, one still does, having come there the same way.
-pub spec fn keeps_every_mirror(before: [Branch], after: [Branch]) -> Bool {
-  every branch in before {
+// For each bounce off a mirror in `kept`, some branch there makes it too, having come the same way.
+pub spec fn keeps_every_mirror(kept: [Branch], there: [Branch]) -> Bool {
+  every branch in kept {
     every at, visit in branch.beam.route {
       if visit.is_mirror {
-        any other in after { begins_alike(branch.beam.route, other.beam.route, at) }
+        any other in there { begins_alike(branch.beam.route, other.beam.route, at) }
       }
     }
   }
@@ -35,28 +35,28 @@ pub spec fn begins_alike(a: [Visit], b: [Visit], last: Int) -> Bool {
   last < a.size and last < b.size and every at in 0..=last { a[at] == b[at] }
 }
 
-pub spec fn keeps_both_paths(pair: Pair, before: [Branch], after: [Branch]) -> Bool {
-  keeps_path(pair.a, before, after) and keeps_path(pair.b, before, after)
+pub spec fn keeps_both_paths(pair: Pair, kept: [Branch], there: [Branch]) -> Bool {
+  keeps_path(pair.a, kept, there) and keeps_path(pair.b, kept, there)
 }
 
-// It reaches a detector. If it did before, that's the same one, by the same route.
-spec fn keeps_path(path: LightPath, before: [Branch], after: [Branch]) -> Bool {
-  detected_branch(after, path) is some(now)
-    and if detected_branch(before, path) is some(was) {
+// It reaches a detector. If it does in `kept`, that's the same one, by the same route.
+spec fn keeps_path(path: LightPath, kept: [Branch], there: [Branch]) -> Bool {
+  detected_branch(there, path) is some(now)
+    and if detected_branch(kept, path) is some(was) {
       now.ending == was.ending and now.beam.route == was.beam.route
     }
 }
 
-// Both paths are lit after, and nothing that was lit before has been lost.
-pub spec fn is_intact(plan: Plan, before: [Branch], after: [Branch]) -> Bool {
+// Both paths are lit there, and nothing that's lit in `kept` has been lost.
+pub spec fn is_intact(plan: Plan, kept: [Branch], there: [Branch]) -> Bool {
   plan.pair is some(pair)
-    and keeps_both_paths(pair, before, after)
-    and keeps_every_mirror(before, after)
+    and keeps_both_paths(pair, kept, there)
+    and keeps_every_mirror(kept, there)
 }
 
-// The stage may go there, and the paths and mirrors of `before` are kept.
-pub spec fn is_allowed(plan: Plan, before: [Branch], position: Int) -> Bool {
+// The stage may go to this reading, and the trace there is intact.
+pub spec fn is_allowed(plan: Plan, kept: [Branch], position: Int) -> Bool {
   plan.branches_at(position) is some(there)
-    and is_intact(plan, before, there)
+    and is_intact(plan, kept, there)
     and plan.error_of(there) is not none
 }

@@ -19,33 +19,33 @@ proof fn first_marks_that_reach(division: Division, spread: Int, rate: Int, tota
   }
 }
 
-proof fn is_clear_where_it_was_lit(plan: Plan, lit: [Branch], reading: Int) {
-  require plan.branches_at(reading) is some(there) and there == lit
-  require lights_both_paths(plan, lit)
+proof fn is_clear_where_it_was_lit(plan: Plan, kept: [Branch], reading: Int) {
+  require plan.branches_at(reading) is some(there) and there == kept
+  require lights_both_paths(plan, kept)
 
-  claim is_clear(plan, lit, reading)
+  claim is_clear(plan, kept, reading)
 }
 
-proof fn what_is_intact_is_clear(plan: Plan, lit: [Branch], there: [Branch], reading: Int) {
+proof fn what_is_intact_is_clear(plan: Plan, kept: [Branch], there: [Branch], reading: Int) {
   require plan.branches_at(reading) is some(traced) and traced == there
-  require lights_both_paths(plan, lit) and is_intact(plan, lit, there)
+  require lights_both_paths(plan, kept) and is_intact(plan, kept, there)
 
-  claim is_clear(plan, lit, reading)
+  claim is_clear(plan, kept, reading)
 }
 
-proof fn mirrors_are_optics(lit: [Branch], near: [Branch], far: [Branch]) {
-  require keeps_every_mirror(lit, near) and keeps_every_optic(near, far)
+proof fn mirrors_are_optics(kept: [Branch], near: [Branch], far: [Branch]) {
+  require keeps_every_mirror(kept, near) and keeps_every_optic(near, far)
 
-  claim keeps_every_mirror(lit, far)
+  claim keeps_every_mirror(kept, far)
 }
 
-proof fn stays_clear(plan: Plan, lit: [Branch], near: Int, far: Int) {
-  require is_clear(plan, lit, near) and is_within_travel(plan.bench, far)
+proof fn stays_clear(plan: Plan, kept: [Branch], near: Int, far: Int) {
+  require is_clear(plan, kept, near) and is_within_travel(plan.bench, far)
   require plan.branches_at(near) is not none and loses_no_optic(plan, near, far)
 
-  claim is_clear(plan, lit, far)
+  claim is_clear(plan, kept, far)
 
   here = plan.branches_at(near) else return
   there = plan.branches_at(far) else return
-  mirrors_are_optics(lit, here, there)
+  mirrors_are_optics(kept, here, there)
 }

@@ -192,17 +192,6 @@ proof fn errors_line_up(
   error_is_on_a_line(plan, kept, mounted, rate, other)
 }
 
-// These are the branches now, or at a lined-up reading that loses nothing. They leave nothing dark.
-spec fn is_fullest(plan: Plan, reading: Int, kept: [Branch]) -> Bool {
-  opaque
-
-  plan.branches_at(reading) is some(there)
-    and identical(there[..], kept)
-    and leaves_no_mirror_dark(plan, kept)
-    and (reading == plan.bench.stage()?.stage.position
-      or (is_lined_up(plan.bench, reading) and is_intact(plan, plan.branches(), kept)))
-}
-
 proof fn no_rate_means_no_effect(plan: Plan, fullest: Int, kept: [Branch], mounted: MountedStage) {
   require plan.bench.stage() == mounted and rate_of_change(plan, kept, mounted) == 0
   require is_fullest(plan, fullest, kept)
@@ -213,14 +202,14 @@ proof fn no_rate_means_no_effect(plan: Plan, fullest: Int, kept: [Branch], mount
     }
   }
 
-  lit = plan.branches()
-  now = plan.error_of(lit) else return
+  as_drawn = plan.branches()
+  now = plan.error_of(as_drawn) else return
   pair = plan.pair else return
-  prove plan.branches_at(mounted.stage.position) == lit
+  prove plan.branches_at(mounted.stage.position) == as_drawn
   prove error_by_same_paths(plan, kept, mounted.stage.position) == now
   error_is_on_a_line(plan, kept, mounted, 0, mounted.stage.position)
   prove every other: Int {
-    if error_by_same_paths(plan, lit, other) is some(error) { error == now }
+    if error_by_same_paths(plan, as_drawn, other) is some(error) { error == now }
   } by {
     error_is_on_a_line(plan, kept, mounted, 0, other)
   }
@@ -342,28 +331,6 @@ proof fn a_slide_gets_nearer(
   intact_twice(plan, kept, there, plan.branches())
 }
 
-proof fn keeps_its_own_mirrors(branches: [Branch]) { claim keeps_every_mirror(branches, branches) }
-
-proof fn intact_twice(plan: Plan, first: [Branch], second: [Branch], third: [Branch]) {
-  claim if is_intact(plan, first, second) and is_intact(plan, second, third) {
-    is_intact(plan, first, third)
-  }
-}
-
-proof fn still_lights_no_more(plan: Plan, kept: [Branch], fuller: [Branch], other: Int) {
-  require is_intact(plan, kept, fuller) and lights_no_more(plan, kept, other)
-
-  claim lights_no_more(plan, fuller, other)
-}
-
-proof fn keeps_what_is_lit(plan: Plan, fullest: Int, kept: [Branch], after: [Branch]) {
-  require is_fullest(plan, fullest, kept) and is_intact(plan, kept, after)
-
-  claim is_intact(plan, plan.branches(), after)
-
-  intact_twice(plan, plan.branches(), kept, after)
-}
-
 proof fn a_trial_keeps_what_is_lit(plan: Plan, fullest: Int, kept: [Branch], trial: Trial) {
   require try_position(plan, kept, trial.position) == trial
   require is_fullest(plan, fullest, kept)
@@ -414,11 +381,4 @@ proof fn a_hit_is_ideal(
   prove error == at_ideal + (hit - ideal) * rate
   prove 2 * error.abs() < rate.abs() * step
   if hit != ideal { only_one_is_within_half(at_ideal, rate, step, hit - ideal) }
-}
-
-// If both paths are lit now, they are at the fullest reading too.
-proof fn fullest_keeps_both_paths(plan: Plan, fullest: Int, before: [Branch]) {
-  require is_fullest(plan, fullest, before)
-
-  claim if plan.error_of(plan.branches()) is not none { lights_both_paths(plan, before) }
 }
