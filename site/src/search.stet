@@ -1,19 +1,17 @@
 // The readings to search on the real bench, and whether the stage can get to them all.
 import ./beam { Branch }
 import ./budget { error_budget }
-import ./grid { pitch }
 import ./intact { error_if_intact }
 import ./leeway { end_of_leeway }
 import ./marks { Division }
 import ./plan { Plan }
 import ./promises/of_leeway { keeps_every_optic, loses_no_optic }
-import ./promises/of_rebolting { is_sound_advice }
 import ./promises/of_search { is_clear, is_cut_off, is_the_clear_part, just_makes_up }
 import ./promises/terms {
   division_of, is_allowed, is_intact, is_on_a_mark, is_within_travel, keeps_every_mirror,
   lights_both_paths,
 }
-import ./solver { Proposal, Rebolting, Solution, first_rebolting, solve }
+import ./solver { Proposal, Solution }
 
 part proofs/search
 
@@ -162,21 +160,3 @@ fn last_clear(plan: Plan, kept: [Branch], from: Int, goal: Int) -> Int {
 
   clear
 }
-
-// The holes that would cover the range: those nearest mid-travel, and then the fewest.
-pub fn rebolting_to_cover(plan: Plan, proposal: Proposal, search: Search) -> Rebolting? {
-  claim if result is some(it) {
-    is_sound_advice(plan, it) and is_covered(Plan { ..plan, bench: it.bench })
-  }
-
-  // The load has to go through the same places from any holes, so they're no help with the beam.
-  if search.coverage != :cut_by_travel { return none }
-  travel = try plan.bench.stage()?.stage.travel.length
-  most = travel / pitch
-  var choices = List.filled_by(2 * most + 1, i => i - most)
-  choices.retain(holes => search.range.to - travel <= holes * pitch <= search.range.from)
-  choices.sort_by(holes => ((proposal.position - holes * pitch - travel / 2).abs(), holes.abs()))
-  first_rebolting(plan, proposal, choices, bench => is_covered(Plan { ..plan, bench }))
-}
-
-fn is_covered(plan: Plan) -> Bool { search_for(plan, solve(plan))?.coverage == Coverage.covered }

@@ -3,15 +3,14 @@ import ./examples { Example }
 import ./grid { Heading }
 import ./light { Diameter }
 import ./marks { Division }
-import ./parts { Part, Stage, Travel }
+import ./parts { Part, Stage }
+import ./rebolting { rebolting_to_reach }
 import ./sketch { hole }
-import ./solver { suggest_rebolting }
+import ./solver { solve }
 import ./tests/helpers/bench_growth { Growth }
-import ./tests/helpers/plain_solver { plain_error }
-import ./tests/helpers/plain_tracer { PlainBranch, plain_trace }
-import ./tests/helpers/sample_plans {
-  aimed, aimed_at_reading, crossed_delay_line, crowded_plan, grown_plan,
-}
+import ./tests/helpers/plain_solver { is_plainly_clear }
+import ./tests/helpers/plain_tracer { plain_trace }
+import ./tests/helpers/sample_plans { aimed, crossed_delay_line, crowded_plan, grown_plan }
 import ./tolerances { Tolerance, Tolerances }
 import ./units { Target, Thousandths }
 
@@ -90,11 +89,6 @@ test "an optic that's lost on the way only matters if a mirror is behind it" {
   expect search_for(plan, solve(plan))?.clear == Readings { from: 24_000, to: 26_000 }
 }
 
-fn is_plainly_clear(plan: Plan, lit: [PlainBranch], reading: Int) -> Bool {
-  bench = plan.bench.with_division(:um1).slid_to(reading) else return false
-  plain_error(plan, lit, plain_trace(bench, plan.light.diameter)) is not none
-}
-
 // Judges it with the plain tracer, at every `stride` of the part that's clear and at both its ends.
 fn expect_true_search(plan: Plan, stride: Int) {
   solution = solve(plan)
@@ -102,15 +96,15 @@ fn expect_true_search(plan: Plan, stride: Int) {
   expect (found is not none) == (solution is :proposed(it) and it.verdict == :on_target)
   (some(Search { range, clear, coverage }), :proposed(proposal)) = (found, solution) else return
   bench = plan.bench.slid_to(proposal.position) else panic("a proposal is within the travel")
-  lit = plain_trace(bench, plan.light.diameter)
+  kept = plain_trace(bench, plan.light.diameter)
   expect range.from <= clear.from <= proposal.position <= clear.to <= range.to
-  for reading in clear.from..clear.to by stride { expect is_plainly_clear(plan, lit, reading) }
+  for reading in clear.from..clear.to by stride { expect is_plainly_clear(plan, kept, reading) }
 
-  expect is_plainly_clear(plan, lit, clear.to)
+  expect is_plainly_clear(plan, kept, clear.to)
   step = plan.bench.stage()?.stage.division.micrometres else panic("it has a stage")
   expect [range.from, range.to, clear.from, clear.to].all(it => it % step == 0)
   lost = [clear.from - step, clear.to + step].filter(it => range.from <= it <= range.to)
-  expect lost.all(reading => not is_plainly_clear(plan, lit, reading))
+  expect lost.all(reading => not is_plainly_clear(plan, kept, reading))
   expect coverage == match lost.map(it => plan.bench.slid_to(it) is none) {
     [] => Coverage.covered
     [true] | [true, true] => Coverage.cut_by_travel
@@ -173,82 +167,7 @@ test "tolerances change no trace, proposal or advice" (
 }
 
 fn advice(plan: Plan, proposal: Proposal) -> (Int, Heading, Stage?)? {
-  suggest_rebolting(plan, proposal).map(it => (it.holes, it.toward, it.bench.stage()?.stage))
-}
-
-// The holes, and the reading there.
-fn offer(plan: Plan) -> (Int, Heading, Int)? {
-  :proposed(proposal) = solve(plan) else return none
-  move = try rebolting_to_cover(plan, proposal, try search_for(plan, solve(plan)))
-  (move.holes, move.toward, try move.bench.stage()?.stage.position)
-}
-
-expect offer(aimed(:michelson, 328)) == (1, Heading.east, 24_453)
-expect offer(aimed(:michelson, 230)) == (1, Heading.west, 25_466)
-expect offer(each(Example.michelson.plan(), aimed(:walk_off, 0), crossed_delay_line())) is none
-
-// The delay line, with a range of 14.024 mm each way.
-fn loose_delay_line(reading: Int) -> Plan {
-  aimed_at_reading(
-    Plan { ..Example.delay_line.plan(), tolerances: Tolerances { placing: 2000 } },
-    reading,
-  )
-}
-
-test "it takes the holes that are nearest mid-travel, then the fewest, and then any that fit" {
-  expect offer(loose_delay_line(87_501)) == (2, Heading.east, 37_501)
-  expect offer(loose_delay_line(87_500)) == (1, Heading.east, 62_500)
-  expect offer(loose_delay_line(12_500)) == (1, Heading.west, 37_500)
-  var plan = loose_delay_line(99_000)
-  plan.bench.put("BD2", Part(:dump, hole("D27"), :west))
-  expect offer(plan) == (1, Heading.east, 74_000)
-  plan.bench.put("BD2", Part(:dump, hole("D26"), :west))
-  expect offer(plan) is none
-}
-
-// Tries every hole on the stage's line, and judges each with the plain tracer.
-fn plain_offer(plan: Plan) -> (Int, Heading, Int)? {
-  :proposed(proposal) = solve(plan) else return none
-  search = try search_for(plan, solve(plan))
-  if search.coverage == :covered { return none }
-  mounted = try plan.bench.stage()
-  (facing, travel) = (mounted.part.facing, mounted.stage.travel.length)
-  lit = plain_trace(try plan.bench.slid_to(proposal.position), plan.light.diameter)
-  var offers = List<(Int, Heading, Int)>()
-  for holes in -30..=30 {
-    var moved = plan
-    part = Part { ..mounted.part, hole: mounted.part.hole.moved(facing, holes) }
-    moved.bench.put(mounted.name, part) catch _ { continue }
-    (from, to) = (search.range.from + holes * 25_000, search.range.to + holes * 25_000)
-    readings = List.filled_by(51, i => from + (to - from) * i / 50)
-    if not readings.all(reading => is_plainly_clear(moved, lit, reading)) { continue }
-    toward = if holes > 0 { facing } else { facing.opposite() }
-    offers.push((holes.abs(), toward, proposal.position + holes * 25_000))
-  }
-
-  offers.min_by(((holes, _, reading)) => ((reading - travel / 2).abs(), holes))
-}
-
-test "there's an offer just if some holes would cover the range, and it's the best" (
-  is_crossed: Bool,
-  travel: Travel,
-  placing: Tolerance,
-  goal: u8,
-  dump: u8,
-  division: Division,
-) {
-  set_time_limit(2m)
-  var plan = if is_crossed { crossed_delay_line() } else { Example.delay_line.plan() }
-  plan.tolerances.placing = placing / 2
-  stage = Stage { load: :pair, travel, position: 0 }
-  plan.bench.put("ST1", Part(:stage(stage), hole("D{20 + goal % 5}"), :west))
-  plan.bench.put("BD2", Part(:dump, hole("D{16 + dump % 14}"), :west)) catch _ {}
-  for reading in [Int(goal) * 50, travel.length - Int(goal) * 50] {
-    for marks in Set.of([Division.um1, division]) {
-      aimed_there = aimed_at_reading(plan, reading).with_division(marks)
-      expect offer(aimed_there) == plain_offer(aimed_there)
-    }
-  }
+  rebolting_to_reach(plan, proposal).map(it => (it.holes, it.toward, it.bench.stage()?.stage))
 }
 
 test "it finds the range on a full table with a hundred branches or more" {

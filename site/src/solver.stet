@@ -1,7 +1,6 @@
 // Finds the mark on the stage at which path B is longer than path A by the target.
 import ./beam { Branch, Visit }
 import ./bench { Bench, MountedStage }
-import ./grid { Heading, pitch }
 import ./intact {
   error_if_intact, fullest_keeps_both_paths, fullest_reading, intact_twice, is_fullest,
   keeps_its_own_mirrors, keeps_what_is_lit, still_lights_no_more,
@@ -10,9 +9,8 @@ import ./lengths { detour, detours, ends_over_its_hole, glass_crossed, glass_on,
 import ./light { Light, Material }
 import ./marks { Division }
 import ./optics { mount_half_width }
-import ./parts { Kind, Part, Stage }
+import ./parts { Part, Stage }
 import ./plan { Plan, detected_branch, difference_follows_from_the_holes }
-import ./promises/of_rebolting { is_sound_advice, moves_only_the_stage }
 import ./promises/of_solver {
   bounces_off_stage, error_by_same_paths, has_same_paths, hits_the_target, is_lined_up,
   is_on_target, leaves_no_mirror_dark, lights_no_more,
@@ -22,7 +20,6 @@ import ./promises/terms {
   keeps_every_mirror,
 }
 import ./tracing { trace_bench }
-import ./units { divide_to_nearest }
 
 part proofs/solver
 
@@ -311,56 +308,4 @@ fn approach(plan: Plan, kept: [Branch], from: Trial, goal: Int, division: Divisi
   }
 
   reached
-}
-
-// The bench with its stage bolted some holes further along, and set on target there.
-pub data Rebolting { holes: Int, toward: Heading, bench: Bench }
-
-// For a target that's out of travel, this looks for the holes that bring it nearest to mid-travel.
-pub fn suggest_rebolting(plan: Plan, proposal: Proposal) -> Rebolting? {
-  claim if result is some(it) { is_sound_advice(plan, it) }
-
-  travel = try plan.bench.stage()?.stage.travel.length
-  centered = divide_to_nearest(proposal.ideal - travel / 2, pitch)
-  first_rebolting(plan, proposal, [0, -1, 1, -2, 2].map(extra => centered + extra), _ => true)
-}
-
-// Bolts the stage each of these numbers of holes further back, until one is on target and will do.
-pub fn first_rebolting(
-  plan: Plan,
-  proposal: Proposal,
-  choices: [Int],
-  will_do: fn(Bench) -> Bool,
-) -> Rebolting? {
-  claim if result is some(it) { is_sound_advice(plan, it) and will_do(it.bench) }
-
-  mounted = try plan.bench.stage()
-  backward = mounted.part.facing.opposite()
-  (fullest, kept) = fullest_reading(plan, mounted.stage)
-  for holes in choices {
-    position = proposal.ideal - holes * pitch
-    if not mounted.stage.can_read(position) { continue }
-    var moved = plan
-    kind = Kind.stage(Stage { ..mounted.stage, position })
-    part = Part { ..mounted.part, kind, hole: mounted.part.hole.moved(backward, holes) }
-    moved.bench.put(mounted.name, part) catch _ { continue }
-    :proposed(there) = solve(moved) else continue
-    bench = moved.bench.slid_to(there.position) else continue
-    branches = trace_bench(bench, plan.light.radius())
-    is_intact_there = error_if_intact(plan, kept, branches) is not none
-    if there.verdict == :on_target and is_intact_there and will_do(bench) {
-      proof keeps_what_is_lit(plan, fullest, kept, branches)
-      toward = if holes < 0 { backward.opposite() } else { backward }
-      advice = Rebolting { holes: holes.abs(), toward, bench }
-      prove moves_only_the_stage(plan.bench, advice)
-      prove is_intact(plan, plan.branches(), branches)
-      prove division_of(moved.bench) == division_of(plan.bench)
-      prove bounces_off_stage(moved, branches) == bounces_off_stage(plan, branches)
-      prove plan.error_of(branches) == there.error and is_on_target(moved, branches, there.error)
-      prove plan.error_of(branches) is some(error) and is_on_target(plan, branches, error)
-      return advice
-    }
-  }
-
-  none
 }

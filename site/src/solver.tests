@@ -1,14 +1,12 @@
-// The solver's proposals and its advice to rebolt, held against the plain solver.
+// The solver's proposals, held against the plain solver.
 import ./examples { Example }
 import ./light { Light }
 import ./marks { Division }
 import ./parts { Part, Stage }
-import ./plan { Pair, likely_pair }
-import ./sketch { hole, off, sketch }
+import ./plan { likely_pair }
+import ./sketch { hole, off }
 import ./tests/helpers/bench_growth { Growth }
-import ./tests/helpers/plain_solids { expect_solids_stop_beams }
-import ./tests/helpers/plain_solver { expect_advice_if_it_helps, expect_best_answer, plain_error }
-import ./tests/helpers/plain_tracer { plain_trace }
+import ./tests/helpers/plain_solver { expect_best_answer }
 import ./tests/helpers/sample_plans {
   aimed_in_vacuum, bare_michelson, folded_arm, folded_arm_with_cavities,
   folded_arm_with_side_mirror, grown_interferometer,
@@ -179,89 +177,6 @@ test "a bench that works gets a proposal, from wherever its stage has been left"
     if proposal.verdict == :on_target { expect proposal.error.abs() <= 1_000_285 }
     by_marks = expect_best_answer(plan.with_division(division)) else panic("it got no proposal")
     expect (by_marks.position - proposal.position).abs() < division.micrometres
-  }
-}
-
-fn advice(plan: Plan) -> (Int, Heading, Text, Int)? {
-  :proposed(proposal) = solve(plan) else return none
-  rebolting = try suggest_rebolting(plan, proposal)
-  mounted = try rebolting.bench.stage()
-  (rebolting.holes, rebolting.toward, mounted.part.hole.label(), mounted.stage.position)
-}
-
-expect advice(aimed_in_vacuum(bare_michelson(), 410)) == (2, Heading.east, "J26", 30_000)
-expect advice(aimed_in_vacuum(bare_michelson(), 0)) == (6, Heading.west, "J18", 25_000)
-
-// Mid-travel would put the stage over the edge for the first, and no hole will do for the second.
-expect advice(aimed_in_vacuum(bare_michelson(), 540)) == (4, Heading.east, "J28", 45_000)
-expect advice(aimed_in_vacuum(bare_michelson(), 551)) is none
-
-// The stage fits from J16 to J28, which with its travel gives differences from −150 to 550 mm.
-test "a target that's out of travel gets advice just if some holes would reach it" (change: i16) {
-  micrometres = 200_000 + Int(change) * 12
-  plan = aimed_in_vacuum(bare_michelson(), units.Thousandths.units(micrometres))
-  proposal = expect_best_answer(plan) else panic("it got no proposal")
-  if 249_999 <= micrometres <= 350_001 { return }
-  expect proposal.verdict == :out_of_travel
-  rebolting = suggest_rebolting(plan, proposal) else {
-    expect not (-150_000 <= micrometres <= 550_000)
-    return
-  }
-
-  error = plain_error(plan, plain_trace(plan.bench, 3000), plain_trace(rebolting.bench, 3000))
-  expect error is some(-1_000_000..=1_000_000)
-}
-
-// A 45° mirror that was moved by a whole hole would miss the next mirror.
-expect advice(aimed_in_vacuum(folded_arm(), 400)) is none
-
-// One hole further east, the same reading would send the beam to MR3.
-test "a stage that's at the end of its travel is rebolted, though a spare mirror stands by" {
-  var plan = aimed_in_vacuum(folded_arm(), 306)
-  stage = Stage { load: :left, position: 50_000 }
-  plan.bench.put("ST1", Part(:stage(stage), hole("J17"), :west))
-  plan.bench.put("MR3", Part(:mirror(false), hole("D19"), :south))
-  expect advice(plan) == (1, Heading.east, "J18", 28_000)
-}
-
-test "a 45° mirror at either end of its travel gets advice just if other holes would do" (
-  is_at_far_end: Bool,
-  spare: parts.Kind,
-  change: i8,
-) {
-  var plan = aimed_in_vacuum(folded_arm(), units.Thousandths.units(300_000 + Int(change) * 200))
-  (label, position) = if is_at_far_end { ("J17", 50_000) } else { ("J19", 0) }
-  plan.bench.put("ST1", Part(:stage(Stage { load: :left, position }), hole(label), :west))
-  for beside in ["D17", "D19"] {
-    plan.bench.put(beside, Part(spare, hole(beside), :south)) catch _ { continue }
-  }
-
-  proposal = expect_best_answer(plan) else panic("it got no proposal")
-  expect_advice_if_it_helps(plan, proposal)
-}
-
-// The stage's arm runs south, at the laser or past either end of it, and something else stands by.
-test "no proposal and no advice sends a beam through anything solid" (
-  stray: parts.Kind,
-  facing: Heading,
-  light: Light,
-  millimetres: u8,
-) {
-  for column in 5..=11 {
-    var bench = sketch([
-      ("J10", :laser, :east), ("J14", :splitter, :west), ("J20", :mirror(false), :west),
-      ("B14", :mirror(true), :south), ("B{column}", :mirror(true), :east),
-      ("P14", :detector, :north), ("F{column}", :stage(Stage {}), :north),
-    ])
-    bench.put("stray", Part(stray, hole("L5"), facing)) catch :only_one(_) {}
-    target = Target { amount: units.Thousandths.units(500_000 + Int(millimetres) * 2500) }
-    plan = Plan { bench, light, pair: Pair { a: off("BS1", passes: 1), b: off("BS1") }, target }
-    :proposed(proposal) = solve(plan) else continue
-    slid = bench.slid_to(proposal.position) else panic("a proposal is within the travel")
-    expect_solids_stop_beams(slid, light.radius())
-    if suggest_rebolting(plan, proposal) is some(moved) {
-      expect_solids_stop_beams(moved.bench, light.radius())
-    }
   }
 }
 

@@ -2,7 +2,7 @@
 import ../bench { Bench }
 import ../parts { Part }
 import ../plan { Plan }
-import ../solver { Rebolting }
+import ../rebolting { Rebolting }
 import ../tracing { trace_bench }
 import ./of_solver { is_on_target }
 import ./terms { is_intact }

@@ -7,7 +7,8 @@ import ../examples { Example }
 import ../grid { Hole }
 import ../parts { Kind, Part }
 import ../plan { Pair, Plan, Side }
-import ../solver { solve, suggest_rebolting }
+import ../rebolting { rebolting_to_reach }
+import ../solver { solve }
 import ./helpers/bench_growth { Growth, grow }
 import ./helpers/plain_tracer { PlainBranch, plain_trace }
 
@@ -72,7 +73,7 @@ fn Session.expect_advice_for_chosen_paths(self) {
   target = @plan.target.picometres()
   slid = @plan.bench.slid_to(proposal.position) else panic("a proposal is within the travel")
   expect @difference(slid) == target + proposal.error
-  if suggest_rebolting(@plan, proposal) is some(moved) {
+  if rebolting_to_reach(@plan, proposal) is some(moved) {
     expect @difference(moved.bench) is some(reached)
       and 2 * (reached - target).abs() <= proposal.rate.abs()
   }

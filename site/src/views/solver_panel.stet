@@ -4,8 +4,9 @@ import widgets/toasts
 import ../bench { MountedStage }
 import ../editor
 import ../marks { Division }
-import ../search { Readings, Search, rebolting_to_cover }
-import ../solver { Obstacle, Proposal, Rebolting, suggest_rebolting }
+import ../rebolting { Rebolting, rebolting_to_cover, rebolting_to_reach }
+import ../search { Readings, Search }
+import ../solver { Obstacle, Proposal }
 import ../units { Amount, Thousandths, Unit, mm }
 import ../wording { error_text, readings_text, search_exit_warning, search_warning }
 import ./decimal_input { DecimalInput }
@@ -131,7 +132,7 @@ view Advice(proposal: Proposal) {
         "Slide to {mm(proposal.position)}"
       </button>
     }
-    if not is_solved and suggest_rebolting(editor.plan, proposal) is some(move) {
+    if not is_solved and rebolting_to_reach(editor.plan, proposal) is some(move) {
       <ReboltButton move={move} class="primary"/>
     }
   </div>

@@ -3,7 +3,8 @@ import ../../beam { Visit }
 import ../../parts { Part, Stage }
 import ../../paths { LightPath }
 import ../../plan { Plan }
-import ../../solver { Proposal, solve, suggest_rebolting }
+import ../../rebolting { rebolting_to_reach }
+import ../../solver { Proposal, solve }
 import ./plain_tracer { PlainBranch, plain_trace }
 
 fn traced_at(plan: Plan, position: Int) -> List<PlainBranch>? {
@@ -149,5 +150,11 @@ fn would_do(plan: Plan, proposal: Proposal, holes: Int) -> Bool {
 pub fn expect_advice_if_it_helps(plan: Plan, proposal: Proposal) {
   if proposal.verdict == :on_target { return }
   helps = List.filled_by(61, i => i - 30).any(holes => would_do(plan, proposal, holes))
-  expect (suggest_rebolting(plan, proposal) is not none) == helps
+  expect (rebolting_to_reach(plan, proposal) is not none) == helps
+}
+
+// Whether the stage can go to this micrometre, on a mark or not, and lose nothing of `kept`.
+pub fn is_plainly_clear(plan: Plan, kept: [PlainBranch], reading: Int) -> Bool {
+  bench = plan.bench.with_division(:um1).slid_to(reading) else return false
+  plain_error(plan, kept, plain_trace(bench, plan.light.diameter)) is not none
 }
