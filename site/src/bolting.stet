@@ -3,12 +3,13 @@ import fields { Fields }
 import ./beam { Branch }
 import ./bench { Bench }
 import ./exits { Exit, exit_of, exits_during }
+import ./on_target { is_on_target_as_drawn }
 import ./parts { Kind, Part }
 import ./plan { Plan }
-import ./promises/of_solver { is_on_target }
+import ./promises/of_solver { is_under_half_of, is_within_a_division_per_bounce }
 import ./promises/terms { division_of }
 import ./search { Readings, search_for }
-import ./solver { Solution, is_near_enough, solve }
+import ./solver { Solution, solve }
 import ./units { mm }
 import ./wording { error_text, exit_warning, orientation_text, search_exit_warning, search_warning }
 
@@ -108,13 +109,18 @@ fn with_search_exits(take found: List<Text>, plan: Plan, range: Readings) -> Lis
   found
 }
 
+// Half a micrometre, in picometres. The plan gives B − A to the micrometre, and doesn't warn of
+// less than this, even if there's no stage to be on target.
+const least_error_to_warn_of = 500_000
+
 fn target_warning(plan: Plan, solution: Solution) -> Text? {
   proved require solve(plan) returns _ and solution == solve(plan)
 
   // Nobody builds a bench that misses its target without being told.
   claim if result is none {
     plan.error_of(plan.branches()) is some(error)
-      and (error.abs() < 500_000 or is_on_target(plan, plan.branches(), error))
+      and (is_under_half_of(1, error)
+        or is_within_a_division_per_bounce(plan, plan.branches(), error))
   }
 
   // Nor is anybody told of the error that's left where the solver has put the stage on target.
@@ -125,20 +131,15 @@ fn target_warning(plan: Plan, solution: Solution) -> Text? {
   }
 
   error = plan.error_of(plan.branches()) else return "The two paths don't both reach a detector."
-  prove if solution is :proposed(it) and is_solved(plan, solution, error) {
+  prove if solution is :proposed(it) and is_on_target_as_drawn(plan, solution, error) {
     2 * error.abs() <= it.rate.abs() * division_of(plan.bench)
   }
 
-  if is_solved(plan, solution, error) or error.abs() < 500_000 { return none }
-  "As drawn, the difference is {error_text(error)}."
-}
+  if is_on_target_as_drawn(plan, solution, error) or error.abs() < least_error_to_warn_of {
+    return none
+  }
 
-// The stage's own mark may be on target though the proposal isn't, if that brings back a mirror.
-fn is_solved(plan: Plan, solution: Solution, error: Int) -> Bool {
-  :proposed(proposal) = solution else return false
-  stage = plan.bench.stage()?.stage else return false
-  (proposal.verdict == :on_target and stage.position == proposal.position)
-    or is_near_enough(error, proposal.rate, stage.division)
+  "As drawn, the difference is {error_text(error)}."
 }
 
 fn beam_warning(branch: Branch) -> Text? {

@@ -44,6 +44,15 @@ test "nor is one that's on target with the beam off a side mirror, whose clippin
   expect not misses_target(plan) and warnings(plan).has("A beam is clipped by MR3.")
 }
 
+// BS2 adds 21,012.32 µm, so B − A is 335.01232 mm. The errors are 0.32 and 0.68 µm.
+test "but at 1 µm, any error of half a micrometre is warned of while that mirror is dark" {
+  var plan = aimed_in_vacuum(folded_arm_with_side_mirror(), 335.012)
+  plan.bench = plan.bench.slid_to(32_000) else panic("it has a stage")
+  expect not misses_target(plan)
+  plan.target.amount = 335.013
+  expect misses_target(plan) and not misses_target(plan.with_division(:um2))
+}
+
 // Where each screw is, as holes ahead of the part's own and to its right.
 fn screw_pattern(part: Part) -> List<Hole> {
   offsets: List<(Int, Int)> = match part.kind {

@@ -6,7 +6,7 @@ import ./intact { error_if_intact, fullest_reading, keeps_what_is_lit }
 import ./parts { Kind, Part, Stage }
 import ./plan { Plan }
 import ./promises/of_rebolting { is_sound_advice, moves_only_the_stage }
-import ./promises/of_solver { bounces_off_stage, is_on_target }
+import ./promises/of_solver { bounces_off_stage, is_within_a_division_per_bounce }
 import ./promises/terms { division_of, is_intact }
 import ./search { Coverage, Search, search_for }
 import ./solver { Proposal, solve }
@@ -74,8 +74,10 @@ fn first_rebolting(
       prove is_intact(plan, plan.branches(), branches)
       prove division_of(moved.bench) == division_of(plan.bench)
       prove bounces_off_stage(moved, branches) == bounces_off_stage(plan, branches)
-      prove plan.error_of(branches) == there.error and is_on_target(moved, branches, there.error)
-      prove plan.error_of(branches) is some(error) and is_on_target(plan, branches, error)
+      prove plan.error_of(branches) == there.error
+        and is_within_a_division_per_bounce(moved, branches, there.error)
+      prove plan.error_of(branches) is some(error)
+        and is_within_a_division_per_bounce(plan, branches, error)
       return advice
     }
   }

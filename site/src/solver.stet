@@ -8,12 +8,13 @@ import ./intact {
 import ./lengths { detour, detours, ends_over_its_hole, glass_crossed, glass_on, optical_reach }
 import ./light { Light, Material }
 import ./marks { Division }
+import ./on_target { is_on_target }
 import ./optics { mount_half_width }
 import ./parts { Part, Stage }
 import ./plan { Plan, detected_branch, difference_follows_from_the_holes }
 import ./promises/of_solver {
   bounces_off_stage, error_by_same_paths, has_same_paths, hits_the_target, is_lined_up,
-  is_on_target, leaves_no_mirror_dark, lights_no_more,
+  is_within_a_division_per_bounce, leaves_no_mirror_dark, lights_no_more,
 }
 import ./promises/terms {
   division_of, is_allowed, is_intact, is_on_a_mark, is_within_travel, keeps_both_paths,
@@ -25,7 +26,8 @@ part proofs/solver
 
 pub type Obstacle = no_stage | no_pair | no_effect
 
-// Unless it's on target, a proposal is the nearest that the stage can get, and this says why.
+// on_target.stet says when a proposal is on target. Otherwise it's the nearest that the stage can
+// get, and this says why.
 pub type Verdict = on_target | out_of_travel | loses_beam
 
 // `error` is the difference there less the target, and `rate` is what each micrometre of travel
@@ -98,9 +100,11 @@ pub fn solve(plan: Plan) -> Solution {
     it.rate.abs() <= 2 * bounces_off_stage(plan, plan.branches()) * plan.light.surrounding_index()
   }
 
-  // "On target" is out by a division at most for each bounce that the two paths make off the stage.
+  // On target, B − A is out by a division at most for each bounce that the paths make off the
+  // stage.
   claim if result is :proposed(it) and it.verdict == :on_target {
-    plan.branches_at(it.position) is some(there) and is_on_target(plan, there, it.error)
+    plan.branches_at(it.position) is some(there)
+      and is_within_a_division_per_bounce(plan, there, it.error)
   }
 
   // Nobody is asked to slide to the target from a reading that's as near, and lights as much.
@@ -173,7 +177,8 @@ pub fn solve(plan: Plan) -> Solution {
     a_hit_is_ideal(plan, fullest, kept, mounted, rate, here, ideal, other)
   }
 
-  verdict: Verdict = if position == ideal or is_near_enough(error, rate, stage.division) {
+  is_solvers_choice = position == ideal
+  verdict: Verdict = if is_on_target(error, rate, stage.division, is_solvers_choice) {
     :on_target
   } else if position == reachable {
     :out_of_travel
@@ -182,12 +187,6 @@ pub fn solve(plan: Plan) -> Solution {
   }
 
   :proposed(Proposal { position, error, verdict, ideal, rate })
-}
-
-// Whether a mark with this error is on target, even if it isn't the ideal one. At 1 µm, answers are
-// as they were before there were divisions, when only the ideal reading would do.
-pub fn is_near_enough(error: Int, rate: Int, division: Division) -> Bool {
-  division != :um1 and 2 * error.abs() <= rate.abs() * division.micrometres
 }
 
 // A half goes toward zero, so a stage that's at one of two equally good readings stays there.

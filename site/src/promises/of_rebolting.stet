@@ -4,16 +4,17 @@ import ../parts { Part }
 import ../plan { Plan }
 import ../rebolting { Rebolting }
 import ../tracing { trace_bench }
-import ./of_solver { is_on_target }
+import ./of_solver { is_within_a_division_per_bounce }
 import ./terms { is_intact }
 
-// It moves only the stage, keeps the routes and mirrors that are lit now, and is on target.
+// It moves only the stage, and keeps the routes and mirrors that are lit now. B − A is out by a
+// division at most for each bounce.
 pub spec fn is_sound_advice(plan: Plan, advice: Rebolting) -> Bool {
   there = trace_bench(advice.bench, plan.light.radius())
   moves_only_the_stage(plan.bench, advice)
     and is_intact(plan, plan.branches(), there)
     and plan.error_of(there) is some(error)
-    and is_on_target(plan, there, error)
+    and is_within_a_division_per_bounce(plan, there, error)
 }
 
 // The stage goes along its own line by the holes that the advice names, and gets a new reading.

@@ -38,8 +38,10 @@ pub spec fn lights_no_more(plan: Plan, kept: [Branch], position: Int) -> Bool {
   if is_intact(plan, kept, there) { keeps_every_mirror(there, kept) } else { true }
 }
 
-// It's out by a division at most for each bounce that the two paths make off the stage.
-pub spec fn is_on_target(plan: Plan, branches: [Branch], error: Int) -> Bool {
+// B − A is out by a division at most for each bounce that the two paths make off the stage. That
+// follows from being on target, but is looser, since bounces in the two paths may cancel. Unlike
+// the verdict, it doesn't rest on the solver's own rate.
+pub spec fn is_within_a_division_per_bounce(plan: Plan, branches: [Branch], error: Int) -> Bool {
   error.abs()
     <= bounces_off_stage(plan, branches) * plan.light.surrounding_index() * division_of(plan.bench)
 }
@@ -52,14 +54,19 @@ pub spec fn bounces_off_stage(plan: Plan, branches: [Branch]) -> Int {
   a.beam.route.count(visit => visit.part == name) + b.beam.route.count(visit => visit.part == name)
 }
 
-// It keeps both paths and every mirror that's lit now. It also keeps the mirrors of each reading
-// that's lined up and does the same.
+// Whether an error, which is in picometres, is less than half of so many micrometres.
+pub spec fn is_under_half_of(micrometres: Int, error: Int) -> Bool {
+  2 * error.abs() < 1_000_000 * micrometres
+}
+
+// B − A is out by less than half a division there. It keeps both paths and every mirror that's lit
+// now, and also the mirrors of each reading that's lined up and does the same.
 pub spec fn hits_the_target(plan: Plan, position: Int) -> Bool {
   plan.error_of(plan.branches()) is not none
     and plan.branches_at(position) is some(there)
     and is_intact(plan, plan.branches(), there)
     and plan.error_of(there) is some(error)
-    and error.abs() < 500_000 * division_of(plan.bench)
+    and is_under_half_of(division_of(plan.bench), error)
     and every other: Int {
       if is_lined_up(plan.bench, other)
           and plan.branches_at(other) is some(lined_up)

@@ -268,7 +268,7 @@ proof fn reachable_is_best(
 
   claim if is_within_half(mounted.stage.division, rate, best)
       and plan.branches_at(best.position) is some(there) {
-    is_on_target(plan, there, best.error)
+    is_within_a_division_per_bounce(plan, there, best.error)
   }
 
   claim if (is_within_half(mounted.stage.division, rate, best)

@@ -59,7 +59,7 @@ fn tied(division: Division) -> Plan {
   plan
 }
 
-test "of two marks that tie, the one beyond the gap is on target, but for 1 µm, which is as it was" {
+test "of two marks that tie, the one beyond the gap is on target, except at 1 µm" {
   expect answer(tied(each(Division.all[1..]))) == (Verdict.on_target, 63_500)
   expect answer(tied(:um1)) == (Verdict.loses_beam, 63_500)
 }

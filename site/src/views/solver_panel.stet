@@ -116,9 +116,9 @@ table explain(obstacle: Obstacle) -> Str {
 
 view Advice(proposal: Proposal) {
   is_there = editor.plan.bench.stage()?.stage.position == proposal.position
-  is_solved = proposal.verdict == :on_target
+  is_on_target = proposal.verdict == :on_target
 
-  <div class="advice" class.solved={is_solved} class.short={not is_solved}>
+  <div class="advice" class.solved={is_on_target} class.short={not is_on_target}>
     <strong>
       match proposal.verdict {
         :on_target => if is_there { "On target" } else { "The stage can reach it" }
@@ -128,11 +128,11 @@ view Advice(proposal: Proposal) {
     </strong>
     <p>"At {mm(proposal.position)}, the difference is {error_text(proposal.error)}."</p>
     if not is_there {
-      <button class.primary={is_solved} on.click={editor.set_stage(proposal.position)}>
+      <button class.primary={is_on_target} on.click={editor.set_stage(proposal.position)}>
         "Slide to {mm(proposal.position)}"
       </button>
     }
-    if not is_solved and rebolting_to_reach(editor.plan, proposal) is some(move) {
+    if not is_on_target and rebolting_to_reach(editor.plan, proposal) is some(move) {
       <ReboltButton move={move} class="primary"/>
     }
   </div>
