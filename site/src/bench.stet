@@ -1,6 +1,6 @@
 // The parts that are bolted to the table, by name.
 import json { Json }
-import ./grid { Hole }
+import ./grid { Heading, Hole }
 import ./marks { Division }
 import ./parts { Kind, Part, Stage }
 
@@ -125,6 +125,9 @@ pub fn Refusal.message(self) -> Text {
 }
 
 pub data MountedStage { name: Text, part: Part, stage: Stage }
+
+// The way that its load moves as the reading rises.
+pub fn MountedStage.backward(self) -> Heading { @part.facing.opposite() }
 
 pub fn Bench.stage(self) -> MountedStage? {
   claim (result is none) == every _, part in @parts { part.kind is not :stage(_) }

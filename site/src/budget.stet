@@ -1,5 +1,6 @@
 // The most by which B − A could be out on the real bench, and which parts are to blame.
 import ./beam { Branch, Visit }
+import ./gain { exact_gain, gain, gain_at }
 import ./grid { Heading, Point }
 import ./light { Light }
 import ./misplacing {
@@ -58,12 +59,12 @@ fn share_of(plan: Plan, a: Branch, b: Branch, name: Text) -> Int {
   claim result >= 0 and result == exact_share(plan, a, b, name)
 
   part = plan.bench.parts.get(name) else panic("it's on the bench")
-  east = gain(b, name, :east) - gain(a, name, :east)
-  south = gain(b, name, :south) - gain(a, name, :south)
+  east = branch_gain(b, name, :east) - branch_gain(a, name, :east)
+  south = branch_gain(b, name, :south) - branch_gain(a, name, :south)
   crossings = meetings(b.beam.route, name) - meetings(a.beam.route, name)
   placing = part.placing else plan.tolerances.placing
-  prove east == exact_gain(b, name, :east) - exact_gain(a, name, :east)
-  prove south == exact_gain(b, name, :south) - exact_gain(a, name, :south)
+  prove east == exact_branch_gain(b, name, :east) - exact_branch_gain(a, name, :east)
+  prove south == exact_branch_gain(b, name, :south) - exact_branch_gain(a, name, :south)
   air = plan.light.surrounding_index()
   prove air == index(plan.light, none)
   (east * air).abs() * placing
@@ -71,14 +72,10 @@ fn share_of(plan: Plan, a: Branch, b: Branch, name: Text) -> Int {
     + (crossings * slowing_by(part.kind, plan.light)).abs() * plan.tolerances.glass
 }
 
-// How many micrometres a branch gains for each that the part stands further that way.
-fn gain(branch: Branch, name: Str, toward: Heading) -> Int {
+// Its route's gain, and that of its last leg if the part is its detector.
+fn branch_gain(branch: Branch, name: Str, toward: Heading) -> Int {
   at_the_end = if branch.ending == :detected(name) { branch.beam.heading.cosine(toward) } else { 0 }
-  branch.beam.route.sum(visit => gain_at(visit, name, toward)) + at_the_end
-}
-
-fn gain_at(visit: Visit, name: Str, toward: Heading) -> Int {
-  if visit.part == name { visit.arriving.cosine(toward) - visit.leaving.cosine(toward) } else { 0 }
+  gain(branch.beam.route, name, toward) + at_the_end
 }
 
 fn meetings(route: [Visit], name: Str) -> Int { route.count(visit => visit.part == name) }

@@ -53,7 +53,7 @@ fn first_rebolting(
   claim if result is some(it) { is_sound_advice(plan, it) and will_do(it.bench) }
 
   mounted = try plan.bench.stage()
-  backward = mounted.part.facing.opposite()
+  backward = mounted.backward()
   (fullest, kept) = fullest_reading(plan, mounted.stage)
   for holes in choices {
     position = proposal.ideal - holes * pitch

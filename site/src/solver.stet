@@ -1,6 +1,7 @@
 // Finds the mark on the stage at which path B is longer than path A by the target.
 import ./beam { Branch, Visit }
 import ./bench { Bench, MountedStage }
+import ./gain { exact_gain, gain, gain_at }
 import ./intact {
   error_if_intact, fullest_keeps_both_paths, fullest_reading, intact_twice, is_fullest,
   keeps_its_own_mirrors, keeps_what_is_lit, still_lights_no_more,
@@ -228,17 +229,8 @@ fn rate_of_change(plan: Plan, kept: [Branch], mounted: MountedStage) -> Int? {
   pair = try plan.pair
   a = try detected_branch(kept, pair.a)
   b = try detected_branch(kept, pair.b)
-  (gain(b.beam.route, mounted) - gain(a.beam.route, mounted)) * plan.light.surrounding_index()
-}
-
-// How many micrometres a route gains for each that the load backs away.
-fn gain(route: [Visit], mounted: MountedStage) -> Int {
-  route.sum(visit => gain_at(visit, mounted))
-}
-
-fn gain_at(visit: Visit, mounted: MountedStage) -> Int {
-  if visit.part != mounted.name { return 0 }
-  visit.leaving.cosine(mounted.part.facing) - visit.arriving.cosine(mounted.part.facing)
+  (name, back) = (mounted.name, mounted.backward())
+  (gain(b.beam.route, name, back) - gain(a.beam.route, name, back)) * plan.light.surrounding_index()
 }
 
 // A beam that runs across the stage is cut off while the load slides through it, and may be clear

@@ -2,13 +2,9 @@
 // part, and each part's term is then a straight line in its own slip.
 part of budget
 
-spec fn exact_gain(branch: Branch, name: Text, toward: Heading) -> Int {
-  route_gain(branch.beam.route, name, toward)
+spec fn exact_branch_gain(branch: Branch, name: Text, toward: Heading) -> Int {
+  exact_gain(branch.beam.route, name, toward)
     + if branch.ending == :detected(name) { branch.beam.heading.cosine(toward) } else { 0 }
-}
-
-spec fn route_gain(route: [Visit], name: Text, toward: Heading) -> Int {
-  route.sum(visit => gain_at(visit, name, toward))
 }
 
 // What each micrometre of a part's slip adds to B − A.
@@ -18,8 +14,8 @@ spec fn leverage(plan: Plan, a: Branch, b: Branch, name: Text, part: Part) -> Le
   air = index(plan.light, none)
   crossings = b.beam.route.count(it => it.part == name) - a.beam.route.count(it => it.part == name)
   Leverage {
-    east: (exact_gain(b, name, :east) - exact_gain(a, name, :east)) * air,
-    south: (exact_gain(b, name, :south) - exact_gain(a, name, :south)) * air,
+    east: (exact_branch_gain(b, name, :east) - exact_branch_gain(a, name, :east)) * air,
+    south: (exact_branch_gain(b, name, :south) - exact_branch_gain(a, name, :south)) * air,
     thicker: crossings * glass_adds(part.kind, plan.light),
   }
 }
@@ -54,8 +50,8 @@ proof fn one_more_slip_on_a_route(
 
   claim route.sum(visit => added_at(plan, visit, slips.with_entry(name, slip)))
     == route.sum(visit => added_at(plan, visit, slips))
-      + route_gain(route, name, :east) * index(plan.light, none) * slip.shift.x
-      + route_gain(route, name, :south) * index(plan.light, none) * slip.shift.y
+      + exact_gain(route, name, :east) * index(plan.light, none) * slip.shift.x
+      + exact_gain(route, name, :south) * index(plan.light, none) * slip.shift.y
       + route.count(it => it.part == name) * glass_adds(part.kind, plan.light) * slip.thicker
 
   visit = route.last() else return
@@ -92,8 +88,8 @@ proof fn one_more_slip_on_a_branch(
 
   claim added_to(plan, branch, slips.with_entry(name, slip))
     == added_to(plan, branch, slips)
-      + exact_gain(branch, name, :east) * index(plan.light, none) * slip.shift.x
-      + exact_gain(branch, name, :south) * index(plan.light, none) * slip.shift.y
+      + exact_branch_gain(branch, name, :east) * index(plan.light, none) * slip.shift.x
+      + exact_branch_gain(branch, name, :south) * index(plan.light, none) * slip.shift.y
       + branch.beam.route.count(it => it.part == name) * glass_adds(part.kind, plan.light)
         * slip.thicker
 

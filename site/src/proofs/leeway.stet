@@ -498,7 +498,7 @@ proof fn room_adds_no_exit(
 }
 
 // Only the stage's reading differs, by as much as takes its load these steps that way.
-spec fn is_slid(bench: Bench, slid: Bench, slide: Slide, steps: Int) -> Bool {
+spec fn load_has_moved(bench: Bench, slid: Bench, slide: Slide, steps: Int) -> Bool {
   bench.parts.get(slide.stage) is some(was)
     and was.kind is :stage(stage)
     and slid.parts.get(slide.stage) is some(now)
@@ -524,7 +524,7 @@ proof fn mount_moves(
   optic: Optic,
   moved: Optic,
 ) {
-  require is_slid(bench, slid, slide, steps)
+  require load_has_moved(bench, slid, slide, steps)
     and is_mounted(optic, bench)
     and is_mounted(moved, slid)
   require moved.part == optic.part
@@ -541,7 +541,7 @@ proof fn optic_moves(
   optic: Optic,
   there: [Optic],
 ) {
-  require is_slid(bench, slid, slide, steps) and is_mounted(optic, bench)
+  require load_has_moved(bench, slid, slide, steps) and is_mounted(optic, bench)
   require optics_on(slid) returns _ and optics_on(slid) == there
 
   claim any moved in there { is_moved(optic, moved, slide, steps) }
@@ -556,7 +556,7 @@ proof fn optic_moves(
 }
 
 proof fn optics_move(bench: Bench, slid: Bench, slide: Slide, steps: Int) {
-  require is_slid(bench, slid, slide, steps)
+  require load_has_moved(bench, slid, slide, steps)
 
   claim if optics_on(bench) returns here and optics_on(slid) returns there {
     are_moved(here, there, slide, steps)
@@ -585,7 +585,7 @@ proof fn room_keeps_the_trace(
   keeps_ends: Bool,
   steps: Int,
 ) {
-  require is_slid(bench, slid, slide, steps)
+  require load_has_moved(bench, slid, slide, steps)
   require optics_on(bench) returns _
   require if optics_on(bench).first_where(it => it.role is :laser) is some(laser) {
     has_room(

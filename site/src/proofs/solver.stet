@@ -2,18 +2,19 @@
 // straight line in the stage's position.
 part of solver
 
-spec fn exact_gain(route: [Visit], mounted: MountedStage) -> Int {
-  route.sum(visit => gain_at(visit, mounted))
+// What the route gains for each micrometre that the reading rises.
+spec fn stage_gain(route: [Visit], mounted: MountedStage) -> Int {
+  exact_gain(route, mounted.name, mounted.backward())
 }
 
 proof fn gain_is_small(route: [Visit], mounted: MountedStage) {
-  claim exact_gain(route, mounted).abs() <= 2 * route.count(visit => visit.part == mounted.name)
+  claim stage_gain(route, mounted).abs() <= 2 * route.count(visit => visit.part == mounted.name)
 
   if route.size > 0 { gain_is_small(route[..route.size - 1], mounted) }
 }
 
 // Only the stage has changed, and only by this much in its reading.
-spec fn is_slid(bench: Bench, slid: Bench, mounted: MountedStage, by: Int) -> Bool {
+spec fn reading_has_risen(bench: Bench, slid: Bench, mounted: MountedStage, by: Int) -> Bool {
   bench.parts.get(mounted.name) == mounted.part
     and mounted.part.kind == :stage(mounted.stage)
     and slid.parts.get(mounted.name) is some(part)
@@ -27,18 +28,19 @@ spec fn is_slid(bench: Bench, slid: Bench, mounted: MountedStage, by: Int) -> Bo
 }
 
 proof fn visit_slides(bench: Bench, slid: Bench, mounted: MountedStage, by: Int, visit: Visit) {
-  require is_slid(bench, slid, mounted, by)
+  require reading_has_risen(bench, slid, mounted, by)
 
-  claim detour(slid, visit) == detour(bench, visit) + by * gain_at(visit, mounted)
+  claim detour(slid, visit)
+    == detour(bench, visit) + by * gain_at(visit, mounted.name, mounted.backward())
   claim every material: Material {
     glass_crossed(slid, visit, material) == glass_crossed(bench, visit, material)
   }
 }
 
 proof fn route_slides(bench: Bench, slid: Bench, mounted: MountedStage, by: Int, route: [Visit]) {
-  require is_slid(bench, slid, mounted, by)
+  require reading_has_risen(bench, slid, mounted, by)
 
-  claim detours(slid, route) == detours(bench, route) + by * exact_gain(route, mounted)
+  claim detours(slid, route) == detours(bench, route) + by * stage_gain(route, mounted)
   claim every material: Material {
     glass_on(slid, route, material) == glass_on(bench, route, material)
   }
@@ -57,14 +59,14 @@ proof fn reach_slides(
   now: Branch,
   light: Light,
 ) {
-  require is_slid(bench, slid, mounted, by) and ends_over_its_hole(now, slid)
+  require reading_has_risen(bench, slid, mounted, by) and ends_over_its_hole(now, slid)
   require now.ending is :detected(_)
     and now.ending == was.ending
     and now.beam.route == was.beam.route
 
   claim optical_reach(slid, now, light)
     == optical_reach(bench, was, light)
-      + by * exact_gain(was.beam.route, mounted) * light.surrounding_index()
+      + by * stage_gain(was.beam.route, mounted) * light.surrounding_index()
 
   route_slides(bench, slid, mounted, by, was.beam.route)
 }
@@ -107,7 +109,7 @@ proof fn error_is_on_a_line(
   reach_slides(plan.bench, slid, mounted, by, a_was, a, plan.light)
   reach_slides(plan.bench, slid, mounted, by, b_was, b, plan.light)
   air = plan.light.surrounding_index()
-  (gain_a, gain_b) = (exact_gain(a_was.beam.route, mounted), exact_gain(b_was.beam.route, mounted))
+  (gain_a, gain_b) = (stage_gain(a_was.beam.route, mounted), stage_gain(b_was.beam.route, mounted))
   prove rate == (gain_b - gain_a) * air
   error = plan.error_of(there) else return
   prove error
@@ -138,7 +140,7 @@ proof fn rate_is_small(
   // Each bounce off the stage, in either path, changes the difference by twice the slide at most.
   gain_is_small(a.beam.route, mounted)
   gain_is_small(b.beam.route, mounted)
-  net = exact_gain(b.beam.route, mounted) - exact_gain(a.beam.route, mounted)
+  net = stage_gain(b.beam.route, mounted) - stage_gain(a.beam.route, mounted)
   prove rate == net * plan.light.surrounding_index()
   prove net.abs() <= 2 * bounces_off_stage(plan, there)
 }
