@@ -83,7 +83,7 @@ pub fn warnings(plan: Plan) -> List<Text> {
 
 spec fn names_every_exit(plan: Plan, range: Readings, found: [Text]) -> Bool {
   every reading in range.from..=range.to {
-    if plan.with_division(:um1).branches_at(reading) is some(there) {
+    if plan.without_marks().branches_at(reading) is some(there) {
       every branch in there {
         if exit_of(branch) is some(exit) { is_warned_of(exit, found) }
       }

@@ -25,12 +25,12 @@ pub fn exit_of(branch: Branch) -> Exit? {
 
 // Those of every micrometre of the range that's within the travel, as the reading rises.
 pub fn exits_during(plan: Plan, range: Readings) -> Set<Exit> {
-  claim has_every_exit(plan.with_division(:um1), range.from, range.to, result)
+  claim has_every_exit(plan.without_marks(), range.from, range.to, result)
   claim every exit in result {
-    any reading in range.from..=range.to { leaves_by(plan.with_division(:um1), reading, exit) }
+    any reading in range.from..=range.to { leaves_by(plan.without_marks(), reading, exit) }
   }
 
-  exits_between(plan.with_division(:um1), range.from, range.to)
+  exits_between(plan.without_marks(), range.from, range.to)
 }
 
 // It only traces the readings at which some beam may end differently.

@@ -43,6 +43,16 @@ pub fn Plan.with_division(self, division: Division) -> Plan {
   Plan { ..self, bench: @bench.with_division(division) }
 }
 
+// A real stage slides through the readings between its marks too, so the search judges the beam on
+// this plan, whose stage can stop at any micrometre.
+pub fn Plan.without_marks(self) -> Plan {
+  claim if @bench.stage() is some(it) {
+    every reading in 0..=it.stage.travel.length { result.bench.slid_to(reading) is not none }
+  }
+
+  @with_division(:um1)
+}
+
 // At a mark that two divisions share, the trace is the same with either.
 pub proof fn division_changes_no_trace(plan: Plan, division: Division, mark: Int) {
   claim if plan.branches_at(mark) returns some(branches)

@@ -24,30 +24,23 @@ pub type Coverage = covered | cut_by_travel | cut_by_beam | cut_by_both
 // `clear` is the unbroken part of the range, around the proposal, that loses nothing.
 pub data Search { range: Readings, clear: Readings, coverage: Coverage }
 
-// It's none unless the solution is on target. The stage goes through the micrometres between its
-// marks too, so the beam is judged on the same plan with a division of 1 µm.
+// It's none unless the solution is on target.
 pub fn search_for(plan: Plan, solution: Solution) -> Search? {
   // If it's called covered, no reading in the range is out of travel, or loses a path or a mirror.
   claim if result is some(it) and it.coverage == :covered {
     solution is :proposed(proposal)
-      and plan.with_division(:um1).branches_at(proposal.position) is some(kept)
+      and plan.without_marks().branches_at(proposal.position) is some(kept)
       and every reading in it.range.from..=it.range.to {
-        is_clear(plan.with_division(:um1), kept, reading)
+        is_clear(plan.without_marks(), kept, reading)
       }
   }
 
   // The part that's called clear is, and it only ends early if the next mark is cut off.
   claim if result is some(it)
       and solution is :proposed(proposal)
-      and plan.with_division(:um1).branches_at(proposal.position) is some(kept) {
+      and plan.without_marks().branches_at(proposal.position) is some(kept) {
     it.range.from <= it.clear.from <= proposal.position <= it.clear.to <= it.range.to
-      and is_the_clear_part(
-        plan.with_division(:um1),
-        kept,
-        it.range,
-        it.clear,
-        division_of(plan.bench),
-      )
+      and is_the_clear_part(plan.without_marks(), kept, it.range, it.clear, division_of(plan.bench))
       and (it.coverage == :covered) == (it.clear == it.range)
   }
 
@@ -60,7 +53,7 @@ pub fn search_for(plan: Plan, solution: Solution) -> Search? {
   // Each way, it ends at the first mark that makes up the ± figure at the proposal.
   claim if result is some(it)
       and solution is :proposed(proposal)
-      and plan.with_division(:um1).branches_at(proposal.position) is some(kept) {
+      and plan.without_marks().branches_at(proposal.position) is some(kept) {
     error_budget(plan, kept) is some(budget)
       and just_makes_up(budget.total, it.range, proposal, division_of(plan.bench))
   }
@@ -69,21 +62,20 @@ pub fn search_for(plan: Plan, solution: Solution) -> Search? {
   if proposal.verdict != :on_target { return none }
   stage = try plan.bench.stage()?.stage
   (travel, division) = (stage.travel.length, stage.division)
-  fine = plan.with_division(:um1)
-  kept = try fine.branches_at(proposal.position)
-  prove plan.with_division(:um1).branches_at(proposal.position) is some(same)
-    and identical(same, kept)
+  unmarked = plan.without_marks()
+  kept = try unmarked.branches_at(proposal.position)
+  prove plan.without_marks().branches_at(proposal.position) is some(same) and identical(same, kept)
   range = range_around(proposal, (try error_budget(plan, kept)).total, division)
   reachable = Readings { from: max(range.from, 0), to: min(range.to, travel) }
-  proof is_clear_where_it_was_lit(fine, kept, proposal.position)
+  proof is_clear_where_it_was_lit(unmarked, kept, proposal.position)
   clear = Readings {
-    from: last_clear_mark(fine, kept, proposal.position, reachable.from, division),
-    to: last_clear_mark(fine, kept, proposal.position, reachable.to, division),
+    from: last_clear_mark(unmarked, kept, proposal.position, reachable.from, division),
+    to: last_clear_mark(unmarked, kept, proposal.position, reachable.to, division),
   }
 
-  prove not is_allowed(fine, kept, -1) and not is_allowed(fine, kept, travel + 1)
-  prove is_the_clear_part(fine, kept, range, clear, division.micrometres)
-  prove is_the_clear_part(plan.with_division(:um1), kept, range, clear, division.micrometres)
+  prove not is_allowed(unmarked, kept, -1) and not is_allowed(unmarked, kept, travel + 1)
+  prove is_the_clear_part(unmarked, kept, range, clear, division.micrometres)
+  prove is_the_clear_part(plan.without_marks(), kept, range, clear, division.micrometres)
   runs_out = range.from < clear.from == 0 or travel == clear.to < range.to
   coverage: Coverage = if clear == reachable {
     if runs_out { :cut_by_travel } else { :covered }
@@ -109,23 +101,29 @@ fn range_around(proposal: Proposal, figure: Int, division: Division) -> Readings
 }
 
 // The last mark toward `goal` that the stage gets to without losing anything on the way.
-fn last_clear_mark(fine: Plan, kept: [Branch], from: Int, goal: Int, division: Division) -> Int {
+fn last_clear_mark(
+  unmarked: Plan,
+  kept: [Branch],
+  from: Int,
+  goal: Int,
+  division: Division,
+) -> Int {
   proved require division.has_mark(from) and division.has_mark(goal)
-  proved require division_of(fine.bench) == 1
-    and lights_both_paths(fine, kept)
-    and is_clear(fine, kept, from)
-    and is_within_travel(fine.bench, goal)
+  proved require division_of(unmarked.bench) == 1
+    and lights_both_paths(unmarked, kept)
+    and is_clear(unmarked, kept, from)
+    and is_within_travel(unmarked.bench, goal)
   claim division.has_mark(result) and min(from, goal) <= result <= max(from, goal)
-  claim every reading in min(from, result)..=max(from, result) { is_clear(fine, kept, reading) }
+  claim every reading in min(from, result)..=max(from, result) { is_clear(unmarked, kept, reading) }
   claim if result < goal {
-    is_cut_off(fine, kept, result + 1, result + division.micrometres)
+    is_cut_off(unmarked, kept, result + 1, result + division.micrometres)
   }
 
   claim if result > goal {
-    is_cut_off(fine, kept, result - division.micrometres, result - 1)
+    is_cut_off(unmarked, kept, result - division.micrometres, result - 1)
   }
 
-  last = last_clear(fine, kept, from, goal)
+  last = last_clear(unmarked, kept, from, goal)
   if from < goal { division.round_down(last) } else { division.round_up(last) }
 }
 
