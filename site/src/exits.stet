@@ -1,7 +1,7 @@
 // Where beams leave the table.
 import ./beam { Branch }
 import ./grid { Heading, pitch }
-import ./leeway { end_of_leeway }
+import ./leeway { end_of_exit_leeway }
 import ./plan { Plan }
 import ./promises/of_exits { has_every_exit, leaves_by }
 import ./search { Readings }
@@ -51,7 +51,7 @@ fn exits_between(plan: Plan, from: Int, to: Int) -> Set<Exit> {
 
     there = plan.branches_at(next) else panic("that's within the travel")
     add_exits(edit exits, there)
-    next = end_of_leeway(plan, next, last, keeps_ends: true) + 1
+    next = end_of_exit_leeway(plan, next, last) + 1
   }
 
   exits

@@ -29,84 +29,147 @@ fn Slide.drift_of(self, optic: Optic) -> Point {
 }
 
 // A reading on the way to `goal`. Up to there, every beam gets past each optic that it does at
-// `from`, and to the same detector. With `keeps_ends`, one that's stopped also stays so, and one
-// that escapes keeps its row or column.
-pub fn end_of_leeway(plan: Plan, from: Int, goal: Int, keeps_ends: Bool = false) -> Int {
+// `from`, and to the same detector.
+pub fn end_of_optic_leeway(plan: Plan, from: Int, goal: Int) -> Int {
   claim min(from, goal) <= result <= max(from, goal)
   claim every reading in min(from, result)..=max(from, result) {
     reading == from or loses_no_optic(plan, from, reading)
   }
 
-  claim every reading in min(from, result)..=max(from, result) {
-    reading == from or not keeps_ends or adds_no_exit(plan, from, reading)
-  }
-
-  (bench, radius) = (plan.bench, plan.light.radius())
-  mounted = bench.stage() else panic("it has a stage")
-  start = bench.slid_to(from) else panic("that's within the travel")
-  toward = if from < goal { mounted.part.facing.opposite() } else { mounted.part.facing }
-  slide = Slide { stage: copy mounted.name, toward }
-  optics = optics_on(start)
-  laser = optics.first_where(optic => optic.role is :laser) else return goal
-  beam = Beam { at: laser.center, heading: laser.facing }
-  steps = leeway_from(beam, still, optics, radius, slide, keeps_ends, (goal - from).abs())
+  (start, slide) = start_of_slide(plan.bench, from, goal)
+  radius = plan.light.radius()
+  steps = leeway_of_laser(optics_on(start), radius, slide, (goal - from).abs()).steps
   end = if from < goal { from + steps } else { from - steps }
   prove every reading in min(from, end)..=max(from, end) {
-    reading == from
-      or (loses_no_optic(plan, from, reading)
-        and (not keeps_ends or adds_no_exit(plan, from, reading)))
+    reading == from or loses_no_optic(plan, from, reading)
   } by {
-    if reading != from and bench.slid_to(reading) is some(slid) {
-      room_keeps_the_trace(start, slid, radius, slide, keeps_ends, (reading - from).abs())
+    if reading != from and plan.bench.slid_to(reading) is some(slid) {
+      room_keeps_the_trace(start, slid, radius, slide, (reading - from).abs())
     }
   }
 
   end
 }
 
-// For how many steps, up to `most`, this beam and its branches keep the optics that are ahead.
+// The same, and also no beam leaves the table at a new place. One that's stopped stays so, and one
+// that escapes keeps its row or column.
+pub fn end_of_exit_leeway(plan: Plan, from: Int, goal: Int) -> Int {
+  claim min(from, goal) <= result <= max(from, goal)
+  claim every reading in min(from, result)..=max(from, result) {
+    reading == from or (loses_no_optic(plan, from, reading) and adds_no_exit(plan, from, reading))
+  }
+
+  (start, slide) = start_of_slide(plan.bench, from, goal)
+  (optics, radius) = (optics_on(start), plan.light.radius())
+  leeway = leeway_of_laser(optics, radius, slide, (goal - from).abs())
+  steps = keeps_loose_ends(leeway.loose_ends, optics, slide, leeway.steps)
+  end = if from < goal { from + steps } else { from - steps }
+  prove every reading in min(from, end)..=max(from, end) {
+    reading == from or (loses_no_optic(plan, from, reading) and adds_no_exit(plan, from, reading))
+  } by {
+    if reading != from and plan.bench.slid_to(reading) is some(slid) {
+      room_keeps_the_trace(start, slid, radius, slide, (reading - from).abs())
+    }
+  }
+
+  end
+}
+
+// The bench with its stage at `from`, and the way that its load goes from there.
+fn start_of_slide(bench: Bench, from: Int, goal: Int) -> (Bench, Slide) {
+  mounted = bench.stage() else panic("it has a stage")
+  start = bench.slid_to(from) else panic("that's within the travel")
+  toward = if from < goal { mounted.backward() } else { mounted.part.facing }
+  (start, Slide { stage: copy mounted.name, toward })
+}
+
+// The last leg of a branch that reaches no detector. `met` is the mount that it ends at, if any.
+data LooseEnd { ray: Ray, drift: Point, met: Optic? }
+
+// For how many steps some branches keep their optics. Their loose ends may change sooner.
+data Leeway { steps: Size, loose_ends: List<LooseEnd> = [] }
+
+fn leeway_of_laser(optics: [Optic], radius: Size, slide: Slide, most: Size) -> Leeway {
+  proved require every optic in optics { optic.is_on_table() }
+  claim result.steps <= most
+  claim every steps in 1..=result.steps { every_optic_has_room(optics, radius, slide, steps) }
+  claim every steps: Int {
+    if all_end_alike(result.loose_ends, optics, slide, steps) {
+      every_end_has_room(optics, radius, slide, steps)
+    }
+  }
+
+  laser = optics.first_where(optic => optic.role is :laser) else return Leeway { steps: most }
+  leeway_from(Beam { at: laser.center, heading: laser.facing }, still, optics, radius, slide, most)
+}
+
+// That of this beam and its branches, up to `most` steps.
 fn leeway_from(
   beam: Beam,
   drift: Point,
   optics: [Optic],
   radius: Size,
   slide: Slide,
-  keeps_ends: Bool,
   most: Size,
-) -> Size {
+) -> Leeway {
   proved require is_one_line(beam) and every optic in optics { optic.is_on_table() }
-  claim result <= most
-  claim every steps in 1..=result {
-    has_room(beam, drift, optics, radius, slide, keeps_ends, steps)
+  claim result.steps <= most
+  claim every steps in 1..=result.steps { has_room(beam, drift, optics, radius, slide, steps) }
+  claim every steps: Int {
+    if all_end_alike(result.loose_ends, optics, slide, steps) {
+      ends_have_room(beam, drift, optics, radius, slide, steps)
+    }
   }
 
   proof step_keeps_one_line(beam, optics, radius)
   ray = Ray { from: beam.at, heading: beam.heading, radius }
-  (met, _) = first_in_the_way(ray, optics) else {
-    return if keeps_ends { keeps_escaping(ray, drift, optics, slide, most) } else { most }
-  }
+  (met, _) = first_in_the_way(ray, optics)
+    else return Leeway { steps: most, loose_ends: [LooseEnd { ray, drift, met: none }] }
 
   next = step(beam, optics, radius)
   if next is :ends(branch) and not branch.is_detected() {
-    if not keeps_ends { return most }
-    if not fits(met, ray) { return keeps_missing(met, ray, drift, optics, slide, most) }
+    return Leeway { steps: most, loose_ends: [LooseEnd { ray, drift, met }] }
   }
 
   own = slide.drift_of(met)
   here = keeps_meeting(met, ray, drift, optics, slide, most)
   match next {
-    :ends(_) => here
+    :ends(_) => Leeway { steps: here }
     :goes_on(onward) => {
       onward_drift = drift_after(met, own, drift, beam.heading, onward.heading)
-      leeway_from(onward, onward_drift, optics, radius, slide, keeps_ends, here)
+      leeway_from(onward, onward_drift, optics, radius, slide, here)
     }
     :forks(a, b) => {
       a_drift = drift_after(met, own, drift, beam.heading, a.heading)
       b_drift = drift_after(met, own, drift, beam.heading, b.heading)
-      by_a = leeway_from(a, a_drift, optics, radius, slide, keeps_ends, here)
-      leeway_from(b, b_drift, optics, radius, slide, keeps_ends, by_a)
+      by_a = leeway_from(a, a_drift, optics, radius, slide, here)
+      by_b = leeway_from(b, b_drift, optics, radius, slide, by_a.steps)
+      Leeway { steps: by_b.steps, loose_ends: by_a.loose_ends + by_b.loose_ends }
     }
   }
+}
+
+// For how many steps, up to `most`, each of these still escapes by its line, or is still stopped.
+fn keeps_loose_ends(ends: [LooseEnd], optics: [Optic], slide: Slide, most: Size) -> Size {
+  claim result <= most
+  claim every steps in 1..=result { all_end_alike(ends, optics, slide, steps) }
+
+  var least = most
+  for i, end in ends {
+    invariant least <= most
+    invariant every steps in 1..=least { all_end_alike(ends[..i], optics, slide, steps) }
+
+    least = match end.met {
+      none => keeps_escaping(end.ray, end.drift, optics, slide, least)
+
+      // A beam that fits an opening, and still ends there, is at the bounce limit.
+      some(met) if fits(met, end.ray) =>
+        keeps_meeting(met, end.ray, end.drift, optics, slide, least)
+      some(met) => keeps_missing(met, end.ray, end.drift, optics, slide, least)
+    }
+  }
+
+  least
 }
 
 fn fits(optic: Optic, ray: Ray) -> Bool { optic.miss(ray) + ray.radius <= optic.role.aperture() }

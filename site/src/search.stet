@@ -2,7 +2,7 @@
 import ./beam { Branch }
 import ./budget { error_budget }
 import ./intact { error_if_intact }
-import ./leeway { end_of_leeway }
+import ./leeway { end_of_optic_leeway }
 import ./marks { Division }
 import ./plan { Plan }
 import ./promises/of_leeway { keeps_every_optic, loses_no_optic }
@@ -147,7 +147,7 @@ fn last_clear(plan: Plan, kept: [Branch], from: Int, goal: Int) -> Int {
     next = if from < goal { clear + 1 } else { clear - 1 }
     there = plan.branches_at(next) else panic("the goal is within the travel")
     if error_if_intact(plan, kept, there) is none { break }
-    clear = end_of_leeway(plan, next, goal)
+    clear = end_of_optic_leeway(plan, next, goal)
     proof what_is_intact_is_clear(plan, kept, there, next)
     prove every reading in min(next, clear)..=max(next, clear) {
       is_clear(plan, kept, reading)

@@ -1,6 +1,6 @@
-// Lemmas for the leeway's claim. They follow a beam beside the one that takes its place once the
-// stage has moved, and show that the second gets past each optic that the first does. If the ends
-// are kept, it also only leaves the table where the first does.
+// Lemmas for the leeway's claims. They follow a beam beside the one that takes its place once the
+// stage has moved, and show that the second gets past each optic that the first does. If its loose
+// ends have room too, it only leaves the table where the first does.
 part of leeway
 
 spec fn has_drifted(from: Point, to: Point, drift: Point, steps: Int) -> Bool {
@@ -107,31 +107,38 @@ spec fn still_escapes(ray: Ray, drift: Point, optics: [Optic], slide: Slide, ste
   }
 }
 
+spec fn ends_alike(end: LooseEnd, optics: [Optic], slide: Slide, steps: Int) -> Bool {
+  met = end.met else return still_escapes(end.ray, end.drift, optics, slide, steps)
+  if fits(met, end.ray) {
+    still_meets(met, end.ray, end.drift, optics, slide, steps)
+  } else {
+    still_misses(met, end.ray, end.drift, optics, slide, steps)
+  }
+}
+
+spec fn all_end_alike(ends: [LooseEnd], optics: [Optic], slide: Slide, steps: Int) -> Bool {
+  every end in ends { ends_alike(end, optics, slide, steps) }
+}
+
 // The margins hold at each optic that this beam, or a branch of it, gets past or is detected by.
-// With `keeps_ends`, they also hold where the other branches end.
 spec fn has_room(
   beam: Beam,
   drift: Point,
   optics: [Optic],
   radius: Size,
   slide: Slide,
-  keeps_ends: Bool,
   steps: Int,
 ) -> Bool {
   decreases max(0, max_bounces - beam.route.size)
 
   if not is_over_the_table(beam, optics) { return true }
   ray = Ray { from: beam.at, heading: beam.heading, radius }
-  (met, _) = first_in_the_way(ray, optics)
-    else return not keeps_ends or still_escapes(ray, drift, optics, slide, steps)
-
+  (met, _) = first_in_the_way(ray, optics) else return true
   own = slide.drift_of(met)
   meets = still_meets(met, ray, drift, optics, slide, steps)
   next = next_step(beam, optics, radius) else return true
   match next {
-    :ends(branch) if branch.is_detected() => meets
-    :ends(_) => not keeps_ends
-      or if fits(met, ray) { meets } else { still_misses(met, ray, drift, optics, slide, steps) }
+    :ends(branch) => meets or not branch.is_detected()
     :goes_on(only) => meets
       and drift_after(met, own, drift, beam.heading, only.heading) returns _
       and has_room(
@@ -140,7 +147,6 @@ spec fn has_room(
         optics,
         radius,
         slide,
-        keeps_ends,
         steps,
       )
     :forks(a, b) => meets
@@ -151,7 +157,6 @@ spec fn has_room(
         optics,
         radius,
         slide,
-        keeps_ends,
         steps,
       )
       and drift_after(met, own, drift, beam.heading, b.heading) returns _
@@ -161,9 +166,40 @@ spec fn has_room(
         optics,
         radius,
         slide,
-        keeps_ends,
         steps,
       )
+  }
+}
+
+// The margins hold where each of its other branches ends.
+spec fn ends_have_room(
+  beam: Beam,
+  drift: Point,
+  optics: [Optic],
+  radius: Size,
+  slide: Slide,
+  steps: Int,
+) -> Bool {
+  decreases max(0, max_bounces - beam.route.size)
+
+  if not is_over_the_table(beam, optics) { return true }
+  ray = Ray { from: beam.at, heading: beam.heading, radius }
+  (met, _) = first_in_the_way(ray, optics)
+    else return ends_alike(LooseEnd { ray, drift, met: none }, optics, slide, steps)
+
+  own = slide.drift_of(met)
+  next = next_step(beam, optics, radius) else return true
+  match next {
+    :ends(branch) =>
+      branch.is_detected() or ends_alike(LooseEnd { ray, drift, met }, optics, slide, steps)
+    :goes_on(only) => if drift_after(met, own, drift, beam.heading, only.heading) returns later {
+      ends_have_room(only, later, optics, radius, slide, steps)
+    }
+    :forks(a, b) => if drift_after(met, own, drift, beam.heading, a.heading) returns a_drift
+        and drift_after(met, own, drift, beam.heading, b.heading) returns b_drift {
+      ends_have_room(a, a_drift, optics, radius, slide, steps)
+        and ends_have_room(b, b_drift, optics, radius, slide, steps)
+    }
   }
 }
 
@@ -309,11 +345,10 @@ proof fn room_keeps_every_optic(
   there: [Optic],
   radius: Size,
   slide: Slide,
-  keeps_ends: Bool,
   steps: Int,
 ) {
   require is_beside(beam, other, drift, steps) and are_moved(here, there, slide, steps)
-  require has_room(beam, drift, here, radius, slide, keeps_ends, steps)
+  require has_room(beam, drift, here, radius, slide, steps)
 
   claim if followed(beam, here, radius) is some(before)
       and followed(other, there, radius) is some(after) {
@@ -348,15 +383,15 @@ proof fn room_keeps_every_optic(
     if next is :goes_on(only)
         and beside is :goes_on(it)
         and drift_after(met, own, drift, beam.heading, only.heading) returns later {
-      room_keeps_every_optic(only, it, later, here, there, radius, slide, keeps_ends, steps)
+      room_keeps_every_optic(only, it, later, here, there, radius, slide, steps)
     }
 
     if next is :forks(a, b)
         and beside is :forks(c, d)
         and drift_after(met, own, drift, beam.heading, a.heading) returns a_drift
         and drift_after(met, own, drift, beam.heading, b.heading) returns b_drift {
-      room_keeps_every_optic(a, c, a_drift, here, there, radius, slide, keeps_ends, steps)
-      room_keeps_every_optic(b, d, b_drift, here, there, radius, slide, keeps_ends, steps)
+      room_keeps_every_optic(a, c, a_drift, here, there, radius, slide, steps)
+      room_keeps_every_optic(b, d, b_drift, here, there, radius, slide, steps)
       from_a = followed(a, here, radius) else return
       from_b = followed(b, here, radius) else return
       from_c = followed(c, there, radius) else return
@@ -441,7 +476,8 @@ proof fn room_adds_no_exit(
   steps: Int,
 ) {
   require is_beside(beam, other, drift, steps) and are_moved(here, there, slide, steps)
-  require has_room(beam, drift, here, radius, slide, true, steps)
+  require has_room(beam, drift, here, radius, slide, steps)
+  require ends_have_room(beam, drift, here, radius, slide, steps)
 
   claim if followed(beam, here, radius) is some(before)
       and followed(other, there, radius) is some(after) {
@@ -577,30 +613,36 @@ proof fn optics_move(bench: Bench, slid: Bench, slide: Slide, steps: Int) {
   }
 }
 
-proof fn room_keeps_the_trace(
-  bench: Bench,
-  slid: Bench,
-  radius: Size,
-  slide: Slide,
-  keeps_ends: Bool,
-  steps: Int,
-) {
+spec fn every_optic_has_room(optics: [Optic], radius: Size, slide: Slide, steps: Int) -> Bool {
+  laser = optics.first_where(it => it.role is :laser) else return true
+  has_room(Beam { at: laser.center, heading: laser.facing }, still, optics, radius, slide, steps)
+}
+
+spec fn every_end_has_room(optics: [Optic], radius: Size, slide: Slide, steps: Int) -> Bool {
+  laser = optics.first_where(it => it.role is :laser) else return true
+  ends_have_room(
+    Beam { at: laser.center, heading: laser.facing },
+    still,
+    optics,
+    radius,
+    slide,
+    steps,
+  )
+}
+
+proof fn room_keeps_the_trace(bench: Bench, slid: Bench, radius: Size, slide: Slide, steps: Int) {
   require load_has_moved(bench, slid, slide, steps)
   require optics_on(bench) returns _
-  require if optics_on(bench).first_where(it => it.role is :laser) is some(laser) {
-    has_room(
-      Beam { at: laser.center, heading: laser.facing },
-      still,
-      optics_on(bench),
-      radius,
-      slide,
-      keeps_ends,
-      steps,
-    )
-  }
+  require every_optic_has_room(optics_on(bench), radius, slide, steps)
 
   claim if trace_bench(bench, radius) returns before and trace_bench(slid, radius) returns after {
-    keeps_every_optic(before, after) and (not keeps_ends or has_no_other_exit(before, after))
+    keeps_every_optic(before, after)
+  }
+
+  claim if trace_bench(bench, radius) returns before
+      and trace_bench(slid, radius) returns after
+      and every_end_has_room(optics_on(bench), radius, slide, steps) {
+    has_no_other_exit(before, after)
   }
 
   optics_move(bench, slid, slide, steps)
@@ -611,8 +653,8 @@ proof fn room_keeps_the_trace(
     mount_moves(bench, slid, slide, steps, laser, same)
     beam = Beam { at: laser.center, heading: laser.facing }
     other = Beam { at: same.center, heading: same.facing }
-    room_keeps_every_optic(beam, other, still, here, there, radius, slide, keeps_ends, steps)
-    if keeps_ends {
+    room_keeps_every_optic(beam, other, still, here, there, radius, slide, steps)
+    if ends_have_room(beam, still, here, radius, slide, steps) {
       room_adds_no_exit(beam, other, still, here, there, radius, slide, steps)
     }
   }
