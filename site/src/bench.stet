@@ -1,6 +1,6 @@
 // The parts that are bolted to the table, by name.
 import json { Json }
-import ./grid { Heading, Hole }
+import ./grid { Heading }
 import ./marks { Division }
 import ./parts { Kind, Part, Stage }
 
@@ -105,15 +105,6 @@ pub fn Bench.unused_name(self, kind: Kind) -> Text {
 
 pub fn Bench.can_take_another(self, kind: Kind) -> Bool {
   not @parts.any((_, part) => are_rivals(kind, part.kind))
-}
-
-// The name of the part that covers this hole.
-pub fn Bench.name_at(self, hole: Hole) -> Text? {
-  for name, part in @parts {
-    if part.footprint().has(hole) { return name }
-  }
-
-  none
 }
 
 pub fn Refusal.message(self) -> Text {

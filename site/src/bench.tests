@@ -1,4 +1,5 @@
 import json
+import ./grid { Hole }
 import ./parts { Travel }
 
 fn mirror_at(column: Int, row: Int) -> Part {
@@ -11,8 +12,8 @@ test "a mount can't take the hole that another's foot is screwed to" {
   expect bench.put("MR2", mirror_at(5, 6)) fails Refusal.in_the_way("MR1")
   expect bench.put("MR2", Part { ..mirror_at(5, 7), foot: :north }) fails Refusal.in_the_way("MR1")
   bench.put("MR1", mirror_at(5, 6))
-  expect bench.name_at(Hole { column: 5, row: 7 }) == "MR1"
-  expect bench.name_at(Hole { column: 5, row: 5 }) is none
+  expect bench.refusal("MR2", mirror_at(5, 7)) == Refusal.in_the_way("MR1")
+  expect bench.refusal("MR2", mirror_at(5, 4)) is none
 }
 
 test "a foot swings away from the edge" {

@@ -84,10 +84,9 @@ test "readings beyond the travel don't count" {
 test "it finds them on a full table with a hundred branches or more" {
   set_time_limit(3m)
   var plan = crowded_plan()
-  for row in ["A", "C", "G"] {
-    for column in [17, 19] {
-      plan.bench.remove(plan.bench.name_at(hole("{row}{column}")) else continue)
-    }
+  gaps = ["A17", "A19", "C17", "C19", "G17", "G19"].map(label => hole(label))
+  for name, part in copy plan.bench.parts {
+    if gaps.any(gap => part.footprint().has(gap)) { plan.bench.remove(name) }
   }
 
   places = plain_places(plan, 1000)

@@ -1,5 +1,6 @@
-// The table and its screw holes. Every length is a whole number of micrometres, so nothing is
-// rounded while a beam is traced. x runs east from the west edge, and y south from the north edge.
+// The table and its screw holes. x runs east from the west edge, and y south from the north edge.
+// Every length is a whole number of micrometres, so a beam's path is exact. Only half of an odd
+// width is rounded, to the safe side: up for a beam or a block, and down for an iris's opening.
 import json { Json }
 
 pub const columns = 30

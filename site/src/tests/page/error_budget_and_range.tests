@@ -1,5 +1,8 @@
-// The ± figure, the list of parts and the search range, as the page shows them. The figures are the
-// ticket's.
+// The ± figure, the list of parts and the search range, as the page shows them.
+//
+// The figures follow from README.md's rules. A mirror that's met once in one path has a share of
+// twice its placing, times 1.000274 for air. Each crossing of glass has the glass tolerance, times
+// 0.525034 for N-BK7 or 0.465852 for silica, which is its index less air's.
 import test_tabs { BrowserTab, css, open_tab }
 import ../helpers/page_steps {
   add_part, covered, difference, enter, figure, open_example, open_file, remove_part, search_advice,

@@ -1,4 +1,7 @@
-// The stage's division, as the page shows it. The figures are the ticket's.
+// The stage's division, as the page shows it.
+//
+// The figures follow from README.md's rules. The exact answer is 35.4567 mm in the Michelson and
+// 58.9524 mm in the delay line, and in both a micrometre of travel adds two of air to B − A.
 import test_tabs { BrowserTab, css, open_tab }
 import ../../examples { Example }
 import ../helpers/page_steps {
