@@ -29,7 +29,10 @@ pub table Surroundings | label: Str {
   vacuum               | "Vacuum"
 }
 
-pub type Diameter = Int where 100 <= it <= 20_000
+pub const min_diameter = 100
+pub const max_diameter = 20_000
+
+pub type Diameter = Int where min_diameter <= it <= max_diameter
 
 pub data Light {
   wavelength: Wavelength = :nm850,

@@ -28,8 +28,13 @@ pub data Stage {
   division: Division = :um1,
 } where 0 <= position <= travel.length and division.has_mark(position)
 
-pub type Thickness = Int where 100 <= it <= 60_000
-pub type Opening = Int where 100 <= it <= 20_000
+pub const min_thickness = 100
+pub const max_thickness = 60_000
+pub const min_opening = 100
+pub const max_opening = 20_000
+
+pub type Thickness = Int where min_thickness <= it <= max_thickness
+pub type Opening = Int where min_opening <= it <= max_opening
 
 pub data Block { material: Material = :bk7, thickness: Thickness = 20_000 }
 

@@ -3,7 +3,9 @@ import icons { Icon }
 import ../carrying
 import ../editor
 import ../light { Material }
-import ../parts { Block, Load, Part, Stage, Travel }
+import ../parts {
+  Block, Load, Part, Stage, Travel, max_opening, max_thickness, min_opening, min_thickness,
+}
 import ../selection
 import ../tolerances { max_tolerance }
 import ../wording { orientation_text }
@@ -37,8 +39,8 @@ view PartSettings(name: Str, part: Part) {
     :iris(opening) => <LengthField
       label="Opening"
       length={opening}
-      least={100}
-      most={20_000}
+      least={min_opening}
+      most={max_opening}
       on.enter={selection.refit(:iris(value))}
     />
     else => {}
@@ -90,8 +92,8 @@ view GlassSettings(block: Block) {
   <LengthField
     label="Thickness"
     length={block.thickness}
-    least={100}
-    most={60_000}
+    least={min_thickness}
+    most={max_thickness}
     on.enter={selection.refit(:glass(Block { ..block, thickness: value }))}
   />
 }

@@ -1,6 +1,6 @@
 // The settings that decide how much the light is slowed, and how easily it's clipped.
 import ../editor
-import ../light { Surroundings, Timing, Wavelength }
+import ../light { Surroundings, Timing, Wavelength, max_diameter, min_diameter }
 import ./length_field { LengthField }
 
 pub view LightPanel() {
@@ -23,8 +23,8 @@ pub view LightPanel() {
       <LengthField
         label="Beam diameter"
         length={light.diameter}
-        least={100}
-        most={20_000}
+        least={min_diameter}
+        most={max_diameter}
         on.enter={editor.change(it => it.light.diameter = value)}
       />
       <label>
